@@ -1,0 +1,20 @@
+# Notes
+
+## Open questions about the spec
+- **Which decks?** The spec says "a chosen deck". Here a deck is a list of suits, each with its own
+  number of ranks, and no card appears twice. A pack with duplicates, as in pinochle, can't be
+  described.
+- **Which suits are interchangeable?** Here, any that aren't trumps and have as many ranks as each
+  other. A deck may have several trump suits, and none is swapped, even with another trump suit.
+- **What is advice?** Here, a whole number of 1 to 32 bits, whose meaning is up to the game.
+
+## Rules that must always hold
+1. If swapping interchangeable suits turns my hand into yours, we get the same number.
+2. If it doesn't, we get different numbers. So a trump suit is never swapped, and a card from one
+   round is never taken for a card from another.
+3. The numbers have no gaps: each one from 0 up to the count belongs to a hand, and I can get that
+   hand back from it.
+4. A hand that couldn't have been dealt is refused, and never gets another hand's number.
+5. I read the advice that I stored, and storing advice for one hand never changes another's.
+6. A table that I shipped means the same when it's read. A table that was made for another deck or
+   pattern of deals is refused.
