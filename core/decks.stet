@@ -1,0 +1,94 @@
+// Decks, and sets of their cards.
+
+// A set of cards is one machine word.
+pub const max_cards = 64
+
+// The numbering's sums are scaled by the factorial of the number of suits, and have to fit a word.
+pub const max_suits = 8
+
+// A set of cards, with a bit for each. Suit 0 has the lowest bits, starting from its rank 0, and
+// each later suit follows with no gap. Join sets with `|`.
+pub type Cards = u64
+
+pub type RankCount = Int where 1 <= it <= max_cards
+
+// A suit, with its number of ranks. Plain suits of one size are interchangeable. A trump suit is
+// never swapped, so it also serves for jokers, or for any suit that the rules single out.
+pub type Suit = plain(RankCount) | trump(RankCount)
+
+pub fn Suit.ranks(self) -> RankCount {
+  match self {
+    :plain(ranks) | :trump(ranks) => ranks
+  }
+}
+
+pub type BadDeck = no_suits | too_many_suits | too_many_cards
+
+BadDeck is Shown {
+  fn text(self) -> Text {
+    match self {
+      :no_suits => "a deck needs at least one suit"
+      :too_many_suits => "a deck can have at most {max_suits} suits"
+      :too_many_cards => "a deck can have at most {max_cards} cards"
+    }
+  }
+}
+
+pub type Deck { pub readonly suits: List<Suit> } where 1 <= suits.size <= max_suits
+
+pub fn Deck.new(suits: [Suit]) -> Deck fails BadDeck {
+  if suits.is_empty() { fail :no_suits }
+  if suits.size > max_suits { fail :too_many_suits }
+  if suits.sum(suit => Int(suit.ranks())) > max_cards { fail :too_many_cards }
+  Deck { suits: copy suits }
+}
+
+// The usual 52 cards, in four suits of 13. `trump` is the position of the trump suit, if any.
+pub fn Deck.standard(trump: Int? = none) -> Deck {
+  require if trump is some(suit) { 0 <= suit < 4 }
+
+  Deck { suits: List.filled_by(4, suit => if trump == suit { Suit.trump(13) } else { :plain(13) }) }
+}
+
+// The number of cards.
+pub fn Deck.size(self) -> Int { @first_bit(@suits.size) }
+
+// The set that holds just this card. Suits and ranks count from 0.
+pub fn Deck.card(self, suit: Int, rank: Int) -> Cards {
+  require 0 <= suit < @suits.size, 0 <= rank < @suits[suit].ranks()
+
+  u64(1) << (@first_bit(suit) + rank)
+}
+
+// The set of all the cards of a suit.
+pub fn Deck.cards_of(self, suit: Int) -> Cards {
+  require 0 <= suit < @suits.size
+
+  lowest_cards(@suits[suit].ranks()) << @first_bit(suit)
+}
+
+pub fn Deck.all_cards(self) -> Cards { lowest_cards(@size()) }
+
+// The position in a set of a suit's lowest card.
+pub fn Deck.first_bit(self, suit: Int) -> Int {
+  require 0 <= suit <= @suits.size
+
+  @suits[..suit].sum(earlier => Int(earlier.ranks()))
+}
+
+// Sorts the suits' positions into groups of interchangeable suits. A trump suit is a group by
+// itself. The groups are in the order of their first suits.
+pub fn Deck.groups(self) -> List<List<Int>> {
+  var groups = List<List<Int>>()
+  for position, suit in @suits {
+    if suit is :plain(_) and groups.find_where(group => @suits[group[0]] == suit) is some(at) {
+      groups[at].push(position)
+    } else {
+      groups.push([position])
+    }
+  }
+
+  groups
+}
+
+fn lowest_cards(count: RankCount) -> Cards { u64.max_value() >> (max_cards - count) }
