@@ -3,6 +3,7 @@
 pub module
 
 import ./core/decks
+import ./core/numberings
 
 pub type RankCount = decks.RankCount
 
@@ -10,3 +11,7 @@ pub type Cards = decks.Cards
 pub type Suit = decks.Suit
 pub type Deck = decks.Deck
 pub type BadDeck = decks.BadDeck
+
+pub type Numbering = numberings.Numbering
+pub type BadDeal = numberings.BadDeal
+pub type BadHand = numberings.BadHand

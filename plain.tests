@@ -1,6 +1,7 @@
 // Slow and obvious versions of what the package does, for the tests to compare it with.
 
-import ./core/decks { Cards }
+import random
+import ./core/decks { Cards, Suit }
 
 // Every way to deal rounds of these sizes from these cards.
 pub fn all_hands(cards: Cards, sizes: [Size]) -> List<List<Cards>> {
@@ -19,4 +20,47 @@ fn all_sets(cards: Cards, size: Int) -> List<Cards> {
   lowest = u64(1) << cards.trailing_zeros()
   others = cards ^ lowest
   all_sets(others, size - 1).map(set => set | lowest) + all_sets(others, size)
+}
+
+// Every way to rename the suits, as a list of what each one becomes. A suit stays itself, or else
+// neither it nor what it becomes is a trump suit, and they have the same ranks.
+pub fn all_swaps(suits: [Suit]) -> List<List<Int>> {
+  var swaps: List<List<Int>> = [[]]
+  for from, suit in suits {
+    var longer = List<List<Int>>()
+    for swap in swaps {
+      for to, other in suits {
+        is_allowed = to == from or (suit is :plain(a) and other is :plain(b) and a == b)
+        if is_allowed and not swap.has(to) { longer.push(swap + [to]) }
+      }
+    }
+
+    swaps = longer
+  }
+
+  swaps
+}
+
+// Renames the suits of a hand, a card at a time.
+pub fn swapped(suits: [Suit], swap: [Int], hand: [Cards]) -> List<Cards> {
+  starts = List.filled_by(suits.size, suit => card_count(suits[..suit]))
+  hand.map(cards => {
+    var renamed: Cards = 0
+    for from, suit in suits {
+      for rank in 0..suit.ranks() {
+        renamed |= ((cards >> (starts[from] + rank)) & 1) << (starts[swap[from]] + rank)
+      }
+    }
+
+    renamed
+  })
+}
+
+pub fn card_count(suits: [Suit]) -> Int { suits.sum(suit => Int(suit.ranks())) }
+
+// Deals a hand from a shuffled deck.
+pub fn deal(suits: [Suit], sizes: [Size], edit rng: random.Rng) -> List<Cards> {
+  var pile = List.filled_by(card_count(suits), card => u64(1) << card)
+  rng.shuffle(edit pile)
+  sizes.map(size => pile.split_off(pile.size - size).sum())
 }

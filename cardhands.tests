@@ -1,0 +1,104 @@
+import random
+import ./plain
+
+// Tries every hand. It takes each one that it hasn't met, with all that swaps turn it into, and
+// expects those to share a number that no other hand has.
+fn expect_perfect(suits: [Suit], rounds: [Size]) {
+  deck = Deck(suits)
+  numbering = Numbering(deck, rounds)
+  swaps = plain.all_swaps(suits)
+  var met = Set<List<Cards>>(), is_used = List.filled(numbering.count, false)
+  for hand in plain.all_hands(deck.all_cards(), rounds) {
+    if met.has(hand) { continue }
+    number = numbering.number(hand)
+    expect not is_used[number]
+    is_used[number] = true
+    for swap in swaps {
+      twin = plain.swapped(suits, swap, hand)
+      if met.has(twin) { continue }
+      met.add(twin)
+      expect numbering.number(twin) == number
+    }
+  }
+
+  expect is_used.all(used => used)
+}
+
+test "the numbering is perfect for every hand of some small decks" {
+  suits: List<Suit> = each(
+    [:plain(7)],
+    [:plain(4), :plain(4)],
+    [:plain(3), :plain(3), :plain(3)],
+    [:plain(3), :plain(3), :plain(3), :plain(3)],
+    [:plain(3), :plain(3), :trump(3), :plain(3)],
+    [:trump(2), :plain(2), :trump(2), :plain(2)],
+    [:plain(2), :plain(3), :plain(2), :plain(3)],
+    [:plain(2), :plain(2), :plain(2), :plain(2), :trump(1)],
+    [:plain(2), :plain(2), :plain(2), :plain(2), :plain(2)],
+  )
+
+  rounds: List<Size> = each([], [1], [4], [7], [2, 2], [1, 0, 3], [1, 1, 1])
+  expect_perfect(suits, rounds)
+}
+
+test "the numbering is perfect for eight suits" {
+  set_time_limit(120s)
+  (short, long) = (Suit.plain(1), Suit.plain(2))
+  expect_perfect([short, long, short, :trump(1), long, short, long, short], [2, 2])
+  expect_perfect([Suit.plain(1); 8], [3, 2])
+}
+
+type SmallSuit { ranks: Int where 1 <= it <= 3, is_trump: Bool }
+type SmallSuits = List<SmallSuit> where 1 <= it.size <= 4
+type SmallRound = Int where 0 <= it <= 2
+type SmallRounds = List<SmallRound> where it.size <= 2
+
+test "the numbering is perfect for any small deck" (small: SmallSuits, sizes: SmallRounds) {
+  suits = small.map(suit => if suit.is_trump { Suit.trump(suit.ranks) } else { :plain(suit.ranks) })
+  rounds = sizes.map(size => Size(size))
+  if rounds.sum() <= plain.card_count(suits) {
+    expect_perfect(suits, rounds)
+  } else {
+    expect Numbering(Deck(suits), rounds) fails :not_enough_cards
+  }
+}
+
+test "of all the ways to rename a real hand's suits, just the swaps keep its number" {
+  deck = Deck.standard(each(none, 0, 2))
+  rounds: List<Size> = each([13], [2, 3, 1, 1], [5, 5])
+  numbering = Numbering(deck, rounds)
+  var rng = random.new(1)
+  for _ in 0..20 {
+    hand = plain.deal(deck.suits, rounds, edit rng)
+    twins = plain.all_swaps(deck.suits).map(swap => plain.swapped(deck.suits, swap, hand))
+    for renaming in plain.all_swaps([Suit.plain(13); 4]) {
+      other = plain.swapped(deck.suits, renaming, hand)
+      expect (numbering.number(other) == numbering.number(hand)) == twins.has(other)
+    }
+  }
+}
+
+test "the same cards in different rounds are different hands" {
+  deck = Deck.standard()
+  numbering = Numbering(deck, [1, 1])
+  (ace, king) = (deck.card(0, 12), deck.card(0, 11))
+  expect numbering.number([ace, king]) != numbering.number([king, ace])
+}
+
+test "a hand that couldn't be dealt is refused" {
+  numbering = Numbering(Deck.standard(), [2, 1])
+  expect numbering.number([0b11, 0b100]) succeeds
+  expect numbering.number([0b11]) fails :wrong_round_count
+  expect numbering.number([0b11, 0b100, 0]) fails :wrong_round_count
+  expect numbering.number([0b1, 0b110]) fails :wrong_size(0)
+  expect numbering.number([0b11, 0]) fails :wrong_size(1)
+  expect numbering.number([0b11, 0b10]) fails :dealt_twice(1)
+  expect numbering.number([0b11, 1 << 52]) fails :not_in_deck(1)
+}
+
+test "a deal that can't be numbered is refused" {
+  expect Numbering(Deck.standard(), [50, 3]) fails :not_enough_cards
+  expect Numbering(Deck.standard(), [1 << 48; 300]) fails :not_enough_cards
+  expect Numbering(Deck.standard(), [1; 11]) fails :too_many_rounds
+  expect Numbering(Deck.standard(), [13, 13]) fails :too_many_hands
+}

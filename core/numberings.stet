@@ -1,0 +1,100 @@
+// The numbering of one deck's hands, for one pattern of deals.
+
+import ./census { Census }
+import ./counts { count_bits, too_many }
+import ./decks { Cards, Deck }
+import ./offsets { Offsets }
+import ./ranking { Ranking }
+import ./shapes { Shapes, max_shapes }
+
+pub type BadDeal = not_enough_cards | too_many_rounds | too_many_hands
+
+BadDeal is Shown {
+  fn text(self) -> Text {
+    match self {
+      :not_enough_cards => "the rounds deal more cards than the deck has"
+      :too_many_rounds => "the rounds' sizes, each plus one, multiply to more than {max_shapes}"
+      :too_many_hands => "there are more than 2^{count_bits} different hands"
+    }
+  }
+}
+
+// A case that holds a number has the position of the round that's wrong.
+pub type BadHand = wrong_round_count | wrong_size(Size) | not_in_deck(Size) | dealt_twice(Size)
+
+BadHand is Shown {
+  fn text(self) -> Text {
+    match self {
+      :wrong_round_count => "the hand doesn't have one set of cards for each round"
+      :wrong_size(round) => "round {round} has the wrong number of cards"
+      :not_in_deck(round) => "round {round} has a card that isn't in the deck"
+      :dealt_twice(round) => "round {round} has a card that an earlier round dealt"
+    }
+  }
+}
+
+// A hand is a set of cards for each round. Two hands have the same number exactly when swapping
+// interchangeable suits turns one into the other.
+pub type Numbering {
+  pub readonly deck: Deck,
+  // How many cards each round deals.
+  pub readonly rounds: List<Size>,
+  // How many numbers there are. Each one from 0 to count - 1 is used.
+  pub readonly count: Size,
+  all_cards: Cards,
+  ranking: Ranking,
+  offsets: Offsets,
+}
+
+// Builds the tables for a deck, given how many cards each round deals.
+pub fn Numbering.new(deck: Deck, rounds: [Size]) -> Numbering fails BadDeal {
+  if rounds.sum(size => i128(size)) > deck.size() { fail :not_enough_cards }
+  shapes = Shapes.of(rounds) else fail :too_many_rounds
+  census = Census(deck, shapes)
+  if census.count == too_many { fail :too_many_hands }
+
+  Numbering {
+    deck,
+    rounds: copy rounds,
+    count: census.count,
+    all_cards: deck.all_cards(),
+    ranking: Ranking(deck, shapes),
+    offsets: Offsets(census, shapes),
+  }
+}
+
+// Returns a hand's number.
+pub fn Numbering.number(self, hand: [Cards]) -> Size fails BadHand {
+  claim fails == not could_be_dealt(hand, @rounds, @all_cards)
+  claim never allocates
+
+  check_hand(hand, @rounds, @all_cards)
+  @offsets.number(@ranking.keys(hand))
+}
+
+fn check_hand(hand: [Cards], rounds: [Size], all_cards: Cards) fails BadHand {
+  claim fails == not could_be_dealt(hand, rounds, all_cards)
+
+  if hand.size != rounds.size { fail :wrong_round_count }
+  var earlier: Cards = 0
+  for round, cards in hand {
+    invariant every j in 0..round { hand[j] & ~earlier == 0 }
+    invariant every set: Cards {
+      if every j in 0..round { set & hand[j] == 0 } { set & earlier == 0 }
+    }
+
+    if cards.count_ones() != rounds[round] { fail :wrong_size(round) }
+    if cards & ~all_cards != 0 { fail :not_in_deck(round) }
+    if cards & earlier != 0 { fail :dealt_twice(round) }
+    earlier |= cards
+  }
+}
+
+// Each round has the right number of the deck's cards, and no two rounds have a card in common.
+spec fn could_be_dealt(hand: [Cards], rounds: [Size], all_cards: Cards) -> Bool {
+  hand.size == rounds.size and every i in 0..hand.size {
+    hand[i].count_ones() == rounds[i]
+      and hand[i] & ~all_cards == 0
+      and every j in 0..i { hand[i] & hand[j] == 0 }
+  }
+}
