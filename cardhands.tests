@@ -2,7 +2,7 @@ import random
 import ./plain
 
 // Tries every hand. It takes each one that it hasn't met, with all that swaps turn it into, and
-// expects those to share a number that no other hand has.
+// expects those to share a number that no other hand has, and that number to give one of them back.
 fn expect_perfect(suits: [Suit], rounds: [Size]) {
   deck = Deck(suits)
   numbering = Numbering(deck, rounds)
@@ -13,6 +13,7 @@ fn expect_perfect(suits: [Suit], rounds: [Size]) {
     number = numbering.number(hand)
     expect not is_used[number]
     is_used[number] = true
+    expect swaps.any(swap => plain.swapped(suits, swap, hand) == numbering.hand(number))
     for swap in swaps {
       twin = plain.swapped(suits, swap, hand)
       if met.has(twin) { continue }
@@ -76,6 +77,47 @@ test "of all the ways to rename a real hand's suits, just the swaps keep its num
       expect (numbering.number(other) == numbering.number(hand)) == twins.has(other)
     }
   }
+}
+
+// Tries the numbers at both ends and some between them, and some hands from a shuffled deck.
+fn expect_round_trips(suits: [Suit], rounds: [Size], seed: Int) {
+  numbering = Numbering(Deck(suits), rounds)
+  var rng = random.new(seed)
+  for step in 0..min(20, numbering.count) {
+    for number in [step, numbering.count - 1 - step, rng.below(numbering.count)] {
+      expect numbering.number(numbering.hand(number)) == number
+    }
+
+    hand = plain.deal(suits, rounds, edit rng)
+    expect plain.are_twins(suits, numbering.hand(numbering.number(hand)), hand)
+  }
+}
+
+test "the hands of real games go to a number and back" (seed: Int) {
+  expect_round_trips(Deck.standard().suits, [2, 3, 1, 1], seed)                   // Hold 'em
+  expect_round_trips(Deck.standard().suits, [2, 1, 1, 1, 1, 1], seed)             // Seven-card stud
+  expect_round_trips(Deck.standard(trump: 3).suits, [13], seed)                   // Bridge
+  expect_round_trips([:plain(6), :trump(7), :plain(6), :plain(5)], [5, 1], seed)  // Euchre
+
+  // Skat
+  expect_round_trips([:plain(7), :plain(7), :plain(7), :plain(7), :trump(4)], [10, 2], seed)
+}
+
+test "hands at the limits go to a number and back" {
+  set_time_limit(120s)
+  expect_round_trips([:plain(64)], [15], 1)     // Over half of the most hands, all in one suit
+  expect_round_trips([:plain(64)], [60, 1], 1)  // Its cards pass through shapes with too many
+  expect_round_trips([:plain(32), :plain(32)], [64], 1)
+  expect_round_trips([Suit.trump(8); 8], [15], 1)     // The largest scale
+  expect_round_trips([Suit.plain(8); 8], [32], 1)     // The highest powers
+  expect_round_trips([Suit.plain(8); 4], [1; 10], 1)  // The most shapes
+}
+
+test "write_hand replaces whatever was there" {
+  numbering = Numbering(Deck.standard(), [2, 3])
+  var hand = [u64.max_value(); 2]
+  numbering.write_hand(1_000, edit hand)
+  expect hand == numbering.hand(1_000)
 }
 
 test "the same cards in different rounds are different hands" {

@@ -56,6 +56,21 @@ pub fn swapped(suits: [Suit], swap: [Int], hand: [Cards]) -> List<Cards> {
   })
 }
 
+// Whether swaps turn one hand into the other. This pairs off their suits, so it's quicker than
+// trying each swap.
+pub fn are_twins(suits: [Suit], a: [Cards], b: [Cards]) -> Bool {
+  describe(suits, a).sorted() == describe(suits, b).sorted()
+}
+
+// A line for each suit, with what can't be swapped away and the cards that it holds in each round.
+fn describe(suits: [Suit], hand: [Cards]) -> List<Text> {
+  List.filled_by(suits.size, at => {
+    start = card_count(suits[..at])
+    held = hand.map(cards => (cards >> start) & (u64.max_value() >> (64 - suits[at].ranks())))
+    if suits[at] is :plain(ranks) { "plain of {ranks}: {held}" } else { "trump {at}: {held}" }
+  })
+}
+
 pub fn card_count(suits: [Suit]) -> Int { suits.sum(suit => Int(suit.ranks())) }
 
 // Deals a hand from a shuffled deck.

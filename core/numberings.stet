@@ -72,6 +72,24 @@ pub fn Numbering.number(self, hand: [Cards]) -> Size fails BadHand {
   @offsets.number(@ranking.keys(hand))
 }
 
+// Returns a hand that has this number. It's always the same one of the hands that share it.
+pub fn Numbering.hand(self, number: Size) -> List<Cards> {
+  require number < @count
+
+  var hand = List<Cards>.filled(@rounds.size, 0)
+  @write_hand(number, edit hand)
+  hand
+}
+
+// Like `hand`, but it fills the caller's list or array, which has an item for each round.
+pub fn Numbering.write_hand(self, number: Size, edit hand: [Cards]) {
+  require number < @count, hand.size == @rounds.size
+
+  claim never allocates
+
+  @ranking.write_hand(@offsets.sorted_keys(number), edit hand)
+}
+
 fn check_hand(hand: [Cards], rounds: [Size], all_cards: Cards) fails BadHand {
   claim fails == not could_be_dealt(hand, rounds, all_cards)
 

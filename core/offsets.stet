@@ -12,8 +12,10 @@
 // A scaled number is at most 8! * 2^48, which fits in a u64.
 
 import ./census { Census, Choice }
+import ./counts { Count }
 import ./decks { max_suits }
-import ./ranking { Keys, index_of, kind_for, kind_of }
+import ./ranking { Keys, index_of, key_of, kind_for, kind_of }
+import ./search { last_where }
 import ./shapes { Shapes }
 
 const factorials: [u64; max_suits + 1] = [1, 1, 2, 6, 24, 120, 720, 5_040, 40_320]
@@ -22,6 +24,8 @@ const factorials: [u64; max_suits + 1] = [1, 1, 2, 6, 24, 120, 720, 5_040, 40_32
 const no_branch = u32.max_value()
 
 data Branch {
+  kind: Int,
+  holdings: Count,
   offset: u64,
   // The node for the next position.
   next: Int,
@@ -32,6 +36,8 @@ pub type Offsets {
   branches: List<Branch>,
   // A row of `suit_count` terms for each branch.
   terms: List<u64>,
+  // For each node, its first branch. A node's branches are in order, and end at the next one's.
+  branch_starts: List<Int>,
   // For each node, where its link for kind 0 would be.
   link_starts: List<Int>,
   // For each node, the branch that each kind of its group takes.
@@ -48,7 +54,14 @@ data Reached {
 // The census has to have a count that's in range.
 pub fn Offsets.new(census: Census, shapes: Shapes) -> Offsets {
   suit_count = census.positions.size
-  var offsets = Offsets { suit_count, branches: [], terms: [], link_starts: [], links: [] }
+  var offsets = Offsets {
+    suit_count,
+    branches: [],
+    terms: [],
+    branch_starts: [0],
+    link_starts: [],
+    links: [],
+  }
 
   // A position's nodes, by the shape that's left. They're built in the order they were reached.
   var level = Map.of_pairs([(shapes.whole(), Reached { node: 0, highest_shape: shapes.whole() })])
@@ -69,8 +82,10 @@ pub fn Offsets.new(census: Census, shapes: Shapes) -> Offsets {
 
         kind = kind_for(shapes, position.group, choice.shape)
         offsets.links[link_start + kind] = u32(offsets.branches.size)
-        offsets.add_branch(choice, next.node)
+        offsets.add_branch(choice, kind, next.node)
       }
+
+      offsets.branch_starts.push(offsets.branches.size)
     }
 
     node_count += next_level.size
@@ -80,9 +95,15 @@ pub fn Offsets.new(census: Census, shapes: Shapes) -> Offsets {
   offsets
 }
 
-fn Offsets.add_branch(edit self, choice: Choice, next: Int) {
+fn Offsets.add_branch(edit self, choice: Choice, kind: Int, next: Int) {
   scale = factorials[@suit_count]
-  @branches.push(Branch { offset: u64(choice.offset) * scale, next })
+  @branches.push(Branch {
+    kind,
+    holdings: choice.holdings,
+    offset: u64(choice.offset) * scale,
+    next,
+  })
+
   for at in 0..@suit_count {
     @terms.push(u64(choice.ways[at]) * (scale / factorials[at + 1]))
   }
@@ -101,6 +122,30 @@ pub fn Offsets.number(self, take keys: Keys) -> Size {
   }
 
   Int(sum / factorials[@suit_count])
+}
+
+// Undoes `number`. It returns the keys from high to low. The number has to be below the count.
+pub fn Offsets.sorted_keys(self, number: Size) -> Keys {
+  var keys = [0; max_suits], rest = u64(number) * factorials[@suit_count], node = 0
+  for at in 0..@suit_count {
+    first = @branch_starts[node]
+    choices = @branch_starts[node + 1] - first
+    branch = first + last_where(choices, choice => @branches[first + choice].offset <= rest)
+    rest -= @branches[branch].offset
+
+    terms = @terms[branch * @suit_count..][..@suit_count - at]
+    index = if terms[1..].all(term => term == 0) {
+      Int(rest / terms[0])
+    } else {
+      last_where(@branches[branch].holdings, index => polynomial(terms, u64(index)) <= rest)
+    }
+
+    rest -= polynomial(terms, u64(index))
+    keys[at] = key_of(@branches[branch].kind, index)
+    node = @branches[branch].next
+  }
+
+  keys
 }
 
 fn polynomial(terms: [u64], index: u64) -> u64 {

@@ -10,6 +10,7 @@
 
 import ./counts { Count, choose, count_bits, max_count, times }
 import ./decks { Cards, Deck, max_cards, max_suits }
+import ./search { last_where }
 import ./shapes { Round, Shapes }
 
 pub type Key = Int
@@ -30,6 +31,8 @@ data CardFacts {
   suit: SuitPosition,
   // The cards of the same suit and a lower rank.
   lower: Cards,
+  // The rest of the suit, including this card.
+  higher: Cards,
 }
 
 pub type Ranking {
@@ -40,28 +43,43 @@ pub type Ranking {
   // A row of `row_size` weights for each kind, by the place of the card that was added last.
   weights: List<Count>,
   row_size: Int,
+  // For each kind, the round of the card that was added last, if it has any.
+  last_rounds: List<Int?>,
+  // The first bit of each suit, in the order that sorting gives their groups' keys.
+  sorted_first_bits: List<Int>,
 }
 
 pub fn Ranking.new(deck: Deck, shapes: Shapes) -> Ranking {
   row_size = deck.suits.map(suit => Int(suit.ranks())).max() else panic("a deck has a suit")
-  var cards = [CardFacts { suit: 0, lower: 0 }; max_cards]
-  var empty_keys = [0; max_suits], weights = List<Count>()
+  var cards = [CardFacts { suit: 0, lower: 0, higher: 0 }; max_cards]
+  var empty_keys = [0; max_suits], weights = List<Count>(), last_rounds = List<Int?>()
   for group, suits in deck.groups() {
     ranks = deck.suits[suits[0]].ranks()
     for shape in 0..shapes.count {
       for place in 0..row_size { weights.push(weight(shapes, ranks, shape, place)) }
+      last_rounds.push(shapes.last_round(shape))
     }
 
     for suit in suits {
       empty_keys[suit] = key_of(kind_for(shapes, group, 0), 0)
       for rank in 0..ranks {
         lower = (deck.card(suit, rank) - 1) & deck.cards_of(suit)
-        cards[deck.first_bit(suit) + rank] = CardFacts { suit, lower }
+        higher = deck.cards_of(suit) ^ lower
+        cards[deck.first_bit(suit) + rank] = CardFacts { suit, lower, higher }
       }
     }
   }
 
-  Ranking { rounds: shapes.rounds, cards, empty_keys, weights, row_size }
+  sorted_first_bits = deck.groups().reversed().flat_map(suits => suits.map(s => deck.first_bit(s)))
+  Ranking {
+    rounds: shapes.rounds,
+    cards,
+    empty_keys,
+    weights,
+    row_size,
+    last_rounds,
+    sorted_first_bits,
+  }
 }
 
 // The weight of the card that completes a shape.
@@ -89,4 +107,41 @@ pub fn Ranking.keys(self, hand: [Cards]) -> Keys {
   }
 
   keys
+}
+
+// Writes the hand that has these keys, giving a group's highest key to its first suit.
+pub fn Ranking.write_hand(self, sorted_keys: Keys, edit hand: [Cards]) {
+  require hand.size == @rounds.size
+
+  // The card that was added last outweighs all the others, so it's the heaviest that the index has
+  // room for. That gives each card's place, from the last to the first.
+  hand.fill(0)
+  for at, first_bit in @sorted_first_bits {
+    var kind = kind_of(sorted_keys[at]), index = index_of(sorted_keys[at])
+    while @last_rounds[kind] is some(round) {
+      weights = @weights[kind * @row_size..][..@row_size]
+      place = last_where(weights.size, place => weights[place] <= index)
+      hand[round] |= u64(1) << (first_bit + place)
+      index -= weights[place]
+      kind -= @rounds[round].unit
+    }
+  }
+
+  var earlier: Cards = 0
+  for edit cards in hand {
+    cards = @places_to_ranks(cards, earlier)
+    earlier |= cards
+  }
+}
+
+// Opens a gap at each earlier card, from the lowest up. Adding bits to themselves moves them up
+// one.
+fn Ranking.places_to_ranks(self, places: Cards, earlier: Cards) -> Cards {
+  var cards = places, left = earlier
+  while left != 0 {
+    cards += cards & @cards[left.trailing_zeros()].higher
+    left &= left - 1
+  }
+
+  cards
 }

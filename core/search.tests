@@ -1,0 +1,5 @@
+test "it finds each boundary" {
+  for count in 1..=20 {
+    for last in 0..count { expect last_where(count, n => n <= last) == last }
+  }
+}
