@@ -49,6 +49,13 @@ test "the numbering is perfect for eight suits" {
   expect_perfect([Suit.plain(1); 8], [3, 2])
 }
 
+test "each number of suits has its own code, and all of it works" {
+  suits = List.filled(each(1..=8), Suit.plain(4))
+  if suits.size <= 5 { expect_perfect(suits, [2, 1]) }
+  expect_round_trips(suits, [3, 1], 1)
+  expect_round_trips([Suit.trump(5)] + suits[1..], [3, 1], 1)
+}
+
 type SmallSuit { ranks: Int where 1 <= it <= 3, is_trump: Bool }
 type SmallSuits = List<SmallSuit> where 1 <= it.size <= 4
 type SmallRound = Int where 0 <= it <= 2
@@ -94,12 +101,11 @@ fn expect_round_trips(suits: [Suit], rounds: [Size], seed: Int) {
 }
 
 test "the hands of real games go to a number and back" (seed: Int) {
-  expect_round_trips(Deck.standard().suits, [2, 3, 1, 1], seed)                   // Hold 'em
-  expect_round_trips(Deck.standard().suits, [2, 1, 1, 1, 1, 1], seed)             // Seven-card stud
-  expect_round_trips(Deck.standard(trump: 3).suits, [13], seed)                   // Bridge
-  expect_round_trips([:plain(6), :trump(7), :plain(6), :plain(5)], [5, 1], seed)  // Euchre
-
-  // Skat
+  // Hold 'em, seven-card stud, bridge, euchre and skat.
+  expect_round_trips(Deck.standard().suits, [2, 3, 1, 1], seed)
+  expect_round_trips(Deck.standard().suits, [2, 1, 1, 1, 1, 1], seed)
+  expect_round_trips(Deck.standard(trump: 3).suits, [13], seed)
+  expect_round_trips([:plain(6), :trump(7), :plain(6), :plain(5)], [5, 1], seed)
   expect_round_trips([:plain(7), :plain(7), :plain(7), :plain(7), :trump(4)], [10, 2], seed)
 }
 

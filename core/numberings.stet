@@ -2,7 +2,7 @@
 
 import ./census { Census }
 import ./counts { count_bits, too_many }
-import ./decks { Cards, Deck }
+import ./decks { Cards, Deck, max_suits }
 import ./offsets { Offsets }
 import ./ranking { Ranking }
 import ./shapes { Shapes, max_shapes }
@@ -69,7 +69,20 @@ pub fn Numbering.number(self, hand: [Cards]) -> Size fails BadHand {
   claim never allocates
 
   check_hand(hand, @rounds, @all_cards)
-  @offsets.number(@ranking.keys(hand))
+  match @deck.suits.size {
+    1 => @number_for<1>(hand)
+    2 => @number_for<2>(hand)
+    3 => @number_for<3>(hand)
+    4 => @number_for<4>(hand)
+    5 => @number_for<5>(hand)
+    6 => @number_for<6>(hand)
+    7 => @number_for<7>(hand)
+    else => @number_for<max_suits>(hand)
+  }
+}
+
+fn Numbering.number_for<suit_count>(self, hand: [Cards]) -> Size {
+  @offsets.number(@ranking.keys<suit_count>(hand))
 }
 
 // Returns a hand that has this number. It's always the same one of the hands that share it.
@@ -87,7 +100,20 @@ pub fn Numbering.write_hand(self, number: Size, edit hand: [Cards]) {
 
   claim never allocates
 
-  @ranking.write_hand(@offsets.sorted_keys(number), edit hand)
+  match @deck.suits.size {
+    1 => @write_hand_for<1>(number, edit hand)
+    2 => @write_hand_for<2>(number, edit hand)
+    3 => @write_hand_for<3>(number, edit hand)
+    4 => @write_hand_for<4>(number, edit hand)
+    5 => @write_hand_for<5>(number, edit hand)
+    6 => @write_hand_for<6>(number, edit hand)
+    7 => @write_hand_for<7>(number, edit hand)
+    else => @write_hand_for<max_suits>(number, edit hand)
+  }
+}
+
+fn Numbering.write_hand_for<suit_count>(self, number: Size, edit hand: [Cards]) {
+  @ranking.write_hand(@offsets.sorted_keys<suit_count>(number), edit hand)
 }
 
 fn check_hand(hand: [Cards], rounds: [Size], all_cards: Cards) fails BadHand {

@@ -11,37 +11,39 @@
 //
 // A scaled number is at most 8! * 2^48, which fits in a u64.
 
-import ./census { Census, Choice }
+import ./census { Census, Choice, Position }
 import ./counts { Count }
 import ./decks { max_suits }
-import ./ranking { Keys, index_of, key_of, kind_for, kind_of }
+import ./ranking { Key, index_of, key_of, kind_for, kind_of }
 import ./search { last_where }
 import ./shapes { Shapes }
 
 const factorials: [u64; max_suits + 1] = [1, 1, 2, 6, 24, 120, 720, 5_040, 40_320]
 
-// Fills the links that no hand follows. It's out of range, so following one would panic.
-const no_branch = u32.max_value()
+data Branch { kind: u16, next_node: u32, holdings: Count }
 
-data Branch {
-  kind: Int,
-  holdings: Count,
-  offset: u64,
-  // The node for the next position.
-  next: Int,
+// What numbering a hand needs from a node and a kind, so that each position waits for one load.
+data Link {
+  branch: u32,
+  // Where the next node's link for kind 0 would be.
+  next_links: i32,
 }
 
+// Fills the links that no hand follows. Its branch is out of range, so following one would panic.
+const dead_end = Link { branch: u32.max_value(), next_links: 0 }
+
 pub type Offsets {
-  suit_count: Int,
-  branches: List<Branch>,
-  // A row of `suit_count` terms for each branch.
-  terms: List<u64>,
-  // For each node, its first branch. A node's branches are in order, and end at the next one's.
-  branch_starts: List<Int>,
-  // For each node, where its link for kind 0 would be.
-  link_starts: List<Int>,
-  // For each node, the branch that each kind of its group takes.
-  links: List<u32>,
+  // Each node's first branch. Its branches are in order, and end where the next node's start.
+  branch_starts: List<u32> = [0],
+  branches: List<Branch> = [],
+  // Each branch's offset.
+  offsets: List<u64> = [],
+  // For each branch, a row with as many terms as there are suits.
+  terms: List<u64> = [],
+  // A row for each node before the last position, with a link for each kind of its group.
+  links: List<Link> = [],
+  // Where the first node's link for kind 0 would be.
+  first_links: Int,
 }
 
 // A node that's yet to be built.
@@ -53,39 +55,32 @@ data Reached {
 
 // The census has to have a count that's in range.
 pub fn Offsets.new(census: Census, shapes: Shapes) -> Offsets {
-  suit_count = census.positions.size
-  var offsets = Offsets {
-    suit_count,
-    branches: [],
-    terms: [],
-    branch_starts: [0],
-    link_starts: [],
-    links: [],
-  }
+  var offsets = Offsets { first_links: links_of(0, census.positions[0], shapes) }
 
   // A position's nodes, by the shape that's left. They're built in the order they were reached.
   var level = Map.of_pairs([(shapes.whole(), Reached { node: 0, highest_shape: shapes.whole() })])
   var node_count = 1
   for at, position in census.positions {
-    has_same_group_next = census.positions.get(at + 1)?.group == position.group
+    next_position = census.positions.get(at + 1)
     var next_level = Map<Int, Reached>()
     for left, reached in level {
-      link_start = offsets.links.size - kind_for(shapes, position.group, 0)
-      offsets.link_starts.push(link_start)
-      offsets.links.grow_by(shapes.count, no_branch)
+      if next_position is not none { offsets.links.grow_by(shapes.count, dead_end) }
       for choice in position.choices[left] {
         if choice.shape > reached.highest_shape { break }
         unreached = Reached { node: node_count + next_level.size, highest_shape: 0 }
         edit next = next_level.get_or_insert(left - choice.shape, unreached)
-        bound = if has_same_group_next { choice.shape } else { shapes.whole() }
+        bound = if next_position?.group == position.group { choice.shape } else { shapes.whole() }
         next.highest_shape = max(next.highest_shape, bound)
 
         kind = kind_for(shapes, position.group, choice.shape)
-        offsets.links[link_start + kind] = u32(offsets.branches.size)
-        offsets.add_branch(choice, kind, next.node)
+        branch = offsets.add_branch(choice, kind, next.node, census.positions.size)
+        if next_position is some(following) {
+          link = Link { branch, next_links: links_of(next.node, following, shapes) }
+          offsets.links[links_of(reached.node, position, shapes) + kind] = link
+        }
       }
 
-      offsets.branch_starts.push(offsets.branches.size)
+      offsets.branch_starts.push(u32(offsets.branches.size))
     }
 
     node_count += next_level.size
@@ -95,70 +90,85 @@ pub fn Offsets.new(census: Census, shapes: Shapes) -> Offsets {
   offsets
 }
 
-fn Offsets.add_branch(edit self, choice: Choice, kind: Int, next: Int) {
-  scale = factorials[@suit_count]
-  @branches.push(Branch {
-    kind,
-    holdings: choice.holdings,
-    offset: u64(choice.offset) * scale,
-    next,
-  })
-
-  for at in 0..@suit_count {
-    @terms.push(u64(choice.ways[at]) * (scale / factorials[at + 1]))
-  }
+// Where a node's link for kind 0 would be, given that its row starts with its group's first kind.
+fn links_of(node: Int, position: Position, shapes: Shapes) -> i32 {
+  i32(node * shapes.count - kind_for(shapes, position.group, 0))
 }
 
-// The keys have to be those of a hand that could be dealt.
-pub fn Offsets.number(self, take keys: Keys) -> Size {
-  sort_from_high(edit keys, @suit_count)
-
-  var sum: u64 = 0, node = 0
-  for at in 0..@suit_count {
-    branch = @links[@link_starts[node] + kind_of(keys[at])]
-    terms = @terms[branch * @suit_count..][..@suit_count - at]
-    sum += @branches[branch].offset + polynomial(terms, u64(index_of(keys[at])))
-    node = @branches[branch].next
+fn Offsets.add_branch(edit self, choice: Choice, kind: Int, next: Int, suit_count: Int) -> u32 {
+  scale = factorials[suit_count]
+  @branches.push(Branch { kind: u16(kind), next_node: u32(next), holdings: choice.holdings })
+  @offsets.push(u64(choice.offset) * scale)
+  for at in 0..suit_count {
+    @terms.push(u64(choice.ways[at]) * (scale / factorials[at + 1]))
   }
 
-  Int(sum / factorials[@suit_count])
+  u32(@branches.size - 1)
+}
+
+// The next two functions take the number of suits as a constant. Their loops then unroll, the keys
+// stay in registers, and dividing by the scale is a multiplication.
+
+// The keys have to be those of a hand that could be dealt.
+pub inline fn Offsets.number<suit_count>(self, keys: [Key; suit_count]) -> Size {
+  sorted = sorted_from_high(keys)
+  var sum: u64 = 0, links = @first_links
+  for at in 0..suit_count - 1 {
+    link = @links[links + kind_of(sorted[at])]
+    branch = Int(link.branch)
+    terms = @terms[branch * suit_count..][..suit_count - at]
+    sum += @offsets[branch] + polynomial(terms, index_of(sorted[at]))
+    links = link.next_links
+  }
+
+  // The last suit has whatever shape is left, so its share is just its index.
+  Int(sum / factorials[suit_count]) + index_of(sorted[suit_count - 1])
 }
 
 // Undoes `number`. It returns the keys from high to low. The number has to be below the count.
-pub fn Offsets.sorted_keys(self, number: Size) -> Keys {
-  var keys = [0; max_suits], rest = u64(number) * factorials[@suit_count], node = 0
-  for at in 0..@suit_count {
-    first = @branch_starts[node]
-    choices = @branch_starts[node + 1] - first
-    branch = first + last_where(choices, choice => @branches[first + choice].offset <= rest)
-    rest -= @branches[branch].offset
+pub inline fn Offsets.sorted_keys<suit_count>(self, number: Size) -> [Key; suit_count] {
+  var keys = [0; suit_count], rest = u64(number) * factorials[suit_count], node = 0
+  for at in 0..suit_count - 1 {
+    first = Int(@branch_starts[node])
+    offsets = @offsets[first..@branch_starts[node + 1]]
+    branch = first + last_where(offsets.size, choice => offsets[choice] <= rest)
+    rest -= @offsets[branch]
 
-    terms = @terms[branch * @suit_count..][..@suit_count - at]
-    index = if terms[1..].all(term => term == 0) {
-      Int(rest / terms[0])
-    } else {
-      last_where(@branches[branch].holdings, index => polynomial(terms, u64(index)) <= rest)
-    }
-
-    rest -= polynomial(terms, u64(index))
+    terms = @terms[branch * suit_count..][..suit_count - at]
+    index = highest_index(terms, @branches[branch].holdings, rest)
+    rest -= polynomial(terms, index)
     keys[at] = key_of(@branches[branch].kind, index)
-    node = @branches[branch].next
+    node = @branches[branch].next_node
   }
 
+  last_kind = @branches[@branch_starts[node]].kind
+  keys[suit_count - 1] = key_of(last_kind, Int(rest / factorials[suit_count]))
   keys
 }
 
-fn polynomial(terms: [u64], index: u64) -> u64 {
+inline fn polynomial(terms: [u64], index: Int) -> u64 {
   var value: u64 = 0
-  for at, term in reverse terms { value = (value + term) * (index + u64(at)) }
+  for at, term in reverse terms { value = (value + term) * u64(index + at) }
   value
 }
 
+// The highest index whose polynomial is at most `limit`.
+inline fn highest_index(terms: [u64], holdings: Count, limit: u64) -> Int {
+  // Usually no other suit can have the same shape, and the polynomial is a straight line.
+  if terms[1..].all(term => term == 0) { return Int(limit / terms[0]) }
+  last_where(holdings, index => polynomial(terms, index) <= limit)
+}
+
 // A sorting network, since the order of a hand's suits is too random for a branch to predict.
-fn sort_from_high(edit keys: Keys, count: Int) {
-  for end in 1..count {
-    for at in reverse 0..end {
-      (keys[at], keys[at + 1]) = (max(keys[at], keys[at + 1]), min(keys[at], keys[at + 1]))
+inline fn sorted_from_high<n>(keys: [Key; n]) -> [Key; n] {
+  var sorted = copy keys
+  for pass in 0..n {
+    for at in 0..n - 1 {
+      if at % 2 != pass % 2 { continue }
+      (a, b) = (sorted[at], sorted[at + 1])
+      (sorted[at], sorted[at + 1]) = (max(a, b), min(a, b))
     }
   }
+
+  sorted
 }

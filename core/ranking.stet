@@ -15,9 +15,6 @@ import ./shapes { Round, Shapes }
 
 pub type Key = Int
 
-// A key for each suit, by its position in the deck. Any after those are unused.
-pub type Keys = [Key; max_suits]
-
 pub fn key_of(kind: Int, index: Int) -> Key { (kind << count_bits) + index }
 pub fn kind_of(key: Key) -> Int { key >> count_bits }
 pub fn index_of(key: Key) -> Int { key & (max_count - 1) }
@@ -39,7 +36,7 @@ pub type Ranking {
   rounds: List<Round>,
   cards: [CardFacts; max_cards],
   // The keys of a hand with no cards.
-  empty_keys: Keys,
+  empty_keys: [Key; max_suits],
   // A row of `row_size` weights for each kind, by the place of the card that was added last.
   weights: List<Count>,
   row_size: Int,
@@ -89,10 +86,11 @@ fn weight(shapes: Shapes, ranks: Int, shape: Int, place: Int) -> Count {
 }
 
 // Returns each suit's key. The hand has to be one that could be dealt.
-pub fn Ranking.keys(self, hand: [Cards]) -> Keys {
+pub inline fn Ranking.keys<suit_count>(self, hand: [Cards]) -> [Key; suit_count] {
   require hand.size == @rounds.size
 
-  var keys = @empty_keys, earlier: Cards = 0
+  var keys = [0; suit_count], earlier: Cards = 0
+  keys.copy_from(@empty_keys[..suit_count])
   for at, round in @rounds {
     var left = hand[at]
     while left != 0 {
@@ -110,7 +108,7 @@ pub fn Ranking.keys(self, hand: [Cards]) -> Keys {
 }
 
 // Writes the hand that has these keys, giving a group's highest key to its first suit.
-pub fn Ranking.write_hand(self, sorted_keys: Keys, edit hand: [Cards]) {
+pub fn Ranking.write_hand(self, sorted_keys: [Key], edit hand: [Cards]) {
   require hand.size == @rounds.size
 
   // The card that was added last outweighs all the others, so it's the heaviest that the index has

@@ -6,8 +6,8 @@ test "a suit's index, worked by hand" {
 
   // Ranks 1 and 3 weigh choose(1, 1) + choose(3, 2). Rank 4 is then in place 2 of the three that
   // are left, and each place stands for the ten pairs that the first round could have given.
-  keys = ranking.keys([deck.card(1, 1) | deck.card(1, 3), deck.card(1, 4)])
-  expect keys[..2] == [key_of(0, 0), key_of(5, 1 + 3 + 2 * 10)]
+  keys = ranking.keys<2>([deck.card(1, 1) | deck.card(1, 3), deck.card(1, 4)])
+  expect keys == [key_of(0, 0), key_of(5, 1 + 3 + 2 * 10)]
 }
 
 test "the holdings of one shape have the indexes from 0 up, once each" {
@@ -16,7 +16,7 @@ test "the holdings of one shape have the indexes from 0 up, once each" {
   shapes = try Shapes.of(sizes)
   ranking = Ranking(deck, shapes)
 
-  keys = plain.all_hands(deck.cards_of(1), sizes).map(hand => ranking.keys(hand)[1])
+  keys = plain.all_hands(deck.cards_of(1), sizes).map(hand => ranking.keys<2>(hand)[1])
   kind = kind_for(shapes, 1, shapes.whole())
   expect keys.size == shapes.holdings(shapes.whole(), 6)
   expect keys.sorted() == List.filled_by(keys.size, index => key_of(kind, index))
@@ -25,6 +25,6 @@ test "the holdings of one shape have the indexes from 0 up, once each" {
 test "a holding has the same key in each suit of its group, and another in trumps" {
   deck = Deck.standard(trump: 2)
   ranking = Ranking(deck, try Shapes.of([1, 1]))
-  keys = [0, 1, 2, 3].map(suit => ranking.keys([deck.card(suit, 7), deck.card(suit, 9)])[suit])
+  keys = [0, 1, 2, 3].map(suit => ranking.keys<4>([deck.card(suit, 7), deck.card(suit, 9)])[suit])
   expect keys[0] == keys[1] and keys[0] == keys[3] and keys[0] != keys[2]
 }

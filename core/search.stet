@@ -8,7 +8,7 @@ pub inline fn last_where(count: Int, passes: fn(Int) -> Bool) -> Int {
   var found = 0, left = count
   while left > 1 {
     half = left / 2
-    found += half * Int(passes(found + half))
+    found = if passes(found + half) { found + half } else { found }
     left -= half
   }
 
