@@ -119,6 +119,29 @@ test "hands at the limits go to a number and back" {
   expect_round_trips([Suit.plain(8); 4], [1; 10], 1)  // The most shapes
 }
 
+test "as_dealt is a swap that turns the numbered hand into the player's" (seed: Int) {
+  suits: List<Suit> = each(Deck.standard().suits, Deck.standard(trump: 1).suits, [
+    :plain(3),
+    :plain(4),
+    :trump(3),
+    :plain(3),
+    :plain(4),
+  ])
+
+  deck = Deck(suits)
+  numbering = Numbering(deck, [2, 2])
+  var rng = random.new(seed)
+  hand = plain.deal(suits, numbering.rounds, edit rng)
+  numbered = numbering.hand(numbering.number(hand))
+  expect numbered.map(cards => numbering.as_dealt(cards, hand)) == hand
+
+  // One swap accounts for every card, even those that aren't in the hand.
+  singles = List.filled_by(deck.size(), card => u64(1) << card)
+  renamed = singles.map(card => numbering.as_dealt(card, hand))
+  expect plain.all_swaps(suits).any(swap => plain.swapped(suits, swap, singles) == renamed)
+  expect singles.map(card => numbering.as_dealt(card, numbered)) == singles
+}
+
 test "write_hand replaces whatever was there" {
   numbering = Numbering(Deck.standard(), [2, 3])
   var hand = [u64.max_value(); 2]
@@ -142,6 +165,7 @@ test "a hand that couldn't be dealt is refused" {
   expect numbering.number([0b11, 0]) fails :wrong_size(1)
   expect numbering.number([0b11, 0b10]) fails :dealt_twice(1)
   expect numbering.number([0b11, 1 << 52]) fails :not_in_deck(1)
+  expect numbering.as_dealt(0b1, [0b11, 0b10]) fails :dealt_twice(1)
 }
 
 test "a deal that can't be numbered is refused" {

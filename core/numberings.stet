@@ -116,6 +116,27 @@ fn Numbering.write_hand_for<suit_count>(self, number: Size, edit hand: [Cards]) 
   @ranking.write_hand(@offsets.sorted_keys<suit_count>(number), edit hand)
 }
 
+// Advice that names cards or suits is worked out for the hand that `hand` returns, and a player's
+// hand may have its suits swapped. This takes cards in the former's suits, and returns the cards
+// that play their part for the player.
+pub fn Numbering.as_dealt(self, cards: Cards, hand: [Cards]) -> Cards fails BadHand {
+  require cards & ~@all_cards == 0
+
+  claim fails == not could_be_dealt(hand, @rounds, @all_cards)
+
+  check_hand(hand, @rounds, @all_cards)
+  keys = @ranking.keys<max_suits>(hand)
+  sorted_suits = List.filled_by(@deck.suits.size, suit => suit).sorted_by(suit => -keys[suit])
+  var dealt: Cards = 0
+  for at, suit in sorted_suits {
+    first_bit = @deck.first_bit(suit)
+    ranks = (cards >> @ranking.sorted_first_bits[at]) & (@deck.cards_of(suit) >> first_bit)
+    dealt |= ranks << first_bit
+  }
+
+  dealt
+}
+
 fn check_hand(hand: [Cards], rounds: [Size], all_cards: Cards) fails BadHand {
   claim fails == not could_be_dealt(hand, rounds, all_cards)
 

@@ -43,7 +43,7 @@ pub type Ranking {
   // For each kind, the round of the card that was added last, if it has any.
   last_rounds: List<Int?>,
   // The first bit of each suit, in the order that sorting gives their groups' keys.
-  sorted_first_bits: List<Int>,
+  pub readonly sorted_first_bits: List<Int>,
 }
 
 pub fn Ranking.new(deck: Deck, shapes: Shapes) -> Ranking {
