@@ -2,8 +2,10 @@
 
 pub module
 
+import ./core/advice
 import ./core/decks
 import ./core/numberings
+import ./core/packing
 
 pub type RankCount = decks.RankCount
 
@@ -15,3 +17,6 @@ pub type BadDeck = decks.BadDeck
 pub type Numbering = numberings.Numbering
 pub type BadDeal = numberings.BadDeal
 pub type BadHand = numberings.BadHand
+
+pub type AdviceTable = advice.AdviceTable
+pub type Width = packing.Width
