@@ -7,9 +7,8 @@ import ./core/decks
 import ./core/numberings
 import ./core/packing
 
-pub type RankCount = decks.RankCount
-
 pub type Cards = decks.Cards
+pub type RankCount = decks.RankCount
 pub type Suit = decks.Suit
 pub type Deck = decks.Deck
 pub type BadDeck = decks.BadDeck
@@ -18,5 +17,7 @@ pub type Numbering = numberings.Numbering
 pub type BadDeal = numberings.BadDeal
 pub type BadHand = numberings.BadHand
 
-pub type AdviceTable = advice.AdviceTable
 pub type Width = packing.Width
+pub type AdviceTable = advice.AdviceTable
+pub type AdviceView = advice.AdviceView
+pub type BadTable = advice.BadTable

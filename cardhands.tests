@@ -174,3 +174,24 @@ test "a deal that can't be numbered is refused" {
   expect Numbering(Deck.standard(), [1; 11]) fails :too_many_rounds
   expect Numbering(Deck.standard(), [13, 13]) fails :too_many_hands
 }
+
+// Shipped tables rely on these. If they have to change, so does the signature in core/advice.stet.
+test "numbers stay as they were" {
+  expect fingerprint(Deck.standard(), [2, 3, 1, 1]) == 14861603311180091313
+  expect fingerprint(Deck.standard(trump: 1), [13]) == 10574371416593655991
+  expect fingerprint(Deck([:plain(6), :trump(7), :plain(5), :plain(6), :plain(5)]), [5, 1])
+    == 17370259110388851202
+}
+
+// A hash of the hands that some evenly spread numbers stand for.
+fn fingerprint(deck: Deck, rounds: [Size]) -> u64 {
+  numbering = Numbering(deck, rounds)
+  var hash: u64 = 0
+  for step in 0..1_000 {
+    for cards in numbering.hand(step * numbering.count / 1_000) {
+      hash = hash *% 1_000_003 +% cards
+    }
+  }
+
+  hash
+}

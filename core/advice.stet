@@ -1,19 +1,56 @@
 // Tables of advice, with a slot for each number of a numbering.
+//
+// A table's bytes are its packed slots, and then a label that says what they're for. The label is
+// last so that it also serves as the spare bytes that packing.stet needs.
+//
+//   1 byte each  each round's number of cards
+//   1 byte each  each suit's number of ranks, plus 128 for a trump suit
+//   8 bytes      the number of rounds, lowest byte first
+//   1 byte       the number of suits
+//   1 byte       the width of a slot, in bits
+//   6 bytes      "HANDS1"
+//
+// There's no checksum, so a flipped bit in a slot gives wrong advice.
 
 import ./numberings { Numbering }
 import ./packing { Width, packed_size }
+
+// Its digit has to change whenever any hand's number does, or old tables would be misread.
+const signature = "HANDS1"
+
+pub type BadTable = not_a_table | other_numbering | wrong_size
+
+BadTable is Shown {
+  fn text(self) -> Text {
+    match self {
+      :not_a_table => "this isn't an advice table that this version can read"
+      :other_numbering => "the advice table is for another deck or pattern of deals"
+      :wrong_size => "the advice table doesn't have one slot for each hand"
+    }
+  }
+}
 
 // A table to fill. Each slot starts as 0.
 pub type AdviceTable {
   // The number of slots.
   pub readonly count: Size,
   pub readonly width: Width,
-  bytes: List<u8>,
+  // The table as it's shipped.
+  pub readonly bytes: List<u8>,
 }
 
 // Makes a table with `width` bits of advice for each hand.
 pub fn AdviceTable.new(numbering: Numbering, width: Width) -> AdviceTable {
-  bytes = List.filled(packed_size(numbering.count, width) + 7, u8(0))
+  label = label_for(numbering, width)
+  slots_size = packed_size(numbering.count, width)
+  var bytes = List.filled(slots_size + label.size, u8(0))
+  bytes[slots_size..].copy_from(label)
+  AdviceTable { count: numbering.count, width, bytes }
+}
+
+// Takes over the bytes of a table that was made for this numbering.
+pub fn AdviceTable.open(numbering: Numbering, take bytes: List<u8>) -> AdviceTable fails BadTable {
+  width = checked_width(numbering, bytes)
   AdviceTable { count: numbering.count, width, bytes }
 }
 
@@ -28,4 +65,45 @@ pub fn AdviceTable.set(edit self, number: Size, advice: u32) {
   require number < @count, u64(advice) >> @width == 0
 
   packing.store(edit @bytes, number, @width, advice)
+}
+
+// A table that's read where it lies, such as one that's embedded in the game.
+pub type AdviceView { pub readonly count: Size, pub readonly width: Width, bytes: [u8] }
+
+// Borrows the bytes of a table that was made for this numbering.
+pub fn AdviceView.open(numbering: Numbering, bytes: [u8]) -> AdviceView fails BadTable {
+  from bytes
+
+  AdviceView { count: numbering.count, width: checked_width(numbering, bytes), bytes }
+}
+
+pub fn AdviceView.get(self, number: Size) -> u32 {
+  require number < @count
+
+  packing.load(@bytes, number, @width)
+}
+
+// Checks that the bytes are a table for this numbering, and returns the width of its slots.
+fn checked_width(numbering: Numbering, bytes: [u8]) -> Width fails BadTable {
+  unsigned = bytes.strip_suffix(signature) else fail :not_a_table
+  width_byte = unsigned.last() else fail :not_a_table
+  width = Width.of(width_byte) else fail :not_a_table
+  slots = bytes.strip_suffix(label_for(numbering, width)) else fail :other_numbering
+  if slots.size != packed_size(numbering.count, width) { fail :wrong_size }
+  width
+}
+
+fn label_for(numbering: Numbering, width: Width) -> List<u8> {
+  var label = numbering.rounds.map(size => u8(size))
+  for suit in numbering.deck.suits {
+    label.push(match suit {
+      :plain(ranks) => u8(ranks)
+      :trump(ranks) => u8(128 + ranks)
+    })
+  }
+
+  label.put_le64(u64(numbering.rounds.size))
+  label.extend([u8(numbering.deck.suits.size), u8(width)])
+  label.extend(signature)
+  label
 }

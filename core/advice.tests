@@ -17,4 +17,63 @@ test "each slot keeps its own advice, at every width" {
       expect List.filled_by(169, slot => advice.get(slot)) == model
     }
   }
+
+  view = AdviceView.open(numbering, advice.bytes)
+  reopened = AdviceTable.open(numbering, advice.bytes)
+  expect view.width == width and reopened.width == width
+  expect List.filled_by(view.count, slot => view.get(slot)) == model
+  expect List.filled_by(reopened.count, slot => reopened.get(slot)) == model
+}
+
+test "the format, worked by hand" {
+  var advice = AdviceTable(Numbering(Deck([:plain(2), :trump(1)]), [1, 0]), 3)
+  for number, value in [u32(6), 1, 4] { advice.set(number, value) }
+  slots = [u8(0b00_001_110), 0b1]
+  expect advice.bytes == concat([slots, [1, 0], [2, 129], u64(2).le_bytes(), [2, 3], "HANDS1"])
+}
+
+test "a table for another deck or deal is refused, even if it has as many slots" {
+  numberings = [
+    Numbering(Deck.standard(trump: 0), [2, 1]),
+    Numbering(Deck.standard(trump: 1), [2, 1]),
+    Numbering(Deck.standard(trump: 0), [1, 2]),
+    Numbering(Deck.standard(trump: 0), [0, 2, 1]),
+  ]
+
+  for i, made_for in numberings {
+    advice = AdviceTable(made_for, 4)
+    for j, reader in numberings {
+      expect reader.count == made_for.count
+      if i == j {
+        expect AdviceView.open(reader, advice.bytes) succeeds
+      } else {
+        expect AdviceView.open(reader, advice.bytes) fails :other_numbering
+        expect AdviceTable.open(reader, advice.bytes) fails :other_numbering
+      }
+    }
+  }
+}
+
+test "a table that has lost or gained bytes is refused" {
+  numbering = Numbering(Deck.standard(), [2])
+  bytes = AdviceTable(numbering, 3).bytes
+  for size in 0..bytes.size {
+    expect AdviceView.open(numbering, bytes[..size]) fails :not_a_table
+    expect AdviceView.open(numbering, bytes[size + 1..]) fails _
+  }
+
+  expect AdviceView.open(numbering, bytes[1..]) fails :wrong_size
+  expect AdviceView.open(numbering, [u8(0)] + bytes) fails :wrong_size
+}
+
+test "a table with any other width in its label is refused" {
+  numbering = Numbering(Deck.standard(), [2])
+  var bytes = copy AdviceTable(numbering, 3).bytes
+  width: u8 = each(0, 2, 4, 33, 255)
+  bytes[bytes.size - 7] = width
+  if 1 <= width <= 32 {
+    expect AdviceView.open(numbering, bytes) fails :wrong_size
+  } else {
+    expect AdviceView.open(numbering, bytes) fails :not_a_table
+  }
 }
