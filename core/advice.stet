@@ -13,7 +13,7 @@
 // There's no checksum, so a flipped bit in a slot gives wrong advice.
 
 import ./numberings { Numbering }
-import ./packing { Width, packed_size }
+import ./packing { Width, has_room, packed_size }
 
 // Its digit has to change whenever any hand's number does, or old tables would be misread.
 const signature = "HANDS1"
@@ -38,6 +38,7 @@ pub type AdviceTable {
   // The table as it's shipped.
   pub readonly bytes: List<u8>,
 }
+  claim has_room(@bytes.size, @count, @width)
 
 // Makes a table with `width` bits of advice for each hand.
 pub fn AdviceTable.new(numbering: Numbering, width: Width) -> AdviceTable {
@@ -57,6 +58,8 @@ pub fn AdviceTable.open(numbering: Numbering, take bytes: List<u8>) -> AdviceTab
 pub fn AdviceTable.get(self, number: Size) -> u32 {
   require number < @count
 
+  claim never panics
+
   packing.load(@bytes, number, @width)
 }
 
@@ -64,11 +67,19 @@ pub fn AdviceTable.get(self, number: Size) -> u32 {
 pub fn AdviceTable.set(edit self, number: Size, advice: u32) {
   require number < @count, u64(advice) >> @width == 0
 
+  claim never panics
+  claim @count == old @count and @width == old @width
+  claim @get(number) == advice
+  claim every other in 0..@count { other == number or @get(other) == (old self).get(other) } by {
+    packing.slots_are_apart(number, other, @width, old @bytes, @bytes)
+  }
+
   packing.store(edit @bytes, number, @width, advice)
 }
 
 // A table that's read where it lies, such as one that's embedded in the game.
 pub type AdviceView { pub readonly count: Size, pub readonly width: Width, bytes: [u8] }
+  claim has_room(@bytes.size, @count, @width)
 
 // Borrows the bytes of a table that was made for this numbering.
 pub fn AdviceView.open(numbering: Numbering, bytes: [u8]) -> AdviceView fails BadTable {
@@ -79,6 +90,8 @@ pub fn AdviceView.open(numbering: Numbering, bytes: [u8]) -> AdviceView fails Ba
 
 pub fn AdviceView.get(self, number: Size) -> u32 {
   require number < @count
+
+  claim never panics
 
   packing.load(@bytes, number, @width)
 }
