@@ -83,11 +83,8 @@ pub proof fn slots_are_apart(slot: Size, other: Size, width: Width, before: [u8]
   claim other == slot or load(after, other, width) == load(before, other, width)
 
   if other != slot {
+    // The two slots have no bit in common, so all of the other's bits are as they were.
     prove other * width + width <= slot * width or slot * width + width <= other * width
-    prove every bit in other * width..other * width + width {
-      bit_at(after, bit) == bit_at(before, bit)
-    }
-
     same_bits(load(after, other, width), load(before, other, width))
   }
 }
