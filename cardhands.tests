@@ -109,6 +109,26 @@ test "the hands of real games go to a number and back" (seed: Int) {
   expect_round_trips([:plain(7), :plain(7), :plain(7), :plain(7), :trump(4)], [10, 2], seed)
 }
 
+test "the hands of any deck and deal go to a number and back" (seed: Int) {
+  var rng = random.new(seed)
+  suit_count = rng.between(1, 8)
+  longest = rng.between(1, 64 / suit_count)
+  suits = List.filled_by(suit_count, _ => {
+    ranks = if rng.chance(0.7) { longest } else { rng.between(1, longest) }
+    if rng.chance(0.2) { Suit.trump(ranks) } else { :plain(ranks) }
+  })
+
+  // No eight cards make too many hands, however they're dealt.
+  var rounds = List<Size>(), left = min(8, plain.card_count(suits))
+  for _ in 0..rng.between(1, 5) {
+    size = rng.between(0, left)
+    rounds.push(size)
+    left -= size
+  }
+
+  expect_round_trips(suits, rounds, seed)
+}
+
 test "hands at the limits go to a number and back" {
   set_time_limit(120s)
   expect_round_trips([:plain(64)], [15], 1)     // Over half of the most hands, all in one suit

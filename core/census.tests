@@ -1,4 +1,4 @@
-import ./counts { too_many }
+import ./counts { choose, too_many }
 import ./decks { Suit }
 
 fn count(deck: Deck, sizes: [Size]) -> Count {
@@ -34,4 +34,21 @@ test "a count that's out of range isn't mistaken for a smaller one" {
   expect count(Deck.standard(), [13, 13]) == too_many
   expect count(Deck([:plain(64)]), [32]) == too_many
   expect count(Deck([:plain(64)]), [62]) == 2_016
+}
+
+// By Burnside's lemma, the count is the mean over all swaps of how many hands a swap leaves alone.
+// Such a hand has the same ranks in the suits that trade places.
+test "with a trump suit, the count agrees with Burnside's lemma" {
+  size = each(0..=13)
+  var kept_by_pair = 0, kept_by_cycle = 0
+  for ranks in 0..=size / 2 {
+    kept_by_pair += choose(13, ranks) * choose(26, size - 2 * ranks)
+  }
+
+  for ranks in 0..=size / 3 {
+    kept_by_cycle += choose(13, ranks) * choose(13, size - 3 * ranks)
+  }
+
+  expect 6 * count(Deck.standard(trump: 2), [size])
+    == choose(52, size) + 3 * kept_by_pair + 2 * kept_by_cycle
 }

@@ -1,0 +1,70 @@
+// Checks every deal of hold 'em's flop, and fills and reads a table for the turn.
+
+import cardhands { AdviceTable, AdviceView, Cards, Deck, Numbering }
+
+// Calls visit with every set of this many cards of the standard deck.
+fn each_set<E>(size: Int, visit: fn(Cards) fails E) fails E {
+  var cards = (u64(1) << size) - 1
+  while cards < 1 << 52 {
+    visit(cards)
+
+    // The next higher number with as many bits set.
+    carried = cards + (u64(1) << cards.trailing_zeros())
+    cards = carried | ((cards ^ carried) >> (cards.trailing_zeros() + 2))
+  }
+}
+
+// What each suit holds in the two rounds, with the suits from `first_plain` on in sorted order. Two
+// hands agree on this exactly when swapping those suits turns one into the other.
+fn holdings(hole: Cards, flop: Cards, first_plain: Int) -> [u64; 4] {
+  var suits = [u64(0); 4]
+  for suit in 0..4 {
+    suits[suit] = (((hole >> (13 * suit)) & 0x1fff) << 13) | ((flop >> (13 * suit)) & 0x1fff)
+  }
+
+  suits[first_plain..].sort()
+  suits
+}
+
+fn check_flop(deck: Deck, first_plain: Int) {
+  numbering = Numbering(deck, [2, 3])
+  expected = List.filled_by(numbering.count, number => {
+    hand = numbering.hand(number)
+    if numbering.number(hand) != number { panic("hand {number} has another number") }
+    holdings(hand[0], hand[1], first_plain)
+  })
+
+  if Set.of(expected).size != expected.size { panic("swapped hands have different numbers") }
+
+  var deals = 0
+  each_set(2, hole => each_set(3, flop => {
+    if hole & flop != 0 { return }
+    deals += 1
+    if expected[numbering.number([hole, flop])] != holdings(hole, flop, first_plain) {
+      panic("{hole} and {flop} share a number with a different hand")
+    }
+  }))
+
+  if deals != 25_989_600 { panic("only {deals} deals were tried") }
+}
+
+fn advice_for(number: Size) -> u32 { u32(number % 2_039) }
+
+fn check_turn_table() {
+  numbering = Numbering(Deck.standard(), [2, 3, 1])
+  var advice = AdviceTable(numbering, 11)
+  for number in reverse 0..numbering.count { advice.set(number, advice_for(number)) }
+
+  // 55,190,538 slots of 11 bits, and a label of 23 bytes.
+  if advice.bytes.size != 75_886_990 + 23 { panic("the table has {advice.bytes.size} bytes") }
+  view = AdviceView.open(numbering, advice.bytes)
+  for number in 0..view.count {
+    if view.get(number) != advice_for(number) { panic("slot {number} changed") }
+  }
+}
+
+fn main() {
+  check_flop(Deck.standard(), 0)
+  check_flop(Deck.standard(trump: 0), 1)
+  check_turn_table()
+}
