@@ -18,3 +18,11 @@
 5. I read the advice that I stored, and storing advice for one hand never changes another's.
 6. A table that I shipped means the same when it's read. A table that was made for another deck or
    pattern of deals is refused.
+
+## Other rules
+- A hand's number stays the same from one version to the next. If that ever has to change, so does
+  the signature at the end of a table, and old tables are refused.
+- The order of cards within a round doesn't matter. A round may deal no cards.
+- Each pattern of deals has its own numbering. A game that gives advice after each round makes a
+  numbering and a table for each, and their numbers aren't related.
+- A new table's slots all hold 0.
