@@ -1,4 +1,5 @@
 import random
+import ./model { Model }
 import ./plain
 
 // Tries every hand. It takes each one that it hasn't met, with all that swaps turn it into, and
@@ -86,17 +87,26 @@ test "of all the ways to rename a real hand's suits, just the swaps keep its num
   }
 }
 
-// Tries the numbers at both ends and some between them, and some hands from a shuffled deck.
+// Tries the numbers at both ends and some between them, and some hands from a shuffled deck. Each
+// answer has to be the model's.
 fn expect_round_trips(suits: [Suit], rounds: [Size], seed: Int) {
   numbering = Numbering(Deck(suits), rounds)
+  model = Model(numbering.deck, rounds)
   var rng = random.new(seed)
   for step in 0..min(20, numbering.count) {
     for number in [step, numbering.count - 1 - step, rng.below(numbering.count)] {
       expect numbering.number(numbering.hand(number)) == number
+      expect model.number(numbering.hand(number)) == number
     }
 
     hand = plain.deal(suits, rounds, edit rng)
-    expect plain.are_twins(suits, numbering.hand(numbering.number(hand)), hand)
+    numbered = numbering.hand(numbering.number(hand))
+    expect plain.are_twins(suits, numbered, hand)
+    expect numbering.number(hand) == model.number(hand)
+    expect plain.swapped(suits, model.swap(hand), numbered) == hand
+
+    cards = plain.deal(suits, [rng.between(0, plain.card_count(suits))], edit rng)
+    expect [numbering.as_dealt(cards[0], hand)] == plain.swapped(suits, model.swap(hand), cards)
   }
 }
 
