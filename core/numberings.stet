@@ -3,6 +3,7 @@
 import ./census { Census }
 import ./counts { count_bits, too_many }
 import ./decks { Cards, Deck, max_suits }
+import ./keys { sorted_from_high }
 import ./offsets { Offsets }
 import ./ranking { Ranking }
 import ./shapes { Shapes, max_shapes }
@@ -82,7 +83,7 @@ pub fn Numbering.number(self, hand: [Cards]) -> Size fails BadHand {
 }
 
 fn Numbering.number_for<suit_count>(self, hand: [Cards]) -> Size {
-  @offsets.number(@ranking.keys<suit_count>(hand))
+  @offsets.number<suit_count>(sorted_from_high<suit_count>(@ranking.keys<suit_count>(hand)))
 }
 
 // Returns a hand that has this number. It's always the same one of the hands that share it.
@@ -123,18 +124,26 @@ pub fn Numbering.as_dealt(self, cards: Cards, hand: [Cards]) -> Cards fails BadH
   require cards & ~@all_cards == 0
 
   claim fails == not could_be_dealt(hand, @rounds, @all_cards)
+  claim never allocates
 
   check_hand(hand, @rounds, @all_cards)
-  keys = @ranking.keys<max_suits>(hand)
-  sorted_suits = List.filled_by(@deck.suits.size, suit => suit).sorted_by(suit => -keys[suit])
-  var dealt: Cards = 0
-  for at, suit in sorted_suits {
-    first_bit = @deck.first_bit(suit)
-    ranks = (cards >> @ranking.sorted_first_bits[at]) & (@deck.cards_of(suit) >> first_bit)
-    dealt |= ranks << first_bit
+  match @deck.suits.size {
+    1 => @as_dealt_for<1>(cards, hand)
+    2 => @as_dealt_for<2>(cards, hand)
+    3 => @as_dealt_for<3>(cards, hand)
+    4 => @as_dealt_for<4>(cards, hand)
+    5 => @as_dealt_for<5>(cards, hand)
+    6 => @as_dealt_for<6>(cards, hand)
+    7 => @as_dealt_for<7>(cards, hand)
+    else => @as_dealt_for<max_suits>(cards, hand)
   }
+}
 
-  dealt
+fn Numbering.as_dealt_for<suit_count>(self, cards: Cards, hand: [Cards]) -> Cards {
+  @ranking.as_dealt<suit_count>(
+    cards,
+    sorted_from_high<suit_count>(@ranking.keys<suit_count>(hand)),
+  )
 }
 
 fn check_hand(hand: [Cards], rounds: [Size], all_cards: Cards) fails BadHand {

@@ -14,7 +14,7 @@
 import ./census { Census, Choice, Position }
 import ./counts { Count }
 import ./decks { max_suits }
-import ./ranking { Key, index_of, key_of, kind_for, kind_of }
+import ./keys { Key, Keys, index_of, key_of, kind_for, kind_of }
 import ./search { last_where }
 import ./shapes { Shapes }
 
@@ -109,9 +109,8 @@ fn Offsets.add_branch(edit self, choice: Choice, kind: Int, next: Int, suit_coun
 // The next two functions take the number of suits as a constant. Their loops then unroll, the keys
 // stay in registers, and dividing by the scale is a multiplication.
 
-// The keys have to be those of a hand that could be dealt.
-pub inline fn Offsets.number<suit_count>(self, keys: [Key; suit_count]) -> Size {
-  sorted = sorted_from_high(keys)
+// Takes the keys of a hand that could be dealt, from high to low.
+pub inline fn Offsets.number<suit_count>(self, sorted: Keys) -> Size {
   var sum: u64 = 0, links = @first_links
   for at in 0..suit_count - 1 {
     link = @links[links + kind_of(sorted[at])]
@@ -127,7 +126,7 @@ pub inline fn Offsets.number<suit_count>(self, keys: [Key; suit_count]) -> Size 
 
 // Undoes `number`. It returns the keys from high to low. The number has to be below the count.
 pub inline fn Offsets.sorted_keys<suit_count>(self, number: Size) -> [Key; suit_count] {
-  var keys = [0; suit_count], rest = u64(number) * factorials[suit_count], node = 0
+  var keys = [u64(0); suit_count], rest = u64(number) * factorials[suit_count], node = 0
   for at in 0..suit_count - 1 {
     first = Int(@branch_starts[node])
     offsets = @offsets[first..@branch_starts[node + 1]]
@@ -157,18 +156,4 @@ inline fn highest_index(terms: [u64], holdings: Count, limit: u64) -> Int {
   // Usually no other suit can have the same shape, and the polynomial is a straight line.
   if terms[1..].all(term => term == 0) { return Int(limit / terms[0]) }
   last_where(holdings, index => polynomial(terms, index) <= limit)
-}
-
-// A sorting network, since the order of a hand's suits is too random for a branch to predict.
-inline fn sorted_from_high<n>(keys: [Key; n]) -> [Key; n] {
-  var sorted = copy keys
-  for pass in 0..n {
-    for at in 0..n - 1 {
-      if at % 2 != pass % 2 { continue }
-      (a, b) = (sorted[at], sorted[at + 1])
-      (sorted[at], sorted[at + 1]) = (max(a, b), min(a, b))
-    }
-  }
-
-  sorted
 }

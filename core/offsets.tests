@@ -1,5 +1,6 @@
 import ../plain
 import ./decks { Deck, Suit }
+import ./keys { index_of, kind_of, sorted_from_high }
 import ./ranking { Ranking }
 
 fn expect_dictionary_order<suit_count>(suits: [Suit; suit_count], sizes: [Size]) {
@@ -9,11 +10,16 @@ fn expect_dictionary_order<suit_count>(suits: [Suit; suit_count], sizes: [Size])
   offsets = Offsets(Census(deck, shapes), shapes)
 
   hands = plain.all_hands(deck.all_cards(), sizes).map(hand => ranking.keys<suit_count>(hand))
-  var dictionary = hands.map(keys => keys.sorted().reversed()).sorted()
+  var dictionary = hands.map(keys => entry_for(keys[..suit_count])).sorted()
   dictionary.dedup()
   for keys in hands {
-    expect offsets.number(keys) == dictionary.find(keys.sorted().reversed())
+    number = offsets.number<suit_count>(sorted_from_high<suit_count>(keys))
+    expect number == dictionary.find(entry_for(keys[..suit_count]))
   }
+}
+
+fn entry_for(keys: [Key]) -> List<(Int, Int)> {
+  keys.map(key => (Int(kind_of(key)), Int(index_of(key)))).sorted().reversed()
 }
 
 test "a hand's number is its place in the dictionary order of sorted keys" {
@@ -21,24 +27,4 @@ test "a hand's number is its place in the dictionary order of sorted keys" {
   expect_dictionary_order([Suit.plain(3), :plain(3), :plain(3), :plain(3)], sizes)
   expect_dictionary_order([Suit.plain(3), :trump(3), :plain(3), :plain(3)], sizes)
   expect_dictionary_order([Suit.plain(2), :plain(3), :plain(2), :plain(3), :plain(2)], sizes)
-}
-
-// A network that sorts every list of zeros and ones sorts every list.
-fn expect_network_sorts<n>() {
-  for bits in 0..1 << n {
-    var keys = [0; n]
-    for at in 0..n { keys[at] = (bits >> at) & 1 }
-    expect sorted_from_high(keys) == keys.sorted().reversed()
-  }
-}
-
-test "the network sorts, for each number of suits" {
-  expect_network_sorts<1>()
-  expect_network_sorts<2>()
-  expect_network_sorts<3>()
-  expect_network_sorts<4>()
-  expect_network_sorts<5>()
-  expect_network_sorts<6>()
-  expect_network_sorts<7>()
-  expect_network_sorts<8>()
 }

@@ -1,110 +1,160 @@
-// Ranks what a hand holds in each suit, as a key that doesn't say which suit of its group it's in.
-//
-// A key's high bits are its kind, which tells the suit's group and the shape of its cards. Its low
-// bits are an index among all the holdings of that kind.
+// Ranks what a hand holds in each suit, as a key.
 //
 // The index is a sum with a weight for each card. A card's place is its position among the ranks
 // that earlier rounds left in its suit. If it's the suit's kth lowest card in its round, it weighs
 // choose(place, k), times the number of holdings that the earlier rounds could have given. The
 // shape of the cards so far settles both k and that multiplier, so a weight is a single lookup.
 
-import ./counts { Count, choose, count_bits, max_count, times }
-import ./decks { Cards, Deck, max_cards, max_suits }
+import ./counts { Count, choose, max_count, times }
+import ./decks { Cards, Deck, RankCount, max_cards, max_suits }
+import ./keys {
+  Key, Keys, ShortKey, index_of, key_of, kind_for, kind_of, short_key_of, tag_for, tag_of, unpacked,
+}
 import ./search { last_where }
 import ./shapes { Round, Shapes }
 
-pub type Key = Int
-
-pub fn key_of(kind: Int, index: Int) -> Key { (kind << count_bits) + index }
-pub fn kind_of(key: Key) -> Int { key >> count_bits }
-pub fn index_of(key: Key) -> Int { key & (max_count - 1) }
-
-// The kind of a suit that's in this group, and holds cards of this shape.
-pub fn kind_for(shapes: Shapes, group: Int, shape: Int) -> Int { group * shapes.count + shape }
-
 type SuitPosition = Int where 0 <= it < max_suits
+type BitPosition = Int where 0 <= it < max_cards
 
-data CardFacts {
-  suit: SuitPosition,
-  // The cards of the same suit and a lower rank.
-  lower: Cards,
-  // The rest of the suit, including this card.
-  higher: Cards,
+// The first round finds every suit whole, so a short suit's cards can be looked up all at once.
+const short_ranks = 13
+type ShortSet = u64 where it < 1 << short_ranks
+const first_round_keys = keys_of_short_sets()
+
+fn keys_of_short_sets() -> [ShortKey; 1 << short_ranks] {
+  // Among sets of one size, the order of their indexes is the order of their bits.
+  var keys = [u32(0); 1 << short_ranks], seen = [u16(0); short_ranks + 1]
+  for set in 0..keys.size {
+    size = set.count_ones()
+    keys[set] = short_key_of(u8(size), seen[size])
+    seen[size] += 1
+  }
+
+  keys
+}
+
+data SuitFacts {
+  first_bit: BitPosition = 0,
+  // Its key when it has no cards.
+  empty_key: Key = 0,
+  // Its ranks, if every suit is short.
+  short_set: ShortSet = 0,
 }
 
 pub type Ranking {
   rounds: List<Round>,
-  cards: [CardFacts; max_cards],
-  // The keys of a hand with no cards.
-  empty_keys: [Key; max_suits],
-  // A row of `row_size` weights for each kind, by the place of the card that was added last.
-  weights: List<Count>,
-  row_size: Int,
+  suits: [SuitFacts; max_suits] = [SuitFacts {}; max_suits],
+  has_short_suits: Bool,
+  // For each card, its suit, the lower cards of that suit, and the rest of that suit.
+  suit_of: [SuitPosition; max_cards] = [0; max_cards],
+  lower: [Cards; max_cards] = [0; max_cards],
+  higher: [Cards; max_cards] = [0; max_cards],
+  // A row of `row_size` weights for each kind, by the place of the card that was added last. A
+  // weight is what that card adds to a key, so it changes the kind as well as the index.
+  weights: List<Key> = [],
+  row_size: RankCount,
   // For each kind, the round of the card that was added last, if it has any.
-  last_rounds: List<Int?>,
-  // The first bit of each suit, in the order that sorting gives their groups' keys.
-  pub readonly sorted_first_bits: List<Int>,
+  last_rounds: List<Int?> = [],
+  // The suits of a numbered hand, in the order that sorting gives their keys.
+  sorted_first_bits: [BitPosition; max_suits] = [0; max_suits],
+  sorted_cards: [Cards; max_suits] = [0; max_suits],
+  // Where each tag's suit starts.
+  tagged_first_bits: [BitPosition; max_suits] = [0; max_suits],
 }
 
 pub fn Ranking.new(deck: Deck, shapes: Shapes) -> Ranking {
   row_size = deck.suits.map(suit => Int(suit.ranks())).max() else panic("a deck has a suit")
-  var cards = [CardFacts { suit: 0, lower: 0, higher: 0 }; max_cards]
-  var empty_keys = [0; max_suits], weights = List<Count>(), last_rounds = List<Int?>()
-  for group, suits in deck.groups() {
-    ranks = deck.suits[suits[0]].ranks()
-    for shape in 0..shapes.count {
-      for place in 0..row_size { weights.push(weight(shapes, ranks, shape, place)) }
-      last_rounds.push(shapes.last_round(shape))
-    }
-
-    for suit in suits {
-      empty_keys[suit] = key_of(kind_for(shapes, group, 0), 0)
-      for rank in 0..ranks {
-        lower = (deck.card(suit, rank) - 1) & deck.cards_of(suit)
-        higher = deck.cards_of(suit) ^ lower
-        cards[deck.first_bit(suit) + rank] = CardFacts { suit, lower, higher }
-      }
-    }
+  var ranking = Ranking {
+    rounds: shapes.rounds,
+    has_short_suits: row_size <= short_ranks,
+    row_size,
   }
 
-  sorted_first_bits = deck.groups().reversed().flat_map(suits => suits.map(s => deck.first_bit(s)))
-  Ranking {
-    rounds: shapes.rounds,
-    cards,
-    empty_keys,
-    weights,
-    row_size,
-    last_rounds,
-    sorted_first_bits,
+  groups = deck.groups()
+  for group, suits in groups {
+    ranks = deck.suits[suits[0]].ranks()
+    for shape in 0..shapes.count {
+      for place in 0..row_size { ranking.weights.push(weight(shapes, ranks, shape, place)) }
+      ranking.last_rounds.push(shapes.last_round(shape))
+    }
+
+    for suit in suits { ranking.add_suit(deck, suit, kind_for(shapes, group, 0)) }
+  }
+
+  for at, suit in groups.reversed().flatten() {
+    ranking.sorted_first_bits[at] = deck.first_bit(suit)
+    ranking.sorted_cards[at] = deck.cards_of(suit)
+  }
+
+  ranking
+}
+
+fn Ranking.add_suit(edit self, deck: Deck, suit: Int, empty_kind: Int) {
+  (first_bit, cards) = (deck.first_bit(suit), deck.cards_of(suit))
+  @suits[suit] = SuitFacts {
+    first_bit,
+    empty_key: key_of(empty_kind, 0, tag_for(suit)),
+    short_set: if @has_short_suits { cards >> first_bit } else { 0 },
+  }
+
+  @tagged_first_bits[tag_for(suit)] = first_bit
+  for card in first_bit..first_bit + deck.suits[suit].ranks() {
+    @suit_of[card] = suit
+    @lower[card] = cards & ((u64(1) << card) - 1)
+    @higher[card] = cards ^ @lower[card]
   }
 }
 
-// The weight of the card that completes a shape.
-fn weight(shapes: Shapes, ranks: Int, shape: Int, place: Int) -> Count {
+// The weight of the card that completes a shape. One that's more than any index is no hand's, and
+// only has to stay that way, which it does by carrying into the kind.
+fn weight(shapes: Shapes, ranks: Int, shape: Int, place: Int) -> Key {
   round = shapes.rounds[shapes.last_round(shape) else return 0]
-  times(shapes.holdings(shape % round.unit, ranks), choose(place, round.cards_in(shape)))
+  ways = times(shapes.holdings(shape % round.unit, ranks), choose(place, round.cards_in(shape)))
+  if ways < max_count { key_of(round.unit, ways) } else { key_of(round.unit + 1, 0) }
 }
 
 // Returns each suit's key. The hand has to be one that could be dealt.
-pub inline fn Ranking.keys<suit_count>(self, hand: [Cards]) -> [Key; suit_count] {
+pub inline fn Ranking.keys<suit_count>(self, hand: [Cards]) -> Keys {
   require hand.size == @rounds.size
 
-  var keys = [0; suit_count], earlier: Cards = 0
-  keys.copy_from(@empty_keys[..suit_count])
-  for at, round in @rounds {
+  var keys = [u64(0); max_suits + 1], earlier: Cards = 0, next_round = 0
+  if @has_short_suits and not hand.is_empty() {
+    for suit in 0..suit_count {
+      set = (hand[0] >> @suits[suit].first_bit) & @suits[suit].short_set
+      keys[suit] = @suits[suit].empty_key + unpacked(first_round_keys[Int(set)])
+    }
+
+    (earlier, next_round) = (hand[0], 1)
+  } else {
+    for suit in 0..suit_count { keys[suit] = @suits[suit].empty_key }
+  }
+
+  for at in next_round..hand.size {
+    unit = @rounds[at].unit
     var left = hand[at]
     while left != 0 {
-      card = @cards[left.trailing_zeros()]
+      card = left.trailing_zeros()
       left &= left - 1
-      place = (card.lower & ~earlier).count_ones()
-      key = keys[card.suit] + key_of(round.unit, 0)
-      keys[card.suit] = key + @weights[kind_of(key) * @row_size + place]
+      place = (@lower[card] & ~earlier).count_ones()
+      edit key = keys[@suit_of[card]]
+      key += @weights[(kind_of(key) + unit) * @row_size + place]
     }
 
     earlier |= hand[at]
   }
 
   keys
+}
+
+// Moves cards from the suits of a numbered hand to the suits that these keys came from.
+pub inline fn Ranking.as_dealt<suit_count>(self, cards: Cards, sorted: Keys) -> Cards {
+  var dealt: Cards = 0
+  for at in 0..suit_count {
+    ranks = (cards & @sorted_cards[at]) >> @sorted_first_bits[at]
+    dealt |= ranks.rotate_left(@tagged_first_bits[tag_of(sorted[at])])
+  }
+
+  dealt
 }
 
 // Writes the hand that has these keys, giving a group's highest key to its first suit.
@@ -114,14 +164,14 @@ pub fn Ranking.write_hand(self, sorted_keys: [Key], edit hand: [Cards]) {
   // The card that was added last outweighs all the others, so it's the heaviest that the index has
   // room for. That gives each card's place, from the last to the first.
   hand.fill(0)
-  for at, first_bit in @sorted_first_bits {
-    var kind = kind_of(sorted_keys[at]), index = index_of(sorted_keys[at])
-    while @last_rounds[kind] is some(round) {
-      weights = @weights[kind * @row_size..][..@row_size]
-      place = last_where(weights.size, place => weights[place] <= index)
-      hand[round] |= u64(1) << (first_bit + place)
-      index -= weights[place]
-      kind -= @rounds[round].unit
+  for at, sorted_key in sorted_keys {
+    var key = sorted_key
+    while @last_rounds[kind_of(key)] is some(round) {
+      weights = @weights[kind_of(key) * @row_size..][..@row_size]
+      most = key_of(@rounds[round].unit, index_of(key))
+      place = last_where(weights.size, place => weights[place] <= most)
+      hand[round] |= u64(1) << (@sorted_first_bits[at] + place)
+      key -= weights[place]
     }
   }
 
@@ -137,7 +187,7 @@ pub fn Ranking.write_hand(self, sorted_keys: [Key], edit hand: [Cards]) {
 fn Ranking.places_to_ranks(self, places: Cards, earlier: Cards) -> Cards {
   var cards = places, left = earlier
   while left != 0 {
-    cards += cards & @cards[left.trailing_zeros()].higher
+    cards += cards & @higher[left.trailing_zeros()]
     left &= left - 1
   }
 

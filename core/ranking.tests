@@ -7,7 +7,7 @@ test "a suit's index, worked by hand" {
   // Ranks 1 and 3 weigh choose(1, 1) + choose(3, 2). Rank 4 is then in place 2 of the three that
   // are left, and each place stands for the ten pairs that the first round could have given.
   keys = ranking.keys<2>([deck.card(1, 1) | deck.card(1, 3), deck.card(1, 4)])
-  expect keys == [key_of(0, 0), key_of(5, 1 + 3 + 2 * 10)]
+  expect keys[..2] == [key_of(0, 0, tag_for(0)), key_of(5, 1 + 3 + 2 * 10, tag_for(1))]
 }
 
 test "the holdings of one shape have the indexes from 0 up, once each" {
@@ -19,12 +19,24 @@ test "the holdings of one shape have the indexes from 0 up, once each" {
   keys = plain.all_hands(deck.cards_of(1), sizes).map(hand => ranking.keys<2>(hand)[1])
   kind = kind_for(shapes, 1, shapes.whole())
   expect keys.size == shapes.holdings(shapes.whole(), 6)
-  expect keys.sorted() == List.filled_by(keys.size, index => key_of(kind, index))
+  expect keys.sorted() == List.filled_by(keys.size, index => key_of(kind, index, tag_for(1)))
 }
 
-test "a holding has the same key in each suit of its group, and another in trumps" {
+test "a holding has the same kind and index in each suit of its group, and another in trumps" {
   deck = Deck.standard(trump: 2)
   ranking = Ranking(deck, try Shapes.of([1, 1]))
   keys = [0, 1, 2, 3].map(suit => ranking.keys<4>([deck.card(suit, 7), deck.card(suit, 9)])[suit])
-  expect keys[0] == keys[1] and keys[0] == keys[3] and keys[0] != keys[2]
+  ranked = keys.map(key => (kind_of(key), index_of(key)))
+  expect ranked[0] == ranked[1] and ranked[0] == ranked[3] and ranked[0] != ranked[2]
+}
+
+test "a first round has the same key whether it's looked up or summed" {
+  deck = Deck([:plain(short_ranks)])
+  for size in 0..=short_ranks {
+    looked_up = Ranking(deck, try Shapes.of([size]))
+    summed = Ranking { ..looked_up, has_short_suits: false }
+    for hand in plain.all_hands(deck.all_cards(), [size]) {
+      expect looked_up.keys<1>(hand) == summed.keys<1>(hand)
+    }
+  }
 }

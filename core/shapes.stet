@@ -10,7 +10,7 @@ pub const max_shapes = 1024
 pub data Round {
   size: Size,
   // The shape of one card in this round.
-  unit: Int,
+  unit: Int where 1 <= it <= max_shapes,
 }
 
 // The shapes of all the parts of a hand. They're the numbers below `count`.
