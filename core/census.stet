@@ -99,7 +99,7 @@ fn ways_after(shapes: Shapes, shape: Int, left: Int, ways: [List<Count>]) -> [Co
 }
 
 // The ways to finish the hand with this shape here.
-fn Choice.size(self) -> Count {
+pub fn Choice.size(self) -> Count {
   var size: Count = 0
   for at, ways in @ways {
     if ways > 0 {

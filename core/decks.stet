@@ -3,7 +3,7 @@
 // A set of cards is one machine word.
 pub const max_cards = 64
 
-// The numbering's sums are scaled by the factorial of the number of suits, and have to fit a word.
+// A suit's key has to fit a word, with three bits that tell the suit.
 pub const max_suits = 8
 
 // A set of cards, with a bit for each. Suit 0 has the lowest bits, starting from its rank 0, and

@@ -3,7 +3,7 @@
 import ./census { Census }
 import ./counts { count_bits, too_many }
 import ./decks { Cards, Deck, max_suits }
-import ./keys { sorted_from_high }
+import ./keys { key_of, sorted_from_high }
 import ./offsets { Offsets }
 import ./ranking { Ranking }
 import ./shapes { Shapes, max_shapes }
@@ -114,7 +114,9 @@ pub fn Numbering.write_hand(self, number: Size, edit hand: [Cards]) {
 }
 
 fn Numbering.write_hand_for<suit_count>(self, number: Size, edit hand: [Cards]) {
-  @ranking.write_hand(@offsets.sorted_keys<suit_count>(number), edit hand)
+  var keys = [u64(0); suit_count]
+  @offsets.split<suit_count>(number, (at, kind, index) => { keys[at] = key_of(kind, index) })
+  @ranking.write_hand(keys, edit hand)
 }
 
 // Advice that names cards or suits is worked out for the hand that `hand` returns, and a player's

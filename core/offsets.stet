@@ -3,157 +3,221 @@
 // The tables keep only the part of the census that some hand reaches. They're a graph, with a node
 // for a position and the shape that's left there, and a branch for each shape that it can take.
 //
-// Every offset and term is scaled by the factorial of the number of suits. That clears the
-// divisions out of choose_with_repeats, so a position's share is a polynomial in its index j, with
-// whole coefficients:
+// Every count here is doubled. That clears the division out of choose_with_repeats(j, 2), so a
+// position's share is a polynomial in its index j, with whole coefficients:
 //
-//   offset + j * (terms[0] + (j + 1) * (terms[1] + (j + 2) * (terms[2] + …)))
+//   offset + j * (linear + j * square)
 //
-// A scaled number is at most 8! * 2^48, which fits in a u64.
+// Where three or more suits can have the same shape, which is rare, there are higher terms too.
 
-import ./census { Census, Choice, Position }
-import ./counts { Count }
+import hint
+import ./census { Census, Choice }
+import ./counts { Count, too_many }
 import ./decks { max_suits }
-import ./keys { Key, Keys, index_of, key_of, kind_for, kind_of }
+import ./keys { Index, Keys, Kind, index_of, kind_for, kind_of }
 import ./search { last_where }
 import ./shapes { Shapes }
 
-const factorials: [u64; max_suits + 1] = [1, 1, 2, 6, 24, 120, 720, 5_040, 40_320]
+type Doubled = Int where 0 <= it <= 2 * too_many
 
-data Branch { kind: u16, next_node: u32, holdings: Count }
+// A node's guide has at least this many entries for each of its branches, unless it has one for
+// each number. So a search seldom has to go past the branch that the guide names.
+const entries_per_branch = 8
 
-// What numbering a hand needs from a node and a kind, so that each position waits for one load.
-data Link {
-  branch: u32,
-  // Where the next node's link for kind 0 would be.
-  next_links: i32,
+data Node {
+  // Where its branch for kind 0 would be. It has a branch for each kind from its first to its last.
+  row: i32 = 0,
+  // Where its guide starts. Entry e has the kind whose branch holds the doubled number e << shift.
+  guide: u32 = 0,
+  shift: u8 where it < 64 = 0,
 }
 
-// Fills the links that no hand follows. Its branch is out of range, so following one would panic.
-const dead_end = Link { branch: u32.max_value(), next_links: 0 }
+// The default is for a kind that no hand has here. It holds no numbers.
+data Branch {
+  offset: Doubled = 0,
+  linear: Doubled = 0,
+  square: Doubled = 0,
+  // Where the next branch's numbers start.
+  end: Doubled = 0,
+  holdings: Count = 0,
+  // Its row of `higher_ways`, or 0 if it has no higher terms.
+  higher: u32 = 0,
+  next: Node = Node {},
+}
+
+// A choice's ways, and the most suits that can take its shape.
+data HigherWays { ways: [Count; max_suits] = [0; max_suits], most_suits: Int = 0 }
 
 pub type Offsets {
-  // Each node's first branch. Its branches are in order, and end where the next node's start.
-  branch_starts: List<u32> = [0],
+  first: Node = Node {},
   branches: List<Branch> = [],
-  // Each branch's offset.
-  offsets: List<u64> = [],
-  // For each branch, a row with as many terms as there are suits.
-  terms: List<u64> = [],
-  // A row for each node before the last position, with a link for each kind of its group.
-  links: List<Link> = [],
-  // Where the first node's link for kind 0 would be.
-  first_links: Int,
-}
-
-// A node that's yet to be built.
-data Reached {
-  node: Int,
-  // The keys are sorted, so a suit's shape is at most the highest that leads here in its group.
-  highest_shape: Int,
+  guides: List<u16> = [],
+  higher_ways: List<HigherWays> = [HigherWays {}],
 }
 
 // The census has to have a count that's in range.
 pub fn Offsets.new(census: Census, shapes: Shapes) -> Offsets {
-  var offsets = Offsets { first_links: links_of(0, census.positions[0], shapes) }
-
-  // A position's nodes, by the shape that's left. They're built in the order they were reached.
-  var level = Map.of_pairs([(shapes.whole(), Reached { node: 0, highest_shape: shapes.whole() })])
-  var node_count = 1
-  for at, position in census.positions {
-    next_position = census.positions.get(at + 1)
-    var next_level = Map<Int, Reached>()
-    for left, reached in level {
-      if next_position is not none { offsets.links.grow_by(shapes.count, dead_end) }
-      for choice in position.choices[left] {
-        if choice.shape > reached.highest_shape { break }
-        unreached = Reached { node: node_count + next_level.size, highest_shape: 0 }
-        edit next = next_level.get_or_insert(left - choice.shape, unreached)
-        bound = if next_position?.group == position.group { choice.shape } else { shapes.whole() }
-        next.highest_shape = max(next.highest_shape, bound)
-
-        kind = kind_for(shapes, position.group, choice.shape)
-        branch = offsets.add_branch(choice, kind, next.node, census.positions.size)
-        if next_position is some(following) {
-          link = Link { branch, next_links: links_of(next.node, following, shapes) }
-          offsets.links[links_of(reached.node, position, shapes) + kind] = link
-        }
-      }
-
-      offsets.branch_starts.push(u32(offsets.branches.size))
+  // This works from the last position back, so that a branch's next node has been built.
+  var offsets = Offsets {}, next_nodes = Map<Int, Node>()
+  for at, level in reverse reached_nodes(census, shapes) {
+    position = census.positions[at]
+    var nodes = Map<Int, Node>()
+    for left, highest in level {
+      choices = position.choices[left].filter(choice => choice.shape <= highest)
+      first_kind = kind_for(shapes, position.group, 0)
+      nodes[left] =
+        offsets.add_node(choices, first_kind, shape => next_nodes.get(left - shape) else Node {})
     }
 
-    node_count += next_level.size
-    level = next_level
+    next_nodes = nodes
   }
 
+  offsets.first = next_nodes.get(shapes.whole()) else panic("every hand starts here")
   offsets
 }
 
-// Where a node's link for kind 0 would be, given that its row starts with its group's first kind.
-fn links_of(node: Int, position: Position, shapes: Shapes) -> i32 {
-  i32(node * shapes.count - kind_for(shapes, position.group, 0))
-}
+// For each position, the shapes that can be left there, each with the highest shape that its suit
+// can take. The keys are sorted, so that's the highest that leads there in its group.
+fn reached_nodes(census: Census, shapes: Shapes) -> List<Map<Int, Int>> {
+  var levels = [Map.of_pairs([(shapes.whole(), shapes.whole())])].list()
+  for at in 1..census.positions.size {
+    before = census.positions[at - 1]
+    is_same_group = before.group == census.positions[at].group
+    var level = Map<Int, Int>()
+    for left, highest in levels[at - 1] {
+      for choice in before.choices[left] {
+        if choice.shape > highest { break }
+        edit bound = level.get_or_insert(left - choice.shape, 0)
+        bound = max(bound, if is_same_group { choice.shape } else { shapes.whole() })
+      }
+    }
 
-fn Offsets.add_branch(edit self, choice: Choice, kind: Int, next: Int, suit_count: Int) -> u32 {
-  scale = factorials[suit_count]
-  @branches.push(Branch { kind: u16(kind), next_node: u32(next), holdings: choice.holdings })
-  @offsets.push(u64(choice.offset) * scale)
-  for at in 0..suit_count {
-    @terms.push(u64(choice.ways[at]) * (scale / factorials[at + 1]))
+    levels.push(level)
   }
 
-  u32(@branches.size - 1)
+  levels
 }
 
-// The next two functions take the number of suits as a constant. Their loops then unroll, the keys
-// stay in registers, and dividing by the scale is a multiplication.
+// `first_kind` is the kind of shape 0, and `next_node` gives the node that a shape leads to.
+fn Offsets.add_node(
+  edit self,
+  choices: [Choice],
+  first_kind: Kind,
+  next_node: fn(Int) -> Node,
+) -> Node {
+  row = @branches.size - (first_kind + choices[0].shape)
+  for choice in choices {
+    @branches.grow_to(row + first_kind + choice.shape, Branch {})
+    branch = @branch_for(choice, next_node(choice.shape))
+    @branches.push(branch)
+  }
+
+  last = @branches[@branches.size - 1].end - 1
+  shift = if choices.size == 1 {
+    last.bit_width()
+  } else {
+    max(1, last.bit_width() - (choices.size * entries_per_branch).bit_width() - 1)
+  }
+
+  guide = @guides.size
+  var kind = first_kind + choices[0].shape
+  for entry in 0..=last >> shift {
+    while @branches[row + kind].end <= entry << shift { kind += 1 }
+    @guides.push(u16(kind))
+  }
+
+  Node { row: i32(row), guide: u32(guide), shift: u8(shift) }
+}
+
+fn Offsets.branch_for(edit self, choice: Choice, next: Node) -> Branch {
+  (offset, size) = (2 * choice.offset, 2 * choice.size())
+  var branch = Branch { offset, linear: size, end: offset + size, holdings: choice.holdings, next }
+
+  // With one holding, as for a suit with no cards, the index is 0 whatever the polynomial is.
+  if choice.holdings == 1 { return branch }
+  (branch.linear, branch.square) = (2 * choice.ways[0] + choice.ways[1], choice.ways[1])
+  if choice.ways.find_last_where(ways => ways > 0) is some(last) and last >= 2 {
+    branch.higher = u32(@higher_ways.size)
+    @higher_ways.push(HigherWays { ways: choice.ways, most_suits: last + 1 })
+  }
+
+  branch
+}
+
+// The next two functions take the number of suits as a constant, so that their loops unroll.
 
 // Takes the keys of a hand that could be dealt, from high to low.
 pub inline fn Offsets.number<suit_count>(self, sorted: Keys) -> Size {
-  var sum: u64 = 0, links = @first_links
+  var sum = 0, row = @first.row
   for at in 0..suit_count - 1 {
-    link = @links[links + kind_of(sorted[at])]
-    branch = Int(link.branch)
-    terms = @terms[branch * suit_count..][..suit_count - at]
-    sum += @offsets[branch] + polynomial(terms, index_of(sorted[at]))
-    links = link.next_links
+    branch = @branches[Int(row) + kind_of(sorted[at])]
+    index = index_of(sorted[at])
+    sum += branch.offset + branch.quadratic(index)
+    if at + 2 < suit_count and branch.higher != 0 {
+      hint.cold_path()
+      sum += higher_terms(@higher_ways[branch.higher], index)
+    }
+
+    row = branch.next.row
   }
 
   // The last suit has whatever shape is left, so its share is just its index.
-  Int(sum / factorials[suit_count]) + index_of(sorted[suit_count - 1])
+  (sum >> 1) + index_of(sorted[suit_count - 1])
 }
 
-// Undoes `number`. It returns the keys from high to low. The number has to be below the count.
-pub inline fn Offsets.sorted_keys<suit_count>(self, number: Size) -> [Key; suit_count] {
-  var keys = [u64(0); suit_count], rest = u64(number) * factorials[suit_count], node = 0
+// Undoes `number`, and calls `visit` with each position and the kind and index of its key. The
+// number has to be below the count.
+pub inline fn Offsets.split<suit_count>(self, number: Size, visit: fn(Int, Kind, Index)) {
+  var rest: Doubled = 2 * number, node = @first
   for at in 0..suit_count - 1 {
-    first = Int(@branch_starts[node])
-    offsets = @offsets[first..@branch_starts[node + 1]]
-    branch = first + last_where(offsets.size, choice => offsets[choice] <= rest)
-    rest -= @offsets[branch]
-
-    terms = @terms[branch * suit_count..][..suit_count - at]
-    index = highest_index(terms, @branches[branch].holdings, rest)
-    rest -= polynomial(terms, index)
-    keys[at] = key_of(@branches[branch].kind, index)
-    node = @branches[branch].next_node
+    var kind = Int(@guides[Int(node.guide) + (rest >> node.shift)])
+    while @branches[Int(node.row) + kind].end <= rest { kind += 1 }
+    branch = @branches[Int(node.row) + kind]
+    (index, left) = @divide(branch, rest - branch.offset)
+    visit(at, kind, index)
+    (rest, node) = (left, branch.next)
   }
 
-  last_kind = @branches[@branch_starts[node]].kind
-  keys[suit_count - 1] = key_of(last_kind, Int(rest / factorials[suit_count]))
-  keys
+  visit(suit_count - 1, @guides[node.guide], rest >> 1)
 }
 
-inline fn polynomial(terms: [u64], index: Int) -> u64 {
-  var value: u64 = 0
-  for at, term in reverse terms { value = (value + term) * u64(index + at) }
-  value
+inline fn Branch.quadratic(self, index: Index) -> Int { index * (@linear + index * @square) }
+
+inline fn higher_terms(higher: HigherWays, index: Index) -> Int {
+  // This stops at the last term that has any ways, since later groups may be too many to count.
+  var sum = 0, groups = 2 * index
+  for size in 2..=max_suits {
+    if size > higher.most_suits { break }
+    groups = groups * (index + size - 1) / size
+    if size >= 3 { sum += groups * higher.ways[size - 1] }
+  }
+
+  sum
 }
 
-// The highest index whose polynomial is at most `limit`.
-inline fn highest_index(terms: [u64], holdings: Count, limit: u64) -> Int {
+// Returns the highest index whose polynomial is at most `rest`, and what that leaves over.
+inline fn Offsets.divide(self, branch: Branch, rest: Doubled) -> (Index, Doubled) {
   // Usually no other suit can have the same shape, and the polynomial is a straight line.
-  if terms[1..].all(term => term == 0) { return Int(limit / terms[0]) }
-  last_where(holdings, index => polynomial(terms, index) <= limit)
+  if branch.square | Int(branch.higher) == 0 { return (rest / branch.linear, rest % branch.linear) }
+
+  if branch.higher == 0 {
+    // Rounding could put the root on the wrong side of a whole number, so it's only a guess.
+    (a, b) = (F64(branch.square), F64(branch.linear))
+    root = ((b * b + 4.0 * a * F64(rest + 1)).sqrt() - b) * (0.5 / a)
+    if root.to_int(0, branch.holdings - 1) is some(index) {
+      left = rest - branch.quadratic(index)
+      if 0 <= left < branch.linear + branch.square * (2 * index + 1) { return (index, left) }
+    }
+  }
+
+  hint.cold_path()
+  @search(branch, rest)
+}
+
+// The same as `divide`, for any polynomial.
+fn Offsets.search(self, branch: Branch, rest: Doubled) -> (Index, Doubled) {
+  hint.no_inline()
+  ways = @higher_ways[branch.higher]
+  index = last_where(branch.holdings, j => branch.quadratic(j) + higher_terms(ways, j) <= rest)
+  (index, rest - branch.quadratic(index) - higher_terms(ways, index))
 }

@@ -1,6 +1,6 @@
 import ../plain
 import ./decks { Deck, Suit }
-import ./keys { index_of, kind_of, sorted_from_high }
+import ./keys { Key, index_of, kind_of, sorted_from_high }
 import ./ranking { Ranking }
 
 fn expect_dictionary_order<suit_count>(suits: [Suit; suit_count], sizes: [Size]) {
@@ -27,4 +27,26 @@ test "a hand's number is its place in the dictionary order of sorted keys" {
   expect_dictionary_order([Suit.plain(3), :plain(3), :plain(3), :plain(3)], sizes)
   expect_dictionary_order([Suit.plain(3), :trump(3), :plain(3), :plain(3)], sizes)
   expect_dictionary_order([Suit.plain(2), :plain(3), :plain(2), :plain(3), :plain(2)], sizes)
+}
+
+test "solving a polynomial agrees with searching, on both sides of each step" {
+  // The larger ones are beyond a float's precision, so some guesses are wrong.
+  (ways, pair_ways, holdings) = each(
+    (0, 1, 1_716),
+    (715, 1, 715),
+    (0, 1, 1 << 24),
+    (1 << 30, 1, 1 << 17),
+    ((1 << 45) + 12_345, 3, 7),
+  )
+
+  branch = Branch { linear: 2 * ways + pair_ways, square: pair_ways, holdings }
+  offsets = Offsets {}
+  for index in [1, 2, 3, holdings / 2, holdings - 1] {
+    start = branch.quadratic(index)
+    before = start - 2 - branch.quadratic(index - 1)
+    expect offsets.divide(branch, start) == (index, 0)
+      and offsets.search(branch, start) == (index, 0)
+    expect offsets.divide(branch, start - 2) == (index - 1, before)
+    expect offsets.search(branch, start - 2) == (index - 1, before)
+  }
 }
