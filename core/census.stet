@@ -51,6 +51,28 @@ pub fn Census.new(deck: Deck, shapes: Shapes) -> Census {
   Census { count: totals[shapes.whole()], positions: positions.reversed() }
 }
 
+// The census without the choices that no hand reaches.
+pub fn Census.reached(take self, shapes: Shapes) -> Census {
+  // For each shape that can be left at a position, the highest shape that its suit can take. The
+  // keys are sorted, so that's the highest that leads there in its group.
+  var census = self, highest = Map.of_pairs([(shapes.whole(), shapes.whole())])
+  for at in 0..census.positions.size {
+    ends_group = census.positions.get(at + 1)?.group != census.positions[at].group
+    var next_highest = Map<Int, Int>()
+    for left, edit choices in census.positions[at].choices {
+      choices.retain(choice => highest.get(left) is some(shape) and choice.shape <= shape)
+      for choice in choices {
+        edit bound = next_highest.get_or_insert(left - choice.shape, 0)
+        bound = max(bound, if ends_group { shapes.whole() } else { choice.shape })
+      }
+    }
+
+    highest = next_highest
+  }
+
+  census
+}
+
 // Adds a group of suits to the totals. Returns the choices at each of its positions, last first.
 fn count_group(
   shapes: Shapes,

@@ -6,6 +6,10 @@ pub const max_cards = 64
 // A suit's key has to fit a word, with three bits that tell the suit.
 pub const max_suits = 8
 
+// A suit with at most this many ranks is short. A table can have an entry for each set of its
+// cards.
+pub const short_ranks = 13
+
 // A set of cards, with a bit for each. Suit 0 has the lowest bits, starting from its rank 0, and
 // each later suit follows with no gap. Join sets with `|`.
 pub type Cards = u64

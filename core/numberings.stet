@@ -1,11 +1,13 @@
 // The numbering of one deck's hands, for one pattern of deals.
 
+import hint
 import ./census { Census }
 import ./counts { count_bits, too_many }
 import ./decks { Cards, Deck, max_suits }
 import ./keys { key_of, sorted_from_high }
 import ./offsets { Offsets }
 import ./ranking { Ranking }
+import ./segments { Segments }
 import ./shapes { Shapes, max_shapes }
 
 pub type BadDeal = not_enough_cards | too_many_rounds | too_many_hands
@@ -45,13 +47,14 @@ pub type Numbering {
   all_cards: Cards,
   ranking: Ranking,
   offsets: Offsets,
+  segments: Segments?,
 }
 
 // Builds the tables for a deck, given how many cards each round deals.
 pub fn Numbering.new(deck: Deck, rounds: [Size]) -> Numbering fails BadDeal {
   if rounds.sum(size => i128(size)) > deck.size() { fail :not_enough_cards }
   shapes = Shapes.of(rounds) else fail :too_many_rounds
-  census = Census(deck, shapes)
+  census = Census(deck, shapes).reached(shapes)
   if census.count == too_many { fail :too_many_hands }
 
   Numbering {
@@ -61,6 +64,7 @@ pub fn Numbering.new(deck: Deck, rounds: [Size]) -> Numbering fails BadDeal {
     all_cards: deck.all_cards(),
     ranking: Ranking(deck, shapes),
     offsets: Offsets(census, shapes),
+    segments: Segments.of(deck, shapes, census),
   }
 }
 
@@ -96,11 +100,30 @@ pub fn Numbering.hand(self, number: Size) -> List<Cards> {
 }
 
 // Like `hand`, but it fills the caller's list or array, which has an item for each round.
-pub fn Numbering.write_hand(self, number: Size, edit hand: [Cards]) {
+pub inline fn Numbering.write_hand(self, number: Size, edit hand: [Cards]) {
   require number < @count, hand.size == @rounds.size
 
   claim never allocates
 
+  // Where the caller's hand is an array, this choice is made as the program is built.
+  match hand.size {
+    1 => @write_rounds<1>(number, edit hand)
+    2 => @write_rounds<2>(number, edit hand)
+    3 => @write_rounds<3>(number, edit hand)
+    4 => @write_rounds<4>(number, edit hand)
+    else => @write_any_hand(number, edit hand)
+  }
+}
+
+simd fn Numbering.write_rounds<round_count>(self, number: Size, edit hand: [Cards]) {
+  require hand.size == round_count
+
+  segments = @segments else return @write_any_hand(number, edit hand)
+  segments.write_hand(number, edit hand[..round_count])
+}
+
+fn Numbering.write_any_hand(self, number: Size, edit hand: [Cards]) {
+  hint.no_inline()
   match @deck.suits.size {
     1 => @write_hand_for<1>(number, edit hand)
     2 => @write_hand_for<2>(number, edit hand)

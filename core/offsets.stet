@@ -55,15 +55,14 @@ pub type Offsets {
   higher_ways: List<HigherWays> = [HigherWays {}],
 }
 
-// The census has to have a count that's in range.
+// Takes the part of a census that's reached, whose count has to be in range.
 pub fn Offsets.new(census: Census, shapes: Shapes) -> Offsets {
   // This works from the last position back, so that a branch's next node has been built.
   var offsets = Offsets {}, next_nodes = Map<Int, Node>()
-  for at, level in reverse reached_nodes(census, shapes) {
-    position = census.positions[at]
+  for position in reverse census.positions {
     var nodes = Map<Int, Node>()
-    for left, highest in level {
-      choices = position.choices[left].filter(choice => choice.shape <= highest)
+    for left, choices in position.choices {
+      if choices.is_empty() { continue }
       first_kind = kind_for(shapes, position.group, 0)
       nodes[left] =
         offsets.add_node(choices, first_kind, shape => next_nodes.get(left - shape) else Node {})
@@ -74,28 +73,6 @@ pub fn Offsets.new(census: Census, shapes: Shapes) -> Offsets {
 
   offsets.first = next_nodes.get(shapes.whole()) else panic("every hand starts here")
   offsets
-}
-
-// For each position, the shapes that can be left there, each with the highest shape that its suit
-// can take. The keys are sorted, so that's the highest that leads there in its group.
-fn reached_nodes(census: Census, shapes: Shapes) -> List<Map<Int, Int>> {
-  var levels = [Map.of_pairs([(shapes.whole(), shapes.whole())])].list()
-  for at in 1..census.positions.size {
-    before = census.positions[at - 1]
-    is_same_group = before.group == census.positions[at].group
-    var level = Map<Int, Int>()
-    for left, highest in levels[at - 1] {
-      for choice in before.choices[left] {
-        if choice.shape > highest { break }
-        edit bound = level.get_or_insert(left - choice.shape, 0)
-        bound = max(bound, if is_same_group { choice.shape } else { shapes.whole() })
-      }
-    }
-
-    levels.push(level)
-  }
-
-  levels
 }
 
 // `first_kind` is the kind of shape 0, and `next_node` gives the node that a shape leads to.

@@ -7,7 +7,7 @@ fn expect_dictionary_order<suit_count>(suits: [Suit; suit_count], sizes: [Size])
   deck = Deck(suits)
   shapes = Shapes.of(sizes) else panic("too many shapes")
   ranking = Ranking(deck, shapes)
-  offsets = Offsets(Census(deck, shapes), shapes)
+  offsets = Offsets(Census(deck, shapes).reached(shapes), shapes)
 
   hands = plain.all_hands(deck.all_cards(), sizes).map(hand => ranking.keys<suit_count>(hand))
   var dictionary = hands.map(keys => entry_for(keys[..suit_count])).sorted()

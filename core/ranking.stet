@@ -6,7 +6,7 @@
 // shape of the cards so far settles both k and that multiplier, so a weight is a single lookup.
 
 import ./counts { Count, choose, max_count, times }
-import ./decks { Cards, Deck, RankCount, max_cards, max_suits }
+import ./decks { Cards, Deck, RankCount, max_cards, max_suits, short_ranks }
 import ./keys {
   Key, Keys, ShortKey, index_of, key_of, kind_for, kind_of, short_key_of, tag_for, tag_of, unpacked,
 }
@@ -17,7 +17,6 @@ type SuitPosition = Int where 0 <= it < max_suits
 type BitPosition = Int where 0 <= it < max_cards
 
 // The first round finds every suit whole, so a short suit's cards can be looked up all at once.
-const short_ranks = 13
 type ShortSet = u64 where it < 1 << short_ranks
 const first_round_keys = keys_of_short_sets()
 
