@@ -131,3 +131,17 @@ pub fn Choice.size(self) -> Count {
 
   size
 }
+
+// Whether each holding has as many ways as the next, since no later suit can have the same shape.
+pub fn Choice.is_straight(self) -> Bool { @holdings > 1 and @ways[1..].all(ways => ways == 0) }
+
+// Visits the number of ways to finish the hand with a lower key here, for each holding in turn.
+pub inline fn Choice.each_start(self, visit: fn(Count)) {
+  // The first of these becomes the holding's own ways, and the rest are its differences.
+  var sizes = copy @ways, start = @offset
+  for _ in 0..@holdings {
+    visit(start)
+    for at in reverse 1..max_suits { sizes[at - 1] += sizes[at] }
+    start += sizes[0]
+  }
+}

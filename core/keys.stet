@@ -29,14 +29,17 @@ pub inline fn tag_of(key: Key) -> Tag { Int(key & (max_suits - 1)) }
 
 pub fn tag_for(suit: Int) -> Tag { max_suits - 1 - suit }
 
+// The tags of a hand's keys from high to low, with a byte for each and the highest key's lowest.
+pub type Order = u64
+
+pub inline fn order_of<n>(sorted: Keys) -> Order {
+  var order: Order = 0
+  for at in 0..n { order |= u64(tag_of(sorted[at])) << (8 * at) }
+  order
+}
+
 // The kind of a suit that's in this group, and holds cards of this shape.
 pub fn kind_for(shapes: Shapes, group: Int, shape: Int) -> Kind { group * shapes.count + shape }
-
-// A key with a low kind and a 16-bit index, in half the room. One rotation unpacks it.
-pub type ShortKey = u32
-
-pub fn short_key_of(kind: u8, index: u16) -> ShortKey { (u32(index) << 16) | u32(kind) }
-pub inline fn unpacked(key: ShortKey) -> Key { u64(key).rotate_right(64 - kind_shift) }
 
 // A key for each suit. The spare item keeps the compiler from holding these in a vector register,
 // which takes longer to get keys in and out of than it takes to sort them.
@@ -46,16 +49,6 @@ pub type Keys = [Key; max_suits + 1]
 // suits is too random for a branch to predict.
 pub inline fn sorted_from_high<n>(keys: Keys) -> Keys {
   var sorted = [u64(0); max_suits + 1]
-  if n == 4 {
-    (a, b) = high_and_low(keys[0], keys[1])
-    (c, d) = high_and_low(keys[2], keys[3])
-    (highest, e) = high_and_low(a, c)
-    (f, lowest) = high_and_low(b, d)
-    (sorted[0], sorted[3]) = (highest, lowest)
-    (sorted[1], sorted[2]) = high_and_low(e, f)
-    return sorted
-  }
-
   for at in 0..n { sorted[at] = keys[at] }
   for pass in 0..n {
     for at in 0..n - 1 {

@@ -3,10 +3,6 @@ test "a key gives its parts back" (kind: Kind, index: Index, tag: Tag) {
   expect kind_of(key) == kind and index_of(key) == index and tag_of(key) == tag
 }
 
-test "a short key unpacks to the same key" (kind: u8, index: u16) {
-  expect unpacked(short_key_of(kind, index)) == key_of(kind, index)
-}
-
 // A network that sorts every list of zeros and ones sorts every list.
 fn expect_network_sorts<n>() {
   for bits in 0..1 << n {

@@ -4,7 +4,9 @@ import hint
 import ./census { Census }
 import ./counts { count_bits, too_many }
 import ./decks { Cards, Deck, max_suits }
-import ./keys { key_of, sorted_from_high }
+import ./four_suits { FourSuits }
+import ./holdings { Holdings }
+import ./keys { Order, key_of, order_of, sorted_from_high }
 import ./offsets { Offsets }
 import ./ranking { Ranking }
 import ./segments { Segments }
@@ -47,6 +49,8 @@ pub type Numbering {
   all_cards: Cards,
   ranking: Ranking,
   offsets: Offsets,
+  // Quicker ways to a number and back, for the deals that they suit.
+  four_suits: FourSuits?,
   segments: Segments?,
 }
 
@@ -54,9 +58,11 @@ pub type Numbering {
 pub fn Numbering.new(deck: Deck, rounds: [Size]) -> Numbering fails BadDeal {
   if rounds.sum(size => i128(size)) > deck.size() { fail :not_enough_cards }
   shapes = Shapes.of(rounds) else fail :too_many_rounds
-  census = Census(deck, shapes).reached(shapes)
-  if census.count == too_many { fail :too_many_hands }
+  whole_census = Census(deck, shapes)
+  if whole_census.count == too_many { fail :too_many_hands }
 
+  census = whole_census.reached(shapes)
+  holdings = Holdings.of(deck, shapes)
   Numbering {
     deck,
     rounds: copy rounds,
@@ -64,30 +70,75 @@ pub fn Numbering.new(deck: Deck, rounds: [Size]) -> Numbering fails BadDeal {
     all_cards: deck.all_cards(),
     ranking: Ranking(deck, shapes),
     offsets: Offsets(census, shapes),
-    segments: Segments.of(deck, shapes, census),
+    four_suits: FourSuits.of(deck, shapes, census, holdings),
+    segments: if holdings is some(listed) {
+      Segments.of(deck, shapes, census, listed)
+    } else {
+      none
+    },
   }
 }
 
 // Returns a hand's number.
-pub fn Numbering.number(self, hand: [Cards]) -> Size fails BadHand {
+pub inline fn Numbering.number(self, hand: [Cards]) -> Size fails BadHand {
   claim fails == not could_be_dealt(hand, @rounds, @all_cards)
   claim never allocates
 
-  check_hand(hand, @rounds, @all_cards)
-  match @deck.suits.size {
-    1 => @number_for<1>(hand)
-    2 => @number_for<2>(hand)
-    3 => @number_for<3>(hand)
-    4 => @number_for<4>(hand)
-    5 => @number_for<5>(hand)
-    6 => @number_for<6>(hand)
-    7 => @number_for<7>(hand)
-    else => @number_for<max_suits>(hand)
+  @find<with_number>(hand).number
+}
+
+data Found { number: Size, order: Order }
+
+// What `find` is asked for. Without the number, it has about two thirds of the work.
+const order_only = 0
+const with_number = 1
+
+inline fn Numbering.find<wanted>(self, hand: [Cards]) -> Found fails BadHand {
+  claim fails == not could_be_dealt(hand, @rounds, @all_cards)
+
+  // Where the caller's hand is an array, this choice is made as the program is built.
+  match hand.size {
+    1 => @find_in_rounds<wanted, 1>(hand)
+    2 => @find_in_rounds<wanted, 2>(hand)
+    3 => @find_in_rounds<wanted, 3>(hand)
+    4 => @find_in_rounds<wanted, 4>(hand)
+    else => @find_any_hand<wanted>(hand)
   }
 }
 
-fn Numbering.number_for<suit_count>(self, hand: [Cards]) -> Size {
-  @offsets.number<suit_count>(sorted_from_high<suit_count>(@ranking.keys<suit_count>(hand)))
+simd fn Numbering.find_in_rounds<wanted, round_count>(self, hand: [Cards]) -> Found fails BadHand {
+  require hand.size == round_count
+
+  claim fails == not could_be_dealt(hand, @rounds, @all_cards)
+
+  tables = @four_suits else return @find_any_hand<wanted>(hand)
+  check_hand(hand[..round_count], @rounds, @all_cards)
+  sorted = tables.sorted_keys(hand[..round_count])
+  number = if wanted == with_number { tables.number(sorted) } else { 0 }
+  Found { number, order: four_suits.order_of(sorted) }
+}
+
+simd fn Numbering.find_any_hand<wanted>(self, hand: [Cards]) -> Found fails BadHand {
+  claim fails == not could_be_dealt(hand, @rounds, @all_cards)
+
+  hint.no_inline()
+  check_hand(hand, @rounds, @all_cards)
+  match @deck.suits.size {
+    1 => @find_in_suits<wanted, 1>(hand)
+    2 => @find_in_suits<wanted, 2>(hand)
+    3 => @find_in_suits<wanted, 3>(hand)
+    4 => @find_in_suits<wanted, 4>(hand)
+    5 => @find_in_suits<wanted, 5>(hand)
+    6 => @find_in_suits<wanted, 6>(hand)
+    7 => @find_in_suits<wanted, 7>(hand)
+    else => @find_in_suits<wanted, max_suits>(hand)
+  }
+}
+
+inline fn Numbering.find_in_suits<wanted, suit_count>(self, hand: [Cards]) -> Found {
+  sorted = sorted_from_high<suit_count>(@ranking.keys<suit_count>(hand))
+  number = if wanted == with_number { @offsets.number<suit_count>(sorted) } else { 0 }
+  Found { number, order: order_of<suit_count>(sorted) }
 }
 
 // Returns a hand that has this number. It's always the same one of the hands that share it.
@@ -145,33 +196,16 @@ fn Numbering.write_hand_for<suit_count>(self, number: Size, edit hand: [Cards]) 
 // Advice that names cards or suits is worked out for the hand that `hand` returns, and a player's
 // hand may have its suits swapped. This takes cards in the former's suits, and returns the cards
 // that play their part for the player.
-pub fn Numbering.as_dealt(self, cards: Cards, hand: [Cards]) -> Cards fails BadHand {
+pub inline fn Numbering.as_dealt(self, cards: Cards, hand: [Cards]) -> Cards fails BadHand {
   require cards & ~@all_cards == 0
 
   claim fails == not could_be_dealt(hand, @rounds, @all_cards)
   claim never allocates
 
-  check_hand(hand, @rounds, @all_cards)
-  match @deck.suits.size {
-    1 => @as_dealt_for<1>(cards, hand)
-    2 => @as_dealt_for<2>(cards, hand)
-    3 => @as_dealt_for<3>(cards, hand)
-    4 => @as_dealt_for<4>(cards, hand)
-    5 => @as_dealt_for<5>(cards, hand)
-    6 => @as_dealt_for<6>(cards, hand)
-    7 => @as_dealt_for<7>(cards, hand)
-    else => @as_dealt_for<max_suits>(cards, hand)
-  }
+  @ranking.as_dealt(cards, @find<order_only>(hand).order)
 }
 
-fn Numbering.as_dealt_for<suit_count>(self, cards: Cards, hand: [Cards]) -> Cards {
-  @ranking.as_dealt<suit_count>(
-    cards,
-    sorted_from_high<suit_count>(@ranking.keys<suit_count>(hand)),
-  )
-}
-
-fn check_hand(hand: [Cards], rounds: [Size], all_cards: Cards) fails BadHand {
+inline fn check_hand(hand: [Cards], rounds: [Size], all_cards: Cards) fails BadHand {
   claim fails == not could_be_dealt(hand, rounds, all_cards)
 
   if hand.size != rounds.size { fail :wrong_round_count }

@@ -1,9 +1,20 @@
 import random
+import ../plain
 import ./decks { Suit }
 
 // The same numbering without the tables that only make it faster.
 fn without_shortcuts(numbering: Numbering) -> Numbering {
-  Numbering { ..numbering, segments: none }
+  Numbering { ..numbering, four_suits: none, segments: none }
+}
+
+fn expect_same_for_dealt_hands(numbering: Numbering, count: Int) {
+  slow = without_shortcuts(numbering)
+  var rng = random.new(1)
+  for _ in 0..count {
+    hand = plain.deal(numbering.deck.suits, numbering.rounds, edit rng)
+    expect numbering.find<with_number>(hand) == slow.find<with_number>(hand)
+    expect numbering.find<order_only>(hand).order == slow.find<with_number>(hand).order
+  }
 }
 
 test "the shortcuts change no answer for any number of some small decks" {
@@ -20,6 +31,8 @@ test "the shortcuts change no answer for any number of some small decks" {
   expect numbering.segments is not none
   slow = without_shortcuts(numbering)
   for number in 0..numbering.count { expect numbering.hand(number) == slow.hand(number) }
+  expect (numbering.four_suits is not none) == (suits.size == 4)
+  expect_same_for_dealt_hands(numbering, 200)
 }
 
 test "real games have the shortcuts, and they change no answer" {
@@ -39,6 +52,9 @@ test "real games have the shortcuts, and they change no answer" {
     number = rng.below(numbering.count)
     expect numbering.hand(number) == slow.hand(number)
   }
+
+  expect (numbering.four_suits is not none) == (deck.suits.size == 4)
+  expect_same_for_dealt_hands(numbering, 2_000)
 }
 
 test "a deal whose tables would be too large has no segments" {
@@ -48,4 +64,28 @@ test "a deal whose tables would be too large has no segments" {
   expect Numbering(Deck.standard(), [26]).segments is none            // Too many segments
   expect Numbering(Deck([Suit.trump(13); 4]), [13]).segments is none  // Too large to divide exactly
   expect Numbering(Deck([Suit.plain(8); 8]), [1]).segments is none    // The last suit is too high
+}
+
+test "four suits have the same numbers when their second round isn't looked up" {
+  (deck, rounds): (Deck, List<Size>) = each(
+    (Deck.standard(), [5, 5]),
+    (Deck.standard(trump: 0), [4, 4, 1]),
+    (Deck([:plain(6), :trump(7), :plain(6), :plain(5)]), [3, 4, 2]),
+  )
+
+  numbering = Numbering(deck, rounds)
+  expect_same_for_dealt_hands(numbering, 500)
+}
+
+test "four suits whose keys or tables would be too large go the usual way" {
+  (deck, rounds): (Deck, List<Size>) = each(
+    (Deck([Suit.plain(14); 4]), [1]),       // Long suits
+    (Deck.standard(), [1; 5]),              // Too many rounds
+    (Deck([Suit.trump(4); 4]), [4, 3, 3]),  // Too many kinds
+    (Deck.standard(), [3, 3, 2, 1]),        // Too many holdings
+    (Deck([Suit.trump(13); 4]), [14]),      // Too many ways
+    (Deck.standard(), [6, 6]),              // Too many starts
+  )
+
+  expect Numbering(deck, rounds).four_suits is none
 }

@@ -7,9 +7,7 @@
 
 import ./counts { Count, choose, max_count, times }
 import ./decks { Cards, Deck, RankCount, max_cards, max_suits, short_ranks }
-import ./keys {
-  Key, Keys, ShortKey, index_of, key_of, kind_for, kind_of, short_key_of, tag_for, tag_of, unpacked,
-}
+import ./keys { Key, Keys, Order, index_of, key_of, kind_for, kind_of, tag_for, tag_of }
 import ./search { last_where }
 import ./shapes { Round, Shapes }
 
@@ -17,19 +15,18 @@ type SuitPosition = Int where 0 <= it < max_suits
 type BitPosition = Int where 0 <= it < max_cards
 
 // The first round finds every suit whole, so a short suit's cards can be looked up all at once.
-type ShortSet = u64 where it < 1 << short_ranks
-const first_round_keys = keys_of_short_sets()
+pub type ShortSet = u64 where it < 1 << short_ranks
+pub const set_indexes = index_short_sets()
 
-fn keys_of_short_sets() -> [ShortKey; 1 << short_ranks] {
+fn index_short_sets() -> [u16; 1 << short_ranks] {
   // Among sets of one size, the order of their indexes is the order of their bits.
-  var keys = [u32(0); 1 << short_ranks], seen = [u16(0); short_ranks + 1]
-  for set in 0..keys.size {
-    size = set.count_ones()
-    keys[set] = short_key_of(u8(size), seen[size])
-    seen[size] += 1
+  var indexes = [u16(0); 1 << short_ranks], seen = [u16(0); short_ranks + 1]
+  for set in 0..indexes.size {
+    indexes[set] = seen[set.count_ones()]
+    seen[set.count_ones()] += 1
   }
 
-  keys
+  indexes
 }
 
 data SuitFacts {
@@ -38,6 +35,14 @@ data SuitFacts {
   empty_key: Key = 0,
   // Its ranks, if every suit is short.
   short_set: ShortSet = 0,
+}
+
+// A suit of a numbered hand.
+data NumberedSuit {
+  cards: Cards = 0,
+  first_bit: u8 where it < max_cards = 0,
+  // Where an Order has the tag of the suit that plays its part.
+  order_shift: u8 where it < 64 = 0,
 }
 
 pub type Ranking {
@@ -56,7 +61,8 @@ pub type Ranking {
   last_rounds: List<Int?> = [],
   // The suits of a numbered hand, in the order that sorting gives their keys.
   sorted_first_bits: [BitPosition; max_suits] = [0; max_suits],
-  sorted_cards: [Cards; max_suits] = [0; max_suits],
+  // For each card of a numbered hand, its suit.
+  numbered_suits: [NumberedSuit; max_cards] = [NumberedSuit {}; max_cards],
   // Where each tag's suit starts.
   tagged_first_bits: [BitPosition; max_suits] = [0; max_suits],
 }
@@ -73,7 +79,10 @@ pub fn Ranking.new(deck: Deck, shapes: Shapes) -> Ranking {
   for group, suits in groups {
     ranks = deck.suits[suits[0]].ranks()
     for shape in 0..shapes.count {
-      for place in 0..row_size { ranking.weights.push(weight(shapes, ranks, shape, place)) }
+      for place in 0..row_size {
+        ranking.weights.push(weight_key(shapes, ranks, shape, place))
+      }
+
       ranking.last_rounds.push(shapes.last_round(shape))
     }
 
@@ -81,8 +90,15 @@ pub fn Ranking.new(deck: Deck, shapes: Shapes) -> Ranking {
   }
 
   for at, suit in groups.reversed().flatten() {
-    ranking.sorted_first_bits[at] = deck.first_bit(suit)
-    ranking.sorted_cards[at] = deck.cards_of(suit)
+    first_bit = deck.first_bit(suit)
+    ranking.sorted_first_bits[at] = first_bit
+    numbered = NumberedSuit {
+      cards: deck.cards_of(suit),
+      first_bit: u8(first_bit),
+      order_shift: u8(8 * at),
+    }
+
+    ranking.numbered_suits[first_bit..first_bit + deck.suits[suit].ranks()].fill(numbered)
   }
 
   ranking
@@ -104,12 +120,18 @@ fn Ranking.add_suit(edit self, deck: Deck, suit: Int, empty_kind: Int) {
   }
 }
 
-// The weight of the card that completes a shape. One that's more than any index is no hand's, and
-// only has to stay that way, which it does by carrying into the kind.
-fn weight(shapes: Shapes, ranks: Int, shape: Int, place: Int) -> Key {
+// The weight of the card that completes a shape.
+pub fn weight(shapes: Shapes, ranks: Int, shape: Int, place: Int) -> Count {
   round = shapes.rounds[shapes.last_round(shape) else return 0]
-  ways = times(shapes.holdings(shape % round.unit, ranks), choose(place, round.cards_in(shape)))
-  if ways < max_count { key_of(round.unit, ways) } else { key_of(round.unit + 1, 0) }
+  times(shapes.holdings(shape % round.unit, ranks), choose(place, round.cards_in(shape)))
+}
+
+// A weight that's more than any index is no hand's. It only has to stay above the others, which it
+// does by carrying into the kind.
+fn weight_key(shapes: Shapes, ranks: Int, shape: Int, place: Int) -> Key {
+  unit = shapes.rounds[shapes.last_round(shape) else return 0].unit
+  ways = weight(shapes, ranks, shape, place)
+  if ways < max_count { key_of(unit, ways) } else { key_of(unit + 1, 0) }
 }
 
 // Returns each suit's key. The hand has to be one that could be dealt.
@@ -120,7 +142,7 @@ pub inline fn Ranking.keys<suit_count>(self, hand: [Cards]) -> Keys {
   if @has_short_suits and not hand.is_empty() {
     for suit in 0..suit_count {
       set = (hand[0] >> @suits[suit].first_bit) & @suits[suit].short_set
-      keys[suit] = @suits[suit].empty_key + unpacked(first_round_keys[Int(set)])
+      keys[suit] = @suits[suit].empty_key + key_of(set.count_ones(), set_indexes[Int(set)])
     }
 
     (earlier, next_round) = (hand[0], 1)
@@ -145,12 +167,15 @@ pub inline fn Ranking.keys<suit_count>(self, hand: [Cards]) -> Keys {
   keys
 }
 
-// Moves cards from the suits of a numbered hand to the suits that these keys came from.
-pub inline fn Ranking.as_dealt<suit_count>(self, cards: Cards, sorted: Keys) -> Cards {
-  var dealt: Cards = 0
-  for at in 0..suit_count {
-    ranks = (cards & @sorted_cards[at]) >> @sorted_first_bits[at]
-    dealt |= ranks.rotate_left(@tagged_first_bits[tag_of(sorted[at])])
+// Moves cards from the suits of a numbered hand to those of a hand whose keys have this order. It
+// takes a pass for each suit that has some of the cards, which is usually just one.
+pub inline fn Ranking.as_dealt(self, cards: Cards, order: Order) -> Cards {
+  var dealt: Cards = 0, left = cards
+  while left != 0 {
+    suit = @numbered_suits[left.trailing_zeros()]
+    first_bit = @tagged_first_bits[tag_of(order >> suit.order_shift)]
+    dealt |= (left & suit.cards).rotate_left(first_bit - Int(suit.first_bit))
+    left &= ~suit.cards
   }
 
   dealt

@@ -58,10 +58,15 @@ pub type Segments {
 }
 
 // Takes the part of a census that's reached. Returns none if the tables would be too large.
-pub fn Segments.of(deck: Deck, shapes: Shapes, census: Census) -> Segments? {
+pub fn Segments.of(
+  deck: Deck,
+  shapes: Shapes,
+  census: Census,
+  take holdings: Holdings,
+) -> Segments? {
   if deck.first_bit(deck.suits.size - 1) > 48 { return none }
   first_bits = deck.groups().reversed().flatten().map(suit => u8(deck.first_bit(suit)))
-  Holdings { pairs, lists } = take try Holdings.of(deck, shapes)
+  Holdings { pairs, lists } = take holdings
 
   last = census.positions[census.positions.size - 1]
   has_late_cards = last.choices.any(choices => choices.any(choice => {
@@ -125,31 +130,34 @@ pub fn Segments.of(deck: Deck, shapes: Shapes, census: Census) -> Segments? {
 
 // Cuts a choice into segments, which start as copies of `blank`. Returns whether they fit.
 fn Segments.add_choice(edit self, choice: Choice, lists: Lists, blank: Segment) -> Bool {
-  is_even = choice.holdings > 1 and choice.ways[1..].all(ways => ways == 0)
-  step = if is_even { lists.early_count } else { 1 }
+  step = if choice.is_straight() { lists.early_count } else { 1 }
   if @segments.size + choice.holdings / step > max_segments { return false }
 
-  var segment = Segment { ..blank, start: choice.offset }
-  if is_even {
+  var segment = copy blank
+  if choice.is_straight() {
     // The product is exact as long as the dividend times the divisor is within 2^64.
     ways = choice.ways[0]
     if i128(ways * step) * ways > u64.max_value() { return false }
     (segment.ways, segment.reciprocal) = (u32(ways), u64.max_value() / u64(ways))
-  }
-
-  // The first of these is how many numbers a holding takes, and the rest are its differences.
-  var sizes = copy choice.ways
-  for late in 0..lists.late_count {
-    segment.late = @pairs[lists.late_start + late]
-    for early in 0..lists.early_count / step {
-      segment.early = u16(lists.early_start + early)
-      @segments.push(segment)
-      for at in reverse 1..max_suits { sizes[at - 1] += sizes[at] }
-      segment.start += step * sizes[0]
+    for late in 0..lists.late_count {
+      @add_segment(segment, choice.offset + late * step * ways, lists, late * step)
     }
+  } else {
+    var index = 0
+    choice.each_start(start => {
+      @add_segment(segment, start, lists, index)
+      index += 1
+    })
   }
 
   true
+}
+
+// `index` is that of the segment's first holding.
+fn Segments.add_segment(edit self, blank: Segment, start: Count, lists: Lists, index: Int) {
+  early = u16(lists.early_start + index % lists.early_count)
+  late = @pairs[lists.late_start + index / lists.early_count]
+  @segments.push(Segment { ..blank, start, early, late })
 }
 
 // Makes a node of the segments from `first` on, which hold `count` numbers.

@@ -3,7 +3,8 @@ test "multiplying divides exactly, all through each of bridge's segments" {
   set_time_limit(120s)
   deck = Deck.standard(trump: 3)
   shapes = try Shapes.of([13])
-  segments = (try Segments.of(deck, shapes, Census(deck, shapes).reached(shapes))).segments
+  census = Census(deck, shapes).reached(shapes)
+  segments = (try Segments.of(deck, shapes, census, try Holdings.of(deck, shapes))).segments
   for at, segment in segments {
     if segment.ways == 0 { continue }
     ways = u64(segment.ways)
