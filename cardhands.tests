@@ -179,6 +179,56 @@ test "write_hand replaces whatever was there" {
   expect hand == numbering.hand(1_000)
 }
 
+fn expect_each_hand_in_order(suits: [Suit], rounds: [Size]) {
+  numbering = Numbering(Deck(suits), rounds)
+  var visits = List<(Int, List<Cards>)>()
+  numbering.each_hand((number, hand) => visits.push((number, copy hand)))
+  expect visits == List.filled_by(numbering.count, number => (number, numbering.hand(number)))
+}
+
+test "each_hand visits every number in order, with its hand" {
+  suits: List<Suit> = each(
+    [:plain(7)],
+    [:plain(14)],
+    [:plain(3), :plain(3), :plain(3), :plain(3)],
+    [:plain(2), :plain(2), :plain(2), :trump(3)],
+    [:trump(3), :plain(2), :plain(2), :plain(2)],
+    [:plain(1), :plain(2), :plain(2), :plain(1), :plain(2)],
+  )
+
+  rounds: List<Size> =
+    each([], [0], [3], [7], [2, 2], [2, 1, 1], [0, 0, 3], [1, 0, 1, 2], [1, 0, 0, 0, 1])
+  expect_each_hand_in_order(suits, rounds)
+}
+
+test "each_hand is in order for any small deck" (
+  small: SmallSuits,
+  early: SmallRounds,
+  late: SmallRounds,
+) {
+  set_time_limit(120s)
+  suits = small.map(suit => if suit.is_trump { Suit.trump(suit.ranks) } else { :plain(suit.ranks) })
+  var rounds = List<Size>()
+  for size in early + late {
+    rounds.push(min(size, min(5, plain.card_count(suits)) - rounds.sum()))
+  }
+
+  expect_each_hand_in_order(suits, rounds)
+}
+
+type Stopped { at: Int }
+
+test "a failure stops each_hand" {
+  numbering = Numbering(Deck([Suit.plain(each(13, 14)); 4]), [2, 3])
+  var visits = 0
+  expect numbering.each_hand((number, _) => {
+    visits += 1
+    if number == 100 { fail Stopped { at: number } }
+  }) fails Stopped { at: 100 }
+
+  expect visits == 101
+}
+
 test "the same cards in different rounds are different hands" {
   deck = Deck.standard()
   numbering = Numbering(deck, [1, 1])

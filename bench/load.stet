@@ -1,6 +1,8 @@
 // The load that the package is tuned on. It fills and reads three games' advice tables, and takes
 // two more games' hands to their numbers and back. Dealing the hands isn't timed.
 //
+// With the argument `singly`, it uses only the calls that take one hand at a time.
+//
 // The answers go to standard output and the times to standard error, so two builds can be compared.
 
 import cardhands { AdviceTable, AdviceView, Cards, Deck, Numbering }
@@ -36,13 +38,28 @@ fn report(stage: Str, start: MonotonicTime, count: Size) -> Duration {
 // The advice names the lowest card of the first round.
 fn advice_for(hand: [Cards]) -> u32 { u32(hand[0].trailing_zeros()) }
 
-fn fill_and_read<round_count>(name: Str, deck: Deck, rounds: [Size; round_count]) -> Duration {
+fn fill_singly<round_count>(numbering: Numbering) -> AdviceTable {
+  var advice = AdviceTable(numbering, 6), hand = [u64(0); round_count]
+  for number in 0..numbering.count {
+    numbering.write_hand(number, edit hand)
+    advice.set(number, advice_for(hand))
+  }
+
+  advice
+}
+
+fn fill_and_read<round_count>(
+  name: Str,
+  deck: Deck,
+  rounds: [Size; round_count],
+  is_singly: Bool,
+) -> Duration {
   fill_start = Clock.monotonic()
   numbering = Numbering(deck, rounds)
-  var advice = AdviceTable(numbering, 6), numbered = [u64(0); round_count]
-  for number in 0..numbering.count {
-    numbering.write_hand(number, edit numbered)
-    advice.set(number, advice_for(numbered))
+  advice = if is_singly {
+    fill_singly<round_count>(numbering)
+  } else {
+    AdviceTable.filled_by(numbering, 6, advice_for)
   }
 
   fill_time = report("fill {name}", fill_start, numbering.count)
@@ -79,10 +96,11 @@ fn round_trip<round_count>(name: Str, deck: Deck, rounds: [Size; round_count]) -
 }
 
 fn main() {
+  is_singly = Env.args().any(arg => arg == "singly")
   trick_deck = Deck([:plain(8), :plain(8), :plain(8), :trump(8)])
-  total = fill_and_read("draw", Deck.standard(), [5])
-    + fill_and_read("turn", Deck.standard(), [2, 3, 1])
-    + fill_and_read("tricks", trick_deck, [8, 1])
+  total = fill_and_read("draw", Deck.standard(), [5], is_singly)
+    + fill_and_read("turn", Deck.standard(), [2, 3, 1], is_singly)
+    + fill_and_read("tricks", trick_deck, [8, 1], is_singly)
     + round_trip("bridge", Deck.standard(trump: 3), [13])
     + round_trip("river", Deck.standard(), [2, 3, 1, 1])
   Log.line("total: {total.ms()} ms")

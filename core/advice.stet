@@ -12,6 +12,8 @@
 //
 // There's no checksum, so a flipped bit in a slot gives wrong advice.
 
+import hint
+import ./decks { Cards }
 import ./numberings { Numbering }
 import ./packing { Width, has_room, packed_size }
 
@@ -45,6 +47,33 @@ pub fn AdviceTable.new(numbering: Numbering, width: Width) -> AdviceTable {
   label = label_for(numbering, width)
   slots_size = packed_size(numbering.count, width)
   var bytes = List.filled(slots_size + label.size, u8(0))
+  bytes[slots_size..].copy_from(label)
+  AdviceTable { count: numbering.count, width, bytes }
+}
+
+// `filled_by` packs this many slots at a time. They end at the end of a byte, whatever their width.
+const block_size = 2_048
+
+// Makes a table with the advice that `advise` gives for each number's hand, in order. The advice
+// has to fit in `width` bits. This is the fastest way to fill a table.
+pub inline fn AdviceTable.filled_by<E>(
+  numbering: Numbering,
+  width: Width,
+  advise: fn([Cards]) -> u32 fails E,
+) -> AdviceTable fails E {
+  label = label_for(numbering, width)
+  slots_size = packed_size(numbering.count, width)
+  var bytes = List.filled(slots_size + label.size, u8(0)), block = [u32(0); block_size]
+  numbering.each_hand((number, hand) => {
+    block[number % block_size] = advise(hand)
+    if number % block_size == block_size - 1 {
+      hint.cold_path()
+      packing.pack(edit bytes[packed_size(number + 1 - block_size, width)..], width, block)
+    }
+  })
+
+  left = numbering.count % block_size
+  packing.pack(edit bytes[packed_size(numbering.count - left, width)..], width, block[..left])
   bytes[slots_size..].copy_from(label)
   AdviceTable { count: numbering.count, width, bytes }
 }

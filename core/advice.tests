@@ -1,5 +1,7 @@
 import random
-import ./decks { Deck }
+import sim
+import tasks
+import ./decks { Deck, Suit }
 
 test "each slot keeps its own advice, at every width" {
   width: Width = each(1..=32)
@@ -23,6 +25,35 @@ test "each slot keeps its own advice, at every width" {
   expect view.width == width and reopened.width == width
   expect List.filled_by(view.count, slot => view.get(slot)) == model
   expect List.filled_by(reopened.count, slot => reopened.get(slot)) == model
+}
+
+test "filling a table gives the bytes that setting each slot does" {
+  width: Width = each(1..=32)
+
+  // These have less than a block of slots, one slot, and parts of a second and a third block.
+  numbering = each(
+    Numbering(Deck.standard(), [2]),
+    Numbering(Deck([Suit.trump(1); 8]), [0]),
+    Numbering(Deck([:plain(64)]), [1, 1]),
+    Numbering(Deck.standard(), [2, 1]),
+  )
+
+  var by_slot = AdviceTable(numbering, width)
+  for number in 0..numbering.count { by_slot.set(number, hashed(numbering.hand(number), width)) }
+  expect AdviceTable.filled_by(numbering, width, hand => hashed(hand, width)) == by_slot
+}
+
+fn hashed(hand: [Cards], width: Width) -> u32 {
+  var hash: u64 = 1
+  for cards in hand { hash = (hash ^ cards) *% 0x9e37_79b9_7f4a_7c15 }
+  u32(hash >> (64 - width))
+}
+
+test "advice that's too wide isn't packed into the next slot" {
+  sim.allow_panics(1)
+  expect tasks.isolated(
+    () => AdviceTable.filled_by(Numbering(Deck.standard(), [2]), 3, _ => 8).count
+  ) fails tasks.StopReport { reason: :panic, .. }
 }
 
 test "the format, worked by hand" {

@@ -19,6 +19,8 @@ pub const max_entries = 1 << 16
 // What a suit holds in two rounds, with a bit for each rank or place.
 pub data Pair { first: u16, second: u16 }
 
+pub inline fn Pair.size(self) -> Int { (@first | @second).count_ones() }
+
 // Where a kind's holdings are in `pairs`.
 pub data Lists { early_start: Int, early_count: Int, late_start: Int, late_count: Int }
 

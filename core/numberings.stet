@@ -193,6 +193,30 @@ fn Numbering.write_hand_for<suit_count>(self, number: Size, edit hand: [Cards]) 
   @ranking.write_hand(keys, edit hand)
 }
 
+// Visits each number in order, with the hand that `hand` gives for it. That's several times faster
+// than asking for each hand, since most differ from the one before in just one suit.
+pub inline fn Numbering.each_hand<E>(self, visit: fn(Size, [Cards]) fails E) fails E {
+  if @segments is some(segments) {
+    var number: Size = 0
+    round_count = @rounds.size
+    segments.each_run(@count, @rounds.sum(), run => {
+      var hand = copy run.common
+      for early in run.earlies {
+        hand[0] = run.common[0] | (u64(early.first) << run.first_bit)
+        hand[1] = run.common[1] | (u64(early.second) << run.first_bit)
+        visit(number, hand[..round_count])
+        number += 1
+      }
+    })
+  } else {
+    var hand = List<Cards>.filled(@rounds.size, 0)
+    for number in 0..@count {
+      @write_any_hand(number, edit hand)
+      visit(number, hand)
+    }
+  }
+}
+
 // Advice that names cards or suits is worked out for the hand that `hand` returns, and a player's
 // hand may have its suits swapped. This takes cards in the former's suits, and returns the cards
 // that play their part for the player.

@@ -32,6 +32,34 @@ pub inline fn store(edit bytes: [u8], slot: Size, width: Width, value: u32) {
   proof word_has_bits(bytes, first_bit / 8)
 }
 
+// Writes a value to each slot from the first on, and may clear the seven bytes after them. Unlike
+// `store`, it never reads what it has just written, which a processor is slow to do.
+pub simd fn pack(edit bytes: [u8], width: Width, values: [u32]) {
+  var all_bits: u32 = 0
+  for value in values { all_bits |= value }
+  if u64(all_bits) >> width != 0 { panic("a value is too wide for its slot") }
+
+  // Eight narrow slots fit in a word, and end at the end of a byte.
+  var done = 0
+  if width <= 8 {
+    while done + 8 <= values.size {
+      eight = values[done..done + 8]
+      var word: u64 = 0
+      for at in 0..8 { word |= u64(eight[at]).rotate_left(at * width) }
+      bytes.store_le64(done / 8 * width, word)
+      done += 8
+    }
+  }
+
+  var bit = done * width, partial_byte: u64 = 0
+  for value in values[done..] {
+    word = partial_byte | (u64(value) << (bit % 8))
+    bytes.store_le64(bit / 8, word)
+    partial_byte = word >> ((bit % 8 + width) / 8 * 8)
+    bit += width
+  }
+}
+
 type Shift = Int where 0 <= it < 8
 
 inline fn field_of(word: u64, shift: Shift, width: Width) -> u32 {

@@ -241,6 +241,68 @@ inline fn Segments.places_to_ranks(self, places: Cards, free: Cards) -> Cards {
   cards
 }
 
+// Hands with consecutive numbers, which differ only in one suit's early cards.
+pub data Run {
+  // The cards that they share.
+  common: [Cards; 4],
+  earlies: [Pair],
+  first_bit: FirstBit,
+}
+
+// Visits every hand in order, a run at a time, given how many there are and how many cards each
+// has.
+pub inline fn Segments.each_run<E>(self, count: Size, hand_size: Int, visit: fn(Run) fails E)
+    fails E {
+  @walk(Stem { cards: [0; 4], cards_left: hand_size, levels_left: @levels }, @first, count, visit)
+}
+
+// What the suits before a node hold.
+data Stem { cards: [Cards; 4], cards_left: Int, levels_left: Int }
+
+// Visits a node's first `count` hands.
+simd fn Segments.walk<E>(self, stem: Stem, node: Node, count: Size, visit: fn(Run) fails E)
+    fails E {
+  if stem.levels_left == 0 { return visit(@last_run(stem.cards, node, count)) }
+
+  var at = Int(@guides[node.guide]), done = 0
+  while done < count {
+    segment = @segments[at]
+    at += 1
+    size = min(@segments[at].start, count) - done
+    done += size
+    earlies = @pairs[segment.early..]
+    cards_left = stem.cards_left - earlies[0].size() - segment.late.size()
+    if cards_left == 0 and segment.late.size() == 0 {
+      visit(Run { common: stem.cards, earlies: earlies[..size], first_bit: segment.first_bit })
+      continue
+    }
+
+    next = Node { guide: segment.guide, shift: segment.shift }
+    ways = if segment.ways == 0 { size } else { Int(segment.ways) }
+    for early in earlies[..size / ways] {
+      cards = @joined(stem.cards, early, segment)
+      if stem.levels_left == 1 {
+        visit(@last_run(cards, next, ways))
+      } else {
+        @walk(Stem { cards, cards_left, levels_left: stem.levels_left - 1 }, next, ways, visit)
+      }
+    }
+  }
+}
+
+inline fn Segments.joined(self, cards: [Cards; 4], early: Pair, segment: Segment) -> [Cards; 4] {
+  first = cards[0] | (u64(early.first) << segment.first_bit)
+  second = cards[1] | (u64(early.second) << segment.first_bit)
+  free = ~(first | second)
+  third = cards[2] | @places_to_ranks(u64(segment.late.first) << segment.first_bit, free)
+  fourth = cards[3] | @places_to_ranks(u64(segment.late.second) << segment.first_bit, free)
+  [first, second, third, fourth]
+}
+
+inline fn Segments.last_run(self, common: [Cards; 4], node: Node, count: Size) -> Run {
+  Run { common, earlies: @pairs[node.guide..][..count], first_bit: @last_first_bit }
+}
+
 // For each set of ranks, its ranks from the lowest up, in four bits each.
 const ranks_by_place = list_ranks()
 
