@@ -14,6 +14,7 @@ pub type Deck = decks.Deck
 pub type BadDeck = decks.BadDeck
 
 pub type Numbering = numberings.Numbering
+pub type Location = numberings.Location
 pub type BadDeal = numberings.BadDeal
 pub type BadHand = numberings.BadHand
 

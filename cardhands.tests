@@ -107,6 +107,10 @@ fn expect_round_trips(suits: [Suit], rounds: [Size], seed: Int) {
 
     cards = plain.deal(suits, [rng.between(0, plain.card_count(suits))], edit rng)
     expect [numbering.as_dealt(cards[0], hand)] == plain.swapped(suits, model.swap(hand), cards)
+
+    location = numbering.locate(hand)
+    expect location.number == model.number(hand)
+    expect [location.as_dealt(cards[0])] == plain.swapped(suits, model.swap(hand), cards)
   }
 }
 
@@ -246,6 +250,7 @@ test "a hand that couldn't be dealt is refused" {
   expect numbering.number([0b11, 0b10]) fails :dealt_twice(1)
   expect numbering.number([0b11, 1 << 52]) fails :not_in_deck(1)
   expect numbering.as_dealt(0b1, [0b11, 0b10]) fails :dealt_twice(1)
+  expect numbering.locate([0b11, 0b10]) fails :dealt_twice(1)
 }
 
 test "a deal that can't be numbered is refused" {

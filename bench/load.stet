@@ -68,9 +68,15 @@ fn fill_and_read<round_count>(
   read_start = Clock.monotonic()
   shipped = AdviceView.open(numbering, advice.bytes)
   var hash: u64 = 0
-  for hand in hands {
-    card = numbering.as_dealt(u64(1) << shipped.get(numbering.number(hand)), hand)
-    hash = hash *% 1_000_003 +% card
+  if is_singly {
+    for hand in hands {
+      card = numbering.as_dealt(u64(1) << shipped.get(numbering.number(hand)), hand)
+      hash = hash *% 1_000_003 +% card
+    }
+  } else {
+    shipped.get_each(numbering, hands, (card, location) => {
+      hash = hash *% 1_000_003 +% location.as_dealt(u64(1) << card)
+    })
   }
 
   read_time = report("read {name}", read_start, samples)

@@ -14,7 +14,7 @@
 
 import hint
 import ./decks { Cards }
-import ./numberings { Numbering }
+import ./numberings { BadHand, Location, Numbering }
 import ./packing { Width, has_room, packed_size }
 
 // Its digit has to change whenever any hand's number does, or old tables would be misread.
@@ -123,6 +123,39 @@ pub fn AdviceView.get(self, number: Size) -> u32 {
   claim never panics
 
   packing.load(@bytes, number, @width)
+}
+
+// `get_each` reads this many slots at a time.
+const batch_size = 256
+
+// Visits each hand's advice and location, in order. If a hand couldn't have been dealt, it fails
+// once it has visited those before it. The numbering has to be the one that the table is for.
+//
+// On a large table this is several times faster than `get`. Its slots are slow to reach, and a
+// processor only waits for many at once if there's little else to do between them.
+pub inline fn AdviceView.get_each<round_count, E>(
+  self,
+  numbering: Numbering,
+  hands: [[Cards; round_count]],
+  visit: fn(u32, Location) fails E,
+) fails BadHand | E {
+  require numbering.count == @count
+
+  first = hands.first() else return
+  var locations = [numbering.locate(first); batch_size], advice = [u32(0); batch_size]
+  for batch in hands.chunks(batch_size) {
+    var located = 0
+    for hand in batch {
+      locations[located] = numbering.locate(hand) catch _ { break }
+      located += 1
+    }
+
+    for at in 0..located { advice[at] = @get(locations[at].number) }
+    for at in 0..located { visit(advice[at], locations[at]) }
+
+    // A hand that was refused is tried again, so that it fails in its turn.
+    if located < batch.size { _ = numbering.locate(batch[located]) }
+  }
 }
 
 // Checks that the bytes are a table for this numbering, and returns the width of its slots.

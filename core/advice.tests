@@ -1,6 +1,7 @@
 import random
 import sim
 import tasks
+import ../plain
 import ./decks { Deck, Suit }
 
 test "each slot keeps its own advice, at every width" {
@@ -54,6 +55,37 @@ test "advice that's too wide isn't packed into the next slot" {
   expect tasks.isolated(
     () => AdviceTable.filled_by(Numbering(Deck.standard(), [2]), 3, _ => 8).count
   ) fails tasks.StopReport { reason: :panic, .. }
+}
+
+fn dealt_hands(numbering: Numbering, count: Size) -> List<[Cards; 2]> {
+  var rng = random.new(1)
+  List.filled_by(count, _ => {
+    hand = plain.deal(numbering.deck.suits, numbering.rounds, edit rng)
+    [hand[0], hand[1]]
+  })
+}
+
+test "reading many hands gives what reading each one does" {
+  numbering = Numbering(Deck.standard(), [2, 1])
+  advice = AdviceTable.filled_by(numbering, 6, hand => u32(hand[0].trailing_zeros()))
+  view = AdviceView.open(numbering, advice.bytes)
+  hands = dealt_hands(numbering, each(0, 1, batch_size, 2 * batch_size + 1))
+
+  var cards = List<Cards>()
+  view.get_each(numbering, hands, (card, location) => cards.push(location.as_dealt(u64(1) << card)))
+  expect cards
+    == hands.map(hand => numbering.as_dealt(u64(1) << view.get(numbering.number(hand)), hand))
+}
+
+test "reading many hands stops at the first that couldn't be dealt" {
+  numbering = Numbering(Deck.standard(), [2, 1])
+  advice = AdviceTable(numbering, 1)
+  var hands = dealt_hands(numbering, batch_size + 10), visits = 0
+  bad = each(0, 1, batch_size - 1, batch_size, batch_size + 8)
+  (hands[bad], hands[bad + 1]) = ([0b11, 0b1], [0, 0])
+  view = AdviceView.open(numbering, advice.bytes)
+  expect view.get_each(numbering, hands, (_, _) => { visits += 1 }) fails :dealt_twice(1)
+  expect visits == bad
 }
 
 test "the format, worked by hand" {

@@ -87,6 +87,27 @@ pub inline fn Numbering.number(self, hand: [Cards]) -> Size fails BadHand {
   @find<with_number>(hand).number
 }
 
+// A player's hand, as far as a table of advice is concerned.
+pub type Location { pub readonly number: Size, numbering: read Numbering, order: Order }
+
+// Does the work of both `number` and `as_dealt`, for the price of one.
+pub inline fn Numbering.locate(self, hand: [Cards]) -> Location fails BadHand {
+  from self
+
+  claim fails == not could_be_dealt(hand, @rounds, @all_cards)
+  claim never allocates
+
+  found = @find<with_number>(hand)
+  Location { number: found.number, numbering: self, order: found.order }
+}
+
+// The same as `Numbering.as_dealt`, for the hand that was located.
+pub inline fn Location.as_dealt(self, cards: Cards) -> Cards {
+  require cards & ~@numbering.all_cards == 0
+
+  @numbering.ranking.as_dealt(cards, @order)
+}
+
 data Found { number: Size, order: Order }
 
 // What `find` is asked for. Without the number, it has about two thirds of the work.
