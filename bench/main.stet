@@ -1,6 +1,6 @@
 // Times the package on the hands of some real games.
 
-import cardhands { Cards, Deck, Numbering }
+import cardhands { Cards, Deck, Numbering, Suit }
 import random
 
 const samples = 1_000_000
@@ -61,9 +61,17 @@ fn time_game(name: Str, deck: Deck, rounds: [Size]) {
 }
 
 fn main() {
+  time_game("Hole cards", Deck.standard(), [2])
   time_game("Draw poker", Deck.standard(), [5])
   time_game("Hold 'em flop", Deck.standard(), [2, 3])
   time_game("Hold 'em river", Deck.standard(), [2, 3, 1, 1])
   time_game("Bridge", Deck.standard(trump: 3), [13])
   time_game("Skat", Deck([:plain(7), :plain(7), :plain(7), :plain(7), :trump(4)]), [10, 2])
+
+  // These are beyond the limits of the faster tables.
+  time_game("Seven-card stud", Deck.standard(), [2, 1, 1, 1, 1, 1])
+  time_game("Two hands of five", Deck.standard(), [5, 5])
+  time_game("Eight suits", Deck([Suit.plain(8); 8]), [12])
+  time_game("One long suit", Deck([:plain(64)]), [6, 1])
+  time_game("Ten rounds", Deck([Suit.plain(8); 4]), [1; 10])
 }

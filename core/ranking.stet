@@ -37,6 +37,20 @@ data SuitFacts {
   short_set: ShortSet = 0,
 }
 
+data LastCard {
+  round: Int,
+  unit: Int,
+  // If it's the suit's only card in its round, each place weighs this much more. Otherwise it's 0.
+  step: Count,
+}
+
+fn LastCard.of(shapes: Shapes, ranks: Int, shape: Int) -> LastCard? {
+  at = try shapes.last_round(shape)
+  round = shapes.rounds[at]
+  step = if round.cards_in(shape) == 1 { weight(shapes, ranks, shape, 1) } else { 0 }
+  LastCard { round: at, unit: round.unit, step }
+}
+
 // A suit of a numbered hand.
 data NumberedSuit {
   cards: Cards = 0,
@@ -57,8 +71,8 @@ pub type Ranking {
   // weight is what that card adds to a key, so it changes the kind as well as the index.
   weights: List<Key> = [],
   row_size: RankCount,
-  // For each kind, the round of the card that was added last, if it has any.
-  last_rounds: List<Int?> = [],
+  // For each kind, the card that was added last, if it has any.
+  last_cards: List<LastCard?> = [],
   // The suits of a numbered hand, in the order that sorting gives their keys.
   sorted_first_bits: [BitPosition; max_suits] = [0; max_suits],
   // For each card of a numbered hand, its suit.
@@ -83,7 +97,7 @@ pub fn Ranking.new(deck: Deck, shapes: Shapes) -> Ranking {
         ranking.weights.push(weight_key(shapes, ranks, shape, place))
       }
 
-      ranking.last_rounds.push(shapes.last_round(shape))
+      ranking.last_cards.push(LastCard.of(shapes, ranks, shape))
     }
 
     for suit in suits { ranking.add_suit(deck, suit, kind_for(shapes, group, 0)) }
@@ -189,13 +203,21 @@ pub fn Ranking.write_hand(self, sorted_keys: [Key], edit hand: [Cards]) {
   // room for. That gives each card's place, from the last to the first.
   hand.fill(0)
   for at, sorted_key in sorted_keys {
-    var key = sorted_key
-    while @last_rounds[kind_of(key)] is some(round) {
-      weights = @weights[kind_of(key) * @row_size..][..@row_size]
-      most = key_of(@rounds[round].unit, index_of(key))
-      place = last_where(weights.size, place => weights[place] <= most)
-      hand[round] |= u64(1) << (@sorted_first_bits[at] + place)
-      key -= weights[place]
+    var kind = kind_of(sorted_key), index = index_of(sorted_key)
+    while @last_cards[kind] is some(last) {
+      var place = 0
+      if last.step > 0 {
+        place = index / last.step
+        index -= place * last.step
+      } else {
+        weights = @weights[kind * @row_size..][..@row_size]
+        most = weights[0] | key_of(0, index)
+        place = last_where(weights.size, higher => weights[higher] <= most)
+        index -= index_of(weights[place])
+      }
+
+      hand[last.round] |= u64(1) << (@sorted_first_bits[at] + place)
+      kind -= last.unit
     }
   }
 
