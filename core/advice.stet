@@ -12,7 +12,6 @@
 //
 // There's no checksum, so a flipped bit in a slot gives wrong advice.
 
-import hint
 import ./decks { Cards }
 import ./numberings { BadHand, Location, Numbering }
 import ./packing { Width, has_room, packed_size }
@@ -67,7 +66,6 @@ pub inline fn AdviceTable.filled_by<E>(
   numbering.each_hand((number, hand) => {
     block[number % block_size] = advise(hand)
     if number % block_size == block_size - 1 {
-      hint.cold_path()
       packing.pack(edit bytes[packed_size(number + 1 - block_size, width)..], width, block)
     }
   })

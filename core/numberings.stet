@@ -1,6 +1,5 @@
 // The numbering of one deck's hands, for one pattern of deals.
 
-import hint
 import ./census { Census }
 import ./counts { count_bits, too_many }
 import ./decks { Cards, Deck, max_suits }
@@ -142,7 +141,6 @@ simd fn Numbering.find_in_rounds<wanted, round_count>(self, hand: [Cards]) -> Fo
 simd fn Numbering.find_any_hand<wanted>(self, hand: [Cards]) -> Found fails BadHand {
   claim fails == not could_be_dealt(hand, @rounds, @all_cards)
 
-  hint.no_inline()
   check_hand(hand, @rounds, @all_cards)
   match @deck.suits.size {
     1 => @find_in_suits<wanted, 1>(hand)
@@ -195,7 +193,6 @@ simd fn Numbering.write_rounds<round_count>(self, number: Size, edit hand: [Card
 }
 
 fn Numbering.write_any_hand(self, number: Size, edit hand: [Cards]) {
-  hint.no_inline()
   match @deck.suits.size {
     1 => @write_hand_for<1>(number, edit hand)
     2 => @write_hand_for<2>(number, edit hand)

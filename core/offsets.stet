@@ -10,7 +10,6 @@
 //
 // Where three or more suits can have the same shape, which is rare, there are higher terms too.
 
-import hint
 import ./census { Census, Choice }
 import ./counts { Count, too_many }
 import ./decks { max_suits }
@@ -131,7 +130,6 @@ pub inline fn Offsets.number<suit_count>(self, sorted: Keys) -> Size {
     index = index_of(sorted[at])
     sum += branch.offset + branch.quadratic(index)
     if at + 2 < suit_count and branch.higher != 0 {
-      hint.cold_path()
       sum += higher_terms(@higher_ways[branch.higher], index)
     }
 
@@ -187,13 +185,11 @@ inline fn Offsets.divide(self, branch: Branch, rest: Doubled) -> (Index, Doubled
     }
   }
 
-  hint.cold_path()
   @search(branch, rest)
 }
 
 // The same as `divide`, for any polynomial.
 fn Offsets.search(self, branch: Branch, rest: Doubled) -> (Index, Doubled) {
-  hint.no_inline()
   ways = @higher_ways[branch.higher]
   index = last_where(branch.holdings, j => branch.quadratic(j) + higher_terms(ways, j) <= rest)
   (index, rest - branch.quadratic(index) - higher_terms(ways, index))

@@ -5,7 +5,6 @@
 // the holding is found by one division, which is done by multiplying. Where several suits can have
 // the same shape, no two holdings take the same number, and each is a segment by itself.
 
-import hint
 import ./census { Census, Choice }
 import ./counts { Count }
 import ./decks { Cards, Deck, max_cards, max_suits, short_ranks }
@@ -210,7 +209,8 @@ pub inline fn Segments.write_hand(self, number: Size, edit hand: [Cards]) {
 inline fn Segments.descend(self, edit descent: Descent) {
   var at = Int(@guides[Int(descent.node.guide) + Int(descent.rest >> descent.node.shift)])
   if u64(@segments[at + 1].start) <= descent.rest {
-    hint.cold_path()
+    // The guide is nearly always right, and this `if` keeps the loop's setup off that path.
+    at += 1
     while u64(@segments[at + 1].start) <= descent.rest { at += 1 }
   }
 
@@ -257,11 +257,13 @@ pub inline fn Segments.each_run<E>(self, count: Size, hand_size: Int, visit: fn(
 }
 
 // What the suits before a node hold.
-data Stem { cards: [Cards; 4], cards_left: Int, levels_left: Int }
+data Stem { cards: [Cards; 4], cards_left: Int, levels_left: Int where 0 <= it <= max_suits }
 
 // Visits a node's first `count` hands.
 simd fn Segments.walk<E>(self, stem: Stem, node: Node, count: Size, visit: fn(Run) fails E)
     fails E {
+  decreases stem.levels_left
+
   if stem.levels_left == 0 { return visit(@last_run(stem.cards, node, count)) }
 
   var at = Int(@guides[node.guide]), done = 0
