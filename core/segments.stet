@@ -107,13 +107,8 @@ pub fn Segments.of(
           first_bit: first_bits[at],
         }
 
-        if not tables.add_choice(
-          choice,
-          lists[kind_for(shapes, position.group, choice.shape)],
-          blank,
-        ) {
-          return none
-        }
+        kind = kind_for(shapes, position.group, choice.shape)
+        if not tables.add_choice(choice, lists[kind], blank) { return none }
       }
 
       last_choice = choices[choices.size - 1]

@@ -1,4 +1,5 @@
-// Checks every deal of hold 'em's flop, and fills and reads a table for the turn.
+// Checks every deal of hold 'em's flop, and every number of three games, and fills and reads a
+// table for the turn.
 
 import cardhands { AdviceTable, AdviceView, Cards, Deck, Numbering }
 
@@ -48,6 +49,20 @@ fn check_flop(deck: Deck, first_plain: Int) {
   if deals != 25_989_600 { panic("only {deals} deals were tried") }
 }
 
+// `expected` is a hash of all the hands, which was taken before the package was tuned.
+fn check_every_number(deck: Deck, rounds: [Size], expected: u64) {
+  numbering = Numbering(deck, rounds)
+  var written = List<Cards>.filled(rounds.size, 0), hash: u64 = 0
+  numbering.each_hand((number, hand) => {
+    numbering.write_hand(number, edit written)
+    if written != hand { panic("number {number} has two hands") }
+    if numbering.number(hand) != number { panic("hand {number} has another number") }
+    for cards in hand { hash = hash *% 1_000_003 +% cards }
+  })
+
+  if hash != expected { panic("the hands for {rounds} have changed") }
+}
+
 fn advice_for(number: Size) -> u32 { u32(number % 2_039) }
 
 fn check_turn_table() {
@@ -66,5 +81,9 @@ fn check_turn_table() {
 fn main() {
   check_flop(Deck.standard(), 0)
   check_flop(Deck.standard(trump: 0), 1)
+  check_every_number(Deck.standard(), [5], 16926478519705924169)
+  check_every_number(Deck.standard(), [2, 3, 1], 14251650682263467828)
+  trick_deck = Deck([:plain(8), :plain(8), :plain(8), :trump(8)])
+  check_every_number(trick_deck, [8, 1], 8518601435329348995)
   check_turn_table()
 }
