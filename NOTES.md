@@ -26,3 +26,6 @@
 - Each pattern of deals has its own numbering. A game that gives advice after each round makes a
   numbering and a table for each, and their numbers aren't related.
 - A new table's slots all hold 0.
+- If `get_each` meets a hand that couldn't have been dealt, it visits all the hands before it, and
+  then fails.
+- `filled_by` panics on advice that's too wide, but may first ask for some later hands' advice.

@@ -15,11 +15,8 @@ fn main() {
   numbering = Numbering(deck, [2, 1])
 
   // Fill a table, with two bits for each hand. This advice just counts the first round's trumps.
-  var advice = AdviceTable(numbering, 2)
-  for number in 0..numbering.count {
-    hand = numbering.hand(number)
-    advice.set(number, u32((hand[0] & deck.cards_of(3)).count_ones()))
-  }
+  trumps = deck.cards_of(3)
+  advice = AdviceTable.filled_by(numbering, 2, hand => u32((hand[0] & trumps).count_ones()))
 
   // Ship advice.bytes with the game, and read them there.
   shipped = AdviceView.open(numbering, advice.bytes)
@@ -40,9 +37,13 @@ Suits, ranks and rounds count from 0.
 | `numbering.count` | How many numbers there are. |
 | `numbering.number(hand)` | A hand's number. It fails if the hand couldn't have been dealt. |
 | `numbering.hand(number)` | One of the hands that have a number. `write_hand` fills your own array instead. |
+| `numbering.each_hand((number, hand) => …)` | Visits every number in order, with that hand. |
 | `numbering.as_dealt(cards, hand)` | Moves cards from the suits of that hand to those of a player's `hand`. **Use it on any advice that names a card or a suit.** |
+| `numbering.locate(hand)` | Does the work of `number` and `as_dealt` at once. Its result has `number` and `as_dealt(cards)`. |
 | `AdviceTable(numbering, width)` | A table with 1 to 32 bits for each hand, which has `set`, `get` and `bytes`. |
+| `AdviceTable.filled_by(numbering, width, hand => …)` | A table with your advice for each number's hand. It's about ten times faster than a loop over `write_hand` and `set`. |
 | `AdviceView.open(numbering, bytes)` | Reads a shipped table in place, with `get`. It fails if the table was made for another deck or deal, or has the wrong size. There's no checksum. |
+| `view.get_each(numbering, hands, (advice, location) => …)` | Reads the advice for a list of hands, each an array, in order. On a table of many megabytes it's several times faster than a loop over `get`. |
 | `AdviceTable.open(numbering, bytes)` | The same, for a table that owns its bytes and can be changed. |
 
 A bad deck, deal, hand or table is refused with a failure. Any other argument that's out of range is
@@ -62,23 +63,41 @@ suits forgets which suit held what. The hand's number is the place of that sorte
 lists (core/census.stet), which takes a lookup and a short polynomial for each suit
 (core/offsets.stet). The format of a shipped table is at the top of core/advice.stet.
 
-These times are from bench/main.stet, on one core of an x86-64 server. The river's offset tables
-take about 40 KB, and 0.3 ms to build.
+Most real games also get larger tables, which give the same answers with less work:
+- To a number (core/four_suits.stet), if the deck has four suits.
+- Back to a hand (core/segments.stet), for any number of suits.
 
-| Deal | Numbers | To a number | Back to a hand |
-|-|-:|-:|-:|
-| Draw poker, `[5]` | 134,459 | 30 ns | 75 ns |
-| Hold 'em flop, `[2, 3]` | 1,286,792 | 30 ns | 75 ns |
-| Hold 'em river, `[2, 3, 1, 1]` | 2,428,287,420 | 35 ns | 95 ns |
-| Bridge with trumps, `[13]` | 106,132,265,332 | 46 ns | 135 ns |
+Both need suits of at most 13 ranks and at most four rounds, and a deal goes without either if its
+tables would be too large.
+
+## Speed
+These times are from bench/main.stet, on one core of an x86-64 server. The package starts no threads.
+
+| Deal | Numbers | To a number | Back to a hand | To build | Its tables |
+|-|-:|-:|-:|-:|-:|
+| Draw poker, `[5]` | 134,459 | 10 ns | 12 ns | 0.06 ms | 20 KB |
+| Hold 'em flop, `[2, 3]` | 1,286,792 | 11 ns | 13 ns | 0.2 ms | 300 KB |
+| Hold 'em river, `[2, 3, 1, 1]` | 2,428,287,420 | 16 ns | 24 ns | 0.5 ms | 450 KB |
+| Bridge with trumps, `[13]` | 106,132,265,332 | 10 ns | 16 ns | 0.3 ms | 870 KB |
+| Seven-card stud, which has neither shortcut | 14,488,888,440 | 40 ns | 87 ns | 0.9 ms | |
+
+bench/load.stet fills three tables with 98 million slots in all, reads them for 15 million hands,
+and takes 10 million more to a number and back. That takes 0.9 s, or 3.3 s with the argument
+`singly`, which leaves out `filled_by` and `get_each`. For hold 'em's turn, whose table is 41 MB:
+
+| For each hand | Together | Singly |
+|-|-:|-:|
+| Filling its slot | 1.3 ns | 17 ns |
+| Reading its advice, in the player's suits | 26 ns | 170 ns |
 
 ## What's proved
-- A hand is refused exactly when it has the wrong number of rounds, a round of the wrong size, a
-  card twice, or a card outside the deck's set of cards. Working out that set is only tested.
-- After you store advice in a table, you read that advice back, and every other slot is unchanged.
-- Reading or storing advice can't panic, given a number in range and advice that fits, whatever
-  bytes the table was opened from.
-- `number` and `write_hand` never allocate.
+- `number`, `locate` and the numbering's `as_dealt` refuse a hand exactly when it has the wrong
+  number of rounds, a round of the wrong size, a card twice, or a card outside the deck's set of
+  cards. Working out that set is only tested.
+- After you store advice with `set`, you read that advice back, and every other slot is unchanged.
+- `get` and `set` can't panic, given a number in range and advice that fits, whatever bytes the
+  table was opened from.
+- `number`, `locate`, the numbering's `as_dealt` and `write_hand` never allocate.
 
 ## What's only tested
 The numbering itself isn't proved: that hands share a number exactly when a swap of interchangeable
@@ -89,7 +108,10 @@ sums are checked at run time.
 - Every hold 'em flop deal is checked, with and without a trump suit (test/full_size.stet), and
   every river number goes to a hand and back (slow/river.stet, which takes minutes).
 - Counts agree with the well-known ones for poker, and with Burnside's lemma for a trump suit.
-- Sample hands go to a number and back for decks drawn at random, and at each limit.
+- Sample hands go to a number and back for decks drawn at random, and at each limit, and agree with
+  a plain version of the numbering (model.tests).
+- The faster tables are compared with the general code. Every number of draw poker, hold 'em's turn
+  and a trick-taking game still has the hand that it had before those tables were added.
 
-`as_dealt`, a table's format, and the refusal of a table for another deck or deal are only tested
-too.
+What `as_dealt` returns, `each_hand`, `filled_by`, `get_each`, a table's format, and the refusal of a
+table for another deck or deal are only tested too.

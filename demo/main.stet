@@ -26,20 +26,16 @@ fn best_discard(deck: Deck, hand: [Cards]) -> Int {
 // This runs once, before the game ships. Five bits are enough to name a card.
 fn build_table() -> List<u8> {
   numbering = game_numbering()
-  var advice = AdviceTable(numbering, 5)
-  for number in 0..numbering.count {
-    advice.set(number, u32(best_discard(numbering.deck, numbering.hand(number))))
-  }
-
-  advice.bytes
+  AdviceTable.filled_by(numbering, 5, hand => u32(best_discard(numbering.deck, hand))).bytes
 }
 
 // This runs on the phone.
 fn advise(numbering: Numbering, advice: AdviceView, hand: [Cards]) {
-  number = numbering.number(hand)
+  location = numbering.locate(hand)
+  number = location.number
 
   // The advice names a card of the hand that the table was filled from, whose suits may differ.
-  discard = numbering.as_dealt(u64(1) << advice.get(number), hand)
+  discard = location.as_dealt(u64(1) << advice.get(number))
   Console.print("{names(hand[0])} and {names(hand[1])} is hand {number}: throw {names(discard)}")
 }
 
