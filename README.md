@@ -71,7 +71,8 @@ Both need suits of at most 13 ranks and at most four rounds, and a deal goes wit
 tables would be too large.
 
 ## Speed
-These times are from bench/main.stet, on one core of an x86-64 server. The package starts no threads.
+These times are from bench/main.stet, on one core of an x86-64 server. The package starts no
+threads. The sizes are rough, and leave out 112 KB of constant tables that all numberings share.
 
 | Deal | Numbers | To a number | Back to a hand | To build | Its tables |
 |-|-:|-:|-:|-:|-:|
