@@ -43,7 +43,7 @@ Suits, ranks and rounds count from 0.
 | `AdviceTable(numbering, width)` | A table with 1 to 32 bits for each hand, which has `set`, `get` and `bytes`. |
 | `AdviceTable.filled_by(numbering, width, hand => …)` | A table with your advice for each number's hand. It's about ten times faster than a loop over `write_hand` and `set`. |
 | `AdviceView.open(numbering, bytes)` | Reads a shipped table in place, with `get`. It fails if the table was made for another deck or deal, or has the wrong size. There's no checksum. |
-| `view.get_each(numbering, hands, (advice, location) => …)` | Reads the advice for a list of hands, each an array, in order. On a table of many megabytes it's several times faster than a loop over `get`. |
+| `view.get_each(numbering, hands, (advice, location) => …)` | Reads the advice for a list of hands, each an array, in order. On a table of many megabytes it's several times faster than a loop over `get`. It fails if the table was made for another deck or deal. |
 | `AdviceTable.open(numbering, bytes)` | The same, for a table that owns its bytes and can be changed. |
 
 A bad deck, deal, hand or table is refused with a failure. Any other argument that's out of range is

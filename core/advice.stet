@@ -19,6 +19,9 @@ import ./packing { Width, has_room, packed_size }
 // Its digit has to change whenever any hand's number does, or old tables would be misread.
 const signature = "HANDS1"
 
+// The bytes of a label after its suits.
+const footer_size = 16
+
 pub type BadTable = not_a_table | other_numbering | wrong_size
 
 BadTable is Shown {
@@ -127,7 +130,7 @@ pub fn AdviceView.get(self, number: Size) -> u32 {
 const batch_size = 256
 
 // Visits each hand's advice and location, in order. If a hand couldn't have been dealt, it fails
-// once it has visited those before it. The numbering has to be the one that the table is for.
+// once it has visited those before it. If the table is for another numbering, it fails at once.
 //
 // On a large table this is several times faster than `get`. Its slots are slow to reach, and a
 // processor only waits for many at once if there's little else to do between them.
@@ -136,8 +139,8 @@ pub inline fn AdviceView.get_each<round_count, E>(
   numbering: Numbering,
   hands: [[Cards; round_count]],
   visit: fn(u32, Location) fails E,
-) fails BadHand | E {
-  require numbering.count == @count
+) fails BadTable | BadHand | E {
+  if not @bytes.ends_with(label_for(numbering, @width)) { fail BadTable.other_numbering }
 
   first = hands.first() else return
   var locations = [numbering.locate(first); batch_size], advice = [u32(0); batch_size]
@@ -167,7 +170,9 @@ fn checked_width(numbering: Numbering, bytes: [u8]) -> Width fails BadTable {
 }
 
 fn label_for(numbering: Numbering, width: Width) -> List<u8> {
-  var label = numbering.rounds.map(size => u8(size))
+  var label = List<u8>()
+  label.reserve(numbering.rounds.size + numbering.deck.suits.size + footer_size)
+  for size in numbering.rounds { label.push(u8(size)) }
   for suit in numbering.deck.suits {
     label.push(match suit {
       :plain(ranks) => u8(ranks)

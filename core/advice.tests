@@ -88,6 +88,28 @@ test "reading many hands stops at the first that couldn't be dealt" {
   expect visits == bad
 }
 
+test "reading many hands with another numbering is refused, even if it has as many numbers" {
+  deck = Deck.standard(trump: 3)
+  own = Numbering(deck, [2, 1])
+  advice = AdviceTable.filled_by(own, 2, hand => u32((hand[0] & deck.cards_of(3)).count_ones()))
+  view = AdviceView.open(own, advice.bytes)
+  hands = [[deck.card(3, 12) | deck.card(3, 4), deck.card(1, 9)]]
+  other = each(
+    Numbering(Deck.standard(trump: 0), [2, 1]),
+    Numbering(deck, [1, 2]),
+    Numbering(Deck.standard(), [2, 1]),  // This one has fewer numbers.
+  )
+
+  var seen = List<u32>()
+  expect view.get_each(other, hands, (trumps, _) => seen.push(trumps)) fails :other_numbering
+  expect view.get_each(other, hands[..0], (trumps, _) => seen.push(trumps)) fails :other_numbering
+  expect seen.is_empty()
+
+  // A numbering that was built again for the same game will do.
+  view.get_each(Numbering(deck, [2, 1]), hands, (trumps, _) => seen.push(trumps))
+  expect seen == [2]
+}
+
 test "the format, worked by hand" {
   var advice = AdviceTable(Numbering(Deck([:plain(2), :trump(1)]), [1, 0]), 3)
   for number, value in [u32(6), 1, 4] { advice.set(number, value) }
