@@ -48,7 +48,9 @@ pub fn Census.new(deck: Deck, shapes: Shapes) -> Census {
     }
   }
 
-  Census { count: totals[shapes.whole()], positions: positions.reversed() }
+  // This is done in place, since at the limits a copy would take tens of megabytes.
+  positions.reverse()
+  Census { count: totals[shapes.whole()], positions }
 }
 
 // The census without the choices that no hand reaches.

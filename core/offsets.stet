@@ -23,15 +23,9 @@ type Doubled = Int where 0 <= it <= 2 * too_many
 // each number. So a search seldom has to go past the branch that the guide names.
 const entries_per_branch = 8
 
-data Node {
-  // Where its branch for kind 0 would be. It has a branch for each kind from its first to its last.
-  row: i32 = 0,
-  // Where its guide starts. Entry e has the kind whose branch holds the doubled number e << shift.
-  guide: u32 = 0,
-  shift: u8 where it < 64 = 0,
-}
+// Entry e of a node's guide is the branch that holds the doubled number e << shift.
+data Node { guide: u32 = 0, shift: u8 where it < 64 = 0 }
 
-// The default is for a kind that no hand has here. It holds no numbers.
 data Branch {
   offset: Doubled = 0,
   linear: Doubled = 0,
@@ -41,30 +35,51 @@ data Branch {
   holdings: Count = 0,
   // Its row of `higher_ways`, or 0 if it has no higher terms.
   higher: u32 = 0,
+  kind: u16 = 0,
   next: Node = Node {},
 }
+
+// Each node has a row of links, with one for each kind from its first to its last. A row is named
+// by where its link for kind 0 would be. With many rounds, nearly all the links are for kinds that
+// no hand has there, so they're kept apart from the branches, which are seven times as large.
+data Link { branch: u32, next_row: i32 }
+
+// Its branch is out of range, so following it would panic.
+const dead_end = Link { branch: u32.max_value(), next_row: 0 }
+
+// Where a node's tables are.
+data Entrance { row: i32 = 0, node: Node = Node {} }
 
 // A choice's ways, and the most suits that can take its shape.
 data HigherWays { ways: [Count; max_suits] = [0; max_suits], most_suits: Int = 0 }
 
 pub type Offsets {
-  first: Node = Node {},
+  first: Entrance = Entrance {},
+  links: List<Link> = [],
   branches: List<Branch> = [],
-  guides: List<u16> = [],
+  guides: List<u32> = [],
   higher_ways: List<HigherWays> = [HigherWays {}],
 }
 
 // Takes the part of a census that's reached, whose count has to be in range.
 pub fn Offsets.new(census: Census, shapes: Shapes) -> Offsets {
+  var offsets = Offsets {}, next_nodes = Map<Int, Entrance>()
+
+  // A list that grew by doubling could take three times the room.
+  offsets.links.reserve(census.positions.sum(position => position.choices.sum(row_size)))
+  offsets.branches.reserve(census.positions.sum(position => position.choices.sum(row => row.size)))
+
   // This works from the last position back, so that a branch's next node has been built.
-  var offsets = Offsets {}, next_nodes = Map<Int, Node>()
   for position in reverse census.positions {
-    var nodes = Map<Int, Node>()
+    var nodes = Map<Int, Entrance>()
     for left, choices in position.choices {
       if choices.is_empty() { continue }
       first_kind = kind_for(shapes, position.group, 0)
-      nodes[left] =
-        offsets.add_node(choices, first_kind, shape => next_nodes.get(left - shape) else Node {})
+      nodes[left] = offsets.add_node(
+        choices,
+        first_kind,
+        shape => next_nodes.get(left - shape) else Entrance {},
+      )
     }
 
     next_nodes = nodes
@@ -74,17 +89,23 @@ pub fn Offsets.new(census: Census, shapes: Shapes) -> Offsets {
   offsets
 }
 
+fn row_size(choices: List<Choice>) -> Int {
+  if choices.is_empty() { 0 } else { choices[choices.size - 1].shape - choices[0].shape + 1 }
+}
+
 // `first_kind` is the kind of shape 0, and `next_node` gives the node that a shape leads to.
 fn Offsets.add_node(
   edit self,
   choices: [Choice],
   first_kind: Kind,
-  next_node: fn(Int) -> Node,
-) -> Node {
-  row = @branches.size - (first_kind + choices[0].shape)
+  next_node: fn(Int) -> Entrance,
+) -> Entrance {
+  (row, first_branch) = (@links.size - (first_kind + choices[0].shape), @branches.size)
   for choice in choices {
-    @branches.grow_to(row + first_kind + choice.shape, Branch {})
-    branch = @branch_for(choice, next_node(choice.shape))
+    (kind, next) = (first_kind + choice.shape, next_node(choice.shape))
+    @links.grow_to(row + kind, dead_end)
+    @links.push(Link { branch: u32(@branches.size), next_row: next.row })
+    branch = @branch_for(choice, kind, next.node)
     @branches.push(branch)
   }
 
@@ -96,18 +117,25 @@ fn Offsets.add_node(
   }
 
   guide = @guides.size
-  var kind = first_kind + choices[0].shape
+  var branch = first_branch
   for entry in 0..=last >> shift {
-    while @branches[row + kind].end <= entry << shift { kind += 1 }
-    @guides.push(u16(kind))
+    while @branches[branch].end <= entry << shift { branch += 1 }
+    @guides.push(u32(branch))
   }
 
-  Node { row: i32(row), guide: u32(guide), shift: u8(shift) }
+  Entrance { row: i32(row), node: Node { guide: u32(guide), shift: u8(shift) } }
 }
 
-fn Offsets.branch_for(edit self, choice: Choice, next: Node) -> Branch {
+fn Offsets.branch_for(edit self, choice: Choice, kind: Kind, next: Node) -> Branch {
   (offset, size) = (2 * choice.offset, 2 * choice.size())
-  var branch = Branch { offset, linear: size, end: offset + size, holdings: choice.holdings, next }
+  var branch = Branch {
+    offset,
+    linear: size,
+    end: offset + size,
+    holdings: choice.holdings,
+    kind: u16(kind),
+    next,
+  }
 
   // With one holding, as for a suit with no cards, the index is 0 whatever the polynomial is.
   if choice.holdings == 1 { return branch }
@@ -126,14 +154,15 @@ fn Offsets.branch_for(edit self, choice: Choice, next: Node) -> Branch {
 pub inline fn Offsets.number<suit_count>(self, sorted: Keys) -> Size {
   var sum = 0, row = @first.row
   for at in 0..suit_count - 1 {
-    branch = @branches[Int(row) + kind_of(sorted[at])]
+    link = @links[Int(row) + kind_of(sorted[at])]
+    branch = @branches[link.branch]
     index = index_of(sorted[at])
     sum += branch.offset + branch.quadratic(index)
     if at + 2 < suit_count and branch.higher != 0 {
       sum += higher_terms(@higher_ways[branch.higher], index)
     }
 
-    row = branch.next.row
+    row = link.next_row
   }
 
   // The last suit has whatever shape is left, so its share is just its index.
@@ -143,17 +172,17 @@ pub inline fn Offsets.number<suit_count>(self, sorted: Keys) -> Size {
 // Undoes `number`, and calls `visit` with each position and the kind and index of its key. The
 // number has to be below the count.
 pub inline fn Offsets.split<suit_count>(self, number: Size, visit: fn(Int, Kind, Index)) {
-  var rest: Doubled = 2 * number, node = @first
+  var rest: Doubled = 2 * number, node = @first.node
   for at in 0..suit_count - 1 {
-    var kind = Int(@guides[Int(node.guide) + (rest >> node.shift)])
-    while @branches[Int(node.row) + kind].end <= rest { kind += 1 }
-    branch = @branches[Int(node.row) + kind]
+    var found = Int(@guides[Int(node.guide) + (rest >> node.shift)])
+    while @branches[found].end <= rest { found += 1 }
+    branch = @branches[found]
     (index, left) = @divide(branch, rest - branch.offset)
-    visit(at, kind, index)
+    visit(at, branch.kind, index)
     (rest, node) = (left, branch.next)
   }
 
-  visit(suit_count - 1, @guides[node.guide], rest >> 1)
+  visit(suit_count - 1, @branches[@guides[node.guide]].kind, rest >> 1)
 }
 
 inline fn Branch.quadratic(self, index: Index) -> Int { index * (@linear + index * @square) }
