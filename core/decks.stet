@@ -39,10 +39,33 @@ BadDeck is Shown {
 }
 
 pub type Deck { pub readonly suits: List<Suit> } where 1 <= suits.size <= max_suits
+  claim cards_before(@suits, @suits.size) <= max_cards
+
+// How many cards the suits before this one have.
+pub spec fn cards_before(suits: [Suit], suit: Int) -> Int {
+  claim result >= 0
+
+  if 0 < suit <= suits.size { cards_before(suits, suit - 1) + suits[suit - 1].ranks() } else { 0 }
+}
+
+// A suit has the bits of a set from its start up to its end.
+pub spec fn Deck.start(self, suit: Int) -> Int { cards_before(@suits, suit) }
+pub spec fn Deck.end(self, suit: Int) -> Int { cards_before(@suits, suit + 1) }
+
+// Whether a set has no bits but those of the deck's cards.
+pub spec fn Deck.has_all(self, cards: Cards) -> Bool {
+  every bit in 0..64 {
+    if has_bit(cards, bit) { bit < @start(@suits.size) }
+  }
+}
 
 pub fn Deck.new(suits: [Suit]) -> Deck fails BadDeck {
+  claim succeeds == (1 <= suits.size <= max_suits and cards_before(suits, suits.size) <= max_cards)
+  claim if succeeds { result.suits == suits }
+
   if suits.is_empty() { fail :no_suits }
   if suits.size > max_suits { fail :too_many_suits }
+  proof cards_add_up(suits, suits.size)
   if suits.sum(suit => Int(suit.ranks())) > max_cards { fail :too_many_cards }
   Deck { suits: copy suits }
 }
@@ -55,12 +78,20 @@ pub fn Deck.standard(trump: Int? = none) -> Deck {
 }
 
 // The number of cards.
-pub fn Deck.size(self) -> Int { @first_bit(@suits.size) }
+pub fn Deck.size(self) -> Int {
+  claim result == @start(@suits.size)
+
+  @first_bit(@suits.size)
+}
 
 // The set that holds just this card. Suits and ranks count from 0.
 pub fn Deck.card(self, suit: Int, rank: Int) -> Cards {
   require 0 <= suit < @suits.size, 0 <= rank < @suits[suit].ranks()
 
+  claim every bit in 0..64 { has_bit(result, bit) == (bit == @start(suit) + rank) }
+  claim @has_all(result)
+
+  proof suits_are_in_order(self)
   u64(1) << (@first_bit(suit) + rank)
 }
 
@@ -68,15 +99,25 @@ pub fn Deck.card(self, suit: Int, rank: Int) -> Cards {
 pub fn Deck.cards_of(self, suit: Int) -> Cards {
   require 0 <= suit < @suits.size
 
-  lowest_cards(@suits[suit].ranks()) << @first_bit(suit)
+  claim is_span(result, @start(suit), @end(suit))
+
+  proof suits_are_in_order(self)
+  span(@first_bit(suit), @suits[suit].ranks())
 }
 
-pub fn Deck.all_cards(self) -> Cards { lowest_cards(@size()) }
+pub fn Deck.all_cards(self) -> Cards {
+  claim is_span(result, 0, @start(@suits.size))
+
+  span(0, @size())
+}
 
 // The position in a set of a suit's lowest card.
 pub fn Deck.first_bit(self, suit: Int) -> Int {
   require 0 <= suit <= @suits.size
 
+  claim result == @start(suit)
+
+  proof cards_add_up(@suits, suit)
   @suits[..suit].sum(earlier => Int(earlier.ranks()))
 }
 
@@ -95,4 +136,30 @@ pub fn Deck.groups(self) -> List<List<Int>> {
   groups
 }
 
-fn lowest_cards(count: RankCount) -> Cards { u64.max_value() >> (max_cards - count) }
+fn span(first_bit: Int, count: RankCount) -> Cards {
+  require 0 <= first_bit <= max_cards - count
+
+  claim is_span(result, first_bit, first_bit + count) by bits
+
+  (u64.max_value() >> (max_cards - count)) << first_bit
+}
+
+// Whether a set has just the bits from `from` up to `to`.
+pub spec fn is_span(cards: Cards, from: Int, to: Int) -> Bool {
+  every bit in 0..64 { has_bit(cards, bit) == (from <= bit < to) }
+}
+
+proof fn cards_add_up(suits: [Suit], count: Int) {
+  require 0 <= count <= suits.size
+
+  claim cards_before(suits, count) == suits[..count].sum(suit => Int(suit.ranks()))
+}
+
+// Each suit has its own bits, and they fit in a set.
+pub proof fn suits_are_in_order(deck: Deck) {
+  claim every suit in 0..deck.suits.size {
+    deck.end(suit) == deck.start(suit) + deck.suits[suit].ranks()
+      and deck.end(suit) <= deck.start(deck.suits.size) <= max_cards
+      and every later in suit + 1..deck.suits.size { deck.end(suit) <= deck.start(later) }
+  }
+}

@@ -2,7 +2,7 @@
 
 import ./census { Census }
 import ./counts { count_bits, too_many }
-import ./decks { Cards, Deck, max_suits }
+import ./decks { Cards, Deck, is_span, max_suits }
 import ./four_suits { FourSuits }
 import ./holdings { Holdings }
 import ./keys { Order, key_of, order_of, sorted_from_high }
@@ -52,9 +52,12 @@ pub type Numbering {
   four_suits: FourSuits?,
   segments: Segments?,
 }
+  claim is_span(@all_cards, 0, @deck.start(@deck.suits.size))
 
 // Builds the tables for a deck, given how many cards each round deals.
 pub fn Numbering.new(deck: Deck, rounds: [Size]) -> Numbering fails BadDeal {
+  claim if succeeds { result.deck == deck and result.rounds == rounds }
+
   if rounds.sum(size => i128(size)) > deck.size() { fail :not_enough_cards }
   shapes = Shapes.of(rounds) else fail :too_many_rounds
   whole_census = Census(deck, shapes)
@@ -80,7 +83,7 @@ pub fn Numbering.new(deck: Deck, rounds: [Size]) -> Numbering fails BadDeal {
 
 // Returns a hand's number.
 pub inline fn Numbering.number(self, hand: [Cards]) -> Size fails BadHand {
-  claim fails == not could_be_dealt(hand, @rounds, @all_cards)
+  claim fails == not @could_be_dealt(hand)
   claim never allocates
 
   @find<with_number>(hand).number
@@ -93,7 +96,7 @@ pub type Location { pub readonly number: Size, numbering: read Numbering, order:
 pub inline fn Numbering.locate(self, hand: [Cards]) -> Location fails BadHand {
   from self
 
-  claim fails == not could_be_dealt(hand, @rounds, @all_cards)
+  claim fails == not @could_be_dealt(hand)
   claim never allocates
 
   found = @find<with_number>(hand)
@@ -114,7 +117,7 @@ const order_only = 0
 const with_number = 1
 
 inline fn Numbering.find<wanted>(self, hand: [Cards]) -> Found fails BadHand {
-  claim fails == not could_be_dealt(hand, @rounds, @all_cards)
+  claim fails == not @could_be_dealt(hand)
 
   // Where the caller's hand is an array, this choice is made as the program is built.
   match hand.size {
@@ -129,19 +132,19 @@ inline fn Numbering.find<wanted>(self, hand: [Cards]) -> Found fails BadHand {
 simd fn Numbering.find_in_rounds<wanted, round_count>(self, hand: [Cards]) -> Found fails BadHand {
   require hand.size == round_count
 
-  claim fails == not could_be_dealt(hand, @rounds, @all_cards)
+  claim fails == not @could_be_dealt(hand)
 
   tables = @four_suits else return @find_any_hand<wanted>(hand)
-  check_hand(hand[..round_count], @rounds, @all_cards)
+  @check_hand(hand[..round_count])
   sorted = tables.sorted_keys(hand[..round_count])
   number = if wanted == with_number { tables.number(sorted) } else { 0 }
   Found { number, order: four_suits.order_of(sorted) }
 }
 
 simd fn Numbering.find_any_hand<wanted>(self, hand: [Cards]) -> Found fails BadHand {
-  claim fails == not could_be_dealt(hand, @rounds, @all_cards)
+  claim fails == not @could_be_dealt(hand)
 
-  check_hand(hand, @rounds, @all_cards)
+  @check_hand(hand)
   match @deck.suits.size {
     1 => @find_in_suits<wanted, 1>(hand)
     2 => @find_in_suits<wanted, 2>(hand)
@@ -241,16 +244,16 @@ pub inline fn Numbering.each_hand<E>(self, visit: fn(Size, [Cards]) fails E) fai
 pub inline fn Numbering.as_dealt(self, cards: Cards, hand: [Cards]) -> Cards fails BadHand {
   require cards & ~@all_cards == 0
 
-  claim fails == not could_be_dealt(hand, @rounds, @all_cards)
+  claim fails == not @could_be_dealt(hand)
   claim never allocates
 
   @ranking.as_dealt(cards, @find<order_only>(hand).order)
 }
 
-inline fn check_hand(hand: [Cards], rounds: [Size], all_cards: Cards) fails BadHand {
-  claim fails == not could_be_dealt(hand, rounds, all_cards)
+inline fn Numbering.check_hand(self, hand: [Cards]) fails BadHand {
+  claim fails == not @could_be_dealt(hand)
 
-  if hand.size != rounds.size { fail :wrong_round_count }
+  if hand.size != @rounds.size { fail :wrong_round_count }
   var earlier: Cards = 0
   for round, cards in hand {
     invariant every j in 0..round { hand[j] & ~earlier == 0 }
@@ -258,18 +261,27 @@ inline fn check_hand(hand: [Cards], rounds: [Size], all_cards: Cards) fails BadH
       if every j in 0..round { set & hand[j] == 0 } { set & earlier == 0 }
     }
 
-    if cards.count_ones() != rounds[round] { fail :wrong_size(round) }
-    if cards & ~all_cards != 0 { fail :not_in_deck(round) }
+    if cards.count_ones() != @rounds[round] { fail :wrong_size(round) }
+    proof outside_span(cards, @all_cards, @deck.start(@deck.suits.size))
+    if cards & ~@all_cards != 0 { fail :not_in_deck(round) }
     if cards & earlier != 0 { fail :dealt_twice(round) }
     earlier |= cards
   }
 }
 
 // Each round has the right number of the deck's cards, and no two rounds have a card in common.
-spec fn could_be_dealt(hand: [Cards], rounds: [Size], all_cards: Cards) -> Bool {
-  hand.size == rounds.size and every i in 0..hand.size {
-    hand[i].count_ones() == rounds[i]
-      and hand[i] & ~all_cards == 0
+pub spec fn Numbering.could_be_dealt(self, hand: [Cards]) -> Bool {
+  hand.size == @rounds.size and every i in 0..hand.size {
+    hand[i].count_ones() == @rounds[i]
+      and @deck.has_all(hand[i])
       and every j in 0..i { hand[i] & hand[j] == 0 }
   }
+}
+
+proof fn outside_span(cards: Cards, span: Cards, size: Int) {
+  require 0 <= size <= 64, is_span(span, 0, size)
+
+  claim (cards & ~span == 0) == every bit in 0..64 {
+    if has_bit(cards, bit) { bit < size }
+  } by bits
 }
