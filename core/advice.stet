@@ -14,7 +14,7 @@
 
 import ./decks { Cards }
 import ./numberings { BadHand, Location, Numbering }
-import ./packing { Width, has_room, packed_size }
+import ./packing { Width, has_room, is_slot_value, packed_size }
 
 // Its digit has to change whenever any hand's number does, or old tables would be misread.
 const signature = "HANDS1"
@@ -43,9 +43,22 @@ pub type AdviceTable {
   pub readonly bytes: List<u8>,
 }
   claim has_room(@bytes.size, @count, @width)
+  // No change to a table touches its label.
+  claim every method {
+    every numbering: Numbering {
+      if (old self).is_for(numbering) { @is_for(numbering) }
+    }
+  }
+
+pub spec fn AdviceTable.is_for(self, numbering: Numbering) -> Bool {
+  @count == numbering.count and is_table(@bytes, numbering, @width)
+}
 
 // Makes a table with `width` bits of advice for each hand.
 pub fn AdviceTable.new(numbering: Numbering, width: Width) -> AdviceTable {
+  claim result.is_for(numbering) and result.width == width
+  claim every number in 0..result.count { result.get(number) == 0 }
+
   label = label_for(numbering, width)
   slots_size = packed_size(numbering.count, width)
   var bytes = List.filled(slots_size + label.size, u8(0))
@@ -81,6 +94,10 @@ pub inline fn AdviceTable.filled_by<E>(
 
 // Takes over the bytes of a table that was made for this numbering.
 pub fn AdviceTable.open(numbering: Numbering, take bytes: List<u8>) -> AdviceTable fails BadTable {
+  claim never panics
+  claim succeeds == any width: Width { is_table(bytes, numbering, width) }
+  claim if succeeds { result.is_for(numbering) and result.bytes == bytes }
+
   width = checked_width(numbering, bytes)
   AdviceTable { count: numbering.count, width, bytes }
 }
@@ -89,6 +106,7 @@ pub fn AdviceTable.get(self, number: Size) -> u32 {
   require number < @count
 
   claim never panics
+  claim is_slot_value(result, @bytes, number, @width)
 
   packing.load(@bytes, number, @width)
 }
@@ -105,15 +123,26 @@ pub fn AdviceTable.set(edit self, number: Size, advice: u32) {
   }
 
   packing.store(edit @bytes, number, @width, advice)
+  proof packing.later_bytes_are_kept(number, @count, @width, old @bytes, @bytes)
 }
 
 // A table that's read where it lies, such as one that's embedded in the game.
 pub type AdviceView { pub readonly count: Size, pub readonly width: Width, bytes: [u8] }
   claim has_room(@bytes.size, @count, @width)
 
+pub spec fn AdviceView.is_for(self, numbering: Numbering) -> Bool {
+  @count == numbering.count and is_table(@bytes, numbering, @width)
+}
+
+pub spec fn AdviceView.has_bytes(self, bytes: [u8]) -> Bool { @bytes == bytes }
+
 // Borrows the bytes of a table that was made for this numbering.
 pub fn AdviceView.open(numbering: Numbering, bytes: [u8]) -> AdviceView fails BadTable {
   from bytes
+
+  claim never panics
+  claim succeeds == any width: Width { is_table(bytes, numbering, width) }
+  claim if succeeds { result.is_for(numbering) and result.has_bytes(bytes) }
 
   AdviceView { count: numbering.count, width: checked_width(numbering, bytes), bytes }
 }
@@ -122,6 +151,7 @@ pub fn AdviceView.get(self, number: Size) -> u32 {
   require number < @count
 
   claim never panics
+  claim is_slot_value(result, @bytes, number, @width)
 
   packing.load(@bytes, number, @width)
 }
@@ -161,6 +191,11 @@ pub inline fn AdviceView.get_each<round_count, E>(
 
 // Checks that the bytes are a table for this numbering, and returns the width of its slots.
 fn checked_width(numbering: Numbering, bytes: [u8]) -> Width fails BadTable {
+  claim if succeeds { is_table(bytes, numbering, result) }
+  claim every width: Width {
+    if is_table(bytes, numbering, width) { succeeds }
+  }
+
   unsigned = bytes.strip_suffix(signature) else fail :not_a_table
   width_byte = unsigned.last() else fail :not_a_table
   width = Width.of(width_byte) else fail :not_a_table
@@ -170,6 +205,8 @@ fn checked_width(numbering: Numbering, bytes: [u8]) -> Width fails BadTable {
 }
 
 fn label_for(numbering: Numbering, width: Width) -> List<u8> {
+  claim result == label_of(numbering, width)
+
   var label = List<u8>()
   label.reserve(numbering.rounds.size + numbering.deck.suits.size + footer_size)
   for size in numbering.rounds { label.push(u8(size)) }
@@ -184,4 +221,33 @@ fn label_for(numbering: Numbering, width: Width) -> List<u8> {
   label.extend([u8(numbering.deck.suits.size), u8(width)])
   label.extend(signature)
   label
+}
+
+// Whether these bytes are a slot for each of a numbering's numbers, and then its label.
+pub spec fn is_table(bytes: [u8], numbering: Numbering, width: Width) -> Bool {
+  slots_size = (numbering.count * width + 7) / 8
+  slots_size <= bytes.size and bytes[slots_size..] == label_of(numbering, width)
+}
+
+spec fn label_of(numbering: Numbering, width: Width) -> [u8] {
+  (rounds, suits) = (numbering.rounds, numbering.deck.suits)
+  rounds.map(size => u8.wrap(size))
+    + suits.map(suit => u8(suit.ranks() + if suit is :trump(_) { 128 } else { 0 }))
+    + u64(rounds.size).le_bytes()
+    + [u8(suits.size), u8(width)]
+    + "HANDS1".bytes
+}
+
+// Bytes can only be a table for one deck, one pattern of deals and one width.
+pub proof fn label_tells_all(
+  bytes: [u8],
+  mine: Numbering,
+  my_width: Width,
+  yours: Numbering,
+  your_width: Width,
+) {
+  require is_table(bytes, mine, my_width), is_table(bytes, yours, your_width)
+
+  claim my_width == your_width
+  claim mine.deck.suits == yours.deck.suits and mine.rounds == yours.rounds
 }

@@ -1,8 +1,8 @@
 // The numbering of one deck's hands, for one pattern of deals.
 
 import ./census { Census }
-import ./counts { count_bits, too_many }
-import ./decks { Cards, Deck, is_span, max_suits }
+import ./counts { count_bits, max_count, too_many }
+import ./decks { Cards, Deck, is_span, max_cards, max_suits }
 import ./four_suits { FourSuits }
 import ./holdings { Holdings }
 import ./keys { Order, key_of, order_of, sorted_from_high }
@@ -53,6 +53,8 @@ pub type Numbering {
   segments: Segments?,
 }
   claim is_span(@all_cards, 0, @deck.start(@deck.suits.size))
+  claim every size in @rounds { size <= max_cards }
+  claim @count <= max_count
 
 // Builds the tables for a deck, given how many cards each round deals.
 pub fn Numbering.new(deck: Deck, rounds: [Size]) -> Numbering fails BadDeal {

@@ -117,6 +117,37 @@ pub proof fn slots_are_apart(slot: Size, other: Size, width: Width, before: [u8]
   }
 }
 
+// A change to one of `count` slots leaves the bytes after them alone.
+pub proof fn later_bytes_are_kept(
+  slot: Size,
+  count: Size,
+  width: Width,
+  before: [u8],
+  after: [u8],
+) {
+  require slot < count, has_room(after.size, count, width)
+  require differ_only_in(slot, width, before, after)
+
+  spec end = (count * width + 7) / 8
+  claim after[end..] == before[end..]
+
+  prove slot * width + width <= count * width
+  prove every at in end..after.size { after[at] == before[at] } by {
+    prove every k in 0..8 { has_bit(after[at], k) == has_bit(before[at], k) } by {
+      prove bit_at(after, 8 * at + k) == bit_at(before, 8 * at + k)
+    }
+
+    same_byte(after[at], before[at])
+  }
+}
+
+// A slot's bits settle its value.
+pub proof fn one_value(a: u32, b: u32, bytes: [u8], slot: Int, width: Int) {
+  claim if is_slot_value(a, bytes, slot, width) and is_slot_value(b, bytes, slot, width) { a == b }
+
+  same_bits(a, b)
+}
+
 proof fn word_has_bits(bytes: [u8], at: Int) {
   claim if 0 <= at and at + 8 <= bytes.size {
     every bit in 8 * at..8 * at + 64 {
@@ -136,4 +167,8 @@ proof fn bytes_have_bits(word: u64) {
 
 proof fn same_bits(a: u32, b: u32) {
   claim if every k in 0..32 { has_bit(a, k) == has_bit(b, k) } { a == b } by bits
+}
+
+proof fn same_byte(a: u8, b: u8) {
+  claim if every k in 0..8 { has_bit(a, k) == has_bit(b, k) } { a == b } by bits
 }
