@@ -13,6 +13,7 @@
 // There's no checksum, so a flipped bit in a slot gives wrong advice.
 
 import ./decks { Cards }
+import ./filling { Filler }
 import ./numberings { BadHand, Location, Numbering }
 import ./packing { Width, has_room, is_slot_value, packed_size }
 
@@ -66,9 +67,6 @@ pub fn AdviceTable.new(numbering: Numbering, width: Width) -> AdviceTable {
   AdviceTable { count: numbering.count, width, bytes }
 }
 
-// `filled_by` packs this many slots at a time. They end at the end of a byte, whatever their width.
-const block_size = 2_048
-
 // Makes a table with the advice that `advise` gives for each number's hand, in order. The advice
 // has to fit in `width` bits. This is the fastest way to fill a table.
 pub inline fn AdviceTable.filled_by<E>(
@@ -76,20 +74,13 @@ pub inline fn AdviceTable.filled_by<E>(
   width: Width,
   advise: fn([Cards]) -> u32 fails E,
 ) -> AdviceTable fails E {
-  label = label_for(numbering, width)
-  slots_size = packed_size(numbering.count, width)
-  var bytes = List.filled(slots_size + label.size, u8(0)), block = [u32(0); block_size]
-  numbering.each_hand((number, hand) => {
-    block[number % block_size] = advise(hand)
-    if number % block_size == block_size - 1 {
-      packing.pack(edit bytes[packed_size(number + 1 - block_size, width)..], width, block)
-    }
-  })
+  claim if succeeds { result.is_for(numbering) and result.width == width }
 
-  left = numbering.count % block_size
-  packing.pack(edit bytes[packed_size(numbering.count - left, width)..], width, block[..left])
-  bytes[slots_size..].copy_from(label)
-  AdviceTable { count: numbering.count, width, bytes }
+  label = label_for(numbering, width)
+  var filler = Filler(packed_size(numbering.count, width) + label.size, width)
+  numbering.each_hand((_, hand) => filler.add(advise(hand)))
+  if filler.count != numbering.count { panic("each number is visited once") }
+  AdviceTable { count: numbering.count, width, bytes: filler.finish(label) }
 }
 
 // Takes over the bytes of a table that was made for this numbering.

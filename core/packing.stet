@@ -3,6 +3,8 @@
 // A slot is reached with one 64-bit load from the byte where it starts, so the bytes have to go on
 // for at least seven after the last slot's.
 
+part proofs/packing
+
 pub const max_width = 32
 
 // How many bits a slot has.
@@ -35,29 +37,65 @@ pub inline fn store(edit bytes: [u8], slot: Size, width: Width, value: u32) {
 // Writes a value to each slot from the first on, and may clear the seven bytes after them. Unlike
 // `store`, it never reads what it has just written, which a processor is slow to do.
 pub simd fn pack(edit bytes: [u8], width: Width, values: [u32]) {
+  claim holds_values(bytes, width, values)
+
   var all_bits: u32 = 0
-  for value in values { all_bits |= value }
+  for at, value in values {
+    invariant every i in 0..at { values[i] & ~all_bits == 0 }
+
+    all_bits |= value
+  }
+
   if u64(all_bits) >> width != 0 { panic("a value is too wide for its slot") }
+  prove every value in values { u64(value) >> width == 0 } by { part_fits(value, all_bits, width) }
 
   // Eight narrow slots fit in a word, and end at the end of a byte.
   var done = 0
   if width <= 8 {
     while done + 8 <= values.size {
+      invariant 0 <= done <= values.size and done % 8 == 0
+      invariant is_packed(bytes, width, values, done * width)
+
       eight = values[done..done + 8]
       var word: u64 = 0
-      for at in 0..8 { word |= u64(eight[at]).rotate_left(at * width) }
+      for at in 0..8 {
+        invariant word_is_packed(word, width, values, done * width, (done + at) * width)
+
+        proof word_gains_value(word, width, values, done * width, done + at)
+        word |= u64(eight[at]).rotate_left(at * width)
+      }
+
+      spec before = bytes
       bytes.store_le64(done / 8 * width, word)
+      proof bytes_gain_word(
+        before,
+        bytes,
+        word,
+        width,
+        values,
+        done / 8 * width,
+        (done + 8) * width,
+      )
       done += 8
     }
   }
 
   var bit = done * width, partial_byte: u64 = 0
-  for value in values[done..] {
+  for at, value in values[done..] {
+    invariant bit == (done + at) * width and is_packed(bytes, width, values, bit)
+    invariant word_is_packed(partial_byte, width, values, bit / 8 * 8, bit)
+
+    proof word_gains_value(partial_byte, width, values, bit / 8 * 8, done + at)
     word = partial_byte | (u64(value) << (bit % 8))
+    spec before = bytes
     bytes.store_le64(bit / 8, word)
+    proof bytes_gain_word(before, bytes, word, width, values, bit / 8, bit + width)
+    proof word_loses_bytes(word, width, values, bit / 8 * 8, bit + width)
     partial_byte = word >> ((bit % 8 + width) / 8 * 8)
     bit += width
   }
+
+  proof packed_bytes_hold_values(bytes, width, values)
 }
 
 type Shift = Int where 0 <= it < 8
@@ -98,77 +136,14 @@ pub spec fn is_slot_value(value: u32, bytes: [u8], slot: Int, width: Int) -> Boo
   }
 }
 
+// Whether the first slots hold these values.
+pub spec fn holds_values(bytes: [u8], width: Int, values: [u32]) -> Bool {
+  every slot in 0..values.size { is_slot_value(values[slot], bytes, slot, width) }
+}
+
 // Whether two lists of bytes agree on every bit outside a slot.
 pub spec fn differ_only_in(slot: Int, width: Int, before: [u8], after: [u8]) -> Bool {
   before.size == after.size and every bit in 0..8 * after.size {
     slot * width <= bit < slot * width + width or bit_at(after, bit) == bit_at(before, bit)
   }
-}
-
-pub proof fn slots_are_apart(slot: Size, other: Size, width: Width, before: [u8], after: [u8]) {
-  require differ_only_in(slot, width, before, after)
-
-  claim other == slot or load(after, other, width) == load(before, other, width)
-
-  if other != slot {
-    // The two slots have no bit in common, so all of the other's bits are as they were.
-    prove other * width + width <= slot * width or slot * width + width <= other * width
-    same_bits(load(after, other, width), load(before, other, width))
-  }
-}
-
-// A change to one of `count` slots leaves the bytes after them alone.
-pub proof fn later_bytes_are_kept(
-  slot: Size,
-  count: Size,
-  width: Width,
-  before: [u8],
-  after: [u8],
-) {
-  require slot < count, has_room(after.size, count, width)
-  require differ_only_in(slot, width, before, after)
-
-  spec end = (count * width + 7) / 8
-  claim after[end..] == before[end..]
-
-  prove slot * width + width <= count * width
-  prove every at in end..after.size { after[at] == before[at] } by {
-    prove every k in 0..8 { has_bit(after[at], k) == has_bit(before[at], k) } by {
-      prove bit_at(after, 8 * at + k) == bit_at(before, 8 * at + k)
-    }
-
-    same_byte(after[at], before[at])
-  }
-}
-
-// A slot's bits settle its value.
-pub proof fn one_value(a: u32, b: u32, bytes: [u8], slot: Int, width: Int) {
-  claim if is_slot_value(a, bytes, slot, width) and is_slot_value(b, bytes, slot, width) { a == b }
-
-  same_bits(a, b)
-}
-
-proof fn word_has_bits(bytes: [u8], at: Int) {
-  claim if 0 <= at and at + 8 <= bytes.size {
-    every bit in 8 * at..8 * at + 64 {
-      bit_at(bytes, bit) == has_bit(bytes.load_le64(at), bit - 8 * at)
-    }
-  }
-
-  if 0 <= at and at + 8 <= bytes.size {
-    loaded_word_has_bytes(bytes, at)
-    bytes_have_bits(bytes.load_le64(at))
-  }
-}
-
-proof fn bytes_have_bits(word: u64) {
-  claim every k in 0..64 { has_bit(word, k) == has_bit(byte_of(word, k / 8), k % 8) } by bits
-}
-
-proof fn same_bits(a: u32, b: u32) {
-  claim if every k in 0..32 { has_bit(a, k) == has_bit(b, k) } { a == b } by bits
-}
-
-proof fn same_byte(a: u8, b: u8) {
-  claim if every k in 0..8 { has_bit(a, k) == has_bit(b, k) } { a == b } by bits
 }

@@ -1,0 +1,79 @@
+// Fills a table's slots in order, a block at a time.
+
+import ./packing { Width, holds_values, packed_size }
+
+// This many slots end at the end of a byte, whatever their width.
+const block_size = 2_048
+
+pub type Filler {
+  pub readonly width: Width,
+  // How many values have been added.
+  pub readonly count: Size = 0,
+  pub readonly added: ProofOnly<List<u32>> = proof_only([]),
+  bytes: List<u8>,
+  // The values since the last whole block.
+  block: [u32; block_size] = [0; block_size],
+}
+  claim @added.size == @count
+  claim holds_values(@bytes, @width, @added[..packed_count(@count)])
+  claim @block[..@count % block_size] == @added[packed_count(@count)..]
+
+spec fn packed_count(count: Int) -> Int { count - count % block_size }
+
+// `size` is the table's number of bytes, including those after its slots.
+pub fn Filler.new(size: Size, width: Width) -> Filler {
+  claim result.width == width and result.added == []
+
+  Filler { width, bytes: List.filled(size, u8(0)) }
+}
+
+pub inline fn Filler.add(edit self, value: u32) {
+  claim @width == old @width and @added == old @added + [value]
+
+  at = @count
+  @block[at % block_size] = value
+  if at % block_size == block_size - 1 {
+    append(edit @bytes, @width, at + 1 - block_size, proof_only(@added[..packed_count(at)]), @block)
+  }
+
+  @added = proof_only(@added + [value])
+  @count = at + 1
+}
+
+// Returns the slots, followed by the label.
+pub fn Filler.finish(take self, label: [u8]) -> List<u8> {
+  claim holds_values(result, @width, @added)
+  claim result.size == (@count * @width + 7) / 8 + label.size
+  claim result[result.size - label.size..] == label
+
+  (width, count) = (@width, @count)
+  spec added = @added
+  left = count % block_size
+  prove added[..count - left] + @block[..left] == added
+  var bytes = take @bytes
+  append(edit bytes, width, count - left, proof_only(added[..count - left]), @block[..left])
+
+  spec before = bytes
+  bytes[packed_size(count, width)..].copy_from(label)
+  proof packing.earlier_slots_are_kept(before, bytes, packed_size(count, width), width, added)
+  bytes
+}
+
+// Packs values after `count` earlier ones.
+fn append(
+  edit bytes: [u8],
+  width: Width,
+  count: Size,
+  earlier: ProofOnly<List<u32>>,
+  values: [u32],
+) {
+  proved require count == earlier.size and count % block_size == 0
+  proved require holds_values(bytes, width, earlier)
+
+  claim holds_values(bytes, width, earlier + values)
+
+  start = count / 8 * width
+  packing.pack(edit bytes[start..], width, values)
+  proof packing.earlier_slots_are_kept(old bytes, bytes, start, width, earlier)
+  proof packing.slots_join(bytes, start, width, earlier, values)
+}
