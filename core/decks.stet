@@ -1,5 +1,7 @@
 // Decks, and sets of their cards.
 
+part proofs/decks
+
 // A set of cards is one machine word.
 pub const max_cards = 64
 
@@ -124,8 +126,15 @@ pub fn Deck.first_bit(self, suit: Int) -> Int {
 // Sorts the suits' positions into groups of interchangeable suits. A trump suit is a group by
 // itself. The groups are in the order of their first suits.
 pub fn Deck.groups(self) -> List<List<Int>> {
+  claim result.size == @group_count()
+  claim every group, suits in result { suits == @members(group, @suits.size) }
+
   var groups = List<List<Int>>()
   for position, suit in @suits {
+    invariant groups.size == @groups_before(position)
+    invariant every group, suits in groups { suits == @members(group, position) }
+
+    proof groups_so_far(self, position)
     if suit is :plain(_) and groups.find_where(group => @suits[group[0]] == suit) is some(at) {
       groups[at].push(position)
     } else {
@@ -134,6 +143,20 @@ pub fn Deck.groups(self) -> List<List<Int>> {
   }
 
   groups
+}
+
+// The suits in the order that sorting gives their keys, which has the last group first.
+pub fn Deck.sorted_suits(self) -> List<Int> {
+  claim result == @suits_by_position()
+
+  var sorted = List<Int>()
+  for group, suits in @groups() {
+    invariant sorted == @suits_below(group)
+
+    sorted = suits + sorted
+  }
+
+  sorted
 }
 
 fn span(first_bit: Int, count: RankCount) -> Cards {
@@ -149,17 +172,98 @@ pub spec fn is_span(cards: Cards, from: Int, to: Int) -> Bool {
   every bit in 0..64 { has_bit(cards, bit) == (from <= bit < to) }
 }
 
-proof fn cards_add_up(suits: [Suit], count: Int) {
-  require 0 <= count <= suits.size
-
-  claim cards_before(suits, count) == suits[..count].sum(suit => Int(suit.ranks()))
+// Whether a swap may give one suit's cards to the other.
+pub spec fn Deck.can_swap(self, a: Int, b: Int) -> Bool {
+  0 <= a < @suits.size
+    and 0 <= b < @suits.size
+    and (a == b or (@suits[a] is :plain(mine) and @suits[b] is :plain(yours) and mine == yours))
 }
 
-// Each suit has its own bits, and they fit in a set.
-pub proof fn suits_are_in_order(deck: Deck) {
-  claim every suit in 0..deck.suits.size {
-    deck.end(suit) == deck.start(suit) + deck.suits[suit].ranks()
-      and deck.end(suit) <= deck.start(deck.suits.size) <= max_cards
-      and every later in suit + 1..deck.suits.size { deck.end(suit) <= deck.start(later) }
+pub spec fn Deck.ranks(self, suit: Int) -> Int {
+  if 0 <= suit < @suits.size { @suits[suit].ranks() } else { 0 }
+}
+
+// What a set of cards has in one suit, with a bit for each rank.
+pub spec fn Deck.ranks_in(self, cards: Cards, suit: Int) -> u64 {
+  opaque
+
+  if 0 <= suit < @suits.size and @start(suit) < max_cards {
+    (cards >> @start(suit)) & (u64.max_value() >> (max_cards - @ranks(suit)))
+  } else {
+    0
   }
+}
+
+// The same groups and order as the code's. `suits_are_grouped` has all that proofs need of them.
+
+pub spec fn Deck.group_count(self) -> Int { @groups_before(@suits.size) }
+
+pub spec fn Deck.group_of(self, suit: Int) -> Int {
+  opaque
+
+  @groups_before(@leader(suit))
+}
+
+pub spec fn Deck.group_ranks(self, group: Int) -> Int {
+  opaque
+
+  claim 0 <= result <= max_cards
+
+  @ranks(@members(group, @suits.size).first() else -1)
+}
+
+pub spec fn Deck.suits_by_position(self) -> [Int] { @suits_below(@group_count()) }
+
+// The suit that a numbered hand has at a position of its sorted keys, and that suit's group.
+pub spec fn Deck.suit_at(self, at: Int) -> Int {
+  opaque
+
+  @suits_by_position().get(at) else -1
+}
+
+pub spec fn Deck.group_at(self, at: Int) -> Int { @group_of(@suit_at(at)) }
+
+pub spec fn Deck.position_of(self, suit: Int) -> Int {
+  opaque
+
+  @suits_by_position().find(suit) else -1
+}
+
+// The first suit that's interchangeable with this one.
+spec fn Deck.leader(self, suit: Int) -> Int {
+  opaque
+
+  claim if 0 <= suit < @suits.size {
+    @can_swap(result, suit) and every earlier in 0..result { not @can_swap(earlier, suit) }
+  }
+
+  range_list(0, @suits.size).find_where(other => @can_swap(other, suit)) else -1
+}
+
+spec fn Deck.groups_before(self, suit: Int) -> Int {
+  claim 0 <= result <= max(suit, 0)
+
+  if suit <= 0 {
+    0
+  } else {
+    @groups_before(suit - 1) + Int(@leader(suit - 1) == suit - 1)
+  }
+}
+
+// A group's suits, among those before `end`.
+pub spec fn Deck.members(self, group: Int, end: Int) -> [Int] {
+  claim every suit in result { 0 <= suit < end and @group_of(suit) == group }
+  claim every suit in 0..end { @group_of(suit) != group or result.has(suit) }
+  claim every j in 0..result.size {
+    every i in 0..j { result[i] < result[j] }
+  }
+
+  if end <= 0 { return [] }
+  earlier = @members(group, end - 1)
+  if @group_of(end - 1) == group { earlier + [end - 1] } else { earlier }
+}
+
+// The suits of the groups before this one, with the last group first.
+pub spec fn Deck.suits_below(self, group: Int) -> [Int] {
+  if group <= 0 { [] } else { @members(group - 1, @suits.size) + @suits_below(group - 1) }
 }

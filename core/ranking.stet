@@ -103,7 +103,7 @@ pub fn Ranking.new(deck: Deck, shapes: Shapes) -> Ranking {
     for suit in suits { ranking.add_suit(deck, suit, kind_for(shapes, group, 0)) }
   }
 
-  for at, suit in groups.reversed().flatten() {
+  for at, suit in deck.sorted_suits() {
     first_bit = deck.first_bit(suit)
     ranking.sorted_first_bits[at] = first_bit
     numbered = NumberedSuit {

@@ -64,7 +64,7 @@ pub fn Segments.of(
   take holdings: Holdings,
 ) -> Segments? {
   if deck.first_bit(deck.suits.size - 1) > 48 { return none }
-  first_bits = deck.groups().reversed().flatten().map(suit => u8(deck.first_bit(suit)))
+  first_bits = deck.sorted_suits().map(suit => u8(deck.first_bit(suit)))
   Holdings { pairs, lists } = take holdings
 
   last = census.positions[census.positions.size - 1]
