@@ -1,0 +1,84 @@
+// The sum that census.stet derives, for a suit's index.
+
+import ../counts { as_count, multisets }
+
+pub spec fn item(ways: [Int], at: Int) -> Int { ways.get(at) else 0 }
+
+// The first few terms of multisets(index, 1) * ways[0] + multisets(index, 2) * ways[1] + …
+pub spec fn polynomial(ways: [Int], index: Int, terms: Int) -> Int {
+  claim if every count in ways { count >= 0 } { result >= 0 }
+
+  if terms <= 0 { return 0 }
+  polynomial(ways, index, terms - 1) + multisets(index, terms) * item(ways, terms - 1)
+}
+
+pub spec fn later(ways: [Int]) -> [Int] {
+  claim every at in 0..8 { item(result, at) == item(ways, at + 1) }
+
+  if ways.is_empty() { [] } else { ways[1..] }
+}
+
+pub proof fn starts_at_zero(ways: [Int], terms: Int) {
+  claim polynomial(ways, 0, terms) == 0
+
+  if terms > 0 { starts_at_zero(ways, terms - 1) }
+}
+
+// From one index to the next, it gains the polynomial of the later ways.
+pub proof fn next_index(ways: [Int], index: Int, terms: Int) {
+  require index >= 1, 1 <= terms <= 9
+
+  decreases terms
+  claim polynomial(ways, index, terms)
+    == polynomial(ways, index - 1, terms)
+      + item(ways, 0)
+      + polynomial(later(ways), index, terms - 1)
+
+  counts.multisets_split(index, terms)
+  if terms > 1 {
+    next_index(ways, index, terms - 1)
+    prove item(later(ways), terms - 2) == item(ways, terms - 1)
+  }
+}
+
+pub proof fn zero_terms(ways: [Int], index: Int, low: Int, high: Int) {
+  require 0 <= low <= high, every at in low..high { item(ways, at) == 0 }
+
+  decreases high
+  claim polynomial(ways, index, high) == polynomial(ways, index, low)
+
+  if low < high {
+    zero_terms(ways, index, low, high - 1)
+    prove item(ways, high - 1) == 0
+  }
+}
+
+pub proof fn first_terms(ways: [Int], index: Int) {
+  require index >= 0
+
+  claim multisets(index, 1) == index and 2 * multisets(index, 2) == index * (index + 1)
+  claim polynomial(ways, index, 1) == index * item(ways, 0)
+  claim 2 * polynomial(ways, index, 2)
+    == index * (2 * item(ways, 0) + item(ways, 1) + index * item(ways, 1))
+
+  counts.next_multisets(index, 0)
+  counts.next_multisets(index, 1)
+  prove multisets(index, 1) == index and 2 * multisets(index, 2) == index * (index + 1)
+  prove polynomial(ways, index, 2) == index * item(ways, 0) + multisets(index, 2) * item(ways, 1)
+}
+
+// Ways that stopped at `too_many` give the right sum, unless that's too many as well.
+pub proof fn sum_as_count(counted: [Int], exact: [Int], index: Int, terms: Int) {
+  require every count in exact { count >= 0 }
+  require every count in counted { count >= 0 }
+  require every at in 0..terms { item(counted, at) == as_count(item(exact, at)) }
+
+  claim as_count(polynomial(counted, index, terms)) == as_count(polynomial(exact, index, terms))
+
+  if terms > 0 {
+    sum_as_count(counted, exact, index, terms - 1)
+    counts.product_as_count(multisets(index, terms), item(exact, terms - 1))
+    prove item(counted, terms - 1) == as_count(item(exact, terms - 1))
+    prove multisets(index, terms) * item(counted, terms - 1) >= 0
+  }
+}
