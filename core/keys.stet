@@ -11,6 +11,8 @@ import ./counts { count_bits, max_count }
 import ./decks { max_suits }
 import ./shapes { Shapes, max_shapes }
 
+part proofs/keys
+
 const tag_bits = 3
 const kind_shift = count_bits + tag_bits
 
@@ -20,19 +22,45 @@ pub type Index = Int where 0 <= it < max_count
 pub type Tag = Int where 0 <= it < max_suits
 
 pub inline fn key_of(kind: Kind, index: Index, tag: Tag = 0) -> Key {
+  claim result == exact_key(kind, index, tag)
+
   (u64(kind) << kind_shift) | (u64(index) << tag_bits) | u64(tag)
 }
 
-pub inline fn kind_of(key: Key) -> Kind { Int(key >> kind_shift) }
-pub inline fn index_of(key: Key) -> Index { Int(key >> tag_bits & (max_count - 1)) }
-pub inline fn tag_of(key: Key) -> Tag { Int(key & (max_suits - 1)) }
+pub spec fn exact_key(kind: Int, index: Int, tag: Int) -> Int {
+  (kind * max_count + index) * max_suits + tag
+}
+
+pub inline fn kind_of(key: Key) -> Kind {
+  claim result == key / max_suits / max_count
+
+  Int(key >> kind_shift)
+}
+
+pub inline fn index_of(key: Key) -> Index {
+  claim result == key / max_suits % max_count
+
+  Int(key >> tag_bits & (max_count - 1))
+}
+
+pub inline fn tag_of(key: Key) -> Tag {
+  claim result == key % max_suits
+
+  Int(key & (max_suits - 1))
+}
 
 pub fn tag_for(suit: Int) -> Tag { max_suits - 1 - suit }
 
 // The tags of a hand's keys from high to low, with a byte for each and the highest key's lowest.
 pub type Order = u64
 
+pub spec fn tag_at(order: Order, at: Int) -> Int {
+  if 0 <= at < max_suits { (order >> (8 * at)) % max_suits } else { 0 }
+}
+
 pub inline fn order_of<n>(sorted: Keys) -> Order {
+  claim every at in 0..n { tag_at(result, at) == sorted[at] % max_suits }
+
   var order: Order = 0
   for at in 0..n { order |= u64(tag_of(sorted[at])) << (8 * at) }
   order
@@ -48,15 +76,30 @@ pub type Keys = [Key; max_suits + 1]
 // Sorts the first n keys from high to low. It's a sorting network, since the order of a hand's
 // suits is too random for a branch to predict.
 pub inline fn sorted_from_high<n>(keys: Keys) -> Keys {
+  claim is_permutation(result[..n], keys[..n])
+  claim every at in 1..n { result[at - 1] >= result[at] }
+
   var sorted = [u64(0); max_suits + 1]
   for at in 0..n { sorted[at] = keys[at] }
+  prove sorted[..n] == keys[..n]
+  proof starts_on_course(sorted, n)
   for pass in 0..n {
+    invariant is_permutation(sorted[..n], keys[..n]) and is_on_course(sorted, n, pass, 0)
+
     for at in 0..n - 1 {
+      invariant is_permutation(sorted[..n], keys[..n]) and is_on_course(sorted, n, pass, at)
+
+      proof waits_on_course(sorted, n, pass, at)
       if at % 2 != pass % 2 { continue }
+      spec before = sorted
       (sorted[at], sorted[at + 1]) = high_and_low(sorted[at], sorted[at + 1])
+      proof stays_on_course(before, sorted, n, pass, at)
     }
+
+    proof waits_on_course(sorted, n, pass, n - 1)
   }
 
+  proof ends_in_order(sorted, n)
   sorted
 }
 

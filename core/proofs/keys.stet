@@ -1,0 +1,131 @@
+part of keys
+
+// Why n passes sort n keys. Call a key high if it's at least some bar. A high key passes a low one
+// on every pass, once those ahead of it are out of its way.
+
+spec fn highs_before(keys: Keys, bar: Key, end: Int) -> Int {
+  claim 0 <= result <= max(end, 0)
+
+  if 0 < end <= max_suits {
+    highs_before(keys, bar, end - 1) + Int(keys[end - 1] >= bar)
+  } else {
+    0
+  }
+}
+
+// The pass that will next compare a position with the one before it, when this one has got to `at`.
+spec fn next_turn(position: Int, pass: Int, at: Int) -> Int {
+  if position % 2 == pass % 2 { pass + 1 } else if position <= at { pass + 2 } else { pass }
+}
+
+spec fn is_on_time(keys: Keys, n: Int, bar: Key, position: Int, turn: Int) -> Bool {
+  lows_ahead = position - highs_before(keys, bar, position)
+  highs_behind = highs_before(keys, bar, n) - highs_before(keys, bar, position + 1)
+  0 <= position < max_suits
+    and (keys[position] < bar or lows_ahead == 0 or lows_ahead + highs_behind + turn <= n)
+}
+
+spec fn is_on_course(keys: Keys, n: Int, pass: Int, at: Int) -> Bool {
+  opaque
+
+  every bar: Key {
+    every position in 0..n {
+      is_on_time(keys, n, bar, position, next_turn(position, pass, at))
+    }
+  }
+}
+
+proof fn highs_grow(keys: Keys, bar: Key, low: Int, high: Int) {
+  require 0 <= low <= high <= max_suits
+
+  decreases high
+  claim 0 <= highs_before(keys, bar, high) - highs_before(keys, bar, low) <= high - low
+
+  if low < high { highs_grow(keys, bar, low, high - 1) }
+}
+
+proof fn starts_on_course(keys: Keys, n: Int) {
+  require 0 <= n <= max_suits
+
+  claim is_on_course(keys, n, 0, 0)
+
+  prove every bar: Key {
+    every position in 0..n {
+      is_on_time(keys, n, bar, position, next_turn(position, 0, 0))
+    }
+  } by {
+    highs_grow(keys, bar, position + 1, n)
+  }
+
+  unfold is_on_course(keys, n, 0, 0)
+}
+
+spec fn is_compared(before: Keys, after: Keys, at: Int) -> Bool {
+  0 <= at < max_suits - 1
+    and after[at] == max(before[at], before[at + 1])
+    and after[at + 1] == min(before[at], before[at + 1])
+    and every other in 0..max_suits { at <= other <= at + 1 or after[other] == before[other] }
+}
+
+proof fn highs_are_kept(before: Keys, after: Keys, at: Int, bar: Key, end: Int) {
+  require is_compared(before, after, at), 0 <= end <= max_suits, end != at + 1
+
+  decreases end
+  claim highs_before(after, bar, end) == highs_before(before, bar, end)
+
+  if end == at + 2 {
+    highs_are_kept(before, after, at, bar, at)
+    unfold highs_before(before, bar, end) 2
+    unfold highs_before(after, bar, end) 2
+  } else if end > 0 {
+    highs_are_kept(before, after, at, bar, end - 1)
+  }
+}
+
+proof fn stays_on_course(before: Keys, after: Keys, n: Int, pass: Int, at: Int) {
+  require is_on_course(before, n, pass, at), is_compared(before, after, at)
+  require at + 1 < n <= max_suits, pass >= 0, at % 2 == pass % 2
+
+  claim is_on_course(after, n, pass, at + 1)
+
+  unfold is_on_course(before, n, pass, at)
+  prove every bar: Key {
+    every position in 0..n {
+      is_on_time(after, n, bar, position, next_turn(position, pass, at + 1))
+    }
+  } by {
+    highs_are_kept(before, after, at, bar, n)
+    if at <= position <= at + 1 {
+      highs_are_kept(before, after, at, bar, at)
+      highs_are_kept(before, after, at, bar, at + 2)
+      prove is_on_time(before, n, bar, at, pass + 1) and is_on_time(before, n, bar, at + 1, pass)
+    } else {
+      highs_are_kept(before, after, at, bar, position)
+      highs_are_kept(before, after, at, bar, position + 1)
+      prove is_on_time(before, n, bar, position, next_turn(position, pass, at))
+    }
+  }
+
+  unfold is_on_course(after, n, pass, at + 1)
+}
+
+proof fn waits_on_course(keys: Keys, n: Int, pass: Int, at: Int) {
+  require is_on_course(keys, n, pass, at), pass >= 0
+
+  claim if at % 2 != pass % 2 { is_on_course(keys, n, pass, at + 1) }
+  claim if at == n - 1 { is_on_course(keys, n, pass + 1, 0) }
+
+  unfold is_on_course(keys, n, pass, at)
+  unfold is_on_course(keys, n, pass, at + 1)
+  unfold is_on_course(keys, n, pass + 1, 0)
+}
+
+proof fn ends_in_order(keys: Keys, n: Int) {
+  require is_on_course(keys, n, n, 0), 0 <= n <= max_suits
+
+  claim every at in 1..n { keys[at - 1] >= keys[at] } by {
+    unfold is_on_course(keys, n, n, 0)
+    prove is_on_time(keys, n, keys[at], at, next_turn(at, n, 0))
+    highs_grow(keys, keys[at], at + 1, n)
+  }
+}
