@@ -145,6 +145,21 @@ pub fn Deck.groups(self) -> List<List<Int>> {
   groups
 }
 
+pub fn Deck.group_for(self, suit: Int) -> Int {
+  claim result == @group_of(suit)
+
+  @groups().find_where(suits => suits.has(suit)) else panic("each suit is in a group")
+}
+
+// How many ranks each group's suits have.
+pub fn Deck.ranks_of_groups(self) -> List<Int> {
+  claim result.size == @group_count()
+  claim every group, ranks in result { ranks == @group_ranks(group) }
+
+  proof suits_are_grouped(self)
+  @groups().map(suits => Int(@suits[suits[0]].ranks()))
+}
+
 // The suits in the order that sorting gives their keys, which has the last group first.
 pub fn Deck.sorted_suits(self) -> List<Int> {
   claim result == @suits_by_position()
@@ -157,6 +172,12 @@ pub fn Deck.sorted_suits(self) -> List<Int> {
   }
 
   sorted
+}
+
+pub fn Deck.position_for(self, suit: Int) -> Int {
+  claim result == @position_of(suit)
+
+  @sorted_suits().find(suit) else panic("each suit has a position")
 }
 
 fn span(first_bit: Int, count: RankCount) -> Cards {

@@ -8,7 +8,7 @@ import ./counts { Count }
 import ./decks { Cards, Deck, max_cards, short_ranks }
 import ./holdings { Holdings }
 import ./keys { Order, tag_for }
-import ./ranking { ShortSet, set_indexes, weight }
+import ./ranking { ShortSet, short_sets, weight }
 import ./shapes { Shapes }
 
 // A key has 8 bits for its kind, 21 for its index and 3 for its tag. Its kind has the group in its
@@ -33,7 +33,7 @@ const first_round_keys = keys_of_sets()
 
 fn keys_of_sets() -> [Key; 1 << short_ranks] {
   var keys = [u32(0); 1 << short_ranks]
-  for set, index in set_indexes { keys[set] = key_of(set.count_ones(), index) }
+  for set, index in short_sets.indexes { keys[set] = key_of(set.count_ones(), index) }
   keys
 }
 

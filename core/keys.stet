@@ -8,7 +8,9 @@
 // suits have higher tags, which keeps suits that hold the same in order.
 
 import ./counts { count_bits, max_count }
-import ./decks { max_suits }
+import ./decks { Cards, max_suits }
+import ./math/hands { holding }
+import ./math/paths { Game }
 import ./shapes { Shapes, max_shapes }
 
 part proofs/keys

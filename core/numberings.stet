@@ -6,6 +6,7 @@ import ./decks { Cards, Deck, is_span, max_cards, max_suits }
 import ./four_suits { FourSuits }
 import ./holdings { Holdings }
 import ./keys { Order, key_of, order_of, sorted_from_high }
+import ./math/hands { is_hand }
 import ./offsets { Offsets }
 import ./ranking { Ranking }
 import ./segments { Segments }
@@ -55,6 +56,8 @@ pub type Numbering {
   claim is_span(@all_cards, 0, @deck.start(@deck.suits.size))
   claim every size in @rounds { size <= max_cards }
   claim @count <= max_count
+  claim @ranking.game.deck == @deck and @ranking.game.shapes.is_for(@rounds)
+  claim @ranking.is_right() and @count == @ranking.game.count()
 
 // Builds the tables for a deck, given how many cards each round deals.
 pub fn Numbering.new(deck: Deck, rounds: [Size]) -> Numbering fails BadDeal {
@@ -147,6 +150,7 @@ simd fn Numbering.find_any_hand<wanted>(self, hand: [Cards]) -> Found fails BadH
   claim fails == not @could_be_dealt(hand)
 
   @check_hand(hand)
+  proof { unfold is_hand(@ranking.game, hand) }
   match @deck.suits.size {
     1 => @find_in_suits<wanted, 1>(hand)
     2 => @find_in_suits<wanted, 2>(hand)

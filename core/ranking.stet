@@ -5,28 +5,57 @@
 // choose(place, k), times the number of holdings that the earlier rounds could have given. The
 // shape of the cards so far settles both k and that multiplier, so a weight is a single lookup.
 
-import ./counts { Count, choose, max_count, times }
-import ./decks { Cards, Deck, RankCount, max_cards, max_suits, short_ranks }
-import ./keys { Key, Keys, Order, index_of, key_of, kind_for, kind_of, tag_for, tag_of }
+import ./counts { Count, as_count, binomial, choose, max_count, times }
+import ./decks { Cards, Deck, RankCount, is_span, max_cards, max_suits, short_ranks }
+import ./keys {
+  Key, Keys, Order, exact_key, index_of, key_in, key_of, kind_for, kind_of, suit_key, tag_for,
+  tag_of,
+}
+import ./math/dealing { index_so_far, is_left, shape_so_far }
+import ./math/hands { dealt_before, is_hand }
+import ./math/paths { Game }
+import ./math/sets { count_below, set_index }
+import ./math/suits { card_weight, last_unit }
 import ./search { last_where }
 import ./shapes { Round, Shapes }
+
+part proofs/ranking
 
 type SuitPosition = Int where 0 <= it < max_suits
 type BitPosition = Int where 0 <= it < max_cards
 
 // The first round finds every suit whole, so a short suit's cards can be looked up all at once.
 pub type ShortSet = u64 where it < 1 << short_ranks
-pub const set_indexes = index_short_sets()
+pub const short_sets = index_short_sets()
 
-fn index_short_sets() -> [u16; 1 << short_ranks] {
-  // Among sets of one size, the order of their indexes is the order of their bits.
-  var indexes = [u16(0); 1 << short_ranks], seen = [u16(0); short_ranks + 1]
+pub type ShortSets { pub readonly indexes: [u16; 1 << short_ranks] }
+  claim every set, index in @indexes { index == set_index(u64(set), 0, short_ranks) }
+
+fn index_short_sets() -> ShortSets {
+  var indexes = [u16(0); 1 << short_ranks]
   for set in 0..indexes.size {
-    indexes[set] = seen[set.count_ones()]
-    seen[set.count_ones()] += 1
+    invariant every done in 0..set { indexes[done] == set_index(u64(done), 0, short_ranks) }
+
+    indexes[set] = index_short_set(u64(set))
   }
 
-  indexes
+  ShortSets { indexes }
+}
+
+fn index_short_set(set: ShortSet) -> u16 {
+  claim result == set_index(set, 0, short_ranks)
+
+  var index: u16 = 0, cards = 0
+  for rank in 0..short_ranks {
+    invariant index == set_index(set, 0, rank) and cards == count_below(set, rank)
+
+    if (set >> rank) & 1 == 0 { continue }
+    proof sets.nothing_between(0, 0, 0, rank)
+    cards += 1
+    index += u16(choose(rank, cards))
+  }
+
+  index
 }
 
 data SuitFacts {
@@ -45,6 +74,8 @@ data LastCard {
 }
 
 fn LastCard.of(shapes: Shapes, ranks: Int, shape: Int) -> LastCard? {
+  claim is_last_card(shapes, ranks, shape, result)
+
   at = try shapes.last_round(shape)
   round = shapes.rounds[at]
   step = if round.cards_in(shape) == 1 { weight(shapes, ranks, shape, 1) } else { 0 }
@@ -60,6 +91,7 @@ data NumberedSuit {
 }
 
 pub type Ranking {
+  pub readonly game: ProofOnly<Game>,
   rounds: List<Round>,
   suits: [SuitFacts; max_suits] = [SuitFacts {}; max_suits],
   has_short_suits: Bool,
@@ -82,44 +114,90 @@ pub type Ranking {
 }
 
 pub fn Ranking.new(deck: Deck, shapes: Shapes) -> Ranking {
+  claim result.game == Game { deck, shapes } and result.is_right()
+
+  spec game = Game { deck, shapes }
   row_size = deck.suits.map(suit => Int(suit.ranks())).max() else panic("a deck has a suit")
   var ranking = Ranking {
+    game: proof_only(game),
     rounds: shapes.rounds,
     has_short_suits: row_size <= short_ranks,
+    weights: list_weights(deck, shapes, row_size),
     row_size,
+    last_cards: list_last_cards(deck, shapes),
   }
 
-  groups = deck.groups()
-  for group, suits in groups {
-    ranks = deck.suits[suits[0]].ranks()
-    for shape in 0..shapes.count {
-      for place in 0..row_size {
-        ranking.weights.push(weight_key(shapes, ranks, shape, place))
-      }
+  spec start = ranking
+  for suit in 0..deck.suits.size {
+    invariant ranking.keeps(start) and ranking.has_suits_below(suit)
 
-      ranking.last_cards.push(LastCard.of(shapes, ranks, shape))
-    }
-
-    for suit in suits { ranking.add_suit(deck, suit, kind_for(shapes, group, 0)) }
-  }
-
-  for at, suit in deck.sorted_suits() {
-    first_bit = deck.first_bit(suit)
-    ranking.sorted_first_bits[at] = first_bit
-    numbered = NumberedSuit {
-      cards: deck.cards_of(suit),
-      first_bit: u8(first_bit),
-      order_shift: u8(8 * at),
-    }
-
-    ranking.numbered_suits[first_bit..first_bit + deck.suits[suit].ranks()].fill(numbered)
+    ranking.add_suit(deck, suit, kind_for(shapes, deck.group_for(suit), 0))
   }
 
   ranking
 }
 
+fn list_weights(deck: Deck, shapes: Shapes, row_size: RankCount) -> List<Key> {
+  spec game = Game { deck, shapes }
+  claim are_weights(game, result, row_size)
+
+  var weights = List<Key>()
+  for group, ranks in deck.ranks_of_groups() {
+    invariant weights.size == game.kind(group, 0) * row_size
+      and are_weights(game, weights, row_size)
+
+    for shape in 0..shapes.count {
+      invariant weights.size == game.kind(group, shape) * row_size
+      invariant are_weights(game, weights, row_size)
+
+      for place in 0..row_size {
+        invariant weights.size == game.kind(group, shape) * row_size + place
+        invariant are_weights(game, weights, row_size)
+
+        proof finding_weight(game, row_size, group, shape, place)
+        weights.push(weight_key(shapes, ranks, shape, place))
+      }
+    }
+  }
+
+  weights
+}
+
+fn list_last_cards(deck: Deck, shapes: Shapes) -> List<LastCard?> {
+  spec game = Game { deck, shapes }
+  claim are_last_cards(game, result)
+
+  var cards = List<LastCard?>()
+  for group, ranks in deck.ranks_of_groups() {
+    invariant cards.size == game.kind(group, 0) and are_last_cards(game, cards)
+
+    for shape in 0..shapes.count {
+      invariant cards.size == game.kind(group, shape) and are_last_cards(game, cards)
+
+      card = LastCard.of(shapes, ranks, shape)
+      proof finding_last_card(game, group, shape, card)
+      cards.push(card)
+    }
+  }
+
+  cards
+}
+
 fn Ranking.add_suit(edit self, deck: Deck, suit: Int, empty_kind: Int) {
-  (first_bit, cards) = (deck.first_bit(suit), deck.cards_of(suit))
+  proved require deck == @game.deck and 0 <= suit < deck.suits.size and @has_suits_below(suit)
+  proved require empty_kind == @game.kind(deck.group_of(suit), 0)
+  proved require deck.ranks(suit) <= @row_size and @has_short_suits == (@row_size <= short_ranks)
+
+  claim @keeps(old self) and @has_suits_below(suit + 1)
+
+  (first_bit, cards, at) = (deck.first_bit(suit), deck.cards_of(suit), deck.position_for(suit))
+  proof {
+    decks.suits_are_in_order(deck)
+    decks.positions_are_sorted(deck)
+    sets.parts_of_span(cards, first_bit, deck.end(suit), first_bit)
+    unfold is_short_set(cards >> first_bit, deck.ranks(suit))
+  }
+
   @suits[suit] = SuitFacts {
     first_bit,
     empty_key: key_of(empty_kind, 0, tag_for(suit)),
@@ -127,22 +205,41 @@ fn Ranking.add_suit(edit self, deck: Deck, suit: Int, empty_kind: Int) {
   }
 
   @tagged_first_bits[tag_for(suit)] = first_bit
+  @sorted_first_bits[at] = first_bit
+  numbered = NumberedSuit { cards, first_bit: u8(first_bit), order_shift: u8(8 * at) }
   for card in first_bit..first_bit + deck.suits[suit].ranks() {
+    invariant every done in 0..card { @has_card(done) }
+
     @suit_of[card] = suit
     @lower[card] = cards & ((u64(1) << card) - 1)
     @higher[card] = cards ^ @lower[card]
+    @numbered_suits[card] = numbered
+    proof {
+      sets.parts_of_span(cards, first_bit, deck.end(suit), card)
+      prove deck.suit_of(card) == suit
+      unfold are_card_facts(deck, card, @lower[card], @higher[card], numbered)
+    }
   }
 }
 
 // The weight of the card that completes a shape.
 pub fn weight(shapes: Shapes, ranks: Int, shape: Int, place: Int) -> Count {
+  claim result == as_count(card_weight(shapes, ranks, shape, place))
+
+  proof { unfold card_weight(shapes, ranks, shape, place) }
   round = shapes.rounds[shapes.last_round(shape) else return 0]
+  proof counts.product_as_count(
+    shapes.ways_to_hold(shape % round.unit, ranks),
+    binomial(place, round.digit(shape)),
+  )
   times(shapes.holdings(shape % round.unit, ranks), choose(place, round.cards_in(shape)))
 }
 
 // A weight that's more than any index is no hand's. It only has to stay above the others, which it
 // does by carrying into the kind.
 fn weight_key(shapes: Shapes, ranks: Int, shape: Int, place: Int) -> Key {
+  claim result == exact_weight(shapes, ranks, shape, place)
+
   unit = shapes.rounds[shapes.last_round(shape) else return 0].unit
   ways = weight(shapes, ranks, shape, place)
   if ways < max_count { key_of(unit, ways) } else { key_of(unit + 1, 0) }
@@ -151,33 +248,53 @@ fn weight_key(shapes: Shapes, ranks: Int, shape: Int, place: Int) -> Key {
 // Returns each suit's key. The hand has to be one that could be dealt.
 pub inline fn Ranking.keys<suit_count>(self, hand: [Cards]) -> Keys {
   require hand.size == @rounds.size
+  proved require @is_right() and suit_count == @game.size()
+  proved require is_hand(@game, hand) and @game.count() <= max_count
+
+  claim every suit in 0..suit_count { result[suit] == key_in(@game, hand, suit) }
 
   var keys = [u64(0); max_suits + 1], earlier: Cards = 0, next_round = 0
   if @has_short_suits and not hand.is_empty() {
     for suit in 0..suit_count {
+      invariant every done in 0..suit { keys[done] == key_so_far(@game, hand, done, 1, 0) }
+
+      proof looking_up_set(self, hand, suit)
       set = (hand[0] >> @suits[suit].first_bit) & @suits[suit].short_set
-      keys[suit] = @suits[suit].empty_key + key_of(set.count_ones(), set_indexes[Int(set)])
+      keys[suit] = @suits[suit].empty_key + key_of(set.count_ones(), short_sets.indexes[Int(set)])
     }
 
+    proof { unfold are_keys_so_far(@game, hand, keys, 1, 0) }
     (earlier, next_round) = (hand[0], 1)
   } else {
     for suit in 0..suit_count { keys[suit] = @suits[suit].empty_key }
+    proof starting_keys(self, hand, keys)
   }
 
   for at in next_round..hand.size {
+    invariant earlier == dealt_before(hand, at) and are_keys_so_far(@game, hand, keys, at, 0)
+
     unit = @rounds[at].unit
     var left = hand[at]
+    spec var from = 0
+    proof dealing.all_are_left(left)
     while left != 0 {
+      invariant is_left(left, hand[at], from) and are_keys_so_far(@game, hand, keys, at, from)
+
       card = left.trailing_zeros()
-      left &= left - 1
+      spec before = keys
       place = (@lower[card] & ~earlier).count_ones()
       edit key = keys[@suit_of[card]]
       key += @weights[(kind_of(key) + unit) * @row_size + place]
+      proof weighing_next_card(self, hand, at, left, from, before, keys)
+      spec from = card + 1
+      left &= left - 1
     }
 
+    proof ending_round(@game, hand, at, from, keys)
     earlier |= hand[at]
   }
 
+  proof ending_keys(@game, hand, keys)
   keys
 }
 

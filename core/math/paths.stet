@@ -23,6 +23,9 @@ pub spec fn top_value() -> Int { first_value(max_suits, 0) }
 
 pub spec fn Game.size(self) -> Int { @deck.suits.size }
 
+// A key has its group and its shape as one number.
+pub spec fn Game.kind(self, group: Int, shape: Int) -> Int { group * @shapes.count + shape }
+
 pub spec fn Game.holdings(self, group: Int, shape: Int) -> Int {
   as_count(@shapes.ways_to_hold(shape, @deck.group_ranks(group)))
 }

@@ -37,6 +37,21 @@ pub proof fn bits_of_pair(a: u64, b: u64) {
   claim (a & b == 0) == are_apart(a, b) by bits
 }
 
+pub proof fn bits_of_shift(set: u64, shift: Int) {
+  require 0 <= shift < 64
+
+  claim every k in 0..64 { has_bit(set >> shift, k) == has_bit(set, k + shift) } by bits
+}
+
+// A suit's cards, as the code cuts them at one of them and moves them down.
+pub proof fn parts_of_span(cards: u64, start: Int, end: Int, card: Int) {
+  require 0 <= start <= card < end <= 64, is_span(cards, start, end)
+
+  spec lower = cards & ((u64(1) << card) - 1)
+  claim is_span(lower, start, card) and is_span(cards ^ lower, card, end) by bits
+  claim is_span(cards >> start, 0, end - start) by bits
+}
+
 pub proof fn same_set(a: u64, b: u64) {
   claim if every k in 0..64 { has_bit(a, k) == has_bit(b, k) } { a == b } by bits
 }

@@ -1,5 +1,15 @@
 part of keys
 
+pub spec fn suit_key(game: Game, suit: Int, shape: Int, index: Int) -> Int {
+  exact_key(game.kind(game.deck.group_of(suit), shape), index, max_suits - 1 - suit)
+}
+
+// What a hand's key for a suit has to be.
+pub spec fn key_in(game: Game, hand: [Cards], suit: Int) -> Int {
+  held = holding(game, hand, suit)
+  suit_key(game, suit, held.shape(), held.index())
+}
+
 // Why n passes sort n keys. Call a key high if it's at least some bar. A high key passes a low one
 // on every pass, once those ahead of it are out of its way.
 

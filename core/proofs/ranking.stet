@@ -1,0 +1,254 @@
+part of ranking
+
+// What each table holds.
+
+pub spec fn Ranking.is_right(self) -> Bool {
+  opaque
+
+  @rounds == @game.shapes.rounds
+    and are_weights(@game, @weights, @row_size)
+    and are_last_cards(@game, @last_cards)
+    and @has_suits_below(@game.size())
+}
+
+spec fn Ranking.has_suits_below(self, end: Int) -> Bool {
+  (every suit in 0..end { @has_suit(suit) })
+    and every card in 0..@game.deck.start(end) { @has_card(card) }
+}
+
+// Whether it has all that another had before its suits were added.
+spec fn Ranking.keeps(self, other: Ranking) -> Bool {
+  @game == other.game
+    and @rounds == other.rounds
+    and @has_short_suits == other.has_short_suits
+    and @row_size == other.row_size
+    and @weights == other.weights
+    and @last_cards == other.last_cards
+}
+
+spec fn Ranking.has_suit(self, suit: Int) -> Bool {
+  (deck, at) = (@game.deck, @game.deck.position_of(suit))
+  0 <= suit < max_suits
+    and @suits[suit].first_bit == deck.start(suit)
+    and @suits[suit].empty_key == suit_key(@game, suit, 0, 0)
+    and deck.ranks(suit) <= @row_size
+    and (not @has_short_suits or is_short_set(@suits[suit].short_set, deck.ranks(suit)))
+    and @tagged_first_bits[max_suits - 1 - suit] == deck.start(suit)
+    and 0 <= at < max_suits
+    and @sorted_first_bits[at] == deck.start(suit)
+}
+
+spec fn is_short_set(set: u64, ranks: Int) -> Bool {
+  opaque
+
+  ranks <= short_ranks and is_span(set, 0, ranks)
+}
+
+spec fn Ranking.has_card(self, card: Int) -> Bool {
+  0 <= card < max_cards
+    and @suit_of[card] == @game.deck.suit_of(card)
+    and are_card_facts(@game.deck, card, @lower[card], @higher[card], @numbered_suits[card])
+}
+
+spec fn are_card_facts(
+  deck: Deck,
+  card: Int,
+  lower: Cards,
+  higher: Cards,
+  numbered: NumberedSuit,
+) -> Bool {
+  opaque
+
+  suit = deck.suit_of(card)
+  is_span(lower, deck.start(suit), card)
+    and is_span(higher, card, deck.end(suit))
+    and is_span(numbered.cards, deck.start(suit), deck.end(suit))
+    and numbered.first_bit == deck.start(suit)
+    and numbered.order_shift == 8 * deck.position_of(suit)
+}
+
+spec fn exact_weight(shapes: Shapes, ranks: Int, shape: Int, place: Int) -> Int {
+  exact_key(last_unit(shapes, shape), min(card_weight(shapes, ranks, shape, place), max_count), 0)
+}
+
+spec fn weight_at(game: Game, row_size: RankCount, at: Int) -> Int {
+  opaque
+
+  (kind, count) = (at / row_size, game.shapes.count)
+  exact_weight(game.shapes, game.deck.group_ranks(kind / count), kind % count, at % row_size)
+}
+
+spec fn are_weights(game: Game, weights: [Key], row_size: RankCount) -> Bool {
+  every at, weight in weights { weight == weight_at(game, row_size, at) }
+}
+
+proof fn finding_weight(game: Game, row_size: RankCount, group: Int, shape: Int, place: Int) {
+  require group >= 0, 0 <= shape < game.shapes.count, 0 <= place < row_size
+
+  spec kind = game.kind(group, shape)
+  claim weight_at(game, row_size, kind * row_size + place)
+    == exact_weight(game.shapes, game.deck.group_ranks(group), shape, place)
+
+  index_splits(group, shape, game.shapes.count)
+  index_splits(kind, place, row_size)
+  unfold weight_at(game, row_size, kind * row_size + place)
+}
+
+spec fn is_last_card(shapes: Shapes, ranks: Int, shape: Int, card: LastCard?) -> Bool {
+  at = shapes.last_digit(shape) else return card is none
+  is_alone = shapes.rounds[at].digit(shape) == 1
+  card is some(last)
+    and last.round == at
+    and last.unit == shapes.rounds[at].unit
+    and last.step == if is_alone { as_count(card_weight(shapes, ranks, shape, 1)) } else { 0 }
+}
+
+spec fn is_last_card_at(game: Game, kind: Int, card: LastCard?) -> Bool {
+  opaque
+
+  count = game.shapes.count
+  is_last_card(game.shapes, game.deck.group_ranks(kind / count), kind % count, card)
+}
+
+spec fn are_last_cards(game: Game, cards: [LastCard?]) -> Bool {
+  every kind, card in cards { is_last_card_at(game, kind, card) }
+}
+
+proof fn finding_last_card(game: Game, group: Int, shape: Int, card: LastCard?) {
+  require group >= 0, 0 <= shape < game.shapes.count
+
+  claim is_last_card_at(game, game.kind(group, shape), card)
+    == is_last_card(game.shapes, game.deck.group_ranks(group), shape, card)
+
+  index_splits(group, shape, game.shapes.count)
+  unfold is_last_card_at(game, game.kind(group, shape), card)
+}
+
+// A suit's key, once the round's cards below this one have been added.
+spec fn key_so_far(game: Game, hand: [Cards], suit: Int, round: Int, card: Int) -> Int {
+  shape = shape_so_far(game, hand, suit, round, card)
+  suit_key(game, suit, shape, index_so_far(game, hand, suit, round, card))
+}
+
+spec fn are_keys_so_far(game: Game, hand: [Cards], keys: Keys, round: Int, card: Int) -> Bool {
+  opaque
+
+  every suit in 0..game.size() { keys[suit] == key_so_far(game, hand, suit, round, card) }
+}
+
+proof fn starting_keys(ranking: Ranking, hand: [Cards], keys: Keys) {
+  spec game = ranking.game
+
+  require ranking.is_right()
+  require every suit in 0..game.size() { keys[suit] == ranking.suits[suit].empty_key }
+
+  claim are_keys_so_far(game, hand, keys, 0, 0)
+
+  prove every suit in 0..game.size() { keys[suit] == key_so_far(game, hand, suit, 0, 0) } by {
+    prove ranking.has_suit(suit)
+    dealing.ends_of_round(game, hand, suit, 0)
+  }
+
+  unfold are_keys_so_far(game, hand, keys, 0, 0)
+}
+
+proof fn ending_round(game: Game, hand: [Cards], round: Int, from: Int, keys: Keys) {
+  require 0 <= round < hand.size, is_left(0, hand[round], from)
+  require are_keys_so_far(game, hand, keys, round, from)
+
+  claim are_keys_so_far(game, hand, keys, round + 1, 0)
+
+  unfold are_keys_so_far(game, hand, keys, round, from)
+  dealing.next_card(game, hand, round, 0, from)
+  prove every suit in 0..game.size() {
+    keys[suit] == key_so_far(game, hand, suit, round + 1, 0)
+  } by {
+    dealing.ends_of_round(game, hand, suit, round)
+    dealing.ends_of_round(game, hand, suit, round + 1)
+  }
+
+  unfold are_keys_so_far(game, hand, keys, round + 1, 0)
+}
+
+proof fn ending_keys(game: Game, hand: [Cards], keys: Keys) {
+  require are_keys_so_far(game, hand, keys, hand.size, 0)
+
+  claim every suit in 0..game.size() { keys[suit] == key_in(game, hand, suit) } by {
+    unfold are_keys_so_far(game, hand, keys, hand.size, 0)
+    dealing.ends_of_round(game, hand, suit, hand.size)
+  }
+}
+
+proof fn looking_up_set(ranking: Ranking, hand: [Cards], suit: Int) {
+  require ranking.is_right(),
+    ranking.has_short_suits,
+    hand.size > 0,
+    0 <= suit < ranking.game.size()
+
+  spec (game, facts) = (ranking.game, ranking.suits[suit])
+  spec set = (hand[0] >> facts.first_bit) & facts.short_set
+  claim key_so_far(game, hand, suit, 1, 0)
+    == facts.empty_key + exact_key(set.count_ones(), set_index(set, 0, short_ranks), 0)
+
+  prove ranking.has_suit(suit)
+  unfold is_short_set(facts.short_set, game.deck.ranks(suit))
+  dealing.masking_suit(game, hand[0], suit, facts.short_set)
+  dealing.first_round(game, hand, suit, short_ranks)
+  dealing.ends_of_round(game, hand, suit, 1)
+}
+
+proof fn weighing_card(ranking: Ranking, hand: [Cards], round: Int, card: Int, key: Key) {
+  spec (game, suit) = (ranking.game, ranking.game.deck.suit_of(card))
+
+  require ranking.is_right(), is_hand(game, hand), game.count() <= max_count
+  require 0 <= round < hand.size, 0 <= card < max_cards, has_bit(hand[round], card)
+  require key == key_so_far(game, hand, suit, round, card)
+
+  spec place = (ranking.lower[card] & ~dealt_before(hand, round)).count_ones()
+  spec at = (key / max_suits / max_count + game.shapes.unit(round)) * ranking.row_size + place
+  claim key + weight_at(game, ranking.row_size, at) == key_so_far(game, hand, suit, round, card + 1)
+
+  dealing.adding_card(game, hand, round, card)
+  prove ranking.has_card(card) and ranking.has_suit(suit)
+  prove is_span(ranking.lower[card], game.deck.start(suit), card)
+  dealing.counting_place(game, hand, round, card, ranking.lower[card])
+  hands.values_are_exact(game, hand, suit)
+  decks.suits_are_grouped(game.deck)
+  (group, shape) = (game.deck.group_of(suit), shape_so_far(game, hand, suit, round, card + 1))
+  prove key / max_suits / max_count + game.shapes.unit(round) == game.kind(group, shape)
+  finding_weight(game, ranking.row_size, group, shape, place)
+}
+
+proof fn weighing_next_card(
+  ranking: Ranking,
+  hand: [Cards],
+  round: Int,
+  left: Cards,
+  from: Int,
+  before: Keys,
+  after: Keys,
+) {
+  require ranking.is_right(), is_hand(ranking.game, hand), ranking.game.count() <= max_count
+  require 0 <= round < hand.size, left != 0, is_left(left, hand[round], from)
+  require are_keys_so_far(ranking.game, hand, before, round, from)
+
+  spec (game, card) = (ranking.game, left.trailing_zeros())
+  spec suit = ranking.suit_of[card]
+  spec place = (ranking.lower[card] & ~dealt_before(hand, round)).count_ones()
+  spec at =
+    (before[suit] / max_suits / max_count + game.shapes.unit(round)) * ranking.row_size + place
+
+  require 0 <= at < ranking.weights.size, after[suit] == before[suit] + ranking.weights[at]
+  require every other in 0..max_suits { other == suit or after[other] == before[other] }
+
+  claim is_left(left & (left - 1), hand[round], card + 1)
+  claim are_keys_so_far(game, hand, after, round, card + 1)
+
+  unfold are_keys_so_far(game, hand, before, round, from)
+  dealing.next_card(game, hand, round, left, from)
+  dealing.adding_card(game, hand, round, card)
+  prove ranking.has_card(card)
+  weighing_card(ranking, hand, round, card, before[suit])
+  prove ranking.weights[at] == weight_at(game, ranking.row_size, at)
+  unfold are_keys_so_far(game, hand, after, round, card + 1)
+}
