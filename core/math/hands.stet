@@ -90,7 +90,7 @@ pub proof fn sets_of_holding(game: Game, hand: [Cards], suit: Int, round: Int) {
   sets.same_set(held.taken(round), game.deck.ranks_in(dealt_before(hand, round), suit))
 }
 
-spec fn cards_in_suit(game: Game, cards: Cards, suit: Int) -> Int {
+pub spec fn cards_in_suit(game: Game, cards: Cards, suit: Int) -> Int {
   claim result >= 0
 
   count_below(game.deck.ranks_in(cards, suit), game.deck.ranks(suit))
@@ -117,7 +117,7 @@ proof fn suits_add_up(game: Game, cards: Cards, end: Int) {
 }
 
 // A set's cards are those of its suits, in whatever order they're counted.
-proof fn cards_add_up(game: Game, cards: Cards, order: [Int]) {
+pub proof fn cards_add_up(game: Game, cards: Cards, order: [Int]) {
   require game.deck.has_all(cards), is_shuffle(order), order.size == game.size()
 
   claim order.sum(suit => cards_in_suit(game, cards, suit)) == cards.count_ones()

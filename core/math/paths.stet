@@ -303,6 +303,16 @@ pub proof fn place_is_in_range(game: Game, path: [Int]) {
   rest_is_counted(game, path, 0, top_value())
 }
 
+pub proof fn path_falls(game: Game, path: [Int], low: Int, high: Int) {
+  require game.is_path(path), 0 <= low <= high < game.size()
+
+  decreases high
+  claim item(path, low) >= item(path, high)
+
+  unfold game.is_path(path)
+  if low < high { path_falls(game, path, low, high - 1) }
+}
+
 // No two paths have the same place.
 pub proof fn place_tells_path(game: Game, a: [Int], b: [Int], end: Int) {
   require game.is_path(a), game.is_path(b), game.place(a) == game.place(b), 0 <= end <= game.size()

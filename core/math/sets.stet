@@ -52,6 +52,14 @@ pub proof fn parts_of_span(cards: u64, start: Int, end: Int, card: Int) {
   claim is_span(cards >> start, 0, end - start) by bits
 }
 
+pub proof fn adding_bit(set: u64, rank: Int) {
+  require 0 <= rank < 64
+
+  claim every k in 0..64 {
+    has_bit(set | (u64(1) << rank), k) == (has_bit(set, k) or k == rank)
+  } by bits
+}
+
 pub proof fn same_set(a: u64, b: u64) {
   claim if every k in 0..64 { has_bit(a, k) == has_bit(b, k) } { a == b } by bits
 }
@@ -113,6 +121,15 @@ pub proof fn nothing_between(set: u64, taken: u64, low: Int, high: Int) {
   claim set_index(set, taken, high) == set_index(set, taken, low)
 
   if low < high { nothing_between(set, taken, low, high - 1) }
+}
+
+pub proof fn same_below(a: u64, b: u64, taken: u64, end: Int) {
+  require every rank in 0..end { has_bit(a, rank) == has_bit(b, rank) }
+
+  claim count_below(a, end) == count_below(b, end)
+  claim set_index(a, taken, end) == set_index(b, taken, end)
+
+  if end > 0 { same_below(a, b, taken, end - 1) }
 }
 
 pub proof fn count_of_union(a: u64, b: u64, end: Int) {

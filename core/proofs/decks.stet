@@ -61,6 +61,40 @@ proof fn bits_of_field(cards: Cards, start: Int, size: Int) {
   } by bits
 }
 
+// Putting a set of ranks in a suit, where the cards are all in earlier ones.
+pub proof fn adding_suit(deck: Deck, cards: Cards, suit: Int, set: u64) {
+  require 0 <= suit < deck.suits.size, deck.start(suit) < 64
+  require every card in deck.start(suit)..64 { not has_bit(cards, card) }
+  require every rank in deck.ranks(suit)..64 { not has_bit(set, rank) }
+
+  spec joined = cards | (set <<% deck.start(suit))
+  claim every card in deck.end(suit)..64 { not has_bit(joined, card) }
+  claim every other in 0..suit + 1 {
+    deck.ranks_in(joined, other) == if other == suit { set } else { deck.ranks_in(cards, other) }
+  } by {
+    bits_of_suit(deck, joined, other)
+    bits_of_suit(deck, cards, other)
+    wanted = if other == suit { set } else { deck.ranks_in(cards, other) }
+    same_ranks(deck.ranks_in(joined, other), wanted)
+  }
+
+  suits_are_in_order(deck)
+  bits_of_joined(cards, set, deck.start(suit))
+}
+
+pub proof fn bits_of_joined(cards: Cards, set: u64, start: Int) {
+  require 0 <= start < 64
+
+  claim every k in 0..64 {
+    has_bit(cards | (set <<% start), k)
+      == (has_bit(cards, k) or (k >= start and has_bit(set, k - start)))
+  } by bits
+}
+
+proof fn same_ranks(a: u64, b: u64) {
+  claim if every k in 0..64 { has_bit(a, k) == has_bit(b, k) } { a == b } by bits
+}
+
 proof fn leaders_start_groups(deck: Deck, end: Int) {
   require 0 <= end <= deck.suits.size
 
