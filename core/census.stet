@@ -12,9 +12,14 @@
 //
 //   offset + choose_with_repeats(j, 1) * ways[0] + choose_with_repeats(j, 2) * ways[1] + …
 
-import ./counts { Count, choose_with_repeats, plus, times }
+import ./counts { Count, as_count, choose_with_repeats, max_count, multisets, plus, times }
 import ./decks { Deck, max_suits }
+import ./math/numbers { index_for, is_number, left_for, rest_for, shape_for }
+import ./math/paths { Game, first_value, top_value }
+import ./math/polynomials { item, polynomial }
 import ./shapes { Shapes }
+
+part proofs/census
 
 // A shape that the suit at some position can have.
 pub data Choice {
@@ -33,99 +38,251 @@ pub data Position {
   choices: List<List<Choice>>,
 }
 
-pub data Census { count: Count, positions: List<Position> }
+pub data Census { game: ProofOnly<Game>, count: Count, positions: List<Position> }
 
 pub fn Census.new(deck: Deck, shapes: Shapes) -> Census {
+  spec game = Game { deck, shapes }
+  claim result.game == game and result.is_whole()
+
   // For each shape, the ways to share it among the suits counted so far. No suits hold no cards.
   var totals = List<Count>.filled_by(shapes.count, shape => if shape == 0 { 1 } else { 0 })
   var positions = List<Position>()
+  prove are_totals(game, game.size(), totals) by {
+    prove every left in 0..shapes.count {
+      game.ways_below(game.size(), left, top_value()) == Int(left == 0)
+    } by {
+      paths.no_suits_left(game, left, top_value())
+    }
+
+    unfold are_totals(game, game.size(), totals)
+  }
 
   // The first group has the lowest keys, so this works from the end of the list.
   for group, suits in deck.groups() {
+    invariant positions.size == game.size() - group_end(game, group)
+    invariant are_totals(game, group_end(game, group), totals) and are_last(game, positions)
+
+    proof positions_of_group(game, group)
     ranks = deck.suits[suits[0]].ranks()
-    for choices in count_group(shapes, suits.size, ranks, edit totals) {
+    spec counted = Group { game, group, end: group_end(game, group) }
+    spec before = positions.size
+    all_choices = count_group(proof_only(counted), shapes, suits.size, ranks, edit totals)
+    for n, choices in take all_choices {
+      invariant positions.size == before + n and are_last(game, positions)
+
       positions.push(Position { group, choices })
     }
   }
 
   // This is done in place, since at the limits a copy would take tens of megabytes.
   positions.reverse()
-  Census { count: totals[shapes.whole()], positions }
+  proof decks.positions_are_sorted(deck)
+  proof { unfold are_totals(game, 0, totals) }
+  Census { game: proof_only(game), count: totals[shapes.whole()], positions }
 }
 
 // The census without the choices that no hand reaches.
 pub fn Census.reached(take self, shapes: Shapes) -> Census {
+  proved require @is_whole() and shapes == @game.shapes and @count <= max_count
+
+  claim result.game == @game and result.count == @game.count() and result.is_right()
+
+  spec game = @game
+
   // For each shape that can be left at a position, the highest shape that its suit can take. The
   // keys are sorted, so that's the highest that leads there in its group.
-  var census = self, highest = Map.of_pairs([(shapes.whole(), shapes.whole())])
+  var census = self, highest = List.filled(shapes.count, -1)
+  highest[shapes.whole()] = shapes.whole()
+  proof first_is_reached(game, highest)
   for at in 0..census.positions.size {
-    ends_group = census.positions.get(at + 1)?.group != census.positions[at].group
-    var next_highest = Map<Int, Int>()
-    for left, edit choices in census.positions[at].choices {
-      choices.retain(choice => highest.get(left) is some(shape) and choice.shape <= shape)
-      for choice in choices {
-        edit bound = next_highest.get_or_insert(left - choice.shape, 0)
-        bound = max(bound, if ends_group { shapes.whole() } else { choice.shape })
+    invariant census.game == game and census.count == game.count() and census.has_groups()
+    invariant are_highest(game, at, highest) and every i, position in census.positions {
+      if i < at {
+        has_choices(game, i, position.choices)
+      } else {
+        are_rows(game, i, position.choices)
       }
     }
 
-    highest = next_highest
+    ends_group = census.positions.get(at + 1)?.group != census.positions[at].group
+    proof rows_have_choices(game, at, census.positions[at].choices)
+    spec whole = census.positions[at].choices
+    keep_reached(edit census.positions[at].choices, highest)
+    proof choices_are_kept(game, at, whole, census.positions[at].choices, highest)
+    highest = highest_after(census.positions[at].choices, ends_group)
+    proof next_is_reached(game, at, census.positions[at].choices, ends_group, highest)
   }
 
   census
 }
 
+fn keep_reached(edit choices: List<List<Choice>>, highest: [Int]) {
+  claim are_kept(old choices, choices, highest)
+
+  for left, edit row in choices { row.retain(choice => choice.shape <= highest[left]) }
+}
+
+fn highest_after(choices: [List<Choice>], ends_group: Bool) -> List<Int> {
+  claim result.size == choices.size
+  claim every left, row in choices { lead_to(row, left, ends_group, result) }
+
+  var highest = List.filled(choices.size, -1)
+  for left, row in choices {
+    invariant every done in 0..left { lead_to(choices[done], done, ends_group, highest) }
+
+    for at, choice in row {
+      invariant every done in 0..left { lead_to(choices[done], done, ends_group, highest) }
+      invariant lead_to(row[..at], left, ends_group, highest)
+
+      edit bound = highest[left - choice.shape]
+      bound = max(bound, if ends_group { choices.size - 1 } else { choice.shape })
+    }
+  }
+
+  highest
+}
+
 // Adds a group of suits to the totals. Returns the choices at each of its positions, last first.
 fn count_group(
+  counted: ProofOnly<Group>,
   shapes: Shapes,
   suit_count: Size,
   ranks: Int,
   edit totals: List<Count>,
 ) -> List<List<List<Choice>>> {
+  spec game = counted.game
+  spec end = counted.end
+
+  proved require counted.has(suit_count) and shapes == game.shapes
+  proved require ranks == game.deck.group_ranks(counted.group) and are_totals(game, end, totals)
+
+  claim are_totals(game, end - suit_count, totals) and result.size == suit_count
+  claim every n, rows in result { are_rows(game, end - 1 - n, rows) }
+
   // ways[n][left] counts the ways to share `left` among n of these suits and the groups after them,
   // where these suits have only the shapes that the loop has passed.
   var ways = [totals] + List.filled(suit_count, List<Count>.filled(shapes.count, 0))
   var choices = List.filled(suit_count, List.filled(shapes.count, List<Choice>()))
+  proof counted.starts(ways, choices)
   for shape in 0..shapes.count {
+    invariant choices.size == suit_count and counted.has_got_to(ways, choices, shape, suit_count)
+
     holdings = shapes.holdings(shape, ranks)
-    if holdings == 0 { continue }
+    if holdings == 0 {
+      proof counted.skips(ways, choices, shape)
+      continue
+    }
 
     // Going down, so that the rows for fewer suits don't have this shape yet.
-    for n in reverse 1..=suit_count {
-      for left in shape..shapes.count {
-        choice = Choice {
-          shape,
-          holdings,
-          offset: ways[n][left],
-          ways: ways_after(shapes, shape, left, ways[..n]),
-        }
+    for n in reverse 0..suit_count {
+      invariant choices.size == suit_count and counted.has_got_to(ways, choices, shape, n)
 
-        if choice.size() == 0 { continue }
-        ways[n][left] = plus(choice.offset, choice.size())
-        choices[n - 1][left].push(choice)
-      }
+      proof counted.has_lower_ways(ways, choices, shape, n + 1)
+      add_choices(counted, shapes, shape, holdings, n + 1, edit ways, edit choices[n])
     }
   }
 
+  proof counted.finishes(ways, choices)
   totals = copy ways[suit_count]
   choices
 }
 
-// The ways to share out the rest of `left`, after each number of suits has taken `shape` from it.
-fn ways_after(shapes: Shapes, shape: Int, left: Int, ways: [List<Count>]) -> [Count; max_suits] {
-  var after: [Count; max_suits] = [0; max_suits], rest = left
-  for takers in 1..=ways.size {
-    rest = shapes.without(rest, shape) else break
-    after[takers - 1] = ways[ways.size - takers][rest]
+// Gives the choice of a shape to the position that has n of its group's suits left.
+fn add_choices(
+  counted: ProofOnly<Group>,
+  shapes: Shapes,
+  shape: Int,
+  holdings: Count,
+  n: Size,
+  edit ways: List<List<Count>>,
+  edit choices: List<List<Choice>>,
+) {
+  spec game = counted.game
+  spec at = counted.end - n
+
+  proved require n < ways.size and counted.can_add(shapes, shape, ways[..n])
+  proved require holdings == game.holdings(counted.group, shape)
+  proved require are_nodes(game, at, ways[n], choices, shape, 0)
+
+  claim ways.size == old ways.size and are_nodes(game, at, ways[n], choices, shape + 1, 0)
+  claim every other in 0..ways.size { other == n or ways[other] == (old ways)[other] }
+
+  proof skipping_nodes(game, at, ways[n], choices, shape, shape)
+  for left in shape..shapes.count {
+    invariant are_nodes(game, at, ways[n], choices, shape, left)
+    invariant every other in 0..ways.size { other == n or ways[other] == (old ways)[other] }
+
+    after = ways_after(counted, shapes, shape, left, ways[..n])
+    choice = Choice { shape, holdings, offset: ways[n][left], ways: after }
+    proof {
+      unfold are_nodes(game, at, ways[n], choices, shape, left)
+      adding_choice(game, at, left, choices[left], choice)
+    }
+
+    if choice.size() > 0 {
+      ways[n][left] = plus(choice.offset, choice.size())
+      choices[left].push(choice)
+    }
+
+    proof {
+      unfold are_nodes(game, at, ways[n], choices, shape, left + 1)
+    }
   }
 
+  proof next_shape(game, at, ways[n], choices, shape)
+}
+
+// The ways to share out the rest of `left`, after each number of suits has taken `shape` from it.
+fn ways_after(
+  counted: ProofOnly<Group>,
+  shapes: Shapes,
+  shape: Int,
+  left: Int,
+  ways: [List<Count>],
+) -> [Count; max_suits] {
+  spec game = counted.game
+  spec at = counted.end - ways.size
+  spec first = first_value(counted.group, shape)
+  spec exact = game.ways_after(at, left, first)
+
+  proved require counted.can_add(shapes, shape, ways) and 0 <= left < shapes.count
+
+  claim every t in 0..max_suits { result[t] == as_count(item(exact, t)) }
+
+  var after: [Count; max_suits] = [0; max_suits], rest = left
+  for takers in 0..ways.size {
+    invariant 0 <= rest < shapes.count and every t in 0..max_suits {
+      if t < takers {
+        after[t] == as_count(item(exact, t))
+      } else {
+        after[t] == 0
+          and item(exact, t) == item(game.ways_after(at + takers, rest, first), t - takers)
+      }
+    }
+
+    proof next_taker(game, counted.group, at + takers, rest, shape)
+    rest = shapes.without(rest, shape) else return after
+    proof {
+      unfold are_counts(game, at + takers + 1, first, ways[ways.size - 1 - takers])
+    }
+
+    after[takers] = ways[ways.size - 1 - takers][rest]
+  }
+
+  proof next_taker(game, counted.group, counted.end, rest, shape)
   after
 }
 
 // The ways to finish the hand with this shape here.
 pub fn Choice.size(self) -> Count {
+  claim result == as_count(polynomial(@ways, @holdings, max_suits))
+
   var size: Count = 0
   for at, ways in @ways {
+    invariant size == as_count(polynomial(@ways, @holdings, at))
+
+    proof counts.product_as_count(ways, multisets(@holdings, at + 1))
+    prove item(@ways, at) == ways
     if ways > 0 {
       size = plus(size, times(choose_with_repeats(@holdings, at + 1), ways))
     }

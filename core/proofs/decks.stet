@@ -214,6 +214,17 @@ pub proof fn suits_below_are_sorted(deck: Deck, group: Int) {
   if group > 0 { suits_below_are_sorted(deck, group - 1) }
 }
 
+pub proof fn suits_below_are_last(deck: Deck, low: Int, high: Int) {
+  require 0 <= low <= high
+
+  decreases high
+
+  spec (few, many) = (deck.suits_below(low), deck.suits_below(high))
+  claim few.size <= many.size and every at, suit in few { many[many.size - few.size + at] == suit }
+
+  if low < high { suits_below_are_last(deck, low, high - 1) }
+}
+
 // Each suit has its own position.
 pub proof fn positions_are_sorted(deck: Deck) {
   spec size = deck.suits.size

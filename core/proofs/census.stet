@@ -1,0 +1,624 @@
+part of census
+
+// What a census holds, in terms of the exact counts in math/paths.stet.
+
+// The ways to finish the hand with a lower key here than this holding's.
+pub spec fn Choice.start(self, index: Int) -> Int { @offset + polynomial(@ways, index, max_suits) }
+
+pub spec fn Choice.end(self) -> Int { @start(@holdings) }
+
+spec fn exact_ways(game: Game, at: Int, left: Int, shape: Int) -> [Int] {
+  game.ways_after(at, left, first_value(game.deck.group_at(at), shape))
+}
+
+spec fn is_counted(game: Game, at: Int, left: Int, choice: Choice) -> Bool {
+  opaque
+
+  0 <= choice.shape <= left < game.shapes.count
+    and choice.holdings == game.holdings(game.deck.group_at(at), choice.shape)
+    and choice.offset == as_count(game.start(at, left, choice.shape, 0))
+    and every t in 0..max_suits {
+      choice.ways[t] == as_count(item(exact_ways(game, at, left, choice.shape), t))
+    }
+}
+
+proof fn starts_are_counted(game: Game, at: Int, left: Int, choice: Choice, index: Int) {
+  require 0 <= at < game.size(), is_counted(game, at, left, choice), 0 <= index <= choice.holdings
+
+  claim as_count(choice.start(index)) == as_count(game.start(at, left, choice.shape, index))
+  claim choice.offset == as_count(game.start(at, left, choice.shape, 0))
+  claim choice.holdings == game.holdings(game.deck.group_at(at), choice.shape)
+  claim 0 <= choice.shape <= left < game.shapes.count
+
+  unfold is_counted(game, at, left, choice)
+  paths.ends_of_group(game, at, left, 0)
+  paths.ways_are_polynomial(game, at, left, game.deck.group_at(at), choice.shape, index)
+  polynomials.sum_as_count(choice.ways, exact_ways(game, at, left, choice.shape), index, max_suits)
+}
+
+// Whether a node's choices are in order, and include each one below `end` that leads anywhere.
+spec fn is_row(game: Game, at: Int, left: Int, row: [Choice], end: Int) -> Bool {
+  opaque
+
+  is_rising(row)
+    and (every choice in row { choice.shape < end and is_counted(game, at, left, choice) })
+    and every shape in 0..end {
+      not game.is_open(at, left, shape) or any choice in row { choice.shape == shape }
+    }
+}
+
+pub spec fn is_rising(row: [Choice]) -> Bool {
+  every j in 0..row.size {
+    every i in 0..j { row[i].shape < row[j].shape }
+  }
+}
+
+// A node, as far as the count has got.
+spec fn is_node(game: Game, at: Int, left: Int, ways: Int, row: [Choice], end: Int) -> Bool {
+  opaque
+
+  ways == as_count(game.start(at, left, end, 0)) and is_row(game, at, left, row, end)
+}
+
+proof fn empty_node(game: Game, at: Int, left: Int) {
+  require 0 <= at < game.size()
+
+  claim is_node(game, at, left, 0, [], 0)
+
+  paths.ends_of_group(game, at, left, 0)
+  unfold is_row(game, at, left, [], 0)
+  unfold is_node(game, at, left, 0, [], 0)
+}
+
+proof fn passing_shape(game: Game, at: Int, left: Int, ways: Int, row: [Choice], shape: Int) {
+  require 0 <= at < game.size(), 0 <= shape < game.shapes.count
+  require is_node(game, at, left, ways, row, shape), not game.is_open(at, left, shape)
+
+  claim is_node(game, at, left, ways, row, shape + 1)
+
+  paths.end_of_shape(game, at, left, shape)
+  unfold is_node(game, at, left, ways, row, shape)
+  unfold is_row(game, at, left, row, shape)
+  unfold is_row(game, at, left, row, shape + 1)
+  unfold is_node(game, at, left, ways, row, shape + 1)
+}
+
+proof fn adding_choice(game: Game, at: Int, left: Int, row: [Choice], choice: Choice) {
+  spec shape = choice.shape
+
+  require 0 <= at < game.size(), 0 <= shape <= left < game.shapes.count
+  require is_node(game, at, left, choice.offset, row, shape)
+  require choice.holdings == game.holdings(game.deck.group_at(at), shape)
+  require every t in 0..max_suits {
+    choice.ways[t] == as_count(item(exact_ways(game, at, left, shape), t))
+  }
+
+  spec size = as_count(polynomial(choice.ways, choice.holdings, max_suits))
+  claim if size == 0 {
+    is_node(game, at, left, choice.offset, row, shape + 1)
+  } else {
+    is_node(game, at, left, as_count(choice.offset + size), row + [choice], shape + 1)
+  }
+
+  unfold is_node(game, at, left, choice.offset, row, shape)
+  paths.ends_of_group(game, at, left, 0)
+  paths.end_of_shape(game, at, left, shape)
+  paths.ways_are_polynomial(game, at, left, game.deck.group_at(at), shape, choice.holdings)
+  polynomials.sum_as_count(
+    choice.ways,
+    exact_ways(game, at, left, shape),
+    choice.holdings,
+    max_suits,
+  )
+  if size == 0 {
+    passing_shape(game, at, left, choice.offset, row, shape)
+  } else {
+    unfold is_counted(game, at, left, choice)
+    unfold is_row(game, at, left, row, shape)
+    prove (row + [choice])[row.size].shape == shape
+    unfold is_row(game, at, left, row + [choice], shape + 1)
+    unfold is_node(game, at, left, as_count(choice.offset + size), row + [choice], shape + 1)
+  }
+}
+
+// The group that's being counted, whose positions stop at `end`.
+spec data Group { game: Game, group: Int, end: Int }
+
+// Whether it has at least this many suits.
+spec fn Group.has(self, suits: Int) -> Bool {
+  0 <= @group < max_suits
+    and 0 < suits <= @end <= @game.size()
+    and (every at in @end - suits..@end { @game.deck.group_at(at) == @group })
+    and (@end == @game.size() or @game.deck.group_at(@end) < @group)
+}
+
+// Whether these are the ways to share each shape among the suits from a position on.
+spec fn are_totals(game: Game, at: Int, totals: [Count]) -> Bool {
+  opaque
+
+  totals.size == game.shapes.count
+    and every left, total in totals { total == as_count(game.ways_below(at, left, top_value())) }
+}
+
+// Whether a position's nodes have got as far as a shape, or one further for those below `split`.
+spec fn are_nodes(
+  game: Game,
+  at: Int,
+  ways: [Count],
+  rows: [List<Choice>],
+  shape: Int,
+  split: Int,
+) -> Bool {
+  opaque
+
+  ways.size == game.shapes.count and rows.size == ways.size and every left in 0..ways.size {
+    is_node(game, at, left, ways[left], rows[left], if left < split { shape + 1 } else { shape })
+  }
+}
+
+// Whether `ways[n]` counts the ways for the group's last n suits to have lower shapes than this.
+spec fn Group.can_add(self, table: Shapes, shape: Int, ways: [List<Count>]) -> Bool {
+  @has(ways.size)
+    and table == @game.shapes
+    and 0 <= shape < table.count
+    and @game.holdings(@group, shape) > 0
+    and every n, counts in ways {
+      are_counts(@game, @end - n, first_value(@group, shape), counts)
+    }
+}
+
+spec fn are_counts(game: Game, at: Int, bound: Int, counts: [Count]) -> Bool {
+  opaque
+
+  counts.size == game.shapes.count
+    and every left, count in counts { count == as_count(game.ways_below(at, left, bound)) }
+}
+
+proof fn later_groups_are_lower(game: Game, group: Int, end: Int, shape: Int, totals: [Count]) {
+  require are_totals(game, end, totals), shape >= 0, 0 <= end <= game.size()
+  require end == game.size() or game.deck.group_at(end) < group
+
+  claim are_counts(game, end, first_value(group, shape), totals)
+
+  unfold are_totals(game, end, totals)
+  prove every left in 0..totals.size {
+    game.ways_below(end, left, first_value(group, shape)) == game.ways_below(end, left, top_value())
+  } by {
+    if end == game.size() {
+      paths.no_suits_left(game, left, first_value(group, shape))
+      paths.no_suits_left(game, left, top_value())
+    } else {
+      paths.ends_of_group(game, end, left, first_value(group, shape))
+      paths.ends_of_group(game, end, left, top_value())
+    }
+  }
+
+  unfold are_counts(game, end, first_value(group, shape), totals)
+}
+
+proof fn nodes_have_counts(game: Game, at: Int, ways: [Count], rows: [List<Choice>], shape: Int) {
+  require are_nodes(game, at, ways, rows, shape, 0), 0 <= at < game.size()
+
+  claim are_counts(game, at, first_value(game.deck.group_at(at), shape), ways)
+  claim if shape == game.shapes.count { are_totals(game, at, ways) and are_rows(game, at, rows) }
+
+  unfold are_nodes(game, at, ways, rows, shape, 0)
+  prove every left in 0..ways.size {
+    ways[left] == as_count(game.start(at, left, shape, 0))
+      and is_row(game, at, left, rows[left], shape)
+      and game.ways_below(at, left, top_value()) == game.start(at, left, game.shapes.count, 0)
+  } by {
+    unfold is_node(game, at, left, ways[left], rows[left], shape)
+    paths.ends_of_group(game, at, left, top_value())
+  }
+
+  unfold are_counts(game, at, first_value(game.deck.group_at(at), shape), ways)
+  unfold are_totals(game, at, ways)
+  unfold are_rows(game, at, rows)
+}
+
+spec fn are_rows(game: Game, at: Int, rows: [List<Choice>]) -> Bool {
+  opaque
+
+  rows.size == game.shapes.count
+    and every left, row in rows { is_row(game, at, left, row, game.shapes.count) }
+}
+
+proof fn no_nodes_yet(game: Game, at: Int, ways: [Count], rows: [List<Choice>]) {
+  require 0 <= at < game.size(), ways.size == game.shapes.count, rows.size == ways.size
+  require every left in 0..ways.size { ways[left] == 0 and rows[left].size == 0 }
+
+  claim are_nodes(game, at, ways, rows, 0, 0)
+
+  prove every left in 0..ways.size { is_node(game, at, left, ways[left], rows[left], 0) } by {
+    empty_node(game, at, left)
+    prove rows[left] == []
+  }
+
+  unfold are_nodes(game, at, ways, rows, 0, 0)
+}
+
+// A shape is no choice where less than it is left, or if no suit can hold it.
+proof fn skipping_nodes(
+  game: Game,
+  at: Int,
+  ways: [Count],
+  rows: [List<Choice>],
+  shape: Int,
+  split: Int,
+) {
+  require are_nodes(game, at, ways, rows, shape, 0), 0 <= at < game.size()
+  require 0 <= shape < game.shapes.count
+  require split <= shape or game.holdings(game.deck.group_at(at), shape) == 0
+
+  claim are_nodes(game, at, ways, rows, shape, split)
+
+  unfold are_nodes(game, at, ways, rows, shape, 0)
+  prove every left in 0..min(split, ways.size) {
+    is_node(game, at, left, ways[left], rows[left], shape + 1)
+  } by {
+    passing_shape(game, at, left, ways[left], rows[left], shape)
+  }
+
+  unfold are_nodes(game, at, ways, rows, shape, split)
+}
+
+proof fn next_shape(game: Game, at: Int, ways: [Count], rows: [List<Choice>], shape: Int) {
+  require are_nodes(game, at, ways, rows, shape, game.shapes.count)
+
+  claim are_nodes(game, at, ways, rows, shape + 1, 0)
+
+  unfold are_nodes(game, at, ways, rows, shape, game.shapes.count)
+  unfold are_nodes(game, at, ways, rows, shape + 1, 0)
+}
+
+// Whether every position has got as far as a shape, and all but the last `waiting` are past it.
+spec fn Group.has_got_to(
+  self,
+  ways: [List<Count>],
+  choices: [List<List<Choice>>],
+  shape: Int,
+  waiting: Int,
+) -> Bool {
+  ways.size == choices.size + 1 and are_totals(@game, @end, ways[0]) and every n, rows in choices {
+    are_nodes(
+      @game,
+      @end - 1 - n,
+      ways[n + 1],
+      rows,
+      if n < waiting { shape } else { shape + 1 },
+      0,
+    )
+  }
+}
+
+proof fn Group.starts(self, ways: [List<Count>], choices: [List<List<Choice>>]) {
+  require @has(choices.size), ways.size == choices.size + 1, are_totals(@game, @end, ways[0])
+  require every n, rows in choices {
+    ways[n + 1].size == @game.shapes.count
+      and rows.size == @game.shapes.count
+      and every left in 0..rows.size { ways[n + 1][left] == 0 and rows[left].size == 0 }
+  }
+
+  claim every n, rows in choices { are_nodes(@game, @end - 1 - n, ways[n + 1], rows, 0, 0) } by {
+    no_nodes_yet(@game, @end - 1 - n, ways[n + 1], rows)
+  }
+}
+
+proof fn Group.skips(self, ways: [List<Count>], choices: [List<List<Choice>>], shape: Int) {
+  require @has(choices.size), @has_got_to(ways, choices, shape, choices.size)
+  require 0 <= shape < @game.shapes.count, @game.holdings(@group, shape) == 0
+
+  claim every n, rows in choices {
+    are_nodes(@game, @end - 1 - n, ways[n + 1], rows, shape + 1, 0)
+  } by {
+    skipping_nodes(@game, @end - 1 - n, ways[n + 1], rows, shape, @game.shapes.count)
+    next_shape(@game, @end - 1 - n, ways[n + 1], rows, shape)
+  }
+}
+
+proof fn Group.has_lower_ways(
+  self,
+  ways: [List<Count>],
+  choices: [List<List<Choice>>],
+  shape: Int,
+  waiting: Int,
+) {
+  require @has(choices.size), @has_got_to(ways, choices, shape, waiting)
+  require shape >= 0, waiting <= choices.size
+
+  claim every n in 0..waiting {
+    are_counts(@game, @end - n, first_value(@group, shape), ways[n])
+  } by {
+    if n == 0 {
+      later_groups_are_lower(@game, @group, @end, shape, ways[0])
+    } else {
+      nodes_have_counts(@game, @end - n, ways[n], choices[n - 1], shape)
+    }
+  }
+}
+
+proof fn Group.finishes(self, ways: [List<Count>], choices: [List<List<Choice>>]) {
+  require @has(choices.size), @has_got_to(ways, choices, @game.shapes.count, choices.size)
+
+  claim every n, rows in choices {
+    are_rows(@game, @end - 1 - n, rows) and are_totals(@game, @end - 1 - n, ways[n + 1])
+  } by {
+    nodes_have_counts(@game, @end - 1 - n, ways[n + 1], rows, @game.shapes.count)
+  }
+}
+
+// One more suit of the group takes the shape, if there's one left and it can.
+proof fn next_taker(game: Game, group: Int, at: Int, left: Int, shape: Int) {
+  require group >= 0, 0 <= shape < game.shapes.count, 0 <= left < game.shapes.count
+  require 0 <= at <= game.size(), game.holdings(group, shape) > 0
+
+  spec first = first_value(group, shape)
+  spec ways = game.ways_after(at, left, first)
+  claim if at < game.size()
+      and game.deck.group_at(at) == group
+      and game.shapes.contains(left, shape) {
+    shape <= left
+      and item(ways, 0) == game.ways_below(at + 1, left - shape, first)
+      and every t in 0..max_suits {
+        item(ways, t + 1) == item(game.ways_after(at + 1, left - shape, first), t)
+      }
+  } else {
+    ways.size == 0
+  }
+
+  paths.parts_of_value(group, shape, 0)
+  if at < game.size() { paths.ends_of_group(game, at, left, 0) }
+  if game.shapes.contains(left, shape) { shapes.digits_subtract(game.shapes, left, shape) }
+}
+
+// The groups' positions, from the end of the list back.
+spec fn group_end(game: Game, group: Int) -> Int { game.size() - game.deck.suits_below(group).size }
+
+proof fn positions_of_group(game: Game, group: Int) {
+  require 0 <= group < game.deck.group_count()
+
+  spec (first, end) = (group_end(game, group + 1), group_end(game, group))
+  spec suits = game.deck.members(group, game.size())
+  claim Group { game, group, end }.has(suits.size) and end - first == suits.size
+  claim game.deck.group_ranks(group) == game.deck.ranks(suits[0])
+
+  decks.suits_are_grouped(game.deck)
+  decks.positions_are_sorted(game.deck)
+  decks.suits_below_are_last(game.deck, group + 1, game.deck.group_count())
+  decks.suits_below_are_sorted(game.deck, group)
+  below = game.deck.suits_below(group + 1)
+  prove every at in first..game.size() { game.deck.suit_at(at) == below[at - first] }
+}
+
+// Whether these are the last positions, from the end back.
+spec fn are_last(game: Game, positions: [Position]) -> Bool {
+  every n, position in positions {
+    position.group == game.deck.group_at(game.size() - 1 - n)
+      and are_rows(game, game.size() - 1 - n, position.choices)
+  }
+}
+
+pub spec fn Census.has_groups(self) -> Bool {
+  @positions.size == @game.size()
+    and every at, position in @positions { position.group == @game.deck.group_at(at) }
+}
+
+pub spec fn Census.is_whole(self) -> Bool {
+  @count == as_count(@game.count())
+    and @has_groups()
+    and every at, position in @positions { are_rows(@game, at, position.choices) }
+}
+
+// What the tables need of a census, which is that it has the right choices for each number.
+
+pub spec fn Census.is_right(self) -> Bool {
+  @game.count() <= max_count
+    and @has_groups()
+    and every at, position in @positions { has_choices(@game, at, position.choices) }
+}
+
+pub spec fn has_choices(game: Game, at: Int, rows: [List<Choice>]) -> Bool {
+  opaque
+
+  rows.size == game.shapes.count
+    and (every row in rows { is_rising(row) })
+    and every number in 0..game.count() {
+      left = left_for(game, number, at)
+      0 <= left < rows.size and has_choice(game, number, at, rows[left])
+    }
+}
+
+pub spec fn has_choice(game: Game, number: Int, at: Int, row: [Choice]) -> Bool {
+  opaque
+
+  (any choice in row { choice.shape == shape_for(game, number, at) })
+    and every choice in row { is_in_place(game, number, at, choice) }
+}
+
+// A number falls within its own choice, at its own index, and within no other.
+pub spec fn is_in_place(game: Game, number: Int, at: Int, choice: Choice) -> Bool {
+  opaque
+
+  (shape, index) = (shape_for(game, number, at), index_for(game, number, at))
+  (rest, later) = (rest_for(game, number, at), rest_for(game, number, at + 1))
+  if choice.shape < shape { return choice.end() <= rest }
+  if choice.shape > shape { return rest < choice.offset }
+  choice.holdings == game.holdings(game.deck.group_at(at), shape)
+    and 0 <= index < choice.holdings
+    and later >= 0
+    and rest == choice.start(index) + later
+    and rest < choice.start(index + 1) <= choice.end() <= max_count
+    and every t in game.size() - at..max_suits { t < 0 or choice.ways[t] == 0 }
+}
+
+proof fn choice_is_in_place(game: Game, number: Int, at: Int, choice: Choice) {
+  spec left = left_for(game, number, at)
+
+  require is_number(game, number), 0 <= at < game.size(), is_counted(game, at, left, choice)
+
+  claim is_in_place(game, number, at, choice)
+
+  (shape, index) = (shape_for(game, number, at), index_for(game, number, at))
+  first = first_value(game.deck.group_at(at), shape)
+  numbers.step_of_number(game, number, at)
+  numbers.share_of_number(game, number, at)
+  starts_are_counted(game, at, left, choice, choice.holdings)
+  own = first_value(game.deck.group_at(at), choice.shape)
+  paths.ways_grow(
+    game,
+    at,
+    left,
+    first + index + 1,
+    first + game.holdings(game.deck.group_at(at), shape),
+  )
+  if choice.shape < shape {
+    paths.ways_grow(game, at, left, own + choice.holdings, first + index)
+  } else if choice.shape > shape {
+    paths.ways_grow(game, at, left, first + index + 1, own)
+  } else {
+    starts_are_counted(game, at, left, choice, index)
+    starts_are_counted(game, at, left, choice, index + 1)
+    unfold is_counted(game, at, left, choice)
+  }
+
+  unfold is_in_place(game, number, at, choice)
+}
+
+proof fn rows_have_choices(game: Game, at: Int, rows: [List<Choice>]) {
+  require game.count() <= max_count, 0 <= at < game.size(), are_rows(game, at, rows)
+
+  claim has_choices(game, at, rows)
+
+  unfold are_rows(game, at, rows)
+  prove every left, row in rows { is_rising(row) } by {
+    unfold is_row(game, at, left, row, game.shapes.count)
+  }
+
+  prove every number in 0..game.count() {
+    left = left_for(game, number, at)
+    0 <= left < rows.size and has_choice(game, number, at, rows[left])
+  } by {
+    left = left_for(game, number, at)
+    numbers.step_of_number(game, number, at)
+    numbers.share_of_number(game, number, at)
+    unfold is_row(game, at, left, rows[left], game.shapes.count)
+    prove every choice in rows[left] { is_in_place(game, number, at, choice) } by {
+      choice_is_in_place(game, number, at, choice)
+    }
+
+    unfold has_choice(game, number, at, rows[left])
+  }
+
+  unfold has_choices(game, at, rows)
+}
+
+spec fn are_highest(game: Game, at: Int, highest: [Int]) -> Bool {
+  opaque
+
+  at >= game.size() or every number in 0..game.count() {
+    shape_for(game, number, at) <= item(highest, left_for(game, number, at))
+  }
+}
+
+proof fn first_is_reached(game: Game, highest: [Int]) {
+  require game.count() <= max_count, item(highest, game.shapes.count - 1) == game.shapes.count - 1
+
+  claim are_highest(game, 0, highest)
+
+  prove every number in 0..game.count() {
+    shape_for(game, number, 0) <= item(highest, left_for(game, number, 0))
+  } by {
+    numbers.ends_of_number(game, number)
+    numbers.step_of_number(game, number, 0)
+  }
+
+  unfold are_highest(game, 0, highest)
+}
+
+spec fn are_kept(whole: [List<Choice>], kept: [List<Choice>], highest: [Int]) -> Bool {
+  kept.size == whole.size and every left, row in kept {
+    row == whole[left].filter(choice => choice.shape <= item(highest, left))
+  }
+}
+
+proof fn choices_are_kept(
+  game: Game,
+  at: Int,
+  whole: [List<Choice>],
+  kept: [List<Choice>],
+  highest: [Int],
+) {
+  require at < game.size(), has_choices(game, at, whole)
+  require are_highest(game, at, highest), are_kept(whole, kept, highest)
+
+  claim has_choices(game, at, kept)
+
+  unfold has_choices(game, at, whole)
+  unfold are_highest(game, at, highest)
+  prove every left, row in kept { is_rising(row) } by { prove is_rising(whole[left]) }
+  prove every number in 0..game.count() {
+    has_choice(game, number, at, kept[left_for(game, number, at)])
+  } by {
+    left = left_for(game, number, at)
+    unfold has_choice(game, number, at, whole[left])
+    prove kept[left].has(whole[left][choice_for(game, number, at, whole[left])])
+    unfold has_choice(game, number, at, kept[left])
+  }
+
+  unfold has_choices(game, at, kept)
+}
+
+// Where a number's choice is in its row.
+pub spec fn choice_for(game: Game, number: Int, at: Int, row: [Choice]) -> Int {
+  row.find_where(choice => choice.shape == shape_for(game, number, at)) else -1
+}
+
+pub proof fn finding_choice(game: Game, number: Int, at: Int, rows: [List<Choice>]) {
+  require 0 <= number < game.count(), has_choices(game, at, rows)
+
+  spec left = left_for(game, number, at)
+  claim 0 <= left < rows.size == game.shapes.count
+  claim has_choice(game, number, at, rows[left]) and rows[left].size > 0
+
+  unfold has_choices(game, at, rows)
+  unfold has_choice(game, number, at, rows[left])
+}
+
+spec fn lead_to(row: [Choice], left: Int, ends_group: Bool, highest: [Int]) -> Bool {
+  every choice in row {
+    item(highest, left - choice.shape) >= if ends_group { highest.size - 1 } else { choice.shape }
+  }
+}
+
+proof fn next_is_reached(
+  game: Game,
+  at: Int,
+  rows: [List<Choice>],
+  ends_group: Bool,
+  highest: [Int],
+) {
+  require game.count() <= max_count, 0 <= at < game.size(), has_choices(game, at, rows)
+  require ends_group
+    or at + 1 == game.size()
+    or game.deck.group_at(at + 1) == game.deck.group_at(at)
+  require highest.size == rows.size,
+    every left, row in rows { lead_to(row, left, ends_group, highest) }
+
+  claim are_highest(game, at + 1, highest)
+
+  if at + 1 < game.size() {
+    prove every number in 0..game.count() {
+      shape_for(game, number, at + 1) <= item(highest, left_for(game, number, at + 1))
+    } by {
+      left = left_for(game, number, at)
+      finding_choice(game, number, at, rows)
+      unfold has_choice(game, number, at, rows[left])
+      numbers.step_of_number(game, number, at)
+      numbers.step_of_number(game, number, at + 1)
+      prove lead_to(rows[left], left, ends_group, highest)
+    }
+  }
+
+  unfold are_highest(game, at + 1, highest)
+}
