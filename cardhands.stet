@@ -6,6 +6,17 @@ import ./core/advice
 import ./core/decks
 import ./core/numberings
 import ./core/packing
+import ./core/math/paths
+import ./core/shapes
+import ./core/counts
+
+pub type Count = counts.Count
+
+pub type Round = shapes.Round
+
+pub type Shapes = shapes.Shapes
+
+pub type Game = paths.Game
 
 pub type Cards = decks.Cards
 pub type RankCount = decks.RankCount

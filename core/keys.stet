@@ -9,8 +9,10 @@
 
 import ./counts { count_bits, max_count }
 import ./decks { Cards, max_suits }
-import ./math/hands { holding }
+import ./math/hands { holding, is_hand, number_of, values_of }
+import ./math/numbers { index_for, is_number, kind_at }
 import ./math/paths { Game }
+import ./math/sorting { comes_before }
 import ./shapes { Shapes, max_shapes }
 
 part proofs/keys

@@ -5,8 +5,9 @@ import ./counts { count_bits, max_count, too_many }
 import ./decks { Cards, Deck, is_span, max_cards, max_suits }
 import ./four_suits { FourSuits }
 import ./holdings { Holdings }
-import ./keys { Order, key_of, order_of, sorted_from_high }
-import ./math/hands { is_hand }
+import ./keys { Order, is_order_of, key_of, order_of, sorted_from_high, sorted_keys_tell_all }
+import ./math/hands { is_hand, number_of }
+import ./math/paths { Game }
 import ./offsets { Offsets }
 import ./ranking { Ranking }
 import ./segments { Segments }
@@ -57,7 +58,10 @@ pub type Numbering {
   claim every size in @rounds { size <= max_cards }
   claim @count <= max_count
   claim @ranking.game.deck == @deck and @ranking.game.shapes.is_for(@rounds)
-  claim @ranking.is_right() and @count == @ranking.game.count()
+  claim @count == @ranking.game.count() and @ranking.is_right()
+  claim @offsets.game == @ranking.game and @offsets.is_right()
+
+pub spec fn Numbering.game(self) -> Game { @ranking.game }
 
 // Builds the tables for a deck, given how many cards each round deals.
 pub fn Numbering.new(deck: Deck, rounds: [Size]) -> Numbering fails BadDeal {
@@ -150,7 +154,7 @@ simd fn Numbering.find_any_hand<wanted>(self, hand: [Cards]) -> Found fails BadH
   claim fails == not @could_be_dealt(hand)
 
   @check_hand(hand)
-  proof { unfold is_hand(@ranking.game, hand) }
+  proof { unfold is_hand(@game(), hand) }
   match @deck.suits.size {
     1 => @find_in_suits<wanted, 1>(hand)
     2 => @find_in_suits<wanted, 2>(hand)
@@ -164,9 +168,26 @@ simd fn Numbering.find_any_hand<wanted>(self, hand: [Cards]) -> Found fails BadH
 }
 
 inline fn Numbering.find_in_suits<wanted, suit_count>(self, hand: [Cards]) -> Found {
-  sorted = sorted_from_high<suit_count>(@ranking.keys<suit_count>(hand))
-  number = if wanted == with_number { @offsets.number<suit_count>(sorted) } else { 0 }
+  proved require is_hand(@game(), hand) and suit_count == @deck.suits.size
+
+  claim @is_found<wanted>(hand, result)
+
+  keys = @ranking.keys<suit_count>(hand)
+  sorted = sorted_from_high<suit_count>(keys)
+  proof sorted_keys_tell_all(@game(), hand, keys[..suit_count], sorted[..suit_count])
+  spec expected = number_of(@game(), hand)
+  number = if wanted == with_number {
+    @offsets.number<suit_count>(sorted, proof_only(expected))
+  } else {
+    0
+  }
+
   Found { number, order: order_of<suit_count>(sorted) }
+}
+
+spec fn Numbering.is_found<wanted>(self, hand: [Cards], found: Found) -> Bool {
+  is_order_of(@game(), hand, found.order)
+    and (wanted == order_only or found.number == number_of(@game(), hand))
 }
 
 // Returns a hand that has this number. It's always the same one of the hands that share it.

@@ -10,12 +10,18 @@
 //
 // Where three or more suits can have the same shape, which is rare, there are higher terms too.
 
-import ./census { Census, Choice }
-import ./counts { Count, too_many }
+import ./census { Census, Choice, choice_for, has_choice, has_choices, is_in_place, is_rising }
+import ./counts { Count, as_count, max_count, multisets, too_many }
 import ./decks { max_suits }
-import ./keys { Index, Keys, Kind, index_of, kind_for, kind_of }
+import ./keys { Index, Keys, Kind, are_keys_for, index_of, kind_for, kind_of }
+import ./math/guides { shifted, starts_with, unshifted }
+import ./math/numbers { index_for, is_number, kind_at, left_for, rest_for, shape_for }
+import ./math/paths { Game }
+import ./math/polynomials { item, polynomial }
 import ./search { last_where }
 import ./shapes { Shapes }
+
+part proofs/offsets
 
 type Doubled = Int where 0 <= it <= 2 * too_many
 
@@ -51,9 +57,13 @@ const dead_end = Link { branch: u32.max_value(), next_row: 0 }
 data Entrance { row: i32 = 0, node: Node = Node {} }
 
 // A choice's ways, and the most suits that can take its shape.
-data HigherWays { ways: [Count; max_suits] = [0; max_suits], most_suits: Int = 0 }
+data HigherWays {
+  ways: [Count; max_suits] = [0; max_suits],
+  most_suits: Int where 0 <= it <= max_suits = 0,
+}
 
 pub type Offsets {
+  pub readonly game: ProofOnly<Game>,
   first: Entrance = Entrance {},
   links: List<Link> = [],
   branches: List<Branch> = [],
@@ -63,70 +73,155 @@ pub type Offsets {
 
 // Takes the part of a census that's reached, whose count has to be in range.
 pub fn Offsets.new(census: Census, shapes: Shapes) -> Offsets {
-  var offsets = Offsets {}, next_nodes = Map<Int, Entrance>()
+  proved require census.is_right() and shapes == census.game.shapes
+
+  claim result.game == census.game and result.is_right()
+
+  var offsets = Offsets { game: census.game }, nodes = List.filled(shapes.count, Entrance {})
 
   // A list that grew by doubling could take three times the room.
   offsets.links.reserve(census.positions.sum(position => position.choices.sum(row_size)))
   offsets.branches.reserve(census.positions.sum(position => position.choices.sum(row => row.size)))
 
   // This works from the last position back, so that a branch's next node has been built.
-  for position in reverse census.positions {
-    var nodes = Map<Int, Entrance>()
-    for left, choices in position.choices {
-      if choices.is_empty() { continue }
-      first_kind = kind_for(shapes, position.group, 0)
-      nodes[left] = offsets.add_node(
-        choices,
-        first_kind,
-        shape => next_nodes.get(left - shape) else Entrance {},
-      )
-    }
+  proof nothing_to_lead(offsets, nodes, census.positions.size, shapes.count)
+  for at, position in reverse census.positions {
+    invariant offsets.game == census.game and offsets.has_blank_ways()
+    invariant nodes.size == shapes.count and offsets.are_nodes(nodes, at, shapes.count)
 
-    next_nodes = nodes
+    first_kind = kind_for(shapes, position.group, 0)
+    nodes = offsets.add_nodes(proof_only(at), position.choices, first_kind, nodes)
   }
 
-  offsets.first = next_nodes.get(shapes.whole()) else panic("every hand starts here")
+  spec before = offsets
+  offsets.first = nodes[shapes.whole()]
+  proof first_node_leads(before, offsets, nodes)
   offsets
+}
+
+// Returns a position's node for each shape that can be left. `first_kind` is the kind of shape 0.
+fn Offsets.add_nodes(
+  edit self,
+  at: ProofOnly<Int>,
+  rows: [List<Choice>],
+  first_kind: Kind,
+  next_nodes: [Entrance],
+) -> List<Entrance> {
+  proved require @game.count() <= max_count and 0 <= at < @game.size() and @has_blank_ways()
+  proved require has_choices(@game, at, rows)
+    and first_kind == @game.kind(@game.deck.group_at(at), 0)
+  proved require next_nodes.size == @game.shapes.count
+    and @are_nodes(next_nodes, at + 1, next_nodes.size)
+
+  claim @game == old @game and @has_blank_ways()
+  claim result.size == next_nodes.size and @are_nodes(result, at, result.size)
+
+  var nodes = List.filled(rows.size, Entrance {})
+  proof census.rows_rise(@game, at, rows)
+  proof nothing_to_lead(self, nodes, at, 0)
+  for left, choices in rows {
+    invariant @game == old @game and @has_blank_ways()
+    invariant @are_nodes(nodes, at, left) and @are_nodes(next_nodes, at + 1, rows.size)
+
+    spec before = self
+    spec earlier = nodes
+    if not choices.is_empty() {
+      nodes[left] = @add_node(choices, first_kind, next_nodes[..left + 1])
+    }
+
+    proof {
+      still_are_nodes(before, self, earlier, at, left)
+      still_are_nodes(before, self, next_nodes, at + 1, rows.size)
+      adding_node(self, at, rows, left, earlier, nodes, next_nodes)
+    }
+  }
+
+  nodes
 }
 
 fn row_size(choices: List<Choice>) -> Int {
   if choices.is_empty() { 0 } else { choices[choices.size - 1].shape - choices[0].shape + 1 }
 }
 
-// `first_kind` is the kind of shape 0, and `next_node` gives the node that a shape leads to.
-fn Offsets.add_node(
-  edit self,
-  choices: [Choice],
-  first_kind: Kind,
-  next_node: fn(Int) -> Entrance,
-) -> Entrance {
+// `next` has the next position's nodes, up to the one for the shape that's left here.
+fn Offsets.add_node(edit self, choices: [Choice], first_kind: Kind, next: [Entrance]) -> Entrance {
+  proved require is_rising(choices) and @has_blank_ways()
+
+  claim @extends(old self) and @has_node(result, choices, first_kind, next)
+
   (row, first_branch) = (@links.size - (first_kind + choices[0].shape), @branches.size)
-  for choice in choices {
-    (kind, next) = (first_kind + choice.shape, next_node(choice.shape))
+  for at, choice in choices {
+    invariant @extends(old self) and @branches.size == first_branch + at
+    invariant @links.size
+      == row + first_kind + if at == 0 { choices[0].shape } else { choices[at - 1].shape + 1 }
+    invariant every i in 0..at {
+      @has_branch(row, first_branch + i, choices[i], first_kind, next)
+    }
+
+    (kind, entrance) = (first_kind + choice.shape, next[next.size - 1 - choice.shape])
     @links.grow_to(row + kind, dead_end)
-    @links.push(Link { branch: u32(@branches.size), next_row: next.row })
-    branch = @branch_for(choice, kind, next.node)
+    @links.push(Link { branch: u32(@branches.size), next_row: entrance.row })
+    branch = branch_for(choice, kind, entrance.node, edit @higher_ways)
     @branches.push(branch)
   }
 
-  last = @branches[@branches.size - 1].end - 1
-  shift = if choices.size == 1 {
+  entrance = Entrance { row: i32(row), node: @add_guide(first_branch) }
+  proof { unfold @has_node(entrance, choices, first_kind, next) }
+  entrance
+}
+
+// Makes a node of the branches from `first` on.
+fn Offsets.add_guide(edit self, first: Size) -> Node {
+  claim self == Offsets { ..old self, guides: @guides } and starts_with(@guides, old @guides)
+  claim @has_guide(result, first)
+
+  (size, last) = (@branches.size - first, @branches[@branches.size - 1].end - 1)
+  shift = if size == 1 {
     last.bit_width()
   } else {
-    max(1, last.bit_width() - (choices.size * entries_per_branch).bit_width() - 1)
+    max(1, last.bit_width() - (size * entries_per_branch).bit_width() - 1)
   }
 
-  guide = @guides.size
-  var branch = first_branch
-  for entry in 0..=last >> shift {
-    while @branches[branch].end <= entry << shift { branch += 1 }
+  node = Node { guide: u32(@guides.size), shift: u8(shift) }
+  var branch: Int = first
+  for entry in 0..(last >> shift) + 1 {
+    invariant starts_with(@guides, old @guides) and @guides.size == node.guide + entry
+    invariant every done in 0..entry {
+      is_entry(@branches, first, @guides[node.guide + done], unshifted(done, shift))
+    }
+
+    invariant first <= branch <= max(first, @branches.size)
+    invariant every earlier in Int(first)..branch {
+      @branches[earlier].end <= unshifted(entry, shift)
+    }
+
+    while @branches[branch].end <= entry << shift {
+      invariant first <= branch <= max(first, @branches.size)
+      invariant every earlier in Int(first)..branch {
+        @branches[earlier].end <= unshifted(entry, shift)
+      }
+
+      branch += 1
+    }
+
     @guides.push(u32(branch))
   }
 
-  Entrance { row: i32(row), node: Node { guide: u32(guide), shift: u8(shift) } }
+  node
 }
 
-fn Offsets.branch_for(edit self, choice: Choice, kind: Kind, next: Node) -> Branch {
+fn branch_for(
+  choice: Choice,
+  kind: Kind,
+  next: Node,
+  edit higher_ways: List<HigherWays>,
+) -> Branch {
+  proved require higher_ways.size > 0 and higher_ways[0].most_suits == 0
+
+  claim starts_with(higher_ways, old higher_ways) and result.higher < higher_ways.size
+  claim result.kind == kind and result.next == next
+  claim is_made_from(result, higher_ways[result.higher], choice)
+
   (offset, size) = (2 * choice.offset, 2 * choice.size())
   var branch = Branch {
     offset,
@@ -141,8 +236,8 @@ fn Offsets.branch_for(edit self, choice: Choice, kind: Kind, next: Node) -> Bran
   if choice.holdings == 1 { return branch }
   (branch.linear, branch.square) = (2 * choice.ways[0] + choice.ways[1], choice.ways[1])
   if choice.ways.find_last_where(ways => ways > 0) is some(last) and last >= 2 {
-    branch.higher = u32(@higher_ways.size)
-    @higher_ways.push(HigherWays { ways: choice.ways, most_suits: last + 1 })
+    branch.higher = u32(higher_ways.size)
+    higher_ways.push(HigherWays { ways: choice.ways, most_suits: last + 1 })
   }
 
   branch
@@ -151,12 +246,27 @@ fn Offsets.branch_for(edit self, choice: Choice, kind: Kind, next: Node) -> Bran
 // The next two functions take the number of suits as a constant, so that their loops unroll.
 
 // Takes the keys of a hand that could be dealt, from high to low.
-pub inline fn Offsets.number<suit_count>(self, sorted: Keys) -> Size {
+pub inline fn Offsets.number<suit_count>(self, sorted: Keys, number: ProofOnly<Int>) -> Size {
+  proved require @is_right() and suit_count == @game.size()
+  proved require is_number(@game, number) and are_keys_for(@game, number, sorted)
+
+  claim result == number
+
   var sum = 0, row = @first.row
+  proof numbers.ends_of_number(@game, number)
+  proof following_number(self, number, 0)
   for at in 0..suit_count - 1 {
+    invariant sum == 2 * (number - rest_for(@game, number, at))
+    invariant row == @entrance_for(number, at).row
+
+    proof following_number(self, number, at)
     link = @links[Int(row) + kind_of(sorted[at])]
     branch = @branches[link.branch]
     index = index_of(sorted[at])
+    proof {
+      unfold is_branch_for(@game, number, at, branch, @higher_ways[branch.higher])
+    }
+
     sum += branch.offset + branch.quadratic(index)
     if at + 2 < suit_count and branch.higher != 0 {
       sum += higher_terms(@higher_ways[branch.higher], index)
@@ -188,10 +298,22 @@ pub inline fn Offsets.split<suit_count>(self, number: Size, visit: fn(Int, Kind,
 inline fn Branch.quadratic(self, index: Index) -> Int { index * (@linear + index * @square) }
 
 inline fn higher_terms(higher: HigherWays, index: Index) -> Int {
+  claim result == higher_sum(higher, index, higher.most_suits)
+
   // This stops at the last term that has any ways, since later groups may be too many to count.
   var sum = 0, groups = 2 * index
+  proof polynomials.first_terms([], index)
   for size in 2..=max_suits {
+    invariant groups == 2 * multisets(index, size - 1)
+      and sum == higher_sum(higher, index, size - 1)
+    invariant size - 1 <= max(higher.most_suits, 1)
+
     if size > higher.most_suits { break }
+    proof {
+      counts.next_multisets(index, size - 1)
+      division_is_unique(groups * (index + size - 1), size, 2 * multisets(index, size), 0)
+    }
+
     groups = groups * (index + size - 1) / size
     if size >= 3 { sum += groups * higher.ways[size - 1] }
   }

@@ -13,8 +13,9 @@ fn expect_dictionary_order<suit_count>(suits: [Suit; suit_count], sizes: [Size])
   var dictionary = hands.map(keys => entry_for(keys[..suit_count])).sorted()
   dictionary.dedup()
   for keys in hands {
-    number = offsets.number<suit_count>(sorted_from_high<suit_count>(keys))
-    expect number == dictionary.find(entry_for(keys[..suit_count]))
+    place = dictionary.find(entry_for(keys[..suit_count])) else panic("it was listed")
+    expect offsets.number<suit_count>(sorted_from_high<suit_count>(keys), proof_only(place))
+      == place
   }
 }
 
@@ -40,7 +41,8 @@ test "solving a polynomial agrees with searching, on both sides of each step" {
   )
 
   branch = Branch { linear: 2 * ways + pair_ways, square: pair_ways, holdings }
-  offsets = Offsets {}
+  (deck, shapes) = (Deck([:plain(1)]), try Shapes.of([1]))
+  offsets = Offsets(Census(deck, shapes).reached(shapes), shapes)
   for index in [1, 2, 3, holdings / 2, holdings - 1] {
     start = branch.quadratic(index)
     before = start - 2 - branch.quadratic(index - 1)

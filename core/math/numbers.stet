@@ -1,6 +1,8 @@
 // Each number below the count is the place of a path, which can be found a position at a time.
 
 import ../counts { max_count }
+import ../decks { Cards }
+import ./hands { holding, is_hand, number_of, order_of, path_of }
 import ./paths { Game, first_value, index_in, shape_in, top_value }
 import ./polynomials { item }
 import ../decks
@@ -115,6 +117,10 @@ pub spec fn index_for(game: Game, number: Int, at: Int) -> Int {
   index_in(item(path_for(game, number), at))
 }
 
+pub spec fn kind_at(game: Game, number: Int, at: Int) -> Int {
+  game.kind(game.deck.group_at(at), shape_for(game, number, at))
+}
+
 pub spec fn left_for(game: Game, number: Int, at: Int) -> Int {
   opaque
 
@@ -179,4 +185,22 @@ pub proof fn share_of_number(game: Game, number: Int, at: Int) {
   paths.holdings_are_few(game, path, at)
   paths.rest_is_counted(game, path, at, item(path, at) + 1)
   paths.rest_is_counted(game, path, at + 1, item(path, at + 1) + 1)
+}
+
+// The suit that sorting puts at a position holds what the hand's number has there.
+pub proof fn suit_in_order(game: Game, hand: [Cards], at: Int) {
+  require is_hand(game, hand), game.count() <= max_count, 0 <= at < game.size()
+
+  spec (number, suit) = (number_of(game, hand), order_of(game, hand)[at])
+  spec held = holding(game, hand, suit)
+  claim is_number(game, number) and game.deck.group_of(suit) == game.deck.group_at(at)
+  claim held.shape() == shape_for(game, number, at) and held.index() == index_for(game, number, at)
+  claim held.index() < max_count
+
+  hands.hand_has_path(game, hand)
+  hands.order_keeps_groups(game, hand)
+  hands.values_are_exact(game, hand, suit)
+  path_has_number(game, path_of(game, hand))
+  unfold shape_for(game, number, at)
+  unfold index_for(game, number, at)
 }

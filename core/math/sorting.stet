@@ -129,3 +129,25 @@ pub proof fn one_order(values: [Int], order: [Int]) {
   swap_keeps_values(tagged, tagged, order, order_by(values), suits)
   prove every at in 0..order.size { order[at] == order_by(values)[at] }
 }
+
+// Any keys that compare as the suits do are sorted into the suits' order.
+pub proof fn sorted_by_keys(values: [Int], keys: [Int], sorted: [Int]) {
+  require values.size <= 8, keys.size == values.size, is_permutation(sorted, keys)
+  require every at in 1..sorted.size { sorted[at - 1] >= sorted[at] }
+  require every a in 0..keys.size {
+    every b in 0..keys.size { (keys[a] > keys[b]) == comes_before(values, a, b) }
+  }
+
+  claim sorted.size == keys.size and every at, suit in order_by(values) { sorted[at] == keys[suit] }
+
+  order = order_by(values)
+  partner = order.map(suit => sorted.find(keys[suit]) else -1)
+  prove every at, suit in order {
+    0 <= partner[at] < sorted.size and sorted[partner[at]] == keys[suit]
+  } by {
+    prove keys.has(keys[suit]) and sorted.has(keys[suit])
+  }
+
+  prove is_falling(sorted)
+  sorted_lists_agree(order.map(suit => keys[suit]), sorted, partner)
+}

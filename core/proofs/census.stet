@@ -442,7 +442,10 @@ pub spec fn is_in_place(game: Game, number: Int, at: Int, choice: Choice) -> Boo
 
   (shape, index) = (shape_for(game, number, at), index_for(game, number, at))
   (rest, later) = (rest_for(game, number, at), rest_for(game, number, at + 1))
-  if choice.shape < shape { return choice.end() <= rest }
+  if choice.shape < shape {
+    return choice.end() <= if at == game.size() - 1 { 0 } else { rest }
+  }
+
   if choice.shape > shape { return rest < choice.offset }
   choice.holdings == game.holdings(game.deck.group_at(at), shape)
     and 0 <= index < choice.holdings
@@ -474,6 +477,10 @@ proof fn choice_is_in_place(game: Game, number: Int, at: Int, choice: Choice) {
   )
   if choice.shape < shape {
     paths.ways_grow(game, at, left, own + choice.holdings, first + index)
+    if at == game.size() - 1 {
+      numbers.ends_of_number(game, number)
+      paths.last_suit(game, left, choice.shape, choice.holdings)
+    }
   } else if choice.shape > shape {
     paths.ways_grow(game, at, left, first + index + 1, own)
   } else {
@@ -583,6 +590,14 @@ pub proof fn finding_choice(game: Game, number: Int, at: Int, rows: [List<Choice
 
   unfold has_choices(game, at, rows)
   unfold has_choice(game, number, at, rows[left])
+}
+
+pub proof fn rows_rise(game: Game, at: Int, rows: [List<Choice>]) {
+  require has_choices(game, at, rows)
+
+  claim rows.size == game.shapes.count and every row in rows { is_rising(row) }
+
+  unfold has_choices(game, at, rows)
 }
 
 spec fn lead_to(row: [Choice], left: Int, ends_group: Bool, highest: [Int]) -> Bool {

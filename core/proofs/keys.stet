@@ -10,6 +10,61 @@ pub spec fn key_in(game: Game, hand: [Cards], suit: Int) -> Int {
   suit_key(game, suit, held.shape(), held.index())
 }
 
+// Whether these are the sorted keys of the hands that have a number.
+pub spec fn are_keys_for(game: Game, number: Int, sorted: [Key]) -> Bool {
+  game.size() <= sorted.size and every at in 0..game.size() {
+    sorted[at] / max_suits / max_count == kind_at(game, number, at)
+      and sorted[at] / max_suits % max_count == index_for(game, number, at)
+  }
+}
+
+// Whether an Order has the tags of a hand's suits, from the highest key to the lowest.
+pub spec fn is_order_of(game: Game, hand: [Cards], order: Order) -> Bool {
+  every at, suit in hands.order_of(game, hand) { tag_at(order, at) == max_suits - 1 - suit }
+}
+
+proof fn keys_compare_as_values(game: Game, hand: [Cards], a: Int, b: Int) {
+  require is_hand(game, hand), game.count() <= max_count, 0 <= a < game.size(), 0 <= b < game.size()
+
+  claim (key_in(game, hand, a) > key_in(game, hand, b)) == comes_before(values_of(game, hand), a, b)
+
+  hands.values_are_exact(game, hand, a)
+  hands.values_are_exact(game, hand, b)
+  (mine, yours) = (game.deck.group_of(a), game.deck.group_of(b))
+  prove if mine < yours { game.kind(mine, game.shapes.count) <= game.kind(yours, 0) }
+  prove if yours < mine { game.kind(yours, game.shapes.count) <= game.kind(mine, 0) }
+}
+
+pub proof fn sorted_keys_tell_all(game: Game, hand: [Cards], keys: [Key], sorted: [Key]) {
+  require is_hand(game, hand), game.count() <= max_count, keys.size == game.size()
+  require every suit, key in keys { key == key_in(game, hand, suit) }
+  require is_permutation(sorted, keys), every at in 1..sorted.size { sorted[at - 1] >= sorted[at] }
+
+  spec number = number_of(game, hand)
+  claim is_number(game, number) and are_keys_for(game, number, sorted)
+  claim every at, suit in hands.order_of(game, hand) {
+    sorted[at] % max_suits == max_suits - 1 - suit
+  }
+
+  (order, values) = (hands.order_of(game, hand), values_of(game, hand))
+  prove every a in 0..keys.size {
+    every b in 0..keys.size { (keys[a] > keys[b]) == comes_before(values, a, b) }
+  } by {
+    keys_compare_as_values(game, hand, a, b)
+  }
+
+  sorting.sorted_by_keys(values, keys.map(key => Int(key)), sorted.map(key => Int(key)))
+  hands.hand_has_path(game, hand)
+  prove every at in 0..game.size() {
+    sorted[at] / max_suits / max_count == kind_at(game, number, at)
+      and sorted[at] / max_suits % max_count == index_for(game, number, at)
+      and sorted[at] % max_suits == max_suits - 1 - order[at]
+  } by {
+    numbers.suit_in_order(game, hand, at)
+    prove sorted[at] == key_in(game, hand, order[at])
+  }
+}
+
 // Why n passes sort n keys. Call a key high if it's at least some bar. A high key passes a low one
 // on every pass, once those ahead of it are out of its way.
 

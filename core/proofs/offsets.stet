@@ -1,0 +1,416 @@
+part of offsets
+
+// The tables are right if each number's path leads through them.
+
+pub spec fn Offsets.is_right(self) -> Bool {
+  opaque
+
+  every number in 0..@game.count() { @leads(@first, number, 0) }
+}
+
+spec fn Offsets.leads(self, entrance: Entrance, number: Int, at: Int) -> Bool {
+  opaque
+
+  decreases max(@game.size() - at, 0)
+
+  if at >= @game.size() { return true }
+  link = @links.get(entrance.row + kind_at(@game, number, at)) else return false
+  branch = @branches.get(link.branch) else return false
+  higher = @higher_ways.get(branch.higher) else return false
+  is_branch_for(@game, number, at, branch, higher)
+    and @guides_to(entrance.node, link.branch, number, at)
+    and @leads(Entrance { row: link.next_row, node: branch.next }, number, at + 1)
+}
+
+spec fn Offsets.guides_to(self, node: Node, branch: Int, number: Int, at: Int) -> Bool {
+  rest = 2 * rest_for(@game, number, at)
+  if at == @game.size() - 1 {
+    return @guides.get(node.guide) is some(first) and first == branch
+  }
+
+  first = @guides.get(node.guide + shifted(rest, node.shift)) else return false
+  first <= branch < @branches.size
+    and every earlier in Int(first)..branch { @branches[earlier].end <= rest }
+}
+
+spec fn is_branch_for(
+  game: Game,
+  number: Int,
+  at: Int,
+  branch: Branch,
+  higher: HigherWays,
+) -> Bool {
+  opaque
+
+  (index, rest) = (index_for(game, number, at), 2 * rest_for(game, number, at))
+  branch.kind == kind_at(game, number, at)
+    and 0 <= index < branch.holdings
+    and rest_for(game, number, at + 1) >= 0
+    and rest == branch.offset + branch.rise(higher, index) + 2 * rest_for(game, number, at + 1)
+    and rest < branch.offset + branch.rise(higher, index + 1)
+    and rest < branch.end
+    and (higher.most_suits == 0 or (branch.higher != 0 and at + 2 < game.size()))
+}
+
+// How far past its offset an index's numbers start.
+spec fn Branch.rise(self, higher: HigherWays, index: Int) -> Int {
+  index * (@linear + index * @square) + higher_sum(higher, index, higher.most_suits)
+}
+
+spec fn higher_sum(higher: HigherWays, index: Int, suits: Int) -> Int {
+  claim result >= 0
+
+  if suits < 3 or suits > max_suits { return 0 }
+  higher_sum(higher, index, suits - 1) + 2 * multisets(index, suits) * higher.ways[suits - 1]
+}
+
+proof fn higher_sum_is_rest(higher: HigherWays, index: Int, suits: Int) {
+  require 2 <= suits <= max_suits
+
+  claim higher_sum(higher, index, suits)
+    == 2 * polynomial(higher.ways, index, suits) - 2 * polynomial(higher.ways, index, 2)
+
+  if suits > 2 {
+    higher_sum_is_rest(higher, index, suits - 1)
+    prove item(higher.ways, suits - 1) == higher.ways[suits - 1]
+  }
+}
+
+// Whether a branch has a choice's polynomial.
+spec fn is_made_from(branch: Branch, higher: HigherWays, choice: Choice) -> Bool {
+  opaque
+
+  size = as_count(polynomial(choice.ways, choice.holdings, max_suits))
+  branch.offset == 2 * choice.offset
+    and branch.end == branch.offset + 2 * size
+    and branch.holdings == choice.holdings
+    and if choice.holdings == 1 {
+      branch.linear == 2 * size and branch.square == 0 and higher.most_suits == 0
+    } else {
+      branch.linear == 2 * choice.ways[0] + choice.ways[1]
+        and branch.square == choice.ways[1]
+        and (every t in max(2, higher.most_suits)..max_suits { choice.ways[t] == 0 })
+        and (higher.most_suits == 0
+          or (branch.higher != 0
+            and higher.ways == choice.ways
+            and higher.most_suits >= 3
+            and choice.ways[higher.most_suits - 1] > 0))
+    }
+}
+
+proof fn rise_is_polynomial(branch: Branch, higher: HigherWays, choice: Choice, index: Int) {
+  require is_made_from(branch, higher, choice),
+    choice.end() <= max_count,
+    0 <= index <= choice.holdings
+
+  claim branch.offset + branch.rise(higher, index) == 2 * choice.start(index)
+
+  unfold is_made_from(branch, higher, choice)
+  polynomials.starts_at_zero(choice.ways, max_suits)
+  if choice.holdings != 1 {
+    polynomials.first_terms(choice.ways, index)
+    polynomials.zero_terms(choice.ways, index, max(2, higher.most_suits), max_suits)
+    if higher.most_suits > 0 { higher_sum_is_rest(higher, index, higher.most_suits) }
+  }
+}
+
+proof fn branch_is_in_place(
+  game: Game,
+  number: Int,
+  at: Int,
+  branch: Branch,
+  higher: HigherWays,
+  choice: Choice,
+) {
+  require is_made_from(branch, higher, choice), is_in_place(game, number, at, choice)
+  require branch.kind == game.kind(game.deck.group_at(at), choice.shape), is_number(game, number)
+  require 0 <= at < game.size()
+
+  spec (shape, rest) = (shape_for(game, number, at), 2 * rest_for(game, number, at))
+  claim rest >= 0 and (branch.end <= rest) == (choice.shape < shape)
+  claim if choice.shape < shape and at == game.size() - 1 { branch.end == 0 }
+  claim if choice.shape == shape { is_branch_for(game, number, at, branch, higher) }
+
+  unfold is_made_from(branch, higher, choice)
+  unfold is_in_place(game, number, at, choice)
+  numbers.share_of_number(game, number, at)
+  if choice.shape == shape {
+    rise_is_polynomial(branch, higher, choice, index_for(game, number, at))
+    rise_is_polynomial(branch, higher, choice, index_for(game, number, at) + 1)
+    unfold is_branch_for(game, number, at, branch, higher)
+  }
+}
+
+// Building only adds to the tables.
+spec fn Offsets.extends(self, other: Offsets) -> Bool {
+  @game == other.game
+    and starts_with(@links, other.links)
+    and starts_with(@branches, other.branches)
+    and starts_with(@guides, other.guides)
+    and starts_with(@higher_ways, other.higher_ways)
+}
+
+spec fn Offsets.has_blank_ways(self) -> Bool {
+  @higher_ways.size > 0 and @higher_ways[0].most_suits == 0
+}
+
+proof fn still_leads(before: Offsets, after: Offsets, entrance: Entrance, number: Int, at: Int) {
+  require after.extends(before), before.leads(entrance, number, at)
+
+  decreases max(before.game.size() - at, 0)
+  claim after.leads(entrance, number, at)
+
+  unfold before.leads(entrance, number, at)
+  unfold after.leads(entrance, number, at)
+  if at < before.game.size() {
+    link = before.links[entrance.row + kind_at(before.game, number, at)]
+    next = Entrance { row: link.next_row, node: before.branches[link.branch].next }
+    still_leads(before, after, next, number, at + 1)
+    prove after.guides_to(entrance.node, link.branch, number, at)
+  }
+}
+
+// Whether a position's nodes lead each number on, if the shape that it has left is below `end`.
+spec fn Offsets.are_nodes(self, nodes: [Entrance], at: Int, end: Int) -> Bool {
+  opaque
+
+  nodes.size == @game.shapes.count and every number in 0..@game.count() {
+    left = left_for(@game, number, at)
+    not (0 <= left < min(end, nodes.size)) or @leads(nodes[left], number, at)
+  }
+}
+
+proof fn still_are_nodes(before: Offsets, after: Offsets, nodes: [Entrance], at: Int, end: Int) {
+  require after.extends(before), before.are_nodes(nodes, at, end)
+
+  claim after.are_nodes(nodes, at, end)
+
+  unfold before.are_nodes(nodes, at, end)
+  prove every number in 0..before.game.count() {
+    left = left_for(before.game, number, at)
+    not (0 <= left < min(end, nodes.size)) or after.leads(nodes[left], number, at)
+  } by {
+    left = left_for(before.game, number, at)
+    if 0 <= left < min(end, nodes.size) { still_leads(before, after, nodes[left], number, at) }
+  }
+
+  unfold after.are_nodes(nodes, at, end)
+}
+
+proof fn nothing_to_lead(offsets: Offsets, nodes: [Entrance], at: Int, end: Int) {
+  require nodes.size == offsets.game.shapes.count, end == 0 or at == offsets.game.size()
+
+  claim offsets.are_nodes(nodes, at, end)
+
+  unfold offsets.are_nodes(nodes, at, end)
+}
+
+// Whether a row links each choice to its branch, and on to the node that's next.
+spec fn Offsets.has_branches(
+  self,
+  row: Int,
+  first: Int,
+  choices: [Choice],
+  first_kind: Int,
+  next: [Entrance],
+) -> Bool {
+  every i, choice in choices { @has_branch(row, first + i, choice, first_kind, next) }
+}
+
+spec fn Offsets.has_branch(
+  self,
+  row: Int,
+  at: Int,
+  choice: Choice,
+  first_kind: Int,
+  next: [Entrance],
+) -> Bool {
+  entrance = next.get(next.size - 1 - choice.shape) else return false
+  link = @links.get(row + first_kind + choice.shape) else return false
+  branch = @branches.get(at) else return false
+  higher = @higher_ways.get(branch.higher) else return false
+  link.branch == at
+    and link.next_row == entrance.row
+    and branch.next == entrance.node
+    and branch.kind == first_kind + choice.shape
+    and is_made_from(branch, higher, choice)
+}
+
+// Whether an entry of a guide is the first branch, from `first` on, that ends after this number.
+spec fn is_entry(branches: [Branch], first: Int, found: Int, number: Int) -> Bool {
+  0 <= first <= found < branches.size
+    and number < branches[found].end
+    and every earlier in first..found { branches[earlier].end <= number }
+}
+
+spec fn Offsets.has_guide(self, node: Node, first: Int) -> Bool {
+  last = @branches.last() else return false
+  every entry in 0..shifted(last.end - 1, node.shift) + 1 {
+    @guides.get(node.guide + entry) is some(found)
+      and is_entry(@branches, first, found, unshifted(entry, node.shift))
+  }
+}
+
+spec fn Offsets.has_node(
+  self,
+  entrance: Entrance,
+  choices: [Choice],
+  first_kind: Int,
+  next: [Entrance],
+) -> Bool {
+  opaque
+
+  first = @branches.size - choices.size
+  @has_branches(entrance.row, first, choices, first_kind, next) and @has_guide(entrance.node, first)
+}
+
+proof fn node_leads(
+  offsets: Offsets,
+  entrance: Entrance,
+  choices: [Choice],
+  next_nodes: [Entrance],
+  number: Int,
+  at: Int,
+) {
+  spec game = offsets.game
+  spec (left, first_kind) = (left_for(game, number, at), game.kind(game.deck.group_at(at), 0))
+
+  require is_number(game, number), 0 <= at < game.size(), 0 <= left < next_nodes.size
+  require has_choice(game, number, at, choices), is_rising(choices)
+  require offsets.has_node(entrance, choices, first_kind, next_nodes[..left + 1])
+  require offsets.are_nodes(next_nodes, at + 1, game.shapes.count)
+
+  claim offsets.leads(entrance, number, at)
+
+  (next, first) = (next_nodes[..left + 1], offsets.branches.size - choices.size)
+  unfold offsets.has_node(entrance, choices, first_kind, next)
+  unfold has_choice(game, number, at, choices)
+  numbers.step_of_number(game, number, at)
+  (own, rest) = (choice_for(game, number, at, choices), 2 * rest_for(game, number, at))
+  prove offsets.has_branch(entrance.row, first + own, choices[own], first_kind, next)
+  prove offsets.has_branch(entrance.row, first, choices[0], first_kind, next)
+  prove every b in first..offsets.branches.size {
+    branch = offsets.branches[b]
+    rest >= 0
+      and (branch.end <= rest) == (b < first + own)
+      and (b >= first + own or at < game.size() - 1 or branch.end == 0)
+      and (b != first + own
+        or is_branch_for(game, number, at, branch, offsets.higher_ways[branch.higher]))
+  } by {
+    branch = offsets.branches[b]
+    prove offsets.has_branch(entrance.row, b, choices[b - first], first_kind, next)
+    branch_is_in_place(
+      game,
+      number,
+      at,
+      branch,
+      offsets.higher_ways[branch.higher],
+      choices[b - first],
+    )
+  }
+
+  prove offsets.guides_to(entrance.node, first + own, number, at) by {
+    wanted = if at == game.size() - 1 { 0 } else { rest }
+    last = offsets.branches[offsets.branches.size - 1].end - 1
+    guides.entry_is_in_range(wanted, last, entrance.node.shift)
+    entry = shifted(wanted, entrance.node.shift)
+    prove offsets.guides.get(entrance.node.guide + entry) is some(found)
+      and is_entry(offsets.branches, first, found, unshifted(entry, entrance.node.shift))
+  }
+
+  unfold offsets.are_nodes(next_nodes, at + 1, game.shapes.count)
+  prove offsets.leads(next_nodes[left_for(game, number, at + 1)], number, at + 1)
+  unfold offsets.leads(entrance, number, at)
+}
+
+// What the loop over a position's nodes needs, once it has made one or had none to make.
+proof fn adding_node(
+  offsets: Offsets,
+  at: Int,
+  rows: [List<Choice>],
+  left: Int,
+  before: [Entrance],
+  after: [Entrance],
+  next_nodes: [Entrance],
+) {
+  spec game = offsets.game
+  spec first_kind = game.kind(game.deck.group_at(at), 0)
+
+  require game.count() <= max_count, 0 <= at < game.size(), has_choices(game, at, rows)
+  require 0 <= left < rows.size,
+    before.size == rows.size,
+    after.size == rows.size,
+    next_nodes.size == rows.size
+  require offsets.are_nodes(before, at, left),
+    offsets.are_nodes(next_nodes, at + 1, game.shapes.count)
+  require every other in 0..left { after[other] == before[other] }
+  require rows[left].is_empty()
+    or offsets.has_node(after[left], rows[left], first_kind, next_nodes[..left + 1])
+
+  claim offsets.are_nodes(after, at, left + 1)
+
+  unfold offsets.are_nodes(before, at, left)
+  prove every number in 0..game.count() {
+    left_for(game, number, at) != left or offsets.leads(after[left], number, at)
+  } by {
+    if left_for(game, number, at) == left {
+      census.finding_choice(game, number, at, rows)
+      census.rows_rise(game, at, rows)
+      node_leads(offsets, after[left], rows[left], next_nodes, number, at)
+    }
+  }
+
+  unfold offsets.are_nodes(after, at, left + 1)
+}
+
+proof fn first_node_leads(before: Offsets, after: Offsets, nodes: [Entrance]) {
+  spec game = before.game
+
+  require game.count() <= max_count, before.are_nodes(nodes, 0, game.shapes.count)
+  require after.extends(before),
+    nodes.size == game.shapes.count,
+    after.first == nodes[nodes.size - 1]
+
+  claim after.is_right()
+
+  still_are_nodes(before, after, nodes, 0, game.shapes.count)
+  unfold after.are_nodes(nodes, 0, game.shapes.count)
+  prove every number in 0..game.count() { after.leads(after.first, number, 0) } by {
+    numbers.ends_of_number(game, number)
+  }
+
+  unfold after.is_right()
+}
+
+// The entrance that a number's path comes to at a position.
+spec fn Offsets.entrance_for(self, number: Int, at: Int) -> Entrance {
+  opaque
+
+  if at <= 0 { return @first }
+  row = @entrance_for(number, at - 1).row
+  link = @links.get(row + kind_at(@game, number, at - 1)) else return @first
+  branch = @branches.get(link.branch) else return @first
+  Entrance { row: link.next_row, node: branch.next }
+}
+
+// All that a loop needs to know about one position.
+proof fn following_number(offsets: Offsets, number: Int, at: Int) {
+  spec game = offsets.game
+
+  require offsets.is_right(), 0 <= number < game.count(), 0 <= at < game.size()
+
+  spec entrance = offsets.entrance_for(number, at)
+  claim offsets.entrance_for(number, 0) == offsets.first
+  claim offsets.links.get(entrance.row + kind_at(game, number, at)) is some(link)
+    and offsets.branches.get(link.branch) is some(branch)
+    and offsets.higher_ways.get(branch.higher) is some(higher)
+    and is_branch_for(game, number, at, branch, higher)
+    and offsets.guides_to(entrance.node, link.branch, number, at)
+    and offsets.entrance_for(number, at + 1) == Entrance { row: link.next_row, node: branch.next }
+  claim offsets.leads(offsets.entrance_for(number, at + 1), number, at + 1)
+
+  unfold offsets.entrance_for(number, 0)
+  if at == 0 { unfold offsets.is_right() } else { following_number(offsets, number, at - 1) }
+  unfold offsets.leads(entrance, number, at)
+  unfold offsets.entrance_for(number, at + 1)
+}
