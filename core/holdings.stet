@@ -7,9 +7,16 @@
 //
 //   early index + late index * the number of early holdings
 
-import ./counts { choose, times }
+import ./counts { as_count, binomial, choose, times }
 import ./decks { Deck, short_ranks }
+import ./math/dealing { is_left }
+import ./math/guides { starts_with }
+import ./math/paths { Game }
+import ./math/sets { are_apart, count_below, is_within, set_index }
+import ./math/spreading { has_gap, is_spread, is_spread_to }
 import ./shapes { Shapes }
+
+part proofs/holdings
 
 // A deal has no lists if it's beyond either of these, or has a suit that isn't short. So they take
 // at most 256 KB, and a position in them fits in 16 bits.
@@ -22,75 +29,191 @@ pub data Pair { first: u16, second: u16 }
 pub inline fn Pair.size(self) -> Int { (@first | @second).count_ones() }
 
 // Where a kind's holdings are in `pairs`.
-pub data Lists { early_start: Int, early_count: Int, late_start: Int, late_count: Int }
+pub data Lists {
+  early: Deal,
+  early_start: Int,
+  early_count: Int,
+  late: Deal,
+  late_start: Int,
+  late_count: Int,
+}
 
-pub data Holdings { pairs: List<Pair> = [], lists: List<Lists> = [] }
+pub data Holdings { game: ProofOnly<Game>, pairs: List<Pair> = [], lists: List<Lists> = [] }
 
 // The holdings of a suit with this many ranks, and this many cards from each of two rounds.
-data Deal { ranks: Int, first: Int, second: Int }
+pub data Deal { ranks: Int, first: Int, second: Int }
 
 fn Deal.count(self) -> Int {
+  claim result == as_count(@exact_count())
+
+  proof counts.product_as_count(binomial(@ranks, @first), binomial(@ranks - @first, @second))
   times(choose(@ranks, @first), choose(@ranks - @first, @second))
 }
 
 // Returns none if the lists would be too large.
 pub fn Holdings.of(deck: Deck, shapes: Shapes) -> Holdings? {
-  if shapes.rounds.size > max_listed_rounds { return none }
+  spec game = Game { deck, shapes }
+  claim if result is some(holdings) { holdings.game == game and holdings.is_right() }
+
+  group_ranks = deck.ranks_of_groups()
+  if shapes.rounds.size > max_listed_rounds or group_ranks.any(ranks => ranks > short_ranks) {
+    return none
+  }
 
   // Kinds share lists, and nothing is listed until it's known that all of them fit.
-  var holdings = Holdings {}, starts = Map<Deal, Int>(), size = 0
-  for suits in deck.groups() {
-    ranks = deck.suits[suits[0]].ranks()
-    if ranks > short_ranks { return none }
-    for shape in 0..shapes.count {
-      var cards = [0; max_listed_rounds]
-      for at, round in shapes.rounds { cards[at] = round.cards_in(shape) }
-      early = Deal { ranks, first: cards[0], second: cards[1] }
-      late = Deal { ranks: ranks - cards[0] - cards[1], first: cards[2], second: cards[3] }
-      for deal in [early, late] {
-        if starts.has(deal) { continue }
-        starts[deal] = size
-        size += deal.count()
-        if size > max_entries { return none }
-      }
+  var lists = List<Lists>(), plan = Plan {}
+  for group, ranks in group_ranks {
+    invariant lists.size == game.kind(group, 0) and plan.is_for(game, lists)
 
-      holdings.lists.push(Lists {
-        early_start: starts.get(early) else panic("it was just added"),
+    for shape in 0..shapes.count {
+      invariant lists.size == game.kind(group, shape) and plan.is_for(game, lists)
+
+      early = Deal.of(shapes, ranks, shape, 0)
+      late = Deal.of(shapes, ranks - early.first - early.second, shape, 2)
+      lists.push(Lists {
+        early,
+        early_start: try plan.start_of(early),
         early_count: early.count(),
-        late_start: starts.get(late) else panic("it was just added"),
+        late,
+        late_start: try plan.start_of(late),
         late_count: late.count(),
       })
+
+      proof {
+        index_splits(group, shape, shapes.count)
+        unfold are_lists_for(game, lists.size - 1, lists[lists.size - 1])
+      }
     }
   }
 
-  holdings.pairs.reserve(size)
-  for deal, _ in starts { holdings.add_list(deal) }
-  holdings
+  Holdings { game: proof_only(game), pairs: plan.list_pairs(), lists }
 }
 
-fn Holdings.add_list(edit self, deal: Deal) {
-  if deal.count() == 0 { return }
-  each_set(deal.ranks - deal.first, deal.second, places => {
-    each_set(deal.ranks, deal.first, first => {
-      // Adding bits to themselves moves them up one, to open a gap at each of the first cards.
-      var second = places, left = first
-      while left != 0 and second != 0 {
-        second += second & ~((left - 1) & ~left)
-        left &= left - 1
-      }
+// What a shape has from this round and the next.
+fn Deal.of(shapes: Shapes, ranks: Int, shape: Int, round: Int) -> Deal {
+  claim is_deal(result, shapes, ranks, shape, round)
 
-      @pairs.push(Pair { first: u16(first), second: u16(second) })
-    })
-  })
+  first = shapes.rounds.get(round)?.cards_in(shape) else 0
+  second = shapes.rounds.get(round + 1)?.cards_in(shape) else 0
+  Deal { ranks, first, second }
 }
 
-// Visits each set of `size` ranks, in the order of their indexes, which is the order of their bits.
-inline fn each_set(ranks: Int, size: Int, visit: fn(Int)) {
-  var set = (1 << size) - 1
-  while set < 1 << ranks {
-    visit(set)
-    if set == 0 { return }
-    carried = set + (set & -set)
-    set = carried | ((set ^ carried) >> (set.trailing_zeros() + 2))
+// The deals that need lists, and where each list will start and the last will end.
+type Plan { deals: List<Deal> = [], starts: List<Int> = [0] }
+  claim @starts.size == @deals.size + 1 and @starts[0] == 0
+  claim every at, deal in @deals {
+    deal.ranks <= short_ranks
+      and deal.exact_count() <= max_entries
+      and @starts[at + 1] == @starts[at] + deal.exact_count()
   }
+
+// Returns none if there's no room for the list.
+fn Plan.start_of(edit self, deal: Deal) -> Int? {
+  proved require deal.ranks <= short_ranks
+
+  claim starts_with(@deals, old @deals) and starts_with(@starts, old @starts)
+  claim if result is some(start) { @has(deal, start) }
+
+  if @deals.find(deal) is some(at) { return @starts[at] }
+  start = @starts[@deals.size]
+  if deal.count() > max_entries - max(start, 0) { return none }
+  @deals.push(deal)
+  @starts.push(start + deal.count())
+  start
+}
+
+fn Plan.list_pairs(self) -> List<Pair> {
+  claim every at, deal in @deals { is_listed(result, @starts[at], deal) }
+
+  var pairs = List<Pair>()
+  pairs.reserve(@starts[@deals.size])
+  for at, deal in @deals {
+    invariant pairs.size == @starts[at]
+    invariant every done in 0..at { is_listed(pairs, @starts[done], @deals[done]) }
+
+    spec before = pairs
+    add_list(deal, edit pairs)
+    prove every done in 0..at { is_listed(pairs, @starts[done], @deals[done]) } by {
+      still_listed(before, pairs, @starts[done], @deals[done])
+    }
+  }
+
+  pairs
+}
+
+fn add_list(deal: Deal, edit pairs: List<Pair>) {
+  proved require deal.ranks <= short_ranks and deal.exact_count() <= max_entries
+
+  spec start = (old pairs).size
+  claim starts_with(pairs, old pairs) and pairs.size == start + deal.exact_count()
+  claim is_listed(pairs, start, deal)
+
+  if deal.count() == 0 { return }
+  firsts = list_sets(deal.ranks, deal.first)
+  for high, places in list_sets(deal.ranks - deal.first, deal.second) {
+    invariant starts_with(pairs, old pairs) and pairs.size == start + high * firsts.size
+    invariant every at in start..pairs.size { is_pair(deal, at - start, pairs[at]) }
+
+    for low, first in firsts {
+      invariant starts_with(pairs, old pairs) and pairs.size == start + high * firsts.size + low
+      invariant every at in start..pairs.size { is_pair(deal, at - start, pairs[at]) }
+
+      second = u16(spread(u64(places), u64(first)))
+      proof spread_makes_pair(deal, first, places, second, low, high)
+      pairs.push(Pair { first, second })
+    }
+  }
+}
+
+// Adding bits to themselves moves them up one, to open a gap at each rank that's taken.
+inline fn spread(places: u64, taken: u64) -> u64 {
+  claim is_spread(result, places, taken)
+
+  proof spreading.nothing_spreads(taken)
+  if places == 0 { return 0 }
+  var set = places, left = taken
+  spec var from = 0
+  proof dealing.all_are_left(taken)
+  proof spreading.no_gaps_yet(places, taken)
+  while left != 0 {
+    invariant is_left(left, taken, from) and is_spread_to(set, places, taken, from)
+
+    proof opening_lowest(set, places, taken, left, from)
+    spec from = left.trailing_zeros() + 1
+    set += set & ~((left - 1) & ~left)
+    left &= left - 1
+  }
+
+  proof opening_lowest(set, places, taken, left, from)
+  set
+}
+
+// Lists each set of `size` ranks, in the order of their indexes, which is the order of their bits.
+fn list_sets(ranks: Int, size: Size) -> List<u16> {
+  proved require size <= ranks <= short_ranks
+
+  decreases size
+
+  claim result.size == binomial(ranks, size)
+  claim every index, set in result { is_set(u64(set), 0, ranks, size, index) }
+
+  proof empty_set(0, ranks)
+  if size == 0 { return [0] }
+  var listed = List<u16>()
+  lower_sets = list_sets(ranks - 1, size - 1)
+  for top in size - 1..ranks {
+    invariant listed.size == binomial(top, size)
+    invariant every index, set in listed { is_set(u64(set), 0, ranks, size, index) }
+
+    proof counts.binomial_is_small(top, size - 1)
+    for at, lower in lower_sets[..choose(top, size - 1)] {
+      invariant listed.size == binomial(top, size) + at
+      invariant every index, set in listed { is_set(u64(set), 0, ranks, size, index) }
+
+      proof adding_highest(u64(lower), ranks, size, at, top)
+      listed.push(u16(u64(lower) | (u64(1) << top)))
+    }
+  }
+
+  listed
 }

@@ -65,7 +65,7 @@ pub fn Segments.of(
 ) -> Segments? {
   if deck.first_bit(deck.suits.size - 1) > 48 { return none }
   first_bits = deck.sorted_suits().map(suit => u8(deck.first_bit(suit)))
-  Holdings { pairs, lists } = take holdings
+  Holdings { game: _, pairs, lists } = take holdings
 
   last = census.positions[census.positions.size - 1]
   has_late_cards = last.choices.any(choices => choices.any(choice => {

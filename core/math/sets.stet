@@ -60,6 +60,12 @@ pub proof fn adding_bit(set: u64, rank: Int) {
   } by bits
 }
 
+pub proof fn below_power(set: u64, ranks: Int) {
+  require 0 <= ranks < 64
+
+  claim (set < u64(1) << ranks) == is_within(set, ranks) by bits
+}
+
 pub proof fn same_set(a: u64, b: u64) {
   claim if every k in 0..64 { has_bit(a, k) == has_bit(b, k) } { a == b } by bits
 }

@@ -62,6 +62,17 @@ pub proof fn binomial_grows(low: Int, high: Int, k: Int) {
   if low < high { binomial_grows(low, high - 1, k) }
 }
 
+pub proof fn binomial_is_small(n: Int, k: Int) {
+  require 0 <= n <= count_bits
+
+  claim binomial(n, k) <= 1 << n
+
+  if n > 0 {
+    binomial_is_small(n - 1, k)
+    binomial_is_small(n - 1, k - 1)
+  }
+}
+
 // A group either has the last thing, or is made from the others.
 pub proof fn multisets_split(n: Int, k: Int) {
   require n >= 1, k >= 1
