@@ -16,7 +16,7 @@ import ./counts { Count, as_count, choose_with_repeats, max_count, multisets, pl
 import ./decks { Deck, max_suits }
 import ./math/numbers { index_for, is_number, left_for, rest_for, shape_for }
 import ./math/paths { Game, first_value, top_value }
-import ./math/polynomials { item, polynomial }
+import ./math/polynomials { difference, item, polynomial }
 import ./shapes { Shapes }
 
 part proofs/census
@@ -292,15 +292,47 @@ pub fn Choice.size(self) -> Count {
 }
 
 // Whether each holding has as many ways as the next, since no later suit can have the same shape.
-pub fn Choice.is_straight(self) -> Bool { @holdings > 1 and @ways[1..].all(ways => ways == 0) }
+pub fn Choice.is_straight(self) -> Bool {
+  claim if result { @holdings > 1 and @is_line() }
 
-// Visits the number of ways to finish the hand with a lower key here, for each holding in turn.
-pub inline fn Choice.each_start(self, visit: fn(Count)) {
+  if @holdings <= 1 or @ways[1..].any(ways => ways != 0) { return false }
+  proof choice_is_line(self)
+  true
+}
+
+// Gives the number of ways to finish the hand with a lower key here, for each holding in turn.
+pub type Starts {
+  pub readonly choice: ProofOnly<Choice>,
+  pub readonly index: Size,
+  start: Count,
   // The first of these becomes the holding's own ways, and the rest are its differences.
-  var sizes = copy @ways, start = @offset
-  for _ in 0..@holdings {
-    visit(start)
-    for at in reverse 1..max_suits { sizes[at - 1] += sizes[at] }
-    start += sizes[0]
+  sizes: [Count; max_suits],
+}
+  claim @start == @choice.start(@index)
+  claim every t in 0..max_suits { @sizes[t] == difference(@choice.ways, t, @index) }
+
+pub fn Choice.starts(self) -> Starts {
+  claim result.choice == self and result.index == 0
+
+  proof polynomials.first_differences(@ways)
+  Starts { choice: proof_only(self), index: 0, start: @offset, sizes: @ways }
+}
+
+pub inline fn Starts.next(edit self) -> Count {
+  claim result == @choice.start(old @index)
+  claim @choice == old @choice and @index == old @index + 1
+
+  start = @start
+  proof polynomials.next_differences(@choice.ways, @index + 1)
+  for at in reverse 1..max_suits {
+    invariant every t in 0..max_suits {
+      @sizes[t] == difference(@choice.ways, t, if t >= at - 1 { @index + 1 } else { @index })
+    }
+
+    @sizes[at - 1] += @sizes[at]
   }
+
+  @start += @sizes[0]
+  @index += 1
+  start
 }

@@ -3,25 +3,50 @@
 // The method is that of ranking.stet and offsets.stet. But a key takes only 32 bits, so all four
 // fit in one vector, and most of what those files work out for each hand is looked up.
 
-import ./census { Census, Choice }
-import ./counts { Count }
-import ./decks { Cards, Deck, max_cards, short_ranks }
-import ./holdings { Holdings }
-import ./keys { Order, tag_for }
+import ./census { Census, Choice, choice_for, has_choice, has_choices, is_in_place, is_rising }
+import ./counts { Count, max_count, too_many }
+import ./decks { Cards, Deck, is_span, max_cards, max_suits, short_ranks }
+import ./holdings { Holdings, Pair, cards_in_round, is_early, is_listed }
+import ./keys { Order, is_order_of, tag_at, tag_for }
+import ./math/dealing { index_so_far, is_left, place_in, shape_so_far }
+import ./math/guides { starts_with }
+import ./math/hands { dealt_before, holding, is_hand, number_of, values_of }
+import ./math/numbers { index_for, is_number, kind_at, left_for, rest_for }
+import ./math/paths { Game }
+import ./math/sets { count_below, set_index }
+import ./math/sorting { comes_before }
+import ./math/suits { card_weight, last_unit }
 import ./ranking { ShortSet, short_sets, weight }
 import ./shapes { Shapes }
 
-// A key has 8 bits for its kind, 21 for its index and 3 for its tag. Its kind has the group in its
-// high bits, and the shape in its low ones.
+part proofs/four_suits
+part proofs/pair_keys
+part proofs/shares
+
+// A key has 8 bits for its kind, 21 for its index and 3 for its tag.
 type Key = u32
 type Keys = [Key; 4]
 const max_kinds = 256
 const max_holdings = 1 << 21
 type Kind = Int where 0 <= it < max_kinds
 
-fn key_of(kind: Int, index: Int, tag: Int = 0) -> Key { u32((kind << 24) | (index << 3) | tag) }
-inline fn kind_of(key: Key) -> Int { Int(key >> 24) }
-inline fn index_of(key: Key) -> Int { Int((key >> 3) & (max_holdings - 1)) }
+fn key_of(kind: Int, index: Int, tag: Int = 0) -> Key {
+  claim result == exact_key(kind, index, tag)
+
+  u32((kind * max_holdings + index) * max_suits + tag)
+}
+
+inline fn kind_of(key: Key) -> Int {
+  claim result == key / max_suits / max_holdings
+
+  Int(key >> 24)
+}
+
+inline fn index_of(key: Key) -> Int {
+  claim result == key / max_suits % max_holdings
+
+  Int((key >> 3) & (max_holdings - 1))
+}
 
 // A deal goes without any table that would have more entries than this.
 const max_entries = 1 << 16
@@ -29,12 +54,20 @@ const max_entries = 1 << 16
 const row_size = 16
 
 // The key of each set of cards in the first round.
-const first_round_keys = keys_of_sets()
+const first_round = keys_of_sets()
 
-fn keys_of_sets() -> [Key; 1 << short_ranks] {
+type SetKeys { keys: [Key; 1 << short_ranks] }
+  claim every set, key in @keys { key == key_of_set(u64(set)) }
+
+fn keys_of_sets() -> SetKeys {
   var keys = [u32(0); 1 << short_ranks]
-  for set, index in short_sets.indexes { keys[set] = key_of(set.count_ones(), index) }
-  keys
+  for set, index in short_sets.indexes {
+    invariant every done in 0..set { keys[done] == key_of_set(u64(done)) }
+
+    keys[set] = key_of(u64(set).count_ones(), index)
+  }
+
+  SetKeys { keys }
 }
 
 data SuitFacts { first_bit: Int where 0 <= it < max_cards = 0, ranks: ShortSet = 0 }
@@ -51,19 +84,29 @@ data CardFacts {
 // line has one start and a mask of 0, and any other polynomial has all its values listed.
 data Branch { ways: u32 = 0, start: u16 = 0, mask: u16 = 0, next_row: i32 = 0 }
 
+// Each node has a row, with a branch for each kind from its first to its last.
+type Shares {
+  game: ProofOnly<Game>,
+  first_row: i32 = 0,
+  branches: List<Branch> = [],
+  starts: List<Count> = [],
+}
+
 // The key of what a suit holds in the first two rounds is at the first set's row plus the second
 // set's column.
 type PairKeys {
   // Every suit has this many ranks.
   ranks: Int where 1 <= it <= short_ranks,
   suit_0: ShortSet,
-  places: Box<[GridPlace; 1 << short_ranks]>,
+  places: Box<Places>,
   keys: List<Key>,
 }
 
 data GridPlace { row: u16 = 0, column: u16 = 0 }
+type Places = [GridPlace; 1 << short_ranks]
 
 pub type FourSuits {
+  pub readonly game: ProofOnly<Game>,
   suits: [SuitFacts; 4] = [SuitFacts {}; 4],
   empty_keys: Keys = [0; 4],
   cards: [CardFacts; max_cards] = [CardFacts {}; max_cards],
@@ -73,154 +116,362 @@ pub type FourSuits {
   weights: List<Key> = [],
   // The keys of two rounds' cards, if they're worth a table.
   pairs: PairKeys? = none,
-  // Each node has a row, with a branch for each kind from its first to its last.
-  first_row: i32 = 0,
-  branches: List<Branch> = [],
-  starts: List<Count> = [],
+  shares: Shares,
 }
 
 // Takes the part of a census that's reached. Returns none for another sort of deck, or if the keys
 // or the tables would be too large.
 pub fn FourSuits.of(deck: Deck, shapes: Shapes, census: Census, holdings: Holdings?) -> FourSuits? {
-  if deck.suits.size != 4 or deck.suits.any(suit => suit.ranks() > short_ranks) { return none }
-  groups = deck.groups()
-  group_kinds = 1 << shapes.whole().bit_width()
-  if shapes.rounds.size > 4 or groups.size * group_kinds > max_kinds { return none }
+  spec game = Game { deck, shapes }
 
-  var tables = FourSuits {}
-  for at, round in shapes.rounds { tables.units[at] = Kind.of(round.unit) else return none }
-  for group, suits in groups {
-    ranks = deck.suits[suits[0]].ranks()
-    if not tables.add_weights(shapes, ranks, group * group_kinds) { return none }
-    for suit in suits { tables.add_suit(deck, suit, group * group_kinds) }
+  proved require census.game == game and census.is_right()
+  proved require if holdings is some(listed) { listed.game == game and listed.is_right() }
+
+  claim if result is some(tables) { tables.game == game and tables.is_right() }
+
+  if deck.suits.size != 4 or deck.suits.any(suit => suit.ranks() > short_ranks) { return none }
+  if shapes.rounds.size > 4 or deck.groups().size * shapes.count > max_kinds { return none }
+
+  var units: [Kind; 4] = [0; 4]
+  for at, round in shapes.rounds {
+    invariant every done in 0..at { units[done] == shapes.unit(done) }
+
+    units[at] = try Kind.of(round.unit)
   }
 
-  if holdings is some(listed) { tables.pairs = PairKeys.of(deck, shapes, listed) }
-  if not tables.add_branches(shapes, census, group_kinds) { return none }
+  var tables = FourSuits {
+    game: proof_only(game),
+    units,
+    weights: try list_weights(deck, shapes),
+    pairs: if holdings is some(listed) { PairKeys.of(deck, shapes, listed) } else { none },
+    shares: try Shares.of(shapes, census),
+  }
+
+  for suit in 0..4 {
+    invariant tables.game == game and tables.has_tables() and tables.has_suits_below(suit)
+
+    tables.add_suit(deck, suit, deck.group_for(suit) * shapes.count)
+  }
+
+  proof { unfold tables.is_right() }
   tables
 }
 
 fn FourSuits.add_suit(edit self, deck: Deck, suit: Int, empty_kind: Int) {
+  proved require deck == @game.deck and @has_tables() and 0 <= suit < 4 and @has_suits_below(suit)
+  proved require empty_kind == @game.kind(deck.group_of(suit), 0)
+
+  claim @game == old @game and @has_tables() and @has_suits_below(suit + 1)
+
   (first_bit, cards) = (deck.first_bit(suit), deck.cards_of(suit))
   @suits[suit] = SuitFacts { first_bit, ranks: cards >> first_bit }
   @empty_keys[suit] = key_of(empty_kind, 0, tag_for(suit))
+  proof {
+    decks.suits_are_in_order(deck)
+    sets.parts_of_span(cards, first_bit, deck.end(suit), first_bit)
+    unfold are_suit_facts(@game, suit, @suits[suit], @empty_keys[suit])
+  }
+
   for card in first_bit..first_bit + deck.suits[suit].ranks() {
+    invariant every done in 0..card { are_card_facts(@game, done, @cards[done]) }
+
     lower = cards & ((u64(1) << card) - 1)
     @cards[card] = CardFacts { suit: u32(suit), empty_kind, whole_suit: cards, lower }
+    proof {
+      sets.parts_of_span(cards, first_bit, deck.end(suit), card)
+      prove deck.suit_of(card) == suit
+      unfold are_card_facts(@game, card, @cards[card])
+    }
   }
 }
 
-// Returns whether every index fits.
-fn FourSuits.add_weights(edit self, shapes: Shapes, ranks: Int, empty_kind: Int) -> Bool {
-  @weights.grow_to((empty_kind + shapes.count) * row_size, 0)
-  for shape in 1..shapes.count {
-    holdings = shapes.holdings(shape, ranks)
-    if holdings > max_holdings { return false }
-    round = shapes.rounds[shapes.last_round(shape) else continue]
-    for place in 0..ranks {
-      ways = weight(shapes, ranks, shape, place)
-      if ways >= holdings { break }
-      @weights[(empty_kind + shape) * row_size + place] = key_of(round.unit, ways)
+// Returns none unless every index fits.
+fn list_weights(deck: Deck, shapes: Shapes) -> List<Key>? {
+  spec game = Game { deck, shapes }
+  claim if result is some(weights) {
+    are_weights(game, weights, game.kind(game.deck.group_count(), 0))
+  }
+
+  var weights = List<Key>()
+  for group, ranks in deck.ranks_of_groups() {
+    invariant are_weights(game, weights, game.kind(group, 0))
+
+    for shape in 0..shapes.count {
+      invariant are_weights(game, weights, game.kind(group, shape))
+
+      row = try weights_for(shapes, ranks, shape)
+      spec before = weights
+      weights.extend(row)
+      proof adding_row(game, before, row, weights, group, shape)
     }
   }
 
-  true
+  weights
+}
+
+fn weights_for(shapes: Shapes, ranks: Int, shape: Int) -> [Key; row_size]? {
+  claim if result is some(row) { is_row(shapes, ranks, shape, row) }
+
+  holdings = shapes.holdings(shape, ranks)
+  if holdings > max_holdings { return none }
+  unit = if shapes.last_round(shape) is some(round) { shapes.rounds[round].unit } else { 0 }
+  proof { unfold last_unit(shapes, shape) }
+  var row = [u32(0); row_size]
+  for place in 0..min(ranks, row_size) {
+    invariant every done in 0..place { is_weight(shapes, ranks, shape, done, row[done]) }
+
+    ways = weight(shapes, ranks, shape, place)
+    if ways < holdings { row[place] = key_of(unit, ways) }
+  }
+
+  row
 }
 
 // Returns none if there would be no gain, as one card is as quick to weigh as to look up.
 fn PairKeys.of(deck: Deck, shapes: Shapes, holdings: Holdings) -> PairKeys? {
+  spec game = Game { deck, shapes }
+
+  proved require holdings.game == game and holdings.is_right()
+
+  claim if result is some(pairs) { pairs.is_for(game) }
+
   [first, second, ..] = shapes.rounds else return none
   ranks = deck.suits[0].ranks()
   if second.size <= 1 or deck.suits.any(suit => suit.ranks() != ranks) { return none }
+  if ranks > short_ranks { return none }
 
-  var places = Box.of([GridPlace {}; 1 << short_ranks]), columns = 0, size = 0
-  for set in 0..1 << ranks {
-    if set.count_ones() > second.size { continue }
-    places.value[set].column = u16(columns)
-    columns += 1
-  }
-
-  for set in 0..1 << ranks {
-    if set.count_ones() > first.size { continue }
-    if size + columns > max_entries { return none }
-    places.value[set].row = u16(size)
-    size += columns
-  }
-
+  var places = Box.of([GridPlace {}; 1 << short_ranks])
+  size = try lay_out(edit places.value, ranks, first.size, second.size)
   var keys = List.filled(size, u32(0))
-  for shape, lists in holdings.lists[..second.unit * (second.size + 1)] {
+  proof no_keys_yet(game, ranks, places.value, keys)
+  for shape in 0..second.unit * (second.size + 1) {
+    invariant has_keys_below(shapes, ranks, places.value, keys, shape, 0)
+
+    lists = holdings.lists[shape]
     for index, pair in holdings.pairs[lists.early_start..][..lists.early_count] {
+      invariant has_keys_below(shapes, ranks, places.value, keys, shape, index)
+
+      spec before = keys
       at = Int(places.value[pair.first].row) + Int(places.value[pair.second].column)
       keys[at] = key_of(shape, index)
+      proof adding_key(holdings, ranks, places.value, before, keys, shape, index)
     }
+
+    proof ending_shape(holdings, ranks, places.value, keys, shape)
   }
 
   PairKeys { ranks, suit_0: deck.cards_of(0), places, keys }
 }
 
-// Returns whether they fit.
-fn FourSuits.add_branches(edit self, shapes: Shapes, census: Census, group_kinds: Int) -> Bool {
-  // This works from the last row back. The last position has none, as its share is its index.
-  var next_rows = List.filled(shapes.count, i32(0))
-  for position in reverse census.positions[..3] {
-    var rows = List.filled(shapes.count, i32(0))
-    for left, choices in position.choices {
-      lowest = choices.first() else continue
-      shape_0 = @branches.size - lowest.shape
-      rows[left] = i32(shape_0 - position.group * group_kinds)
-      for choice in choices {
-        branch = @branch_for(choice, next_rows[left - choice.shape]) else return false
-        @branches.grow_to(shape_0 + choice.shape, Branch {})
-        @branches.push(branch)
-      }
-    }
+// Gives a row and a column to each set that has few enough cards. Returns the size of the grid, or
+// none if it's too large.
+fn lay_out(edit places: Places, ranks: Int, first_size: Int, second_size: Int) -> Size? {
+  proved require 0 <= ranks <= short_ranks
 
-    next_rows = rows
+  claim if result is not none { is_grid(places, 1 << ranks, first_size, second_size) }
+
+  var columns: Size = 0, size: Size = 0
+  for set in 0..1 << ranks {
+    invariant has_columns(places, set, second_size, columns)
+
+    if set.count_ones() > second_size { continue }
+    places[set].column = u16(columns)
+    columns += 1
   }
 
-  @first_row = next_rows[shapes.whole()]
-  true
+  for set in 0..1 << ranks {
+    invariant has_columns(places, 1 << ranks, second_size, columns)
+    invariant has_rows(places, set, first_size, columns, size)
+
+    if set.count_ones() > first_size { continue }
+    if size + columns > max_entries { return none }
+    places[set].row = u16(size)
+    size += columns
+  }
+
+  proof rows_and_columns_make_grid(places, 1 << ranks, first_size, second_size, columns, size)
+  size
 }
 
-fn FourSuits.branch_for(edit self, choice: Choice, next_row: i32) -> Branch? {
-  start = try u16.of(@starts.size)
-  if choice.is_straight() {
-    @starts.push(choice.offset)
-    return Branch { ways: try u32.of(choice.ways[0]), start, next_row }
+// Returns none if they don't fit.
+fn Shares.of(shapes: Shapes, census: Census) -> Shares? {
+  proved require census.is_right() and shapes == census.game.shapes and census.game.size() == 4
+
+  claim if result is some(shares) { shares.game == census.game and shares.is_right() }
+
+  // This works from the last row back. The last position has none, as its share is its index.
+  var shares = Shares { game: census.game }, rows = List.filled(shapes.count, i32(0))
+  proof nothing_to_lead(shares, rows, 3, shapes.count)
+  for at, position in reverse census.positions[..3] {
+    invariant shares.game == census.game
+    invariant rows.size == shapes.count and shares.are_rows(rows, at, shapes.count)
+
+    first_kind = position.group * shapes.count
+    rows = try shares.add_rows(proof_only(at), position.choices, first_kind, rows)
   }
 
-  if @starts.size + choice.holdings > max_entries { return none }
-  choice.each_start(first => @starts.push(first))
-  Branch { start, mask: u16.max_value(), next_row }
+  spec before = shares
+  shares.first_row = rows[shapes.whole()]
+  proof first_row_leads(before, shares, rows)
+  shares
+}
+
+// Returns a position's row for each shape that can be left. `first_kind` is the kind of shape 0.
+fn Shares.add_rows(
+  edit self,
+  at: ProofOnly<Int>,
+  all_choices: [List<Choice>],
+  first_kind: Int,
+  next_rows: [i32],
+) -> List<i32>? {
+  proved require @game.count() <= max_count and 0 <= at < 3 and @game.size() == 4
+  proved require has_choices(@game, at, all_choices)
+  proved require first_kind == @game.kind(@game.deck.group_at(at), 0)
+  proved require next_rows.size == @game.shapes.count
+    and @are_rows(next_rows, at + 1, next_rows.size)
+
+  claim @game == old @game
+  claim if result is some(rows) {
+    rows.size == next_rows.size and @are_rows(rows, at, rows.size)
+  }
+
+  var rows = List.filled(all_choices.size, i32(0))
+  proof census.rows_rise(@game, at, all_choices)
+  proof nothing_to_lead(self, rows, at, 0)
+  for left, choices in all_choices {
+    invariant @game == old @game
+    invariant @are_rows(rows, at, left) and @are_rows(next_rows, at + 1, rows.size)
+
+    spec before = self
+    spec earlier = rows
+    if not choices.is_empty() {
+      rows[left] = try @add_row(choices, first_kind, next_rows[..left + 1])
+    }
+
+    proof {
+      still_are_rows(before, self, earlier, at, left)
+      still_are_rows(before, self, next_rows, at + 1, rows.size)
+      adding_node(self, at, all_choices, left, earlier, rows, next_rows)
+    }
+  }
+
+  rows
+}
+
+// `next` has the next position's rows, up to the one for the shape that's left here.
+fn Shares.add_row(edit self, choices: [Choice], first_kind: Int, next: [i32]) -> i32? {
+  proved require is_rising(choices)
+
+  claim @game == old @game
+  claim if result is some(row) {
+    @extends(old self) and @has_row(row, choices, first_kind, next)
+  }
+
+  shape_0 = @branches.size - choices[0].shape
+  for at, choice in choices {
+    invariant @extends(old self)
+    invariant @branches.size
+      == shape_0 + if at == 0 { choices[0].shape } else { choices[at - 1].shape + 1 }
+    invariant every i in 0..at { @has_branch(shape_0, choices[i], next) }
+
+    spec before = @starts
+    branch = try branch_for(choice, next[next.size - 1 - choice.shape], edit @starts)
+    proof starts_are_kept(before, @starts)
+    @branches.grow_to(shape_0 + choice.shape, Branch {})
+    @branches.push(branch)
+  }
+
+  proof {
+    unfold @has_row(shape_0 - first_kind, choices, first_kind, next)
+  }
+
+  i32(shape_0 - first_kind)
+}
+
+fn branch_for(choice: Choice, next_row: i32, edit starts: List<Count>) -> Branch? {
+  claim starts_with(starts, old starts)
+  claim if result is some(branch) {
+    branch.next_row == next_row and is_made_from(branch, starts, choice)
+  }
+
+  start = try u16.of(starts.size)
+  if choice.is_straight() {
+    starts.push(choice.offset)
+    branch = Branch { ways: try u32.of(choice.ways[0]), start, next_row }
+    proof { unfold is_made_from(branch, starts, choice) }
+    return branch
+  }
+
+  if starts.size + choice.holdings > max_entries { return none }
+  var each = choice.starts()
+  for index in 0..choice.holdings {
+    invariant each.choice == choice and each.index == index
+    invariant starts_with(starts, old starts) and starts.size == start + index
+    invariant every done in 0..index { starts[start + done] == choice.start(done) }
+
+    starts.push(each.next())
+  }
+
+  branch = Branch { start, mask: u16.max_value(), next_row }
+  proof { unfold is_made_from(branch, starts, choice) }
+  branch
 }
 
 // Returns the suits' keys from high to low. The hand has to be one that could be dealt.
 pub inline fn FourSuits.sorted_keys(self, hand: [Cards]) -> Keys {
   require 1 <= hand.size <= 4
+  proved require @is_right() and is_hand(@game, hand)
+
+  claim are_sorted_keys(@game, hand, result)
 
   var keys = [u32(0); 4]
   if hand.size >= 2 and @pairs is some(pairs) {
     var first = hand[0], second = hand[1]
     for suit in 0..4 {
+      invariant are_moved_down(@game, hand, suit, first, second)
+      invariant every done in 0..suit { keys[done] == early_key(@game, hand, done, 2) }
+
+      proof looking_up_pair(self, hand, suit, first, second)
       row = pairs.places.value[Int(first & pairs.suit_0)].row
       keys[suit] = pairs.keys[Int(row) + Int(pairs.places.value[Int(second & pairs.suit_0)].column)]
       (first, second) = (first >> pairs.ranks, second >> pairs.ranks)
     }
 
-    for suit in 0..4 { keys[suit] |= @empty_keys[suit] }
+    keys = @with_suits(keys, hand, proof_only(2))
   } else {
-    for suit in 0..4 { keys[suit] = first_round_keys[@set_of(suit, hand[0])] }
-    for suit in 0..4 { keys[suit] |= @empty_keys[suit] }
+    for suit in 0..4 {
+      invariant every done in 0..suit { keys[done] == early_key(@game, hand, done, 1) }
+
+      proof looking_up_set(self, hand, suit)
+      keys[suit] = first_round.keys[@set_of(suit, hand[0])]
+    }
+
+    keys = @with_suits(keys, hand, proof_only(1))
     if hand.size >= 2 { keys = @with_round<1>(keys, hand, hand[0]) }
   }
 
+  proof first_rounds_dealt(hand)
   if hand.size >= 3 { keys = @with_round<2>(keys, hand, hand[0] | hand[1]) }
   if hand.size >= 4 {
     keys = @with_round<3>(keys, hand, hand[0] | hand[1] | hand[2])
   }
 
-  // A sorting network, in which each key meets the one whose position differs by these bits.
-  in_order(in_order(in_order(keys, 1), 3), 1)
+  sorted = sorted_from_high(keys)
+  proof sorted_keys_tell_all(self, hand, keys, sorted)
+  sorted
+}
+
+// Adds each suit's group and tag to the keys of the first rounds.
+inline fn FourSuits.with_suits(self, keys: Keys, hand: [Cards], rounds: ProofOnly<Int>) -> Keys {
+  proved require @is_right() and is_hand(@game, hand) and 0 <= rounds <= hand.size
+  proved require every suit in 0..4 { keys[suit] == early_key(@game, hand, suit, rounds) }
+
+  claim are_keys_so_far(@game, hand, result, rounds, 0)
+
+  var whole = copy keys
+  for suit in 0..4 { whole[suit] = keys[suit] +% @empty_keys[suit] }
+  proof adding_suits(self, hand, rounds, whole)
+  whole
 }
 
 inline fn FourSuits.set_of(self, suit: Int, cards: Cards) -> Int {
@@ -229,18 +480,39 @@ inline fn FourSuits.set_of(self, suit: Int, cards: Cards) -> Int {
 
 // Adds the weights of a round's cards. `earlier` has the cards of all the rounds before it.
 inline fn FourSuits.with_round<round>(self, keys: Keys, hand: [Cards], earlier: Cards) -> Keys {
+  proved require @is_right() and is_hand(@game, hand) and round < hand.size
+  proved require earlier == dealt_before(hand, round)
+    and are_keys_so_far(@game, hand, keys, round, 0)
+
+  claim are_keys_so_far(@game, hand, result, round + 1, 0)
+
   // Most games deal their later cards one at a time, and that needs no loop.
+  proof dealing.all_are_left(hand[round])
   if hand[round].count_ones() == 1 {
-    return @with_card<round>(keys, hand, earlier, @cards[hand[round].trailing_zeros()], 0)
+    card = hand[round].trailing_zeros()
+    proof only_card(self, hand, round)
+    weighed = @with_card<round>(keys, hand, earlier, card, 0)
+    proof weighing_next_card(self, hand, round, hand[round], 0, keys, weighed)
+    proof ending_round(@game, hand, round, card + 1, weighed)
+    return weighed
   }
 
   var weighed = copy keys, left = hand[round]
+  spec var from = 0
   while left != 0 {
-    card = @cards[left.trailing_zeros()]
-    weighed = @with_card<round>(weighed, hand, earlier, card, hand[round] & card.lower)
+    invariant is_left(left, hand[round], from)
+      and are_keys_so_far(@game, hand, weighed, round, from)
+
+    card = left.trailing_zeros()
+    spec before = weighed
+    proof dealing.next_card(@game, hand, round, left, from)
+    weighed = @with_card<round>(weighed, hand, earlier, card, hand[round] & @cards[card].lower)
+    proof weighing_next_card(self, hand, round, left, from, before, weighed)
+    spec from = card + 1
     left &= left - 1
   }
 
+  proof ending_round(@game, hand, round, from, weighed)
   weighed
 }
 
@@ -251,22 +523,40 @@ inline fn FourSuits.with_card<round>(
   keys: Keys,
   hand: [Cards],
   earlier: Cards,
-  card: CardFacts,
+  bit: Int,
   lower: Cards,
 ) -> Keys {
+  proved require @is_right() and is_hand(@game, hand) and round < hand.size
+  proved require 0 <= bit < max_cards and has_bit(hand[round], bit)
+  proved require earlier == dealt_before(hand, round) and lower == hand[round] & @cards[bit].lower
+
+  claim is_weighed(@game, hand, round, bit, keys, result)
+
+  card = @cards[bit]
+  proof counting_rounds(self, hand, round, bit)
   var kind = card.empty_kind + (hand[0] & card.whole_suit).count_ones()
   for at in 1..round {
+    invariant kind == kind_before(@game, hand, bit, at)
+
     kind += (hand[at] & card.whole_suit).count_ones() * @units[at]
   }
 
   kind += (lower.count_ones() + 1) * @units[round]
   added = @weights[kind * row_size + (card.lower & ~earlier).count_ones()]
+  proof finding_weight(self, hand, round, bit, kind)
   var weighed = copy keys
   for suit in 0..4 {
     weighed[suit] += if u32(suit) == card.suit { added } else { 0 }
   }
 
   weighed
+}
+
+// A sorting network, in which each key meets the one whose position differs by these bits.
+inline fn sorted_from_high(keys: Keys) -> Keys {
+  claim is_permutation(result, keys) and every at in 1..4 { result[at - 1] >= result[at] }
+
+  in_order(in_order(in_order(keys, 1), 3), 1)
 }
 
 // Puts each key in order with the one whose position differs from its own by these bits.
@@ -280,17 +570,34 @@ inline fn in_order(keys: Keys, bits: Int) -> Keys {
   sorted
 }
 
-pub inline fn FourSuits.number(self, sorted: Keys) -> Size {
+pub inline fn FourSuits.number(self, sorted: Keys, hand: ProofOnly<[Cards]>) -> Size {
+  spec wanted = number_of(@game, hand)
+
+  proved require @is_right() and are_sorted_keys(@game, hand, sorted)
+
+  claim result == wanted
+
   var kinds = [u32(0); 4], indexes = [u32(0); 4]
   for at in 0..4 {
+    invariant every done in 0..at {
+      kinds[done] == kind_at(@game, wanted, done)
+        and indexes[done] == index_for(@game, wanted, done)
+    }
+
     (kinds[at], indexes[at]) = (u32(kind_of(sorted[at])), u32(index_of(sorted[at])))
   }
 
-  var number = Int(indexes[3]), row = @first_row
+  var number = Int(indexes[3]), row = @shares.first_row
+  proof starting_number(self, wanted)
   for at in 0..3 {
-    branch = @branches[Int(row) + Int(kinds[at])]
+    invariant number == indexes[3] + wanted - rest_for(@game, wanted, at)
+    invariant @shares.leads(row, wanted, at)
+
+    proof { unfold @shares.leads(row, wanted, at) }
+    branch = @shares.branches[Int(row) + Int(kinds[at])]
     index = Int(indexes[at])
-    number += @starts[Int(branch.start) + (index & Int(branch.mask))] + index * Int(branch.ways)
+    number += @shares.starts[Int(branch.start) + (index & Int(branch.mask))]
+      + index * Int(branch.ways)
     row = branch.next_row
   }
 
@@ -298,6 +605,8 @@ pub inline fn FourSuits.number(self, sorted: Keys) -> Size {
 }
 
 pub inline fn order_of(sorted: Keys) -> Order {
+  claim every at in 0..4 { tag_at(result, at) == sorted[at] % max_suits }
+
   var order: u32 = 0
   for at in 0..4 { order |= (sorted[at] & 7) << (8 * at) }
   u64(order)

@@ -12,8 +12,9 @@ import ./decks { Deck, short_ranks }
 import ./math/dealing { is_left }
 import ./math/guides { starts_with }
 import ./math/paths { Game }
-import ./math/sets { are_apart, count_below, is_within, set_index }
+import ./math/sets { are_apart, count_below, is_within, place_of, set_index }
 import ./math/spreading { has_gap, is_spread, is_spread_to }
+import ./math/suits { Holding }
 import ./shapes { Shapes }
 
 part proofs/holdings
@@ -188,8 +189,10 @@ inline fn spread(places: u64, taken: u64) -> u64 {
   set
 }
 
+type ShortSize = Int where 0 <= it <= short_ranks
+
 // Lists each set of `size` ranks, in the order of their indexes, which is the order of their bits.
-fn list_sets(ranks: Int, size: Size) -> List<u16> {
+fn list_sets(ranks: Int, size: ShortSize) -> List<u16> {
   proved require size <= ranks <= short_ranks
 
   decreases size

@@ -5,13 +5,19 @@ import ./counts { count_bits, max_count, too_many }
 import ./decks { Cards, Deck, is_span, max_cards, max_suits }
 import ./four_suits { FourSuits }
 import ./holdings { Holdings }
-import ./keys { Order, is_order_of, key_of, order_of, sorted_from_high, sorted_keys_tell_all }
+import ./keys {
+  Order, is_order_of, key_of, order_of, sorted_from_high, sorted_keys_tell_all, swap_in,
+}
 import ./math/hands { is_hand, number_of }
+import ./math/moving
 import ./math/paths { Game }
+import ./math/swaps { is_swap, moves }
 import ./offsets { Offsets }
 import ./ranking { Ranking }
 import ./segments { Segments }
 import ./shapes { Shapes, max_shapes }
+
+part proofs/numberings
 
 pub type BadDeal = not_enough_cards | too_many_rounds | too_many_hands
 
@@ -60,8 +66,7 @@ pub type Numbering {
   claim @ranking.game.deck == @deck and @ranking.game.shapes.is_for(@rounds)
   claim @count == @ranking.game.count() and @ranking.is_right()
   claim @offsets.game == @ranking.game and @offsets.is_right()
-
-pub spec fn Numbering.game(self) -> Game { @ranking.game }
+  claim if @four_suits is some(tables) { tables.game == @ranking.game and tables.is_right() }
 
 // Builds the tables for a deck, given how many cards each round deals.
 pub fn Numbering.new(deck: Deck, rounds: [Size]) -> Numbering fails BadDeal {
@@ -93,6 +98,7 @@ pub fn Numbering.new(deck: Deck, rounds: [Size]) -> Numbering fails BadDeal {
 // Returns a hand's number.
 pub inline fn Numbering.number(self, hand: [Cards]) -> Size fails BadHand {
   claim fails == not @could_be_dealt(hand)
+  claim if succeeds { result == @exact_number(hand) and result < @count }
   claim never allocates
 
   @find<with_number>(hand).number
@@ -100,12 +106,14 @@ pub inline fn Numbering.number(self, hand: [Cards]) -> Size fails BadHand {
 
 // A player's hand, as far as a table of advice is concerned.
 pub type Location { pub readonly number: Size, numbering: read Numbering, order: Order }
+  claim is_swap(@numbering.deck, swap_in(@numbering.game(), @order))
 
 // Does the work of both `number` and `as_dealt`, for the price of one.
 pub inline fn Numbering.locate(self, hand: [Cards]) -> Location fails BadHand {
   from self
 
   claim fails == not @could_be_dealt(hand)
+  claim if succeeds { result.is_for(self, hand) }
   claim never allocates
 
   found = @find<with_number>(hand)
@@ -115,6 +123,10 @@ pub inline fn Numbering.locate(self, hand: [Cards]) -> Location fails BadHand {
 // The same as `Numbering.as_dealt`, for the hand that was located.
 pub inline fn Location.as_dealt(self, cards: Cards) -> Cards {
   require cards & ~@numbering.all_cards == 0
+
+  claim moves(@deck(), @swap(), cards, result) and @deck().has_all(result)
+
+  proof outside_span(cards, @numbering.all_cards, @deck().start(@deck().suits.size))
 
   @numbering.ranking.as_dealt(cards, @order)
 }
@@ -127,31 +139,43 @@ const with_number = 1
 
 inline fn Numbering.find<wanted>(self, hand: [Cards]) -> Found fails BadHand {
   claim fails == not @could_be_dealt(hand)
+  claim if succeeds { wanted == order_only or result.number == @exact_number(hand) }
+  claim if succeeds {
+    @exact_number(hand) < @count and is_swap(@deck, @swap_for(hand))
+  }
+
+  claim if succeeds { swap_in(@game(), result.order) == @swap_for(hand) }
 
   // Where the caller's hand is an array, this choice is made as the program is built.
-  match hand.size {
+  found = match hand.size {
     1 => @find_in_rounds<wanted, 1>(hand)
     2 => @find_in_rounds<wanted, 2>(hand)
     3 => @find_in_rounds<wanted, 3>(hand)
     4 => @find_in_rounds<wanted, 4>(hand)
     else => @find_any_hand<wanted>(hand)
   }
+
+  proof order_tells_swap(self, hand, found.order)
+  found
 }
 
 simd fn Numbering.find_in_rounds<wanted, round_count>(self, hand: [Cards]) -> Found fails BadHand {
   require hand.size == round_count
 
   claim fails == not @could_be_dealt(hand)
+  claim if succeeds { @is_found<wanted>(hand, result) }
 
   tables = @four_suits else return @find_any_hand<wanted>(hand)
   @check_hand(hand[..round_count])
+  prove hand[..round_count] == hand and is_hand(@game(), hand)
   sorted = tables.sorted_keys(hand[..round_count])
-  number = if wanted == with_number { tables.number(sorted) } else { 0 }
+  number = if wanted == with_number { tables.number(sorted, proof_only(hand)) } else { 0 }
   Found { number, order: four_suits.order_of(sorted) }
 }
 
 simd fn Numbering.find_any_hand<wanted>(self, hand: [Cards]) -> Found fails BadHand {
   claim fails == not @could_be_dealt(hand)
+  claim if succeeds { @is_found<wanted>(hand, result) }
 
   @check_hand(hand)
   proof { unfold is_hand(@game(), hand) }
@@ -183,11 +207,6 @@ inline fn Numbering.find_in_suits<wanted, suit_count>(self, hand: [Cards]) -> Fo
   }
 
   Found { number, order: order_of<suit_count>(sorted) }
-}
-
-spec fn Numbering.is_found<wanted>(self, hand: [Cards], found: Found) -> Bool {
-  is_order_of(@game(), hand, found.order)
-    and (wanted == order_only or found.number == number_of(@game(), hand))
 }
 
 // Returns a hand that has this number. It's always the same one of the hands that share it.
@@ -272,8 +291,13 @@ pub inline fn Numbering.as_dealt(self, cards: Cards, hand: [Cards]) -> Cards fai
   require cards & ~@all_cards == 0
 
   claim fails == not @could_be_dealt(hand)
+  claim if succeeds {
+    moves(@deck, @swap_for(hand), cards, result) and @deck.has_all(result)
+  }
+
   claim never allocates
 
+  proof outside_span(cards, @all_cards, @deck.start(@deck.suits.size))
   @ranking.as_dealt(cards, @find<order_only>(hand).order)
 }
 
@@ -303,12 +327,4 @@ pub spec fn Numbering.could_be_dealt(self, hand: [Cards]) -> Bool {
       and @deck.has_all(hand[i])
       and every j in 0..i { hand[i] & hand[j] == 0 }
   }
-}
-
-proof fn outside_span(cards: Cards, span: Cards, size: Int) {
-  require 0 <= size <= 64, is_span(span, 0, size)
-
-  claim (cards & ~span == 0) == every bit in 0..64 {
-    if has_bit(cards, bit) { bit < size }
-  } by bits
 }

@@ -8,14 +8,16 @@
 import ./counts { Count, as_count, binomial, choose, max_count, times }
 import ./decks { Cards, Deck, RankCount, is_span, max_cards, max_suits, short_ranks }
 import ./keys {
-  Key, Keys, Order, exact_key, index_of, key_in, key_of, kind_for, kind_of, suit_key, tag_for,
-  tag_of,
+  Key, Keys, Order, exact_key, index_of, key_in, key_of, kind_for, kind_of, suit_key, swap_in,
+  tag_at, tag_for, tag_of,
 }
 import ./math/dealing { index_so_far, is_left, shape_so_far }
 import ./math/hands { dealt_before, is_hand }
+import ./math/moving { is_moving }
 import ./math/paths { Game }
 import ./math/sets { count_below, set_index }
 import ./math/suits { card_weight, last_unit }
+import ./math/swaps { is_swap, moves }
 import ./search { last_where }
 import ./shapes { Round, Shapes }
 
@@ -301,14 +303,25 @@ pub inline fn Ranking.keys<suit_count>(self, hand: [Cards]) -> Keys {
 // Moves cards from the suits of a numbered hand to those of a hand whose keys have this order. It
 // takes a pass for each suit that has some of the cards, which is usually just one.
 pub inline fn Ranking.as_dealt(self, cards: Cards, order: Order) -> Cards {
+  spec swap = swap_in(@game, order)
+
+  proved require @is_right() and is_swap(@game.deck, swap) and @game.deck.has_all(cards)
+
+  claim moves(@game.deck, swap, cards, result) and @game.deck.has_all(result)
+
   var dealt: Cards = 0, left = cards
+  proof moving.ends_of_moving(@game.deck, swap, cards, dealt)
   while left != 0 {
+    invariant is_moving(@game.deck, swap, cards, left, dealt)
+
+    proof moving_lowest_suit(self, order, cards, left, dealt)
     suit = @numbered_suits[left.trailing_zeros()]
     first_bit = @tagged_first_bits[tag_of(order >> suit.order_shift)]
     dealt |= (left & suit.cards).rotate_left(first_bit - Int(suit.first_bit))
     left &= ~suit.cards
   }
 
+  proof moving.ends_of_moving(@game.deck, swap, cards, dealt)
   dealt
 }
 

@@ -137,11 +137,8 @@ fn Segments.add_choice(edit self, choice: Choice, lists: Lists, blank: Segment) 
       @add_segment(segment, choice.offset + late * step * ways, lists, late * step)
     }
   } else {
-    var index = 0
-    choice.each_start(start => {
-      @add_segment(segment, start, lists, index)
-      index += 1
-    })
+    var starts = choice.starts()
+    for index in 0..choice.holdings { @add_segment(segment, starts.next(), lists, index) }
   }
 
   true

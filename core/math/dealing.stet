@@ -105,6 +105,33 @@ pub proof fn counting_place(game: Game, hand: [Cards], round: Int, card: Int, lo
   unfold place_in(game, hand, round, card)
 }
 
+// It finds a shape by counting a round's cards in part of a suit.
+pub proof fn counting_cards(
+  game: Game,
+  hand: [Cards],
+  round: Int,
+  suit: Int,
+  span: Cards,
+  end: Int,
+) {
+  require 0 <= round < hand.size, 0 <= suit < game.size()
+  require game.deck.start(suit) <= end <= game.deck.end(suit),
+    is_span(span, game.deck.start(suit), end)
+
+  spec (held, cards) = (holding(game, hand, suit), (hand[round] & span).count_ones())
+  claim cards == count_below(held.set(round), end - game.deck.start(suit))
+  claim shape_so_far(game, hand, suit, round, end)
+    == held.shape_before(round) + cards * game.shapes.unit(round)
+
+  start = game.deck.start(suit)
+  decks.suits_are_in_order(game.deck)
+  decks.bits_of_suit(game.deck, hand[round], suit)
+  hands.sets_of_holding(game, hand, suit, round)
+  sets.count_in_span(held.set(round), hand[round], span, start, end - start)
+  unfold shape_so_far(game, hand, suit, round, end)
+  unfold held.shape_at(round, end - start)
+}
+
 // Whether `left` has just the round's cards from this one up.
 pub spec fn is_left(left: Cards, cards: Cards, from: Int) -> Bool {
   opaque

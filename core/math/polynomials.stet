@@ -41,6 +41,49 @@ pub proof fn next_index(ways: [Int], index: Int, terms: Int) {
   }
 }
 
+// What the polynomial gains at an index, for t = 0, and what that gains, for t = 1, and so on.
+pub spec fn difference(ways: [Int], t: Int, index: Int) -> Int {
+  opaque
+
+  item(ways, t) + polynomial(after(ways, t + 1), index, 7 - t)
+}
+
+spec fn after(ways: [Int], count: Int) -> [Int] {
+  if 0 <= count <= ways.size { ways[count..] } else { [] }
+}
+
+pub proof fn first_differences(ways: [Int]) {
+  claim polynomial(ways, 0, 8) == 0
+  claim every t in 0..8 { difference(ways, t, 0) == item(ways, t) } by {
+    starts_at_zero(after(ways, t + 1), 7 - t)
+    unfold difference(ways, t, 0)
+  }
+
+  starts_at_zero(ways, 8)
+}
+
+pub proof fn next_differences(ways: [Int], index: Int) {
+  require index >= 1, ways.size == 8
+
+  claim polynomial(ways, index, 8) == polynomial(ways, index - 1, 8) + difference(ways, 0, index)
+  claim difference(ways, 7, index) == difference(ways, 7, index - 1)
+  claim every t in 0..7 {
+    difference(ways, t, index) == difference(ways, t, index - 1) + difference(ways, t + 1, index)
+  } by {
+    next_index(after(ways, t + 1), index, 7 - t)
+    prove later(after(ways, t + 1)) == after(ways, t + 2)
+    unfold difference(ways, t, index)
+    unfold difference(ways, t, index - 1)
+    unfold difference(ways, t + 1, index)
+  }
+
+  next_index(ways, index, 8)
+  prove later(ways) == after(ways, 1)
+  unfold difference(ways, 0, index)
+  unfold difference(ways, 7, index)
+  unfold difference(ways, 7, index - 1)
+}
+
 pub proof fn zero_terms(ways: [Int], index: Int, low: Int, high: Int) {
   require 0 <= low <= high, every at in low..high { item(ways, at) == 0 }
 

@@ -7,6 +7,27 @@ pub spec fn Choice.start(self, index: Int) -> Int { @offset + polynomial(@ways, 
 
 pub spec fn Choice.end(self) -> Int { @start(@holdings) }
 
+pub spec fn Choice.is_line(self) -> Bool {
+  opaque
+
+  every index in 0..@holdings + 1 { @start(index) == @offset + index * @ways[0] }
+}
+
+proof fn choice_is_line(choice: Choice) {
+  require every t in 1..max_suits { choice.ways[t] == 0 }
+
+  claim choice.is_line()
+
+  prove every index in 0..choice.holdings + 1 {
+    choice.start(index) == choice.offset + index * choice.ways[0]
+  } by {
+    polynomials.first_terms(choice.ways, index)
+    polynomials.zero_terms(choice.ways, index, 1, max_suits)
+  }
+
+  unfold choice.is_line()
+}
+
 spec fn exact_ways(game: Game, at: Int, left: Int, shape: Int) -> [Int] {
   game.ways_after(at, left, first_value(game.deck.group_at(at), shape))
 }

@@ -67,12 +67,23 @@ proof fn empty_set(taken: u64, ranks: Int) {
 
 // Whether a pair has this index among a deal's.
 pub spec fn is_pair(deal: Deal, index: Int, pair: Pair) -> Bool {
+  is_pair_of(deal.ranks, deal.first, deal.second, index, u64(pair.first), u64(pair.second))
+}
+
+pub spec fn is_pair_of(
+  ranks: Int,
+  first_size: Int,
+  second_size: Int,
+  index: Int,
+  first: u64,
+  second: u64,
+) -> Bool {
   opaque
 
-  firsts = binomial(deal.ranks, deal.first)
+  firsts = binomial(ranks, first_size)
   firsts > 0
-    and is_set(u64(pair.first), 0, deal.ranks, deal.first, index % firsts)
-    and is_set(u64(pair.second), u64(pair.first), deal.ranks, deal.second, index / firsts)
+    and is_set(first, 0, ranks, first_size, index % firsts)
+    and is_set(second, first, ranks, second_size, index / firsts)
 }
 
 pub spec fn Deal.exact_count(self) -> Int {
@@ -113,7 +124,8 @@ proof fn spread_makes_pair(deal: Deal, first: u16, places: u16, second: u16, low
   spreading.spread_is_within(u64(second), u64(places), u64(first), deal.ranks)
   unfold is_set(u64(second), u64(first), deal.ranks, deal.second, high)
   index_splits(high, low, binomial(deal.ranks, deal.first))
-  unfold is_pair(deal, high * binomial(deal.ranks, deal.first) + low, Pair { first, second })
+  index = high * binomial(deal.ranks, deal.first) + low
+  unfold is_pair_of(deal.ranks, deal.first, deal.second, index, u64(first), u64(second))
 }
 
 proof fn opening_lowest(second: u64, places: u64, first: u64, left: u64, from: Int) {
@@ -186,6 +198,166 @@ pub spec fn Holdings.is_right(self) -> Bool {
     and every kind, lists in @lists { are_lists_for(@game, kind, lists) and lists.are_in(@pairs) }
 }
 
-spec fn Lists.are_in(self, pairs: [Pair]) -> Bool {
+pub spec fn Lists.are_in(self, pairs: [Pair]) -> Bool {
   is_listed(pairs, @early_start, @early) and is_listed(pairs, @late_start, @late)
+}
+
+// Whether a pair is the holding of an early shape that has this index.
+pub spec fn is_early(
+  table: Shapes,
+  ranks: Int,
+  shape: Int,
+  index: Int,
+  first: u64,
+  second: u64,
+) -> Bool {
+  opaque
+
+  (first_size, second_size) = (cards_in_round(table, shape, 0), cards_in_round(table, shape, 1))
+  0 <= shape < table.unit(2)
+    and 0 <= index < binomial(ranks, first_size) * binomial(ranks - first_size, second_size)
+    and is_pair_of(ranks, first_size, second_size, index, first, second)
+}
+
+pub proof fn one_pair(
+  ranks: Int,
+  first_size: Int,
+  second_size: Int,
+  index: Int,
+  first: u64,
+  second: u64,
+  pair: Pair,
+) {
+  require is_pair_of(ranks, first_size, second_size, index, first, second)
+  require is_pair_of(ranks, first_size, second_size, index, u64(pair.first), u64(pair.second))
+
+  claim pair.first == first and pair.second == second
+
+  unfold is_pair_of(ranks, first_size, second_size, index, first, second)
+  unfold is_pair_of(ranks, first_size, second_size, index, u64(pair.first), u64(pair.second))
+  firsts = binomial(ranks, first_size)
+  one_set(first, u64(pair.first), 0, ranks, first_size, index % firsts)
+  one_set(second, u64(pair.second), first, ranks, second_size, index / firsts)
+}
+
+// An early holding's cards tell its shape and its index.
+pub proof fn pair_tells_key(
+  table: Shapes,
+  ranks: Int,
+  shape: Int,
+  index: Int,
+  first: u64,
+  second: u64,
+) {
+  require is_early(table, ranks, shape, index, first, second),
+    table.rounds.size >= 2,
+    0 <= ranks < 64
+
+  claim first < u64(1) << ranks and first.count_ones() <= table.rounds[0].size
+  claim second < u64(1) << ranks and second.count_ones() <= table.rounds[1].size
+  claim shape == first.count_ones() + second.count_ones() * table.unit(1)
+  claim index
+    == set_index(first, 0, ranks)
+      + binomial(ranks, first.count_ones()) * set_index(second, first, ranks)
+
+  (first_size, second_size) = (cards_in_round(table, shape, 0), cards_in_round(table, shape, 1))
+  firsts = binomial(ranks, first_size)
+  unfold is_early(table, ranks, shape, index, first, second)
+  unfold is_pair_of(ranks, first_size, second_size, index, first, second)
+  unfold is_set(first, 0, ranks, first_size, index % firsts)
+  unfold is_set(second, first, ranks, second_size, index / firsts)
+  sets.below_power(first, ranks)
+  sets.below_power(second, ranks)
+  sets.counts_all_ones(first, ranks)
+  sets.counts_all_ones(second, ranks)
+  shapes.digit_of_remainder(table, shape, 0)
+  shapes.digit_of_remainder(table, shape, 1)
+  prove shape % table.unit(2) == shape and table.unit(0) == 1
+}
+
+// Everything about one round of a holding, which may be past the deal's last.
+pub proof fn round_of_holding(held: Holding, round: Int, end: Int) {
+  require held.is_valid(), 0 <= round < end
+
+  spec (set, taken) = (held.set(round), held.taken(round))
+  spec (size, index) = (count_below(set, held.ranks), set_index(set, taken, held.ranks))
+  spec choices = binomial(place_of(held.ranks, taken), size)
+  claim cards_in_round(held.shapes, held.shape_before(end), round) == size
+  claim is_set(set, taken, held.ranks, size, index) and index < choices
+  claim held.ways_before(round + 1) == held.ways_before(round) * choices
+  claim count_below(held.taken(round + 1), held.ranks) == count_below(taken, held.ranks) + size
+  claim held.ways_before(0) == 1 and count_below(0, held.ranks) == 0
+
+  unfold held.is_valid()
+  shapes.no_cards(held.shapes, held.ranks)
+  sets.nothing_between(0, taken, 0, held.ranks)
+  sets.count_of_union(taken, set, held.ranks)
+  sets.index_is_in_range(set, taken, held.ranks)
+  unfold is_set(set, taken, held.ranks, size, index)
+  if round < held.sets.size {
+    no_more_rounds(held, end)
+    suits.is_in_range(held, min(end, held.sets.size))
+    suits.is_in_range(held, round)
+    shapes.ways_after_adding(held.shapes, held.shape_before(round), round, size, held.ranks)
+  }
+}
+
+pub proof fn no_more_rounds(held: Holding, end: Int) {
+  require held.ranks >= 0
+
+  decreases max(end, 0)
+  claim if end >= held.sets.size {
+    held.shape_before(end) == held.shape() and held.index_before(end) == held.index()
+  }
+
+  if end > held.sets.size {
+    no_more_rounds(held, end - 1)
+    sets.nothing_between(0, held.taken(end - 1), 0, held.ranks)
+  }
+}
+
+// A holding's first two rounds are the pair that has its index so far.
+pub proof fn early_pair(held: Holding, end: Int) {
+  require held.is_valid(), end >= 2
+
+  spec (shape, index) = (held.shape_before(end), held.index_before(2))
+  spec first_size = cards_in_round(held.shapes, shape, 0)
+  spec second_size = cards_in_round(held.shapes, shape, 1)
+  claim is_pair_of(held.ranks, first_size, second_size, index, held.set(0), held.set(1))
+  claim index < held.ways_before(2)
+  claim held.ways_before(2)
+    == binomial(held.ranks, first_size) * binomial(held.ranks - first_size, second_size)
+  claim count_below(held.taken(2), held.ranks) == first_size + second_size
+
+  round_of_holding(held, 0, end)
+  round_of_holding(held, 1, end)
+  (low, high) =
+    (set_index(held.set(0), 0, held.ranks), set_index(held.set(1), held.set(0), held.ranks))
+  firsts = binomial(held.ranks, first_size)
+  prove held.taken(1) == held.set(0)
+    and held.ways_before(1) == firsts
+    and held.index_before(1) == low
+  prove index == high * firsts + low
+  index_splits(high, low, firsts)
+  prove high * firsts <= (binomial(held.ranks - first_size, second_size) - 1) * firsts
+  unfold is_pair_of(held.ranks, first_size, second_size, index, held.set(0), held.set(1))
+}
+
+// What a kind's lists hold.
+pub proof fn finding_lists(holdings: Holdings, group: Int, shape: Int) {
+  spec game = holdings.game
+
+  require holdings.is_right(), 0 <= group < game.deck.group_count(), 0 <= shape < game.shapes.count
+
+  spec ranks = game.deck.group_ranks(group)
+  claim holdings.lists.get(game.kind(group, shape)) is some(lists)
+    and lists.are_in(holdings.pairs)
+    and is_deal(lists.early, game.shapes, ranks, shape, 0)
+    and is_deal(lists.late, game.shapes, ranks - lists.early.first - lists.early.second, shape, 2)
+    and lists.early_count == lists.early.exact_count()
+    and lists.late_count == lists.late.exact_count()
+
+  index_splits(group, shape, game.shapes.count)
+  prove game.kind(group + 1, 0) <= game.kind(game.deck.group_count(), 0)
+  unfold are_lists_for(game, game.kind(group, shape), holdings.lists[game.kind(group, shape)])
 }

@@ -252,3 +252,33 @@ proof fn weighing_next_card(
   prove ranking.weights[at] == weight_at(game, ranking.row_size, at)
   unfold are_keys_so_far(game, hand, after, round, card + 1)
 }
+
+proof fn moving_lowest_suit(
+  ranking: Ranking,
+  order: Order,
+  cards: Cards,
+  left: Cards,
+  dealt: Cards,
+) {
+  spec (deck, swap) = (ranking.game.deck, swap_in(ranking.game, order))
+
+  require ranking.is_right(),
+    is_swap(deck, swap),
+    left != 0,
+    is_moving(deck, swap, cards, left, dealt)
+
+  spec numbered = ranking.numbered_suits[left.trailing_zeros()]
+  spec first_bit = ranking.tagged_first_bits[(order >> numbered.order_shift) % max_suits]
+  spec part = (left & numbered.cards).rotate_left(first_bit - numbered.first_bit)
+  claim is_moving(deck, swap, cards, left & ~numbered.cards, dealt | part)
+
+  card = left.trailing_zeros()
+  sets.lowest_bit(left)
+  prove card < deck.start(deck.suits.size) by { unfold is_moving(deck, swap, cards, left, dealt) }
+  suit = deck.suit_of(card)
+  unfold ranking.is_right()
+  prove ranking.has_card(card) and ranking.has_suit(suit) and ranking.has_suit(swap[suit])
+  unfold are_card_facts(deck, card, ranking.lower[card], ranking.higher[card], numbered)
+  prove (order >> numbered.order_shift) % max_suits == tag_at(order, deck.position_of(suit))
+  moving.moving_suit(deck, swap, cards, left, dealt, suit, numbered.cards)
+}

@@ -1,0 +1,54 @@
+part of numberings
+
+// The deck and the deal, as the definitions in math/ take them.
+pub spec fn Numbering.game(self) -> Game { @ranking.game }
+
+// A hand's number, as math/hands.stet defines it.
+pub spec fn Numbering.exact_number(self, hand: [Cards]) -> Int { number_of(@game(), hand) }
+
+// The swap that takes the suits of a number's hand to a player's.
+pub spec fn Numbering.swap_for(self, hand: [Cards]) -> [Int] { moving.swap_for(@game(), hand) }
+
+pub spec fn Location.deck(self) -> Deck { @numbering.deck }
+pub spec fn Location.swap(self) -> [Int] { swap_in(@numbering.game(), @order) }
+
+pub spec fn Location.is_for(self, numbering: Numbering, hand: [Cards]) -> Bool {
+  @number == numbering.exact_number(hand)
+    and @number < numbering.count
+    and @deck() == numbering.deck
+    and @swap() == numbering.swap_for(hand)
+}
+
+spec fn Numbering.is_found<wanted>(self, hand: [Cards], found: Found) -> Bool {
+  is_order_of(@game(), hand, found.order)
+    and (wanted == order_only or found.number == number_of(@game(), hand))
+}
+
+pub proof fn dealt_hands_are_hands(numbering: Numbering, hand: [Cards]) {
+  claim numbering.could_be_dealt(hand) == is_hand(numbering.game(), hand)
+  claim numbering.game().deck == numbering.deck and numbering.game().count() == numbering.count
+
+  unfold is_hand(numbering.game(), hand)
+}
+
+proof fn order_tells_swap(numbering: Numbering, hand: [Cards], order: Order) {
+  spec game = numbering.game()
+
+  require numbering.could_be_dealt(hand), is_order_of(game, hand, order)
+
+  claim numbering.exact_number(hand) < numbering.count
+  claim is_swap(numbering.deck, numbering.swap_for(hand))
+  claim swap_in(game, order) == numbering.swap_for(hand)
+
+  dealt_hands_are_hands(numbering, hand)
+  moving.swap_gives_hand(game, hand)
+  decks.positions_are_sorted(game.deck)
+}
+
+proof fn outside_span(cards: Cards, span: Cards, size: Int) {
+  require 0 <= size <= 64, is_span(span, 0, size)
+
+  claim (cards & ~span == 0) == every bit in 0..64 {
+    if has_bit(cards, bit) { bit < size }
+  } by bits
+}

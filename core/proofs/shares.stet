@@ -1,0 +1,232 @@
+part of four_suits
+
+// The shares are right if each number's path leads through them, as in proofs/offsets.stet.
+
+spec fn Shares.is_right(self) -> Bool {
+  opaque
+
+  @game.count() <= max_count and every number in 0..@game.count() { @leads(@first_row, number, 0) }
+}
+
+spec fn Shares.leads(self, row: Int, number: Int, at: Int) -> Bool {
+  opaque
+
+  decreases max(3 - at, 0)
+
+  if at >= 3 { return true }
+  branch = @branches.get(row + kind_at(@game, number, at)) else return false
+  share = rest_for(@game, number, at) - rest_for(@game, number, at + 1)
+  has_share(branch, @starts, index_for(@game, number, at), share)
+    and @leads(branch.next_row, number, at + 1)
+}
+
+spec fn has_share(branch: Branch, starts: [Count], index: Int, share: Int) -> Bool {
+  if not (0 <= index <= too_many) { return false }
+  start = starts.get(branch.start + (index & Int(branch.mask))) else return false
+  start + index * branch.ways == share
+}
+
+// Whether a branch has a choice's polynomial.
+spec fn is_made_from(branch: Branch, starts: [Count], choice: Choice) -> Bool {
+  opaque
+
+  if branch.mask == 0 {
+    choice.is_line()
+      and branch.ways == choice.ways[0]
+      and branch.start < starts.size
+      and starts[branch.start] == choice.offset
+  } else {
+    branch.mask == u16.max_value()
+      and branch.ways == 0
+      and branch.start + choice.holdings <= min(starts.size, max_entries)
+      and every index in 0..choice.holdings { starts[branch.start + index] == choice.start(index) }
+  }
+}
+
+proof fn starts_are_kept(before: [Count], after: [Count]) {
+  require starts_with(after, before)
+
+  claim every branch: Branch {
+    every choice: Choice {
+      not is_made_from(branch, before, choice) or is_made_from(branch, after, choice)
+    }
+  } by {
+    unfold is_made_from(branch, before, choice)
+    unfold is_made_from(branch, after, choice)
+  }
+}
+
+proof fn branch_has_shares(branch: Branch, starts: [Count], choice: Choice, index: Int) {
+  require is_made_from(branch, starts, choice), 0 <= index < choice.holdings
+
+  claim has_share(branch, starts, index, choice.start(index))
+
+  unfold is_made_from(branch, starts, choice)
+  unfold choice.is_line()
+}
+
+spec fn Shares.extends(self, other: Shares) -> Bool {
+  @game == other.game
+    and starts_with(@branches, other.branches)
+    and starts_with(@starts, other.starts)
+}
+
+proof fn still_leads(before: Shares, after: Shares, row: Int, number: Int, at: Int) {
+  require after.extends(before), before.leads(row, number, at)
+
+  decreases max(3 - at, 0)
+  claim after.leads(row, number, at)
+
+  unfold before.leads(row, number, at)
+  unfold after.leads(row, number, at)
+  if at < 3 {
+    branch = before.branches[row + kind_at(before.game, number, at)]
+    still_leads(before, after, branch.next_row, number, at + 1)
+  }
+}
+
+// Whether a position's rows lead each number on, if the shape that it has left is below `end`.
+spec fn Shares.are_rows(self, rows: [i32], at: Int, end: Int) -> Bool {
+  opaque
+
+  every number in 0..@game.count() {
+    left = left_for(@game, number, at)
+    not (0 <= left < min(end, rows.size)) or @leads(rows[left], number, at)
+  }
+}
+
+proof fn still_are_rows(before: Shares, after: Shares, rows: [i32], at: Int, end: Int) {
+  require after.extends(before), before.are_rows(rows, at, end)
+
+  claim after.are_rows(rows, at, end)
+
+  unfold before.are_rows(rows, at, end)
+  prove every number in 0..before.game.count() {
+    left = left_for(before.game, number, at)
+    not (0 <= left < min(end, rows.size)) or after.leads(rows[left], number, at)
+  } by {
+    left = left_for(before.game, number, at)
+    if 0 <= left < min(end, rows.size) { still_leads(before, after, rows[left], number, at) }
+  }
+
+  unfold after.are_rows(rows, at, end)
+}
+
+proof fn nothing_to_lead(shares: Shares, rows: [i32], at: Int, end: Int) {
+  require end == 0 or at == 3
+
+  claim shares.are_rows(rows, at, end)
+
+  unfold shares.are_rows(rows, at, end)
+}
+
+spec fn Shares.has_branch(self, shape_0: Int, choice: Choice, next: [i32]) -> Bool {
+  next_row = next.get(next.size - 1 - choice.shape) else return false
+  branch = @branches.get(shape_0 + choice.shape) else return false
+  branch.next_row == next_row and is_made_from(branch, @starts, choice)
+}
+
+spec fn Shares.has_row(self, row: Int, choices: [Choice], first_kind: Int, next: [i32]) -> Bool {
+  opaque
+
+  every choice in choices { @has_branch(row + first_kind, choice, next) }
+}
+
+proof fn row_leads(
+  shares: Shares,
+  row: Int,
+  choices: [Choice],
+  next_rows: [i32],
+  number: Int,
+  at: Int,
+) {
+  spec game = shares.game
+  spec (left, first_kind) = (left_for(game, number, at), game.kind(game.deck.group_at(at), 0))
+
+  require is_number(game, number), 0 <= at < game.size(), 0 <= left < next_rows.size
+  require has_choice(game, number, at, choices)
+  require shares.has_row(row, choices, first_kind, next_rows[..left + 1])
+  require shares.are_rows(next_rows, at + 1, game.shapes.count)
+
+  claim shares.leads(row, number, at)
+
+  unfold shares.has_row(row, choices, first_kind, next_rows[..left + 1])
+  unfold has_choice(game, number, at, choices)
+  numbers.step_of_number(game, number, at)
+  choice = choices[choice_for(game, number, at, choices)]
+  unfold is_in_place(game, number, at, choice)
+  prove shares.has_branch(row + first_kind, choice, next_rows[..left + 1])
+  branch = shares.branches[row + first_kind + choice.shape]
+  branch_has_shares(branch, shares.starts, choice, index_for(game, number, at))
+  unfold shares.are_rows(next_rows, at + 1, game.shapes.count)
+  prove shares.leads(next_rows[left_for(game, number, at + 1)], number, at + 1)
+  unfold shares.leads(row, number, at)
+}
+
+// What the loop over a position's rows needs, once it has made one or had none to make.
+proof fn adding_node(
+  shares: Shares,
+  at: Int,
+  choices: [List<Choice>],
+  left: Int,
+  before: [i32],
+  after: [i32],
+  next_rows: [i32],
+) {
+  spec game = shares.game
+  spec first_kind = game.kind(game.deck.group_at(at), 0)
+
+  require game.count() <= max_count, 0 <= at < game.size(), has_choices(game, at, choices)
+  require 0 <= left < choices.size, before.size == choices.size, after.size == choices.size
+  require shares.are_rows(before, at, left),
+    every other in 0..left { after[other] == before[other] }
+  require next_rows.size == choices.size, shares.are_rows(next_rows, at + 1, game.shapes.count)
+  require choices[left].is_empty()
+    or shares.has_row(after[left], choices[left], first_kind, next_rows[..left + 1])
+
+  claim shares.are_rows(after, at, left + 1)
+
+  unfold shares.are_rows(before, at, left)
+  prove every number in 0..game.count() {
+    left_for(game, number, at) != left or shares.leads(after[left], number, at)
+  } by {
+    if left_for(game, number, at) == left {
+      census.finding_choice(game, number, at, choices)
+      row_leads(shares, after[left], choices[left], next_rows, number, at)
+    }
+  }
+
+  unfold shares.are_rows(after, at, left + 1)
+}
+
+proof fn first_row_leads(before: Shares, after: Shares, rows: [i32]) {
+  spec game = before.game
+
+  require game.count() <= max_count, before.are_rows(rows, 0, game.shapes.count)
+  require after.extends(before),
+    rows.size == game.shapes.count,
+    after.first_row == rows[rows.size - 1]
+
+  claim after.is_right()
+
+  still_are_rows(before, after, rows, 0, game.shapes.count)
+  unfold after.are_rows(rows, 0, game.shapes.count)
+  prove every number in 0..game.count() { after.leads(after.first_row, number, 0) } by {
+    numbers.ends_of_number(game, number)
+  }
+
+  unfold after.is_right()
+}
+
+proof fn starting_number(tables: FourSuits, number: Int) {
+  require tables.is_right(), is_number(tables.game, number)
+
+  claim tables.shares.game == tables.game
+    and tables.shares.leads(tables.shares.first_row, number, 0)
+  claim rest_for(tables.game, number, 0) == number
+  claim rest_for(tables.game, number, 3) == index_for(tables.game, number, 3)
+
+  unfold tables.is_right()
+  unfold tables.shares.is_right()
+  numbers.ends_of_number(tables.game, number)
+}
