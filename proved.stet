@@ -1,7 +1,92 @@
 // The rules in NOTES.md that are about several calls. This file is only here for its proofs.
 
-import ./cardhands { AdviceTable, AdviceView, Numbering, Width }
+import ./cardhands { AdviceTable, AdviceView, Cards, Numbering, Width }
 import ./core/advice { is_table, label_tells_all }
+import ./core/math/swaps { is_swap, moves, swap_between, turns_into }
+import ./core/math/moving
+import ./core/numberings { dealt_hands_are_hands }
+
+// Rule 1. A swap of interchangeable suits keeps a hand's number.
+pub proof fn swapped_hands_share_a_number(
+  numbering: Numbering,
+  swap: [Int],
+  mine: [Cards],
+  yours: [Cards],
+) {
+  require numbering.could_be_dealt(mine), numbering.could_be_dealt(yours)
+  require turns_into(numbering.deck, swap, mine, yours)
+
+  claim numbering.number(mine) == numbering.number(yours)
+
+  swaps.swap_keeps_number(numbering.game(), swap, mine, yours)
+}
+
+// Rule 2. Only a swap does.
+pub proof fn other_hands_have_other_numbers(numbering: Numbering, mine: [Cards], yours: [Cards]) {
+  require numbering.could_be_dealt(mine), numbering.could_be_dealt(yours)
+
+  claim if numbering.number(mine) == numbering.number(yours) {
+    turns_into(numbering.deck, swap_between(numbering.game(), mine, yours), mine, yours)
+  }
+
+  dealt_hands_are_hands(numbering, mine)
+  dealt_hands_are_hands(numbering, yours)
+  if numbering.exact_number(mine) == numbering.exact_number(yours) {
+    swaps.same_number_is_a_swap(numbering.game(), mine, yours)
+  }
+}
+
+// Rule 2, as the harm that it rules out. Hands that share advice have the same trumps in each
+// round.
+pub proof fn trumps_and_rounds_are_never_confused(
+  numbering: Numbering,
+  mine: [Cards],
+  yours: [Cards],
+  suit: Int,
+) {
+  spec deck = numbering.deck
+
+  require numbering.could_be_dealt(mine), numbering.could_be_dealt(yours)
+  require 0 <= suit < deck.suits.size, deck.suits[suit] is :trump(_)
+
+  claim if numbering.number(mine) == numbering.number(yours) {
+    every round in 0..mine.size {
+      deck.ranks_in(mine[round], suit) == deck.ranks_in(yours[round], suit)
+    }
+  }
+
+  dealt_hands_are_hands(numbering, mine)
+  dealt_hands_are_hands(numbering, yours)
+  if numbering.exact_number(mine) == numbering.exact_number(yours) {
+    swaps.same_number_is_a_swap(numbering.game(), mine, yours)
+  }
+}
+
+// `locate` gives what `number` and `as_dealt` do.
+pub proof fn locate_agrees(numbering: Numbering, hand: [Cards], cards: Cards) {
+  require numbering.could_be_dealt(hand), numbering.deck.has_all(cards)
+
+  claim numbering.locate(hand).number == numbering.number(hand)
+  claim numbering.locate(hand).as_dealt(cards) == numbering.as_dealt(cards, hand)
+
+  dealt_hands_are_hands(numbering, hand)
+  moving.swap_gives_hand(numbering.game(), hand)
+  moving.one_way_to_move(numbering.deck, numbering.swap_for(hand), cards)
+}
+
+// Advice that names cards is moved by a swap, which is the same for any cards, and never moves a
+// trump.
+pub proof fn advice_is_moved_by_a_swap(numbering: Numbering, hand: [Cards], cards: Cards) {
+  spec (deck, swap) = (numbering.deck, numbering.swap_for(hand))
+
+  require numbering.could_be_dealt(hand), deck.has_all(cards)
+
+  claim is_swap(deck, swap) and moves(deck, swap, cards, numbering.as_dealt(cards, hand))
+  claim every suit in 0..deck.suits.size { deck.suits[suit] is :plain(_) or swap[suit] == suit }
+
+  dealt_hands_are_hands(numbering, hand)
+  moving.swap_gives_hand(numbering.game(), hand)
+}
 
 // Rule 6. A table's bytes are accepted, by both ways of opening them, and hold the same advice.
 pub proof fn a_shipped_table_means_the_same(table: AdviceTable, numbering: Numbering) {

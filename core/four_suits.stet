@@ -188,9 +188,7 @@ fn FourSuits.add_suit(edit self, deck: Deck, suit: Int, empty_kind: Int) {
 // Returns none unless every index fits.
 fn list_weights(deck: Deck, shapes: Shapes) -> List<Key>? {
   spec game = Game { deck, shapes }
-  claim if result is some(weights) {
-    are_weights(game, weights, game.kind(game.deck.group_count(), 0))
-  }
+  claim if result is some(weights) { are_weights(game, weights, game.kind_count()) }
 
   var weights = List<Key>()
   for group, ranks in deck.ranks_of_groups() {
@@ -491,6 +489,7 @@ inline fn FourSuits.with_round<round>(self, keys: Keys, hand: [Cards], earlier: 
   if hand[round].count_ones() == 1 {
     card = hand[round].trailing_zeros()
     proof only_card(self, hand, round)
+    proof coming_to_card(@game, hand, round, hand[round], 0, keys)
     weighed = @with_card<round>(keys, hand, earlier, card, 0)
     proof weighing_next_card(self, hand, round, hand[round], 0, keys, weighed)
     proof ending_round(@game, hand, round, card + 1, weighed)
@@ -505,7 +504,7 @@ inline fn FourSuits.with_round<round>(self, keys: Keys, hand: [Cards], earlier: 
 
     card = left.trailing_zeros()
     spec before = weighed
-    proof dealing.next_card(@game, hand, round, left, from)
+    proof coming_to_card(@game, hand, round, left, from, weighed)
     weighed = @with_card<round>(weighed, hand, earlier, card, hand[round] & @cards[card].lower)
     proof weighing_next_card(self, hand, round, left, from, before, weighed)
     spec from = card + 1
@@ -529,6 +528,7 @@ inline fn FourSuits.with_card<round>(
   proved require @is_right() and is_hand(@game, hand) and round < hand.size
   proved require 0 <= bit < max_cards and has_bit(hand[round], bit)
   proved require earlier == dealt_before(hand, round) and lower == hand[round] & @cards[bit].lower
+  proved require is_ready_for(@game, hand, round, bit, keys)
 
   claim is_weighed(@game, hand, round, bit, keys, result)
 
@@ -542,8 +542,8 @@ inline fn FourSuits.with_card<round>(
   }
 
   kind += (lower.count_ones() + 1) * @units[round]
-  added = @weights[kind * row_size + (card.lower & ~earlier).count_ones()]
   proof finding_weight(self, hand, round, bit, kind)
+  added = @weights[kind * row_size + (card.lower & ~earlier).count_ones()]
   var weighed = copy keys
   for suit in 0..4 {
     weighed[suit] += if u32(suit) == card.suit { added } else { 0 }

@@ -99,6 +99,8 @@ pub fn Numbering.new(deck: Deck, rounds: [Size]) -> Numbering fails BadDeal {
 pub inline fn Numbering.number(self, hand: [Cards]) -> Size fails BadHand {
   claim fails == not @could_be_dealt(hand)
   claim if succeeds { result == @exact_number(hand) and result < @count }
+  claim never panics
+  claim terminates
   claim never allocates
 
   @find<with_number>(hand).number
@@ -114,6 +116,8 @@ pub inline fn Numbering.locate(self, hand: [Cards]) -> Location fails BadHand {
 
   claim fails == not @could_be_dealt(hand)
   claim if succeeds { result.is_for(self, hand) }
+  claim never panics
+  claim terminates
   claim never allocates
 
   found = @find<with_number>(hand)
@@ -125,6 +129,8 @@ pub inline fn Location.as_dealt(self, cards: Cards) -> Cards {
   require cards & ~@numbering.all_cards == 0
 
   claim moves(@deck(), @swap(), cards, result) and @deck().has_all(result)
+  claim never panics
+  claim terminates
 
   proof outside_span(cards, @numbering.all_cards, @deck().start(@deck().suits.size))
 
@@ -295,6 +301,8 @@ pub inline fn Numbering.as_dealt(self, cards: Cards, hand: [Cards]) -> Cards fai
     moves(@deck, @swap_for(hand), cards, result) and @deck.has_all(result)
   }
 
+  claim never panics
+  claim terminates
   claim never allocates
 
   proof outside_span(cards, @all_cards, @deck.start(@deck.suits.size))

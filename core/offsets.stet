@@ -265,6 +265,7 @@ pub inline fn Offsets.number<suit_count>(self, sorted: Keys, number: ProofOnly<I
     index = index_of(sorted[at])
     proof {
       unfold is_branch_for(@game, number, at, branch, @higher_ways[branch.higher])
+      rise_is_small(branch, @higher_ways[branch.higher], index)
     }
 
     sum += branch.offset + branch.quadratic(index)
@@ -310,6 +311,7 @@ inline fn higher_terms(higher: HigherWays, index: Index) -> Int {
 
     if size > higher.most_suits { break }
     proof {
+      if higher.has_last_term() { terms_are_small(higher, index, size) }
       counts.next_multisets(index, size - 1)
       division_is_unique(groups * (index + size - 1), size, 2 * multisets(index, size), 0)
     }

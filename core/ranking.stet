@@ -12,7 +12,7 @@ import ./keys {
   tag_at, tag_for, tag_of,
 }
 import ./math/dealing { index_so_far, is_left, shape_so_far }
-import ./math/hands { dealt_before, is_hand }
+import ./math/hands { dealt_before, holding, is_hand }
 import ./math/moving { is_moving }
 import ./math/paths { Game }
 import ./math/sets { count_below, set_index }
@@ -141,7 +141,7 @@ pub fn Ranking.new(deck: Deck, shapes: Shapes) -> Ranking {
 
 fn list_weights(deck: Deck, shapes: Shapes, row_size: RankCount) -> List<Key> {
   spec game = Game { deck, shapes }
-  claim are_weights(game, result, row_size)
+  claim are_weights(game, result, row_size) and result.size == game.kind_count() * row_size
 
   var weights = List<Key>()
   for group, ranks in deck.ranks_of_groups() {
@@ -167,7 +167,7 @@ fn list_weights(deck: Deck, shapes: Shapes, row_size: RankCount) -> List<Key> {
 
 fn list_last_cards(deck: Deck, shapes: Shapes) -> List<LastCard?> {
   spec game = Game { deck, shapes }
-  claim are_last_cards(game, result)
+  claim are_last_cards(game, result) and result.size == game.kind_count()
 
   var cards = List<LastCard?>()
   for group, ranks in deck.ranks_of_groups() {
@@ -284,6 +284,7 @@ pub inline fn Ranking.keys<suit_count>(self, hand: [Cards]) -> Keys {
 
       card = left.trailing_zeros()
       spec before = keys
+      proof finding_next_weight(self, hand, at, left, from, keys)
       place = (@lower[card] & ~earlier).count_ones()
       edit key = keys[@suit_of[card]]
       key += @weights[(kind_of(key) + unit) * @row_size + place]
@@ -313,6 +314,7 @@ pub inline fn Ranking.as_dealt(self, cards: Cards, order: Order) -> Cards {
   proof moving.ends_of_moving(@game.deck, swap, cards, dealt)
   while left != 0 {
     invariant is_moving(@game.deck, swap, cards, left, dealt)
+    decreases left
 
     proof moving_lowest_suit(self, order, cards, left, dealt)
     suit = @numbered_suits[left.trailing_zeros()]

@@ -25,6 +25,7 @@ pub spec fn Game.size(self) -> Int { @deck.suits.size }
 
 // A key has its group and its shape as one number.
 pub spec fn Game.kind(self, group: Int, shape: Int) -> Int { group * @shapes.count + shape }
+pub spec fn Game.kind_count(self) -> Int { @kind(@deck.group_count(), 0) }
 
 pub spec fn Game.holdings(self, group: Int, shape: Int) -> Int {
   as_count(@shapes.ways_to_hold(shape, @deck.group_ranks(group)))
@@ -117,6 +118,15 @@ pub proof fn parts_of_value(group: Int, shape: Int, index: Int) {
 
   spec value = first_value(group, shape) + index
   claim group_in(value) == group and shape_in(value) == shape and index_in(value) == index
+}
+
+pub proof fn kind_is_in_range(game: Game, group: Int, shape: Int) {
+  require 0 <= group < game.deck.group_count(), 0 <= shape < game.shapes.count
+
+  claim 0 <= game.kind(group, shape) < game.kind_count() <= max_suits * max_shapes
+
+  decks.suits_are_grouped(game.deck)
+  prove game.kind(group + 1, 0) <= game.kind_count()
 }
 
 pub proof fn next_value(game: Game, at: Int, left: Int, value: Int) {

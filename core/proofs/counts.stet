@@ -80,6 +80,18 @@ pub proof fn multisets_split(n: Int, k: Int) {
   claim multisets(n, k) == multisets(n - 1, k) + multisets(n, k - 1)
 }
 
+pub proof fn larger_groups_are_more(n: Int, low: Int, high: Int) {
+  require n >= 0, 1 <= low <= high
+
+  decreases high
+  claim multisets(n, low) <= multisets(n, high)
+
+  if low < high and n > 0 {
+    larger_groups_are_more(n, low, high - 1)
+    multisets_split(n, high)
+  }
+}
+
 pub proof fn next_multisets(n: Int, k: Int) {
   require n >= 0, k >= 0
 

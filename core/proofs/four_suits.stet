@@ -17,7 +17,7 @@ pub spec fn FourSuits.is_right(self) -> Bool {
 }
 
 spec fn FourSuits.has_tables(self) -> Bool {
-  kinds = @game.kind(@game.deck.group_count(), 0)
+  kinds = @game.kind_count()
   @game.size() == 4
     and @game.count() <= max_count
     and (every suit in 0..4 { @game.deck.ranks(suit) <= short_ranks })
@@ -117,7 +117,7 @@ proof fn finding_row(tables: FourSuits, suit: Int, shape: Int) {
     tables.weights[kind * row_size..(kind + 1) * row_size],
   )
 
-  (group, kinds) = (game.deck.group_of(suit), game.kind(game.deck.group_count(), 0))
+  (group, kinds) = (game.deck.group_of(suit), game.kind_count())
   unfold tables.is_right()
   decks.suits_are_grouped(game.deck)
   index_splits(group, shape, game.shapes.count)
@@ -275,6 +275,7 @@ proof fn finding_weight(tables: FourSuits, hand: [Cards], round: Int, card: Int,
   spec place = (lower & ~dealt_before(hand, round)).count_ones()
   claim tables.weights.get(kind * row_size + place) is some(added)
     and added == gain_of(game, hand, round, card)
+  claim key_so_far(game, hand, suit, round, card + 1) < 1 << 32
 
   facts_of_card(tables, hand, round, card)
   dealing.adding_card(game, hand, round, card)
@@ -308,6 +309,24 @@ spec fn is_weighed(
       == before[suit]
         + if suit == game.deck.suit_of(card) { gain_of(game, hand, round, card) } else { 0 }
   }
+}
+
+spec fn is_ready_for(game: Game, hand: [Cards], round: Int, card: Int, keys: Keys) -> Bool {
+  every suit in 0..4 {
+    suit != game.deck.suit_of(card) or keys[suit] == key_so_far(game, hand, suit, round, card)
+  }
+}
+
+proof fn coming_to_card(game: Game, hand: [Cards], round: Int, left: Cards, from: Int, keys: Keys) {
+  require 0 <= round < hand.size, left != 0, is_left(left, hand[round], from)
+  require are_keys_so_far(game, hand, keys, round, from)
+
+  spec card = left.trailing_zeros()
+  claim 0 <= card < max_cards and has_bit(hand[round], card)
+  claim is_ready_for(game, hand, round, card, keys)
+
+  unfold are_keys_so_far(game, hand, keys, round, from)
+  dealing.next_card(game, hand, round, left, from)
 }
 
 proof fn weighing_next_card(

@@ -191,7 +191,7 @@ spec fn Plan.is_for(self, game: Game, all_lists: [Lists]) -> Bool {
 
 pub spec fn Holdings.is_right(self) -> Bool {
   @game.shapes.rounds.size <= max_listed_rounds
-    and @lists.size == @game.kind(@game.deck.group_count(), 0)
+    and @lists.size == @game.kind_count()
     and (every group in 0..@game.deck.group_count() {
       @game.deck.group_ranks(group) <= short_ranks
     })
@@ -358,6 +358,6 @@ pub proof fn finding_lists(holdings: Holdings, group: Int, shape: Int) {
     and lists.late_count == lists.late.exact_count()
 
   index_splits(group, shape, game.shapes.count)
-  prove game.kind(group + 1, 0) <= game.kind(game.deck.group_count(), 0)
+  prove game.kind(group + 1, 0) <= game.kind_count()
   unfold are_lists_for(game, game.kind(group, shape), holdings.lists[game.kind(group, shape)])
 }

@@ -49,6 +49,7 @@ spec fn is_branch_for(
     and rest == branch.offset + branch.rise(higher, index) + 2 * rest_for(game, number, at + 1)
     and rest < branch.offset + branch.rise(higher, index + 1)
     and rest < branch.end
+    and branch.is_small(higher)
     and (higher.most_suits == 0 or (branch.higher != 0 and at + 2 < game.size()))
 }
 
@@ -74,6 +75,66 @@ proof fn higher_sum_is_rest(higher: HigherWays, index: Int, suits: Int) {
     higher_sum_is_rest(higher, index, suits - 1)
     prove item(higher.ways, suits - 1) == higher.ways[suits - 1]
   }
+}
+
+proof fn higher_sum_grows(higher: HigherWays, low: Int, high: Int, suits: Int) {
+  require low <= high
+
+  decreases max(suits, 0)
+  claim higher_sum(higher, low, suits) <= higher_sum(higher, high, suits)
+
+  if 3 <= suits <= max_suits {
+    higher_sum_grows(higher, low, high, suits - 1)
+    counts.binomial_grows(low + suits - 1, high + suits - 1, suits)
+    prove multisets(low, suits) * higher.ways[suits - 1]
+      <= multisets(high, suits) * higher.ways[suits - 1]
+  }
+}
+
+proof fn rise_grows(branch: Branch, higher: HigherWays, low: Int, high: Int) {
+  require 0 <= low <= high
+
+  claim branch.rise(higher, low) <= branch.rise(higher, high)
+
+  higher_sum_grows(higher, low, high, higher.most_suits)
+  prove low * branch.square <= high * branch.square
+  prove low * (branch.linear + low * branch.square) <= high * (branch.linear + high * branch.square)
+}
+
+spec fn HigherWays.has_last_term(self) -> Bool {
+  @most_suits == 0 or (@most_suits >= 3 and @ways[@most_suits - 1] > 0)
+}
+
+// Whether a branch's sums are small enough to work out, for each of its indexes.
+spec fn Branch.is_small(self, higher: HigherWays) -> Bool {
+  opaque
+
+  higher.has_last_term()
+    and @holdings <= max_count
+    and @offset + @rise(higher, @holdings) <= 2 * max_count
+}
+
+proof fn rise_is_small(branch: Branch, higher: HigherWays, index: Int) {
+  require branch.is_small(higher), 0 <= index <= branch.holdings
+
+  claim higher.has_last_term() and branch.holdings <= max_count
+  claim branch.offset + branch.rise(higher, index) <= 2 * max_count
+  claim 0 <= index * branch.square <= index * (branch.linear + index * branch.square)
+
+  unfold branch.is_small(higher)
+  rise_grows(branch, higher, index, branch.holdings)
+}
+
+proof fn terms_are_small(higher: HigherWays, index: Int, size: Int) {
+  require higher.has_last_term(), index >= 0, 2 <= size <= higher.most_suits
+
+  decreases higher.most_suits - size
+
+  spec sum = higher_sum(higher, index, higher.most_suits)
+  claim 2 * multisets(index, size) <= sum and higher_sum(higher, index, size) <= sum
+
+  counts.larger_groups_are_more(index, size, higher.most_suits)
+  if size < higher.most_suits { terms_are_small(higher, index, size + 1) }
 }
 
 // Whether a branch has a choice's polynomial.
@@ -137,6 +198,9 @@ proof fn branch_is_in_place(
   if choice.shape == shape {
     rise_is_polynomial(branch, higher, choice, index_for(game, number, at))
     rise_is_polynomial(branch, higher, choice, index_for(game, number, at) + 1)
+    rise_is_polynomial(branch, higher, choice, choice.holdings)
+    numbers.step_of_number(game, number, at)
+    unfold branch.is_small(higher)
     unfold is_branch_for(game, number, at, branch, higher)
   }
 }

@@ -7,7 +7,9 @@ pub spec fn Ranking.is_right(self) -> Bool {
 
   @rounds == @game.shapes.rounds
     and are_weights(@game, @weights, @row_size)
+    and @weights.size == @game.kind_count() * @row_size
     and are_last_cards(@game, @last_cards)
+    and @last_cards.size == @game.kind_count()
     and @has_suits_below(@game.size())
 }
 
@@ -189,6 +191,15 @@ proof fn looking_up_set(ranking: Ranking, hand: [Cards], suit: Int) {
   spec set = (hand[0] >> facts.first_bit) & facts.short_set
   claim key_so_far(game, hand, suit, 1, 0)
     == facts.empty_key + exact_key(set.count_ones(), set_index(set, 0, short_ranks), 0)
+  claim if is_hand(game, hand) and game.count() <= max_count {
+    key_so_far(game, hand, suit, 1, 0) < 1 << 64
+  } by {
+    held = holding(game, hand, suit)
+    hands.values_are_exact(game, hand, suit)
+    suits.later_rounds_add(held, 1, hand.size)
+    decks.suits_are_grouped(game.deck)
+    paths.kind_is_in_range(game, game.deck.group_of(suit), held.shape())
+  }
 
   prove ranking.has_suit(suit)
   unfold is_short_set(facts.short_set, game.deck.ranks(suit))
@@ -207,6 +218,7 @@ proof fn weighing_card(ranking: Ranking, hand: [Cards], round: Int, card: Int, k
   spec place = (ranking.lower[card] & ~dealt_before(hand, round)).count_ones()
   spec at = (key / max_suits / max_count + game.shapes.unit(round)) * ranking.row_size + place
   claim key + weight_at(game, ranking.row_size, at) == key_so_far(game, hand, suit, round, card + 1)
+  claim 0 <= at < ranking.weights.size and key_so_far(game, hand, suit, round, card + 1) < 1 << 64
 
   dealing.adding_card(game, hand, round, card)
   prove ranking.has_card(card) and ranking.has_suit(suit)
@@ -217,6 +229,36 @@ proof fn weighing_card(ranking: Ranking, hand: [Cards], round: Int, card: Int, k
   (group, shape) = (game.deck.group_of(suit), shape_so_far(game, hand, suit, round, card + 1))
   prove key / max_suits / max_count + game.shapes.unit(round) == game.kind(group, shape)
   finding_weight(game, ranking.row_size, group, shape, place)
+  paths.kind_is_in_range(game, group, shape)
+  prove (game.kind(group, shape) + 1) * ranking.row_size <= game.kind_count() * ranking.row_size
+}
+
+proof fn finding_next_weight(
+  ranking: Ranking,
+  hand: [Cards],
+  round: Int,
+  left: Cards,
+  from: Int,
+  keys: Keys,
+) {
+  require ranking.is_right(), is_hand(ranking.game, hand), ranking.game.count() <= max_count
+  require 0 <= round < hand.size, left != 0, is_left(left, hand[round], from)
+  require are_keys_so_far(ranking.game, hand, keys, round, from)
+
+  spec (game, card) = (ranking.game, left.trailing_zeros())
+  spec key = keys[ranking.suit_of[card]]
+  spec place = (ranking.lower[card] & ~dealt_before(hand, round)).count_ones()
+  spec at = (key / max_suits / max_count + game.shapes.unit(round)) * ranking.row_size + place
+  claim 0 <= at < ranking.weights.size and key + ranking.weights[at] < 1 << 64
+  claim ranking.rounds == game.shapes.rounds
+
+  unfold ranking.is_right()
+  unfold are_keys_so_far(game, hand, keys, round, from)
+  dealing.next_card(game, hand, round, left, from)
+  dealing.adding_card(game, hand, round, card)
+  prove ranking.has_card(card)
+  weighing_card(ranking, hand, round, card, key)
+  prove ranking.weights[at] == weight_at(game, ranking.row_size, at)
 }
 
 proof fn weighing_next_card(
@@ -271,6 +313,7 @@ proof fn moving_lowest_suit(
   spec first_bit = ranking.tagged_first_bits[(order >> numbered.order_shift) % max_suits]
   spec part = (left & numbered.cards).rotate_left(first_bit - numbered.first_bit)
   claim is_moving(deck, swap, cards, left & ~numbered.cards, dealt | part)
+  claim left & ~numbered.cards < left
 
   card = left.trailing_zeros()
   sets.lowest_bit(left)
@@ -281,4 +324,6 @@ proof fn moving_lowest_suit(
   unfold are_card_facts(deck, card, ranking.lower[card], ranking.higher[card], numbered)
   prove (order >> numbered.order_shift) % max_suits == tag_at(order, deck.position_of(suit))
   moving.moving_suit(deck, swap, cards, left, dealt, suit, numbered.cards)
+  sets.bits_of_pair(left, numbered.cards)
+  prove left & numbered.cards != 0
 }
