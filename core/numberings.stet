@@ -5,13 +5,12 @@ import ./counts { count_bits, max_count, too_many }
 import ./decks { Cards, Deck, is_span, max_cards, max_suits }
 import ./four_suits { FourSuits }
 import ./holdings { Holdings }
-import ./keys {
-  Order, is_order_of, key_of, order_of, sorted_from_high, sorted_keys_tell_all, swap_in,
-}
+import ./keys { Order, is_order_of, order_of, sorted_from_high, sorted_keys_tell_all, swap_in }
 import ./math/hands { is_hand, number_of }
 import ./math/moving
 import ./math/paths { Game }
 import ./math/swaps { is_swap, moves }
+import ./math/undealing { hand_for }
 import ./offsets { Offsets }
 import ./ranking { Ranking }
 import ./segments { Segments }
@@ -248,6 +247,12 @@ simd fn Numbering.write_rounds<round_count>(self, number: Size, edit hand: [Card
 }
 
 fn Numbering.write_any_hand(self, number: Size, edit hand: [Cards]) {
+  require number < @count, hand.size == @rounds.size
+
+  claim hand == @exact_hand(number)
+  claim never panics
+  claim terminates
+
   match @deck.suits.size {
     1 => @write_hand_for<1>(number, edit hand)
     2 => @write_hand_for<2>(number, edit hand)
@@ -261,9 +266,11 @@ fn Numbering.write_any_hand(self, number: Size, edit hand: [Cards]) {
 }
 
 fn Numbering.write_hand_for<suit_count>(self, number: Size, edit hand: [Cards]) {
-  var keys = [u64(0); suit_count]
-  @offsets.split<suit_count>(number, (at, kind, index) => { keys[at] = key_of(kind, index) })
-  @ranking.write_hand(keys, edit hand)
+  proved require number < @count and hand.size == @rounds.size and suit_count == @deck.suits.size
+
+  claim hand == @exact_hand(number)
+
+  @ranking.write_hand(@offsets.split<suit_count>(number), proof_only(number), edit hand)
 }
 
 // Visits each number in order, with the hand that `hand` gives for it. That's several times faster

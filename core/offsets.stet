@@ -13,13 +13,14 @@
 import ./census { Census, Choice, choice_for, has_choice, has_choices, is_in_place, is_rising }
 import ./counts { Count, as_count, max_count, multisets, too_many }
 import ./decks { max_suits }
-import ./keys { Index, Keys, Kind, are_keys_for, index_of, kind_for, kind_of }
+import ./keys {
+  Index, Key, Keys, Kind, are_keys_for, index_of, is_key_for, key_of, kind_for, kind_of,
+}
 import ./math/guides { shifted, starts_with, unshifted }
 import ./math/numbers { index_for, is_number, kind_at, left_for, rest_for, shape_for }
 import ./math/paths { Game }
 import ./math/polynomials { item, polynomial }
-import ./search { last_where }
-import ./shapes { Shapes }
+import ./shapes { Shapes, max_shapes }
 
 part proofs/offsets
 
@@ -280,20 +281,50 @@ pub inline fn Offsets.number<suit_count>(self, sorted: Keys, number: ProofOnly<I
   (sum >> 1) + index_of(sorted[suit_count - 1])
 }
 
-// Undoes `number`, and calls `visit` with each position and the kind and index of its key. The
-// number has to be below the count.
-pub inline fn Offsets.split<suit_count>(self, number: Size, visit: fn(Int, Kind, Index)) {
-  var rest: Doubled = 2 * number, node = @first.node
+// Undoes `number`, and returns the sorted keys without their tags.
+pub inline fn Offsets.split<suit_count>(self, number: Size) -> [Key; suit_count] {
+  proved require @is_right() and suit_count == @game.size() and is_number(@game, number)
+
+  claim are_keys_for(@game, number, result)
+
+  var keys = [u64(0); suit_count], rest: Doubled = 2 * number, node = @first.node
+  proof numbers.ends_of_number(@game, number)
+  proof splitting_number(self, number, 0)
   for at in 0..suit_count - 1 {
-    var found = Int(@guides[Int(node.guide) + (rest >> node.shift)])
-    while @branches[found].end <= rest { found += 1 }
-    branch = @branches[found]
-    (index, left) = @divide(branch, rest - branch.offset)
-    visit(at, branch.kind, index)
+    invariant rest == 2 * rest_for(@game, number, at) and node == @entrance_for(number, at).node
+    invariant every done in 0..at { is_key_for(@game, number, done, keys[done]) }
+
+    proof splitting_number(self, number, at)
+    branch = @find_branch(node, rest, proof_only(@branch_at(number, at)))
+    (index, left) = @divide(branch, rest - branch.offset, proof_only(index_for(@game, number, at)))
+    keys[at] = key_of(branch.kind, index)
     (rest, node) = (left, branch.next)
   }
 
-  visit(suit_count - 1, @branches[@guides[node.guide]].kind, rest >> 1)
+  proof splitting_number(self, number, suit_count - 1)
+  keys[suit_count - 1] = key_of(@branches[@guides[node.guide]].kind, rest >> 1)
+  keys
+}
+
+inline fn Offsets.find_branch(
+  self,
+  node: Node,
+  rest: Doubled,
+  wanted: ProofOnly<Int>,
+) -> read Branch {
+  proved require @guides_past(node, rest, wanted) and rest < @branches[wanted].end
+
+  claim result == @branches[wanted]
+
+  var found = Int(@guides[Int(node.guide) + (rest >> node.shift)])
+  while @branches[found].end <= rest {
+    invariant @guides[node.guide + shifted(rest, node.shift)] <= found <= wanted
+    decreases @branches.size - found
+
+    found += 1
+  }
+
+  @branches[found]
 }
 
 inline fn Branch.quadratic(self, index: Index) -> Int { index * (@linear + index * @square) }
@@ -324,26 +355,60 @@ inline fn higher_terms(higher: HigherWays, index: Index) -> Int {
 }
 
 // Returns the highest index whose polynomial is at most `rest`, and what that leaves over.
-inline fn Offsets.divide(self, branch: Branch, rest: Doubled) -> (Index, Doubled) {
+inline fn Offsets.divide(
+  self,
+  branch: Branch,
+  rest: Doubled,
+  wanted: ProofOnly<Int>,
+) -> (Index, Doubled) {
+  proved require branch.higher < @higher_ways.size
+  proved require branch.has_index(@higher_ways[branch.higher], wanted, rest)
+
+  claim result.0 == wanted and result.1 == rest - branch.rise(@higher_ways[branch.higher], wanted)
+
   // Usually no other suit can have the same shape, and the polynomial is a straight line.
-  if branch.square | Int(branch.higher) == 0 { return (rest / branch.linear, rest % branch.linear) }
+  spec higher = @higher_ways[branch.higher]
+  proof trying_index(branch, higher, wanted, rest, wanted)
+  if branch.square | Int(branch.higher) == 0 {
+    proof division_is_unique(rest, branch.linear, wanted, rest - wanted * branch.linear)
+    return (rest / branch.linear, rest % branch.linear)
+  }
 
   if branch.higher == 0 {
     // Rounding could put the root on the wrong side of a whole number, so it's only a guess.
     (a, b) = (F64(branch.square), F64(branch.linear))
     root = ((b * b + 4.0 * a * F64(rest + 1)).sqrt() - b) * (0.5 / a)
     if root.to_int(0, branch.holdings - 1) is some(index) {
+      proof trying_index(branch, higher, wanted, rest, index)
       left = rest - branch.quadratic(index)
       if 0 <= left < branch.linear + branch.square * (2 * index + 1) { return (index, left) }
     }
   }
 
-  @search(branch, rest)
+  @search(branch, rest, wanted)
 }
 
 // The same as `divide`, for any polynomial.
-fn Offsets.search(self, branch: Branch, rest: Doubled) -> (Index, Doubled) {
+fn Offsets.search(self, branch: Branch, rest: Doubled, wanted: ProofOnly<Int>) -> (Index, Doubled) {
+  proved require branch.higher < @higher_ways.size
+  proved require branch.has_index(@higher_ways[branch.higher], wanted, rest)
+
+  claim result.0 == wanted and result.1 == rest - branch.rise(@higher_ways[branch.higher], wanted)
+
+  // This is search.stet's loop, but only a loop in sight of the branch can be proved not to
+  // overflow.
   ways = @higher_ways[branch.higher]
-  index = last_where(branch.holdings, j => branch.quadratic(j) + higher_terms(ways, j) <= rest)
-  (index, rest - branch.quadratic(index) - higher_terms(ways, index))
+  var found = 0, left: Int = branch.holdings
+  while left > 1 {
+    invariant 0 <= found <= wanted < found + left <= branch.holdings
+
+    half = left / 2
+    proof trying_index(branch, ways, wanted, rest, found + half)
+    rise = branch.quadratic(found + half) + higher_terms(ways, found + half)
+    found = if rise <= rest { found + half } else { found }
+    left -= half
+  }
+
+  proof trying_index(branch, ways, wanted, rest, found)
+  (found, rest - branch.quadratic(found) - higher_terms(ways, found))
 }

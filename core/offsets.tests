@@ -46,9 +46,9 @@ test "solving a polynomial agrees with searching, on both sides of each step" {
   for index in [1, 2, 3, holdings / 2, holdings - 1] {
     start = branch.quadratic(index)
     before = start - 2 - branch.quadratic(index - 1)
-    expect offsets.divide(branch, start) == (index, 0)
-      and offsets.search(branch, start) == (index, 0)
-    expect offsets.divide(branch, start - 2) == (index - 1, before)
-    expect offsets.search(branch, start - 2) == (index - 1, before)
+    expect offsets.divide(branch, start, proof_only(index)) == (index, 0)
+      and offsets.search(branch, start, proof_only(index)) == (index, 0)
+    expect offsets.divide(branch, start - 2, proof_only(index - 1)) == (index - 1, before)
+    expect offsets.search(branch, start - 2, proof_only(index - 1)) == (index - 1, before)
   }
 }

@@ -8,16 +8,19 @@
 import ./counts { Count, as_count, binomial, choose, max_count, times }
 import ./decks { Cards, Deck, RankCount, is_span, max_cards, max_suits, short_ranks }
 import ./keys {
-  Key, Keys, Order, exact_key, index_of, key_in, key_of, kind_for, kind_of, suit_key, swap_in,
-  tag_at, tag_for, tag_of,
+  Key, Keys, Order, are_keys_for, exact_key, index_of, key_in, key_of, kind_for, kind_of, suit_key,
+  swap_in, tag_at, tag_for, tag_of,
 }
 import ./math/dealing { index_so_far, is_left, shape_so_far }
 import ./math/hands { dealt_before, holding, is_hand }
 import ./math/moving { is_moving }
+import ./math/numbers { index_for, is_number, kind_at }
 import ./math/paths { Game }
-import ./math/sets { count_below, set_index }
+import ./math/sets { count_below, place_of, set_index }
 import ./math/suits { card_weight, last_unit }
 import ./math/swaps { is_swap, moves }
+import ./math/undealing { hand_for }
+import ./math/writing { index_by, is_squeezed, is_written, last_turn, place_for, shape_by }
 import ./search { last_where }
 import ./shapes { Round, Shapes }
 
@@ -328,46 +331,91 @@ pub inline fn Ranking.as_dealt(self, cards: Cards, order: Order) -> Cards {
 }
 
 // Writes the hand that has these keys, giving a group's highest key to its first suit.
-pub fn Ranking.write_hand(self, sorted_keys: [Key], edit hand: [Cards]) {
+pub fn Ranking.write_hand(self, sorted_keys: [Key], number: ProofOnly<Int>, edit hand: [Cards]) {
+  spec target = hand_for(@game, number)
+
   require hand.size == @rounds.size
+  proved require @is_right() and is_number(@game, number)
+  proved require sorted_keys.size == @game.size() and are_keys_for(@game, number, sorted_keys)
+
+  claim hand == target
 
   // The card that was added last outweighs all the others, so it's the heaviest that the index has
   // room for. That gives each card's place, from the last to the first.
   hand.fill(0)
+  proof starting_hand(self, number, hand)
   for at, sorted_key in sorted_keys {
+    invariant is_written(@game.deck, target, hand, at, 64 * target.size)
+
     var kind = kind_of(sorted_key), index = index_of(sorted_key)
+    spec var turn = 64 * target.size
+    proof starting_suit(self, number, at)
     while @last_cards[kind] is some(last) {
+      invariant is_left_to_write(@game, target, at, turn, kind, index)
+      invariant is_written(@game.deck, target, hand, at, turn)
+      decreases turn
+
+      spec found = last_place(@game, target, at, turn)
+      proof finding_place(self, target, at, turn, kind, index)
       var place = 0
       if last.step > 0 {
         place = index / last.step
         index -= place * last.step
       } else {
         weights = @weights[kind * @row_size..][..@row_size]
-        most = weights[0] | key_of(0, index)
-        place = last_where(weights.size, higher => weights[higher] <= most)
+        most = weights[0] + key_of(0, index)
+        place = last_where(weights.size, proof_only(found), higher => weights[higher] <= most)
         index -= index_of(weights[place])
       }
 
+      spec before = copy hand
       hand[last.round] |= u64(1) << (@sorted_first_bits[at] + place)
+      proof writing.writing_card(@game, target, before, hand, at, turn)
+      spec turn = last_turn(holding(@game, target, @game.deck.suit_at(at)), turn)
       kind -= last.unit
     }
+
+    proof finding_place(self, target, at, turn, kind, index)
+    proof writing.suit_is_written(@game, target, hand, at, turn)
   }
 
+  proof writing.all_is_written(@game, target, hand)
   var earlier: Cards = 0
-  for edit cards in hand {
-    cards = @places_to_ranks(cards, earlier)
+  for round, edit cards in hand {
+    invariant earlier == dealt_before(target, round) and every at, set in hand {
+      if at < round {
+        set == target[at]
+      } else {
+        is_squeezed(@game.deck, set, target[at], dealt_before(target, at), 0)
+      }
+    }
+
+    cards = @places_to_ranks(cards, earlier, proof_only(target[round]))
     earlier |= cards
   }
 }
 
 // Opens a gap at each earlier card, from the lowest up. Adding bits to themselves moves them up
 // one.
-fn Ranking.places_to_ranks(self, places: Cards, earlier: Cards) -> Cards {
+fn Ranking.places_to_ranks(self, places: Cards, earlier: Cards, wanted: ProofOnly<Cards>) -> Cards {
+  proved require @is_right() and is_squeezed(@game.deck, places, wanted, earlier, 0)
+
+  claim result == wanted
+
   var cards = places, left = earlier
+  spec var from = 0
+  proof dealing.all_are_left(earlier)
   while left != 0 {
+    invariant is_left(left, earlier, from) and is_squeezed(@game.deck, cards, wanted, earlier, from)
+
+    spec gap = left.trailing_zeros()
+    proof finding_higher(self, gap)
+    proof writing.opening_next_gap(@game.deck, cards, wanted, earlier, left, from, @higher[gap])
+    spec from = gap + 1
     cards += cards & @higher[left.trailing_zeros()]
     left &= left - 1
   }
 
+  proof writing.all_gaps_are_open(@game.deck, cards, wanted, earlier, from)
   cards
 }

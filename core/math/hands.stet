@@ -128,6 +128,19 @@ pub proof fn cards_add_up(game: Game, cards: Cards, order: [Int]) {
   sorting.shuffle_keeps_sum(order, suit => cards_in_suit(game, cards, suit))
 }
 
+pub proof fn rounds_are_apart(game: Game, hand: [Cards], round: Int) {
+  require is_hand(game, hand), 0 <= round < hand.size
+
+  claim game.deck.has_all(hand[round]) and game.deck.has_all(dealt_before(hand, round))
+  claim are_apart(hand[round], dealt_before(hand, round))
+
+  unfold is_hand(game, hand)
+  bits_dealt_before(hand, round)
+  prove every at in 0..round { are_apart(hand[round], hand[at]) } by {
+    sets.bits_of_pair(hand[round], hand[at])
+  }
+}
+
 proof fn round_is_valid(game: Game, hand: [Cards], suit: Int, round: Int) {
   require is_hand(game, hand), 0 <= suit < game.size(), 0 <= round < hand.size
 
@@ -142,12 +155,7 @@ proof fn round_is_valid(game: Game, hand: [Cards], suit: Int, round: Int) {
   cards_add_up(game, hand[round], range_list(0, game.size()))
   decks.bits_of_suit(game.deck, hand[round], suit)
   decks.bits_of_suit(game.deck, dealt_before(hand, round), suit)
-  prove are_apart(hand[round], dealt_before(hand, round)) by {
-    bits_dealt_before(hand, round)
-    prove every at in 0..round { are_apart(hand[round], hand[at]) } by {
-      sets.bits_of_pair(hand[round], hand[at])
-    }
-  }
+  rounds_are_apart(game, hand, round)
 }
 
 pub proof fn holding_is_valid(game: Game, hand: [Cards], suit: Int) {

@@ -69,6 +69,7 @@ pub proof fn opening_gap(before: u64, after: u64, places: u64, taken: u64, gap: 
 pub proof fn adding_higher(set: u64, higher: u64, gap: Int, end: Int) {
   require 0 <= gap < end <= 64, is_span(higher, gap, end), not has_bit(set, end - 1)
 
+  claim set + (set & higher) < 1 << 64
   claim every card in 0..64 {
     from = if gap <= card < end { card - 1 } else { card }
     has_bit(set +% (set & higher), card) == (card != gap and has_bit(set, from))
@@ -80,6 +81,11 @@ pub proof fn adding_higher(set: u64, higher: u64, gap: Int, end: Int) {
 proof fn moving_up(set: u64, part: u64) {
   spec (moved, kept) = ((set & part) <<% 1, set & ~part)
   claim if are_apart(moved, kept) { set +% (set & part) == moved | kept } by bits
+  claim if are_apart(moved, kept) and not has_bit(set & part, 63) {
+    set +% (set & part) >= set
+  } by bits
+
+  claim has_bit(set & part, 63) == (has_bit(set, 63) and has_bit(part, 63)) by bits
   claim every k in 0..64 {
     has_bit(moved, k) == (k > 0 and has_bit(set, k - 1) and has_bit(part, k - 1))
   } by bits

@@ -180,6 +180,54 @@ pub proof fn adding_card(holding: Holding, round: Int, rank: Int) {
   prove ways * set_index(set, taken, rank + 1) <= ways * (choices - 1)
 }
 
+// The card that was added last outweighs all the others together.
+pub proof fn heaviest_card(holding: Holding, round: Int, rank: Int) {
+  require holding.is_valid(), 0 <= round < holding.sets.size
+  require 0 <= rank < holding.ranks, has_bit(holding.set(round), rank)
+
+  spec (table, shape) = (holding.shapes, holding.shape_at(round, rank + 1))
+  spec (index, place) = (holding.index_at(round, rank + 1), place_of(rank, holding.taken(round)))
+  spec step = card_weight(table, holding.ranks, shape, 1)
+  claim table.last_digit(shape) == round and card_weight(table, holding.ranks, shape, 0) == 0
+  claim every other in 0..64 {
+    (card_weight(table, holding.ranks, shape, other) <= index) == (other <= place)
+  } by {
+    (cards, ways) = (count_below(holding.set(round), rank + 1), holding.ways_before(round))
+    unfold card_weight(table, holding.ranks, shape, other)
+    if other <= place {
+      counts.binomial_grows(other, place, cards)
+      prove ways * binomial(other, cards) <= ways * binomial(place, cards)
+    } else {
+      counts.binomial_grows(place + 1, other, cards)
+      prove ways * binomial(place + 1, cards) <= ways * binomial(other, cards)
+    }
+  }
+
+  claim if round < table.rounds.size and table.rounds[round].digit(shape) == 1 {
+    step * place <= index < step * (place + 1)
+      and card_weight(table, holding.ranks, shape, place) == step * place
+  }
+
+  unfold holding.is_valid()
+  (set, taken, low) = (holding.set(round), holding.taken(round), holding.shape_before(round))
+  (size, before) = (count_below(set, rank + 1), holding.ways_before(round))
+  is_in_range(holding, round)
+  sets.counts_grow(set, taken, rank + 1, holding.ranks)
+  prove shape == low + size * table.unit(round)
+  shapes.digits_after_adding(table, low, round, size)
+  shapes.ways_after_adding(table, low, round, size, holding.ranks)
+  sets.index_is_in_range(set, taken, rank + 1)
+  prove index == holding.index_before(round) + before * set_index(set, taken, rank + 1)
+  prove before * binomial(place, size) <= before * set_index(set, taken, rank + 1)
+  prove before * set_index(set, taken, rank + 1) <= before * (binomial(place + 1, size) - 1)
+  prove before * binomial(place, size) <= index < before * binomial(place + 1, size)
+  counts.next_binomial(place, 0)
+  counts.next_binomial(place + 1, 0)
+  unfold card_weight(table, holding.ranks, shape, 0)
+  unfold card_weight(table, holding.ranks, shape, 1)
+  unfold card_weight(table, holding.ranks, shape, place)
+}
+
 // No two holdings have the same shape and index.
 pub proof fn key_tells_holding(a: Holding, b: Holding) {
   require a.is_valid(), b.is_valid(), a.shapes == b.shapes, a.ranks == b.ranks

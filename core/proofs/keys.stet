@@ -12,10 +12,13 @@ pub spec fn key_in(game: Game, hand: [Cards], suit: Int) -> Int {
 
 // Whether these are the sorted keys of the hands that have a number.
 pub spec fn are_keys_for(game: Game, number: Int, sorted: [Key]) -> Bool {
-  game.size() <= sorted.size and every at in 0..game.size() {
-    sorted[at] / max_suits / max_count == kind_at(game, number, at)
-      and sorted[at] / max_suits % max_count == index_for(game, number, at)
-  }
+  game.size() <= sorted.size
+    and every at in 0..game.size() { is_key_for(game, number, at, sorted[at]) }
+}
+
+pub spec fn is_key_for(game: Game, number: Int, at: Int, key: Key) -> Bool {
+  key / max_suits / max_count == kind_at(game, number, at)
+    and key / max_suits % max_count == index_for(game, number, at)
 }
 
 // Whether an Order has the tags of a hand's suits, from the highest key to the lowest.

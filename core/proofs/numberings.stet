@@ -6,6 +6,9 @@ pub spec fn Numbering.game(self) -> Game { @ranking.game }
 // A hand's number, as math/hands.stet defines it.
 pub spec fn Numbering.exact_number(self, hand: [Cards]) -> Int { number_of(@game(), hand) }
 
+// The hand that stands for a number, as math/undealing.stet defines it.
+pub spec fn Numbering.exact_hand(self, number: Int) -> [Cards] { hand_for(@game(), number) }
+
 // The swap that takes the suits of a number's hand to a player's.
 pub spec fn Numbering.swap_for(self, hand: [Cards]) -> [Int] { moving.swap_for(@game(), hand) }
 

@@ -28,6 +28,11 @@ spec fn Offsets.guides_to(self, node: Node, branch: Int, number: Int, at: Int) -
     return @guides.get(node.guide) is some(first) and first == branch
   }
 
+  @guides_past(node, rest, branch)
+}
+
+// Whether a search from a node's guide comes to this branch, past ones that end too soon.
+spec fn Offsets.guides_past(self, node: Node, rest: Int, branch: Int) -> Bool {
   first = @guides.get(node.guide + shifted(rest, node.shift)) else return false
   first <= branch < @branches.size
     and every earlier in Int(first)..branch { @branches[earlier].end <= rest }
@@ -99,6 +104,26 @@ proof fn rise_grows(branch: Branch, higher: HigherWays, low: Int, high: Int) {
   higher_sum_grows(higher, low, high, higher.most_suits)
   prove low * branch.square <= high * branch.square
   prove low * (branch.linear + low * branch.square) <= high * (branch.linear + high * branch.square)
+}
+
+// Whether `rest` falls among this index's numbers.
+spec fn Branch.holds(self, higher: HigherWays, index: Int, rest: Int) -> Bool {
+  opaque
+
+  index >= 0 and @rise(higher, index) <= rest < @rise(higher, index + 1)
+}
+
+proof fn one_index_holds(branch: Branch, higher: HigherWays, index: Int, other: Int, rest: Int) {
+  require branch.holds(higher, index, rest), other >= 0
+
+  claim (branch.rise(higher, other) <= rest) == (other <= index)
+
+  unfold branch.holds(higher, index, rest)
+  if other <= index {
+    rise_grows(branch, higher, other, index)
+  } else {
+    rise_grows(branch, higher, index + 1, other)
+  }
 }
 
 spec fn HigherWays.has_last_term(self) -> Bool {
@@ -477,4 +502,66 @@ proof fn following_number(offsets: Offsets, number: Int, at: Int) {
   if at == 0 { unfold offsets.is_right() } else { following_number(offsets, number, at - 1) }
   unfold offsets.leads(entrance, number, at)
   unfold offsets.entrance_for(number, at + 1)
+}
+
+// What `split` needs to find a position's branch and index.
+proof fn splitting_number(offsets: Offsets, number: Int, at: Int) {
+  spec game = offsets.game
+
+  require offsets.is_right(), is_number(game, number), 0 <= at < game.size()
+
+  spec (node, found) = (offsets.entrance_for(number, at).node, offsets.branch_at(number, at))
+  spec (index, rest) = (index_for(game, number, at), 2 * rest_for(game, number, at))
+  claim offsets.entrance_for(number, 0) == offsets.first
+  claim 0 <= index < max_count and 0 <= kind_at(game, number, at) < max_suits * max_shapes
+  claim offsets.guides_to(node, found, number, at)
+  claim offsets.branches.get(found) is some(branch)
+    and offsets.higher_ways.get(branch.higher) is some(higher)
+    and branch.kind == kind_at(game, number, at)
+    and branch.offset <= rest < branch.end
+    and branch.has_index(higher, index, rest - branch.offset)
+    and rest - branch.offset - branch.rise(higher, index) == 2 * rest_for(game, number, at + 1)
+    and offsets.entrance_for(number, at + 1).node == branch.next
+
+  following_number(offsets, number, at)
+  numbers.step_of_number(game, number, at)
+  paths.kind_is_in_range(game, game.deck.group_at(at), shape_for(game, number, at))
+  branch = offsets.branches[found]
+  higher = offsets.higher_ways[branch.higher]
+  unfold is_branch_for(game, number, at, branch, higher)
+  rise_is_small(branch, higher, index)
+  rise_is_small(branch, higher, index + 1)
+  unfold branch.holds(higher, index, rest - branch.offset)
+}
+
+spec fn Offsets.branch_at(self, number: Int, at: Int) -> Int {
+  link = @links.get(@entrance_for(number, at).row + kind_at(@game, number, at)) else return -1
+  link.branch
+}
+
+spec fn Branch.has_index(self, higher: HigherWays, index: Int, rest: Int) -> Bool {
+  0 <= index < @holdings
+    and @is_small(higher)
+    and @holds(higher, index, rest)
+    and (@higher != 0 or higher.most_suits == 0)
+}
+
+// What `divide` and `search` need to know of any index that they try.
+proof fn trying_index(branch: Branch, higher: HigherWays, index: Int, rest: Int, other: Int) {
+  require branch.has_index(higher, index, rest), 0 <= other < branch.holdings
+
+  spec (low, high) = (branch.rise(higher, other), branch.rise(higher, other + 1))
+  claim higher.has_last_term() and branch.holdings <= max_count
+  claim 0 <= other * branch.square <= low <= high <= 2 * max_count
+  claim (low <= rest) == (other <= index) and (high <= rest) == (other < index)
+  claim if branch.higher == 0 {
+    low == other * (branch.linear + other * branch.square)
+      and high == low + branch.linear + branch.square * (2 * other + 1)
+  }
+
+  rise_is_small(branch, higher, other)
+  rise_is_small(branch, higher, other + 1)
+  rise_grows(branch, higher, other, other + 1)
+  one_index_holds(branch, higher, index, other, rest)
+  one_index_holds(branch, higher, index, other + 1, rest)
 }

@@ -327,3 +327,185 @@ proof fn moving_lowest_suit(
   sets.bits_of_pair(left, numbered.cards)
   prove left & numbered.cards != 0
 }
+
+proof fn starting_hand(ranking: Ranking, number: Int, places: [Cards]) {
+  spec (game, hand) = (ranking.game, hand_for(ranking.game, number))
+
+  require ranking.is_right(), is_number(game, number)
+  require places.size == ranking.rounds.size, every set in places { set == 0 }
+
+  claim is_hand(game, hand) and is_written(game.deck, hand, places, 0, 64 * hand.size)
+  claim places.size == hand.size
+
+  unfold ranking.is_right()
+  undealing.number_has_hand(game, number)
+  writing.nothing_is_written(game, hand, places)
+}
+
+// Whether a kind and an index are those of a position's cards before this turn.
+spec fn is_left_to_write(
+  game: Game,
+  hand: [Cards],
+  at: Int,
+  turn: Int,
+  kind: Int,
+  index: Int,
+) -> Bool {
+  held = holding(game, hand, game.deck.suit_at(at))
+  turn >= 0
+    and 0 <= kind < game.kind_count()
+    and 0 <= index < max_count
+    and kind == game.kind(game.deck.group_at(at), shape_by(held, turn))
+    and index == index_by(held, turn)
+}
+
+proof fn starting_suit(ranking: Ranking, number: Int, at: Int) {
+  spec (game, hand) = (ranking.game, hand_for(ranking.game, number))
+
+  require ranking.is_right(), is_number(game, number), 0 <= at < game.size()
+
+  claim is_left_to_write(
+    game,
+    hand,
+    at,
+    64 * hand.size,
+    kind_at(game, number, at),
+    index_for(game, number, at),
+  )
+  claim ranking.last_cards.size == game.kind_count()
+
+  unfold ranking.is_right()
+  held = holding(game, hand, game.deck.suit_at(at))
+  undealing.suit_of_number(game, number, at)
+  numbers.step_of_number(game, number, at)
+  suits.ends_of_round(held, hand.size)
+  paths.kind_is_in_range(game, game.deck.group_at(at), held.shape())
+}
+
+spec fn last_place(game: Game, hand: [Cards], at: Int, end: Int) -> Int {
+  held = holding(game, hand, game.deck.suit_at(at))
+  turn = last_turn(held, end)
+  place_of(turn % 64, held.taken(turn / 64))
+}
+
+// Whether a row of weights has room in an index for just the places up to this one.
+spec fn is_heaviest(weights: [Key], index: Int, place: Int, rest: Int) -> Bool {
+  0 <= place < weights.size
+    and weights[0] + exact_key(0, index, 0) < 1 << 64
+    and weights[place] / max_suits % max_count == index - rest
+    and every other in 1..weights.size {
+      (weights[other] <= weights[0] + exact_key(0, index, 0)) == (other <= place)
+    }
+}
+
+proof fn row_has_heaviest(ranking: Ranking, group: Int, shape: Int, index: Int, place: Int) {
+  spec (game, size) = (ranking.game, ranking.row_size)
+  spec (kind, ranks) = (game.kind(group, shape), game.deck.group_ranks(group))
+
+  require ranking.is_right(), 0 <= group < game.deck.group_count(), 0 <= shape < game.shapes.count
+  require 0 <= place < size, 0 <= index < max_count, card_weight(game.shapes, ranks, shape, 0) == 0
+  require every other in 0..64 {
+    (card_weight(game.shapes, ranks, shape, other) <= index) == (other <= place)
+  }
+
+  spec rest = index - card_weight(game.shapes, ranks, shape, place)
+  claim 0 <= kind * size and kind * size + size <= ranking.weights.size
+  claim is_heaviest(ranking.weights[kind * size..][..size], index, place, rest)
+
+  unfold ranking.is_right()
+  paths.kind_is_in_range(game, group, shape)
+  prove (kind + 1) * size <= game.kind_count() * size
+  row = ranking.weights[kind * size..][..size]
+  prove every other in 0..size { row[other] == exact_weight(game.shapes, ranks, shape, other) } by {
+    finding_weight(game, size, group, shape, other)
+    prove ranking.weights[kind * size + other] == weight_at(game, size, kind * size + other)
+  }
+
+  prove row[0] == exact_key(last_unit(game.shapes, shape), 0, 0)
+  prove row[place] == exact_key(last_unit(game.shapes, shape), index - rest, 0)
+}
+
+proof fn step_finds_place(step: Int, place: Int, index: Int) {
+  require place >= 0, step * place <= index < step * (place + 1), 0 <= index < max_count
+
+  claim as_count(step) > 0
+    and index / as_count(step) == place
+    and place * as_count(step) == step * place
+
+  prove step > 0 and (place == 0 or step <= step * place)
+
+  division_is_unique(index, as_count(step), place, index - step * place)
+}
+
+// All that the loop over a suit's cards needs, on each pass and once it ends.
+proof fn finding_place(ranking: Ranking, hand: [Cards], at: Int, end: Int, kind: Int, index: Int) {
+  spec (game, suit) = (ranking.game, ranking.game.deck.suit_at(at))
+
+  require ranking.is_right(), is_hand(game, hand), 0 <= at < game.size()
+  require is_left_to_write(game, hand, at, end, kind, index)
+
+  spec (held, size) = (holding(game, hand, suit), ranking.row_size)
+  spec (turn, place) = (last_turn(held, end), last_place(game, hand, at, end))
+  spec rest = index_by(held, turn)
+  claim kind < ranking.last_cards.size and (ranking.last_cards[kind] is none) == (turn < 0)
+  claim if ranking.last_cards[kind] is some(last) {
+    last.round == turn / 64 < hand.size
+      and is_left_to_write(game, hand, at, turn, kind - last.unit, rest)
+      and ranking.sorted_first_bits[at] + place == place_for(game, hand, suit, turn) < max_cards
+      and place >= 0
+  }
+
+  claim if ranking.last_cards[kind] is some(last) and last.step > 0 {
+    index / last.step == place and index - place * last.step == rest
+  }
+
+  claim if turn >= 0 {
+    0 <= kind * size
+      and kind * size + size <= ranking.weights.size
+      and is_heaviest(ranking.weights[kind * size..][..size], index, place, rest)
+  }
+
+  unfold ranking.is_right()
+  decks.positions_are_sorted(game.deck)
+  decks.suits_are_grouped(game.deck)
+  decks.suits_are_in_order(game.deck)
+  prove ranking.has_suit(suit)
+  hands.holding_is_valid(game, hand, suit)
+  writing.skipping_turns(held, turn + 1, end)
+  (group, shape, round, rank) = (game.deck.group_at(at), shape_by(held, end), turn / 64, turn % 64)
+  if turn < 0 {
+    suits.ends_of_round(held, 0)
+    shapes.no_cards(game.shapes, 0)
+    finding_last_card(game, group, 0, ranking.last_cards[kind])
+  } else {
+    writing.after_turn(held, turn)
+    suits.adding_card(held, round, rank)
+    suits.heaviest_card(held, round, rank)
+    finding_last_card(game, group, shape, ranking.last_cards[kind])
+    row_has_heaviest(ranking, group, shape, index, place)
+    paths.kind_is_in_range(game, group, shape_by(held, turn))
+    if game.shapes.rounds[round].digit(shape) == 1 {
+      step_finds_place(card_weight(game.shapes, held.ranks, shape, 1), place, index)
+    }
+  }
+}
+
+proof fn finding_higher(ranking: Ranking, card: Int) {
+  require ranking.is_right(), card >= 0
+
+  spec deck = ranking.game.deck
+  claim card >= deck.start(deck.suits.size)
+    or is_span(ranking.higher[card], card, deck.end(deck.suit_of(card)))
+
+  if card < deck.start(deck.suits.size) {
+    unfold ranking.is_right()
+    prove ranking.has_card(card)
+    unfold are_card_facts(
+      deck,
+      card,
+      ranking.lower[card],
+      ranking.higher[card],
+      ranking.numbered_suits[card],
+    )
+  }
+}
