@@ -11,10 +11,12 @@ import ./counts { as_count, binomial, choose, times }
 import ./decks { Deck, short_ranks }
 import ./math/dealing { is_left }
 import ./math/guides { starts_with }
+import ./math/numbers { index_for, is_number, shape_for }
 import ./math/paths { Game }
 import ./math/sets { are_apart, count_below, is_within, place_of, set_index }
-import ./math/spreading { has_gap, is_spread, is_spread_to }
+import ./math/spreading { has_gap, is_spread, is_spread_to, spread_below }
 import ./math/suits { Holding }
+import ./math/undealing { held_at }
 import ./shapes { Shapes }
 
 part proofs/holdings
@@ -101,7 +103,7 @@ fn Deal.of(shapes: Shapes, ranks: Int, shape: Int, round: Int) -> Deal {
 
 // The deals that need lists, and where each list will start and the last will end.
 type Plan { deals: List<Deal> = [], starts: List<Int> = [0] }
-  claim @starts.size == @deals.size + 1 and @starts[0] == 0
+  claim @starts.size == @deals.size + 1 and @starts[0] == 0 and @starts[@deals.size] <= max_entries
   claim every at, deal in @deals {
     deal.ranks <= short_ranks
       and deal.exact_count() <= max_entries
@@ -124,7 +126,8 @@ fn Plan.start_of(edit self, deal: Deal) -> Int? {
 }
 
 fn Plan.list_pairs(self) -> List<Pair> {
-  claim every at, deal in @deals { is_listed(result, @starts[at], deal) }
+  claim result.size <= max_entries
+    and every at, deal in @deals { is_listed(result, @starts[at], deal) }
 
   var pairs = List<Pair>()
   pairs.reserve(@starts[@deals.size])

@@ -66,6 +66,7 @@ pub type Numbering {
   claim @count == @ranking.game.count() and @ranking.is_right()
   claim @offsets.game == @ranking.game and @offsets.is_right()
   claim if @four_suits is some(tables) { tables.game == @ranking.game and tables.is_right() }
+  claim if @segments is some(tables) { tables.game == @ranking.game and tables.is_right() }
 
 // Builds the tables for a deck, given how many cards each round deals.
 pub fn Numbering.new(deck: Deck, rounds: [Size]) -> Numbering fails BadDeal {

@@ -5,12 +5,19 @@
 // the holding is found by one division, which is done by multiplying. Where several suits can have
 // the same shape, no two holdings take the same number, and each is a segment by itself.
 
-import ./census { Census, Choice }
-import ./counts { Count }
+import ./census { Census, Choice, choice_for, has_choice, has_choices, is_in_place, is_rising }
+import ./counts { Count, as_count, max_count }
 import ./decks { Cards, Deck, max_cards, max_suits, short_ranks }
-import ./holdings { Holdings, Lists, Pair, max_entries }
+import ./holdings { Holdings, Lists, Pair, is_late, max_entries }
 import ./keys { kind_for }
+import ./math/guides { shifted, starts_with }
+import ./math/numbers { index_for, is_number, left_for, rest_for, shape_for }
+import ./math/paths { Game }
+import ./math/polynomials { polynomial }
+import ./math/undealing { held_at }
 import ./shapes { Shapes }
+
+part proofs/segments
 
 // A deal that needs more has no segments. These would take 768 KB.
 const max_segments = 24_576
@@ -46,6 +53,7 @@ data Node { guide: u32 = 0, shift: Shift = 0 }
 data Place { first_bit: FirstBit = 0, place_shift: Shift = 0 }
 
 pub type Segments {
+  pub readonly game: ProofOnly<Game>,
   first: Node = Node {},
   // The number of positions that have nodes. The last suit has none, unless it can have late cards.
   levels: Int where 0 <= it <= max_suits,
@@ -53,7 +61,7 @@ pub type Segments {
   segments: List<Segment> = [],
   guides: List<u16> = [],
   pairs: List<Pair> where it.size <= max_entries,
-  cards: [Place; max_cards] = [Place {}; max_cards],
+  cards: [Place; max_cards],
 }
 
 // Takes the part of a census that's reached. Returns none if the tables would be too large.
@@ -63,102 +71,234 @@ pub fn Segments.of(
   census: Census,
   take holdings: Holdings,
 ) -> Segments? {
+  spec game = Game { deck, shapes }
+
+  proved require census.game == game
+    and census.is_right()
+    and holdings.game == game
+    and holdings.is_right()
+
+  claim if result is some(tables) { tables.game == game and tables.is_right() }
+
   if deck.first_bit(deck.suits.size - 1) > 48 { return none }
+  proof decks.positions_are_sorted(deck)
+  proof decks.suits_are_grouped(deck)
   first_bits = deck.sorted_suits().map(suit => u8(deck.first_bit(suit)))
+  spec listed = holdings
   Holdings { game: _, pairs, lists } = take holdings
 
   last = census.positions[census.positions.size - 1]
-  has_late_cards = last.choices.any(choices => choices.any(choice => {
-    shapes.last_round(choice.shape) is some(round) and round >= 2
-  }))
-
   var tables = Segments {
-    levels: if has_late_cards { first_bits.size } else { first_bits.size - 1 },
+    game: proof_only(game),
+    levels: if has_late_cards(shapes, last.choices) {
+      first_bits.size
+    } else {
+      first_bits.size - 1
+    },
     last_first_bit: first_bits[first_bits.size - 1],
     pairs,
-  }
-
-  for suit in 0..deck.suits.size {
-    first_bit = deck.first_bit(suit)
-    for place in 0..deck.suits[suit].ranks() {
-      tables.cards[first_bit + place] = Place {
-        first_bit: u8(first_bit),
-        place_shift: u8(4 * place),
-      }
-    }
+    cards: list_places(deck),
   }
 
   // This works from the last level back, so that a segment's next node has been built.
-  var next_nodes = List.filled_by(shapes.count, left => {
+  var nodes = List.filled_by(shapes.count, left => {
     Node { guide: u32(lists[kind_for(shapes, last.group, left)].early_start) }
   })
 
+  spec start = tables
+  proof last_nodes_lead(tables, listed, last.choices, nodes)
   for at, position in reverse census.positions[..tables.levels] {
-    var nodes = List.filled(shapes.count, Node {})
-    for left, choices in position.choices {
-      if choices.is_empty() { continue }
-      first_segment = tables.segments.size
-      for choice in choices {
-        next = next_nodes[left - choice.shape]
-        blank = Segment {
-          start: 0,
-          guide: next.guide,
-          shift: next.shift,
-          first_bit: first_bits[at],
-        }
+    invariant tables.keeps(start)
+      and nodes.size == shapes.count
+      and tables.are_nodes(nodes, at, nodes.size)
 
-        kind = kind_for(shapes, position.group, choice.shape)
-        if not tables.add_choice(choice, lists[kind], blank) { return none }
-      }
-
-      last_choice = choices[choices.size - 1]
-      nodes[left] = tables.end_node(first_segment, last_choice.offset + last_choice.size())
-    }
-
-    next_nodes = nodes
+    own_lists = lists[kind_for(shapes, position.group, 0)..]
+    level = Level { listed: proof_only(listed), at, lists: own_lists, first_bit: first_bits[at] }
+    nodes = try tables.add_nodes(level, position.choices, nodes)
   }
 
-  tables.first = next_nodes[shapes.whole()]
+  spec before = tables
+  tables.first = nodes[shapes.whole()]
+  proof first_node_leads(before, tables, nodes)
   tables
 }
 
-// Cuts a choice into segments, which start as copies of `blank`. Returns whether they fit.
-fn Segments.add_choice(edit self, choice: Choice, lists: Lists, blank: Segment) -> Bool {
-  step = if choice.is_straight() { lists.early_count } else { 1 }
-  if @segments.size + choice.holdings / step > max_segments { return false }
+fn has_late_cards(shapes: Shapes, rows: [List<Choice>]) -> Bool {
+  claim result or has_no_late_cards(shapes, rows)
 
-  var segment = copy blank
-  if choice.is_straight() {
-    // The product is exact as long as the dividend times the divisor is within 2^64.
-    ways = choice.ways[0]
-    if i128(ways * step) * ways > u64.max_value() { return false }
-    (segment.ways, segment.reciprocal) = (u32(ways), u64.max_value() / u64(ways))
-    for late in 0..lists.late_count {
-      @add_segment(segment, choice.offset + late * step * ways, lists, late * step)
-    }
-  } else {
-    var starts = choice.starts()
-    for index in 0..choice.holdings { @add_segment(segment, starts.next(), lists, index) }
-  }
-
-  true
+  rows.any(row => row.any(choice => shapes.last_round(choice.shape) is some(round) and round >= 2))
 }
 
-// `index` is that of the segment's first holding.
-fn Segments.add_segment(edit self, blank: Segment, start: Count, lists: Lists, index: Int) {
-  early = u16(lists.early_start + index % lists.early_count)
-  late = @pairs[lists.late_start + index / lists.early_count]
-  @segments.push(Segment { ..blank, start, early, late })
+fn list_places(deck: Deck) -> [Place; max_cards] {
+  proved require every suit in 0..deck.suits.size { deck.ranks(suit) <= short_ranks }
+
+  claim are_places(deck, result)
+
+  var cards = [Place {}; max_cards]
+  proof decks.suits_are_in_order(deck)
+  for suit in 0..deck.suits.size {
+    invariant every card in 0..deck.start(suit) { is_place(deck, card, cards[card]) }
+
+    first_bit = deck.first_bit(suit)
+    for place in 0..deck.suits[suit].ranks() {
+      invariant every card in 0..first_bit + place { is_place(deck, card, cards[card]) }
+
+      prove deck.suit_of(first_bit + place) == suit
+      cards[first_bit + place] = Place { first_bit: u8(first_bit), place_shift: u8(4 * place) }
+    }
+  }
+
+  cards
+}
+
+// A position, with its lists by shape and where its suit starts.
+data Level { listed: ProofOnly<Holdings>, at: Int, lists: [Lists], first_bit: FirstBit }
+
+// Returns a position's node for each shape that can be left, or none if they don't fit.
+fn Segments.add_nodes(
+  edit self,
+  level: Level,
+  rows: [List<Choice>],
+  next_nodes: [Node],
+) -> List<Node>? {
+  proved require @can_add(level, next_nodes) and has_choices(@game, level.at, rows)
+
+  claim @keeps(old self)
+  claim if result is some(nodes) {
+    nodes.size == next_nodes.size and @are_nodes(nodes, level.at, nodes.size)
+  }
+
+  var nodes = List.filled(rows.size, Node {})
+  proof census.rows_rise(@game, level.at, rows)
+  proof { unfold @are_nodes(nodes, level.at, 0) }
+  for left, choices in rows {
+    invariant @keeps(old self) and @can_add(level, next_nodes) and @are_nodes(nodes, level.at, left)
+
+    spec before = self
+    spec earlier = nodes
+    proof { unfold has_choices(@game, level.at, rows) }
+    if not choices.is_empty() {
+      nodes[left] = try @add_node(level, left, choices, next_nodes)
+    }
+
+    proof {
+      still_are_nodes(before, self, earlier, level.at, left)
+      still_are_nodes(before, self, next_nodes, level.at + 1, next_nodes.size)
+      adding_node(self, level.at, rows, left, earlier, nodes)
+    }
+  }
+
+  nodes
+}
+
+fn Segments.add_node(
+  edit self,
+  level: Level,
+  left: Int,
+  choices: [Choice],
+  next_nodes: [Node],
+) -> Node? {
+  spec site = Site { listed: level.listed, at: level.at, left, choices, next_nodes }
+
+  proved require @can_add(level, next_nodes) and site.is_sound()
+
+  claim @extends(old self)
+  claim if result is some(node) { @is_node(node, level.at, left) }
+
+  first = @segments.size
+  proof site.starts(@segments[first..])
+  for done, choice in choices {
+    invariant @extends(old self) and site.has_cut(@segments[first..], done)
+
+    next = next_nodes[left - choice.shape]
+    blank = Segment { start: 0, guide: next.guide, shift: next.shift, first_bit: level.first_bit }
+    spec before = @segments
+    cut = try cut_for(choice, level.lists[choice.shape], blank)
+    if @segments.size + choice.holdings / cut.step > max_segments { return none }
+    add_segments(cut, @pairs, edit @segments)
+    proof site.cuts(done, cut, before[first..], @segments[first..])
+  }
+
+  last = choices[choices.size - 1]
+  spec cuts = @segments[first..]
+  node = @end_node(first, last.offset + last.size())
+  proof still_are_nodes(old self, self, next_nodes, level.at + 1, next_nodes.size)
+  prove @segments[first..@segments.size - 1] == cuts
+  prove every number in 0..@game.count() {
+    left_for(@game, number, level.at) != left or @leads(node, number, level.at)
+  } by {
+    if left_for(@game, number, level.at) == left { node_leads(self, site, node, first, number) }
+  }
+
+  node
+}
+
+// How a choice is cut into segments. Each has `step` holdings, and starts as a copy of `blank`.
+data Cutting { choice: Choice, lists: Lists, blank: Segment, step: Int }
+
+// Returns none if a holding has too many numbers to divide by.
+fn cut_for(choice: Choice, lists: Lists, blank: Segment) -> Cutting? {
+  proved require blank.ways == 0 and blank.reciprocal == 0
+
+  claim if result is some(cut) {
+    cut.is_even()
+      and cut.choice == choice
+      and cut.lists == lists
+      and next_of(cut.blank) == next_of(blank)
+      and cut.blank.first_bit == blank.first_bit
+  }
+
+  if not choice.is_straight() { return Cutting { choice, lists, blank, step: 1 } }
+
+  // The product is exact as long as the dividend times the divisor is within 2^64.
+  (ways, step) = (choice.ways[0], lists.early_count)
+  if step < 1 or i128(ways * step) * ways > u64.max_value() { return none }
+  straight = Segment { ..blank, ways: u32(ways), reciprocal: u64.max_value() / u64(ways) }
+  Cutting { choice, lists, blank: straight, step }
+}
+
+fn add_segments(cut: Cutting, pairs: [Pair], edit segments: List<Segment>) {
+  proved require cut.is_even()
+
+  spec from = (old segments).size
+  claim starts_with(segments, old segments) and cut.is_done(segments, from, pairs)
+
+  (choice, lists) = (cut.choice, cut.lists)
+  var starts = choice.starts()
+  for piece in 0..choice.holdings / cut.step {
+    invariant starts_with(segments, old segments) and segments.size == from + piece
+    invariant every at in from..segments.size { cut.gives(at - from, segments[at], pairs) }
+    invariant starts.choice == choice and (cut.blank.ways != 0 or starts.index == piece)
+
+    // This is the index of the segment's first holding.
+    index = piece * cut.step
+    prove 0 <= index <= choice.holdings
+    proof { unfold choice.is_line() }
+    start = if cut.blank.ways == 0 { starts.next() } else { choice.offset + index * choice.ways[0] }
+    early = u16(lists.early_start + index % lists.early_count)
+    late = pairs[lists.late_start + index / lists.early_count]
+    segments.push(Segment { ..cut.blank, start, early, late })
+    proof { unfold cut.gives(piece, segments[from + piece], pairs) }
+  }
 }
 
 // Makes a node of the segments from `first` on, which hold `count` numbers.
-fn Segments.end_node(edit self, first: Int, count: Count) -> Node {
+fn Segments.end_node(edit self, first: Size, count: Count) -> Node {
+  proved require first <= @segments.size
+
+  claim @extends(old self) and @segments.size == old @segments.size + 1
+  claim @segments[@segments.size - 1].start == count
+    and @has_guide(result, first, @segments.size - 1)
+
   size = @segments.size - first
   entry_bits = if size == 1 { 0 } else { (size * entries_per_segment).bit_width() + 1 }
   shift = max(0, (count - 1).bit_width() - entry_bits)
   node = Node { guide: u32(@guides.size), shift: u8(shift) }
   @segments.push(Segment { start: count })
   for at in first..first + size {
+    invariant starts_with(@guides, old @guides) and @has_guide(node, first, at)
+    invariant every entry in Int(node.guide)..@guides.size { @guides[entry] <= at }
+
     end = Int(node.guide) + ((@segments[at + 1].start - 1) >> shift) + 1
     @guides.grow_to(end, u16(at))
   }

@@ -84,6 +84,20 @@ pub proof fn next_differences(ways: [Int], index: Int) {
   unfold difference(ways, 7, index - 1)
 }
 
+pub proof fn grows(ways: [Int], low: Int, high: Int, terms: Int) {
+  require low <= high, every count in ways { count >= 0 }
+
+  decreases max(terms, 0)
+  claim polynomial(ways, low, terms) <= polynomial(ways, high, terms)
+
+  if terms > 0 {
+    grows(ways, low, high, terms - 1)
+    counts.binomial_grows(low + terms - 1, high + terms - 1, terms)
+    prove multisets(low, terms) * item(ways, terms - 1)
+      <= multisets(high, terms) * item(ways, terms - 1)
+  }
+}
+
 pub proof fn zero_terms(ways: [Int], index: Int, low: Int, high: Int) {
   require 0 <= low <= high, every at in low..high { item(ways, at) == 0 }
 

@@ -148,3 +148,32 @@ pub proof fn nothing_spreads(taken: u64) {
 
   unfold is_spread(0, 0, taken)
 }
+
+pub spec fn spread_below(places: u64, taken: u64, end: Int) -> u64 {
+  opaque
+
+  if end <= 0 or end > 64 { return 0 }
+  lower = spread_below(places, taken, end - 1)
+  is_dealt = not has_bit(taken, end - 1) and has_bit(places, place_of(end - 1, taken))
+  if is_dealt { lower | (u64(1) << (end - 1)) } else { lower }
+}
+
+pub proof fn places_spread(places: u64, taken: u64, end: Int) {
+  require 0 <= end <= 64
+
+  spec set = spread_below(places, taken, end)
+  claim every rank in 0..64 {
+    has_bit(set, rank)
+      == (rank < end and not has_bit(taken, rank) and has_bit(places, place_of(rank, taken)))
+  }
+
+  claim if end == 64 { is_spread(set, places, taken) }
+
+  unfold spread_below(places, taken, end)
+  if end > 0 {
+    places_spread(places, taken, end - 1)
+    sets.adding_bit(spread_below(places, taken, end - 1), end - 1)
+  }
+
+  unfold is_spread(set, places, taken)
+}

@@ -271,6 +271,11 @@ proof fn round_is_dealt(game: Game, number: Int, round: Int) {
   hands.bits_dealt_before(hand, round)
 }
 
+// What that hand has in the suit at a position.
+pub spec fn held_at(game: Game, number: Int, at: Int) -> Holding {
+  holding(game, hand_for(game, number), game.deck.suit_at(at))
+}
+
 pub proof fn suit_of_number(game: Game, number: Int, at: Int) {
   require is_number(game, number), 0 <= at < game.size()
 

@@ -7,6 +7,14 @@ pub spec fn Choice.start(self, index: Int) -> Int { @offset + polynomial(@ways, 
 
 pub spec fn Choice.end(self) -> Int { @start(@holdings) }
 
+pub proof fn starts_grow(choice: Choice, low: Int, high: Int) {
+  require low <= high
+
+  claim choice.offset <= choice.start(low) <= choice.start(high)
+
+  polynomials.grows(choice.ways, low, high, max_suits)
+}
+
 pub spec fn Choice.is_line(self) -> Bool {
   opaque
 

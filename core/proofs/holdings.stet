@@ -191,6 +191,7 @@ spec fn Plan.is_for(self, game: Game, all_lists: [Lists]) -> Bool {
 
 pub spec fn Holdings.is_right(self) -> Bool {
   @game.shapes.rounds.size <= max_listed_rounds
+    and @pairs.size <= max_entries
     and @lists.size == @game.kind_count()
     and (every group in 0..@game.deck.group_count() {
       @game.deck.group_ranks(group) <= short_ranks
@@ -360,4 +361,195 @@ pub proof fn finding_lists(holdings: Holdings, group: Int, shape: Int) {
   index_splits(group, shape, game.shapes.count)
   prove game.kind(group + 1, 0) <= game.kind_count()
   unfold are_lists_for(game, game.kind(group, shape), holdings.lists[game.kind(group, shape)])
+}
+
+// Whether these are a late round's places among the ranks that the early rounds left.
+pub spec fn is_late(held: Holding, round: Int, places: u64) -> Bool {
+  opaque
+
+  is_spread(held.set(round), places, held.taken(2))
+    and is_within(places, place_of(held.ranks, held.taken(2)))
+}
+
+// A holding's index is made of an early one and a late one.
+spec fn late_index(held: Holding) -> Int {
+  thirds = binomial(place_of(held.ranks, held.taken(2)), count_below(held.set(2), held.ranks))
+  set_index(held.set(3), held.taken(3), held.ranks) * thirds
+    + set_index(held.set(2), held.taken(2), held.ranks)
+}
+
+proof fn parts_of_index(held: Holding, late: Deal) {
+  require held.is_valid(), held.sets.size <= max_listed_rounds
+  require is_deal(late, held.shapes, place_of(held.ranks, held.taken(2)), held.shape(), 2)
+
+  claim 0 <= late_index(held) < late.exact_count()
+  claim held.index() == late_index(held) * held.ways_before(2) + held.index_before(2)
+  claim held.shapes.ways_to_hold(held.shape(), held.ranks)
+    == late.exact_count() * held.ways_before(2)
+
+  unfold held.is_valid()
+  no_more_rounds(held, 4)
+  round_of_holding(held, 2, 4)
+  round_of_holding(held, 3, 4)
+  (thirds, fourths) =
+    (binomial(late.ranks, late.first), binomial(late.ranks - late.first, late.second))
+  (low, high) = (
+    set_index(held.set(2), held.taken(2), held.ranks),
+    set_index(held.set(3), held.taken(3), held.ranks),
+  )
+  prove held.ways_before(3) == held.ways_before(2) * thirds
+  prove held.ways_before(4) == held.ways_before(2) * thirds * fourths
+  prove held.index_before(3) == held.index_before(2) + held.ways_before(2) * low
+  prove held.index_before(4) == held.index_before(3) + held.ways_before(2) * thirds * high
+  prove late_index(held) == high * thirds + low and high * thirds <= (fourths - 1) * thirds
+}
+
+proof fn late_pair(held: Holding, late: Deal, pair: Pair) {
+  require held.is_valid(), held.sets.size <= max_listed_rounds
+  require is_deal(late, held.shapes, place_of(held.ranks, held.taken(2)), held.shape(), 2)
+  require is_pair(late, late_index(held), pair)
+
+  claim is_late(held, 2, u64(pair.first)) and is_late(held, 3, u64(pair.second))
+
+  prove 0 <= held.ranks <= 64 by { unfold held.is_valid() }
+
+  no_more_rounds(held, 4)
+  round_of_holding(held, 2, 4)
+  round_of_holding(held, 3, 4)
+  (first, second, taken) = (u64(pair.first), u64(pair.second), held.taken(2))
+  (low, high) =
+    (set_index(held.set(2), taken, held.ranks), set_index(held.set(3), held.taken(3), held.ranks))
+  index_splits(high, low, binomial(late.ranks, late.first))
+  unfold is_pair_of(late.ranks, late.first, late.second, late_index(held), first, second)
+  spreading.nothing_spreads(taken)
+  spreads_to(held.set(2), first, 0, 0, taken, held.ranks, late.first, low)
+  spreads_to(held.set(3), second, held.set(2), first, taken, held.ranks, late.second, high)
+  unfold is_late(held, 2, first)
+  unfold is_late(held, 3, second)
+}
+
+// Places that have a set's size and index spread to that set.
+proof fn spreads_to(
+  set: u64,
+  places: u64,
+  others: u64,
+  other_places: u64,
+  taken: u64,
+  ranks: Int,
+  size: Int,
+  index: Int,
+) {
+  require 0 <= ranks <= 64, is_set(set, taken | others, ranks, size, index)
+  require is_set(places, other_places, place_of(ranks, taken), size, index)
+  require is_spread(others, other_places, taken)
+
+  claim is_spread(set, places, taken) and is_within(places, place_of(ranks, taken))
+
+  found = spread_below(places, taken, 64)
+  unfold is_set(places, other_places, place_of(ranks, taken), size, index)
+  spreading.places_spread(places, taken, 64)
+  spreading.spreading_keeps_index(found, places, others, other_places, taken, ranks)
+  spreading.spread_is_within(found, places, taken, ranks)
+  prove are_apart(found, taken | others) by {
+    sets.bits_of_pair(taken, others)
+    unfold is_spread(others, other_places, taken)
+  }
+
+  unfold is_set(found, taken | others, ranks, size, index)
+  one_set(set, found, taken | others, ranks, size, index)
+}
+
+// Where a number's cards at a position are listed.
+pub proof fn lists_of_number(listed: Holdings, number: Int, at: Int) {
+  spec game = listed.game
+
+  require listed.is_right(), is_number(game, number), 0 <= at < game.size()
+
+  spec (held, index) = (held_at(game, number, at), index_for(game, number, at))
+  spec (group, shape) = (game.deck.group_at(at), shape_for(game, number, at))
+  claim listed.lists.get(game.kind(group, shape)) is some(lists)
+    and 0 < lists.early_count <= max_entries
+    and game.holdings(group, shape) == lists.late_count * lists.early_count
+    and listed.pairs.get(lists.early_start + index % lists.early_count) is some(early)
+    and early.first == held.set(0)
+    and early.second == held.set(1)
+    and listed.pairs.get(lists.late_start + index / lists.early_count) is some(late)
+    and is_late(held, 2, u64(late.first))
+    and is_late(held, 3, u64(late.second))
+
+  numbers.step_of_number(game, number, at)
+  undealing.suit_of_number(game, number, at)
+  finding_lists(listed, group, shape)
+  own = listed.lists[game.kind(group, shape)]
+  prove held.ranks >= 0 and held.sets.size <= max_listed_rounds
+  no_more_rounds(held, 4)
+  early_pair(held, 4)
+  parts_of_index(held, own.late)
+  index_splits(late_index(held), held.index_before(2), own.early_count)
+  unfold is_listed(listed.pairs, own.early_start, own.early)
+  unfold is_listed(listed.pairs, own.late_start, own.late)
+  pair = listed.pairs[own.early_start + held.index_before(2)]
+  one_pair(
+    held.ranks,
+    own.early.first,
+    own.early.second,
+    held.index_before(2),
+    held.set(0),
+    held.set(1),
+    pair,
+  )
+  late_pair(held, own.late, listed.pairs[own.late_start + late_index(held)])
+}
+
+// If it has no late cards there, its index is an early one.
+pub proof fn early_list_of_number(listed: Holdings, number: Int, at: Int) {
+  spec (game, shape) = (listed.game, shape_for(listed.game, number, at))
+
+  require listed.is_right(), is_number(game, number), 0 <= at < game.size()
+  require not (game.shapes.last_digit(shape) is some(round) and round >= 2)
+
+  spec held = held_at(game, number, at)
+  claim held.set(2) == 0 and held.set(3) == 0
+  claim listed.lists.get(game.kind(game.deck.group_at(at), shape)) is some(lists)
+    and listed.pairs.get(lists.early_start + index_for(game, number, at)) is some(early)
+    and early.first == held.set(0)
+    and early.second == held.set(1)
+
+  numbers.step_of_number(game, number, at)
+  undealing.suit_of_number(game, number, at)
+  lists_of_number(listed, number, at)
+  finding_lists(listed, game.deck.group_at(at), shape)
+  prove held.ranks >= 0
+  no_more_rounds(held, 4)
+  prove every round in 2..4 {
+    held.set(round) == 0 and cards_in_round(game.shapes, shape, round) == 0
+  } by {
+    round_of_holding(held, round, 4)
+    empty_set(held.taken(round), held.ranks)
+    one_set(held.set(round), 0, held.taken(round), held.ranks, 0, 0)
+  }
+
+  own = listed.lists[game.kind(game.deck.group_at(at), shape)]
+  prove own.late.first == 0 and own.late.second == 0 and own.late_count <= 1
+  index_splits(0, index_for(game, number, at), own.early_count)
+}
+
+pub proof fn list_of_nothing(listed: Holdings, group: Int) {
+  spec game = listed.game
+
+  require listed.is_right(), 0 <= group < game.deck.group_count()
+
+  claim listed.lists.get(game.kind(group, 0)) is some(lists)
+    and listed.pairs.get(lists.early_start) is some(pair)
+    and pair.first == 0
+    and pair.second == 0
+
+  finding_lists(listed, group, 0)
+  (own, ranks) = (listed.lists[game.kind(group, 0)], game.deck.group_ranks(group))
+  shapes.no_cards(game.shapes, 0)
+  prove own.early.first == 0 and own.early.second == 0 and own.early.exact_count() == 1
+  unfold is_listed(listed.pairs, own.early_start, own.early)
+  empty_set(0, ranks)
+  unfold is_pair_of(ranks, 0, 0, 0, 0, 0)
+  one_pair(ranks, 0, 0, 0, 0, 0, listed.pairs[own.early_start])
 }
