@@ -4,6 +4,8 @@ import ./cardhands { AdviceTable, AdviceView, Cards, Numbering, Width }
 import ./core/advice { is_table, label_tells_all }
 import ./core/math/swaps { is_swap, moves, swap_between, turns_into }
 import ./core/math/moving
+import ./core/math/hands
+import ./core/math/undealing
 import ./core/numberings { dealt_hands_are_hands }
 
 // Rule 1. A swap of interchangeable suits keeps a hand's number.
@@ -60,6 +62,35 @@ pub proof fn trumps_and_rounds_are_never_confused(
   if numbering.exact_number(mine) == numbering.exact_number(yours) {
     swaps.same_number_is_a_swap(numbering.game(), mine, yours)
   }
+}
+
+// Rule 3. Each number below the count belongs to a hand, which `hand` returns.
+pub proof fn numbers_have_no_gaps(numbering: Numbering, number: Size) {
+  require number < numbering.count
+
+  claim numbering.could_be_dealt(numbering.hand(number))
+  claim numbering.number(numbering.hand(number)) == number
+
+  dealt_hands_are_hands(numbering, numbering.exact_hand(number))
+  undealing.number_has_hand(numbering.game(), number)
+}
+
+// A player's own hand comes back from its number, by way of `as_dealt`.
+pub proof fn a_hand_comes_back(numbering: Numbering, hand: [Cards], round: Size) {
+  require numbering.could_be_dealt(hand), round < hand.size
+
+  claim numbering.as_dealt(numbering.hand(numbering.number(hand))[round], hand) == hand[round]
+
+  (game, number) = (numbering.game(), numbering.exact_number(hand))
+  dealt_hands_are_hands(numbering, hand)
+  moving.swap_gives_hand(game, hand)
+  undealing.number_has_hand(game, number)
+  hands.rounds_are_apart(game, numbering.exact_hand(number), round)
+  moving.one_way_to_move(
+    numbering.deck,
+    numbering.swap_for(hand),
+    numbering.exact_hand(number)[round],
+  )
 }
 
 // `locate` gives what `number` and `as_dealt` do.

@@ -219,6 +219,10 @@ inline fn Numbering.find_in_suits<wanted, suit_count>(self, hand: [Cards]) -> Fo
 pub fn Numbering.hand(self, number: Size) -> List<Cards> {
   require number < @count
 
+  claim result == @exact_hand(number)
+  claim never panics
+  claim terminates
+
   var hand = List<Cards>.filled(@rounds.size, 0)
   @write_hand(number, edit hand)
   hand
@@ -228,6 +232,9 @@ pub fn Numbering.hand(self, number: Size) -> List<Cards> {
 pub inline fn Numbering.write_hand(self, number: Size, edit hand: [Cards]) {
   require number < @count, hand.size == @rounds.size
 
+  claim hand == @exact_hand(number)
+  claim never panics
+  claim terminates
   claim never allocates
 
   // Where the caller's hand is an array, this choice is made as the program is built.
@@ -242,17 +249,18 @@ pub inline fn Numbering.write_hand(self, number: Size, edit hand: [Cards]) {
 
 simd fn Numbering.write_rounds<round_count>(self, number: Size, edit hand: [Cards]) {
   require hand.size == round_count
+  proved require number < @count and hand.size == @rounds.size
+
+  claim hand == @exact_hand(number)
 
   segments = @segments else return @write_any_hand(number, edit hand)
   segments.write_hand(number, edit hand[..round_count])
 }
 
 fn Numbering.write_any_hand(self, number: Size, edit hand: [Cards]) {
-  require number < @count, hand.size == @rounds.size
+  proved require number < @count and hand.size == @rounds.size
 
   claim hand == @exact_hand(number)
-  claim never panics
-  claim terminates
 
   match @deck.suits.size {
     1 => @write_hand_for<1>(number, edit hand)

@@ -10,14 +10,19 @@ import ./counts { Count, as_count, max_count }
 import ./decks { Cards, Deck, max_cards, max_suits, short_ranks }
 import ./holdings { Holdings, Lists, Pair, is_late, max_entries }
 import ./keys { kind_for }
+import ./math/dealing { is_left }
 import ./math/guides { shifted, starts_with }
 import ./math/numbers { index_for, is_number, left_for, rest_for, shape_for }
+import ./math/parts { early_part, in_suit, part_for }
 import ./math/paths { Game }
 import ./math/polynomials { polynomial }
-import ./math/undealing { held_at }
+import ./math/sets { count_below, place_of }
+import ./math/undealing { hand_for, held_at }
+import ./math/writing { is_squeezed, spot }
 import ./shapes { Shapes }
 
 part proofs/segments
+part proofs/descents
 
 // A deal that needs more has no segments. These would take 768 KB.
 const max_segments = 24_576
@@ -317,43 +322,83 @@ data Descent {
   fourth: Cards = 0,
 }
 
-// The number has to be below the count, and the hand to have an item for each round.
 pub inline fn Segments.write_hand(self, number: Size, edit hand: [Cards]) {
+  proved require @is_right()
+    and number < @game.count()
+    and 1 <= hand.size == @game.shapes.rounds.size
+
+  claim hand == hand_for(@game, number)
+
   var descent = Descent { rest: u64(number), node: @first }
+  proof starting_descent(self, number, descent)
   if @levels == 3 {
     // Nearly every deck has four suits, and without a loop there are enough registers.
-    @descend(edit descent)
-    @descend(edit descent)
-    @descend(edit descent)
+    @descend(edit descent, proof_only(number), proof_only(0))
+    @descend(edit descent, proof_only(number), proof_only(1))
+    @descend(edit descent, proof_only(number), proof_only(2))
   } else {
-    for _ in 0..@levels { @descend(edit descent) }
+    for at in 0..@levels {
+      invariant @has_come_to(descent, number, at)
+
+      @descend(edit descent, proof_only(number), proof_only(at))
+    }
   }
 
+  proof { unfold @has_come_to(descent, number, @levels) }
+  proof adding_last_pair(self, descent.node, number)
   descent.add_early(@pairs[Int(descent.node.guide) + Int(descent.rest)], @last_first_bit)
   hand[0] = descent.first
   if hand.size > 1 { hand[1] = descent.second }
-  free = ~(descent.first | descent.second)
-  if hand.size > 2 { hand[2] = @places_to_ranks(descent.third, free) }
-  if hand.size > 3 { hand[3] = @places_to_ranks(descent.fourth, free) }
+  taken = descent.first | descent.second
+  if hand.size > 2 {
+    hand[2] =
+      @places_to_ranks(descent.third, taken, proof_only(part_for(@game, number, 2, @levels)))
+  }
+
+  if hand.size > 3 {
+    hand[3] =
+      @places_to_ranks(descent.fourth, taken, proof_only(part_for(@game, number, 3, @levels)))
+  }
 }
 
 // Finds the next suit's cards.
-inline fn Segments.descend(self, edit descent: Descent) {
+inline fn Segments.descend(
+  self,
+  edit descent: Descent,
+  number: ProofOnly<Int>,
+  level: ProofOnly<Int>,
+) {
+  proved require @has_suits() and 0 <= number < @game.count() and 0 <= level < @levels
+  proved require @has_come_to(descent, number, level)
+
+  claim @has_come_to(descent, number, level + 1)
+
+  spec before = descent
+  spec found = @segment_for(descent.node, descent.rest)
+  proof finding_segment(self, descent, number, level)
   var at = Int(@guides[Int(descent.node.guide) + Int(descent.rest >> descent.node.shift)])
   if u64(@segments[at + 1].start) <= descent.rest {
     // The guide is nearly always right, and this `if` keeps the loop's setup off that path.
     at += 1
-    while u64(@segments[at + 1].start) <= descent.rest { at += 1 }
+    while u64(@segments[at + 1].start) <= descent.rest {
+      invariant is_found(@segments, at, found, descent.rest)
+      decreases @segments.size - at
+
+      at += 1
+    }
   }
 
+  prove at == found
   segment = @segments[at]
   rest = descent.rest - u64(segment.start)
   index = Int((rest + 1).mul_high(segment.reciprocal))
+  prove index == quotient(rest, segment.reciprocal)
   descent.add_early(@pairs[Int(segment.early) + index], segment.first_bit)
   descent.third |= u64(segment.late.first) << segment.first_bit
   descent.fourth |= u64(segment.late.second) << segment.first_bit
   descent.rest = rest - u64(index * Int(segment.ways))
   descent.node = Node { guide: segment.guide, shift: segment.shift }
+  proof descending(self, before, descent, number, level)
 }
 
 inline fn Descent.add_early(edit self, early: Pair, first_bit: FirstBit) {
@@ -361,13 +406,49 @@ inline fn Descent.add_early(edit self, early: Pair, first_bit: FirstBit) {
   @second |= u64(early.second) << first_bit
 }
 
-inline fn Segments.places_to_ranks(self, places: Cards, free: Cards) -> Cards {
+inline fn Segments.places_to_ranks(
+  self,
+  places: Cards,
+  taken: Cards,
+  wanted: ProofOnly<Cards>,
+) -> Cards {
+  claim if are_places(@game.deck, @cards) and is_squeezed(@game.deck, places, wanted, taken, 0) {
+    result == wanted
+  }
+
   var cards: Cards = 0, left = places
+  spec var from = 0
+  spec is_sound =
+    are_places(@game.deck, @cards) and is_squeezed(@game.deck, places, wanted, taken, 0)
+  proof dealing.all_are_left(places)
+  proof {
+    if is_sound {
+      ranking_places(self, places, wanted, taken, cards, left, from)
+    }
+  }
+
   while left != 0 {
+    invariant if is_sound {
+      is_left(left, places, from) and are_ranked(@game.deck, wanted, taken, cards, from)
+    }
+
+    proof {
+      if is_sound {
+        ranking_places(self, places, wanted, taken, cards, left, from)
+      }
+    }
+
+    spec from = left.trailing_zeros() + 1
     card = @cards[left.trailing_zeros()]
     left &= left - 1
-    ranks = ranks_by_place[Int((free >> card.first_bit) & ((1 << short_ranks) - 1))]
+    ranks = ranks_by_place.lists[Int((~taken >> card.first_bit) & ((1 << short_ranks) - 1))]
     cards |= u64(1) << (Int(card.first_bit) + Int((ranks >> card.place_shift) & 15))
+  }
+
+  proof {
+    if is_sound {
+      ranking_places(self, places, wanted, taken, cards, left, from)
+    }
   }
 
   cards
@@ -427,9 +508,11 @@ simd fn Segments.walk<E>(self, stem: Stem, node: Node, count: Size, visit: fn(Ru
 inline fn Segments.joined(self, cards: [Cards; 4], early: Pair, segment: Segment) -> [Cards; 4] {
   first = cards[0] | (u64(early.first) << segment.first_bit)
   second = cards[1] | (u64(early.second) << segment.first_bit)
-  free = ~(first | second)
-  third = cards[2] | @places_to_ranks(u64(segment.late.first) << segment.first_bit, free)
-  fourth = cards[3] | @places_to_ranks(u64(segment.late.second) << segment.first_bit, free)
+  taken = first | second
+  third =
+    cards[2] | @places_to_ranks(u64(segment.late.first) << segment.first_bit, taken, proof_only(0))
+  fourth =
+    cards[3] | @places_to_ranks(u64(segment.late.second) << segment.first_bit, taken, proof_only(0))
   [first, second, third, fourth]
 }
 
@@ -440,11 +523,34 @@ inline fn Segments.last_run(self, common: [Cards; 4], node: Node, count: Size) -
 // For each set of ranks, its ranks from the lowest up, in four bits each.
 const ranks_by_place = list_ranks()
 
-fn list_ranks() -> [u64; 1 << short_ranks] {
+type RankLists { lists: [u64; 1 << short_ranks] }
+  claim every set, list in @lists { is_rank_list(u64(set), list, short_ranks) }
+
+fn list_ranks() -> RankLists {
   var lists = [u64(0); 1 << short_ranks]
-  for set in 1..lists.size {
-    lists[set] = (lists[set & (set - 1)] << 4) | u64(set.trailing_zeros())
+  for set in 0..lists.size {
+    invariant every done in 0..set { is_rank_list(u64(done), lists[done], short_ranks) }
+
+    lists[set] = list_ranks_of(u64(set))
   }
 
-  lists
+  RankLists { lists }
+}
+
+fn list_ranks_of(set: u64) -> u64 {
+  claim is_rank_list(set, result, short_ranks)
+
+  var list: u64 = 0, count = 0
+  for rank in 0..short_ranks {
+    invariant count == count_below(set, rank)
+      and is_rank_list(set, list, rank)
+      and list >> (4 * count) == 0
+
+    if (set >> rank) & 1 == 0 { continue }
+    proof listing_rank(set, list, rank)
+    list |= u64(rank) << (4 * count)
+    count += 1
+  }
+
+  list
 }

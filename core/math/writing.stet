@@ -4,10 +4,11 @@
 import ../decks { Cards, Deck, is_span }
 import ./dealing { is_left }
 import ./hands { dealt_before, holding, is_hand }
+import ./parts { in_suit }
 import ./paths { Game }
-import ./sets { are_apart, count_below, place_of }
+import ./sets { are_apart, count_below, is_within, place_of }
 import ./suits { Holding }
-import ./spreading
+import ./spreading { is_spread }
 
 // A turn is a round and a rank as one number, in the order that a suit's cards are weighed.
 
@@ -61,11 +62,23 @@ pub proof fn skipping_turns(held: Holding, low: Int, high: Int) {
 }
 
 // Where a card is, while the gaps for the earlier cards from `from` up are still to be opened.
-spec fn spot(deck: Deck, earlier: Cards, card: Int, from: Int) -> Int {
+pub spec fn spot(deck: Deck, earlier: Cards, card: Int, from: Int) -> Int {
   opaque
 
   first = min(card, max(from, deck.start(deck.suit_of(card))))
   card - count_below(earlier, card) + count_below(earlier, first)
+}
+
+pub proof fn spot_is_place(deck: Deck, earlier: Cards, card: Int) {
+  require 0 <= card < deck.start(deck.suits.size)
+
+  spec (suit, start) = (deck.suit_of(card), deck.start(deck.suit_of(card)))
+  claim spot(deck, earlier, card, 0) == start + place_of(card - start, deck.ranks_in(earlier, suit))
+
+  decks.suits_are_in_order(deck)
+  decks.bits_of_suit(deck, earlier, suit)
+  sets.count_of_part(deck.ranks_in(earlier, suit), earlier, start, card - start)
+  unfold spot(deck, earlier, card, 0)
 }
 
 // Whether the writing has got past a card, when it has come down to this turn of a position's suit.
@@ -177,8 +190,7 @@ proof fn turn_has_card(game: Game, hand: [Cards], suit: Int, turn: Int) {
   decks.bits_of_suit(game.deck, hand[round], suit)
   decks.bits_of_suit(game.deck, earlier, suit)
   prove game.deck.suit_of(card) == suit
-  sets.count_of_part(held.taken(round), earlier, game.deck.start(suit), turn % 64)
-  unfold spot(game.deck, earlier, card, 0)
+  spot_is_place(game.deck, earlier, card)
 }
 
 pub proof fn writing_card(
@@ -328,4 +340,78 @@ pub proof fn all_gaps_are_open(deck: Deck, set: Cards, cards: Cards, earlier: Ca
   }
 
   sets.same_set(set, cards)
+}
+
+pub proof fn squeezing_nothing(deck: Deck, earlier: Cards) {
+  require deck.has_all(earlier)
+
+  claim is_squeezed(deck, 0, 0, earlier, 0)
+
+  unfold is_squeezed(deck, 0, 0, earlier, 0)
+}
+
+pub proof fn squeezing_both(
+  deck: Deck,
+  set: Cards,
+  cards: Cards,
+  other_set: Cards,
+  others: Cards,
+  earlier: Cards,
+) {
+  require is_squeezed(deck, set, cards, earlier, 0),
+    is_squeezed(deck, other_set, others, earlier, 0)
+
+  claim is_squeezed(deck, set | other_set, cards | others, earlier, 0)
+
+  unfold is_squeezed(deck, set, cards, earlier, 0)
+  unfold is_squeezed(deck, other_set, others, earlier, 0)
+  sets.bits_of_pair(set, other_set)
+  sets.bits_of_pair(cards, others)
+  unfold is_squeezed(deck, set | other_set, cards | others, earlier, 0)
+}
+
+// The rank below `end` that has this place.
+spec fn rank_at(taken: u64, place: Int, end: Int) -> Int {
+  claim if end >= 0 and 0 <= place < place_of(end, taken) {
+    0 <= result < end and not has_bit(taken, result) and place_of(result, taken) == place
+  }
+
+  if end <= 0 { return -1 }
+  if place < place_of(end - 1, taken) { rank_at(taken, place, end - 1) } else { end - 1 }
+}
+
+pub proof fn squeezing_suit(deck: Deck, suit: Int, set: u64, places: u64, earlier: Cards) {
+  spec (taken, ranks) = (deck.ranks_in(earlier, suit), deck.ranks(suit))
+
+  require 0 <= suit < deck.suits.size, deck.has_all(earlier), is_within(set, ranks)
+  require is_spread(set, places, taken), is_within(places, place_of(ranks, taken))
+
+  spec (squeezed, cards) = (in_suit(deck, suit, places), in_suit(deck, suit, set))
+  claim is_squeezed(deck, squeezed, cards, earlier, 0)
+
+  start = deck.start(suit)
+  decks.suits_are_in_order(deck)
+  decks.bits_of_suit(deck, earlier, suit)
+  parts.bits_in_suit(deck, suit, set)
+  parts.bits_in_suit(deck, suit, places)
+  unfold is_spread(set, places, taken)
+  prove every card in start..deck.end(suit) {
+    spot(deck, earlier, card, 0) == start + place_of(card - start, taken)
+  } by {
+    prove deck.suit_of(card) == suit
+    spot_is_place(deck, earlier, card)
+  }
+
+  prove every bit in 0..64 {
+    card = start + rank_at(taken, bit - start, ranks)
+    not has_bit(squeezed, bit)
+      or (0 <= card < 64 and has_bit(cards, card) and spot(deck, earlier, card, 0) == bit)
+  }
+
+  prove every card in 0..64 {
+    not has_bit(cards, card)
+      or (not has_bit(earlier, card) and has_bit(squeezed, spot(deck, earlier, card, 0)))
+  }
+
+  unfold is_squeezed(deck, squeezed, cards, earlier, 0)
 }
