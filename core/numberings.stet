@@ -15,6 +15,7 @@ import ./offsets { Offsets }
 import ./ranking { Ranking }
 import ./segments { Segments }
 import ./shapes { Shapes, max_shapes }
+import ./tours { Tour }
 
 part proofs/numberings
 
@@ -285,25 +286,20 @@ fn Numbering.write_hand_for<suit_count>(self, number: Size, edit hand: [Cards]) 
 // Visits each number in order, with the hand that `hand` gives for it. That's several times faster
 // than asking for each hand, since most differ from the one before in just one suit.
 pub inline fn Numbering.each_hand<E>(self, visit: fn(Size, [Cards]) fails E) fails E {
+  var tour = Tour(proof_only(@game()))
   if @segments is some(segments) {
-    var number: Size = 0
-    round_count = @rounds.size
-    segments.each_run(@count, @rounds.sum(), run => {
-      var hand = copy run.common
-      for early in run.earlies {
-        hand[0] = run.common[0] | (u64(early.first) << run.first_bit)
-        hand[1] = run.common[1] | (u64(early.second) << run.first_bit)
-        visit(number, hand[..round_count])
-        number += 1
-      }
-    })
+    segments.each_hand(@count, @rounds, edit tour, visit)
   } else {
     var hand = List<Cards>.filled(@rounds.size, 0)
     for number in 0..@count {
+      invariant tour.game == @game() and tour.next == number and hand.size == @rounds.size
+
       @write_any_hand(number, edit hand)
-      visit(number, hand)
+      tour.visit(hand, visit)
     }
   }
+
+  tour.finish()
 }
 
 // Advice that names cards or suits is worked out for the hand that `hand` returns, and a player's

@@ -8,7 +8,7 @@
 import ./census { Census, Choice, choice_for, has_choice, has_choices, is_in_place, is_rising }
 import ./counts { Count, as_count, max_count }
 import ./decks { Cards, Deck, max_cards, max_suits, short_ranks }
-import ./holdings { Holdings, Lists, Pair, is_late, max_entries }
+import ./holdings { Holdings, Lists, Pair, cards_in_rounds, is_late, max_entries }
 import ./keys { kind_for }
 import ./math/dealing { is_left }
 import ./math/guides { shifted, starts_with }
@@ -20,9 +20,11 @@ import ./math/sets { count_below, place_of }
 import ./math/undealing { hand_for, held_at }
 import ./math/writing { is_squeezed, spot }
 import ./shapes { Shapes }
+import ./tours { Tour }
 
 part proofs/segments
 part proofs/descents
+part proofs/walks
 
 // A deal that needs more has no segments. These would take 768 KB.
 const max_segments = 24_576
@@ -350,15 +352,8 @@ pub inline fn Segments.write_hand(self, number: Size, edit hand: [Cards]) {
   hand[0] = descent.first
   if hand.size > 1 { hand[1] = descent.second }
   taken = descent.first | descent.second
-  if hand.size > 2 {
-    hand[2] =
-      @places_to_ranks(descent.third, taken, proof_only(part_for(@game, number, 2, @levels)))
-  }
-
-  if hand.size > 3 {
-    hand[3] =
-      @places_to_ranks(descent.fourth, taken, proof_only(part_for(@game, number, 3, @levels)))
-  }
+  if hand.size > 2 { hand[2] = @places_to_ranks(descent.third, taken) }
+  if hand.size > 3 { hand[3] = @places_to_ranks(descent.fourth, taken) }
 }
 
 // Finds the next suit's cards.
@@ -406,38 +401,21 @@ inline fn Descent.add_early(edit self, early: Pair, first_bit: FirstBit) {
   @second |= u64(early.second) << first_bit
 }
 
-inline fn Segments.places_to_ranks(
-  self,
-  places: Cards,
-  taken: Cards,
-  wanted: ProofOnly<Cards>,
-) -> Cards {
-  claim if are_places(@game.deck, @cards) and is_squeezed(@game.deck, places, wanted, taken, 0) {
-    result == wanted
+inline fn Segments.places_to_ranks(self, places: Cards, taken: Cards) -> Cards {
+  proved require are_places(@game.deck, @cards)
+
+  claim every wanted: Cards {
+    not is_squeezed(@game.deck, places, wanted, taken, 0) or result == wanted
   }
 
   var cards: Cards = 0, left = places
   spec var from = 0
-  spec is_sound =
-    are_places(@game.deck, @cards) and is_squeezed(@game.deck, places, wanted, taken, 0)
   proof dealing.all_are_left(places)
-  proof {
-    if is_sound {
-      ranking_places(self, places, wanted, taken, cards, left, from)
-    }
-  }
-
+  proof ranking_places(self, places, taken, cards, left, from)
   while left != 0 {
-    invariant if is_sound {
-      is_left(left, places, from) and are_ranked(@game.deck, wanted, taken, cards, from)
-    }
+    invariant is_left(left, places, from) and are_all_ranked(@game.deck, places, taken, cards, from)
 
-    proof {
-      if is_sound {
-        ranking_places(self, places, wanted, taken, cards, left, from)
-      }
-    }
-
+    proof ranking_places(self, places, taken, cards, left, from)
     spec from = left.trailing_zeros() + 1
     card = @cards[left.trailing_zeros()]
     left &= left - 1
@@ -445,79 +423,161 @@ inline fn Segments.places_to_ranks(
     cards |= u64(1) << (Int(card.first_bit) + Int((ranks >> card.place_shift) & 15))
   }
 
-  proof {
-    if is_sound {
-      ranking_places(self, places, wanted, taken, cards, left, from)
-    }
-  }
-
+  proof ranking_places(self, places, taken, cards, left, from)
   cards
 }
 
-// Hands with consecutive numbers, which differ only in one suit's early cards.
-pub data Run {
-  // The cards that they share.
-  common: [Cards; 4],
-  earlies: [Pair],
-  first_bit: FirstBit,
-}
+// Visits every hand in order, given how many there are and each round's size.
+pub inline fn Segments.each_hand<E>(
+  self,
+  count: Size,
+  rounds: [Size],
+  edit tour: Tour,
+  visit: fn(Size, [Cards]) fails E,
+) fails E {
+  proved require @is_right() and count == @game.count() and @game.shapes.is_for(rounds)
+  proved require tour.game == @game and tour.next == 0
 
-// Visits every hand in order, a run at a time, given how many there are and how many cards each
-// has.
-pub inline fn Segments.each_run<E>(self, count: Size, hand_size: Int, visit: fn(Run) fails E)
-    fails E {
-  @walk(Stem { cards: [0; 4], cards_left: hand_size, levels_left: @levels }, @first, count, visit)
+  claim if succeeds { tour.game == @game and tour.next == count }
+
+  stem = Stem { cards: [0; 4], cards_left: rounds.sum(), levels_left: @levels }
+  prove rounds == @game.shapes.rounds.map(round => round.size)
+  proof all_are_under_first(self, stem)
+  @walk(stem, @first, count, rounds.size, edit tour, visit)
 }
 
 // What the suits before a node hold.
 data Stem { cards: [Cards; 4], cards_left: Int, levels_left: Int where 0 <= it <= max_suits }
 
 // Visits a node's first `count` hands.
-simd fn Segments.walk<E>(self, stem: Stem, node: Node, count: Size, visit: fn(Run) fails E)
-    fails E {
+simd fn Segments.walk<E>(
+  self,
+  stem: Stem,
+  node: Node,
+  count: Size,
+  round_count: Size,
+  edit tour: Tour,
+  visit: fn(Size, [Cards]) fails E,
+) fails E {
+  proved require tour.game == @game and round_count == @game.shapes.rounds.size
+  proved require @are_under(stem, node, tour.next, count)
+
   decreases stem.levels_left
 
-  if stem.levels_left == 0 { return visit(@last_run(stem.cards, node, count)) }
+  spec first = (old tour).next
+  claim if succeeds { tour.game == @game and tour.next == first + count }
+
+  if stem.levels_left == 0 {
+    return @visit_last_suit(stem, node, count, round_count, edit tour, visit)
+  }
 
   var at = Int(@guides[node.guide]), done = 0
+  proof starting_walk(self, stem, node, first, count)
+  prove @has_suits() by { unfold @are_under(stem, node, first, count) }
   while done < count {
+    invariant tour.game == @game and tour.next == first + done
+    invariant done == count or (done < count and @has_walked(node, at, done))
+
     segment = @segments[at]
-    at += 1
-    size = min(@segments[at].start, count) - done
-    done += size
+    size: Size = min(@segments[at + 1].start, count) - done
+    proof entering_segment(self, stem, node, first, count, at, done)
+    spec start = first + done
+    (at, done) = (at + 1, done + size)
     earlies = @pairs[segment.early..]
     cards_left = stem.cards_left - earlies[0].size() - segment.late.size()
     if cards_left == 0 and segment.late.size() == 0 {
-      visit(Run { common: stem.cards, earlies: earlies[..size], first_bit: segment.first_bit })
+      run = Run { common: stem.cards, earlies: earlies[..size], first_bit: segment.first_bit }
+      proof short_run_has_hands(self, stem, segment, start, run)
+      run.visit(round_count, edit tour, visit)
       continue
     }
 
     next = Node { guide: segment.guide, shift: segment.shift }
     ways = if segment.ways == 0 { size } else { Int(segment.ways) }
-    for early in earlies[..size / ways] {
-      cards = @joined(stem.cards, early, segment)
+    var left = size, index: Size = 0
+    while left > 0 {
+      invariant tour.game == @game and tour.next == start + size - left
+      invariant left == 0
+        or (size - left == index * segment.ways and (segment.ways > 0 or index == 0))
+
+      cards = @joined(stem.cards, earlies[index], segment)
+      longer = Stem { cards, cards_left, levels_left: stem.levels_left - 1 }
+      part = min(ways, left)
+      proof entering_holding(self, stem, segment, start, size, longer, index, part)
       if stem.levels_left == 1 {
-        visit(@last_run(cards, next, ways))
+        @visit_last_suit(longer, next, part, round_count, edit tour, visit)
       } else {
-        @walk(Stem { cards, cards_left, levels_left: stem.levels_left - 1 }, next, ways, visit)
+        @walk(longer, next, part, round_count, edit tour, visit)
       }
+
+      (left, index) = (left - part, index + 1)
     }
   }
 }
 
 inline fn Segments.joined(self, cards: [Cards; 4], early: Pair, segment: Segment) -> [Cards; 4] {
+  proved require are_places(@game.deck, @cards)
+
+  claim @are_joined(cards, early, segment, result)
+
   first = cards[0] | (u64(early.first) << segment.first_bit)
   second = cards[1] | (u64(early.second) << segment.first_bit)
   taken = first | second
-  third =
-    cards[2] | @places_to_ranks(u64(segment.late.first) << segment.first_bit, taken, proof_only(0))
-  fourth =
-    cards[3] | @places_to_ranks(u64(segment.late.second) << segment.first_bit, taken, proof_only(0))
+  third = cards[2] | @places_to_ranks(u64(segment.late.first) << segment.first_bit, taken)
+  fourth = cards[3] | @places_to_ranks(u64(segment.late.second) << segment.first_bit, taken)
   [first, second, third, fourth]
 }
 
-inline fn Segments.last_run(self, common: [Cards; 4], node: Node, count: Size) -> Run {
-  Run { common, earlies: @pairs[node.guide..][..count], first_bit: @last_first_bit }
+inline fn Segments.visit_last_suit<E>(
+  self,
+  stem: Stem,
+  node: Node,
+  count: Size,
+  round_count: Size,
+  edit tour: Tour,
+  visit: fn(Size, [Cards]) fails E,
+) fails E {
+  proved require tour.game == @game and round_count == @game.shapes.rounds.size
+  proved require stem.levels_left == 0 and @are_under(stem, node, tour.next, count)
+
+  claim if succeeds { tour.game == @game and tour.next == (old tour).next + count }
+
+  run = Run {
+    common: stem.cards,
+    earlies: @pairs[node.guide..][..count],
+    first_bit: @last_first_bit,
+  }
+
+  proof last_run_has_hands(self, stem, node, tour.next, run)
+  run.visit(round_count, edit tour, visit)
+}
+
+// Hands with consecutive numbers, which differ only in one suit's early cards.
+data Run {
+  // The cards that they share.
+  common: [Cards; 4],
+  earlies: [Pair],
+  first_bit: FirstBit,
+}
+
+inline fn Run.visit<E>(self, round_count: Size, edit tour: Tour, visit: fn(Size, [Cards]) fails E)
+    fails E {
+  proved require @is_for(tour.game, tour.next) and round_count == tour.game.shapes.rounds.size
+
+  claim if succeeds {
+    tour.game == (old tour).game and tour.next == (old tour).next + @earlies.size
+  }
+
+  var hand = copy @common
+  for at, early in @earlies {
+    invariant tour.game == (old tour).game and tour.next == (old tour).next + at
+    invariant hand[2] == @common[2] and hand[3] == @common[3]
+
+    proof { unfold @has(tour.game, tour.next, early) }
+    hand[0] = @common[0] | (u64(early.first) << @first_bit)
+    hand[1] = @common[1] | (u64(early.second) << @first_bit)
+    tour.visit(hand[..round_count], visit)
+  }
 }
 
 // For each set of ranks, its ranks from the lowest up, in four bits each.

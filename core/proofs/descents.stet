@@ -98,7 +98,7 @@ proof fn bits_of_free(taken: Cards, start: Int) {
   } by bits
 }
 
-proof fn ranking_places(
+proof fn ranking_place(
   tables: Segments,
   places: Cards,
   wanted: Cards,
@@ -141,6 +141,53 @@ proof fn ranking_places(
     prove 0 <= card < 64 and has_bit(wanted, card) and spot(deck, taken, card, 0) == place
     sets.adding_bit(cards, card)
     unfold are_ranked(deck, wanted, taken, cards | (u64(1) << card), place + 1)
+  }
+}
+
+// Whether that's so of any cards that these are the places of.
+spec fn are_all_ranked(deck: Deck, places: Cards, taken: Cards, cards: Cards, from: Int) -> Bool {
+  every wanted: Cards {
+    not is_squeezed(deck, places, wanted, taken, 0) or are_ranked(deck, wanted, taken, cards, from)
+  }
+}
+
+proof fn ranking_places(
+  tables: Segments,
+  places: Cards,
+  taken: Cards,
+  cards: Cards,
+  left: Cards,
+  from: Int,
+) {
+  spec deck = tables.game.deck
+
+  require are_places(deck, tables.cards), is_left(left, places, from)
+
+  spec place = left.trailing_zeros()
+  spec card = tables.card_for(place, taken)
+  claim left == 0 or is_left(left & (left - 1), places, place + 1)
+  claim every wanted: Cards {
+    if is_squeezed(deck, places, wanted, taken, 0) {
+      are_ranked(deck, wanted, taken, 0, 0)
+        and if are_ranked(deck, wanted, taken, cards, from) {
+          if left == 0 {
+            cards == wanted
+          } else {
+            0 <= card < max_cards
+              and are_ranked(deck, wanted, taken, cards | (u64(1) << card), place + 1)
+          }
+        }
+    }
+  } by {
+    if is_squeezed(deck, places, wanted, taken, 0) {
+      ranking_place(tables, places, wanted, taken, cards, left, from)
+    }
+  }
+
+  if left != 0 {
+    unfold is_left(left, places, from)
+    sets.lowest_bit(left)
+    unfold is_left(left & (left - 1), places, place + 1)
   }
 }
 

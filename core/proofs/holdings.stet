@@ -553,3 +553,96 @@ pub proof fn list_of_nothing(listed: Holdings, group: Int) {
   unfold is_pair_of(ranks, 0, 0, 0, 0, 0)
   one_pair(ranks, 0, 0, 0, 0, 0, listed.pairs[own.early_start])
 }
+
+// How many cards a shape has, if it has no more rounds than can be listed.
+pub spec fn cards_in_rounds(table: Shapes, shape: Int) -> Int {
+  cards_in_round(table, shape, 0)
+    + cards_in_round(table, shape, 1)
+    + cards_in_round(table, shape, 2)
+    + cards_in_round(table, shape, 3)
+}
+
+pub proof fn no_cards_in_rounds(table: Shapes, shape: Int) {
+  require table.rounds.size <= max_listed_rounds,
+    0 <= shape < table.count,
+    cards_in_rounds(table, shape) == 0
+
+  claim shape == 0
+
+  prove every round in 0..table.rounds.size { table.rounds[round].digit(shape) >= 0 } by {
+    shapes.digit_of_remainder(table, shape, round)
+  }
+
+  shapes.extreme_digits(table, shape, table.rounds.size)
+}
+
+pub proof fn empty_round(held: Holding, round: Int) {
+  require held.is_valid(), held.shape() == 0, round >= 0
+
+  claim held.set(round) == 0
+
+  end = max(round + 1, held.sets.size)
+  prove held.ranks >= 0 by { unfold held.is_valid() }
+  no_more_rounds(held, end)
+  round_of_holding(held, round, end)
+  shapes.no_cards(held.shapes, 0)
+  unfold is_set(
+    held.set(round),
+    held.taken(round),
+    held.ranks,
+    0,
+    set_index(held.set(round), held.taken(round), held.ranks),
+  )
+  prove set_index(held.set(round), held.taken(round), held.ranks) == 0
+  empty_set(held.taken(round), held.ranks)
+  one_set(held.set(round), 0, held.taken(round), held.ranks, 0, 0)
+}
+
+pub proof fn no_late_places(held: Holding, round: Int) {
+  require is_late(held, round, 0)
+
+  claim held.set(round) == 0
+
+  unfold is_late(held, round, 0)
+  unfold is_spread(held.set(round), 0, held.taken(2))
+  sets.same_set(held.set(round), 0)
+}
+
+proof fn size_of_pair(deal: Deal, index: Int, pair: Pair) {
+  require is_pair(deal, index, pair), deal.ranks <= 64
+
+  claim pair.size() == deal.first + deal.second
+
+  (first, second, firsts) = (u64(pair.first), u64(pair.second), binomial(deal.ranks, deal.first))
+  unfold is_pair_of(deal.ranks, deal.first, deal.second, index, first, second)
+  unfold is_set(first, 0, deal.ranks, deal.first, index % firsts)
+  unfold is_set(second, first, deal.ranks, deal.second, index / firsts)
+  sets.bits_of_pair(first, second)
+  sets.count_of_union(first, second, deal.ranks)
+  sets.counts_all_ones(first | second, deal.ranks)
+  prove pair.size() == (first | second).count_ones() by bits
+}
+
+// All of a kind's holdings have as many cards as its shape.
+pub proof fn size_of_holding(listed: Holdings, group: Int, shape: Int, index: Int) {
+  spec game = listed.game
+
+  require listed.is_right(), 0 <= group < game.deck.group_count(), 0 <= shape < game.shapes.count
+  require listed.lists.get(game.kind(group, shape)) is some(own)
+    and 0 <= index < own.late_count * own.early_count
+
+  claim listed.lists.get(game.kind(group, shape)) is some(lists)
+    and lists.early_count > 0
+    and listed.pairs.get(lists.early_start + index % lists.early_count) is some(early)
+    and listed.pairs.get(lists.late_start + index / lists.early_count) is some(late)
+    and early.size() + late.size() == cards_in_rounds(game.shapes, shape)
+
+  finding_lists(listed, group, shape)
+  kept = listed.lists[game.kind(group, shape)]
+  prove kept.early_count > 0 and 0 <= index / kept.early_count < kept.late_count
+  unfold is_listed(listed.pairs, kept.early_start, kept.early)
+  unfold is_listed(listed.pairs, kept.late_start, kept.late)
+  (low, high) = (index % kept.early_count, index / kept.early_count)
+  size_of_pair(kept.early, low, listed.pairs[kept.early_start + low])
+  size_of_pair(kept.late, high, listed.pairs[kept.late_start + high])
+}

@@ -112,7 +112,10 @@ spec fn is_segment_for(game: Game, number: Int, at: Int, segment: Segment, pairs
   rest = rest_for(game, number, at) - segment.start
   index = quotient(rest, segment.reciprocal)
   pair = pairs.get(segment.early + index) else return false
+  first = pairs.get(segment.early) else return false
   0 <= index < max_entries
+    and first.size() + segment.late.size()
+      == cards_in_rounds(game.shapes, shape_for(game, number, at))
     and 0 <= later <= rest <= max_count
     and rest == index * segment.ways + later
     and (if segment.ways == 0 { index == 0 } else { later < segment.ways })
@@ -256,6 +259,9 @@ proof fn own_piece_has_cards(
   unfold is_in_place(game, number, at, choice)
   unfold cutting.gives(piece, segment, listed.pairs)
   holdings.lists_of_number(listed, number, at)
+  numbers.step_of_number(game, number, at)
+  prove 0 <= piece * cutting.step <= index
+  holdings.size_of_holding(listed, game.deck.group_at(at), choice.shape, piece * cutting.step)
   rest = rest_for(game, number, at) - segment.start
   if segment.ways == 0 {
     prove piece * cutting.step == index
