@@ -79,7 +79,7 @@ pub inline fn AdviceTable.filled_by<E>(
   label = label_for(numbering, width)
   var filler = Filler(packed_size(numbering.count, width) + label.size, width)
   numbering.each_hand((_, hand) => filler.add(advise(hand)))
-  if filler.count != numbering.count { panic("each number is visited once") }
+  if filler.count() != numbering.count { panic("each number is visited once") }
   AdviceTable { count: numbering.count, width, bytes: filler.finish(label) }
 }
 

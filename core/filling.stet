@@ -7,18 +7,16 @@ const block_size = 2_048
 
 pub type Filler {
   pub readonly width: Width,
-  // How many values have been added.
-  pub readonly count: Size = 0,
   pub readonly added: ProofOnly<List<u32>> = proof_only([]),
   bytes: List<u8>,
-  // The values since the last whole block.
+  // How many values are in `bytes`, and how many more are in `block`.
+  packed: Size = 0,
+  waiting: Int where 0 <= it < block_size = 0,
   block: [u32; block_size] = [0; block_size],
 }
-  claim @added.size == @count
-  claim holds_values(@bytes, @width, @added[..packed_count(@count)])
-  claim @block[..@count % block_size] == @added[packed_count(@count)..]
-
-spec fn packed_count(count: Int) -> Int { count - count % block_size }
+  claim @added.size == @packed + @waiting and @packed % block_size == 0
+  claim holds_values(@bytes, @width, @added[..@packed])
+  claim @block[..@waiting] == @added[@packed..]
 
 // `size` is the table's number of bytes, including those after its slots.
 pub fn Filler.new(size: Size, width: Width) -> Filler {
@@ -27,28 +25,35 @@ pub fn Filler.new(size: Size, width: Width) -> Filler {
   Filler { width, bytes: List.filled(size, u8(0)) }
 }
 
+pub fn Filler.count(self) -> Size {
+  claim result == @added.size
+
+  @packed + @waiting
+}
+
 pub inline fn Filler.add(edit self, value: u32) {
   claim @width == old @width and @added == old @added + [value]
 
-  at = @count
-  @block[at % block_size] = value
-  if at % block_size == block_size - 1 {
-    append(edit @bytes, @width, at + 1 - block_size, proof_only(@added[..packed_count(at)]), @block)
+  @block[@waiting] = value
+  if @waiting == block_size - 1 {
+    append(edit @bytes, @width, @packed, proof_only(@added[..@packed]), @block)
+    (@packed, @waiting) = (@packed + block_size, 0)
+  } else {
+    @waiting += 1
   }
 
   @added = proof_only(@added + [value])
-  @count = at + 1
 }
 
 // Returns the slots, followed by the label.
 pub fn Filler.finish(take self, label: [u8]) -> List<u8> {
   claim holds_values(result, @width, @added)
-  claim result.size == (@count * @width + 7) / 8 + label.size
+  claim result.size == (@added.size * @width + 7) / 8 + label.size
   claim result[result.size - label.size..] == label
 
-  (width, count) = (@width, @count)
+  (width, count) = (@width, @count())
   spec added = @added
-  left = count % block_size
+  left = @waiting
   prove added[..count - left] + @block[..left] == added
   var bytes = take @bytes
   append(edit bytes, width, count - left, proof_only(added[..count - left]), @block[..left])
