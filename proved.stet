@@ -1,12 +1,12 @@
 // The rules in NOTES.md that are about several calls. This file is only here for its proofs.
 
-import ./cardhands { AdviceTable, AdviceView, Cards, Numbering, Width }
-import ./core/advice { is_table, label_tells_all }
+import ./cardhands { AdviceTable, AdviceView, BadHand, BadTable, Cards, Numbering, Width }
+import ./core/advice { is_table, label_is_for_one_game, label_tells_all }
 import ./core/math/swaps { is_swap, moves, swap_between, turns_into }
 import ./core/math/moving
 import ./core/math/hands
 import ./core/math/undealing
-import ./core/numberings { dealt_hands_are_hands }
+import ./core/numberings { dealt_hands_are_hands, one_game }
 
 // Rule 1. A swap of interchangeable suits keeps a hand's number.
 pub proof fn swapped_hands_share_a_number(
@@ -130,6 +130,23 @@ pub proof fn a_shipped_table_means_the_same(table: AdviceTable, numbering: Numbe
   }
 }
 
+// Rule 6. The game builds its own numbering. If that's for the same deck and deal, it has the same
+// numbers and swaps, and the table is for it too.
+pub proof fn the_same_game_has_the_same_numbers(
+  table: AdviceTable,
+  maker: Numbering,
+  reader: Numbering,
+  hand: [Cards],
+) {
+  require table.is_for(maker), maker.could_be_dealt(hand)
+  require reader.deck.suits == maker.deck.suits, reader.rounds == maker.rounds
+
+  claim table.is_for(reader) and reader.number(hand) == maker.number(hand)
+  claim reader.swap_for(hand) == maker.swap_for(hand)
+
+  one_game(maker, reader)
+}
+
 // Rule 6. They're refused for any other deck or pattern of deals.
 pub proof fn another_games_table_is_refused(
   table: AdviceTable,
@@ -147,4 +164,19 @@ pub proof fn another_games_table_is_refused(
       label_tells_all(table.bytes, maker, table.width, reader, width)
     }
   }
+}
+
+// Rule 6. `get_each` refuses a numbering exactly when it's for another deck or pattern of deals.
+// This also has its claims proved for callers other than this package's programs.
+pub fn read_together(view: AdviceView, maker: Numbering, reader: Numbering, hands: [[Cards; 2]])
+    fails BadTable | BadHand {
+  claim if view.is_for(maker) {
+    (fails BadTable(_)) == (reader.deck.suits != maker.deck.suits or reader.rounds != maker.rounds)
+  }
+
+  proof {
+    if view.is_for(maker) { label_is_for_one_game(view, maker, reader) }
+  }
+
+  view.get_each(reader, hands, (_, _) => {})
 }

@@ -111,6 +111,9 @@ pub fn AdviceTable.set(edit self, number: Size, advice: u32) {
   claim @get(number) == advice
   claim every other in 0..@count { other == number or @get(other) == (old self).get(other) } by {
     packing.slots_are_apart(number, other, @width, old @bytes, @bytes)
+    if other != number {
+      packing.one_value(@get(other), (old self).get(other), @bytes, other, @width)
+    }
   }
 
   packing.store(edit @bytes, number, @width, advice)
@@ -161,23 +164,83 @@ pub inline fn AdviceView.get_each<round_count, E>(
   hands: [[Cards; round_count]],
   visit: fn(u32, Location) fails E,
 ) fails BadTable | BadHand | E {
+  claim before hand_over(advice, location) {
+    visits() < hands.size
+      and numbering.could_be_dealt(hands[visits()])
+      and location.is_for(numbering, hands[visits()])
+      and @has_label_of(numbering)
+      and @holds(location.number, advice)
+  } except [visit]
+
+  claim if succeeds { @has_label_of(numbering) and visits() == hands.size }
+  claim (fails BadTable(_)) == not @has_label_of(numbering)
+  claim if fails BadHand(_) {
+    visits() < hands.size and not numbering.could_be_dealt(hands[visits()])
+  }
+
   if not @bytes.ends_with(label_for(numbering, @width)) { fail BadTable.other_numbering }
 
   first = hands.first() else return
-  var locations = [numbering.locate(first); batch_size], advice = [u32(0); batch_size]
-  for batch in hands.chunks(batch_size) {
+  var locations = [numbering.locate(first); batch_size]
+  var advice = [u32(0); batch_size]
+  var done: Size = 0
+  while done < hands.size {
+    invariant visits() == done and done <= hands.size
+
+    batch = hands[done..min(done + batch_size, hands.size)]
     var located = 0
-    for hand in batch {
-      locations[located] = numbering.locate(hand) catch _ { break }
+    for at, hand in batch {
+      invariant located == at
+        and every i in 0..at { is_located(numbering, hands[done + i], locations[i]) }
+
+      locations[at] = numbering.locate(hand) catch _ { break }
       located += 1
     }
 
-    for at in 0..located { advice[at] = @get(locations[at].number) }
-    for at in 0..located { visit(advice[at], locations[at]) }
+    for at in 0..located {
+      invariant every i in 0..at { @holds(locations[i].number, advice[i]) }
+
+      advice[at] = @get(locations[at].number)
+    }
+
+    for at in 0..located {
+      invariant visits() == done + at
+
+      hand_over(advice[at], locations[at], visit)
+    }
 
     // A hand that was refused is tried again, so that it fails in its turn.
     if located < batch.size { _ = numbering.locate(batch[located]) }
+    done += batch.size
   }
+}
+
+// A claim can't name a closure's calls, so it names this function's.
+inline fn hand_over<E>(advice: u32, location: Location, visit: fn(u32, Location) fails E) fails E {
+  visit(advice, location)
+}
+
+spec fn visits() -> Int { hand_over.calls.size }
+
+spec fn is_located(numbering: Numbering, hand: [Cards], location: Location) -> Bool {
+  numbering.could_be_dealt(hand) and location.is_for(numbering, hand)
+}
+
+pub spec fn AdviceView.holds(self, number: Int, advice: u32) -> Bool {
+  0 <= number < @count and is_slot_value(advice, @bytes, number, @width)
+}
+
+pub spec fn AdviceView.has_label_of(self, numbering: Numbering) -> Bool {
+  label = label_of(numbering, @width)
+  label.size <= @bytes.size and @bytes[@bytes.size - label.size..] == label
+}
+
+// A table has its own game's label, and no other's.
+pub proof fn label_is_for_one_game(view: AdviceView, maker: Numbering, reader: Numbering) {
+  require view.is_for(maker)
+
+  claim view.has_label_of(reader)
+    == (reader.deck.suits == maker.deck.suits and reader.rounds == maker.rounds)
 }
 
 // Checks that the bytes are a table for this numbering, and returns the width of its slots.

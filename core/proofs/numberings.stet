@@ -34,6 +34,15 @@ pub proof fn dealt_hands_are_hands(numbering: Numbering, hand: [Cards]) {
   unfold is_hand(numbering.game(), hand)
 }
 
+// The deck and the rounds settle all of a numbering's answers.
+pub proof fn one_game(a: Numbering, b: Numbering) {
+  require a.deck.suits == b.deck.suits, a.rounds == b.rounds
+
+  claim a.game() == b.game() and a.count == b.count and a.deck == b.deck
+
+  shapes.one_table_of_shapes(a.game().shapes, b.game().shapes, a.rounds)
+}
+
 proof fn order_tells_swap(numbering: Numbering, hand: [Cards], order: Order) {
   spec game = numbering.game()
 

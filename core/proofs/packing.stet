@@ -3,12 +3,13 @@ part of packing
 pub proof fn slots_are_apart(slot: Size, other: Size, width: Width, before: [u8], after: [u8]) {
   require differ_only_in(slot, width, before, after)
 
-  claim other == slot or load(after, other, width) == load(before, other, width)
+  claim other == slot or every value: u32 {
+    is_slot_value(value, after, other, width) == is_slot_value(value, before, other, width)
+  }
 
   if other != slot {
     // The two slots have no bit in common, so all of the other's bits are as they were.
     prove other * width + width <= slot * width or slot * width + width <= other * width
-    same_bits(load(after, other, width), load(before, other, width))
   }
 }
 

@@ -202,3 +202,12 @@ pub proof fn extreme_digits(shapes: Shapes, shape: Int, end: Int) {
     prove shapes.unit(end) - 1 == round.unit - 1 + round.size * shapes.unit(end - 1)
   }
 }
+
+pub proof fn one_table_of_shapes(a: Shapes, b: Shapes, sizes: [Size]) {
+  require a.is_for(sizes), b.is_for(sizes)
+
+  claim a == b
+
+  prove every at in 0..sizes.size + 1 { a.unit(at) == b.unit(at) }
+  prove a.rounds == b.rounds and a.unit(sizes.size) == b.unit(sizes.size)
+}
