@@ -395,8 +395,7 @@ fn Offsets.search(self, branch: Branch, rest: Doubled, wanted: ProofOnly<Int>) -
 
   claim result.0 == wanted and result.1 == rest - branch.rise(@higher_ways[branch.higher], wanted)
 
-  // This is search.stet's loop, but only a loop in sight of the branch can be proved not to
-  // overflow.
+  // This halves the range as search.stet does, with no branch on the sums.
   ways = @higher_ways[branch.higher]
   var found = 0, left: Int = branch.holdings
   while left > 1 {

@@ -21,7 +21,7 @@ import ./math/suits { card_weight, last_unit }
 import ./math/swaps { is_swap, moves }
 import ./math/undealing { hand_for }
 import ./math/writing { index_by, is_squeezed, is_written, last_turn, place_for, shape_by }
-import ./search { last_where }
+import ./search { last_at_most }
 import ./shapes { Round, Shapes }
 
 part proofs/ranking
@@ -363,8 +363,7 @@ pub fn Ranking.write_hand(self, sorted_keys: [Key], number: ProofOnly<Int>, edit
         index -= place * last.step
       } else {
         weights = @weights[kind * @row_size..][..@row_size]
-        most = weights[0] + key_of(0, index)
-        place = last_where(weights.size, proof_only(found), higher => weights[higher] <= most)
+        place = last_at_most(weights, weights[0] + key_of(0, index), proof_only(found))
         index -= index_of(weights[place])
       }
 

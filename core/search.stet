@@ -1,20 +1,18 @@
-// Returns the highest number below `count` that passes a test. The test has to pass for 0, and for
-// no number after the first that fails it.
+// Returns the position of the last value that's at most `most`. All those before it have to be too.
 //
-// How many steps it takes depends only on `count`, so it needs no branch on the test's answer.
-pub inline fn last_where(count: Int, answer: ProofOnly<Int>, passes: fn(Int) -> Bool) -> Int {
-  require count >= 1
-  proved require 0 <= answer < count
-    and every number in 1..count { passes(number) == (number <= answer) }
+// How many steps it takes depends only on the number of values, so it needs no branch on them.
+pub inline fn last_at_most(values: [u64], most: u64, answer: ProofOnly<Int>) -> Int {
+  proved require 0 <= answer < values.size
+  proved require every at in 1..values.size { (values[at] <= most) == (at <= answer) }
 
   claim result == answer
 
-  var found = 0, left = count
+  var found = 0, left: Int = values.size
   while left > 1 {
-    invariant 0 <= found <= answer < found + left <= count
+    invariant 0 <= found <= answer < found + left <= values.size
 
     half = left / 2
-    found = if passes(found + half) { found + half } else { found }
+    found = if values[found + half] <= most { found + half } else { found }
     left -= half
   }
 
