@@ -136,8 +136,11 @@ pub fn Deck.groups(self) -> List<List<Int>> {
 
     proof groups_so_far(self, position)
     if suit is :plain(_) and groups.find_where(group => @suits[group[0]] == suit) is some(at) {
+      prove @can_swap(groups[at][0], position) and @group_of(position) == at
       groups[at].push(position)
     } else {
+      prove every group in 0..groups.size { not @can_swap(groups[group][0], position) }
+      prove @group_of(position) == groups.size
       groups.push([position])
     }
   }

@@ -554,13 +554,20 @@ inline fn FourSuits.with_card<round>(
 
 // A sorting network, in which each key meets the one whose position differs by these bits.
 inline fn sorted_from_high(keys: Keys) -> Keys {
-  claim is_permutation(result, keys) and every at in 1..4 { result[at - 1] >= result[at] }
+  claim has_all(result, keys)
+  claim result[0] >= result[1] >= result[2] >= result[3]
 
   in_order(in_order(in_order(keys, 1), 3), 1)
 }
 
 // Puts each key in order with the one whose position differs from its own by these bits.
 inline fn in_order(keys: Keys, bits: Int) -> Keys {
+  proved require bits == 1 or bits == 3
+
+  claim has_all(result, keys)
+  claim is_pair_in_order(keys, result, 0, bits)
+    and is_pair_in_order(keys, result, if bits == 1 { 2 } else { 1 }, if bits == 1 { 3 } else { 2 })
+
   var others = [u32(0); 4], sorted = [u32(0); 4]
   for at in 0..4 { others[at] = keys[at ^ bits] }
   for at in 0..4 {

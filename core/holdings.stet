@@ -71,21 +71,10 @@ pub fn Holdings.of(deck: Deck, shapes: Shapes) -> Holdings? {
     for shape in 0..shapes.count {
       invariant lists.size == game.kind(group, shape) and plan.is_for(game, lists)
 
-      early = Deal.of(shapes, ranks, shape, 0)
-      late = Deal.of(shapes, ranks - early.first - early.second, shape, 2)
-      lists.push(Lists {
-        early,
-        early_start: try plan.start_of(early),
-        early_count: early.count(),
-        late,
-        late_start: try plan.start_of(late),
-        late_count: late.count(),
-      })
-
-      proof {
-        index_splits(group, shape, shapes.count)
-        unfold are_lists_for(game, lists.size - 1, lists[lists.size - 1])
-      }
+      spec before = plan
+      own = try plan.lists_for(shapes, ranks, shape)
+      proof adding_lists(game, before, plan, lists, own, group, shape)
+      lists.push(own)
     }
   }
 
@@ -110,11 +99,30 @@ type Plan { deals: List<Deal> = [], starts: List<Int> = [0] }
       and @starts[at + 1] == @starts[at] + deal.exact_count()
   }
 
+// Returns none if there's no room for a kind's lists.
+fn Plan.lists_for(edit self, shapes: Shapes, ranks: Int, shape: Int) -> Lists? {
+  proved require ranks <= short_ranks
+
+  claim @extends(old self)
+  claim if result is some(lists) { lists.are_for(shapes, ranks, shape) and @has_both(lists) }
+
+  early = Deal.of(shapes, ranks, shape, 0)
+  late = Deal.of(shapes, ranks - early.first - early.second, shape, 2)
+  Lists {
+    early,
+    early_start: try @start_of(early),
+    early_count: early.count(),
+    late,
+    late_start: try @start_of(late),
+    late_count: late.count(),
+  }
+}
+
 // Returns none if there's no room for the list.
 fn Plan.start_of(edit self, deal: Deal) -> Int? {
   proved require deal.ranks <= short_ranks
 
-  claim starts_with(@deals, old @deals) and starts_with(@starts, old @starts)
+  claim @extends(old self)
   claim if result is some(start) { @has(deal, start) }
 
   if @deals.find(deal) is some(at) { return @starts[at] }

@@ -16,7 +16,7 @@ import ./math/numbers { index_for, is_number, left_for, rest_for, shape_for }
 import ./math/parts { early_part, in_suit, part_for }
 import ./math/paths { Game }
 import ./math/polynomials { polynomial }
-import ./math/sets { count_below, place_of }
+import ./math/sets { count_below }
 import ./math/undealing { hand_for, held_at }
 import ./math/writing { is_squeezed, spot }
 import ./shapes { Shapes }

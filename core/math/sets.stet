@@ -66,6 +66,12 @@ pub proof fn below_power(set: u64, ranks: Int) {
   claim (set < u64(1) << ranks) == is_within(set, ranks) by bits
 }
 
+pub proof fn dropping_bits(set: u64, part: u64, rank: Int) {
+  require 0 <= rank < 64
+
+  claim if has_bit(set, rank) and has_bit(part, rank) { set & ~part < set } by bits
+}
+
 pub proof fn same_set(a: u64, b: u64) {
   claim if every k in 0..64 { has_bit(a, k) == has_bit(b, k) } { a == b } by bits
 }
@@ -87,26 +93,50 @@ pub proof fn counts_all_ones(set: u64, ranks: Int) {
 
   claim set.count_ones() == count_below(set, ranks)
 
-  ones_above(set, 0)
-  nothing_between(set, 0, ranks, 64)
+  ones_above(set, 0, ranks)
 }
 
-proof fn ones_above(set: u64, rank: Int) {
-  require 0 <= rank < 64
+proof fn ones_above(set: u64, rank: Int, end: Int) {
+  require 0 <= rank <= end <= 64, is_within(set, end)
 
-  decreases 64 - rank
-  claim (set >> rank).count_ones() == count_below(set, 64) - count_below(set, rank)
+  decreases end - rank
+  claim ones_from(set, rank) == count_below(set, end) - count_below(set, rank)
+  claim ones_from(set, 0) == set.count_ones()
 
-  ones_after_shift(set, rank)
-  prove count_below(set, rank + 1) == count_below(set, rank) + Int(has_bit(set, rank))
-  if rank < 63 { ones_above(set, rank + 1) }
+  unfold ones_from(set, 0)
+  if rank < end {
+    ones_after_shift(set, rank)
+    ones_above(set, rank + 1, end)
+  } else if end < 64 {
+    nothing_above(set, end)
+    unfold ones_from(set, end)
+  } else {
+    unfold ones_from(set, 64)
+  }
+}
+
+spec fn ones_from(set: u64, rank: Int) -> Int {
+  opaque
+
+  if 0 <= rank < 64 { (set >> rank).count_ones() } else { 0 }
+}
+
+proof fn nothing_above(set: u64, end: Int) {
+  require 0 <= end < 64
+
+  claim if is_within(set, end) { set >> end == 0 } by bits
 }
 
 proof fn ones_after_shift(set: u64, rank: Int) {
   require 0 <= rank < 64
 
-  claim (set >> rank).count_ones() == (set >> rank >> 1).count_ones() + Int(has_bit(set, rank))
-  claim set >> rank >> 1 == if rank < 63 { set >> (rank + 1) } else { 0 } by bits
+  claim ones_from(set, rank) == ones_from(set, rank + 1) + Int(has_bit(set, rank))
+
+  prove (set >> rank).count_ones() == (set >> rank >> 1).count_ones() + Int(has_bit(set, rank))
+  prove set >> rank >> 1 == if rank < 63 { set >> (rank + 1) } else { 0 } by bits
+
+  unfold ones_from(set, rank)
+  unfold ones_from(set, rank + 1)
 }
 
 pub proof fn counts_grow(set: u64, taken: u64, low: Int, high: Int) {
@@ -177,9 +207,18 @@ pub proof fn count_in_span(set: u64, cards: u64, span: u64, start: Int, size: In
 
   counts_all_ones(span & ~cards, start + size)
   nothing_between(span & ~cards, 0, 0, start)
-  prove every end in 0..size + 1 {
-    count_below(span & ~cards, start + end) == place_of(end, set)
-  }
+  count_of_rest(set, span & ~cards, start, size)
+}
+
+// The same as `count_of_part`, where the cards have just the bits that the set lacks.
+pub proof fn count_of_rest(set: u64, cards: u64, start: Int, size: Int) {
+  require start >= 0, size >= 0
+  require every rank in 0..size { has_bit(set, rank) != has_bit(cards, start + rank) }
+
+  decreases size
+  claim count_below(cards, start + size) == count_below(cards, start) + place_of(size, set)
+
+  if size > 0 { count_of_rest(set, cards, start, size - 1) }
 }
 
 pub proof fn index_is_in_range(set: u64, taken: u64, end: Int) {

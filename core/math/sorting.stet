@@ -132,13 +132,14 @@ pub proof fn one_order(values: [Int], order: [Int]) {
 
 // Any keys that compare as the suits do are sorted into the suits' order.
 pub proof fn sorted_by_keys(values: [Int], keys: [Int], sorted: [Int]) {
-  require values.size <= 8, keys.size == values.size, is_permutation(sorted, keys)
+  require values.size <= 8, keys.size == values.size, sorted.size == keys.size
+  require every key in keys { sorted.has(key) }
   require every at in 1..sorted.size { sorted[at - 1] >= sorted[at] }
   require every a in 0..keys.size {
     every b in 0..keys.size { (keys[a] > keys[b]) == comes_before(values, a, b) }
   }
 
-  claim sorted.size == keys.size and every at, suit in order_by(values) { sorted[at] == keys[suit] }
+  claim every at, suit in order_by(values) { sorted[at] == keys[suit] }
 
   order = order_by(values)
   partner = order.map(suit => sorted.find(keys[suit]) else -1)

@@ -81,9 +81,7 @@ proof fn tables_find_card(tables: Segments, taken: Cards, card: Int) {
   prove deck.suit_of(place) == suit and is_place(deck, place, tables.cards[place])
   free = (~taken >> start) & ((1 << short_ranks) - 1)
   bits_of_free(taken, start)
-  prove every end in 0..rank + 1 {
-    count_below(free, end) == place_of(end, deck.ranks_in(taken, suit))
-  }
+  sets.count_of_rest(deck.ranks_in(taken, suit), free, 0, rank)
 
   prove is_rank_list(free, ranks_by_place.lists[Int(free)], short_ranks)
   unfold is_rank_list(free, ranks_by_place.lists[Int(free)], short_ranks)

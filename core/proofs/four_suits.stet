@@ -381,6 +381,16 @@ proof fn ending_round(game: Game, hand: [Cards], round: Int, from: Int, keys: Ke
   unfold are_keys_so_far(game, hand, keys, round + 1, 0)
 }
 
+spec fn has_all(sorted: Keys, keys: Keys) -> Bool {
+  every key in keys {
+    key == sorted[0] or key == sorted[1] or key == sorted[2] or key == sorted[3]
+  }
+}
+
+spec fn is_pair_in_order(keys: Keys, sorted: Keys, a: Int, b: Int) -> Bool {
+  0 <= a < b < 4 and sorted[a] == max(keys[a], keys[b]) and sorted[b] == min(keys[a], keys[b])
+}
+
 // Whether these are a hand's keys, from high to low.
 pub spec fn are_sorted_keys(game: Game, hand: [Cards], sorted: Keys) -> Bool {
   number = number_of(game, hand)
@@ -417,7 +427,7 @@ proof fn sorted_keys_tell_all(tables: FourSuits, hand: [Cards], keys: Keys, sort
   spec game = tables.game
 
   require tables.is_right(), is_hand(game, hand), are_keys_so_far(game, hand, keys, hand.size, 0)
-  require is_permutation(sorted, keys), every at in 1..4 { sorted[at - 1] >= sorted[at] }
+  require has_all(sorted, keys), sorted[0] >= sorted[1] >= sorted[2] >= sorted[3]
 
   claim are_sorted_keys(game, hand, sorted)
 
@@ -435,7 +445,9 @@ proof fn sorted_keys_tell_all(tables: FourSuits, hand: [Cards], keys: Keys, sort
     keys_compare_as_values(tables, hand, a, b)
   }
 
-  sorting.sorted_by_keys(values, keys.map(key => Int(key)), sorted.map(key => Int(key)))
+  listed = [Int(sorted[0]), Int(sorted[1]), Int(sorted[2]), Int(sorted[3])]
+  sorting.sorted_by_keys(values, keys.map(key => Int(key)), listed)
+  prove every at in 0..4 { sorted[at] == listed[at] }
   hands.hand_has_path(game, hand)
   prove every at in 0..4 {
     sorted[at] / max_suits / max_holdings == kind_at(game, number, at)

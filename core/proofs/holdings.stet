@@ -170,23 +170,57 @@ spec fn are_lists_for(game: Game, kind: Int, lists: Lists) -> Bool {
   opaque
 
   (ranks, shape) = (game.deck.group_ranks(kind / game.shapes.count), kind % game.shapes.count)
-  (early, late) = (lists.early, lists.late)
-  is_deal(early, game.shapes, ranks, shape, 0)
-    and is_deal(late, game.shapes, ranks - early.first - early.second, shape, 2)
-    and lists.early_count == early.exact_count()
-    and lists.late_count == late.exact_count()
+  lists.are_for(game.shapes, ranks, shape)
+}
+
+pub spec fn Lists.are_for(self, table: Shapes, ranks: Int, shape: Int) -> Bool {
+  is_deal(@early, table, ranks, shape, 0)
+    and is_deal(@late, table, ranks - @early.first - @early.second, shape, 2)
+    and @early_count == @early.exact_count()
+    and @late_count == @late.exact_count()
 }
 
 spec fn Plan.has(self, deal: Deal, start: Int) -> Bool {
   any at in 0..@deals.size { @deals[at] == deal and @starts[at] == start }
 }
 
+spec fn Plan.has_both(self, lists: Lists) -> Bool {
+  @has(lists.early, lists.early_start) and @has(lists.late, lists.late_start)
+}
+
+spec fn Plan.extends(self, other: Plan) -> Bool {
+  starts_with(@deals, other.deals) and starts_with(@starts, other.starts)
+}
+
 spec fn Plan.is_for(self, game: Game, all_lists: [Lists]) -> Bool {
-  every kind, lists in all_lists {
-    are_lists_for(game, kind, lists)
-      and @has(lists.early, lists.early_start)
-      and @has(lists.late, lists.late_start)
+  opaque
+
+  every kind, lists in all_lists { are_lists_for(game, kind, lists) and @has_both(lists) }
+}
+
+proof fn adding_lists(
+  game: Game,
+  before: Plan,
+  after: Plan,
+  earlier: [Lists],
+  lists: Lists,
+  group: Int,
+  shape: Int,
+) {
+  require group >= 0, 0 <= shape < game.shapes.count, earlier.size == game.kind(group, shape)
+  require before.is_for(game, earlier), after.extends(before), after.has_both(lists)
+  require lists.are_for(game.shapes, game.deck.group_ranks(group), shape)
+
+  claim after.is_for(game, earlier + [lists])
+
+  index_splits(group, shape, game.shapes.count)
+  unfold are_lists_for(game, earlier.size, lists)
+  unfold before.is_for(game, earlier)
+  prove every kind in 0..earlier.size { after.has_both(earlier[kind]) } by {
+    prove before.has_both(earlier[kind])
   }
+
+  unfold after.is_for(game, earlier + [lists])
 }
 
 pub spec fn Holdings.is_right(self) -> Bool {
@@ -353,10 +387,7 @@ pub proof fn finding_lists(holdings: Holdings, group: Int, shape: Int) {
   spec ranks = game.deck.group_ranks(group)
   claim holdings.lists.get(game.kind(group, shape)) is some(lists)
     and lists.are_in(holdings.pairs)
-    and is_deal(lists.early, game.shapes, ranks, shape, 0)
-    and is_deal(lists.late, game.shapes, ranks - lists.early.first - lists.early.second, shape, 2)
-    and lists.early_count == lists.early.exact_count()
-    and lists.late_count == lists.late.exact_count()
+    and lists.are_for(game.shapes, ranks, shape)
 
   index_splits(group, shape, game.shapes.count)
   prove game.kind(group + 1, 0) <= game.kind_count()
@@ -485,7 +516,11 @@ pub proof fn lists_of_number(listed: Holdings, number: Int, at: Int) {
   no_more_rounds(held, 4)
   early_pair(held, 4)
   parts_of_index(held, own.late)
+  prove own.early_count == held.ways_before(2) and held.index_before(2) < own.early_count
   index_splits(late_index(held), held.index_before(2), own.early_count)
+  prove index % own.early_count == held.index_before(2)
+    and index / own.early_count == late_index(held)
+  prove game.holdings(group, shape) == own.late_count * own.early_count
   unfold is_listed(listed.pairs, own.early_start, own.early)
   unfold is_listed(listed.pairs, own.late_start, own.late)
   pair = listed.pairs[own.early_start + held.index_before(2)]

@@ -324,8 +324,8 @@ proof fn moving_lowest_suit(
   unfold are_card_facts(deck, card, ranking.lower[card], ranking.higher[card], numbered)
   prove (order >> numbered.order_shift) % max_suits == tag_at(order, deck.position_of(suit))
   moving.moving_suit(deck, swap, cards, left, dealt, suit, numbered.cards)
-  sets.bits_of_pair(left, numbered.cards)
-  prove left & numbered.cards != 0
+  prove has_bit(numbered.cards, card)
+  sets.dropping_bits(left, numbered.cards, card)
 }
 
 proof fn starting_hand(ranking: Ranking, number: Int, places: [Cards]) {

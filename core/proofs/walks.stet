@@ -304,19 +304,71 @@ proof fn is_under_next(
   counting_cards_left(tables, stem, segment, number, whole)
   unfold tables.is_in(stem, segment, number, whole)
   unfold is_segment_for(game, number, at, segment, tables.pairs)
-  if segment.ways > 0 {
-    index_splits(index, rest, segment.ways)
-    index_splits(quotient(whole, segment.reciprocal), rest_for(game, number, at + 1), segment.ways)
-  }
+  one_quotient(
+    segment.ways,
+    index,
+    rest,
+    quotient(whole, segment.reciprocal),
+    rest_for(game, number, at + 1),
+  )
+  joining_parts(
+    tables,
+    stem.cards,
+    segment,
+    tables.pairs[segment.early + index],
+    next.cards,
+    number,
+    at,
+  )
+  unfold tables.is_under(next, next_of(segment), number, rest)
+}
 
-  prove quotient(whole, segment.reciprocal) == index and rest_for(game, number, at + 1) == rest
-  prove next.cards[0] | next.cards[1] == early_part(game, number, at + 1)
+proof fn one_quotient(ways: Int, index: Int, rest: Int, other: Int, other_rest: Int) {
+  require index * ways + rest == other * ways + other_rest,
+    index >= 0,
+    other >= 0,
+    rest >= 0,
+    other_rest >= 0
+  require if ways == 0 { index == 0 and other == 0 } else { rest < ways and other_rest < ways }
+
+  claim index == other and rest == other_rest
+
+  if ways > 0 {
+    index_splits(index, rest, ways)
+    index_splits(other, other_rest, ways)
+  }
+}
+
+proof fn joining_parts(
+  tables: Segments,
+  before: [Cards; 4],
+  segment: Segment,
+  early: Pair,
+  after: [Cards; 4],
+  number: Int,
+  at: Int,
+) {
+  spec (game, held) = (tables.game, held_at(tables.game, number, at))
+  spec (deck, suit) = (game.deck, game.deck.suit_at(at))
+
+  require is_number(game, number), 0 <= at < game.size(), are_parts(game, number, at, before)
+  require tables.are_joined(before, early, segment, after), segment.first_bit == deck.start(suit)
+  require early.first == held.set(0), early.second == held.set(1)
+  require is_late(held, 2, u64(segment.late.first)), is_late(held, 3, u64(segment.late.second))
+
+  claim are_parts(game, number, at + 1, after)
+
+  prove after[0] == part_for(game, number, 0, at + 1)
+    and after[1] == part_for(game, number, 1, at + 1)
+  prove shifted_up(segment.late.first, segment.first_bit)
+    == in_suit(deck, suit, u64(segment.late.first))
+  prove shifted_up(segment.late.second, segment.first_bit)
+    == in_suit(deck, suit, u64(segment.late.second))
+  prove after[0] | after[1] == early_part(game, number, at + 1)
   late_places(game, number, 2, at, at + 1, u64(segment.late.first))
   late_places(game, number, 3, at, at + 1, u64(segment.late.second))
-  (deck, suit, held) = (game.deck, game.deck.suit_at(at), held_at(game, number, at))
-  prove next.cards[2] == stem.cards[2] | in_suit(deck, suit, held.set(2))
-  prove next.cards[3] == stem.cards[3] | in_suit(deck, suit, held.set(3))
-  unfold tables.is_under(next, next_of(segment), number, rest)
+  prove after[2] == before[2] | in_suit(deck, suit, held.set(2))
+  prove after[3] == before[3] | in_suit(deck, suit, held.set(3))
 }
 
 // The numbers of one of a segment's holdings are under its next node.
