@@ -143,6 +143,39 @@ test "the hands of any deck and deal go to a number and back" (seed: Int) {
   expect_round_trips(suits, rounds, seed)
 }
 
+// Building isn't proved not to panic, so this deals any number of cards, up to the whole deck.
+test "any deal is numbered, unless it's beyond a limit" (seed: Int) {
+  set_time_limit(120s)
+  var rng = random.new(seed)
+  suit_count = if rng.chance(0.5) { 4 } else { rng.between(1, 8) }
+  longest = rng.between(1, min(64 / suit_count, if rng.chance(0.7) { 13 } else { 64 }))
+  suits = List.filled_by(suit_count, _ => {
+    ranks = if rng.chance(0.7) { longest } else { rng.between(1, longest) }
+    if rng.chance(0.3) { Suit.trump(ranks) } else { :plain(ranks) }
+  })
+
+  var rounds = List<Size>(), left = plain.card_count(suits), shapes = 1
+  for _ in 0..rng.between(1, 5) {
+    most = min(left, 256 / shapes - 1)
+    size = if rng.chance(0.1) { most } else { rng.between(0, rng.between(0, most)) }
+    rounds.push(size)
+    (left, shapes) = (left - size, shapes * (size + 1))
+  }
+
+  // Swaps leave at most as many hands as there are deals, and at least their share of them.
+  deals = plain.count_deals(plain.card_count(suits), rounds)
+  if Numbering(Deck(suits), rounds) returns numbering {
+    expect F64(numbering.count) <= deals * 1.000_001
+    expect F64(numbering.count) * F64(plain.count_swaps(suits)) >= deals * 0.999_999
+    for number in [0, rng.below(numbering.count), numbering.count - 1] {
+      expect numbering.number(numbering.hand(number)) == number
+    }
+  } else {
+    expect Numbering(Deck(suits), rounds) fails :too_many_hands
+    expect deals > F64(1 << 48)
+  }
+}
+
 test "hands at the limits go to a number and back" {
   set_time_limit(120s)
   expect_round_trips([:plain(64)], [15], 1)     // Over half of the most hands, all in one suit

@@ -73,6 +73,28 @@ fn describe(suits: [Suit], hand: [Cards]) -> List<Text> {
 
 pub fn card_count(suits: [Suit]) -> Int { suits.sum(suit => Int(suit.ranks())) }
 
+// About how many ways there are to deal these rounds, before any suits are swapped.
+pub fn count_deals(cards: Int, sizes: [Size]) -> F64 {
+  var deals = 1.0, left = cards
+  for size in sizes {
+    for dealt in 1..=size {
+      deals *= F64(left) / F64(dealt)
+      left -= 1
+    }
+  }
+
+  deals
+}
+
+pub fn count_swaps(suits: [Suit]) -> Int {
+  var swaps = 1
+  for at, suit in suits {
+    if suit is :plain(_) { swaps *= suits[..at + 1].count(other => other == suit) }
+  }
+
+  swaps
+}
+
 // Deals a hand from a shuffled deck.
 pub fn deal(suits: [Suit], sizes: [Size], edit rng: random.Rng) -> List<Cards> {
   var pile = List.filled_by(card_count(suits), card => u64(1) << card)

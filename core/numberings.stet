@@ -14,7 +14,7 @@ import ./math/undealing { hand_for }
 import ./offsets { Offsets }
 import ./ranking { Ranking }
 import ./segments { Segments }
-import ./shapes { Shapes, max_shapes }
+import ./shapes { Shapes, max_shapes, shape_count }
 import ./tours { Tour }
 
 part proofs/numberings
@@ -72,6 +72,9 @@ pub type Numbering {
 // Builds the tables for a deck, given how many cards each round deals.
 pub fn Numbering.new(deck: Deck, rounds: [Size]) -> Numbering fails BadDeal {
   claim if succeeds { result.deck == deck and result.rounds == rounds }
+  claim (fails :not_enough_cards) == (rounds.sum() > deck.start(deck.suits.size))
+  claim if fails :too_many_rounds { shape_count(rounds, rounds.size) > max_shapes }
+  claim if fails :too_many_hands { has_too_many_hands(deck, rounds) }
 
   if rounds.sum(size => i128(size)) > deck.size() { fail :not_enough_cards }
   shapes = Shapes.of(rounds) else fail :too_many_rounds

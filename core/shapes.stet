@@ -23,12 +23,15 @@ pub type Shapes { pub readonly rounds: List<Round>, pub readonly count: Int }
 // Takes the number of cards in each round. Returns none if there would be too many shapes.
 pub fn Shapes.of(sizes: [Size]) -> Shapes? {
   claim if result is some(shapes) { shapes.is_for(sizes) }
+  claim (result is none) == (shape_count(sizes, sizes.size) > max_shapes)
 
   var rounds = List<Round>(), count = 1
   for at, size in sizes {
     invariant has_units(rounds, count) and rounds.size == at
     invariant every i in 0..at { rounds[i].size == sizes[i] }
+    invariant count == shape_count(sizes, at)
 
+    proof more_rounds_have_more_shapes(sizes, at + 1, sizes.size)
     if size >= max_shapes / count { return none }
     rounds.push(Round { size, unit: count })
     count *= size + 1
@@ -83,6 +86,13 @@ pub fn Shapes.holdings(self, shape: Int, ranks: Int) -> Count {
 }
 
 // The same ideas, in exact numbers, for claims.
+
+// The first few rounds' sizes, each plus one, multiplied together.
+pub spec fn shape_count(sizes: [Size], end: Int) -> Int {
+  claim result >= 1
+
+  if 0 < end <= sizes.size { shape_count(sizes, end - 1) * (sizes[end - 1] + 1) } else { 1 }
+}
 
 spec fn has_units(rounds: [Round], count: Int) -> Bool {
   unit_of(rounds, count, 0) == 1 and every at, round in rounds {

@@ -3,6 +3,12 @@ part of numberings
 // The deck and the deal, as the definitions in math/ take them.
 pub spec fn Numbering.game(self) -> Game { @ranking.game }
 
+spec fn has_too_many_hands(deck: Deck, rounds: [Size]) -> Bool {
+  any table: Shapes {
+    table.is_for(rounds) and Game { deck, shapes: table }.count() > max_count
+  }
+}
+
 // A hand's number, as math/hands.stet defines it.
 pub spec fn Numbering.exact_number(self, hand: [Cards]) -> Int { number_of(@game(), hand) }
 

@@ -211,3 +211,12 @@ pub proof fn one_table_of_shapes(a: Shapes, b: Shapes, sizes: [Size]) {
   prove every at in 0..sizes.size + 1 { a.unit(at) == b.unit(at) }
   prove a.rounds == b.rounds and a.unit(sizes.size) == b.unit(sizes.size)
 }
+
+proof fn more_rounds_have_more_shapes(sizes: [Size], low: Int, high: Int) {
+  require 0 <= low <= high <= sizes.size
+
+  decreases high
+  claim shape_count(sizes, low) <= shape_count(sizes, high)
+
+  if low < high { more_rounds_have_more_shapes(sizes, low, high - 1) }
+}
