@@ -26,6 +26,8 @@
 - Each pattern of deals has its own numbering. A game that gives advice after each round makes a
   numbering and a table for each, and their numbers aren't related.
 - A new table's slots all hold 0.
+- `get_each` refuses a numbering for another deck or pattern of deals before it visits any hand,
+  even if it has as many numbers as the table, or there are no hands.
 - If `get_each` meets a hand that couldn't have been dealt, it visits all the hands before it, and
   then fails.
 - `filled_by` panics on advice that's too wide, but may first ask for some later hands' advice.

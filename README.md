@@ -4,7 +4,8 @@ Numbers card hands from 0 up, with no gaps, and gives one number to hands that d
 swapped suits. A game's table of advice then needs no keys and wastes no slots: hold 'em's
 25,989,600 flop deals take 1,286,792.
 
-Add it to a Stet project with `stet add PATH/TO/THIS/FOLDER games/cardhands`.
+Add it to a Stet project with `stet add PATH/TO/THIS/FOLDER games/cardhands`. That project's first
+`stet release` proves the parts of the package that it uses, which takes about a minute.
 
 ```stet
 import games/cardhands { AdviceTable, AdviceView, Deck, Numbering }
@@ -76,11 +77,14 @@ threads. The sizes are rough, and leave out 112 KB of constant tables that all n
 
 | Deal | Numbers | To a number | Back to a hand | To build | Its tables |
 |-|-:|-:|-:|-:|-:|
-| Draw poker, `[5]` | 134,459 | 10 ns | 12 ns | 0.06 ms | 20 KB |
-| Hold 'em flop, `[2, 3]` | 1,286,792 | 11 ns | 13 ns | 0.2 ms | 300 KB |
-| Hold 'em river, `[2, 3, 1, 1]` | 2,428,287,420 | 16 ns | 24 ns | 0.5 ms | 450 KB |
-| Bridge with trumps, `[13]` | 106,132,265,332 | 10 ns | 16 ns | 0.3 ms | 870 KB |
-| Seven-card stud, which has neither shortcut | 14,488,888,440 | 40 ns | 87 ns | 0.9 ms | |
+| Draw poker, `[5]` | 134,459 | 10 ns | 12 ns | 0.06 ms | 25 KB |
+| Hold 'em flop, `[2, 3]` | 1,286,792 | 11 ns | 13 ns | 0.2 ms | 290 KB |
+| Hold 'em river, `[2, 3, 1, 1]` | 2,428,287,420 | 16 ns | 24 ns | 0.5 ms | 440 KB |
+| Bridge with trumps, `[13]` | 106,132,265,332 | 10 ns | 16 ns | 0.3 ms | 830 KB |
+| Seven-card stud, which has neither shortcut | 14,488,888,440 | 40 ns | 87 ns | 0.9 ms | 70 KB |
+
+Deals at the limits take far more memory. With ten rounds of one card, building eight trump suits of
+2 ranks peaks at 33 MB. With 4 ranks, the worst that we've found, it peaks at 99 MB and keeps 55 MB.
 
 bench/load.stet fills three tables with 98 million slots in all, reads them for 15 million hands,
 and takes 10 million more to a number and back. That takes 0.9 s, or 3.3 s with the argument
@@ -92,27 +96,71 @@ and takes 10 million more to a number and back. That takes 0.9 s, or 3.3 s with 
 | Reading its advice, in the player's suits | 26 ns | 170 ns |
 
 ## What's proved
+These hold for every deck and deal that's accepted, with or without the faster tables. proved.stet
+states the rules that are about several calls.
+
+**The numbering**
+- Two hands get the same number exactly when a swap of interchangeable suits turns one into the
+  other, round by round. So hands that share a number have the same trumps in each round.
+- Every hand's number is below the count. Each number below the count belongs to a hand that could
+  be dealt, and `hand` and `write_hand` give you that hand.
 - `number`, `locate` and the numbering's `as_dealt` refuse a hand exactly when it has the wrong
-  number of rounds, a round of the wrong size, a card twice, or a card outside the deck's set of
-  cards. Working out that set is only tested.
-- After you store advice with `set`, you read that advice back, and every other slot is unchanged.
-- `get` and `set` can't panic, given a number in range and advice that fits, whatever bytes the
-  table was opened from.
+  number of rounds, a round of the wrong size, a card twice, or a card that isn't in the deck.
+- `locate` gives the number that `number` does, and both kinds of `as_dealt` return the same cards.
+- `as_dealt` moves all cards by one swap, which depends only on the player's hand and never moves a
+  trump. It turns the hand that `hand` returns for their number into their own.
+- `each_hand` visits each number once, in order, with the hand that `hand` returns.
+- `number`, `locate`, `as_dealt`, `hand` and `write_hand` always end, and can't panic on arguments
+  that are in range. `stet add` still counts their guards, which stay in the code.
 - `number`, `locate`, the numbering's `as_dealt` and `write_hand` never allocate.
+- A deck or a deal is only refused if it's beyond one of the limits above, if it has no suits, or if
+  it deals more cards than there are.
+
+**Tables of advice**
+- A new table's slots hold 0. After you store advice with `set`, you read that advice back, and
+  every other slot is unchanged.
+- `get`, on a table or a view, returns the bits of that slot. It and `set` can't panic, given a
+  number in range and advice that fits, whatever bytes the table was opened from.
+- Both kinds of `open` accept a table's bytes with any numbering for the same deck and deal, which
+  has the same numbers, and read the same advice from them. They refuse them for any other deck or
+  deal, and never panic.
+- `get_each` visits the hands in order, each with its own location and its own slot's advice. It
+  refuses a numbering exactly when that's for another deck or deal. Unless your closure fails, it
+  only stops early at a hand that couldn't have been dealt.
+- `filled_by` makes a table that `open` accepts. The code that packs its advice puts each value
+  that it's given in the next slot, and disturbs no other (core/filling.stet).
+
+core/math/ defines a hand's number in exact arithmetic, and proves that it's perfect. core/proofs/
+shows that each table gives the same answers. To trust the numbering, you only have to read
+proved.stet and the definitions that its rules use: `could_be_dealt` in core/numberings.stet,
+`turns_into` in core/math/swaps.stet, and `can_swap` and `ranks_in` in core/decks.stet.
+
+## Where the proofs stop
+- Building a numbering isn't proved to end or not to panic, only to be right if it returns. The same
+  goes for `each_hand`, `filled_by` and `get_each`.
+- The prover can't follow a closure through `each_hand`. So the one line of `filled_by` that passes
+  each hand to your closure, and its answer on to be packed, is only tested.
+- The proofs of `each_hand` and `get_each` cover the visits that go through `Tour.visit` and
+  `hand_over`. Today that's all of them, but nothing stops a later change from going round those.
+- `get_each` is proved for hands of one to three rounds, and for closures that don't fail, which is
+  how this folder's programs call it.
+- Nothing ties a number to its numbering. `get` accepts any number that's below its table's count.
+
+## What's checked at run time
+- That an argument is in range, and that advice fits its table's width.
+- That `filled_by` was given as many values as the table has slots.
+- Each index and sum in the code that isn't proved not to panic.
 
 ## What's only tested
-The numbering itself isn't proved: that hands share a number exactly when a swap of interchangeable
-suits relates them, that there are no gaps, and that a number gives its hand back. Its indexes and
-sums are checked at run time.
-- Every hand of many small decks is compared with a plain version that tries every swap, with and
-  without trumps, and with up to three rounds.
-- Every hold 'em flop deal is checked, with and without a trump suit (test/full_size.stet), and
-  every river number goes to a hand and back (slow/river.stet, which takes minutes).
-- Counts agree with the well-known ones for poker, and with Burnside's lemma for a trump suit.
-- Sample hands go to a number and back for decks drawn at random, and at each limit, and agree with
-  a plain version of the numbering (model.tests).
-- The faster tables are compared with the general code. Every number of draw poker, hold 'em's turn
-  and a trick-taking game still has the hand that it had before those tables were added.
+- That the definitions mean what they should. Every hand of many small decks is compared with a
+  plain version that tries every swap, with and without trumps, and with up to three rounds. Counts
+  agree with the well-known ones for poker, and with Burnside's lemma for a trump suit.
+- That building doesn't panic, for decks and deals drawn at random and at each limit.
+- That `filled_by` gives the bytes that a loop over `set` does.
+- That numbers and the table format stay the same from one version to the next.
+- The tables' sizes (sizes.tests): at most 1 MB for ten real games, and at most 58 MB for four deals
+  at the limits. The peaks above were measured by hand.
+- That real games get the faster tables, which reason a refusal gives, and `Deck.standard`.
 
-What `as_dealt` returns, `each_hand`, `filled_by`, `get_each`, a table's format, and the refusal of a
-table for another deck or deal are only tested too.
+The built program is also run on every hold 'em flop deal (test/full_size.stet) and every river
+number (slow/river.stet, which takes minutes).

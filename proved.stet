@@ -138,11 +138,11 @@ pub proof fn the_same_game_has_the_same_numbers(
   reader: Numbering,
   hand: [Cards],
 ) {
-  require table.is_for(maker), maker.could_be_dealt(hand)
+  require table.is_for(maker)
   require reader.deck.suits == maker.deck.suits, reader.rounds == maker.rounds
 
-  claim table.is_for(reader) and reader.number(hand) == maker.number(hand)
-  claim reader.swap_for(hand) == maker.swap_for(hand)
+  claim table.is_for(reader) and reader.swap_for(hand) == maker.swap_for(hand)
+  claim if maker.could_be_dealt(hand) { reader.number(hand) == maker.number(hand) }
 
   one_game(maker, reader)
 }
