@@ -31,8 +31,6 @@ pub proof fn other_hands_have_other_numbers(numbering: Numbering, mine: [Cards],
     turns_into(numbering.deck, swap_between(numbering.game(), mine, yours), mine, yours)
   }
 
-  dealt_hands_are_hands(numbering, mine)
-  dealt_hands_are_hands(numbering, yours)
   if numbering.exact_number(mine) == numbering.exact_number(yours) {
     swaps.same_number_is_a_swap(numbering.game(), mine, yours)
   }
@@ -57,8 +55,6 @@ pub proof fn trumps_and_rounds_are_never_confused(
     }
   }
 
-  dealt_hands_are_hands(numbering, mine)
-  dealt_hands_are_hands(numbering, yours)
   if numbering.exact_number(mine) == numbering.exact_number(yours) {
     swaps.same_number_is_a_swap(numbering.game(), mine, yours)
   }
@@ -71,7 +67,6 @@ pub proof fn numbers_have_no_gaps(numbering: Numbering, number: Size) {
   claim numbering.could_be_dealt(numbering.hand(number))
   claim numbering.number(numbering.hand(number)) == number
 
-  dealt_hands_are_hands(numbering, numbering.exact_hand(number))
   undealing.number_has_hand(numbering.game(), number)
 }
 
@@ -100,7 +95,6 @@ pub proof fn locate_agrees(numbering: Numbering, hand: [Cards], cards: Cards) {
   claim numbering.locate(hand).number == numbering.number(hand)
   claim numbering.locate(hand).as_dealt(cards) == numbering.as_dealt(cards, hand)
 
-  dealt_hands_are_hands(numbering, hand)
   moving.swap_gives_hand(numbering.game(), hand)
   moving.one_way_to_move(numbering.deck, numbering.swap_for(hand), cards)
 }
@@ -115,7 +109,6 @@ pub proof fn advice_is_moved_by_a_swap(numbering: Numbering, hand: [Cards], card
   claim is_swap(deck, swap) and moves(deck, swap, cards, numbering.as_dealt(cards, hand))
   claim every suit in 0..deck.suits.size { deck.suits[suit] is :plain(_) or swap[suit] == suit }
 
-  dealt_hands_are_hands(numbering, hand)
   moving.swap_gives_hand(numbering.game(), hand)
 }
 

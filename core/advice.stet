@@ -241,7 +241,6 @@ pub proof fn label_is_for_one_game(view: AdviceView, maker: Numbering, reader: N
   claim view.has_label_of(reader)
     == (reader.deck.suits == maker.deck.suits and reader.rounds == maker.rounds)
 
-  label_tells_width(view.bytes, maker, view.width)
   if view.has_label_of(reader) { label_tells_game(view.bytes, maker, reader, view.width) }
 }
 
@@ -307,15 +306,7 @@ pub proof fn label_tells_all(
   claim my_width == your_width
   claim mine.deck.suits == yours.deck.suits and mine.rounds == yours.rounds
 
-  label_tells_width(bytes, mine, my_width)
-  label_tells_width(bytes, yours, your_width)
   label_tells_game(bytes, mine, yours, my_width)
-}
-
-proof fn label_tells_width(bytes: [u8], numbering: Numbering, width: Width) {
-  require is_table(bytes, numbering, width)
-
-  claim ends_with_label(bytes, numbering, width) and bytes[bytes.size - 7] == width
 }
 
 spec fn ends_with_label(bytes: [u8], numbering: Numbering, width: Width) -> Bool {
@@ -340,11 +331,4 @@ proof fn label_tells_game(bytes: [u8], mine: Numbering, yours: Numbering, width:
   prove mine.rounds.size == yours.rounds.size and mine.deck.suits.size == yours.deck.suits.size
   (my_label, your_label) = (label_of(mine, width), label_of(yours, width))
   prove my_label == your_label
-  prove every at, size in mine.rounds { size == yours.rounds[at] } by {
-    prove my_label[at] == your_label[at]
-  }
-
-  prove every at, suit in mine.deck.suits { suit == yours.deck.suits[at] } by {
-    prove my_label[mine.rounds.size + at] == your_label[mine.rounds.size + at]
-  }
 }

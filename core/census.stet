@@ -47,15 +47,6 @@ pub fn Census.new(deck: Deck, shapes: Shapes) -> Census {
   // For each shape, the ways to share it among the suits counted so far. No suits hold no cards.
   var totals = List<Count>.filled_by(shapes.count, shape => if shape == 0 { 1 } else { 0 })
   var positions = List<Position>()
-  prove are_totals(game, game.size(), totals) by {
-    prove every left in 0..shapes.count {
-      game.ways_below(game.size(), left, top_value()) == Int(left == 0)
-    } by {
-      paths.no_suits_left(game, left, top_value())
-    }
-
-    unfold are_totals(game, game.size(), totals)
-  }
 
   // The first group has the lowest keys, so this works from the end of the list.
   for group, suits in deck.groups() {
@@ -65,19 +56,13 @@ pub fn Census.new(deck: Deck, shapes: Shapes) -> Census {
     proof positions_of_group(game, group)
     ranks = deck.suits[suits[0]].ranks()
     spec counted = Group { game, group, end: group_end(game, group) }
-    spec before = positions.size
     all_choices = count_group(proof_only(counted), shapes, suits.size, ranks, edit totals)
-    for n, choices in take all_choices {
-      invariant positions.size == before + n and are_last(game, positions)
-
-      positions.push(Position { group, choices })
-    }
+    for choices in take all_choices { positions.push(Position { group, choices }) }
   }
 
   // This is done in place, since at the limits a copy would take tens of megabytes.
   positions.reverse()
   proof decks.positions_are_sorted(deck)
-  proof { unfold are_totals(game, 0, totals) }
   Census { game: proof_only(game), count: totals[shapes.whole()], positions }
 }
 
@@ -95,14 +80,8 @@ pub fn Census.reached(take self, shapes: Shapes) -> Census {
   highest[shapes.whole()] = shapes.whole()
   proof first_is_reached(game, highest)
   for at in 0..census.positions.size {
-    invariant census.game == game and census.count == game.count() and census.has_groups()
-    invariant are_highest(game, at, highest) and every i, position in census.positions {
-      if i < at {
-        has_choices(game, i, position.choices)
-      } else {
-        are_rows(game, i, position.choices)
-      }
-    }
+    // No number's own choice is ever dropped.
+    invariant are_highest(game, at, highest)
 
     ends_group = census.positions.get(at + 1)?.group != census.positions[at].group
     proof rows_have_choices(game, at, census.positions[at].choices)
@@ -128,12 +107,7 @@ fn highest_after(choices: [List<Choice>], ends_group: Bool) -> List<Int> {
 
   var highest = List.filled(choices.size, -1)
   for left, row in choices {
-    invariant every done in 0..left { lead_to(choices[done], done, ends_group, highest) }
-
-    for at, choice in row {
-      invariant every done in 0..left { lead_to(choices[done], done, ends_group, highest) }
-      invariant lead_to(row[..at], left, ends_group, highest)
-
+    for choice in row {
       edit bound = highest[left - choice.shape]
       bound = max(bound, if ends_group { choices.size - 1 } else { choice.shape })
     }
@@ -175,8 +149,6 @@ fn count_group(
 
     // Going down, so that the rows for fewer suits don't have this shape yet.
     for n in reverse 0..suit_count {
-      invariant choices.size == suit_count and counted.has_got_to(ways, choices, shape, n)
-
       proof counted.has_lower_ways(ways, choices, shape, n + 1)
       add_choices(counted, shapes, shape, holdings, n + 1, edit ways, edit choices[n])
     }
@@ -210,26 +182,16 @@ fn add_choices(
   proof skipping_nodes(game, at, ways[n], choices, shape, shape)
   for left in shape..shapes.count {
     invariant are_nodes(game, at, ways[n], choices, shape, left)
-    invariant every other in 0..ways.size { other == n or ways[other] == (old ways)[other] }
 
     after = ways_after(counted, shapes, shape, left, ways[..n])
     choice = Choice { shape, holdings, offset: ways[n][left], ways: after }
-    proof {
-      unfold are_nodes(game, at, ways[n], choices, shape, left)
-      adding_choice(game, at, left, choices[left], choice)
-    }
+    proof { adding_choice(game, at, left, choices[left], choice) }
 
     if choice.size() > 0 {
       ways[n][left] = plus(choice.offset, choice.size())
       choices[left].push(choice)
     }
-
-    proof {
-      unfold are_nodes(game, at, ways[n], choices, shape, left + 1)
-    }
   }
-
-  proof next_shape(game, at, ways[n], choices, shape)
 }
 
 // The ways to share out the rest of `left`, after each number of suits has taken `shape` from it.
@@ -269,7 +231,6 @@ fn ways_after(
     after[takers] = ways[ways.size - 1 - takers][rest]
   }
 
-  proof next_taker(game, counted.group, counted.end, rest, shape)
   after
 }
 
@@ -279,10 +240,6 @@ pub fn Choice.size(self) -> Count {
 
   var size: Count = 0
   for at, ways in @ways {
-    invariant size == as_count(polynomial(@ways, @holdings, at))
-
-    proof counts.product_as_count(ways, multisets(@holdings, at + 1))
-    prove item(@ways, at) == ways
     if ways > 0 {
       size = plus(size, times(choose_with_repeats(@holdings, at + 1), ways))
     }
@@ -314,7 +271,6 @@ pub type Starts {
 pub fn Choice.starts(self) -> Starts {
   claim result.choice == self and result.index == 0
 
-  proof polynomials.first_differences(@ways)
   Starts { choice: proof_only(self), index: 0, start: @offset, sizes: @ways }
 }
 

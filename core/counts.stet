@@ -31,7 +31,6 @@ pub fn choose(n: Int, k: Int) -> Count {
 
     proof {
       next_binomial(n, taken)
-      division_is_unique(ways * (n - taken), taken + 1, binomial(n, taken + 1), 0)
       binomial_grows_to_middle(n, taken + 1, min(k, n - k))
     }
 

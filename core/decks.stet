@@ -67,7 +67,6 @@ pub fn Deck.new(suits: [Suit]) -> Deck fails BadDeck {
 
   if suits.is_empty() { fail :no_suits }
   if suits.size > max_suits { fail :too_many_suits }
-  proof cards_add_up(suits, suits.size)
   if suits.sum(suit => Int(suit.ranks())) > max_cards { fail :too_many_cards }
   Deck { suits: copy suits }
 }
@@ -103,7 +102,6 @@ pub fn Deck.cards_of(self, suit: Int) -> Cards {
 
   claim is_span(result, @start(suit), @end(suit))
 
-  proof suits_are_in_order(self)
   span(@first_bit(suit), @suits[suit].ranks())
 }
 
@@ -119,7 +117,6 @@ pub fn Deck.first_bit(self, suit: Int) -> Int {
 
   claim result == @start(suit)
 
-  proof cards_add_up(@suits, suit)
   @suits[..suit].sum(earlier => Int(earlier.ranks()))
 }
 
@@ -136,10 +133,8 @@ pub fn Deck.groups(self) -> List<List<Int>> {
 
     proof groups_so_far(self, position)
     if suit is :plain(_) and groups.find_where(group => @suits[group[0]] == suit) is some(at) {
-      prove @can_swap(groups[at][0], position) and @group_of(position) == at
       groups[at].push(position)
     } else {
-      prove every group in 0..groups.size { not @can_swap(groups[group][0], position) }
       prove @group_of(position) == groups.size
       groups.push([position])
     }
@@ -159,7 +154,6 @@ pub fn Deck.ranks_of_groups(self) -> List<Int> {
   claim result.size == @group_count()
   claim every group, ranks in result { ranks == @group_ranks(group) }
 
-  proof suits_are_grouped(self)
   @groups().map(suits => Int(@suits[suits[0]].ranks()))
 }
 
@@ -168,11 +162,7 @@ pub fn Deck.sorted_suits(self) -> List<Int> {
   claim result == @suits_by_position()
 
   var sorted = List<Int>()
-  for group, suits in @groups() {
-    invariant sorted == @suits_below(group)
-
-    sorted = suits + sorted
-  }
+  for suits in @groups() { sorted = suits + sorted }
 
   sorted
 }

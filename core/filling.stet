@@ -54,13 +54,10 @@ pub fn Filler.finish(take self, label: [u8]) -> List<u8> {
   (width, count) = (@width, @count())
   spec added = @added
   left = @waiting
-  prove added[..count - left] + @block[..left] == added
   var bytes = take @bytes
   append(edit bytes, width, count - left, proof_only(added[..count - left]), @block[..left])
 
-  spec before = bytes
   bytes[packed_size(count, width)..].copy_from(label)
-  proof packing.earlier_slots_are_kept(before, bytes, packed_size(count, width), width, added)
   bytes
 }
 
@@ -80,5 +77,4 @@ fn append(
   start = count / 8 * width
   packing.pack(edit bytes[start..], width, values)
   proof packing.earlier_slots_are_kept(old bytes, bytes, start, width, earlier)
-  proof packing.slots_join(bytes, start, width, earlier, values)
 }

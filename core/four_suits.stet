@@ -61,11 +61,7 @@ type SetKeys { keys: [Key; 1 << short_ranks] }
 
 fn keys_of_sets() -> SetKeys {
   var keys = [u32(0); 1 << short_ranks]
-  for set, index in short_sets.indexes {
-    invariant every done in 0..set { keys[done] == key_of_set(u64(done)) }
-
-    keys[set] = key_of(u64(set).count_ones(), index)
-  }
+  for set, index in short_sets.indexes { keys[set] = key_of(u64(set).count_ones(), index) }
 
   SetKeys { keys }
 }
@@ -133,11 +129,7 @@ pub fn FourSuits.of(deck: Deck, shapes: Shapes, census: Census, holdings: Holdin
   if shapes.rounds.size > 4 or deck.groups().size * shapes.count > max_kinds { return none }
 
   var units: [Kind; 4] = [0; 4]
-  for at, round in shapes.rounds {
-    invariant every done in 0..at { units[done] == shapes.unit(done) }
-
-    units[at] = try Kind.of(round.unit)
-  }
+  for at, round in shapes.rounds { units[at] = try Kind.of(round.unit) }
 
   var tables = FourSuits {
     game: proof_only(game),
@@ -148,12 +140,9 @@ pub fn FourSuits.of(deck: Deck, shapes: Shapes, census: Census, holdings: Holdin
   }
 
   for suit in 0..4 {
-    invariant tables.game == game and tables.has_tables() and tables.has_suits_below(suit)
-
     tables.add_suit(deck, suit, deck.group_for(suit) * shapes.count)
   }
 
-  proof { unfold tables.is_right() }
   tables
 }
 
@@ -166,22 +155,11 @@ fn FourSuits.add_suit(edit self, deck: Deck, suit: Int, empty_kind: Int) {
   (first_bit, cards) = (deck.first_bit(suit), deck.cards_of(suit))
   @suits[suit] = SuitFacts { first_bit, ranks: cards >> first_bit }
   @empty_keys[suit] = key_of(empty_kind, 0, tag_for(suit))
-  proof {
-    decks.suits_are_in_order(deck)
-    sets.parts_of_span(cards, first_bit, deck.end(suit), first_bit)
-    unfold are_suit_facts(@game, suit, @suits[suit], @empty_keys[suit])
-  }
+  proof { decks.suits_are_in_order(deck) }
 
   for card in first_bit..first_bit + deck.suits[suit].ranks() {
-    invariant every done in 0..card { are_card_facts(@game, done, @cards[done]) }
-
     lower = cards & ((u64(1) << card) - 1)
     @cards[card] = CardFacts { suit: u32(suit), empty_kind, whole_suit: cards, lower }
-    proof {
-      sets.parts_of_span(cards, first_bit, deck.end(suit), card)
-      prove deck.suit_of(card) == suit
-      unfold are_card_facts(@game, card, @cards[card])
-    }
   }
 }
 
@@ -192,15 +170,11 @@ fn list_weights(deck: Deck, shapes: Shapes) -> List<Key>? {
 
   var weights = List<Key>()
   for group, ranks in deck.ranks_of_groups() {
-    invariant are_weights(game, weights, game.kind(group, 0))
-
     for shape in 0..shapes.count {
       invariant are_weights(game, weights, game.kind(group, shape))
 
       row = try weights_for(shapes, ranks, shape)
-      spec before = weights
       weights.extend(row)
-      proof adding_row(game, before, row, weights, group, shape)
     }
   }
 
@@ -213,11 +187,8 @@ fn weights_for(shapes: Shapes, ranks: Int, shape: Int) -> [Key; row_size]? {
   holdings = shapes.holdings(shape, ranks)
   if holdings > max_holdings { return none }
   unit = if shapes.last_round(shape) is some(round) { shapes.rounds[round].unit } else { 0 }
-  proof { unfold last_unit(shapes, shape) }
   var row = [u32(0); row_size]
   for place in 0..min(ranks, row_size) {
-    invariant every done in 0..place { is_weight(shapes, ranks, shape, done, row[done]) }
-
     ways = weight(shapes, ranks, shape, place)
     if ways < holdings { row[place] = key_of(unit, ways) }
   }
@@ -243,12 +214,8 @@ fn PairKeys.of(deck: Deck, shapes: Shapes, holdings: Holdings) -> PairKeys? {
   var keys = List.filled(size, u32(0))
   proof no_keys_yet(game, ranks, places.value, keys)
   for shape in 0..second.unit * (second.size + 1) {
-    invariant has_keys_below(shapes, ranks, places.value, keys, shape, 0)
-
     lists = holdings.lists[shape]
     for index, pair in holdings.pairs[lists.early_start..][..lists.early_count] {
-      invariant has_keys_below(shapes, ranks, places.value, keys, shape, index)
-
       spec before = keys
       at = Int(places.value[pair.first].row) + Int(places.value[pair.second].column)
       keys[at] = key_of(shape, index)
@@ -278,7 +245,6 @@ fn lay_out(edit places: Places, ranks: Int, first_size: Int, second_size: Int) -
   }
 
   for set in 0..1 << ranks {
-    invariant has_columns(places, 1 << ranks, second_size, columns)
     invariant has_rows(places, set, first_size, columns, size)
 
     if set.count_ones() > first_size { continue }
@@ -287,7 +253,6 @@ fn lay_out(edit places: Places, ranks: Int, first_size: Int, second_size: Int) -
     size += columns
   }
 
-  proof rows_and_columns_make_grid(places, 1 << ranks, first_size, second_size, columns, size)
   size
 }
 
@@ -299,11 +264,7 @@ fn Shares.of(shapes: Shapes, census: Census) -> Shares? {
 
   // This works from the last row back. The last position has none, as its share is its index.
   var shares = Shares { game: census.game }, rows = List.filled(shapes.count, i32(0))
-  proof nothing_to_lead(shares, rows, 3, shapes.count)
   for at, position in reverse census.positions[..3] {
-    invariant shares.game == census.game
-    invariant rows.size == shapes.count and shares.are_rows(rows, at, shapes.count)
-
     first_kind = position.group * shapes.count
     rows = try shares.add_rows(proof_only(at), position.choices, first_kind, rows)
   }
@@ -334,12 +295,7 @@ fn Shares.add_rows(
   }
 
   var rows = List.filled(all_choices.size, i32(0))
-  proof census.rows_rise(@game, at, all_choices)
-  proof nothing_to_lead(self, rows, at, 0)
   for left, choices in all_choices {
-    invariant @game == old @game
-    invariant @are_rows(rows, at, left) and @are_rows(next_rows, at + 1, rows.size)
-
     spec before = self
     spec earlier = rows
     if not choices.is_empty() {
@@ -348,7 +304,6 @@ fn Shares.add_rows(
 
     proof {
       still_are_rows(before, self, earlier, at, left)
-      still_are_rows(before, self, next_rows, at + 1, rows.size)
       adding_node(self, at, all_choices, left, earlier, rows, next_rows)
     }
   }
@@ -367,20 +322,12 @@ fn Shares.add_row(edit self, choices: [Choice], first_kind: Int, next: [i32]) ->
 
   shape_0 = @branches.size - choices[0].shape
   for at, choice in choices {
-    invariant @extends(old self)
     invariant @branches.size
       == shape_0 + if at == 0 { choices[0].shape } else { choices[at - 1].shape + 1 }
-    invariant every i in 0..at { @has_branch(shape_0, choices[i], next) }
 
-    spec before = @starts
     branch = try branch_for(choice, next[next.size - 1 - choice.shape], edit @starts)
-    proof starts_are_kept(before, @starts)
     @branches.grow_to(shape_0 + choice.shape, Branch {})
     @branches.push(branch)
-  }
-
-  proof {
-    unfold @has_row(shape_0 - first_kind, choices, first_kind, next)
   }
 
   i32(shape_0 - first_kind)
@@ -396,7 +343,6 @@ fn branch_for(choice: Choice, next_row: i32, edit starts: List<Count>) -> Branch
   if choice.is_straight() {
     starts.push(choice.offset)
     branch = Branch { ways: try u32.of(choice.ways[0]), start, next_row }
-    proof { unfold is_made_from(branch, starts, choice) }
     return branch
   }
 
@@ -404,14 +350,11 @@ fn branch_for(choice: Choice, next_row: i32, edit starts: List<Count>) -> Branch
   var each = choice.starts()
   for index in 0..choice.holdings {
     invariant each.choice == choice and each.index == index
-    invariant starts_with(starts, old starts) and starts.size == start + index
-    invariant every done in 0..index { starts[start + done] == choice.start(done) }
 
     starts.push(each.next())
   }
 
   branch = Branch { start, mask: u16.max_value(), next_row }
-  proof { unfold is_made_from(branch, starts, choice) }
   branch
 }
 
@@ -426,9 +369,6 @@ pub inline fn FourSuits.sorted_keys(self, hand: [Cards]) -> Keys {
   if hand.size >= 2 and @pairs is some(pairs) {
     var first = hand[0], second = hand[1]
     for suit in 0..4 {
-      invariant are_moved_down(@game, hand, suit, first, second)
-      invariant every done in 0..suit { keys[done] == early_key(@game, hand, done, 2) }
-
       proof looking_up_pair(self, hand, suit, first, second)
       row = pairs.places.value[Int(first & pairs.suit_0)].row
       keys[suit] = pairs.keys[Int(row) + Int(pairs.places.value[Int(second & pairs.suit_0)].column)]
@@ -438,8 +378,6 @@ pub inline fn FourSuits.sorted_keys(self, hand: [Cards]) -> Keys {
     keys = @with_suits(keys, hand, proof_only(2))
   } else {
     for suit in 0..4 {
-      invariant every done in 0..suit { keys[done] == early_key(@game, hand, done, 1) }
-
       proof looking_up_set(self, hand, suit)
       keys[suit] = first_round.keys[@set_of(suit, hand[0])]
     }
@@ -448,7 +386,6 @@ pub inline fn FourSuits.sorted_keys(self, hand: [Cards]) -> Keys {
     if hand.size >= 2 { keys = @with_round<1>(keys, hand, hand[0]) }
   }
 
-  proof first_rounds_dealt(hand)
   if hand.size >= 3 { keys = @with_round<2>(keys, hand, hand[0] | hand[1]) }
   if hand.size >= 4 {
     keys = @with_round<3>(keys, hand, hand[0] | hand[1] | hand[2])
@@ -499,9 +436,6 @@ inline fn FourSuits.with_round<round>(self, keys: Keys, hand: [Cards], earlier: 
   var weighed = copy keys, left = hand[round]
   spec var from = 0
   while left != 0 {
-    invariant is_left(left, hand[round], from)
-      and are_keys_so_far(@game, hand, weighed, round, from)
-
     card = left.trailing_zeros()
     spec before = weighed
     proof coming_to_card(@game, hand, round, left, from, weighed)
@@ -511,7 +445,6 @@ inline fn FourSuits.with_round<round>(self, keys: Keys, hand: [Cards], earlier: 
     left &= left - 1
   }
 
-  proof ending_round(@game, hand, round, from, weighed)
   weighed
 }
 

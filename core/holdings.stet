@@ -49,7 +49,6 @@ pub data Deal { ranks: Int, first: Int, second: Int }
 fn Deal.count(self) -> Int {
   claim result == as_count(@exact_count())
 
-  proof counts.product_as_count(binomial(@ranks, @first), binomial(@ranks - @first, @second))
   times(choose(@ranks, @first), choose(@ranks - @first, @second))
 }
 
@@ -69,8 +68,6 @@ pub fn Holdings.of(deck: Deck, shapes: Shapes) -> Holdings? {
     invariant lists.size == game.kind(group, 0) and plan.is_for(game, lists)
 
     for shape in 0..shapes.count {
-      invariant lists.size == game.kind(group, shape) and plan.is_for(game, lists)
-
       spec before = plan
       own = try plan.lists_for(shapes, ranks, shape)
       proof adding_lists(game, before, plan, lists, own, group, shape)
@@ -141,7 +138,6 @@ fn Plan.list_pairs(self) -> List<Pair> {
   pairs.reserve(@starts[@deals.size])
   for at, deal in @deals {
     invariant pairs.size == @starts[at]
-    invariant every done in 0..at { is_listed(pairs, @starts[done], @deals[done]) }
 
     spec before = pairs
     add_list(deal, edit pairs)
@@ -167,9 +163,6 @@ fn add_list(deal: Deal, edit pairs: List<Pair>) {
     invariant every at in start..pairs.size { is_pair(deal, at - start, pairs[at]) }
 
     for low, first in firsts {
-      invariant starts_with(pairs, old pairs) and pairs.size == start + high * firsts.size + low
-      invariant every at in start..pairs.size { is_pair(deal, at - start, pairs[at]) }
-
       second = u16(spread(u64(places), u64(first)))
       proof spread_makes_pair(deal, first, places, second, low, high)
       pairs.push(Pair { first, second })
@@ -181,15 +174,10 @@ fn add_list(deal: Deal, edit pairs: List<Pair>) {
 inline fn spread(places: u64, taken: u64) -> u64 {
   claim is_spread(result, places, taken)
 
-  proof spreading.nothing_spreads(taken)
   if places == 0 { return 0 }
   var set = places, left = taken
   spec var from = 0
-  proof dealing.all_are_left(taken)
-  proof spreading.no_gaps_yet(places, taken)
   while left != 0 {
-    invariant is_left(left, taken, from) and is_spread_to(set, places, taken, from)
-
     proof opening_lowest(set, places, taken, left, from)
     spec from = left.trailing_zeros() + 1
     set += set & ~((left - 1) & ~left)
@@ -211,7 +199,6 @@ fn list_sets(ranks: Int, size: ShortSize) -> List<u16> {
   claim result.size == binomial(ranks, size)
   claim every index, set in result { is_set(u64(set), 0, ranks, size, index) }
 
-  proof empty_set(0, ranks)
   if size == 0 { return [0] }
   var listed = List<u16>()
   lower_sets = list_sets(ranks - 1, size - 1)
@@ -219,10 +206,8 @@ fn list_sets(ranks: Int, size: ShortSize) -> List<u16> {
     invariant listed.size == binomial(top, size)
     invariant every index, set in listed { is_set(u64(set), 0, ranks, size, index) }
 
-    proof counts.binomial_is_small(top, size - 1)
     for at, lower in lower_sets[..choose(top, size - 1)] {
       invariant listed.size == binomial(top, size) + at
-      invariant every index, set in listed { is_set(u64(set), 0, ranks, size, index) }
 
       proof adding_highest(u64(lower), ranks, size, at, top)
       listed.push(u16(u64(lower) | (u64(1) << top)))

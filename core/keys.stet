@@ -85,7 +85,6 @@ pub inline fn sorted_from_high<n>(keys: Keys) -> Keys {
 
   var sorted = [u64(0); max_suits + 1]
   for at in 0..n { sorted[at] = keys[at] }
-  prove sorted[..n] == keys[..n]
   proof starts_on_course(sorted, n)
   for pass in 0..n {
     invariant is_permutation(sorted[..n], keys[..n]) and is_on_course(sorted, n, pass, 0)

@@ -136,8 +136,6 @@ pub inline fn Location.as_dealt(self, cards: Cards) -> Cards {
   claim never panics
   claim terminates
 
-  proof outside_span(cards, @numbering.all_cards, @deck().start(@deck().suits.size))
-
   @numbering.ranking.as_dealt(cards, @order)
 }
 
@@ -177,7 +175,6 @@ simd fn Numbering.find_in_rounds<wanted, round_count>(self, hand: [Cards]) -> Fo
 
   tables = @four_suits else return @find_any_hand<wanted>(hand)
   @check_hand(hand[..round_count])
-  prove hand[..round_count] == hand and is_hand(@game(), hand)
   sorted = tables.sorted_keys(hand[..round_count])
   number = if wanted == with_number { tables.number(sorted, proof_only(hand)) } else { 0 }
   Found { number, order: four_suits.order_of(sorted) }
@@ -188,7 +185,6 @@ simd fn Numbering.find_any_hand<wanted>(self, hand: [Cards]) -> Found fails BadH
   claim if succeeds { @is_found<wanted>(hand, result) }
 
   @check_hand(hand)
-  proof { unfold is_hand(@game(), hand) }
   match @deck.suits.size {
     1 => @find_in_suits<wanted, 1>(hand)
     2 => @find_in_suits<wanted, 2>(hand)
@@ -295,8 +291,6 @@ pub inline fn Numbering.each_hand<E>(self, visit: fn(Size, [Cards]) fails E) fai
   } else {
     var hand = List<Cards>.filled(@rounds.size, 0)
     for number in 0..@count {
-      invariant tour.game == @game() and tour.next == number and hand.size == @rounds.size
-
       @write_any_hand(number, edit hand)
       tour.visit(hand, visit)
     }
@@ -320,7 +314,6 @@ pub inline fn Numbering.as_dealt(self, cards: Cards, hand: [Cards]) -> Cards fai
   claim terminates
   claim never allocates
 
-  proof outside_span(cards, @all_cards, @deck.start(@deck.suits.size))
   @ranking.as_dealt(cards, @find<order_only>(hand).order)
 }
 

@@ -87,9 +87,6 @@ pub fn Offsets.new(census: Census, shapes: Shapes) -> Offsets {
   // This works from the last position back, so that a branch's next node has been built.
   proof nothing_to_lead(offsets, nodes, census.positions.size, shapes.count)
   for at, position in reverse census.positions {
-    invariant offsets.game == census.game and offsets.has_blank_ways()
-    invariant nodes.size == shapes.count and offsets.are_nodes(nodes, at, shapes.count)
-
     first_kind = kind_for(shapes, position.group, 0)
     nodes = offsets.add_nodes(proof_only(at), position.choices, first_kind, nodes)
   }
@@ -118,12 +115,7 @@ fn Offsets.add_nodes(
   claim result.size == next_nodes.size and @are_nodes(result, at, result.size)
 
   var nodes = List.filled(rows.size, Entrance {})
-  proof census.rows_rise(@game, at, rows)
-  proof nothing_to_lead(self, nodes, at, 0)
   for left, choices in rows {
-    invariant @game == old @game and @has_blank_ways()
-    invariant @are_nodes(nodes, at, left) and @are_nodes(next_nodes, at + 1, rows.size)
-
     spec before = self
     spec earlier = nodes
     if not choices.is_empty() {
@@ -132,7 +124,6 @@ fn Offsets.add_nodes(
 
     proof {
       still_are_nodes(before, self, earlier, at, left)
-      still_are_nodes(before, self, next_nodes, at + 1, rows.size)
       adding_node(self, at, rows, left, earlier, nodes, next_nodes)
     }
   }
@@ -167,7 +158,6 @@ fn Offsets.add_node(edit self, choices: [Choice], first_kind: Kind, next: [Entra
   }
 
   entrance = Entrance { row: i32(row), node: @add_guide(first_branch) }
-  proof { unfold @has_node(entrance, choices, first_kind, next) }
   entrance
 }
 
@@ -197,7 +187,6 @@ fn Offsets.add_guide(edit self, first: Size) -> Node {
     }
 
     while @branches[branch].end <= entry << shift {
-      invariant first <= branch <= max(first, @branches.size)
       invariant every earlier in Int(first)..branch {
         @branches[earlier].end <= unshifted(entry, shift)
       }
@@ -318,7 +307,6 @@ inline fn Offsets.find_branch(
 
   var found = Int(@guides[Int(node.guide) + (rest >> node.shift)])
   while @branches[found].end <= rest {
-    invariant @guides[node.guide + shifted(rest, node.shift)] <= found <= wanted
     decreases @branches.size - found
 
     found += 1
@@ -368,7 +356,6 @@ inline fn Offsets.divide(
 
   // Usually no other suit can have the same shape, and the polynomial is a straight line.
   spec higher = @higher_ways[branch.higher]
-  proof trying_index(branch, higher, wanted, rest, wanted)
   if branch.square | Int(branch.higher) == 0 {
     proof division_is_unique(rest, branch.linear, wanted, rest - wanted * branch.linear)
     return (rest / branch.linear, rest % branch.linear)

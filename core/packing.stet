@@ -47,20 +47,16 @@ pub simd fn pack(edit bytes: [u8], width: Width, values: [u32]) {
   }
 
   if u64(all_bits) >> width != 0 { panic("a value is too wide for its slot") }
-  prove every value in values { u64(value) >> width == 0 } by { part_fits(value, all_bits, width) }
 
   // Eight narrow slots fit in a word, and end at the end of a byte.
   var done = 0
   if width <= 8 {
     while done + 8 <= values.size {
       invariant 0 <= done <= values.size and done % 8 == 0
-      invariant is_packed(bytes, width, values, done * width)
 
       eight = values[done..done + 8]
       var word: u64 = 0
       for at in 0..8 {
-        invariant word_is_packed(word, width, values, done * width, (done + at) * width)
-
         proof word_gains_value(word, width, values, done * width, done + at)
         word |= u64(eight[at]).rotate_left(at * width)
       }
@@ -90,12 +86,9 @@ pub simd fn pack(edit bytes: [u8], width: Width, values: [u32]) {
     spec before = bytes
     bytes.store_le64(bit / 8, word)
     proof bytes_gain_word(before, bytes, word, width, values, bit / 8, bit + width)
-    proof word_loses_bytes(word, width, values, bit / 8 * 8, bit + width)
     partial_byte = word >> ((bit % 8 + width) / 8 * 8)
     bit += width
   }
-
-  proof packed_bytes_hold_values(bytes, width, values)
 }
 
 type Shift = Int where 0 <= it < 8

@@ -38,11 +38,7 @@ pub type ShortSets { pub readonly indexes: [u16; 1 << short_ranks] }
 
 fn index_short_sets() -> ShortSets {
   var indexes = [u16(0); 1 << short_ranks]
-  for set in 0..indexes.size {
-    invariant every done in 0..set { indexes[done] == set_index(u64(done), 0, short_ranks) }
-
-    indexes[set] = index_short_set(u64(set))
-  }
+  for set in 0..indexes.size { indexes[set] = index_short_set(u64(set)) }
 
   ShortSets { indexes }
 }
@@ -132,10 +128,7 @@ pub fn Ranking.new(deck: Deck, shapes: Shapes) -> Ranking {
     last_cards: list_last_cards(deck, shapes),
   }
 
-  spec start = ranking
   for suit in 0..deck.suits.size {
-    invariant ranking.keeps(start) and ranking.has_suits_below(suit)
-
     ranking.add_suit(deck, suit, kind_for(shapes, deck.group_for(suit), 0))
   }
 
@@ -153,11 +146,9 @@ fn list_weights(deck: Deck, shapes: Shapes, row_size: RankCount) -> List<Key> {
 
     for shape in 0..shapes.count {
       invariant weights.size == game.kind(group, shape) * row_size
-      invariant are_weights(game, weights, row_size)
 
       for place in 0..row_size {
         invariant weights.size == game.kind(group, shape) * row_size + place
-        invariant are_weights(game, weights, row_size)
 
         proof finding_weight(game, row_size, group, shape, place)
         weights.push(weight_key(shapes, ranks, shape, place))
@@ -177,10 +168,7 @@ fn list_last_cards(deck: Deck, shapes: Shapes) -> List<LastCard?> {
     invariant cards.size == game.kind(group, 0) and are_last_cards(game, cards)
 
     for shape in 0..shapes.count {
-      invariant cards.size == game.kind(group, shape) and are_last_cards(game, cards)
-
       card = LastCard.of(shapes, ranks, shape)
-      proof finding_last_card(game, group, shape, card)
       cards.push(card)
     }
   }
@@ -199,8 +187,6 @@ fn Ranking.add_suit(edit self, deck: Deck, suit: Int, empty_kind: Int) {
   proof {
     decks.suits_are_in_order(deck)
     decks.positions_are_sorted(deck)
-    sets.parts_of_span(cards, first_bit, deck.end(suit), first_bit)
-    unfold is_short_set(cards >> first_bit, deck.ranks(suit))
   }
 
   @suits[suit] = SuitFacts {
@@ -213,17 +199,10 @@ fn Ranking.add_suit(edit self, deck: Deck, suit: Int, empty_kind: Int) {
   @sorted_first_bits[at] = first_bit
   numbered = NumberedSuit { cards, first_bit: u8(first_bit), order_shift: u8(8 * at) }
   for card in first_bit..first_bit + deck.suits[suit].ranks() {
-    invariant every done in 0..card { @has_card(done) }
-
     @suit_of[card] = suit
     @lower[card] = cards & ((u64(1) << card) - 1)
     @higher[card] = cards ^ @lower[card]
     @numbered_suits[card] = numbered
-    proof {
-      sets.parts_of_span(cards, first_bit, deck.end(suit), card)
-      prove deck.suit_of(card) == suit
-      unfold are_card_facts(deck, card, @lower[card], @higher[card], numbered)
-    }
   }
 }
 
@@ -231,12 +210,7 @@ fn Ranking.add_suit(edit self, deck: Deck, suit: Int, empty_kind: Int) {
 pub fn weight(shapes: Shapes, ranks: Int, shape: Int, place: Int) -> Count {
   claim result == as_count(card_weight(shapes, ranks, shape, place))
 
-  proof { unfold card_weight(shapes, ranks, shape, place) }
   round = shapes.rounds[shapes.last_round(shape) else return 0]
-  proof counts.product_as_count(
-    shapes.ways_to_hold(shape % round.unit, ranks),
-    binomial(place, round.digit(shape)),
-  )
   times(shapes.holdings(shape % round.unit, ranks), choose(place, round.cards_in(shape)))
 }
 
@@ -316,6 +290,7 @@ pub inline fn Ranking.as_dealt(self, cards: Cards, order: Order) -> Cards {
   var dealt: Cards = 0, left = cards
   proof moving.ends_of_moving(@game.deck, swap, cards, dealt)
   while left != 0 {
+    // Each card is either still left, or in the suit that the swap gives it.
     invariant is_moving(@game.deck, swap, cards, left, dealt)
     decreases left
 
@@ -351,6 +326,7 @@ pub fn Ranking.write_hand(self, sorted_keys: [Key], number: ProofOnly<Int>, edit
     spec var turn = 64 * target.size
     proof starting_suit(self, number, at)
     while @last_cards[kind] is some(last) {
+      // The kind and index are those of the suit's cards that haven't been written yet.
       invariant is_left_to_write(@game, target, at, turn, kind, index)
       invariant is_written(@game.deck, target, hand, at, turn)
       decreases turn
@@ -403,8 +379,8 @@ fn Ranking.places_to_ranks(self, places: Cards, earlier: Cards, wanted: ProofOnl
 
   var cards = places, left = earlier
   spec var from = 0
-  proof dealing.all_are_left(earlier)
   while left != 0 {
+    // The gaps below `from` are open.
     invariant is_left(left, earlier, from) and is_squeezed(@game.deck, cards, wanted, earlier, from)
 
     spec gap = left.trailing_zeros()

@@ -142,15 +142,11 @@ fn list_places(deck: Deck) -> [Place; max_cards] {
   claim are_places(deck, result)
 
   var cards = [Place {}; max_cards]
-  proof decks.suits_are_in_order(deck)
   for suit in 0..deck.suits.size {
     invariant every card in 0..deck.start(suit) { is_place(deck, card, cards[card]) }
 
     first_bit = deck.first_bit(suit)
     for place in 0..deck.suits[suit].ranks() {
-      invariant every card in 0..first_bit + place { is_place(deck, card, cards[card]) }
-
-      prove deck.suit_of(first_bit + place) == suit
       cards[first_bit + place] = Place { first_bit: u8(first_bit), place_shift: u8(4 * place) }
     }
   }
@@ -176,21 +172,15 @@ fn Segments.add_nodes(
   }
 
   var nodes = List.filled(rows.size, Node {})
-  proof census.rows_rise(@game, level.at, rows)
-  proof { unfold @are_nodes(nodes, level.at, 0) }
   for left, choices in rows {
-    invariant @keeps(old self) and @can_add(level, next_nodes) and @are_nodes(nodes, level.at, left)
-
     spec before = self
     spec earlier = nodes
-    proof { unfold has_choices(@game, level.at, rows) }
     if not choices.is_empty() {
       nodes[left] = try @add_node(level, left, choices, next_nodes)
     }
 
     proof {
       still_are_nodes(before, self, earlier, level.at, left)
-      still_are_nodes(before, self, next_nodes, level.at + 1, next_nodes.size)
       adding_node(self, level.at, rows, left, earlier, nodes)
     }
   }
@@ -215,8 +205,6 @@ fn Segments.add_node(
   first = @segments.size
   proof site.starts(@segments[first..])
   for done, choice in choices {
-    invariant @extends(old self) and site.has_cut(@segments[first..], done)
-
     next = next_nodes[left - choice.shape]
     blank = Segment { start: 0, guide: next.guide, shift: next.shift, first_bit: level.first_bit }
     spec before = @segments
@@ -227,10 +215,8 @@ fn Segments.add_node(
   }
 
   last = choices[choices.size - 1]
-  spec cuts = @segments[first..]
   node = @end_node(first, last.offset + last.size())
   proof still_are_nodes(old self, self, next_nodes, level.at + 1, next_nodes.size)
-  prove @segments[first..@segments.size - 1] == cuts
   prove every number in 0..@game.count() {
     left_for(@game, number, level.at) != left or @leads(node, number, level.at)
   } by {
@@ -383,11 +369,9 @@ inline fn Segments.descend(
     }
   }
 
-  prove at == found
   segment = @segments[at]
   rest = descent.rest - u64(segment.start)
   index = Int((rest + 1).mul_high(segment.reciprocal))
-  prove index == quotient(rest, segment.reciprocal)
   descent.add_early(@pairs[Int(segment.early) + index], segment.first_bit)
   descent.third |= u64(segment.late.first) << segment.first_bit
   descent.fourth |= u64(segment.late.second) << segment.first_bit
@@ -411,7 +395,6 @@ inline fn Segments.places_to_ranks(self, places: Cards, taken: Cards) -> Cards {
   var cards: Cards = 0, left = places
   spec var from = 0
   proof dealing.all_are_left(places)
-  proof ranking_places(self, places, taken, cards, left, from)
   while left != 0 {
     invariant is_left(left, places, from) and are_all_ranked(@game.deck, places, taken, cards, from)
 
@@ -441,7 +424,6 @@ pub inline fn Segments.each_hand<E>(
   claim if succeeds { tour.game == @game and tour.next == count }
 
   stem = Stem { cards: [0; 4], cards_left: rounds.sum(), levels_left: @levels }
-  prove rounds == @game.shapes.rounds.map(round => round.size)
   proof all_are_under_first(self, stem)
   @walk(stem, @first, count, rounds.size, edit tour, visit)
 }
@@ -473,9 +455,10 @@ simd fn Segments.walk<E>(
 
   var at = Int(@guides[node.guide]), done = 0
   proof starting_walk(self, stem, node, first, count)
-  prove @has_suits() by { unfold @are_under(stem, node, first, count) }
   while done < count {
     invariant tour.game == @game and tour.next == first + done
+
+    // The segment at `at` starts with the next number.
     invariant done == count or (done < count and @has_walked(node, at, done))
 
     segment = @segments[at]
@@ -569,11 +552,9 @@ inline fn Run.visit<E>(self, round_count: Size, edit tour: Tour, visit: fn(Size,
   }
 
   var hand = copy @common
-  for at, early in @earlies {
-    invariant tour.game == (old tour).game and tour.next == (old tour).next + at
+  for early in @earlies {
     invariant hand[2] == @common[2] and hand[3] == @common[3]
 
-    proof { unfold @has(tour.game, tour.next, early) }
     hand[0] = @common[0] | (u64(early.first) << @first_bit)
     hand[1] = @common[1] | (u64(early.second) << @first_bit)
     tour.visit(hand[..round_count], visit)
@@ -588,11 +569,7 @@ type RankLists { lists: [u64; 1 << short_ranks] }
 
 fn list_ranks() -> RankLists {
   var lists = [u64(0); 1 << short_ranks]
-  for set in 0..lists.size {
-    invariant every done in 0..set { is_rank_list(u64(done), lists[done], short_ranks) }
-
-    lists[set] = list_ranks_of(u64(set))
-  }
+  for set in 0..lists.size { lists[set] = list_ranks_of(u64(set)) }
 
   RankLists { lists }
 }

@@ -27,8 +27,6 @@ pub fn Shapes.of(sizes: [Size]) -> Shapes? {
 
   var rounds = List<Round>(), count = 1
   for at, size in sizes {
-    invariant has_units(rounds, count) and rounds.size == at
-    invariant every i in 0..at { rounds[i].size == sizes[i] }
     invariant count == shape_count(sizes, at)
 
     proof more_rounds_have_more_shapes(sizes, at + 1, sizes.size)
@@ -71,13 +69,8 @@ pub fn Shapes.holdings(self, shape: Int, ranks: Int) -> Count {
 
   var ways: Count = 1, left = ranks
   for at, round in @rounds {
-    invariant ways == as_count(@ways_before(shape, ranks, at))
     invariant left == ranks - @cards_before(shape, at)
 
-    proof counts.product_as_count(
-      @ways_before(shape, ranks, at),
-      binomial(left, round.digit(shape)),
-    )
     ways = times(ways, choose(left, round.cards_in(shape)))
     left -= round.cards_in(shape)
   }

@@ -49,9 +49,6 @@ pub proof fn skipping_cards(game: Game, hand: [Cards], suit: Int, round: Int, lo
   claim shape_so_far(game, hand, suit, round, high) == shape_so_far(game, hand, suit, round, low)
   claim index_so_far(game, hand, suit, round, high) == index_so_far(game, hand, suit, round, low)
 
-  decks.suits_are_in_order(game.deck)
-  decks.bits_of_suit(game.deck, hand[round], suit)
-  hands.sets_of_holding(game, hand, suit, round)
   (first, end) = (ranks_below(game, suit, low), ranks_below(game, suit, high))
   suits.skipping_ranks(holding(game, hand, suit), round, first, end)
 }
@@ -80,9 +77,7 @@ pub proof fn adding_card(game: Game, hand: [Cards], round: Int, card: Int) {
   claim weight <= index <= holding(game, hand, suit).index()
   claim index < game.shapes.ways_to_hold(shape, ranks)
 
-  prove card < game.deck.start(game.size()) by { unfold is_hand(game, hand) }
-  decks.suits_are_in_order(game.deck)
-  decks.bits_of_suit(game.deck, hand[round], suit)
+  prove card < game.deck.start(game.size())
   hands.sets_of_holding(game, hand, suit, round)
   hands.holding_is_valid(game, hand, suit)
   suits.adding_card(holding(game, hand, suit), round, card - game.deck.start(suit))
@@ -98,11 +93,8 @@ pub proof fn counting_place(game: Game, hand: [Cards], round: Int, card: Int, lo
   claim (lower & ~dealt_before(hand, round)).count_ones() == place_in(game, hand, round, card)
 
   (start, earlier) = (game.deck.start(suit), dealt_before(hand, round))
-  decks.suits_are_in_order(game.deck)
-  decks.bits_of_suit(game.deck, earlier, suit)
   hands.sets_of_holding(game, hand, suit, round)
   sets.count_in_span(game.deck.ranks_in(earlier, suit), earlier, lower, start, card - start)
-  unfold place_in(game, hand, round, card)
 }
 
 // It finds a shape by counting a round's cards in part of a suit.
@@ -126,9 +118,7 @@ pub proof fn counting_cards(
   start = game.deck.start(suit)
   decks.suits_are_in_order(game.deck)
   decks.bits_of_suit(game.deck, hand[round], suit)
-  hands.sets_of_holding(game, hand, suit, round)
   sets.count_in_span(held.set(round), hand[round], span, start, end - start)
-  unfold shape_so_far(game, hand, suit, round, end)
   unfold held.shape_at(round, end - start)
 }
 
@@ -141,11 +131,7 @@ pub spec fn is_left(left: Cards, cards: Cards, from: Int) -> Bool {
   }
 }
 
-pub proof fn all_are_left(cards: Cards) {
-  claim is_left(cards, cards, 0)
-
-  unfold is_left(cards, cards, 0)
-}
+pub proof fn all_are_left(cards: Cards) { claim is_left(cards, cards, 0) }
 
 // What a loop over a round's cards needs on each pass, and once there are none left.
 pub proof fn next_card(game: Game, hand: [Cards], round: Int, left: Cards, from: Int) {
@@ -168,13 +154,7 @@ pub proof fn next_card(game: Game, hand: [Cards], round: Int, left: Cards, from:
     skipping_cards(game, hand, suit, round, from, end)
   }
 
-  unfold is_left(left, hand[round], from)
-  if left != 0 {
-    sets.lowest_bit(left)
-    unfold is_left(left & (left - 1), hand[round], card + 1)
-  }
-
-  prove from <= card and every other in from..card { not has_bit(hand[round], other) }
+  if left != 0 { sets.lowest_bit(left) }
 }
 
 // The first round finds every suit whole.
@@ -185,10 +165,8 @@ pub proof fn first_round(game: Game, hand: [Cards], suit: Int, end: Int) {
   claim held.shape_before(1) == set.count_ones()
   claim held.index_before(1) == set_index(set, 0, end)
 
-  decks.bits_of_suit(game.deck, hand[0], suit)
   hands.sets_of_holding(game, hand, suit, 0)
   sets.counts_all_ones(set, held.ranks)
-  sets.nothing_between(set, 0, held.ranks, end)
   shapes.no_cards(game.shapes, held.ranks)
   prove held.ways_before(0) == 1 and game.shapes.unit(0) == 1
 }
@@ -200,9 +178,5 @@ pub proof fn masking_suit(game: Game, cards: Cards, suit: Int, mask: u64) {
   claim game.deck.start(suit) < 64
     and (cards >> game.deck.start(suit)) & mask == game.deck.ranks_in(cards, suit)
 
-  decks.suits_are_in_order(game.deck)
-  decks.bits_of_suit(game.deck, cards, suit)
-  sets.bits_of_shift(cards, game.deck.start(suit))
-  sets.bits_of_pair(cards >> game.deck.start(suit), mask)
   sets.same_set((cards >> game.deck.start(suit)) & mask, game.deck.ranks_in(cards, suit))
 }

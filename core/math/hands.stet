@@ -64,10 +64,7 @@ pub proof fn bits_dealt_before(hand: [Cards], round: Int) {
     has_bit(dealt_before(hand, round), card) == any at in 0..round { has_bit(hand[at], card) }
   }
 
-  if round > 0 {
-    bits_dealt_before(hand, round - 1)
-    sets.bits_of_pair(dealt_before(hand, round - 1), hand[round - 1])
-  }
+  if round > 0 { bits_dealt_before(hand, round - 1) }
 }
 
 pub proof fn sets_of_holding(game: Game, hand: [Cards], suit: Int, round: Int) {
@@ -77,15 +74,7 @@ pub proof fn sets_of_holding(game: Game, hand: [Cards], suit: Int, round: Int) {
   claim if round < hand.size { held.set(round) == game.deck.ranks_in(hand[round], suit) }
   claim held.taken(round) == game.deck.ranks_in(dealt_before(hand, round), suit)
 
-  unfold holding(game, hand, suit)
-  decks.bits_of_suit(game.deck, dealt_before(hand, round), suit)
-  if round > 0 {
-    sets_of_holding(game, hand, suit, round - 1)
-    decks.bits_of_suit(game.deck, dealt_before(hand, round - 1), suit)
-    decks.bits_of_suit(game.deck, hand[round - 1], suit)
-    sets.bits_of_pair(dealt_before(hand, round - 1), hand[round - 1])
-    sets.bits_of_pair(held.taken(round - 1), held.set(round - 1))
-  }
+  if round > 0 { sets_of_holding(game, hand, suit, round - 1) }
 
   sets.same_set(held.taken(round), game.deck.ranks_in(dealt_before(hand, round), suit))
 }
@@ -134,11 +123,7 @@ pub proof fn rounds_are_apart(game: Game, hand: [Cards], round: Int) {
   claim game.deck.has_all(hand[round]) and game.deck.has_all(dealt_before(hand, round))
   claim are_apart(hand[round], dealt_before(hand, round))
 
-  unfold is_hand(game, hand)
   bits_dealt_before(hand, round)
-  prove every at in 0..round { are_apart(hand[round], hand[at]) } by {
-    sets.bits_of_pair(hand[round], hand[at])
-  }
 }
 
 proof fn round_is_valid(game: Game, hand: [Cards], suit: Int, round: Int) {
@@ -153,8 +138,6 @@ proof fn round_is_valid(game: Game, hand: [Cards], suit: Int, round: Int) {
   unfold is_hand(game, hand)
   sets_of_holding(game, hand, suit, round)
   cards_add_up(game, hand[round], range_list(0, game.size()))
-  decks.bits_of_suit(game.deck, hand[round], suit)
-  decks.bits_of_suit(game.deck, dealt_before(hand, round), suit)
   rounds_are_apart(game, hand, round)
 }
 
@@ -166,7 +149,6 @@ pub proof fn holding_is_valid(game: Game, hand: [Cards], suit: Int) {
   claim 0 <= held.shape() < game.shapes.count
   claim held.index() < game.shapes.ways_to_hold(held.shape(), held.ranks)
 
-  prove hand.size == game.shapes.rounds.size by { unfold is_hand(game, hand) }
   prove every round in 0..hand.size {
     sets.is_within(held.set(round), held.ranks)
       and are_apart(held.set(round), held.taken(round))
@@ -175,7 +157,6 @@ pub proof fn holding_is_valid(game: Game, hand: [Cards], suit: Int) {
     round_is_valid(game, hand, suit, round)
   }
 
-  unfold held.is_valid()
   suits.is_in_range(held, hand.size)
 }
 
@@ -189,17 +170,10 @@ proof fn parts_of_suit(game: Game, hand: [Cards], suit: Int) {
   claim index_in(value) < game.holdings(group_in(value), shape_in(value))
   claim hand.size == game.shapes.rounds.size and every round in 0..hand.size {
     game.shapes.rounds[round].digit(shape_in(value)) == cards_in_suit(game, hand[round], suit)
-  } by {
-    prove every round in 0..hand.size {
-      held.set(round) == game.deck.ranks_in(hand[round], suit)
-    } by {
-      sets_of_holding(game, hand, suit, round)
-    }
   }
 
   decks.suits_are_grouped(game.deck)
   suits.is_in_range(held, hand.size)
-  paths.parts_of_value(game.deck.group_of(suit), held.shape(), min(held.index(), max_count))
 }
 
 // Sorting puts each group's suits at that group's positions.
@@ -216,7 +190,6 @@ pub proof fn order_keeps_groups(game: Game, hand: [Cards]) {
     group_in(value_of(game, hand, suit)) == groups[suit] and value_of(game, hand, suit) >= 0
   } by {
     holding_is_valid(game, hand, suit)
-    parts_of_suit(game, hand, suit)
   }
 
   decks.positions_are_sorted(game.deck)
@@ -244,13 +217,7 @@ proof fn suit_leaves_rest(game: Game, hand: [Cards], left: Int, suits: [Int]) {
 
   holding_is_valid(game, hand, suits[0])
   parts_of_suit(game, hand, suits[0])
-  prove every at, round in game.shapes.rounds {
-    round.digit(left)
-        == round.digit(shape) + suits[1..].sum(suit => cards_in_suit(game, hand[at], suit))
-      and round.digit(shape) <= round.digit(left)
-  }
 
-  unfold game.shapes.contains(left, shape)
   shapes.digits_subtract(game.shapes, left, shape)
 }
 
@@ -263,21 +230,17 @@ proof fn path_so_far(game: Game, hand: [Cards], end: Int) {
 
   order_keeps_groups(game, hand)
   if end == 0 {
-    unfold is_hand(game, hand)
     shapes.extreme_digits(game.shapes, 0, hand.size)
     prove every round in 0..hand.size {
       order.sum(suit => cards_in_suit(game, hand[round], suit)) == hand[round].count_ones()
     } by {
       cards_add_up(game, hand[round], order)
     }
-
-    prove order[0..] == order
   } else {
     path_so_far(game, hand, end - 1)
     holding_is_valid(game, hand, order[end - 1])
     parts_of_suit(game, hand, order[end - 1])
     suit_leaves_rest(game, hand, game.left_at(path, end - 1), order[end - 1..])
-    prove order[end - 1..][1..] == order[end..]
   }
 }
 
@@ -310,6 +273,5 @@ pub proof fn values_are_exact(game: Game, hand: [Cards], suit: Int) {
   parts_of_suit(game, hand, suit)
   sorting.inverse_undoes(order_of(game, hand))
   at = inverse(order_of(game, hand))[suit]
-  prove item(path_of(game, hand), at) == value
   paths.holdings_are_few(game, path_of(game, hand), at)
 }

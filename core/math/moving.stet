@@ -26,13 +26,9 @@ pub proof fn swap_gives_hand(game: Game, hand: [Cards]) {
   hands.hand_has_path(game, hand)
   undealing.number_has_hand(game, number)
   swaps.same_number_is_a_swap(game, hand_for(game, number), hand)
-  decks.positions_are_sorted(game.deck)
-  sorting.inverse_undoes(game.deck.suits_by_position())
   prove every suit in 0..game.size() {
     inverse(game.deck.suits_by_position())[suit] == game.deck.position_of(suit)
   }
-
-  prove swap_between(game, hand_for(game, number), hand) == swap_for(game, hand)
 }
 
 // A set of cards is known by what it has in each suit.
@@ -57,9 +53,6 @@ proof fn moved_alike(deck: Deck, swap: [Int], cards: Cards, a: Cards, b: Cards) 
   claim a == b
 
   sorting.inverse_undoes(swap)
-  prove every suit in 0..deck.suits.size { deck.ranks_in(a, suit) == deck.ranks_in(b, suit) } by {
-    prove swap[inverse(swap)[suit]] == suit
-  }
 
   suits_tell_cards(deck, a, b)
 }
@@ -99,12 +92,7 @@ pub proof fn ends_of_moving(deck: Deck, swap: [Int], cards: Cards, moved: Cards)
     moves(deck, swap, cards, moved) and deck.has_all(moved)
   }
 
-  prove every suit in 0..deck.suits.size { deck.ranks_in(0, suit) == 0 } by {
-    unfold deck.ranks_in(0, suit)
-  }
-
-  unfold is_moving(deck, swap, cards, cards, 0)
-  unfold is_moving(deck, swap, cards, 0, moved)
+  prove every suit in 0..deck.suits.size { deck.ranks_in(0, suit) == 0 }
 }
 
 proof fn bits_of_rotation(set: u64, places: Int) {
@@ -112,8 +100,6 @@ proof fn bits_of_rotation(set: u64, places: Int) {
 
   claim every k in 0..64 {
     has_bit(set.rotate_left(places), k) == has_bit(set, (k - places + 64) % 64)
-  } by {
-    cases places
   }
 }
 
@@ -134,10 +120,7 @@ pub proof fn moving_suit(
   claim is_moving(deck, swap, cards, left & ~whole, moved | (left & whole).rotate_left(to - from))
 
   decks.suits_are_in_order(deck)
-  unfold is_moving(deck, swap, cards, left, moved)
   (rest, part) = (left & ~whole, (left & whole).rotate_left(to - from))
-  sets.bits_of_pair(left, whole)
-  sets.bits_of_pair(moved, part)
   bits_of_rotation(left & whole, to - from)
   prove every card in 0..64 {
     has_bit(part, card) == (to <= card < to + deck.ranks(suit) and has_bit(left, card - to + from))
@@ -146,18 +129,13 @@ pub proof fn moving_suit(
   prove every other, its in swap {
     deck.ranks_in(moved | part, its) | deck.ranks_in(rest, other) == deck.ranks_in(cards, other)
   } by {
-    decks.bits_of_suit(deck, moved | part, its)
     decks.bits_of_suit(deck, moved, its)
     decks.bits_of_suit(deck, rest, other)
     decks.bits_of_suit(deck, left, other)
-    sets.bits_of_pair(deck.ranks_in(moved | part, its), deck.ranks_in(rest, other))
-    sets.bits_of_pair(deck.ranks_in(moved, its), deck.ranks_in(left, other))
     prove (its == swap[suit]) == (other == suit) and deck.ranks(its) == deck.ranks(other)
     sets.same_set(
       deck.ranks_in(moved | part, its) | deck.ranks_in(rest, other),
       deck.ranks_in(moved, its) | deck.ranks_in(left, other),
     )
   }
-
-  unfold is_moving(deck, swap, cards, rest, moved | part)
 }

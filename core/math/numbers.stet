@@ -25,8 +25,6 @@ proof fn search_finds(game: Game, at: Int, left: Int, rest: Int, bound: Int) {
   claim 0 <= value < bound
   claim game.ways_below(at, left, value) <= rest < game.ways_below(at, left, value + 1)
 
-  unfold search(game, at, left, rest, bound)
-  prove bound > 0 by { unfold game.ways_below(at, left, bound) }
   if game.ways_below(at, left, bound - 1) > rest { search_finds(game, at, left, rest, bound - 1) }
 }
 
@@ -66,13 +64,10 @@ proof fn stages_so_far(game: Game, number: Int, end: Int) {
     game.can_take(at, game.left_at(path, at), path[at]) and (at == 0 or path[at] <= path[at - 1])
   }
 
-  unfold stage_for(game, number, end)
   if end > 0 {
     before = stage_for(game, number, end - 1)
     stages_so_far(game, number, end - 1)
     search_finds(game, end - 1, before.left, before.rest, before.bound)
-    prove path[end - 1] == stage.bound - 1 by { unfold path_for(game, number) }
-    paths.next_value(game, end - 1, before.left, path[end - 1])
   }
 }
 
@@ -83,9 +78,6 @@ pub proof fn number_has_path(game: Game, number: Int) {
   claim game.is_path(path) and game.place(path) == number
 
   stages_so_far(game, number, game.size())
-  stage = stage_for(game, number, game.size())
-  paths.no_suits_left(game, stage.left, stage.bound)
-  unfold game.is_path(path)
 }
 
 pub proof fn path_has_number(game: Game, path: [Int]) {
@@ -97,10 +89,6 @@ pub proof fn path_has_number(game: Game, path: [Int]) {
   paths.place_is_in_range(game, path)
   number_has_path(game, game.place(path))
   paths.place_tells_path(game, path, found, game.size())
-  paths.step_of_path(game, path, 0)
-  prove every at in 0..path.size { found[at] == path[at] } by {
-    prove item(found, at) == item(path, at)
-  }
 }
 
 // What a number's path has at a position. The tables' proofs use only these.
@@ -165,7 +153,6 @@ pub proof fn step_of_number(game: Game, number: Int, at: Int) {
   number_has_path(game, number)
   paths.step_of_path(game, path_for(game, number), at)
   paths.holdings_are_few(game, path_for(game, number), at)
-  decks.positions_are_sorted(game.deck)
   decks.suits_are_grouped(game.deck)
   if at + 1 < game.size() { paths.step_of_path(game, path_for(game, number), at + 1) }
 }
@@ -184,7 +171,6 @@ pub proof fn share_of_number(game: Game, number: Int, at: Int) {
   paths.step_of_path(game, path, at)
   paths.holdings_are_few(game, path, at)
   paths.rest_is_counted(game, path, at, item(path, at) + 1)
-  paths.rest_is_counted(game, path, at + 1, item(path, at + 1) + 1)
 }
 
 // The suit that sorting puts at a position holds what the hand's number has there.
@@ -198,9 +184,6 @@ pub proof fn suit_in_order(game: Game, hand: [Cards], at: Int) {
   claim held.index() < max_count
 
   hands.hand_has_path(game, hand)
-  hands.order_keeps_groups(game, hand)
   hands.values_are_exact(game, hand, suit)
   path_has_number(game, path_of(game, hand))
-  unfold shape_for(game, number, at)
-  unfold index_for(game, number, at)
 }

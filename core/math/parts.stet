@@ -23,7 +23,6 @@ pub proof fn bits_in_suit(deck: Deck, suit: Int, set: u64) {
   }
 
   decks.suits_are_in_order(deck)
-  decks.bits_of_joined(0, set, start)
 }
 
 // A round's cards in the suits before a position. A round past the last has none.
@@ -41,7 +40,6 @@ pub proof fn set_is_within(game: Game, number: Int, round: Int, at: Int) {
   claim is_within(held.set(round), held.ranks)
 
   undealing.suit_of_number(game, number, at)
-  unfold held.is_valid()
 }
 
 pub proof fn suits_of_part(game: Game, number: Int, round: Int, end: Int) {
@@ -56,8 +54,6 @@ pub proof fn suits_of_part(game: Game, number: Int, round: Int, end: Int) {
       == if at < end { held_at(game, number, at).set(round) } else { 0 }
   } by {
     suit = deck.suit_at(at)
-    set_is_within(game, number, round, at)
-    decks.bits_of_suit(deck, part, suit)
     decks.bits_of_suit(deck, part_for(game, number, round, end - 1), suit)
     sets.same_set(
       deck.ranks_in(part, suit),
@@ -72,7 +68,6 @@ pub proof fn suits_of_part(game: Game, number: Int, round: Int, end: Int) {
     suits_of_part(game, number, round, end - 1)
     set_is_within(game, number, round, end - 1)
     bits_in_suit(deck, last, set)
-    sets.bits_of_pair(part_for(game, number, round, end - 1), in_suit(deck, last, set))
   }
 }
 
@@ -84,13 +79,11 @@ pub proof fn parts_make_hand(game: Game, number: Int, round: Int) {
 
   deck = game.deck
   undealing.number_has_hand(game, number)
-  hands.rounds_are_apart(game, hand, round)
   suits_of_part(game, number, round, game.size())
   decks.positions_are_sorted(deck)
   prove every suit in 0..game.size() {
     deck.ranks_in(part, suit) == deck.ranks_in(hand[round], suit)
   } by {
-    hands.sets_of_holding(game, hand, suit, round)
     prove deck.suit_at(deck.position_of(suit)) == suit
   }
 
@@ -112,13 +105,9 @@ pub proof fn suit_of_early_part(game: Game, number: Int, at: Int, end: Int) {
   (held, suit) = (held_at(game, number, at), deck.suit_at(at))
   (first, second) = (part_for(game, number, 0, end), part_for(game, number, 1, end))
   decks.positions_are_sorted(deck)
-  decks.suits_are_in_order(deck)
   suits_of_part(game, number, 0, end)
   suits_of_part(game, number, 1, end)
   decks.bits_of_suit(deck, first, suit)
   decks.bits_of_suit(deck, second, suit)
-  decks.bits_of_suit(deck, early, suit)
-  sets.bits_of_pair(first, second)
-  sets.bits_of_pair(held.set(0), held.set(1))
   sets.same_set(deck.ranks_in(early, suit), held.set(0) | held.set(1))
 }

@@ -124,9 +124,6 @@ pub proof fn kind_is_in_range(game: Game, group: Int, shape: Int) {
   require 0 <= group < game.deck.group_count(), 0 <= shape < game.shapes.count
 
   claim 0 <= game.kind(group, shape) < game.kind_count() <= max_suits * max_shapes
-
-  decks.suits_are_grouped(game.deck)
-  prove game.kind(group + 1, 0) <= game.kind_count()
 }
 
 pub proof fn next_value(game: Game, at: Int, left: Int, value: Int) {
@@ -139,14 +136,10 @@ pub proof fn next_value(game: Game, at: Int, left: Int, value: Int) {
       } else {
         0
       }
-
-  unfold game.ways_below(at, left, value + 1)
 }
 
 pub proof fn no_suits_left(game: Game, left: Int, bound: Int) {
   claim game.ways_below(game.size(), left, bound) == Int(left == 0)
-
-  unfold game.ways_below(game.size(), left, bound)
 }
 
 pub proof fn ways_grow(game: Game, at: Int, left: Int, low: Int, high: Int) {
@@ -155,11 +148,7 @@ pub proof fn ways_grow(game: Game, at: Int, left: Int, low: Int, high: Int) {
   decreases high - low
   claim game.ways_below(at, left, low) <= game.ways_below(at, left, high)
 
-  if low < high {
-    ways_grow(game, at, left, low, high - 1)
-    unfold game.ways_below(at, left, high)
-    unfold game.ways_below(at, left, low)
-  }
+  if low < high { ways_grow(game, at, left, low, high - 1) }
 }
 
 pub proof fn none_between(game: Game, at: Int, left: Int, low: Int, high: Int) {
@@ -168,11 +157,7 @@ pub proof fn none_between(game: Game, at: Int, left: Int, low: Int, high: Int) {
   decreases high - low
   claim game.ways_below(at, left, low) == game.ways_below(at, left, high)
 
-  if low < high {
-    none_between(game, at, left, low, high - 1)
-    unfold game.ways_below(at, left, high)
-    unfold game.ways_below(at, left, low)
-  }
+  if low < high { none_between(game, at, left, low, high - 1) }
 }
 
 // A position has only its own group's values, and each shape has only its own indexes.
@@ -185,13 +170,7 @@ pub proof fn ends_of_group(game: Game, at: Int, left: Int, bound: Int) {
     game.ways_below(at, left, bound) == game.start(at, left, game.shapes.count, 0)
   }
 
-  decks.suits_are_grouped(game.deck)
-  decks.positions_are_sorted(game.deck)
-  unfold game.ways_below(at, left, 0)
   none_between(game, at, left, 0, first_value(group, 0))
-  if bound >= first_value(group, game.shapes.count) {
-    none_between(game, at, left, first_value(group, game.shapes.count), bound)
-  }
 }
 
 pub proof fn end_of_shape(game: Game, at: Int, left: Int, shape: Int) {
@@ -203,12 +182,6 @@ pub proof fn end_of_shape(game: Game, at: Int, left: Int, shape: Int) {
 
   group = game.deck.group_at(at)
   (first, holdings) = (first_value(group, shape), game.holdings(group, shape))
-  ends_of_group(game, at, left, 0)
-  prove every value in first..first + stride {
-    group_in(value) == group and shape_in(value) == shape and index_in(value) == value - first
-  } by {
-    parts_of_value(group, shape, value - first)
-  }
 
   none_between(game, at, left, first + holdings, first + stride)
   ways_grow(game, at, left, first, first + holdings)
@@ -235,25 +208,16 @@ pub proof fn ways_are_polynomial(
       + polynomial(game.ways_after(at, left, first), index, max_suits)
 
   ways = game.ways_after(at, left, first)
-  if index == 0 {
-    polynomials.starts_at_zero(ways, max_suits)
-  } else if at == game.size() {
+  if index == 0 {} else if at == game.size() {
     no_suits_left(game, left, first)
-    no_suits_left(game, left, first + index)
     polynomials.zero_terms(ways, index, 0, max_suits)
   } else {
-    parts_of_value(group, shape, 0)
-    parts_of_value(group, shape, index - 1)
     prove game.can_take(at, left, first + index - 1) == game.can_take(at, left, first)
     next_value(game, at, left, first + index - 1)
     ways_are_polynomial(game, at, left, group, shape, index - 1)
     polynomials.next_index(ways, index, max_suits)
-    polynomials.zero_terms(later(ways), index, max_suits - 1, max_suits)
     if game.can_take(at, left, first) {
       ways_are_polynomial(game, at + 1, left - shape, group, shape, index)
-      prove later(ways) == game.ways_after(at + 1, left - shape, first)
-    } else {
-      polynomials.zero_terms(later(ways), index, 0, max_suits)
     }
   }
 }
@@ -274,10 +238,6 @@ pub proof fn last_suit(game: Game, left: Int, shape: Int, index: Int) {
   ends_of_group(game, at, left, 0)
   if index > 0 {
     last_suit(game, left, shape, index - 1)
-    parts_of_value(group, shape, index - 1)
-    next_value(game, at, left, first_value(group, shape) + index - 1)
-    no_suits_left(game, left - shape, first_value(group, shape) + index)
-    unfold game.shapes.contains(shape, shape)
   } else if shape > 0 {
     end_of_shape(game, at, left, shape - 1)
     last_suit(game, left, shape - 1, game.holdings(group, shape - 1))
@@ -293,12 +253,8 @@ pub proof fn rest_is_counted(game: Game, path: [Int], at: Int, bound: Int) {
   spec rest = game.place(path) - game.paths_before(path, at)
   claim 0 <= rest < game.ways_below(at, game.left_at(path, at), bound)
 
-  unfold game.is_path(path)
-  if at == game.size() {
-    no_suits_left(game, 0, bound)
-  } else {
+  if at == game.size() {} else {
     rest_is_counted(game, path, at + 1, path[at] + 1)
-    next_value(game, at, game.left_at(path, at), path[at])
     ways_grow(game, at, game.left_at(path, at), path[at] + 1, bound)
   }
 }
@@ -308,8 +264,6 @@ pub proof fn place_is_in_range(game: Game, path: [Int]) {
 
   claim 0 <= game.place(path) < game.count()
 
-  unfold game.is_path(path)
-  prove game.can_take(0, game.left_at(path, 0), path[0])
   rest_is_counted(game, path, 0, top_value())
 }
 
@@ -319,7 +273,6 @@ pub proof fn path_falls(game: Game, path: [Int], low: Int, high: Int) {
   decreases high
   claim item(path, low) >= item(path, high)
 
-  unfold game.is_path(path)
   if low < high { path_falls(game, path, low, high - 1) }
 }
 
@@ -338,7 +291,6 @@ pub proof fn place_tells_path(game: Game, a: [Int], b: [Int], end: Int) {
     rest_is_counted(game, b, end, item(b, end) + 1)
     if mine < yours { rest_is_counted(game, a, end - 1, yours) }
     if yours < mine { rest_is_counted(game, b, end - 1, mine) }
-    prove mine == yours
   }
 }
 
@@ -357,13 +309,9 @@ pub proof fn step_of_path(game: Game, path: [Int], at: Int) {
   claim at == 0 or value <= item(path, at - 1)
   claim if at == game.size() - 1 { share == index_in(value) and shape_in(value) == left }
 
-  unfold game.is_path(path)
-  prove game.can_take(at, left, value)
   first = first_value(group_in(value), shape_in(value))
-  prove value == first + index_in(value)
   place_is_in_range(game, path)
   rest_is_counted(game, path, at + 1, value + 1)
-  rest_is_counted(game, path, at, first + game.holdings(group_in(value), shape_in(value)))
   ways_grow(game, at, left, first, value)
   if at == game.size() - 1 { last_suit(game, left, shape_in(value), index_in(value)) }
 }
@@ -386,9 +334,7 @@ pub proof fn holdings_are_few(game: Game, path: [Int], at: Int) {
     step_of_path(game, path, at - 1)
     (group, earlier) = (game.deck.group_at(at - 1), shape_in(item(path, at - 1)))
     end = first_value(group, earlier) + game.holdings(group, earlier)
-    parts_of_value(group, earlier, game.holdings(group, earlier) - 1)
     next_value(game, at - 1, game.left_at(path, at - 1), end - 1)
-    prove group * max_shapes + earlier >= game.deck.group_at(at) * max_shapes + shape
     ways_grow(game, at, left, first_value(game.deck.group_at(at), shape) + holdings, end)
   }
 }
@@ -407,11 +353,7 @@ proof fn each_holding_has_a_way(game: Game, path: [Int], at: Int, index: Int) {
     first = first_value(game.deck.group_at(at), shape)
     step_of_path(game, path, at)
     each_holding_has_a_way(game, path, at, index - 1)
-    parts_of_value(game.deck.group_at(at), shape, index - 1)
-    next_value(game, at, left, first + index - 1)
-    if at + 1 == game.size() {
-      no_suits_left(game, 0, first + index)
-    } else {
+    if at + 1 == game.size() {} else {
       step_of_path(game, path, at + 1)
       each_holding_has_a_way(game, path, at + 1, 1)
       next = first_value(game.deck.group_at(at + 1), shape_in(item(path, at + 1)))

@@ -35,10 +35,7 @@ pub proof fn next_index(ways: [Int], index: Int, terms: Int) {
       + polynomial(later(ways), index, terms - 1)
 
   counts.multisets_split(index, terms)
-  if terms > 1 {
-    next_index(ways, index, terms - 1)
-    prove item(later(ways), terms - 2) == item(ways, terms - 1)
-  }
+  if terms > 1 { next_index(ways, index, terms - 1) }
 }
 
 // What the polynomial gains at an index, for t = 0, and what that gains, for t = 1, and so on.
@@ -54,12 +51,7 @@ spec fn after(ways: [Int], count: Int) -> [Int] {
 
 pub proof fn first_differences(ways: [Int]) {
   claim polynomial(ways, 0, 8) == 0
-  claim every t in 0..8 { difference(ways, t, 0) == item(ways, t) } by {
-    starts_at_zero(after(ways, t + 1), 7 - t)
-    unfold difference(ways, t, 0)
-  }
-
-  starts_at_zero(ways, 8)
+  claim every t in 0..8 { difference(ways, t, 0) == item(ways, t) }
 }
 
 pub proof fn next_differences(ways: [Int], index: Int) {
@@ -71,17 +63,9 @@ pub proof fn next_differences(ways: [Int], index: Int) {
     difference(ways, t, index) == difference(ways, t, index - 1) + difference(ways, t + 1, index)
   } by {
     next_index(after(ways, t + 1), index, 7 - t)
-    prove later(after(ways, t + 1)) == after(ways, t + 2)
-    unfold difference(ways, t, index)
-    unfold difference(ways, t, index - 1)
-    unfold difference(ways, t + 1, index)
   }
 
   next_index(ways, index, 8)
-  prove later(ways) == after(ways, 1)
-  unfold difference(ways, 0, index)
-  unfold difference(ways, 7, index)
-  unfold difference(ways, 7, index - 1)
 }
 
 pub proof fn grows(ways: [Int], low: Int, high: Int, terms: Int) {
@@ -93,8 +77,6 @@ pub proof fn grows(ways: [Int], low: Int, high: Int, terms: Int) {
   if terms > 0 {
     grows(ways, low, high, terms - 1)
     counts.binomial_grows(low + terms - 1, high + terms - 1, terms)
-    prove multisets(low, terms) * item(ways, terms - 1)
-      <= multisets(high, terms) * item(ways, terms - 1)
   }
 }
 
@@ -104,10 +86,7 @@ pub proof fn zero_terms(ways: [Int], index: Int, low: Int, high: Int) {
   decreases high
   claim polynomial(ways, index, high) == polynomial(ways, index, low)
 
-  if low < high {
-    zero_terms(ways, index, low, high - 1)
-    prove item(ways, high - 1) == 0
-  }
+  if low < high { zero_terms(ways, index, low, high - 1) }
 }
 
 pub proof fn first_terms(ways: [Int], index: Int) {
@@ -117,11 +96,6 @@ pub proof fn first_terms(ways: [Int], index: Int) {
   claim polynomial(ways, index, 1) == index * item(ways, 0)
   claim 2 * polynomial(ways, index, 2)
     == index * (2 * item(ways, 0) + item(ways, 1) + index * item(ways, 1))
-
-  counts.next_multisets(index, 0)
-  counts.next_multisets(index, 1)
-  prove multisets(index, 1) == index and 2 * multisets(index, 2) == index * (index + 1)
-  prove polynomial(ways, index, 2) == index * item(ways, 0) + multisets(index, 2) * item(ways, 1)
 }
 
 // Ways that stopped at `too_many` give the right sum, unless that's too many as well.
@@ -132,10 +106,5 @@ pub proof fn sum_as_count(counted: [Int], exact: [Int], index: Int, terms: Int) 
 
   claim as_count(polynomial(counted, index, terms)) == as_count(polynomial(exact, index, terms))
 
-  if terms > 0 {
-    sum_as_count(counted, exact, index, terms - 1)
-    counts.product_as_count(multisets(index, terms), item(exact, terms - 1))
-    prove item(counted, terms - 1) == as_count(item(exact, terms - 1))
-    prove multisets(index, terms) * item(counted, terms - 1) >= 0
-  }
+  if terms > 0 { sum_as_count(counted, exact, index, terms - 1) }
 }

@@ -103,15 +103,11 @@ proof fn ones_above(set: u64, rank: Int, end: Int) {
   claim ones_from(set, rank) == count_below(set, end) - count_below(set, rank)
   claim ones_from(set, 0) == set.count_ones()
 
-  unfold ones_from(set, 0)
   if rank < end {
     ones_after_shift(set, rank)
     ones_above(set, rank + 1, end)
   } else if end < 64 {
     nothing_above(set, end)
-    unfold ones_from(set, end)
-  } else {
-    unfold ones_from(set, 64)
   }
 }
 
@@ -131,12 +127,6 @@ proof fn ones_after_shift(set: u64, rank: Int) {
   require 0 <= rank < 64
 
   claim ones_from(set, rank) == ones_from(set, rank + 1) + Int(has_bit(set, rank))
-
-  prove (set >> rank).count_ones() == (set >> rank >> 1).count_ones() + Int(has_bit(set, rank))
-  prove set >> rank >> 1 == if rank < 63 { set >> (rank + 1) } else { 0 } by bits
-
-  unfold ones_from(set, rank)
-  unfold ones_from(set, rank + 1)
 }
 
 pub proof fn counts_grow(set: u64, taken: u64, low: Int, high: Int) {
@@ -173,7 +163,6 @@ pub proof fn count_of_union(a: u64, b: u64, end: Int) {
 
   claim count_below(a | b, end) == count_below(a, end) + count_below(b, end)
 
-  bits_of_pair(a, b)
   if end > 0 { count_of_union(a, b, end - 1) }
 }
 
@@ -199,14 +188,12 @@ pub proof fn count_in_span(set: u64, cards: u64, span: u64, start: Int, size: In
   claim (cards & span).count_ones() == count_below(set, size)
   claim (span & ~cards).count_ones() == place_of(size, set)
 
-  bits_of_pair(cards, span)
   bits_of_pair(span, cards)
   counts_all_ones(cards & span, start + size)
   nothing_between(cards & span, 0, 0, start)
   count_of_part(set, cards & span, start, size)
 
   counts_all_ones(span & ~cards, start + size)
-  nothing_between(span & ~cards, 0, 0, start)
   count_of_rest(set, span & ~cards, start, size)
 }
 
@@ -239,8 +226,6 @@ pub proof fn index_tells_set(a: u64, b: u64, taken: u64, end: Int) {
 
   if end > 0 {
     index_is_in_range(a, taken, end - 1)
-    index_is_in_range(b, taken, end - 1)
-    prove has_bit(a, end - 1) == has_bit(b, end - 1)
     index_tells_set(a, b, taken, end - 1)
   }
 }

@@ -62,7 +62,6 @@ pub proof fn inverse_undoes(order: [Int]) {
 
   claim every at in 0..order.size { inverse(order)[order[at]] == at }
 
-  unfold inverse(order)
   pigeonhole_in_range(order, suit => suit, 0, order.size)
 }
 
@@ -115,7 +114,6 @@ pub proof fn swap_keeps_values(a: [Int], b: [Int], a_order: [Int], b_order: [Int
 
   inverse_undoes(b_order)
   partner = a_order.map(suit => inverse(b_order)[swap[suit]])
-  prove every at in 0..a.size { b_order[partner[at]] == swap[a_order[at]] }
   sorted_lists_agree(a_order.map(suit => a[suit]), b_order.map(suit => b[suit]), partner)
 }
 
@@ -127,7 +125,6 @@ pub proof fn one_order(values: [Int], order: [Int]) {
   suits = range_list(0, values.size)
   tagged = suits.map(suit => 8 * values[suit] - suit)
   swap_keeps_values(tagged, tagged, order, order_by(values), suits)
-  prove every at in 0..order.size { order[at] == order_by(values)[at] }
 }
 
 // Any keys that compare as the suits do are sorted into the suits' order.
@@ -143,12 +140,6 @@ pub proof fn sorted_by_keys(values: [Int], keys: [Int], sorted: [Int]) {
 
   order = order_by(values)
   partner = order.map(suit => sorted.find(keys[suit]) else -1)
-  prove every at, suit in order {
-    0 <= partner[at] < sorted.size and sorted[partner[at]] == keys[suit]
-  } by {
-    prove keys.has(keys[suit]) and sorted.has(keys[suit])
-  }
 
-  prove is_falling(sorted)
   sorted_lists_agree(order.map(suit => keys[suit]), sorted, partner)
 }

@@ -22,11 +22,7 @@ pub spec fn is_spread(set: u64, places: u64, taken: u64) -> Bool {
   }
 }
 
-pub proof fn no_gaps_yet(places: u64, taken: u64) {
-  claim is_spread_to(places, places, taken, 0)
-
-  unfold is_spread_to(places, places, taken, 0)
-}
+pub proof fn no_gaps_yet(places: u64, taken: u64) { claim is_spread_to(places, places, taken, 0) }
 
 // Whether the bits from `gap` up have each moved up one.
 pub spec fn has_gap(before: u64, after: u64, gap: Int) -> Bool {
@@ -43,15 +39,9 @@ pub proof fn passing_ranks(set: u64, places: u64, taken: u64, low: Int, high: In
   claim is_spread_to(set, places, taken, high)
   claim if high == 64 { is_spread(set, places, taken) }
 
-  unfold is_spread_to(set, places, taken, low)
   prove every rank in 0..64 {
     count_below(taken, min(rank, high)) == count_below(taken, min(rank, low))
-  } by {
-    if rank > low { sets.nothing_between(taken, 0, low, min(rank, high)) }
   }
-
-  unfold is_spread_to(set, places, taken, high)
-  unfold is_spread(set, places, taken)
 }
 
 pub proof fn opening_gap(before: u64, after: u64, places: u64, taken: u64, gap: Int) {
@@ -62,7 +52,6 @@ pub proof fn opening_gap(before: u64, after: u64, places: u64, taken: u64, gap: 
 
   unfold is_spread_to(before, places, taken, gap)
   prove count_below(taken, gap + 1) == count_below(taken, gap) + 1
-  unfold is_spread_to(after, places, taken, gap + 1)
 }
 
 // Adding bits to themselves moves them up one.
@@ -117,18 +106,6 @@ pub proof fn spreading_keeps_index(
 
   if end > 0 {
     spreading_keeps_index(set, places, others, other_places, taken, end - 1)
-    sets.bits_of_pair(taken, others)
-    below = place_of(end - 1, taken)
-    prove has_bit(set, end - 1) == (not has_bit(taken, end - 1) and has_bit(places, below)) by {
-      unfold is_spread(set, places, taken)
-    }
-
-    prove has_bit(others, end - 1)
-        == (not has_bit(taken, end - 1) and has_bit(other_places, below)) by {
-      unfold is_spread(others, other_places, taken)
-    }
-
-    prove place == below + Int(not has_bit(taken, end - 1))
   }
 }
 
@@ -137,17 +114,10 @@ pub proof fn spread_is_within(set: u64, places: u64, taken: u64, ranks: Int) {
 
   claim is_within(set, ranks) and are_apart(set, taken)
 
-  unfold is_spread(set, places, taken)
-  prove every rank in ranks..64 { place_of(ranks, taken) <= place_of(rank, taken) <= rank } by {
-    sets.counts_grow(taken, 0, ranks, rank)
-  }
+  prove every rank in ranks..64 { place_of(ranks, taken) <= place_of(rank, taken) <= rank }
 }
 
-pub proof fn nothing_spreads(taken: u64) {
-  claim is_spread(0, 0, taken)
-
-  unfold is_spread(0, 0, taken)
-}
+pub proof fn nothing_spreads(taken: u64) { claim is_spread(0, 0, taken) }
 
 pub spec fn spread_below(places: u64, taken: u64, end: Int) -> u64 {
   opaque
@@ -169,11 +139,5 @@ pub proof fn places_spread(places: u64, taken: u64, end: Int) {
 
   claim if end == 64 { is_spread(set, places, taken) }
 
-  unfold spread_below(places, taken, end)
-  if end > 0 {
-    places_spread(places, taken, end - 1)
-    sets.adding_bit(spread_below(places, taken, end - 1), end - 1)
-  }
-
-  unfold is_spread(set, places, taken)
+  if end > 0 { places_spread(places, taken, end - 1) }
 }

@@ -91,10 +91,8 @@ pub proof fn is_in_range(holding: Holding, round: Int) {
     table.rounds[at].digit(shape) == count_below(holding.set(at), holding.ranks)
   }
 
-  unfold holding.is_valid()
   if round == 0 {
     shapes.no_cards(table, holding.ranks)
-    sets.nothing_between(0, 0, 0, holding.ranks)
   } else {
     (set, taken, low) =
       (holding.set(round - 1), holding.taken(round - 1), holding.shape_before(round - 1))
@@ -107,7 +105,6 @@ pub proof fn is_in_range(holding: Holding, round: Int) {
     (ways, choices) =
       (holding.ways_before(round - 1), binomial(place_of(holding.ranks, taken), cards))
     prove holding.ways_before(round) == ways * choices
-    prove ways * set_index(set, taken, holding.ranks) <= ways * (choices - 1)
   }
 }
 
@@ -152,23 +149,14 @@ pub proof fn adding_card(holding: Holding, round: Int, rank: Int) {
   claim 0 <= holding.index_at(round, rank) and holding.index_at(round, rank + 1) <= holding.index()
   claim holding.index_at(round, rank + 1) < table.ways_to_hold(shape, holding.ranks)
 
-  unfold holding.is_valid()
   (set, taken, low) = (holding.set(round), holding.taken(round), holding.shape_before(round))
   (cards, ways) = (count_below(set, rank + 1), holding.ways_before(round))
   is_in_range(holding, round)
   sets.counts_grow(set, taken, rank + 1, holding.ranks)
-  prove shape == low + cards * table.unit(round)
-  prove holding.shape_at(round, rank) == low + (cards - 1) * table.unit(round)
   shapes.digits_after_adding(table, low, round, cards)
   shapes.ways_after_adding(table, low, round, cards, holding.ranks)
-  prove weight == ways * binomial(place_of(rank, taken), cards) by {
-    unfold card_weight(table, holding.ranks, shape, place_of(rank, taken))
-  }
+  prove weight == ways * binomial(place_of(rank, taken), cards)
 
-  prove holding.index_at(round, rank)
-    == holding.index_before(round) + ways * set_index(set, taken, rank)
-  prove holding.index_at(round, rank + 1)
-    == holding.index_before(round) + ways * set_index(set, taken, rank + 1)
   prove ways * set_index(set, taken, rank + 1) <= ways * set_index(set, taken, holding.ranks)
   later_rounds_add(holding, round + 1, holding.sets.size)
 
@@ -176,7 +164,6 @@ pub proof fn adding_card(holding: Holding, round: Int, rank: Int) {
   sets.counts_grow(taken, 0, rank + 1, holding.ranks)
   counts.binomial_grows(place_of(rank + 1, taken), place_of(holding.ranks, taken), cards)
   choices = binomial(place_of(holding.ranks, taken), cards)
-  prove table.ways_to_hold(shape, holding.ranks) == ways * choices
   prove ways * set_index(set, taken, rank + 1) <= ways * (choices - 1)
 }
 
@@ -193,12 +180,10 @@ pub proof fn heaviest_card(holding: Holding, round: Int, rank: Int) {
     (card_weight(table, holding.ranks, shape, other) <= index) == (other <= place)
   } by {
     (cards, ways) = (count_below(holding.set(round), rank + 1), holding.ways_before(round))
-    unfold card_weight(table, holding.ranks, shape, other)
     if other <= place {
       counts.binomial_grows(other, place, cards)
       prove ways * binomial(other, cards) <= ways * binomial(place, cards)
     } else {
-      counts.binomial_grows(place + 1, other, cards)
       prove ways * binomial(place + 1, cards) <= ways * binomial(other, cards)
     }
   }
@@ -212,20 +197,13 @@ pub proof fn heaviest_card(holding: Holding, round: Int, rank: Int) {
   (set, taken, low) = (holding.set(round), holding.taken(round), holding.shape_before(round))
   (size, before) = (count_below(set, rank + 1), holding.ways_before(round))
   is_in_range(holding, round)
-  sets.counts_grow(set, taken, rank + 1, holding.ranks)
   prove shape == low + size * table.unit(round)
   shapes.digits_after_adding(table, low, round, size)
-  shapes.ways_after_adding(table, low, round, size, holding.ranks)
   sets.index_is_in_range(set, taken, rank + 1)
   prove index == holding.index_before(round) + before * set_index(set, taken, rank + 1)
   prove before * binomial(place, size) <= before * set_index(set, taken, rank + 1)
-  prove before * set_index(set, taken, rank + 1) <= before * (binomial(place + 1, size) - 1)
   prove before * binomial(place, size) <= index < before * binomial(place + 1, size)
   counts.next_binomial(place, 0)
-  counts.next_binomial(place + 1, 0)
-  unfold card_weight(table, holding.ranks, shape, 0)
-  unfold card_weight(table, holding.ranks, shape, 1)
-  unfold card_weight(table, holding.ranks, shape, place)
 }
 
 // No two holdings have the same shape and index.
@@ -235,12 +213,7 @@ pub proof fn key_tells_holding(a: Holding, b: Holding) {
 
   claim a.sets == b.sets
 
-  is_in_range(a, a.sets.size)
-  is_in_range(b, b.sets.size)
   earlier_rounds_agree(a, b, a.sets.size)
-  prove every round in 0..a.sets.size { a.sets[round] == b.sets[round] } by {
-    prove a.set(round) == b.set(round)
-  }
 }
 
 proof fn earlier_rounds_agree(a: Holding, b: Holding, end: Int) {
@@ -258,8 +231,6 @@ proof fn earlier_rounds_agree(a: Holding, b: Holding, end: Int) {
     is_in_range(b, last)
     index_splits(count_below(a.set(last), a.ranks), a.shape_before(last), a.shapes.unit(last))
     index_splits(count_below(b.set(last), b.ranks), b.shape_before(last), b.shapes.unit(last))
-    prove a.shape_before(last) == b.shape_before(last)
-      and a.ways_before(last) == b.ways_before(last)
     index_splits(
       set_index(a.set(last), a.taken(last), a.ranks),
       a.index_before(last),

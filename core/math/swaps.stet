@@ -41,11 +41,7 @@ pub proof fn swap_keeps_number(game: Game, swap: [Int], mine: [Cards], yours: [C
   prove every suit in 0..game.size() {
     value_of(game, yours, swap[suit]) == value_of(game, mine, suit)
   } by {
-    decks.suits_are_grouped(game.deck)
-    unfold holding(game, mine, suit)
-    unfold holding(game, yours, swap[suit])
     prove holding(game, yours, swap[suit]).sets == holding(game, mine, suit).sets
-    prove holding(game, yours, swap[suit]) == holding(game, mine, suit)
   }
 
   sorting.swap_keeps_values(
@@ -67,9 +63,6 @@ proof fn value_tells_cards(game: Game, mine: [Cards], yours: [Cards], from: Int,
   claim game.deck.can_swap(from, to) and mine.size == yours.size
   claim every round in 0..mine.size {
     game.deck.ranks_in(yours[round], to) == game.deck.ranks_in(mine[round], from)
-  } by {
-    hands.sets_of_holding(game, mine, from, round)
-    hands.sets_of_holding(game, yours, to, round)
   }
 
   hands.values_are_exact(game, mine, from)

@@ -33,13 +33,11 @@ proof fn index_has_set(index: Int, cards: Int, taken: u64, end: Int) {
   claim is_within(set, end) and are_apart(set, taken)
   claim count_below(set, end) == cards and set_index(set, taken, end) == index
 
-  unfold set_for(index, cards, taken, end)
   if end > 0 {
     weight = binomial(place_of(end - 1, taken), cards)
     if cards > 0 and not has_bit(taken, end - 1) and weight <= index {
       lower = set_for(index - weight, cards - 1, taken, end - 1)
       index_has_set(index - weight, cards - 1, taken, end - 1)
-      sets.adding_bit(lower, end - 1)
       sets.same_below(set, lower, taken, end - 1)
     } else {
       index_has_set(index, cards, taken, end - 1)
@@ -87,17 +85,14 @@ proof fn index_has_sets(table: Shapes, ranks: Int, shape: Int, index: Int, end: 
   claim held.shape_before(end) == shape and held.index_before(end) == index
   claim table.cards_in(shape) == count_below(held.taken(end), ranks)
 
-  unfold sets_for(table, ranks, shape, index, end)
   if end == 0 {
     shapes.no_cards(table, ranks)
-    sets.nothing_between(0, 0, 0, ranks)
   } else {
     (low, cards) = (shape % table.unit(end - 1), table.rounds[end - 1].digit(shape))
     shapes.digit_of_remainder(table, shape, end - 1)
     prove shape == low + cards * table.unit(end - 1)
     shapes.ways_after_adding(table, low, end - 1, cards, ranks)
     (ways, choices) = (table.ways_to_hold(low, ranks), binomial(ranks - table.cards_in(low), cards))
-    prove index < ways * choices and ways >= 1
     prove 0 <= index / ways < choices and index == index % ways + ways * (index / ways)
 
     earlier = Holding { ..held, sets: sets_for(table, ranks, low, index % ways, end - 1) }
@@ -107,9 +102,7 @@ proof fn index_has_sets(table: Shapes, ranks: Int, shape: Int, index: Int, end: 
     prove held.set(end - 1) == set_for(index / ways, cards, held.taken(end - 1), ranks)
     prove held.ways_before(end - 1) == ways
     sets.count_of_union(held.taken(end - 1), held.set(end - 1), ranks)
-    prove every round in 0..end - 1 { is_valid_round(held, round) } by {
-      prove is_valid_round(earlier, round) and held.set(round) == earlier.set(round)
-    }
+    prove every round in 0..end - 1 { is_valid_round(held, round) }
   }
 }
 
@@ -137,9 +130,6 @@ proof fn number_has_holding(game: Game, number: Int, suit: Int) {
   numbers.step_of_number(game, number, at)
   (shape, index) = (shape_for(game, number, at), index_for(game, number, at))
   index_has_sets(game.shapes, held.ranks, shape, index, game.shapes.rounds.size)
-  unfold holding_for(game, number, suit)
-  prove every round in 0..held.sets.size { is_valid_round(held, round) }
-  unfold held.is_valid()
 }
 
 // A round's cards in the suits before `end`.
@@ -174,7 +164,6 @@ proof fn suits_so_far(game: Game, number: Int, round: Int, end: Int) {
     suits_so_far(game, number, round, end - 1)
     held = holding_for(game, number, end - 1)
     number_has_holding(game, number, end - 1)
-    prove is_within(held.set(round), held.ranks) by { unfold held.is_valid() }
     decks.adding_suit(game.deck, cards_for(game, number, round, end - 1), end - 1, held.set(round))
   }
 }
@@ -193,11 +182,7 @@ proof fn hand_has_holding(game: Game, number: Int, suit: Int) {
     prove hand[round] == cards_for(game, number, round, game.size()) by {
       unfold hand_for(game, number)
     }
-
-    hands.sets_of_holding(game, hand, suit, round)
   }
-
-  prove holding(game, hand, suit).sets == held.sets
 }
 
 // The suits from a position on have all of a round's cards that are left there.
@@ -214,20 +199,15 @@ proof fn cards_are_shared(game: Game, number: Int, round: Int, at: Int) {
   decks.positions_are_sorted(game.deck)
   if at == game.size() {
     numbers.ends_of_number(game, number)
-    shapes.no_cards(game.shapes, 0)
   } else {
     suit = order[at]
     cards_are_shared(game, number, round, at + 1)
     numbers.step_of_number(game, number, at)
-    numbers.share_of_number(game, number, at)
     shapes.digits_subtract(game.shapes, left_for(game, number, at), shape_for(game, number, at))
     number_has_holding(game, number, suit)
     hand_has_holding(game, number, suit)
     suits.is_in_range(holding(game, hand, suit), hand.size)
     hands.sets_of_holding(game, hand, suit, round)
-    prove game.shapes.rounds[round].digit(shape_for(game, number, at))
-      == hands.cards_in_suit(game, hand[round], suit)
-    prove order[at..] == [suit] + order[at + 1..]
   }
 }
 
@@ -237,14 +217,9 @@ proof fn round_is_dealt(game: Game, number: Int, round: Int) {
   spec hand = hand_for(game, number)
   claim game.deck.has_all(hand[round])
     and hand[round].count_ones() == game.shapes.rounds[round].size
-  claim every earlier in 0..round { hand[round] & hand[earlier] == 0 } by {
-    sets.bits_of_pair(hand[round], hand[earlier])
-  }
+  claim every earlier in 0..round { hand[round] & hand[earlier] == 0 }
 
   suits_so_far(game, number, round, game.size())
-  prove hand[round] == cards_for(game, number, round, game.size()) by {
-    unfold hand_for(game, number)
-  }
 
   prove hand[round].count_ones() == game.shapes.rounds[round].size by {
     cards_are_shared(game, number, round, 0)
@@ -252,7 +227,6 @@ proof fn round_is_dealt(game: Game, number: Int, round: Int) {
     shapes.extreme_digits(game.shapes, 0, hand.size)
     decks.positions_are_sorted(game.deck)
     hands.cards_add_up(game, hand[round], game.deck.suits_by_position())
-    prove game.deck.suits_by_position()[0..] == game.deck.suits_by_position()
   }
 
   prove every card in 0..game.deck.start(game.size()) {
@@ -262,7 +236,7 @@ proof fn round_is_dealt(game: Game, number: Int, round: Int) {
     held = holding(game, hand, suit)
     number_has_holding(game, number, suit)
     hand_has_holding(game, number, suit)
-    prove are_apart(held.set(round), held.taken(round)) by { unfold held.is_valid() }
+    prove are_apart(held.set(round), held.taken(round))
     hands.sets_of_holding(game, hand, suit, round)
     decks.bits_of_suit(game.deck, hand[round], suit)
     decks.bits_of_suit(game.deck, hands.dealt_before(hand, round), suit)
@@ -308,7 +282,6 @@ pub proof fn number_has_hand(game: Game, number: Int) {
     round_is_dealt(game, number, i)
   }
 
-  unfold is_hand(game, hand)
   (path, order, values) =
     (path_for(game, number), game.deck.suits_by_position(), values_of(game, hand))
   decks.positions_are_sorted(game.deck)
@@ -317,16 +290,7 @@ pub proof fn number_has_hand(game: Game, number: Int) {
     values[order[at]] == path[at] and paths.group_in(path[at]) == game.deck.group_of(order[at])
   } by {
     suit_of_number(game, number, at)
-    paths.step_of_path(game, path, at)
   }
 
-  prove every j in 0..path.size {
-    every i in 0..j { path[i] >= path[j] }
-  } by {
-    paths.path_falls(game, path, i, j)
-  }
-
-  prove is_order(values, order)
   sorting.one_order(values, order)
-  prove path_of(game, hand) == path
 }

@@ -40,10 +40,6 @@ pub proof fn after_turn(held: Holding, turn: Int) {
   claim index_by(held, turn + 1) == held.index_at(round, min(rank + 1, held.ranks))
   claim if has_turn(held, turn) { round < held.sets.size and rank < held.ranks }
   claim 0 <= held.ranks <= 64
-
-  unfold held.is_valid()
-  suits.ends_of_round(held, round)
-  suits.ends_of_round(held, round + 1)
 }
 
 pub proof fn skipping_turns(held: Holding, low: Int, high: Int) {
@@ -54,9 +50,7 @@ pub proof fn skipping_turns(held: Holding, low: Int, high: Int) {
 
   if low < high {
     skipping_turns(held, low, high - 1)
-    after_turn(held, high - 1)
     (round, rank) = ((high - 1) / 64, (high - 1) % 64)
-    prove not has_turn(held, high - 1)
     suits.skipping_ranks(held, round, min(rank, held.ranks), min(rank + 1, held.ranks))
   }
 }
@@ -75,10 +69,7 @@ pub proof fn spot_is_place(deck: Deck, earlier: Cards, card: Int) {
   spec (suit, start) = (deck.suit_of(card), deck.start(deck.suit_of(card)))
   claim spot(deck, earlier, card, 0) == start + place_of(card - start, deck.ranks_in(earlier, suit))
 
-  decks.suits_are_in_order(deck)
   decks.bits_of_suit(deck, earlier, suit)
-  sets.count_of_part(deck.ranks_in(earlier, suit), earlier, start, card - start)
-  unfold spot(deck, earlier, card, 0)
 }
 
 // Whether the writing has got past a card, when it has come down to this turn of a position's suit.
@@ -118,11 +109,8 @@ proof fn card_has_turn(game: Game, hand: [Cards], round: Int, card: Int) {
   claim 0 <= game.deck.position_of(suit) < game.size()
   claim game.deck.suit_at(game.deck.position_of(suit)) == suit
 
-  unfold is_hand(game, hand)
   decks.positions_are_sorted(game.deck)
-  decks.suits_are_in_order(game.deck)
   decks.bits_of_suit(game.deck, hand[round], suit)
-  hands.sets_of_holding(game, hand, suit, round)
 }
 
 pub proof fn nothing_is_written(game: Game, hand: [Cards], places: [Cards]) {
@@ -136,11 +124,7 @@ pub proof fn nothing_is_written(game: Game, hand: [Cards], places: [Cards]) {
     } by {
       if has_bit(hand[round], card) { card_has_turn(game, hand, round, card) }
     }
-
-    unfold has_spots(game.deck, hand, round, 0, 0, 64 * hand.size)
   }
-
-  unfold is_written(game.deck, hand, places, 0, 64 * hand.size)
 }
 
 pub proof fn suit_is_written(game: Game, hand: [Cards], places: [Cards], at: Int, turn: Int) {
@@ -158,12 +142,7 @@ pub proof fn suit_is_written(game: Game, hand: [Cards], places: [Cards], at: Int
     } by {
       if has_bit(hand[round], card) { card_has_turn(game, hand, round, card) }
     }
-
-    unfold has_spots(game.deck, hand, round, set, at, turn)
-    unfold has_spots(game.deck, hand, round, set, at + 1, end)
   }
-
-  unfold is_written(game.deck, hand, places, at + 1, end)
 }
 
 // The bit that stands for a turn's card, until the gaps are opened.
@@ -187,9 +166,6 @@ proof fn turn_has_card(game: Game, hand: [Cards], suit: Int, turn: Int) {
   after_turn(held, turn)
   decks.suits_are_in_order(game.deck)
   hands.sets_of_holding(game, hand, suit, round)
-  decks.bits_of_suit(game.deck, hand[round], suit)
-  decks.bits_of_suit(game.deck, earlier, suit)
-  prove game.deck.suit_of(card) == suit
   spot_is_place(game.deck, earlier, card)
 }
 
@@ -227,11 +203,7 @@ pub proof fn writing_card(
     }
 
     sets.adding_bit(before[round], place)
-    unfold has_spots(deck, hand, round, before[round], at, end)
-    unfold has_spots(deck, hand, round, set, at, turn)
   }
-
-  unfold is_written(deck, hand, after, at, turn)
 }
 
 // Whether a set has each of the cards at its spot.
@@ -263,10 +235,7 @@ pub proof fn all_is_written(game: Game, hand: [Cards], places: [Cards]) {
 
     hands.rounds_are_apart(game, hand, round)
     unfold has_spots(game.deck, hand, round, set, game.size(), 64 * hand.size)
-    unfold is_squeezed(game.deck, set, hand[round], dealt_before(hand, round), 0)
   }
-
-  unfold is_written(game.deck, hand, places, game.size(), 64 * hand.size)
 }
 
 // A card moves up one if it's above the gap in the gap's suit.
@@ -282,11 +251,7 @@ proof fn spot_after_gap(deck: Deck, earlier: Cards, card: Int, from: Int, gap: I
   start = deck.start(deck.suit_of(card))
   (low, high) = (min(card, max(from, start)), min(card, max(gap, start)))
   sets.nothing_between(earlier, 0, low, high)
-  sets.counts_grow(earlier, 0, high, card)
   sets.counts_grow(earlier, 0, min(card, max(gap + 1, start)), card)
-  prove count_below(earlier, gap + 1) == count_below(earlier, gap) + 1
-  unfold spot(deck, earlier, card, from)
-  unfold spot(deck, earlier, card, gap + 1)
 }
 
 pub proof fn opening_next_gap(
@@ -306,9 +271,7 @@ pub proof fn opening_next_gap(
   claim set + (set & higher) < 1 << 64 and is_left(left & (left - 1), earlier, gap + 1)
   claim is_squeezed(deck, set +% (set & higher), cards, earlier, gap + 1)
 
-  unfold is_left(left, earlier, from)
   sets.lowest_bit(left)
-  unfold is_left(left & (left - 1), earlier, gap + 1)
   unfold is_squeezed(deck, set, cards, earlier, from)
   decks.suits_are_in_order(deck)
   end = deck.end(deck.suit_of(gap))
@@ -322,9 +285,7 @@ pub proof fn opening_next_gap(
     if has_bit(cards, card) { spot_after_gap(deck, earlier, card, from, gap) }
   }
 
-  prove not has_bit(set, end - 1)
   spreading.adding_higher(set, higher, gap, end)
-  unfold is_squeezed(deck, set +% (set & higher), cards, earlier, gap + 1)
 }
 
 pub proof fn all_gaps_are_open(deck: Deck, set: Cards, cards: Cards, earlier: Cards, from: Int) {
@@ -332,22 +293,15 @@ pub proof fn all_gaps_are_open(deck: Deck, set: Cards, cards: Cards, earlier: Ca
 
   claim set == cards
 
-  unfold is_left(0, earlier, from)
-  unfold is_squeezed(deck, set, cards, earlier, from)
   prove every card in 0..64 { spot(deck, earlier, card, from) == card } by {
     sets.nothing_between(earlier, 0, min(card, max(from, deck.start(deck.suit_of(card)))), card)
-    unfold spot(deck, earlier, card, from)
   }
-
-  sets.same_set(set, cards)
 }
 
 pub proof fn squeezing_nothing(deck: Deck, earlier: Cards) {
   require deck.has_all(earlier)
 
   claim is_squeezed(deck, 0, 0, earlier, 0)
-
-  unfold is_squeezed(deck, 0, 0, earlier, 0)
 }
 
 pub proof fn squeezing_both(
@@ -362,12 +316,6 @@ pub proof fn squeezing_both(
     is_squeezed(deck, other_set, others, earlier, 0)
 
   claim is_squeezed(deck, set | other_set, cards | others, earlier, 0)
-
-  unfold is_squeezed(deck, set, cards, earlier, 0)
-  unfold is_squeezed(deck, other_set, others, earlier, 0)
-  sets.bits_of_pair(set, other_set)
-  sets.bits_of_pair(cards, others)
-  unfold is_squeezed(deck, set | other_set, cards | others, earlier, 0)
 }
 
 // The rank below `end` that has this place.
@@ -398,7 +346,6 @@ pub proof fn squeezing_suit(deck: Deck, suit: Int, set: u64, places: u64, earlie
   prove every card in start..deck.end(suit) {
     spot(deck, earlier, card, 0) == start + place_of(card - start, taken)
   } by {
-    prove deck.suit_of(card) == suit
     spot_is_place(deck, earlier, card)
   }
 

@@ -30,10 +30,7 @@ proof fn choice_is_line(choice: Choice) {
     choice.start(index) == choice.offset + index * choice.ways[0]
   } by {
     polynomials.first_terms(choice.ways, index)
-    polynomials.zero_terms(choice.ways, index, 1, max_suits)
   }
-
-  unfold choice.is_line()
 }
 
 spec fn exact_ways(game: Game, at: Int, left: Int, shape: Int) -> [Int] {
@@ -59,8 +56,6 @@ proof fn starts_are_counted(game: Game, at: Int, left: Int, choice: Choice, inde
   claim choice.holdings == game.holdings(game.deck.group_at(at), choice.shape)
   claim 0 <= choice.shape <= left < game.shapes.count
 
-  unfold is_counted(game, at, left, choice)
-  paths.ends_of_group(game, at, left, 0)
   paths.ways_are_polynomial(game, at, left, game.deck.group_at(at), choice.shape, index)
   polynomials.sum_as_count(choice.ways, exact_ways(game, at, left, choice.shape), index, max_suits)
 }
@@ -95,8 +90,6 @@ proof fn empty_node(game: Game, at: Int, left: Int) {
   claim is_node(game, at, left, 0, [], 0)
 
   paths.ends_of_group(game, at, left, 0)
-  unfold is_row(game, at, left, [], 0)
-  unfold is_node(game, at, left, 0, [], 0)
 }
 
 proof fn passing_shape(game: Game, at: Int, left: Int, ways: Int, row: [Choice], shape: Int) {
@@ -106,10 +99,6 @@ proof fn passing_shape(game: Game, at: Int, left: Int, ways: Int, row: [Choice],
   claim is_node(game, at, left, ways, row, shape + 1)
 
   paths.end_of_shape(game, at, left, shape)
-  unfold is_node(game, at, left, ways, row, shape)
-  unfold is_row(game, at, left, row, shape)
-  unfold is_row(game, at, left, row, shape + 1)
-  unfold is_node(game, at, left, ways, row, shape + 1)
 }
 
 proof fn adding_choice(game: Game, at: Int, left: Int, row: [Choice], choice: Choice) {
@@ -129,8 +118,6 @@ proof fn adding_choice(game: Game, at: Int, left: Int, row: [Choice], choice: Ch
     is_node(game, at, left, as_count(choice.offset + size), row + [choice], shape + 1)
   }
 
-  unfold is_node(game, at, left, choice.offset, row, shape)
-  paths.ends_of_group(game, at, left, 0)
   paths.end_of_shape(game, at, left, shape)
   paths.ways_are_polynomial(game, at, left, game.deck.group_at(at), shape, choice.holdings)
   polynomials.sum_as_count(
@@ -139,14 +126,9 @@ proof fn adding_choice(game: Game, at: Int, left: Int, row: [Choice], choice: Ch
     choice.holdings,
     max_suits,
   )
-  if size == 0 {
-    passing_shape(game, at, left, choice.offset, row, shape)
-  } else {
-    unfold is_counted(game, at, left, choice)
+  if size == 0 {} else {
     unfold is_row(game, at, left, row, shape)
-    prove (row + [choice])[row.size].shape == shape
     unfold is_row(game, at, left, row + [choice], shape + 1)
-    unfold is_node(game, at, left, as_count(choice.offset + size), row + [choice], shape + 1)
   }
 }
 
@@ -209,20 +191,14 @@ proof fn later_groups_are_lower(game: Game, group: Int, end: Int, shape: Int, to
 
   claim are_counts(game, end, first_value(group, shape), totals)
 
-  unfold are_totals(game, end, totals)
   prove every left in 0..totals.size {
     game.ways_below(end, left, first_value(group, shape)) == game.ways_below(end, left, top_value())
   } by {
-    if end == game.size() {
-      paths.no_suits_left(game, left, first_value(group, shape))
-      paths.no_suits_left(game, left, top_value())
-    } else {
+    if end == game.size() {} else {
       paths.ends_of_group(game, end, left, first_value(group, shape))
       paths.ends_of_group(game, end, left, top_value())
     }
   }
-
-  unfold are_counts(game, end, first_value(group, shape), totals)
 }
 
 proof fn nodes_have_counts(game: Game, at: Int, ways: [Count], rows: [List<Choice>], shape: Int) {
@@ -231,19 +207,13 @@ proof fn nodes_have_counts(game: Game, at: Int, ways: [Count], rows: [List<Choic
   claim are_counts(game, at, first_value(game.deck.group_at(at), shape), ways)
   claim if shape == game.shapes.count { are_totals(game, at, ways) and are_rows(game, at, rows) }
 
-  unfold are_nodes(game, at, ways, rows, shape, 0)
   prove every left in 0..ways.size {
     ways[left] == as_count(game.start(at, left, shape, 0))
       and is_row(game, at, left, rows[left], shape)
       and game.ways_below(at, left, top_value()) == game.start(at, left, game.shapes.count, 0)
   } by {
-    unfold is_node(game, at, left, ways[left], rows[left], shape)
     paths.ends_of_group(game, at, left, top_value())
   }
-
-  unfold are_counts(game, at, first_value(game.deck.group_at(at), shape), ways)
-  unfold are_totals(game, at, ways)
-  unfold are_rows(game, at, rows)
 }
 
 spec fn are_rows(game: Game, at: Int, rows: [List<Choice>]) -> Bool {
@@ -261,10 +231,7 @@ proof fn no_nodes_yet(game: Game, at: Int, ways: [Count], rows: [List<Choice>]) 
 
   prove every left in 0..ways.size { is_node(game, at, left, ways[left], rows[left], 0) } by {
     empty_node(game, at, left)
-    prove rows[left] == []
   }
-
-  unfold are_nodes(game, at, ways, rows, 0, 0)
 }
 
 // A shape is no choice where less than it is left, or if no suit can hold it.
@@ -282,23 +249,11 @@ proof fn skipping_nodes(
 
   claim are_nodes(game, at, ways, rows, shape, split)
 
-  unfold are_nodes(game, at, ways, rows, shape, 0)
   prove every left in 0..min(split, ways.size) {
     is_node(game, at, left, ways[left], rows[left], shape + 1)
   } by {
     passing_shape(game, at, left, ways[left], rows[left], shape)
   }
-
-  unfold are_nodes(game, at, ways, rows, shape, split)
-}
-
-proof fn next_shape(game: Game, at: Int, ways: [Count], rows: [List<Choice>], shape: Int) {
-  require are_nodes(game, at, ways, rows, shape, game.shapes.count)
-
-  claim are_nodes(game, at, ways, rows, shape + 1, 0)
-
-  unfold are_nodes(game, at, ways, rows, shape, game.shapes.count)
-  unfold are_nodes(game, at, ways, rows, shape + 1, 0)
 }
 
 // Whether every position has got as far as a shape, and all but the last `waiting` are past it.
@@ -342,7 +297,6 @@ proof fn Group.skips(self, ways: [List<Count>], choices: [List<List<Choice>>], s
     are_nodes(@game, @end - 1 - n, ways[n + 1], rows, shape + 1, 0)
   } by {
     skipping_nodes(@game, @end - 1 - n, ways[n + 1], rows, shape, @game.shapes.count)
-    next_shape(@game, @end - 1 - n, ways[n + 1], rows, shape)
   }
 }
 
@@ -359,11 +313,7 @@ proof fn Group.has_lower_ways(
   claim every n in 0..waiting {
     are_counts(@game, @end - n, first_value(@group, shape), ways[n])
   } by {
-    if n == 0 {
-      later_groups_are_lower(@game, @group, @end, shape, ways[0])
-    } else {
-      nodes_have_counts(@game, @end - n, ways[n], choices[n - 1], shape)
-    }
+    if n == 0 { later_groups_are_lower(@game, @group, @end, shape, ways[0]) }
   }
 }
 
@@ -396,8 +346,6 @@ proof fn next_taker(game: Game, group: Int, at: Int, left: Int, shape: Int) {
     ways.size == 0
   }
 
-  paths.parts_of_value(group, shape, 0)
-  if at < game.size() { paths.ends_of_group(game, at, left, 0) }
   if game.shapes.contains(left, shape) { shapes.digits_subtract(game.shapes, left, shape) }
 }
 
@@ -415,9 +363,6 @@ proof fn positions_of_group(game: Game, group: Int) {
   decks.suits_are_grouped(game.deck)
   decks.positions_are_sorted(game.deck)
   decks.suits_below_are_last(game.deck, group + 1, game.deck.group_count())
-  decks.suits_below_are_sorted(game.deck, group)
-  below = game.deck.suits_below(group + 1)
-  prove every at in first..game.size() { game.deck.suit_at(at) == below[at - first] }
 }
 
 // Whether these are the last positions, from the end back.
@@ -506,10 +451,7 @@ proof fn choice_is_in_place(game: Game, number: Int, at: Int, choice: Choice) {
   )
   if choice.shape < shape {
     paths.ways_grow(game, at, left, own + choice.holdings, first + index)
-    if at == game.size() - 1 {
-      numbers.ends_of_number(game, number)
-      paths.last_suit(game, left, choice.shape, choice.holdings)
-    }
+    if at == game.size() - 1 { paths.last_suit(game, left, choice.shape, choice.holdings) }
   } else if choice.shape > shape {
     paths.ways_grow(game, at, left, first + index + 1, own)
   } else {
@@ -517,8 +459,6 @@ proof fn choice_is_in_place(game: Game, number: Int, at: Int, choice: Choice) {
     starts_are_counted(game, at, left, choice, index + 1)
     unfold is_counted(game, at, left, choice)
   }
-
-  unfold is_in_place(game, number, at, choice)
 }
 
 proof fn rows_have_choices(game: Game, at: Int, rows: [List<Choice>]) {
@@ -526,27 +466,16 @@ proof fn rows_have_choices(game: Game, at: Int, rows: [List<Choice>]) {
 
   claim has_choices(game, at, rows)
 
-  unfold are_rows(game, at, rows)
-  prove every left, row in rows { is_rising(row) } by {
-    unfold is_row(game, at, left, row, game.shapes.count)
-  }
-
   prove every number in 0..game.count() {
     left = left_for(game, number, at)
     0 <= left < rows.size and has_choice(game, number, at, rows[left])
   } by {
     left = left_for(game, number, at)
-    numbers.step_of_number(game, number, at)
     numbers.share_of_number(game, number, at)
-    unfold is_row(game, at, left, rows[left], game.shapes.count)
     prove every choice in rows[left] { is_in_place(game, number, at, choice) } by {
       choice_is_in_place(game, number, at, choice)
     }
-
-    unfold has_choice(game, number, at, rows[left])
   }
-
-  unfold has_choices(game, at, rows)
 }
 
 spec fn are_highest(game: Game, at: Int, highest: [Int]) -> Bool {
@@ -565,11 +494,8 @@ proof fn first_is_reached(game: Game, highest: [Int]) {
   prove every number in 0..game.count() {
     shape_for(game, number, 0) <= item(highest, left_for(game, number, 0))
   } by {
-    numbers.ends_of_number(game, number)
     numbers.step_of_number(game, number, 0)
   }
-
-  unfold are_highest(game, 0, highest)
 }
 
 spec fn are_kept(whole: [List<Choice>], kept: [List<Choice>], highest: [Int]) -> Bool {
@@ -589,20 +515,6 @@ proof fn choices_are_kept(
   require are_highest(game, at, highest), are_kept(whole, kept, highest)
 
   claim has_choices(game, at, kept)
-
-  unfold has_choices(game, at, whole)
-  unfold are_highest(game, at, highest)
-  prove every left, row in kept { is_rising(row) } by { prove is_rising(whole[left]) }
-  prove every number in 0..game.count() {
-    has_choice(game, number, at, kept[left_for(game, number, at)])
-  } by {
-    left = left_for(game, number, at)
-    unfold has_choice(game, number, at, whole[left])
-    prove kept[left].has(whole[left][choice_for(game, number, at, whole[left])])
-    unfold has_choice(game, number, at, kept[left])
-  }
-
-  unfold has_choices(game, at, kept)
 }
 
 // Where a number's choice is in its row.
@@ -616,17 +528,12 @@ pub proof fn finding_choice(game: Game, number: Int, at: Int, rows: [List<Choice
   spec left = left_for(game, number, at)
   claim 0 <= left < rows.size == game.shapes.count
   claim has_choice(game, number, at, rows[left]) and rows[left].size > 0
-
-  unfold has_choices(game, at, rows)
-  unfold has_choice(game, number, at, rows[left])
 }
 
 pub proof fn rows_rise(game: Game, at: Int, rows: [List<Choice>]) {
   require has_choices(game, at, rows)
 
   claim rows.size == game.shapes.count and every row in rows { is_rising(row) }
-
-  unfold has_choices(game, at, rows)
 }
 
 spec fn lead_to(row: [Choice], left: Int, ends_group: Bool, highest: [Int]) -> Bool {
@@ -655,14 +562,9 @@ proof fn next_is_reached(
     prove every number in 0..game.count() {
       shape_for(game, number, at + 1) <= item(highest, left_for(game, number, at + 1))
     } by {
-      left = left_for(game, number, at)
       finding_choice(game, number, at, rows)
-      unfold has_choice(game, number, at, rows[left])
       numbers.step_of_number(game, number, at)
       numbers.step_of_number(game, number, at + 1)
-      prove lead_to(rows[left], left, ends_group, highest)
     }
   }
-
-  unfold are_highest(game, at + 1, highest)
 }

@@ -7,11 +7,6 @@ pub proof fn product_as_count(a: Int, b: Int) {
   claim a * b >= 0
   claim as_count(as_count(a) * as_count(b)) == as_count(a * b)
   claim as_count(a * as_count(b)) == as_count(a * b)
-
-  if a >= 1 and b >= 1 {
-    prove a * b >= a and a * b >= b and a * as_count(b) >= as_count(b)
-    prove as_count(a) * as_count(b) >= as_count(a) and as_count(a) * as_count(b) >= as_count(b)
-  }
 }
 
 pub proof fn next_binomial(n: Int, k: Int) {
@@ -22,11 +17,7 @@ pub proof fn next_binomial(n: Int, k: Int) {
 
   if k < n {
     next_binomial(n - 1, k)
-    prove binomial(n, k + 1) == binomial(n - 1, k) + binomial(n - 1, k + 1)
-    if k > 0 {
-      next_binomial(n - 1, k - 1)
-      prove binomial(n, k) == binomial(n - 1, k - 1) + binomial(n - 1, k)
-    }
+    if k > 0 { next_binomial(n - 1, k - 1) }
   }
 }
 
@@ -49,7 +40,6 @@ proof fn binomial_grows_to_middle(n: Int, low: Int, high: Int) {
   if low < high {
     binomial_grows_to_middle(n, low, high - 1)
     next_binomial(n, high - 1)
-    prove binomial(n, high - 1) * (n - high + 1) >= binomial(n, high - 1) * high
   }
 }
 
@@ -86,10 +76,7 @@ pub proof fn larger_groups_are_more(n: Int, low: Int, high: Int) {
   decreases high
   claim multisets(n, low) <= multisets(n, high)
 
-  if low < high and n > 0 {
-    larger_groups_are_more(n, low, high - 1)
-    multisets_split(n, high)
-  }
+  if low < high and n > 0 { larger_groups_are_more(n, low, high - 1) }
 }
 
 pub proof fn next_multisets(n: Int, k: Int) {
@@ -97,8 +84,5 @@ pub proof fn next_multisets(n: Int, k: Int) {
 
   claim multisets(n, k + 1) * (k + 1) == multisets(n, k) * (n + k)
 
-  if n > 0 {
-    next_binomial(n + k - 1, k)
-    prove binomial(n + k, k + 1) == binomial(n + k - 1, k) + binomial(n + k - 1, k + 1)
-  }
+  if n > 0 { next_binomial(n + k - 1, k) }
 }

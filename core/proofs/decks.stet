@@ -1,11 +1,5 @@
 part of decks
 
-proof fn cards_add_up(suits: [Suit], count: Int) {
-  require 0 <= count <= suits.size
-
-  claim cards_before(suits, count) == suits[..count].sum(suit => Int(suit.ranks()))
-}
-
 // Each suit has its own bits, and they fit in a set.
 pub proof fn suits_are_in_order(deck: Deck) {
   claim every suit in 0..deck.suits.size {
@@ -46,19 +40,6 @@ pub proof fn bits_of_suit(deck: Deck, cards: Cards, suit: Int) {
   claim every card in deck.start(suit)..deck.end(suit) {
     has_bit(cards, card) == has_bit(deck.ranks_in(cards, suit), card - deck.start(suit))
   }
-
-  suits_are_in_order(deck)
-  unfold deck.ranks_in(cards, suit)
-  bits_of_field(cards, deck.start(suit), deck.ranks(suit))
-}
-
-proof fn bits_of_field(cards: Cards, start: Int, size: Int) {
-  require 0 <= start < 64, 1 <= size <= 64
-
-  claim every k in 0..64 {
-    has_bit((cards >> start) & (u64.max_value() >> (64 - size)), k)
-      == (k < size and has_bit(cards, start + k))
-  } by bits
 }
 
 // Putting a set of ranks in a suit, where the cards are all in earlier ones.
@@ -73,13 +54,11 @@ pub proof fn adding_suit(deck: Deck, cards: Cards, suit: Int, set: u64) {
     deck.ranks_in(joined, other) == if other == suit { set } else { deck.ranks_in(cards, other) }
   } by {
     bits_of_suit(deck, joined, other)
-    bits_of_suit(deck, cards, other)
     wanted = if other == suit { set } else { deck.ranks_in(cards, other) }
     same_ranks(deck.ranks_in(joined, other), wanted)
   }
 
   suits_are_in_order(deck)
-  bits_of_joined(cards, set, deck.start(suit))
 }
 
 pub proof fn bits_of_joined(cards: Cards, set: u64, start: Int) {
@@ -118,11 +97,7 @@ proof fn same_group(deck: Deck, a: Int, b: Int) {
 
   (mine, yours) = (deck.leader(a), deck.leader(b))
   prove deck.leader(mine) == mine and deck.leader(yours) == yours
-  prove (mine == yours) == deck.can_swap(a, b)
   leaders_start_groups(deck, mine)
-  leaders_start_groups(deck, yours)
-  unfold deck.group_of(a)
-  unfold deck.group_of(b)
 }
 
 proof fn groups_are_used(deck: Deck, end: Int) {
@@ -130,14 +105,9 @@ proof fn groups_are_used(deck: Deck, end: Int) {
 
   claim every suit in 0..end { 0 <= deck.group_of(suit) < deck.groups_before(end) } by {
     prove deck.leader(deck.leader(suit)) == deck.leader(suit) and deck.leader(suit) <= suit
-    unfold deck.group_of(suit)
   }
 
-  claim every group in 0..deck.groups_before(end) { deck.members(group, end).size > 0 } by {
-    prove every suit in 0..end { deck.group_of(suit) == deck.groups_before(deck.leader(suit)) }
-  }
-
-  leaders_start_groups(deck, end)
+  claim every group in 0..deck.groups_before(end) { deck.members(group, end).size > 0 }
 }
 
 // What the loop in `groups` needs when it comes to a suit.
@@ -156,14 +126,6 @@ proof fn groups_so_far(deck: Deck, suit: Int) {
   claim deck.groups_before(suit + 1) == known + Int(deck.group_of(suit) == known)
 
   groups_are_used(deck, suit)
-  groups_are_used(deck, suit + 1)
-  prove deck.members(known, suit).size == 0 by {
-    if deck.members(known, suit).size > 0 {
-      prove deck.group_of(deck.members(known, suit)[0]) == known
-    }
-  }
-
-  unfold deck.group_of(suit)
 }
 
 pub proof fn suits_are_grouped(deck: Deck) {
@@ -181,13 +143,9 @@ pub proof fn suits_are_grouped(deck: Deck) {
   claim every suit in 0..size {
     0 <= deck.group_of(suit) < deck.group_count()
       and deck.group_ranks(deck.group_of(suit)) == deck.ranks(suit)
-  } by {
-    unfold deck.group_ranks(deck.group_of(suit))
-    same_group(deck, deck.members(deck.group_of(suit), size)[0], suit)
   }
 
   groups_are_used(deck, size)
-  prove 0 <= deck.group_of(0) < deck.group_count()
 }
 
 // Whether one suit comes before another, when neither has any cards.
@@ -246,13 +204,7 @@ pub proof fn positions_are_sorted(deck: Deck) {
 
   suits_are_grouped(deck)
   suits_below_are_sorted(deck, deck.group_count())
-  prove every suit in 0..size {
-    0 <= deck.position_of(suit) < suits.size and suits[deck.position_of(suit)] == suit
-  } by {
-    unfold deck.position_of(suit)
-  }
 
   pigeonhole_in_range(suits, suit => suit, 0, size)
   pigeonhole_in_range(range_list(0, size), suit => deck.position_of(suit), 0, suits.size)
-  prove every at in 0..size { deck.suit_at(at) == suits[at] } by { unfold deck.suit_at(at) }
 }

@@ -35,14 +35,10 @@ proof fn adding_nibble(list: u64, nibble: u64, count: Int) {
   require 0 <= count < short_ranks, nibble < 16, list >> (4 * count) == 0
 
   spec longer = list | (nibble << (4 * count))
-  claim (longer >> (4 * count)) & 15 == nibble and longer >> (4 * (count + 1)) == 0 by {
-    cases count
-  }
+  claim (longer >> (4 * count)) & 15 == nibble and longer >> (4 * (count + 1)) == 0
 
   claim every at in 0..short_ranks {
     at >= count or (longer >> (4 * at)) & 15 == (list >> (4 * at)) & 15
-  } by {
-    cases count
   }
 }
 
@@ -75,17 +71,11 @@ proof fn tables_find_card(tables: Segments, taken: Cards, card: Int) {
   (suit, place) = (deck.suit_of(card), spot(deck, taken, card, 0))
   (start, rank) = (deck.start(suit), card - deck.start(suit))
   decks.suits_are_in_order(deck)
-  unfold are_places(deck, tables.cards)
   writing.spot_is_place(deck, taken, card)
-  decks.bits_of_suit(deck, taken, suit)
   prove deck.suit_of(place) == suit and is_place(deck, place, tables.cards[place])
   free = (~taken >> start) & ((1 << short_ranks) - 1)
   bits_of_free(taken, start)
   sets.count_of_rest(deck.ranks_in(taken, suit), free, 0, rank)
-
-  prove is_rank_list(free, ranks_by_place.lists[Int(free)], short_ranks)
-  unfold is_rank_list(free, ranks_by_place.lists[Int(free)], short_ranks)
-  prove has_bit(free, rank)
 }
 
 proof fn bits_of_free(taken: Cards, start: Int) {
@@ -120,7 +110,6 @@ proof fn ranking_place(
       and are_ranked(deck, wanted, taken, cards | (u64(1) << card), place + 1)
   }
 
-  unfold is_squeezed(deck, places, wanted, taken, 0)
   unfold is_left(left, places, from)
   prove every own in 0..64 {
     at = spot(deck, taken, own, 0)
@@ -130,9 +119,6 @@ proof fn ranking_place(
     if has_bit(wanted, own) { tables_find_card(tables, taken, own) }
   }
 
-  unfold are_ranked(deck, wanted, taken, 0, 0)
-  unfold are_ranked(deck, wanted, taken, cards, from)
-  sets.same_set(cards, wanted)
   if left != 0 {
     sets.lowest_bit(left)
     unfold is_left(left & (left - 1), places, place + 1)
@@ -182,11 +168,7 @@ proof fn ranking_places(
     }
   }
 
-  if left != 0 {
-    unfold is_left(left, places, from)
-    sets.lowest_bit(left)
-    unfold is_left(left & (left - 1), places, place + 1)
-  }
+  if left != 0 { sets.lowest_bit(left) }
 }
 
 // A suit's late places, where they lie, stand for its late cards.
@@ -199,7 +181,6 @@ proof fn late_places(game: Game, number: Int, round: Int, at: Int, end: Int, pla
   claim is_squeezed(deck, in_suit(deck, suit, places), cards, early_part(game, number, end), 0)
 
   held = held_at(game, number, at)
-  unfold is_late(held, round, places)
   parts.set_is_within(game, number, round, at)
   parts.suit_of_early_part(game, number, at, end)
   writing.squeezing_suit(deck, suit, held.set(round), places, early_part(game, number, end))
@@ -228,11 +209,7 @@ proof fn starting_descent(tables: Segments, number: Int, descent: Descent) {
 
   claim tables.has_suits() and tables.has_come_to(descent, number, 0)
 
-  unfold tables.is_right()
-  numbers.ends_of_number(game, number)
   parts.suit_of_early_part(game, number, 0, game.size())
-  writing.squeezing_nothing(game.deck, early_part(game, number, game.size()))
-  unfold tables.has_come_to(descent, number, 0)
 }
 
 spec fn shifted_up(set: u16, first_bit: FirstBit) -> Cards { u64(set) << first_bit }
@@ -269,10 +246,6 @@ proof fn finding_segment(tables: Segments, descent: Descent, number: Int, at: In
     and is_found(tables.segments, guess, found, descent.rest)
   claim tables.segments.get(found) is some(segment)
     and has_room(segment, descent.rest - segment.start, tables.pairs)
-
-  unfold tables.has_come_to(descent, number, at)
-  unfold tables.leads(descent.node, number, at)
-  unfold is_segment_for(tables.game, number, at, tables.segments[found], tables.pairs)
 }
 
 proof fn descending(tables: Segments, before: Descent, after: Descent, number: Int, at: Int) {
@@ -294,9 +267,6 @@ proof fn descending(tables: Segments, before: Descent, after: Descent, number: I
   claim tables.has_come_to(after, number, at + 1)
 
   own = tables.segments[tables.segment_for(before.node, before.rest)]
-  unfold tables.has_come_to(before, number, at)
-  unfold tables.leads(before.node, number, at)
-  unfold is_segment_for(game, number, at, own, tables.pairs)
   (deck, suit, held) = (game.deck, game.deck.suit_at(at), held_at(game, number, at))
   taken = early_part(game, number, game.size())
   late_places(game, number, 2, at, game.size(), u64(own.late.first))
@@ -319,7 +289,6 @@ proof fn descending(tables: Segments, before: Descent, after: Descent, number: I
     in_suit(deck, suit, held.set(3)),
     taken,
   )
-  unfold tables.has_come_to(after, number, at + 1)
 }
 
 // The last suit's pair completes the hand.
@@ -343,7 +312,4 @@ proof fn adding_last_pair(tables: Segments, node: Node, number: Int) {
   } by {
     parts.parts_make_hand(game, number, round)
   }
-
-  unfold tables.leads(node, number, at)
-  unfold is_last_pair(game, number, at, tables.pairs, node.guide + rest_for(game, number, at))
 }

@@ -81,27 +81,6 @@ spec fn are_weights(game: Game, weights: [Key], kinds: Int) -> Bool {
   }
 }
 
-proof fn adding_row(game: Game, before: [Key], row: [Key], after: [Key], group: Int, shape: Int) {
-  spec kinds = game.kind(group, shape)
-
-  require group >= 0, 0 <= shape < game.shapes.count, are_weights(game, before, kinds)
-  require is_row(game.shapes, game.deck.group_ranks(group), shape, row), after == before + row
-
-  claim are_weights(game, after, kinds + 1)
-
-  index_splits(group, shape, game.shapes.count)
-  unfold are_weights(game, before, kinds)
-  unfold is_row_for(game, kinds, row)
-  prove every kind in 0..kinds + 1 {
-    is_row_for(game, kind, after[kind * row_size..(kind + 1) * row_size])
-  } by {
-    prove after[kind * row_size..(kind + 1) * row_size]
-      == if kind == kinds { row } else { before[kind * row_size..(kind + 1) * row_size] }
-  }
-
-  unfold are_weights(game, after, kinds + 1)
-}
-
 proof fn finding_row(tables: FourSuits, suit: Int, shape: Int) {
   spec game = tables.game
 
@@ -121,8 +100,6 @@ proof fn finding_row(tables: FourSuits, suit: Int, shape: Int) {
   unfold tables.is_right()
   decks.suits_are_grouped(game.deck)
   index_splits(group, shape, game.shapes.count)
-  prove game.kind(group + 1, 0) <= kinds
-  unfold are_weights(game, tables.weights, kinds)
   unfold is_row_for(game, kind, tables.weights[kind * row_size..(kind + 1) * row_size])
 }
 
@@ -171,10 +148,8 @@ proof fn key_fits(tables: FourSuits, hand: [Cards], suit: Int, rounds: Int) {
   claim tables.empty_keys[suit] == suit_key(game, suit, 0, 0)
 
   unfold tables.is_right()
-  unfold are_suit_facts(game, suit, tables.suits[suit], tables.empty_keys[suit])
   hands.holding_is_valid(game, hand, suit)
   suits.is_in_range(held, rounds)
-  suits.later_rounds_add(held, rounds, hand.size)
   finding_row(tables, suit, held.shape_before(rounds))
 }
 
@@ -188,18 +163,10 @@ proof fn adding_suits(tables: FourSuits, hand: [Cards], rounds: Int, keys: Keys)
 
   claim are_keys_so_far(game, hand, keys, rounds, 0)
 
-  finding_row(tables, 0, 0)
   prove every suit in 0..4 { keys[suit] == key_so_far(game, hand, suit, rounds, 0) } by {
     key_fits(tables, hand, suit, rounds)
     dealing.ends_of_round(game, hand, suit, rounds)
   }
-
-  unfold are_keys_so_far(game, hand, keys, rounds, 0)
-}
-
-proof fn first_rounds_dealt(hand: [Cards]) {
-  claim if hand.size >= 2 { dealt_before(hand, 2) == hand[0] | hand[1] }
-  claim if hand.size >= 3 { dealt_before(hand, 3) == hand[0] | hand[1] | hand[2] }
 }
 
 // The kind of a card's suit, before a round.
@@ -225,8 +192,6 @@ proof fn facts_of_card(tables: FourSuits, hand: [Cards], round: Int, card: Int) 
 
   unfold tables.is_right()
   dealing.adding_card(game, hand, round, card)
-  hands.holding_is_valid(game, hand, suit)
-  unfold are_card_facts(game, card, facts)
 }
 
 proof fn counting_rounds(tables: FourSuits, hand: [Cards], round: Int, card: Int) {
@@ -245,13 +210,10 @@ proof fn counting_rounds(tables: FourSuits, hand: [Cards], round: Int, card: Int
   } by {
     dealing.counting_cards(game, hand, at, suit, facts.whole_suit, game.deck.end(suit))
     unfold kind_before(game, hand, card, at)
-    unfold kind_before(game, hand, card, at + 1)
   }
 
   facts_of_card(tables, hand, round, card)
   dealing.adding_card(game, hand, round, card)
-  decks.suits_are_in_order(game.deck)
-  unfold kind_before(game, hand, card, 0)
 }
 
 // What a card adds to its suit's key.
@@ -325,7 +287,6 @@ proof fn coming_to_card(game: Game, hand: [Cards], round: Int, left: Cards, from
   claim 0 <= card < max_cards and has_bit(hand[round], card)
   claim is_ready_for(game, hand, round, card, keys)
 
-  unfold are_keys_so_far(game, hand, keys, round, from)
   dealing.next_card(game, hand, round, left, from)
 }
 
@@ -347,9 +308,11 @@ proof fn weighing_next_card(
   claim is_left(left & (left - 1), hand[round], card + 1)
   claim are_keys_so_far(game, hand, after, round, card + 1)
 
-  unfold are_keys_so_far(game, hand, before, round, from)
   dealing.next_card(game, hand, round, left, from)
-  unfold are_keys_so_far(game, hand, after, round, card + 1)
+}
+
+proof fn one_bit(cards: Cards) {
+  claim if cards.count_ones() == 1 { cards != 0 and cards & (cards - 1) == 0 } by bits
 }
 
 proof fn only_card(tables: FourSuits, hand: [Cards], round: Int) {
@@ -360,6 +323,7 @@ proof fn only_card(tables: FourSuits, hand: [Cards], round: Int) {
   claim cards != 0 and cards & (cards - 1) == 0
   claim 0 <= card < max_cards and has_bit(cards, card) and cards & tables.cards[card].lower == 0
 
+  one_bit(cards)
   sets.lowest_bit(cards)
   facts_of_card(tables, hand, round, card)
   sets.bits_of_pair(cards, tables.cards[card].lower)
@@ -371,14 +335,11 @@ proof fn ending_round(game: Game, hand: [Cards], round: Int, from: Int, keys: Ke
 
   claim are_keys_so_far(game, hand, keys, round + 1, 0)
 
-  unfold are_keys_so_far(game, hand, keys, round, from)
   dealing.next_card(game, hand, round, 0, from)
   prove every suit in 0..4 { keys[suit] == key_so_far(game, hand, suit, round + 1, 0) } by {
     dealing.ends_of_round(game, hand, suit, round)
     dealing.ends_of_round(game, hand, suit, round + 1)
   }
-
-  unfold are_keys_so_far(game, hand, keys, round + 1, 0)
 }
 
 spec fn has_all(sorted: Keys, keys: Keys) -> Bool {
@@ -420,7 +381,6 @@ proof fn keys_compare_as_values(tables: FourSuits, hand: [Cards], a: Int, b: Int
   hands.values_are_exact(game, hand, b)
   (mine, yours) = (game.deck.group_of(a), game.deck.group_of(b))
   prove if mine < yours { game.kind(mine, game.shapes.count) <= game.kind(yours, 0) }
-  prove if yours < mine { game.kind(yours, game.shapes.count) <= game.kind(mine, 0) }
 }
 
 proof fn sorted_keys_tell_all(tables: FourSuits, hand: [Cards], keys: Keys, sorted: Keys) {
@@ -431,9 +391,7 @@ proof fn sorted_keys_tell_all(tables: FourSuits, hand: [Cards], keys: Keys, sort
 
   claim are_sorted_keys(game, hand, sorted)
 
-  finding_row(tables, 0, 0)
   prove every suit in 0..4 { keys[suit] == key_in(game, hand, suit) } by {
-    unfold are_keys_so_far(game, hand, keys, hand.size, 0)
     dealing.ends_of_round(game, hand, suit, hand.size)
   }
 
@@ -447,7 +405,6 @@ proof fn sorted_keys_tell_all(tables: FourSuits, hand: [Cards], keys: Keys, sort
 
   listed = [Int(sorted[0]), Int(sorted[1]), Int(sorted[2]), Int(sorted[3])]
   sorting.sorted_by_keys(values, keys.map(key => Int(key)), listed)
-  prove every at in 0..4 { sorted[at] == listed[at] }
   hands.hand_has_path(game, hand)
   prove every at in 0..4 {
     sorted[at] / max_suits / max_holdings == kind_at(game, number, at)

@@ -17,10 +17,7 @@ pub proof fn one_set(a: u64, b: u64, taken: u64, ranks: Int, size: Int, index: I
 
   claim a == b
 
-  unfold is_set(a, taken, ranks, size, index)
-  unfold is_set(b, taken, ranks, size, index)
   sets.index_tells_set(a, b, taken, ranks)
-  sets.same_set(a, b)
 }
 
 // A set with a low index has only low ranks.
@@ -31,11 +28,8 @@ proof fn low_index_is_within(set: u64, ranks: Int, size: Int, index: Int, end: I
   claim is_set(set, 0, ranks, size, index)
 
   if ranks < end {
-    unfold is_set(set, 0, end, size, index)
     sets.nothing_between(0, 0, 0, end - 1)
     counts.binomial_grows(ranks, end - 1, size)
-    prove not has_bit(set, end - 1)
-    unfold is_set(set, 0, end - 1, size, index)
     low_index_is_within(set, ranks, size, index, end - 1)
   }
 }
@@ -48,21 +42,15 @@ proof fn adding_highest(lower: u64, ranks: Int, size: Int, index: Int, top: Int)
   claim is_set(set, 0, ranks, size, binomial(top, size) + index)
 
   low_index_is_within(lower, top, size - 1, index, ranks - 1)
-  unfold is_set(lower, 0, top, size - 1, index)
-  sets.adding_bit(lower, top)
   sets.same_below(set, lower, 0, top)
   sets.nothing_between(0, 0, 0, top)
   sets.nothing_between(set, 0, top + 1, ranks)
-  unfold is_set(set, 0, ranks, size, binomial(top, size) + index)
 }
 
 proof fn empty_set(taken: u64, ranks: Int) {
   require ranks >= 0
 
   claim is_set(0, taken, ranks, 0, 0)
-
-  sets.nothing_between(0, taken, 0, ranks)
-  unfold is_set(0, taken, ranks, 0, 0)
 }
 
 // Whether a pair has this index among a deal's.
@@ -104,9 +92,6 @@ proof fn still_listed(before: [Pair], after: [Pair], start: Int, deal: Deal) {
   require starts_with(after, before), is_listed(before, start, deal)
 
   claim is_listed(after, start, deal)
-
-  unfold is_listed(before, start, deal)
-  unfold is_listed(after, start, deal)
 }
 
 proof fn spread_makes_pair(deal: Deal, first: u16, places: u16, second: u16, low: Int, high: Int) {
@@ -117,15 +102,8 @@ proof fn spread_makes_pair(deal: Deal, first: u16, places: u16, second: u16, low
 
   claim is_pair(deal, high * binomial(deal.ranks, deal.first) + low, Pair { first, second })
 
-  unfold is_set(u64(first), 0, deal.ranks, deal.first, low)
-  unfold is_set(u64(places), 0, deal.ranks - deal.first, deal.second, high)
-  spreading.nothing_spreads(u64(first))
   spreading.spreading_keeps_index(u64(second), u64(places), 0, 0, u64(first), deal.ranks)
   spreading.spread_is_within(u64(second), u64(places), u64(first), deal.ranks)
-  unfold is_set(u64(second), u64(first), deal.ranks, deal.second, high)
-  index_splits(high, low, binomial(deal.ranks, deal.first))
-  index = high * binomial(deal.ranks, deal.first) + low
-  unfold is_pair_of(deal.ranks, deal.first, deal.second, index, u64(first), u64(second))
 }
 
 proof fn opening_lowest(second: u64, places: u64, first: u64, left: u64, from: Int) {
@@ -143,7 +121,6 @@ proof fn opening_lowest(second: u64, places: u64, first: u64, left: u64, from: I
     spreading.passing_ranks(second, places, first, from, 64)
   } else {
     sets.lowest_bit(left)
-    unfold is_left(left & (left - 1), first, gap + 1)
     spreading.passing_ranks(second, places, first, from, gap)
     gap_at_lowest(second, left)
     spreading.opening_gap(second, second +% (second & ~((left - 1) & ~left)), places, first, gap)
@@ -213,14 +190,8 @@ proof fn adding_lists(
 
   claim after.is_for(game, earlier + [lists])
 
-  index_splits(group, shape, game.shapes.count)
-  unfold are_lists_for(game, earlier.size, lists)
   unfold before.is_for(game, earlier)
-  prove every kind in 0..earlier.size { after.has_both(earlier[kind]) } by {
-    prove before.has_both(earlier[kind])
-  }
-
-  unfold after.is_for(game, earlier + [lists])
+  prove every kind in 0..earlier.size { after.has_both(earlier[kind]) }
 }
 
 pub spec fn Holdings.is_right(self) -> Bool {
@@ -268,8 +239,6 @@ pub proof fn one_pair(
 
   claim pair.first == first and pair.second == second
 
-  unfold is_pair_of(ranks, first_size, second_size, index, first, second)
-  unfold is_pair_of(ranks, first_size, second_size, index, u64(pair.first), u64(pair.second))
   firsts = binomial(ranks, first_size)
   one_set(first, u64(pair.first), 0, ranks, first_size, index % firsts)
   one_set(second, u64(pair.second), first, ranks, second_size, index / firsts)
@@ -301,10 +270,8 @@ pub proof fn pair_tells_key(
   unfold is_pair_of(ranks, first_size, second_size, index, first, second)
   unfold is_set(first, 0, ranks, first_size, index % firsts)
   unfold is_set(second, first, ranks, second_size, index / firsts)
-  sets.below_power(first, ranks)
   sets.below_power(second, ranks)
   sets.counts_all_ones(first, ranks)
-  sets.counts_all_ones(second, ranks)
   shapes.digit_of_remainder(table, shape, 0)
   shapes.digit_of_remainder(table, shape, 1)
   prove shape % table.unit(2) == shape and table.unit(0) == 1
@@ -325,10 +292,8 @@ pub proof fn round_of_holding(held: Holding, round: Int, end: Int) {
 
   unfold held.is_valid()
   shapes.no_cards(held.shapes, held.ranks)
-  sets.nothing_between(0, taken, 0, held.ranks)
   sets.count_of_union(taken, set, held.ranks)
   sets.index_is_in_range(set, taken, held.ranks)
-  unfold is_set(set, taken, held.ranks, size, index)
   if round < held.sets.size {
     no_more_rounds(held, end)
     suits.is_in_range(held, min(end, held.sets.size))
@@ -374,8 +339,6 @@ pub proof fn early_pair(held: Holding, end: Int) {
     and held.index_before(1) == low
   prove index == high * firsts + low
   index_splits(high, low, firsts)
-  prove high * firsts <= (binomial(held.ranks - first_size, second_size) - 1) * firsts
-  unfold is_pair_of(held.ranks, first_size, second_size, index, held.set(0), held.set(1))
 }
 
 // What a kind's lists hold.
@@ -388,10 +351,6 @@ pub proof fn finding_lists(holdings: Holdings, group: Int, shape: Int) {
   claim holdings.lists.get(game.kind(group, shape)) is some(lists)
     and lists.are_in(holdings.pairs)
     and lists.are_for(game.shapes, ranks, shape)
-
-  index_splits(group, shape, game.shapes.count)
-  prove game.kind(group + 1, 0) <= game.kind_count()
-  unfold are_lists_for(game, game.kind(group, shape), holdings.lists[game.kind(group, shape)])
 }
 
 // Whether these are a late round's places among the ranks that the early rounds left.
@@ -418,7 +377,6 @@ proof fn parts_of_index(held: Holding, late: Deal) {
   claim held.shapes.ways_to_hold(held.shape(), held.ranks)
     == late.exact_count() * held.ways_before(2)
 
-  unfold held.is_valid()
   no_more_rounds(held, 4)
   round_of_holding(held, 2, 4)
   round_of_holding(held, 3, 4)
@@ -429,9 +387,7 @@ proof fn parts_of_index(held: Holding, late: Deal) {
     set_index(held.set(3), held.taken(3), held.ranks),
   )
   prove held.ways_before(3) == held.ways_before(2) * thirds
-  prove held.ways_before(4) == held.ways_before(2) * thirds * fourths
   prove held.index_before(3) == held.index_before(2) + held.ways_before(2) * low
-  prove held.index_before(4) == held.index_before(3) + held.ways_before(2) * thirds * high
   prove late_index(held) == high * thirds + low and high * thirds <= (fourths - 1) * thirds
 }
 
@@ -442,7 +398,7 @@ proof fn late_pair(held: Holding, late: Deal, pair: Pair) {
 
   claim is_late(held, 2, u64(pair.first)) and is_late(held, 3, u64(pair.second))
 
-  prove 0 <= held.ranks <= 64 by { unfold held.is_valid() }
+  prove 0 <= held.ranks <= 64
 
   no_more_rounds(held, 4)
   round_of_holding(held, 2, 4)
@@ -455,8 +411,6 @@ proof fn late_pair(held: Holding, late: Deal, pair: Pair) {
   spreading.nothing_spreads(taken)
   spreads_to(held.set(2), first, 0, 0, taken, held.ranks, late.first, low)
   spreads_to(held.set(3), second, held.set(2), first, taken, held.ranks, late.second, high)
-  unfold is_late(held, 2, first)
-  unfold is_late(held, 3, second)
 }
 
 // Places that have a set's size and index spread to that set.
@@ -486,7 +440,6 @@ proof fn spreads_to(
     unfold is_spread(others, other_places, taken)
   }
 
-  unfold is_set(found, taken | others, ranks, size, index)
   one_set(set, found, taken | others, ranks, size, index)
 }
 
@@ -512,7 +465,6 @@ pub proof fn lists_of_number(listed: Holdings, number: Int, at: Int) {
   undealing.suit_of_number(game, number, at)
   finding_lists(listed, group, shape)
   own = listed.lists[game.kind(group, shape)]
-  prove held.ranks >= 0 and held.sets.size <= max_listed_rounds
   no_more_rounds(held, 4)
   early_pair(held, 4)
   parts_of_index(held, own.late)
@@ -581,11 +533,7 @@ pub proof fn list_of_nothing(listed: Holdings, group: Int) {
 
   finding_lists(listed, group, 0)
   (own, ranks) = (listed.lists[game.kind(group, 0)], game.deck.group_ranks(group))
-  shapes.no_cards(game.shapes, 0)
-  prove own.early.first == 0 and own.early.second == 0 and own.early.exact_count() == 1
-  unfold is_listed(listed.pairs, own.early_start, own.early)
   empty_set(0, ranks)
-  unfold is_pair_of(ranks, 0, 0, 0, 0, 0)
   one_pair(ranks, 0, 0, 0, 0, 0, listed.pairs[own.early_start])
 }
 
@@ -603,12 +551,6 @@ pub proof fn no_cards_in_rounds(table: Shapes, shape: Int) {
     cards_in_rounds(table, shape) == 0
 
   claim shape == 0
-
-  prove every round in 0..table.rounds.size { table.rounds[round].digit(shape) >= 0 } by {
-    shapes.digit_of_remainder(table, shape, round)
-  }
-
-  shapes.extreme_digits(table, shape, table.rounds.size)
 }
 
 pub proof fn empty_round(held: Holding, round: Int) {
@@ -617,19 +559,8 @@ pub proof fn empty_round(held: Holding, round: Int) {
   claim held.set(round) == 0
 
   end = max(round + 1, held.sets.size)
-  prove held.ranks >= 0 by { unfold held.is_valid() }
-  no_more_rounds(held, end)
   round_of_holding(held, round, end)
   shapes.no_cards(held.shapes, 0)
-  unfold is_set(
-    held.set(round),
-    held.taken(round),
-    held.ranks,
-    0,
-    set_index(held.set(round), held.taken(round), held.ranks),
-  )
-  prove set_index(held.set(round), held.taken(round), held.ranks) == 0
-  empty_set(held.taken(round), held.ranks)
   one_set(held.set(round), 0, held.taken(round), held.ranks, 0, 0)
 }
 
@@ -637,10 +568,6 @@ pub proof fn no_late_places(held: Holding, round: Int) {
   require is_late(held, round, 0)
 
   claim held.set(round) == 0
-
-  unfold is_late(held, round, 0)
-  unfold is_spread(held.set(round), 0, held.taken(2))
-  sets.same_set(held.set(round), 0)
 }
 
 proof fn size_of_pair(deal: Deal, index: Int, pair: Pair) {
@@ -650,12 +577,8 @@ proof fn size_of_pair(deal: Deal, index: Int, pair: Pair) {
 
   (first, second, firsts) = (u64(pair.first), u64(pair.second), binomial(deal.ranks, deal.first))
   unfold is_pair_of(deal.ranks, deal.first, deal.second, index, first, second)
-  unfold is_set(first, 0, deal.ranks, deal.first, index % firsts)
-  unfold is_set(second, first, deal.ranks, deal.second, index / firsts)
-  sets.bits_of_pair(first, second)
   sets.count_of_union(first, second, deal.ranks)
   sets.counts_all_ones(first | second, deal.ranks)
-  prove pair.size() == (first | second).count_ones() by bits
 }
 
 // All of a kind's holdings have as many cards as its shape.
@@ -675,9 +598,7 @@ pub proof fn size_of_holding(listed: Holdings, group: Int, shape: Int, index: In
   finding_lists(listed, group, shape)
   kept = listed.lists[game.kind(group, shape)]
   prove kept.early_count > 0 and 0 <= index / kept.early_count < kept.late_count
-  unfold is_listed(listed.pairs, kept.early_start, kept.early)
   unfold is_listed(listed.pairs, kept.late_start, kept.late)
   (low, high) = (index % kept.early_count, index / kept.early_count)
   size_of_pair(kept.early, low, listed.pairs[kept.early_start + low])
-  size_of_pair(kept.late, high, listed.pairs[kept.late_start + high])
 }

@@ -39,7 +39,6 @@ proof fn keys_compare_as_values(game: Game, hand: [Cards], a: Int, b: Int) {
   hands.values_are_exact(game, hand, a)
   hands.values_are_exact(game, hand, b)
   (mine, yours) = (game.deck.group_of(a), game.deck.group_of(b))
-  prove if mine < yours { game.kind(mine, game.shapes.count) <= game.kind(yours, 0) }
   prove if yours < mine { game.kind(yours, game.shapes.count) <= game.kind(mine, 0) }
 }
 
@@ -108,29 +107,10 @@ spec fn is_on_course(keys: Keys, n: Int, pass: Int, at: Int) -> Bool {
   }
 }
 
-proof fn highs_grow(keys: Keys, bar: Key, low: Int, high: Int) {
-  require 0 <= low <= high <= max_suits
-
-  decreases high
-  claim 0 <= highs_before(keys, bar, high) - highs_before(keys, bar, low) <= high - low
-
-  if low < high { highs_grow(keys, bar, low, high - 1) }
-}
-
 proof fn starts_on_course(keys: Keys, n: Int) {
   require 0 <= n <= max_suits
 
   claim is_on_course(keys, n, 0, 0)
-
-  prove every bar: Key {
-    every position in 0..n {
-      is_on_time(keys, n, bar, position, next_turn(position, 0, 0))
-    }
-  } by {
-    highs_grow(keys, bar, position + 1, n)
-  }
-
-  unfold is_on_course(keys, n, 0, 0)
 }
 
 spec fn is_compared(before: Keys, after: Keys, at: Int) -> Bool {
@@ -148,8 +128,6 @@ proof fn highs_are_kept(before: Keys, after: Keys, at: Int, bar: Key, end: Int) 
 
   if end == at + 2 {
     highs_are_kept(before, after, at, bar, at)
-    unfold highs_before(before, bar, end) 2
-    unfold highs_before(after, bar, end) 2
   } else if end > 0 {
     highs_are_kept(before, after, at, bar, end - 1)
   }
@@ -161,25 +139,13 @@ proof fn stays_on_course(before: Keys, after: Keys, n: Int, pass: Int, at: Int) 
 
   claim is_on_course(after, n, pass, at + 1)
 
-  unfold is_on_course(before, n, pass, at)
   prove every bar: Key {
     every position in 0..n {
       is_on_time(after, n, bar, position, next_turn(position, pass, at + 1))
     }
   } by {
     highs_are_kept(before, after, at, bar, n)
-    if at <= position <= at + 1 {
-      highs_are_kept(before, after, at, bar, at)
-      highs_are_kept(before, after, at, bar, at + 2)
-      prove is_on_time(before, n, bar, at, pass + 1) and is_on_time(before, n, bar, at + 1, pass)
-    } else {
-      highs_are_kept(before, after, at, bar, position)
-      highs_are_kept(before, after, at, bar, position + 1)
-      prove is_on_time(before, n, bar, position, next_turn(position, pass, at))
-    }
   }
-
-  unfold is_on_course(after, n, pass, at + 1)
 }
 
 proof fn waits_on_course(keys: Keys, n: Int, pass: Int, at: Int) {
@@ -187,18 +153,12 @@ proof fn waits_on_course(keys: Keys, n: Int, pass: Int, at: Int) {
 
   claim if at % 2 != pass % 2 { is_on_course(keys, n, pass, at + 1) }
   claim if at == n - 1 { is_on_course(keys, n, pass + 1, 0) }
-
-  unfold is_on_course(keys, n, pass, at)
-  unfold is_on_course(keys, n, pass, at + 1)
-  unfold is_on_course(keys, n, pass + 1, 0)
 }
 
 proof fn ends_in_order(keys: Keys, n: Int) {
   require is_on_course(keys, n, n, 0), 0 <= n <= max_suits
 
   claim every at in 1..n { keys[at - 1] >= keys[at] } by {
-    unfold is_on_course(keys, n, n, 0)
     prove is_on_time(keys, n, keys[at], at, next_turn(at, n, 0))
-    highs_grow(keys, keys[at], at + 1, n)
   }
 }

@@ -36,8 +36,6 @@ spec fn Numbering.is_found<wanted>(self, hand: [Cards], found: Found) -> Bool {
 pub proof fn dealt_hands_are_hands(numbering: Numbering, hand: [Cards]) {
   claim numbering.could_be_dealt(hand) == is_hand(numbering.game(), hand)
   claim numbering.game().deck == numbering.deck and numbering.game().count() == numbering.count
-
-  unfold is_hand(numbering.game(), hand)
 }
 
 // The deck and the rounds settle all of a numbering's answers.
@@ -58,7 +56,6 @@ proof fn order_tells_swap(numbering: Numbering, hand: [Cards], order: Order) {
   claim is_swap(numbering.deck, numbering.swap_for(hand))
   claim swap_in(game, order) == numbering.swap_for(hand)
 
-  dealt_hands_are_hands(numbering, hand)
   moving.swap_gives_hand(game, hand)
   decks.positions_are_sorted(game.deck)
 }

@@ -76,10 +76,7 @@ proof fn higher_sum_is_rest(higher: HigherWays, index: Int, suits: Int) {
   claim higher_sum(higher, index, suits)
     == 2 * polynomial(higher.ways, index, suits) - 2 * polynomial(higher.ways, index, 2)
 
-  if suits > 2 {
-    higher_sum_is_rest(higher, index, suits - 1)
-    prove item(higher.ways, suits - 1) == higher.ways[suits - 1]
-  }
+  if suits > 2 { higher_sum_is_rest(higher, index, suits - 1) }
 }
 
 proof fn higher_sum_grows(higher: HigherWays, low: Int, high: Int, suits: Int) {
@@ -91,8 +88,6 @@ proof fn higher_sum_grows(higher: HigherWays, low: Int, high: Int, suits: Int) {
   if 3 <= suits <= max_suits {
     higher_sum_grows(higher, low, high, suits - 1)
     counts.binomial_grows(low + suits - 1, high + suits - 1, suits)
-    prove multisets(low, suits) * higher.ways[suits - 1]
-      <= multisets(high, suits) * higher.ways[suits - 1]
   }
 }
 
@@ -102,8 +97,6 @@ proof fn rise_grows(branch: Branch, higher: HigherWays, low: Int, high: Int) {
   claim branch.rise(higher, low) <= branch.rise(higher, high)
 
   higher_sum_grows(higher, low, high, higher.most_suits)
-  prove low * branch.square <= high * branch.square
-  prove low * (branch.linear + low * branch.square) <= high * (branch.linear + high * branch.square)
 }
 
 // Whether `rest` falls among this index's numbers.
@@ -118,7 +111,6 @@ proof fn one_index_holds(branch: Branch, higher: HigherWays, index: Int, other: 
 
   claim (branch.rise(higher, other) <= rest) == (other <= index)
 
-  unfold branch.holds(higher, index, rest)
   if other <= index {
     rise_grows(branch, higher, other, index)
   } else {
@@ -146,7 +138,6 @@ proof fn rise_is_small(branch: Branch, higher: HigherWays, index: Int) {
   claim branch.offset + branch.rise(higher, index) <= 2 * max_count
   claim 0 <= index * branch.square <= index * (branch.linear + index * branch.square)
 
-  unfold branch.is_small(higher)
   rise_grows(branch, higher, index, branch.holdings)
 }
 
@@ -158,7 +149,6 @@ proof fn terms_are_small(higher: HigherWays, index: Int, size: Int) {
   spec sum = higher_sum(higher, index, higher.most_suits)
   claim 2 * multisets(index, size) <= sum and higher_sum(higher, index, size) <= sum
 
-  counts.larger_groups_are_more(index, size, higher.most_suits)
   if size < higher.most_suits { terms_are_small(higher, index, size + 1) }
 }
 
@@ -191,8 +181,6 @@ proof fn rise_is_polynomial(branch: Branch, higher: HigherWays, choice: Choice, 
 
   claim branch.offset + branch.rise(higher, index) == 2 * choice.start(index)
 
-  unfold is_made_from(branch, higher, choice)
-  polynomials.starts_at_zero(choice.ways, max_suits)
   if choice.holdings != 1 {
     polynomials.first_terms(choice.ways, index)
     polynomials.zero_terms(choice.ways, index, max(2, higher.most_suits), max_suits)
@@ -217,16 +205,12 @@ proof fn branch_is_in_place(
   claim if choice.shape < shape and at == game.size() - 1 { branch.end == 0 }
   claim if choice.shape == shape { is_branch_for(game, number, at, branch, higher) }
 
-  unfold is_made_from(branch, higher, choice)
   unfold is_in_place(game, number, at, choice)
   numbers.share_of_number(game, number, at)
   if choice.shape == shape {
     rise_is_polynomial(branch, higher, choice, index_for(game, number, at))
     rise_is_polynomial(branch, higher, choice, index_for(game, number, at) + 1)
-    rise_is_polynomial(branch, higher, choice, choice.holdings)
     numbers.step_of_number(game, number, at)
-    unfold branch.is_small(higher)
-    unfold is_branch_for(game, number, at, branch, higher)
   }
 }
 
@@ -249,13 +233,10 @@ proof fn still_leads(before: Offsets, after: Offsets, entrance: Entrance, number
   decreases max(before.game.size() - at, 0)
   claim after.leads(entrance, number, at)
 
-  unfold before.leads(entrance, number, at)
-  unfold after.leads(entrance, number, at)
   if at < before.game.size() {
     link = before.links[entrance.row + kind_at(before.game, number, at)]
     next = Entrance { row: link.next_row, node: before.branches[link.branch].next }
     still_leads(before, after, next, number, at + 1)
-    prove after.guides_to(entrance.node, link.branch, number, at)
   }
 }
 
@@ -274,7 +255,6 @@ proof fn still_are_nodes(before: Offsets, after: Offsets, nodes: [Entrance], at:
 
   claim after.are_nodes(nodes, at, end)
 
-  unfold before.are_nodes(nodes, at, end)
   prove every number in 0..before.game.count() {
     left = left_for(before.game, number, at)
     not (0 <= left < min(end, nodes.size)) or after.leads(nodes[left], number, at)
@@ -282,16 +262,12 @@ proof fn still_are_nodes(before: Offsets, after: Offsets, nodes: [Entrance], at:
     left = left_for(before.game, number, at)
     if 0 <= left < min(end, nodes.size) { still_leads(before, after, nodes[left], number, at) }
   }
-
-  unfold after.are_nodes(nodes, at, end)
 }
 
 proof fn nothing_to_lead(offsets: Offsets, nodes: [Entrance], at: Int, end: Int) {
   require nodes.size == offsets.game.shapes.count, end == 0 or at == offsets.game.size()
 
   claim offsets.are_nodes(nodes, at, end)
-
-  unfold offsets.are_nodes(nodes, at, end)
 }
 
 // Whether a row links each choice to its branch, and on to the node that's next.
@@ -372,8 +348,6 @@ proof fn node_leads(
   claim offsets.leads(entrance, number, at)
 
   (next, first) = (next_nodes[..left + 1], offsets.branches.size - choices.size)
-  unfold offsets.has_node(entrance, choices, first_kind, next)
-  unfold has_choice(game, number, at, choices)
   numbers.step_of_number(game, number, at)
   (own, rest) = (choice_for(game, number, at, choices), 2 * rest_for(game, number, at))
   prove offsets.has_branch(entrance.row, first + own, choices[own], first_kind, next)
@@ -387,7 +361,6 @@ proof fn node_leads(
         or is_branch_for(game, number, at, branch, offsets.higher_ways[branch.higher]))
   } by {
     branch = offsets.branches[b]
-    prove offsets.has_branch(entrance.row, b, choices[b - first], first_kind, next)
     branch_is_in_place(
       game,
       number,
@@ -408,8 +381,6 @@ proof fn node_leads(
   }
 
   unfold offsets.are_nodes(next_nodes, at + 1, game.shapes.count)
-  prove offsets.leads(next_nodes[left_for(game, number, at + 1)], number, at + 1)
-  unfold offsets.leads(entrance, number, at)
 }
 
 // What the loop over a position's nodes needs, once it has made one or had none to make.
@@ -438,18 +409,13 @@ proof fn adding_node(
 
   claim offsets.are_nodes(after, at, left + 1)
 
-  unfold offsets.are_nodes(before, at, left)
   prove every number in 0..game.count() {
     left_for(game, number, at) != left or offsets.leads(after[left], number, at)
   } by {
     if left_for(game, number, at) == left {
-      census.finding_choice(game, number, at, rows)
-      census.rows_rise(game, at, rows)
       node_leads(offsets, after[left], rows[left], next_nodes, number, at)
     }
   }
-
-  unfold offsets.are_nodes(after, at, left + 1)
 }
 
 proof fn first_node_leads(before: Offsets, after: Offsets, nodes: [Entrance]) {
@@ -463,12 +429,6 @@ proof fn first_node_leads(before: Offsets, after: Offsets, nodes: [Entrance]) {
   claim after.is_right()
 
   still_are_nodes(before, after, nodes, 0, game.shapes.count)
-  unfold after.are_nodes(nodes, 0, game.shapes.count)
-  prove every number in 0..game.count() { after.leads(after.first, number, 0) } by {
-    numbers.ends_of_number(game, number)
-  }
-
-  unfold after.is_right()
 }
 
 // The entrance that a number's path comes to at a position.
@@ -498,10 +458,8 @@ proof fn following_number(offsets: Offsets, number: Int, at: Int) {
     and offsets.entrance_for(number, at + 1) == Entrance { row: link.next_row, node: branch.next }
   claim offsets.leads(offsets.entrance_for(number, at + 1), number, at + 1)
 
-  unfold offsets.entrance_for(number, 0)
   if at == 0 { unfold offsets.is_right() } else { following_number(offsets, number, at - 1) }
   unfold offsets.leads(entrance, number, at)
-  unfold offsets.entrance_for(number, at + 1)
 }
 
 // What `split` needs to find a position's branch and index.
@@ -524,14 +482,6 @@ proof fn splitting_number(offsets: Offsets, number: Int, at: Int) {
     and offsets.entrance_for(number, at + 1).node == branch.next
 
   following_number(offsets, number, at)
-  numbers.step_of_number(game, number, at)
-  paths.kind_is_in_range(game, game.deck.group_at(at), shape_for(game, number, at))
-  branch = offsets.branches[found]
-  higher = offsets.higher_ways[branch.higher]
-  unfold is_branch_for(game, number, at, branch, higher)
-  rise_is_small(branch, higher, index)
-  rise_is_small(branch, higher, index + 1)
-  unfold branch.holds(higher, index, rest - branch.offset)
 }
 
 spec fn Offsets.branch_at(self, number: Int, at: Int) -> Int {
@@ -559,9 +509,7 @@ proof fn trying_index(branch: Branch, higher: HigherWays, index: Int, rest: Int,
       and high == low + branch.linear + branch.square * (2 * other + 1)
   }
 
-  rise_is_small(branch, higher, other)
   rise_is_small(branch, higher, other + 1)
   rise_grows(branch, higher, other, other + 1)
   one_index_holds(branch, higher, index, other, rest)
-  one_index_holds(branch, higher, index, other + 1, rest)
 }

@@ -27,21 +27,14 @@ pub proof fn later_bytes_are_kept(
   spec end = (count * width + 7) / 8
   claim after[end..] == before[end..]
 
-  prove slot * width + width <= count * width
   prove every at in end..after.size { after[at] == before[at] } by {
-    prove every k in 0..8 { has_bit(after[at], k) == has_bit(before[at], k) } by {
-      prove bit_at(after, 8 * at + k) == bit_at(before, 8 * at + k)
-    }
-
-    same_byte(after[at], before[at])
+    prove every k in 0..8 { has_bit(after[at], k) == has_bit(before[at], k) }
   }
 }
 
 // A slot's bits settle its value.
 pub proof fn one_value(a: u32, b: u32, bytes: [u8], slot: Int, width: Int) {
   claim if is_slot_value(a, bytes, slot, width) and is_slot_value(b, bytes, slot, width) { a == b }
-
-  same_bits(a, b)
 }
 
 proof fn word_has_bits(bytes: [u8], at: Int) {
@@ -61,14 +54,6 @@ proof fn bytes_have_bits(word: u64) {
   claim every k in 0..64 { has_bit(word, k) == has_bit(byte_of(word, k / 8), k % 8) } by bits
 }
 
-proof fn same_bits(a: u32, b: u32) {
-  claim if every k in 0..32 { has_bit(a, k) == has_bit(b, k) } { a == b } by bits
-}
-
-proof fn same_byte(a: u8, b: u8) {
-  claim if every k in 0..8 { has_bit(a, k) == has_bit(b, k) } { a == b } by bits
-}
-
 // Slots keep their values when later bytes change.
 pub proof fn earlier_slots_are_kept(
   before: [u8],
@@ -81,11 +66,6 @@ pub proof fn earlier_slots_are_kept(
   require values.size * width <= 8 * size, holds_values(before, width, values)
 
   claim holds_values(after, width, values)
-
-  prove every bit in 0..8 * size { bit_at(after, bit) == bit_at(before, bit) }
-  prove every slot in 0..values.size { is_slot_value(values[slot], after, slot, width) } by {
-    prove 0 <= slot * width and slot * width + width <= values.size * width
-  }
 }
 
 // Slots that start at the start of a byte follow on from those before them.
@@ -94,20 +74,6 @@ pub proof fn slots_join(bytes: [u8], size: Int, width: Width, first: [u32], seco
   require holds_values(bytes, width, first), holds_values(bytes[size..], width, second)
 
   claim holds_values(bytes, width, first + second)
-
-  prove every at in 0..second.size { is_slot_value(second[at], bytes, first.size + at, width) } by {
-    prove 0 <= at * width and (first.size + at) * width == 8 * size + at * width
-    prove is_slot_value(second[at], bytes[size..], at, width)
-    prove every k in 0..32 {
-      bit_at(bytes[size..], at * width + k) == bit_at(bytes, (first.size + at) * width + k)
-    }
-  }
-
-  prove every slot in first.size..first.size + second.size {
-    is_slot_value((first + second)[slot], bytes, slot, width)
-  } by {
-    prove is_slot_value(second[slot - first.size], bytes, slot, width)
-  }
 }
 
 // The rest is for `pack`. This is a bit of the values, once they're laid end to end.
@@ -133,9 +99,6 @@ proof fn bits_of_value(width: Width, values: [u32], slot: Int) {
 
   claim every bit in slot * width..slot * width + width {
     packed_bit(width, values, bit) == has_bit(values[slot], bit - slot * width)
-  } by {
-    index_splits(slot, bit - slot * width, width)
-    unfold packed_bit(width, values, bit)
   }
 }
 
@@ -150,31 +113,6 @@ proof fn word_gains_value(word: u64, width: Width, values: [u32], from: Int, slo
   claim word_is_packed(word | moved, width, values, from, slot * width + width)
 
   bits_of_value(width, values, slot)
-  joined_bits(word, values[slot], shift, width)
-}
-
-proof fn joined_bits(word: u64, value: u32, shift: Int, width: Width) {
-  require 0 <= shift <= 64 - width, u64(value) >> width == 0
-
-  claim u64(value).rotate_left(shift) == u64(value) <<% shift by bits
-  claim every k in 0..64 {
-    has_bit(word | (u64(value) <<% shift), k)
-      == (has_bit(word, k) or (shift <= k < shift + width and has_bit(value, k - shift)))
-  } by bits
-}
-
-proof fn word_loses_bytes(word: u64, width: Width, values: [u32], from: Int, to: Int) {
-  require 0 <= from <= to < from + 64, from % 8 == 0, word_is_packed(word, width, values, from, to)
-
-  claim word_is_packed(word >> (to / 8 * 8 - from), width, values, to / 8 * 8, to)
-
-  shifted_bits(word, to / 8 * 8 - from)
-}
-
-proof fn shifted_bits(word: u64, shift: Int) {
-  require 0 <= shift < 64
-
-  claim every k in 0..64 { has_bit(word >> shift, k) == has_bit(word, k + shift) } by bits
 }
 
 proof fn bytes_gain_word(
@@ -193,23 +131,4 @@ proof fn bytes_gain_word(
   claim is_packed(after, width, values, end)
 
   word_has_bits(after, at)
-  prove every bit in 0..8 * at { bit_at(after, bit) == bit_at(before, bit) }
-}
-
-proof fn packed_bytes_hold_values(bytes: [u8], width: Width, values: [u32]) {
-  require is_packed(bytes, width, values, values.size * width)
-  require every value in values { u64(value) >> width == 0 }
-
-  claim every slot in 0..values.size { is_slot_value(values[slot], bytes, slot, width) } by {
-    prove 0 <= slot * width and slot * width + width <= values.size * width
-    bits_of_value(width, values, slot)
-    joined_bits(0, values[slot], 0, width)
-    prove every k in width..32 { not has_bit(values[slot], k) }
-  }
-}
-
-proof fn part_fits(value: u32, all_bits: u32, width: Width) {
-  claim if value & ~all_bits == 0 and u64(all_bits) >> width == 0 {
-    u64(value) >> width == 0
-  } by bits
 }

@@ -38,22 +38,6 @@ spec fn is_grid(places: Places, end: Int, first_size: Int, second_size: Int) -> 
   }
 }
 
-proof fn rows_and_columns_make_grid(
-  places: Places,
-  end: Int,
-  first_size: Int,
-  second_size: Int,
-  columns: Size,
-  size: Size,
-) {
-  require has_columns(places, end, second_size, columns),
-    has_rows(places, end, first_size, columns, size)
-
-  claim is_grid(places, end, first_size, second_size)
-
-  unfold is_grid(places, end, first_size, second_size)
-}
-
 proof fn cells_are_apart(
   places: Places,
   end: Int,
@@ -73,10 +57,6 @@ proof fn cells_are_apart(
   require cell_of(places, first, second) == cell_of(places, pair.first, pair.second)
 
   claim first == pair.first and second == pair.second
-
-  unfold is_grid(places, end, first_size, second_size)
-  prove Int(first).count_ones() <= first_size and Int(second).count_ones() <= second_size
-  prove Int(pair.first).count_ones() <= first_size and Int(pair.second).count_ones() <= second_size
 }
 
 // Whether the grid has the key of each early holding that comes before this shape and index.
@@ -115,8 +95,6 @@ spec fn PairKeys.is_for(self, game: Game) -> Bool {
 
 proof fn no_keys_yet(game: Game, ranks: Int, places: Places, keys: [Key]) {
   claim has_keys_below(game.shapes, ranks, places, keys, 0, 0)
-
-  unfold has_keys_below(game.shapes, ranks, places, keys, 0, 0)
 }
 
 // The lists of group 0 have the early holdings of any suit, since all have as many ranks.
@@ -139,8 +117,6 @@ proof fn early_lists(listed: Holdings, ranks: Int, shape: Int) {
 
   (deck, table) = (listed.game.deck, listed.game.shapes)
   decks.suits_are_grouped(deck)
-  prove deck.group_of(deck.members(0, deck.suits.size)[0]) == 0
-  shapes.digits_after_adding(table, 0, 1, 0)
   holdings.finding_lists(listed, 0, shape)
 }
 
@@ -173,29 +149,22 @@ proof fn adding_key(
 
   early_lists(listed, ranks, shape)
   unfold is_listed(listed.pairs, lists.early_start, lists.early)
-  unfold is_early(table, ranks, shape, index, u64(pair.first), u64(pair.second))
   holdings.pair_tells_key(table, ranks, shape, index, u64(pair.first), u64(pair.second))
-  unfold has_keys_below(table, ranks, places, before, shape, index)
   prove every cell: Cell {
     not cell.is_before(table, ranks, shape, index + 1) or cell.is_in(places, after)
   } by {
     if cell.is_before(table, ranks, shape, index + 1) {
       holdings.pair_tells_key(table, ranks, cell.shape, cell.index, cell.first, cell.second)
       if cell.shape == shape and cell.index == index {
-        unfold is_early(table, ranks, shape, index, cell.first, cell.second)
         holdings.one_pair(
           ranks, lists.early.first, lists.early.second, index, cell.first, cell.second, pair,
         )
       } else if cell_of(places, cell.first, cell.second) == at {
         (first_size, second_size) = (table.rounds[0].size, table.rounds[1].size)
         cells_are_apart(places, 1 << ranks, first_size, second_size, cell.first, cell.second, pair)
-      } else {
-        prove cell.is_in(places, before)
       }
     }
   }
-
-  unfold has_keys_below(table, ranks, places, after, shape, index + 1)
 }
 
 proof fn ending_shape(listed: Holdings, ranks: Int, places: Places, keys: [Key], shape: Int) {
@@ -206,16 +175,7 @@ proof fn ending_shape(listed: Holdings, ranks: Int, places: Places, keys: [Key],
 
   claim has_keys_below(table, ranks, places, keys, shape + 1, 0)
 
-  count = listed.lists[shape].early_count
   early_lists(listed, ranks, shape)
-  prove every cell: Cell {
-    not cell.is_before(table, ranks, shape + 1, 0) or cell.is_before(table, ranks, shape, count)
-  } by {
-    unfold is_early(table, ranks, cell.shape, cell.index, cell.first, cell.second)
-  }
-
-  unfold has_keys_below(table, ranks, places, keys, shape, count)
-  unfold has_keys_below(table, ranks, places, keys, shape + 1, 0)
 }
 
 // Whether two rounds' cards have been moved down, so that this suit's are the lowest.
@@ -241,8 +201,6 @@ proof fn looking_up_pair(tables: FourSuits, hand: [Cards], suit: Int, first: Car
   unfold tables.is_right()
   (held, table) = (holding(game, hand, suit), game.shapes)
   hands.holding_is_valid(game, hand, suit)
-  hands.sets_of_holding(game, hand, suit, 0)
-  hands.sets_of_holding(game, hand, suit, 1)
   dealing.masking_suit(game, hand[0], suit, pairs.suit_0)
   dealing.masking_suit(game, hand[1], suit, pairs.suit_0)
   holdings.early_pair(held, 2)
@@ -259,7 +217,6 @@ proof fn looking_up_pair(tables: FourSuits, hand: [Cards], suit: Int, first: Car
   prove cell.is_before(table, pairs.ranks, table.unit(2), 0)
     and cell.is_in(pairs.places.value, pairs.keys)
   prove game.deck.start(suit + 1) == game.deck.start(suit) + pairs.ranks
-  prove game.deck.start(suit + 1) <= 4 * short_ranks by { cases suit }
   shifts_add(hand[0], game.deck.start(suit), pairs.ranks)
   shifts_add(hand[1], game.deck.start(suit), pairs.ranks)
 }
@@ -268,9 +225,4 @@ proof fn shifts_add(cards: Cards, a: Int, b: Int) {
   require a >= 0, b >= 0, a + b < 64
 
   claim cards >> a >> b == cards >> (a + b)
-
-  sets.bits_of_shift(cards, a)
-  sets.bits_of_shift(cards >> a, b)
-  sets.bits_of_shift(cards, a + b)
-  sets.same_set(cards >> a >> b, cards >> (a + b))
 }

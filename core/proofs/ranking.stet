@@ -90,10 +90,6 @@ proof fn finding_weight(game: Game, row_size: RankCount, group: Int, shape: Int,
   spec kind = game.kind(group, shape)
   claim weight_at(game, row_size, kind * row_size + place)
     == exact_weight(game.shapes, game.deck.group_ranks(group), shape, place)
-
-  index_splits(group, shape, game.shapes.count)
-  index_splits(kind, place, row_size)
-  unfold weight_at(game, row_size, kind * row_size + place)
 }
 
 spec fn is_last_card(shapes: Shapes, ranks: Int, shape: Int, card: LastCard?) -> Bool {
@@ -121,9 +117,6 @@ proof fn finding_last_card(game: Game, group: Int, shape: Int, card: LastCard?) 
 
   claim is_last_card_at(game, game.kind(group, shape), card)
     == is_last_card(game.shapes, game.deck.group_ranks(group), shape, card)
-
-  index_splits(group, shape, game.shapes.count)
-  unfold is_last_card_at(game, game.kind(group, shape), card)
 }
 
 // A suit's key, once the round's cards below this one have been added.
@@ -145,13 +138,6 @@ proof fn starting_keys(ranking: Ranking, hand: [Cards], keys: Keys) {
   require every suit in 0..game.size() { keys[suit] == ranking.suits[suit].empty_key }
 
   claim are_keys_so_far(game, hand, keys, 0, 0)
-
-  prove every suit in 0..game.size() { keys[suit] == key_so_far(game, hand, suit, 0, 0) } by {
-    prove ranking.has_suit(suit)
-    dealing.ends_of_round(game, hand, suit, 0)
-  }
-
-  unfold are_keys_so_far(game, hand, keys, 0, 0)
 }
 
 proof fn ending_round(game: Game, hand: [Cards], round: Int, from: Int, keys: Keys) {
@@ -160,7 +146,6 @@ proof fn ending_round(game: Game, hand: [Cards], round: Int, from: Int, keys: Ke
 
   claim are_keys_so_far(game, hand, keys, round + 1, 0)
 
-  unfold are_keys_so_far(game, hand, keys, round, from)
   dealing.next_card(game, hand, round, 0, from)
   prove every suit in 0..game.size() {
     keys[suit] == key_so_far(game, hand, suit, round + 1, 0)
@@ -168,15 +153,12 @@ proof fn ending_round(game: Game, hand: [Cards], round: Int, from: Int, keys: Ke
     dealing.ends_of_round(game, hand, suit, round)
     dealing.ends_of_round(game, hand, suit, round + 1)
   }
-
-  unfold are_keys_so_far(game, hand, keys, round + 1, 0)
 }
 
 proof fn ending_keys(game: Game, hand: [Cards], keys: Keys) {
   require are_keys_so_far(game, hand, keys, hand.size, 0)
 
   claim every suit in 0..game.size() { keys[suit] == key_in(game, hand, suit) } by {
-    unfold are_keys_so_far(game, hand, keys, hand.size, 0)
     dealing.ends_of_round(game, hand, suit, hand.size)
   }
 }
@@ -202,7 +184,6 @@ proof fn looking_up_set(ranking: Ranking, hand: [Cards], suit: Int) {
   }
 
   prove ranking.has_suit(suit)
-  unfold is_short_set(facts.short_set, game.deck.ranks(suit))
   dealing.masking_suit(game, hand[0], suit, facts.short_set)
   dealing.first_round(game, hand, suit, short_ranks)
   dealing.ends_of_round(game, hand, suit, 1)
@@ -222,7 +203,6 @@ proof fn weighing_card(ranking: Ranking, hand: [Cards], round: Int, card: Int, k
 
   dealing.adding_card(game, hand, round, card)
   prove ranking.has_card(card) and ranking.has_suit(suit)
-  prove is_span(ranking.lower[card], game.deck.start(suit), card)
   dealing.counting_place(game, hand, round, card, ranking.lower[card])
   hands.values_are_exact(game, hand, suit)
   decks.suits_are_grouped(game.deck)
@@ -253,12 +233,9 @@ proof fn finding_next_weight(
   claim ranking.rounds == game.shapes.rounds
 
   unfold ranking.is_right()
-  unfold are_keys_so_far(game, hand, keys, round, from)
   dealing.next_card(game, hand, round, left, from)
   dealing.adding_card(game, hand, round, card)
-  prove ranking.has_card(card)
   weighing_card(ranking, hand, round, card, key)
-  prove ranking.weights[at] == weight_at(game, ranking.row_size, at)
 }
 
 proof fn weighing_next_card(
@@ -286,13 +263,11 @@ proof fn weighing_next_card(
   claim is_left(left & (left - 1), hand[round], card + 1)
   claim are_keys_so_far(game, hand, after, round, card + 1)
 
-  unfold are_keys_so_far(game, hand, before, round, from)
   dealing.next_card(game, hand, round, left, from)
   dealing.adding_card(game, hand, round, card)
   prove ranking.has_card(card)
   weighing_card(ranking, hand, round, card, before[suit])
   prove ranking.weights[at] == weight_at(game, ranking.row_size, at)
-  unfold are_keys_so_far(game, hand, after, round, card + 1)
 }
 
 proof fn moving_lowest_suit(
@@ -316,16 +291,11 @@ proof fn moving_lowest_suit(
   claim left & ~numbered.cards < left
 
   card = left.trailing_zeros()
-  sets.lowest_bit(left)
-  prove card < deck.start(deck.suits.size) by { unfold is_moving(deck, swap, cards, left, dealt) }
   suit = deck.suit_of(card)
-  unfold ranking.is_right()
   prove ranking.has_card(card) and ranking.has_suit(suit) and ranking.has_suit(swap[suit])
-  unfold are_card_facts(deck, card, ranking.lower[card], ranking.higher[card], numbered)
   prove (order >> numbered.order_shift) % max_suits == tag_at(order, deck.position_of(suit))
   moving.moving_suit(deck, swap, cards, left, dealt, suit, numbered.cards)
   prove has_bit(numbered.cards, card)
-  sets.dropping_bits(left, numbered.cards, card)
 }
 
 proof fn starting_hand(ranking: Ranking, number: Int, places: [Cards]) {
@@ -337,7 +307,6 @@ proof fn starting_hand(ranking: Ranking, number: Int, places: [Cards]) {
   claim is_hand(game, hand) and is_written(game.deck, hand, places, 0, 64 * hand.size)
   claim places.size == hand.size
 
-  unfold ranking.is_right()
   undealing.number_has_hand(game, number)
   writing.nothing_is_written(game, hand, places)
 }
@@ -374,12 +343,10 @@ proof fn starting_suit(ranking: Ranking, number: Int, at: Int) {
   )
   claim ranking.last_cards.size == game.kind_count()
 
-  unfold ranking.is_right()
   held = holding(game, hand, game.deck.suit_at(at))
   undealing.suit_of_number(game, number, at)
   numbers.step_of_number(game, number, at)
   suits.ends_of_round(held, hand.size)
-  paths.kind_is_in_range(game, game.deck.group_at(at), held.shape())
 }
 
 spec fn last_place(game: Game, hand: [Cards], at: Int, end: Int) -> Int {
@@ -412,29 +379,10 @@ proof fn row_has_heaviest(ranking: Ranking, group: Int, shape: Int, index: Int, 
   claim 0 <= kind * size and kind * size + size <= ranking.weights.size
   claim is_heaviest(ranking.weights[kind * size..][..size], index, place, rest)
 
-  unfold ranking.is_right()
-  paths.kind_is_in_range(game, group, shape)
-  prove (kind + 1) * size <= game.kind_count() * size
   row = ranking.weights[kind * size..][..size]
   prove every other in 0..size { row[other] == exact_weight(game.shapes, ranks, shape, other) } by {
     finding_weight(game, size, group, shape, other)
-    prove ranking.weights[kind * size + other] == weight_at(game, size, kind * size + other)
   }
-
-  prove row[0] == exact_key(last_unit(game.shapes, shape), 0, 0)
-  prove row[place] == exact_key(last_unit(game.shapes, shape), index - rest, 0)
-}
-
-proof fn step_finds_place(step: Int, place: Int, index: Int) {
-  require place >= 0, step * place <= index < step * (place + 1), 0 <= index < max_count
-
-  claim as_count(step) > 0
-    and index / as_count(step) == place
-    and place * as_count(step) == step * place
-
-  prove step > 0 and (place == 0 or step <= step * place)
-
-  division_is_unique(index, as_count(step), place, index - step * place)
 }
 
 // All that the loop over a suit's cards needs, on each pass and once it ends.
@@ -475,7 +423,6 @@ proof fn finding_place(ranking: Ranking, hand: [Cards], at: Int, end: Int, kind:
   (group, shape, round, rank) = (game.deck.group_at(at), shape_by(held, end), turn / 64, turn % 64)
   if turn < 0 {
     suits.ends_of_round(held, 0)
-    shapes.no_cards(game.shapes, 0)
     finding_last_card(game, group, 0, ranking.last_cards[kind])
   } else {
     writing.after_turn(held, turn)
@@ -483,10 +430,6 @@ proof fn finding_place(ranking: Ranking, hand: [Cards], at: Int, end: Int, kind:
     suits.heaviest_card(held, round, rank)
     finding_last_card(game, group, shape, ranking.last_cards[kind])
     row_has_heaviest(ranking, group, shape, index, place)
-    paths.kind_is_in_range(game, group, shape_by(held, turn))
-    if game.shapes.rounds[round].digit(shape) == 1 {
-      step_finds_place(card_weight(game.shapes, held.ranks, shape, 1), place, index)
-    }
   }
 }
 
@@ -496,16 +439,4 @@ proof fn finding_higher(ranking: Ranking, card: Int) {
   spec deck = ranking.game.deck
   claim card >= deck.start(deck.suits.size)
     or is_span(ranking.higher[card], card, deck.end(deck.suit_of(card)))
-
-  if card < deck.start(deck.suits.size) {
-    unfold ranking.is_right()
-    prove ranking.has_card(card)
-    unfold are_card_facts(
-      deck,
-      card,
-      ranking.lower[card],
-      ranking.higher[card],
-      ranking.numbered_suits[card],
-    )
-  }
 }

@@ -78,18 +78,6 @@ proof fn search_finds(tables: Segments, node: Node, found: Int, rest: Int) {
     is_found(tables.segments, tables.guides[node.guide], found, rest)
 
   claim tables.segment_for(node, rest) == found
-
-  search_stops(tables.segments, tables.guides[node.guide], found, rest)
-  unfold tables.segment_for(node, rest)
-}
-
-proof fn search_stops(segments: [Segment], from: Int, found: Int, rest: Int) {
-  require is_found(segments, from, found, rest)
-
-  decreases found - from
-  claim search(segments, from, rest) == found
-
-  if from < found { search_stops(segments, from + 1, found, rest) }
 }
 
 // After the last level there's a suit with no late cards, or else no suit.
@@ -134,15 +122,7 @@ proof fn multiplying_divides(ways: Int, reciprocal: u64, index: Int, later: Int,
 
   (whole, product) = (ways * reciprocal, (index * ways + later + 1) * reciprocal)
   prove (1 << 64) - ways <= whole < 1 << 64
-  prove index * ways * ways <= holdings * ways * ways
-  prove index * ways <= reciprocal by {
-    if index * ways > reciprocal { prove index * ways * ways >= (reciprocal + 1) * ways }
-  }
-
-  prove product == index * whole + (later + 1) * reciprocal
-  prove reciprocal <= (later + 1) * reciprocal <= whole
-  prove index * ((1 << 64) - ways) <= index * whole <= index * (1 << 64)
-  prove index * (1 << 64) <= product < (index + 1) * (1 << 64)
+  prove index * ways <= reciprocal
 }
 
 spec fn Cutting.is_even(self) -> Bool {
@@ -210,13 +190,9 @@ proof fn piece_is_in_place(
   claim next_of(segment) == next_of(cutting.blank)
 
   (index, first) = (index_for(game, number, at), piece * cutting.step)
-  unfold is_in_place(game, number, at, choice)
-  unfold cutting.gives(piece, segment, listed.pairs)
   numbers.share_of_number(game, number, at)
-  prove 0 <= first <= choice.holdings
   census.starts_grow(choice, first, choice.holdings)
   if choice.shape == shape {
-    prove (first <= index) == (piece <= own)
     if first <= index {
       census.starts_grow(choice, first, index)
     } else {
@@ -232,12 +208,7 @@ proof fn own_piece_is_cut(listed: Holdings, number: Int, at: Int, cutting: Cutti
 
   claim 0 <= index_for(game, number, at) / cutting.step < choice.holdings / cutting.step
 
-  unfold is_in_place(game, number, at, choice)
   holdings.lists_of_number(listed, number, at)
-  if cutting.step > 1 {
-    index_splits(cutting.lists.late_count, 0, cutting.step)
-    prove index_for(game, number, at) / cutting.step < cutting.lists.late_count
-  }
 }
 
 proof fn own_piece_has_cards(
@@ -256,31 +227,19 @@ proof fn own_piece_has_cards(
 
   (index, later) = (index_for(game, number, at), rest_for(game, number, at + 1))
   (piece, count) = (index / cutting.step, cutting.lists.early_count)
-  unfold is_in_place(game, number, at, choice)
-  unfold cutting.gives(piece, segment, listed.pairs)
   holdings.lists_of_number(listed, number, at)
   numbers.step_of_number(game, number, at)
   prove 0 <= piece * cutting.step <= index
   holdings.size_of_holding(listed, game.deck.group_at(at), choice.shape, piece * cutting.step)
-  rest = rest_for(game, number, at) - segment.start
-  if segment.ways == 0 {
-    prove piece * cutting.step == index
-      and rest == later
-      and quotient(rest, segment.reciprocal) == 0
-  } else {
+  if segment.ways == 0 {} else {
     index_splits(piece, 0, count)
     prove index == piece * count + index % count and piece * count >= 0
     prove choice.start(index) == choice.offset + index * segment.ways
-        and choice.start(index + 1) == choice.offset + (index + 1) * segment.ways
-        and segment.start == choice.offset + piece * count * segment.ways by {
-      unfold choice.is_line()
-    }
+      and choice.start(index + 1) == choice.offset + (index + 1) * segment.ways
+      and segment.start == choice.offset + piece * count * segment.ways
 
-    prove rest == index % count * segment.ways + later and later < segment.ways
     multiplying_divides(segment.ways, segment.reciprocal, index % count, later, count)
   }
-
-  unfold is_segment_for(game, number, at, segment, listed.pairs)
 }
 
 // Whether a number is past all of a node's segments so far, or else has its own among them.
@@ -345,19 +304,10 @@ proof fn placing_number(
     piece_is_in_place(listed, number, at, cutting, i - before.size, after[i])
   }
 
-  unfold is_placed(game, number, at, before, pairs, next, shape >= cut)
   if shape == cut {
     own_piece_is_cut(listed, number, at, cutting)
     own_piece_has_cards(listed, number, at, cutting, after[own])
-    prove is_own(game, number, at, after, pairs, next, own)
-  } else if shape < cut {
-    prove every i in 0..before.size {
-      not is_own(game, number, at, before, pairs, next, i)
-        or is_own(game, number, at, after, pairs, next, i)
-    }
-  }
-
-  unfold is_placed(game, number, at, after, pairs, next, shape > cut)
+  } else if shape < cut {}
 }
 
 // The node that's being made.
@@ -401,18 +351,6 @@ proof fn Site.starts(self, segments: [Segment]) {
   require @is_sound(), segments.size == 0
 
   claim @has_cut(segments, 0)
-
-  game = @listed.game
-  prove every number in 0..game.count() {
-    left_for(game, number, @at) != @left
-      or (choice_for(game, number, @at, @choices) >= 0
-        and is_placed(game, number, @at, segments, @listed.pairs, @next_for(number), true))
-  } by {
-    unfold has_choice(game, number, @at, @choices)
-    unfold is_placed(game, number, @at, segments, @listed.pairs, @next_for(number), true)
-  }
-
-  unfold @has_cut(segments, 0)
 }
 
 proof fn Site.cuts(self, done: Int, cutting: Cutting, before: [Segment], after: [Segment]) {
@@ -426,23 +364,15 @@ proof fn Site.cuts(self, done: Int, cutting: Cutting, before: [Segment], after: 
 
   claim @has_cut(after, done + 1)
 
-  unfold @has_cut(before, done)
   prove every number in 0..game.count() {
     is_past = choice_for(game, number, @at, @choices) >= done + 1
     left_for(game, number, @at) != @left
       or is_placed(game, number, @at, after, @listed.pairs, @next_for(number), is_past)
   } by {
     if left_for(game, number, @at) == @left {
-      unfold has_choice(game, number, @at, @choices)
-      numbers.step_of_number(game, number, @at)
-      own = choice_for(game, number, @at, @choices)
-      prove (own >= done) == (shape_for(game, number, @at) >= shape)
-      prove (own > done) == (shape_for(game, number, @at) > shape)
       placing_number(@listed, number, @at, cutting, before, after, @next_for(number))
     }
   }
-
-  unfold @has_cut(after, done + 1)
 }
 
 // Building only adds to the tables.
@@ -476,14 +406,11 @@ proof fn still_leads(before: Segments, after: Segments, node: Node, number: Int,
   decreases max(before.levels - at, 0)
   claim after.leads(node, number, at)
 
-  unfold before.leads(node, number, at)
   if at < before.levels {
     found = before.segment_for(node, rest_for(before.game, number, at))
     search_finds(after, node, found, rest_for(before.game, number, at))
     still_leads(before, after, next_of(before.segments[found]), number, at + 1)
   }
-
-  unfold after.leads(node, number, at)
 }
 
 // Whether a position's nodes lead each number on, if the shape that it has left is below `end`.
@@ -501,7 +428,6 @@ proof fn still_are_nodes(before: Segments, after: Segments, nodes: [Node], at: I
 
   claim after.are_nodes(nodes, at, end)
 
-  unfold before.are_nodes(nodes, at, end)
   prove every number in 0..before.game.count() {
     left = left_for(before.game, number, at)
     not (0 <= left < min(end, nodes.size)) or after.leads(nodes[left], number, at)
@@ -509,8 +435,6 @@ proof fn still_are_nodes(before: Segments, after: Segments, nodes: [Node], at: I
     left = left_for(before.game, number, at)
     if 0 <= left < min(end, nodes.size) { still_leads(before, after, nodes[left], number, at) }
   }
-
-  unfold after.are_nodes(nodes, at, end)
 }
 
 spec fn Segments.is_node(self, node: Node, at: Int, left: Int) -> Bool {
@@ -552,13 +476,9 @@ proof fn node_leads(tables: Segments, site: Site, node: Node, first: Int, number
 
   (segments, rest, next) =
     (tables.segments[first..end], rest_for(game, number, at), site.next_for(number))
-  unfold site.has_cut(segments, site.choices.size)
-  unfold has_choice(game, number, at, site.choices)
   numbers.step_of_number(game, number, at)
-  numbers.share_of_number(game, number, at)
   prove rest < tables.segments[end].start by {
     choice = site.choices[site.choices.size - 1]
-    prove choice.shape >= site.choices[choice_for(game, number, at, site.choices)].shape
     unfold is_in_place(game, number, at, choice)
   }
 
@@ -602,15 +522,6 @@ proof fn adding_node(
   require rows[left].is_empty() or tables.is_node(after[left], at, left)
 
   claim tables.are_nodes(after, at, left + 1)
-
-  unfold tables.are_nodes(before, at, left)
-  prove every number in 0..game.count() {
-    left_for(game, number, at) != left or rows[left].size > 0
-  } by {
-    census.finding_choice(game, number, at, rows)
-  }
-
-  unfold tables.are_nodes(after, at, left + 1)
 }
 
 spec fn has_no_late_cards(table: Shapes, rows: [List<Choice>]) -> Bool {
@@ -646,22 +557,14 @@ proof fn last_nodes_lead(tables: Segments, listed: Holdings, rows: [List<Choice>
     (left, rest) = (left_for(game, number, at), rest_for(game, number, at))
     if 0 <= left < nodes.size {
       numbers.ends_of_number(game, number)
-      numbers.step_of_number(game, number, last)
       if at == last {
         census.finding_choice(game, number, at, rows)
-        unfold has_choice(game, number, at, rows[left])
-        prove rows[left][choice_for(game, number, at, rows[left])].shape == left
         holdings.early_list_of_number(listed, number, at)
       } else {
         holdings.list_of_nothing(listed, game.deck.group_at(last))
       }
-
-      unfold is_last_pair(game, number, at, tables.pairs, nodes[left].guide + rest)
-      unfold tables.leads(nodes[left], number, at)
     }
   }
-
-  unfold tables.are_nodes(nodes, at, nodes.size)
 }
 
 proof fn first_node_leads(before: Segments, after: Segments, nodes: [Node]) {
@@ -675,10 +578,4 @@ proof fn first_node_leads(before: Segments, after: Segments, nodes: [Node]) {
   claim after.is_right()
 
   still_are_nodes(before, after, nodes, 0, nodes.size)
-  unfold after.are_nodes(nodes, 0, nodes.size)
-  prove every number in 0..game.count() { after.leads(after.first, number, 0) } by {
-    numbers.ends_of_number(game, number)
-  }
-
-  unfold after.is_right()
 }

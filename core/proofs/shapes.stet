@@ -19,20 +19,13 @@ proof fn units_divide(shapes: Shapes, low: Int, high: Int) {
   claim shapes.unit(high) == shapes.unit(low) * shapes.ratio(low, high)
   claim shapes.unit(high) >= shapes.unit(low)
 
-  if low < high {
-    units_divide(shapes, low, high - 1)
-    prove shapes.unit(high) == shapes.unit(high - 1) * (shapes.rounds[high - 1].size + 1)
-  }
+  if low < high { units_divide(shapes, low, high - 1) }
 }
 
 proof fn digit_is(round: Round, low: Int, digit: Int, high: Int) {
   require 0 <= low < round.unit, 0 <= digit <= round.size, high >= 0
 
   claim round.digit(low + (digit + high * (round.size + 1)) * round.unit) == digit
-
-  index_splits(high, digit, round.size + 1)
-  index_splits(digit + high * (round.size + 1), low, round.unit)
-  unfold round.digit(low + (digit + high * (round.size + 1)) * round.unit)
 }
 
 // A shape's digit is what its remainder gains from one unit to the next.
@@ -42,14 +35,6 @@ pub proof fn digit_of_remainder(shapes: Shapes, shape: Int, at: Int) {
   spec round = shapes.rounds[at]
   claim 0 <= round.digit(shape) <= round.size
   claim shape % shapes.unit(at + 1) == shape % round.unit + round.digit(shape) * round.unit
-
-  unfold round.digit(shape)
-  digit = shape / round.unit % (round.size + 1)
-  prove digit * round.unit <= round.size * round.unit
-  prove shapes.unit(at + 1) == round.unit * (round.size + 1)
-  high = shape / round.unit / (round.size + 1)
-  prove shape / round.unit == high * (round.size + 1) + digit
-  division_is_unique(shape, shapes.unit(at + 1), high, shape % round.unit + digit * round.unit)
 }
 
 // What happens when a shape of the earlier rounds gains some cards from this one.
@@ -66,14 +51,7 @@ pub proof fn digits_after_adding(shapes: Shapes, low: Int, at: Int, cards: Int) 
 
   claim every i in at + 1..shapes.rounds.size { shapes.rounds[i].digit(shape) == 0 } by {
     units_divide(shapes, at + 1, i)
-    digit_is(shapes.rounds[i], shape, 0, 0)
   }
-
-  prove shapes.unit(at + 1) == shapes.unit(at) * (shapes.rounds[at].size + 1)
-  prove cards * shapes.unit(at) <= shapes.rounds[at].size * shapes.unit(at)
-  units_divide(shapes, at + 1, shapes.rounds.size)
-  index_splits(cards, low, shapes.unit(at))
-  digit_is(shapes.rounds[at], low, cards, 0)
 }
 
 proof fn multiple_keeps_digit(shapes: Shapes, low: Int, at: Int, cards: Int, i: Int) {
@@ -83,14 +61,8 @@ proof fn multiple_keeps_digit(shapes: Shapes, low: Int, at: Int, cards: Int, i: 
   claim round.digit(low + cards * shapes.unit(at)) == round.digit(low)
 
   units_divide(shapes, i + 1, at)
-  prove shapes.unit(i + 1) == round.unit * (round.size + 1)
-  unfold round.digit(low)
   (digit, high) = (low / round.unit % (round.size + 1), low / round.unit / (round.size + 1))
-  prove low / round.unit == digit + high * (round.size + 1)
   more = cards * shapes.ratio(i + 1, at)
-  prove cards * shapes.unit(at) == more * (round.size + 1) * round.unit
-  prove low + cards * shapes.unit(at)
-    == low % round.unit + (digit + (high + more) * (round.size + 1)) * round.unit
   digit_is(round, low % round.unit, digit, high + more)
 }
 
@@ -105,7 +77,6 @@ pub proof fn ways_after_adding(shapes: Shapes, low: Int, at: Int, cards: Int, ra
   claim if cards > 0 { shapes.last_digit(shape) == at }
 
   digits_after_adding(shapes, low, at, cards)
-  digits_after_adding(shapes, low, at, 0)
   same_digits(shapes, shape, low, ranks, at)
   empty_rounds(shapes, low, ranks, at, shapes.rounds.size)
   empty_rounds(shapes, shape, ranks, at + 1, shapes.rounds.size)
@@ -116,8 +87,6 @@ pub proof fn no_cards(shapes: Shapes, ranks: Int) {
 
   claim shapes.cards_in(0) == 0 and shapes.ways_to_hold(0, ranks) == 1
   claim every round in shapes.rounds { round.digit(0) == 0 }
-
-  prove every round in shapes.rounds { round.digit(0) == 0 } by { digit_is(round, 0, 0, 0) }
 
   empty_rounds(shapes, 0, ranks, 0, shapes.rounds.size)
 }
@@ -140,11 +109,7 @@ proof fn empty_rounds(shapes: Shapes, shape: Int, ranks: Int, from: Int, to: Int
   claim shapes.cards_before(shape, to) == shapes.cards_before(shape, from)
   claim shapes.ways_before(shape, ranks, to) == shapes.ways_before(shape, ranks, from)
 
-  if from < to {
-    empty_rounds(shapes, shape, ranks, from, to - 1)
-    prove shapes.cards_before(shape, to - 1) <= ranks
-      or shapes.ways_before(shape, ranks, to - 1) == 0
-  }
+  if from < to { empty_rounds(shapes, shape, ranks, from, to - 1) }
 }
 
 // Shapes subtract digit by digit.
@@ -156,9 +121,7 @@ pub proof fn digits_subtract(shapes: Shapes, shape: Int, part: Int) {
     round.digit(shape - part) == round.digit(shape) - round.digit(part)
   }
 
-  unfold shapes.contains(shape, part)
   remainders_subtract(shapes, shape, part, shapes.rounds.size)
-  prove shape % shapes.count == shape and part % shapes.count == part
 }
 
 proof fn remainders_subtract(shapes: Shapes, shape: Int, part: Int, end: Int) {
@@ -178,7 +141,6 @@ proof fn remainders_subtract(shapes: Shapes, shape: Int, part: Int, end: Int) {
     digit_of_remainder(shapes, part, end - 1)
     (low, cards) = (shape % round.unit - part % round.unit, round.digit(shape) - round.digit(part))
     digits_after_adding(shapes, low, end - 1, cards)
-    prove rest == low + cards * shapes.unit(end - 1)
   }
 }
 
@@ -197,9 +159,7 @@ pub proof fn extreme_digits(shapes: Shapes, shape: Int, end: Int) {
   if end > 0 {
     round = shapes.rounds[end - 1]
     extreme_digits(shapes, shape, end - 1)
-    digit_of_remainder(shapes, shape, end - 1)
     digits_after_adding(shapes, round.unit - 1, end - 1, round.size)
-    prove shapes.unit(end) - 1 == round.unit - 1 + round.size * shapes.unit(end - 1)
   }
 }
 
@@ -209,7 +169,6 @@ pub proof fn one_table_of_shapes(a: Shapes, b: Shapes, sizes: [Size]) {
   claim a == b
 
   prove every at in 0..sizes.size + 1 { a.unit(at) == b.unit(at) }
-  prove a.rounds == b.rounds and a.unit(sizes.size) == b.unit(sizes.size)
 }
 
 proof fn more_rounds_have_more_shapes(sizes: [Size], low: Int, high: Int) {

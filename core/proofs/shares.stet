@@ -43,26 +43,10 @@ spec fn is_made_from(branch: Branch, starts: [Count], choice: Choice) -> Bool {
   }
 }
 
-proof fn starts_are_kept(before: [Count], after: [Count]) {
-  require starts_with(after, before)
-
-  claim every branch: Branch {
-    every choice: Choice {
-      not is_made_from(branch, before, choice) or is_made_from(branch, after, choice)
-    }
-  } by {
-    unfold is_made_from(branch, before, choice)
-    unfold is_made_from(branch, after, choice)
-  }
-}
-
 proof fn branch_has_shares(branch: Branch, starts: [Count], choice: Choice, index: Int) {
   require is_made_from(branch, starts, choice), 0 <= index < choice.holdings
 
   claim has_share(branch, starts, index, choice.start(index))
-
-  unfold is_made_from(branch, starts, choice)
-  unfold choice.is_line()
 }
 
 spec fn Shares.extends(self, other: Shares) -> Bool {
@@ -77,8 +61,6 @@ proof fn still_leads(before: Shares, after: Shares, row: Int, number: Int, at: I
   decreases max(3 - at, 0)
   claim after.leads(row, number, at)
 
-  unfold before.leads(row, number, at)
-  unfold after.leads(row, number, at)
   if at < 3 {
     branch = before.branches[row + kind_at(before.game, number, at)]
     still_leads(before, after, branch.next_row, number, at + 1)
@@ -100,7 +82,6 @@ proof fn still_are_rows(before: Shares, after: Shares, rows: [i32], at: Int, end
 
   claim after.are_rows(rows, at, end)
 
-  unfold before.are_rows(rows, at, end)
   prove every number in 0..before.game.count() {
     left = left_for(before.game, number, at)
     not (0 <= left < min(end, rows.size)) or after.leads(rows[left], number, at)
@@ -108,16 +89,6 @@ proof fn still_are_rows(before: Shares, after: Shares, rows: [i32], at: Int, end
     left = left_for(before.game, number, at)
     if 0 <= left < min(end, rows.size) { still_leads(before, after, rows[left], number, at) }
   }
-
-  unfold after.are_rows(rows, at, end)
-}
-
-proof fn nothing_to_lead(shares: Shares, rows: [i32], at: Int, end: Int) {
-  require end == 0 or at == 3
-
-  claim shares.are_rows(rows, at, end)
-
-  unfold shares.are_rows(rows, at, end)
 }
 
 spec fn Shares.has_branch(self, shape_0: Int, choice: Choice, next: [i32]) -> Bool {
@@ -150,17 +121,11 @@ proof fn row_leads(
 
   claim shares.leads(row, number, at)
 
-  unfold shares.has_row(row, choices, first_kind, next_rows[..left + 1])
   unfold has_choice(game, number, at, choices)
   numbers.step_of_number(game, number, at)
   choice = choices[choice_for(game, number, at, choices)]
-  unfold is_in_place(game, number, at, choice)
-  prove shares.has_branch(row + first_kind, choice, next_rows[..left + 1])
   branch = shares.branches[row + first_kind + choice.shape]
   branch_has_shares(branch, shares.starts, choice, index_for(game, number, at))
-  unfold shares.are_rows(next_rows, at + 1, game.shapes.count)
-  prove shares.leads(next_rows[left_for(game, number, at + 1)], number, at + 1)
-  unfold shares.leads(row, number, at)
 }
 
 // What the loop over a position's rows needs, once it has made one or had none to make.
@@ -186,17 +151,13 @@ proof fn adding_node(
 
   claim shares.are_rows(after, at, left + 1)
 
-  unfold shares.are_rows(before, at, left)
   prove every number in 0..game.count() {
     left_for(game, number, at) != left or shares.leads(after[left], number, at)
   } by {
     if left_for(game, number, at) == left {
-      census.finding_choice(game, number, at, choices)
       row_leads(shares, after[left], choices[left], next_rows, number, at)
     }
   }
-
-  unfold shares.are_rows(after, at, left + 1)
 }
 
 proof fn first_row_leads(before: Shares, after: Shares, rows: [i32]) {
@@ -210,12 +171,6 @@ proof fn first_row_leads(before: Shares, after: Shares, rows: [i32]) {
   claim after.is_right()
 
   still_are_rows(before, after, rows, 0, game.shapes.count)
-  unfold after.are_rows(rows, 0, game.shapes.count)
-  prove every number in 0..game.count() { after.leads(after.first_row, number, 0) } by {
-    numbers.ends_of_number(game, number)
-  }
-
-  unfold after.is_right()
 }
 
 proof fn starting_number(tables: FourSuits, number: Int) {
@@ -226,7 +181,5 @@ proof fn starting_number(tables: FourSuits, number: Int) {
   claim rest_for(tables.game, number, 0) == number
   claim rest_for(tables.game, number, 3) == index_for(tables.game, number, 3)
 
-  unfold tables.is_right()
-  unfold tables.shares.is_right()
   numbers.ends_of_number(tables.game, number)
 }

@@ -74,10 +74,8 @@ proof fn last_run_has_hands(tables: Segments, stem: Stem, node: Node, first: Int
   require every at, early in run.earlies { tables.pairs.get(node.guide + at) == early }
 
   claim every at, early in run.earlies { run.has(game, first + at, early) } by {
-    unfold tables.are_under(stem, node, first, run.earlies.size)
     unfold tables.is_under(stem, node, first + at, at)
     adding_last_pair(tables, node, first + at)
-    unfold run.has(game, first + at, early)
   }
 }
 
@@ -96,9 +94,7 @@ proof fn starting_walk(tables: Segments, stem: Stem, node: Node, first: Int, cou
     tables.guides.get(node.guide) is some(at) and tables.has_walked(node, at, 0)
   }
 
-  unfold tables.are_under(stem, node, first, count)
   unfold tables.is_under(stem, node, first, 0)
-  unfold tables.leads(node, first, tables.levels - stem.levels_left)
 }
 
 // Whether a number is this far into a segment, and has the stem's cards.
@@ -138,16 +134,6 @@ proof fn entering_segment(
   claim tables.are_in(stem, segment, first + done, size)
 
   unfold tables.are_under(stem, node, first, count)
-  prove every number in first + done..first + done + size {
-    tables.is_in(stem, segment, number, number - first - done)
-  } by {
-    unfold tables.is_under(stem, node, number, number - first)
-    unfold tables.leads(node, number, tables.levels - stem.levels_left)
-    search_finds(tables, node, at, number - first)
-    unfold tables.is_in(stem, segment, number, number - first - done)
-  }
-
-  unfold tables.are_in(stem, segment, first + done, size)
 }
 
 spec fn cards_after(stem: Stem, segment: Segment, pairs: [Pair]) -> Int {
@@ -169,10 +155,8 @@ proof fn counting_cards_left(
   claim cards_after(stem, segment, tables.pairs)
     == cards_in_rounds(game.shapes, left_for(game, number, at + 1))
 
-  unfold tables.is_in(stem, segment, number, rest)
   unfold is_segment_for(game, number, at, segment, tables.pairs)
   numbers.step_of_number(game, number, at)
-  numbers.share_of_number(game, number, at)
   shapes.digits_subtract(game.shapes, left_for(game, number, at), shape_for(game, number, at))
 }
 
@@ -186,16 +170,20 @@ proof fn nothing_is_left(game: Game, number: Int, at: Int) {
     part_for(game, number, round, game.size()) == part_for(game, number, round, at)
   }
 
-  numbers.ends_of_number(game, number)
   if at < game.size() {
     held = held_at(game, number, at)
     numbers.step_of_number(game, number, at)
-    numbers.share_of_number(game, number, at)
     nothing_is_left(game, number, at + 1)
     shapes.no_cards(game.shapes, game.deck.group_ranks(game.deck.group_at(at)))
     paths.ends_of_group(game, at, 0, 0)
     undealing.suit_of_number(game, number, at)
-    prove every round in 0..4 { held.set(round) == 0 } by { holdings.empty_round(held, round) }
+
+    // An empty shape has no cards, so this suit leaves each round's part as it was.
+    prove every round in 0..4 {
+      part_for(game, number, round, at + 1) == part_for(game, number, round, at)
+    } by {
+      holdings.empty_round(held, round)
+    }
   }
 }
 
@@ -216,8 +204,6 @@ proof fn has_no_later_cards(
   claim rest == quotient(rest, segment.reciprocal) * segment.ways
 
   counting_cards_left(tables, stem, segment, number, rest)
-  unfold tables.is_in(stem, segment, number, rest)
-  unfold is_segment_for(game, number, at, segment, tables.pairs)
   numbers.step_of_number(game, number, at)
   holdings.no_cards_in_rounds(game.shapes, left_for(game, number, at + 1))
   nothing_is_left(game, number, at + 1)
@@ -244,7 +230,6 @@ proof fn short_run_has_hands(tables: Segments, stem: Stem, segment: Segment, fir
 
     prove quotient(at, segment.reciprocal) == at
     nothing_is_left(game, number, level + 1)
-    prove segment.late.first == 0 and segment.late.second == 0
     holdings.no_late_places(held, 2)
     holdings.no_late_places(held, 3)
     prove every round, cards in hand_for(game, number) {
@@ -255,8 +240,6 @@ proof fn short_run_has_hands(tables: Segments, stem: Stem, segment: Segment, fir
 
     unfold run.has(game, number, early)
   }
-
-  unfold tables.are_in(stem, segment, first, run.earlies.size)
 }
 
 // Whether a stem's cards have been joined by one of a segment's holdings.
@@ -303,7 +286,6 @@ proof fn is_under_next(
   whole = index * segment.ways + rest
   counting_cards_left(tables, stem, segment, number, whole)
   unfold tables.is_in(stem, segment, number, whole)
-  unfold is_segment_for(game, number, at, segment, tables.pairs)
   one_quotient(
     segment.ways,
     index,
@@ -320,7 +302,6 @@ proof fn is_under_next(
     number,
     at,
   )
-  unfold tables.is_under(next, next_of(segment), number, rest)
 }
 
 proof fn one_quotient(ways: Int, index: Int, rest: Int, other: Int, other_rest: Int) {
@@ -332,11 +313,6 @@ proof fn one_quotient(ways: Int, index: Int, rest: Int, other: Int, other_rest: 
   require if ways == 0 { index == 0 and other == 0 } else { rest < ways and other_rest < ways }
 
   claim index == other and rest == other_rest
-
-  if ways > 0 {
-    index_splits(index, rest, ways)
-    index_splits(other, other_rest, ways)
-  }
 }
 
 proof fn joining_parts(
@@ -364,11 +340,8 @@ proof fn joining_parts(
     == in_suit(deck, suit, u64(segment.late.first))
   prove shifted_up(segment.late.second, segment.first_bit)
     == in_suit(deck, suit, u64(segment.late.second))
-  prove after[0] | after[1] == early_part(game, number, at + 1)
   late_places(game, number, 2, at, at + 1, u64(segment.late.first))
   late_places(game, number, 3, at, at + 1, u64(segment.late.second))
-  prove after[2] == before[2] | in_suit(deck, suit, held.set(2))
-  prove after[3] == before[3] | in_suit(deck, suit, held.set(3))
 }
 
 // The numbers of one of a segment's holdings are under its next node.
@@ -393,13 +366,9 @@ proof fn entering_holding(
 
   claim tables.are_under(next, next_of(segment), start, count)
 
-  unfold tables.are_in(stem, segment, first, size)
-  prove start >= first
   prove every number in start..start + count {
     tables.is_under(next, next_of(segment), number, number - start)
   } by {
     is_under_next(tables, stem, segment, next, number, index, number - start)
   }
-
-  unfold tables.are_under(next, next_of(segment), start, count)
 }
