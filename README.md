@@ -5,7 +5,7 @@ swapped suits. A game's table of advice then needs no keys and wastes no slots: 
 25,989,600 flop deals take 1,286,792.
 
 Add it to a Stet project with `stet add PATH/TO/THIS/FOLDER games/cardhands`. That project's first
-`stet release` proves the parts of the package that it uses, which takes about a minute.
+`stet release` proves the parts of the package that it uses, which takes about half a minute.
 
 ```stet
 import games/cardhands { AdviceTable, AdviceView, Deck, Numbering }

@@ -99,4 +99,18 @@ pub proof fn same_number_is_a_swap(game: Game, mine: [Cards], yours: [Cards]) {
   } by {
     value_tells_cards(game, mine, yours, suit, swap[suit])
   }
+
+  // No two suits become the same one, since both orders are shuffles.
+  prove is_shuffle(swap) by {
+    shuffles_join(order_of(game, mine), order_of(game, yours), swap)
+  }
+}
+
+proof fn shuffles_join(mine: [Int], yours: [Int], swap: [Int]) {
+  require is_shuffle(mine), is_shuffle(yours), yours.size == mine.size, swap.size == mine.size
+  require every suit, to in swap { to == item(yours, inverse(mine)[suit]) }
+
+  claim is_shuffle(swap)
+
+  sorting.inverse_undoes(mine)
 }
