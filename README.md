@@ -126,7 +126,8 @@ states the rules that are about several calls.
   deal, and never panic.
 - `get_each` visits the hands in order, each with its own location and its own slot's advice. It
   refuses a numbering exactly when that's for another deck or deal. Unless your closure fails, it
-  only stops early at a hand that couldn't have been dealt.
+  only stops early at a hand that couldn't have been dealt. If your closure fails, so does
+  `get_each`, with no more visits.
 - `filled_by` makes a table that `open` accepts. The code that packs its advice puts each value
   that it's given in the next slot, and disturbs no other (core/filling.stet).
 
@@ -142,8 +143,8 @@ proved.stet and the definitions that its rules use: `could_be_dealt` in core/num
   each hand to your closure, and its answer on to be packed, is only tested.
 - The proofs of `each_hand` and `get_each` cover the visits that go through `Tour.visit` and
   `hand_over`. Today that's all of them, but nothing stops a later change from going round those.
-- `get_each` is proved for hands of one to three rounds, and for closures that don't fail, which is
-  how this folder's programs call it.
+- `get_each` is proved for the hands that this folder passes it, which have one to four rounds, or
+  six.
 - Nothing ties a number to its numbering. `get` accepts any number that's below its table's count.
 
 ## What's checked at run time

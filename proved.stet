@@ -160,7 +160,6 @@ pub proof fn another_games_table_is_refused(
 }
 
 // Rule 6. `get_each` refuses a numbering exactly when it's for another deck or pattern of deals.
-// This also has its claims proved for callers other than this package's programs.
 pub fn read_together(view: AdviceView, maker: Numbering, reader: Numbering, hands: [[Cards; 2]])
     fails BadTable | BadHand {
   claim if view.is_for(maker) {
@@ -172,4 +171,20 @@ pub fn read_together(view: AdviceView, maker: Numbering, reader: Numbering, hand
   }
 
   view.get_each(reader, hands, (_, _) => {})
+}
+
+pub type Stopped {}
+
+// `get_each` is generic, so its own claims are proved for each kind of call that's made. These add
+// a closure that can fail, the most rounds that have the faster tables, and more rounds than that.
+pub fn read_until_stopped(
+  view: AdviceView,
+  numbering: Numbering,
+  rivers: [[Cards; 4]],
+  studs: [[Cards; 6]],
+) fails BadTable | BadHand | Stopped {
+  claim if succeeds { view.has_label_of(numbering) }
+
+  view.get_each(numbering, rivers, (advice, _) => if advice == 0 { fail Stopped {} })
+  view.get_each(numbering, studs, (advice, _) => if advice == 0 { fail Stopped {} })
 }

@@ -172,6 +172,10 @@ pub inline fn AdviceView.get_each<round_count, E>(
       and @holds(location.number, advice)
   } except [visit]
 
+  // A visit that fails is the last, and its failure isn't lost.
+  claim before hand_over(_, _) { hand_over never failed } except [visit]
+  claim if succeeds { hand_over never failed }
+
   claim if succeeds { @has_label_of(numbering) and visits() == hands.size }
   claim (fails BadTable(_)) == not @has_label_of(numbering)
   claim if fails BadHand(_) {

@@ -88,6 +88,22 @@ test "reading many hands stops at the first that couldn't be dealt" {
   expect visits == bad
 }
 
+type Stopped { at: Int }
+
+test "a failure stops get_each" {
+  numbering = Numbering(Deck.standard(), [2, 1])
+  advice = AdviceTable(numbering, 1)
+  view = AdviceView.open(numbering, advice.bytes)
+  last = each(0, batch_size - 1, batch_size, batch_size + 9)
+  var visits = 0
+  expect view.get_each(numbering, dealt_hands(numbering, batch_size + 10), (_, _) => {
+    visits += 1
+    if visits > last { fail Stopped { at: last } }
+  }) fails Stopped { at: last }
+
+  expect visits == last + 1
+}
+
 test "reading many hands with another numbering is refused, even if it has as many numbers" {
   deck = Deck.standard(trump: 3)
   own = Numbering(deck, [2, 1])
