@@ -157,7 +157,9 @@ proved.stet and the definitions that its rules use: `could_be_dealt` in core/num
   plain version that tries every swap, with and without trumps, and with up to three rounds. Counts
   agree with the well-known ones for poker, and with Burnside's lemma for a trump suit.
 - That building doesn't panic, for decks and deals drawn at random and at each limit.
-- That `filled_by` gives the bytes that a loop over `set` does.
+- That `filled_by` asks once for each hand, in order, and gives the bytes that a loop over `set`
+  does.
+- That `each_hand` and `filled_by` stop and fail when your closure does.
 - That numbers and the table format stay the same from one version to the next.
 - The tables' sizes (sizes.tests): at most 1 MB for ten real games, and at most 58 MB for four deals
   at the limits. The peaks above were measured by hand.

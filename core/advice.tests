@@ -50,6 +50,47 @@ fn hashed(hand: [Cards], width: Width) -> u32 {
   u32(hash >> (64 - width))
 }
 
+type SmallRound = Int where 0 <= it <= 2
+type SmallRounds = List<SmallRound> where it.size <= 8
+
+// The line of `filled_by` that calls the closure isn't proved, so this draws deals of any length.
+test "filling asks once for each hand, in order, and stores each answer" (
+  sizes: SmallRounds,
+  width: Width,
+  has_trumps: Bool,
+) {
+  deck = Deck([:plain(2), :plain(2), if has_trumps { Suit.trump(2) } else { :plain(2) }])
+  var rounds = List<Size>()
+  for size in sizes { rounds.push(min(size, deck.size() - rounds.sum())) }
+
+  numbering = Numbering(deck, rounds)
+  var asked = List<List<Cards>>()
+  advice = AdviceTable.filled_by(numbering, width, hand => {
+    asked.push(copy hand)
+    hashed(hand, width)
+  })
+
+  expect asked == List.filled_by(numbering.count, number => numbering.hand(number))
+  expect List.filled_by(advice.count, slot => advice.get(slot))
+    == asked.map(hand => hashed(hand, width))
+}
+
+type Stopped { at: Int }
+
+test "a failure stops filled_by, which then makes no table" {
+  // Suits of 14 ranks have no segments, and are walked another way.
+  numbering = Numbering(Deck([Suit.plain(each(13, 14)); 4]), [2, 1])
+  last = each(0, 2_500, numbering.count - 1)
+  var asked = 0
+  expect AdviceTable.filled_by(numbering, 1, _ => {
+    asked += 1
+    if asked > last { fail Stopped { at: last } }
+    1
+  }) fails Stopped { at: last }
+
+  expect asked == last + 1
+}
+
 test "advice that's too wide isn't packed into the next slot" {
   sim.allow_panics(1)
   expect tasks.isolated(
@@ -87,8 +128,6 @@ test "reading many hands stops at the first that couldn't be dealt" {
   expect view.get_each(numbering, hands, (_, _) => { visits += 1 }) fails :dealt_twice(1)
   expect visits == bad
 }
-
-type Stopped { at: Int }
 
 test "a failure stops get_each" {
   numbering = Numbering(Deck.standard(), [2, 1])
