@@ -285,6 +285,9 @@ fn Numbering.write_hand_for<suit_count>(self, number: Size, edit hand: [Cards]) 
 // Visits each number in order, with the hand that `hand` gives for it. That's several times faster
 // than asking for each hand, since most differ from the one before in just one suit.
 pub inline fn Numbering.each_hand<E>(self, visit: fn(Size, [Cards]) fails E) fails E {
+  // Only a tour that has visited every number can be finished.
+  claim if succeeds { Tour.finish called }
+
   var tour = Tour(proof_only(@game()))
   if @segments is some(segments) {
     segments.each_hand(@count, @rounds, edit tour, visit)
