@@ -115,6 +115,7 @@ states the rules that are about several calls.
 - `number`, `locate`, the numbering's `as_dealt` and `write_hand` never allocate.
 - A deck or a deal is only refused if it's beyond one of the limits above, if it has no suits, or if
   it deals more cards than there are.
+- `Deck.standard` has four suits of 13, and just the one that you name is trumps.
 
 **Tables of advice**
 - A new table's slots hold 0. After you store advice with `set`, you read that advice back, and
@@ -163,7 +164,7 @@ proved.stet and the definitions that its rules use: `could_be_dealt` in core/num
 - That numbers and the table format stay the same from one version to the next.
 - The tables' sizes (sizes.tests): at most 1 MB for ten real games, and at most 58 MB for four deals
   at the limits. The peaks above were measured by hand.
-- That real games get the faster tables, which reason a refusal gives, and `Deck.standard`.
+- That real games get the faster tables, and which reason a refusal gives.
 
 The built program is also run on every hold 'em flop deal (test/full_size.stet) and every river
 number (slow/river.stet, which takes minutes).

@@ -75,6 +75,11 @@ pub fn Deck.new(suits: [Suit]) -> Deck fails BadDeck {
 pub fn Deck.standard(trump: Int? = none) -> Deck {
   require if trump is some(suit) { 0 <= suit < 4 }
 
+  claim result.suits.size == 4
+  claim every at, suit in result.suits {
+    suit.ranks() == 13 and (suit is :trump(_)) == (trump == at)
+  }
+
   Deck { suits: List.filled_by(4, suit => if trump == suit { Suit.trump(13) } else { :plain(13) }) }
 }
 
