@@ -167,4 +167,5 @@ proved.stet and the definitions that its rules use: `could_be_dealt` in core/num
 - That real games get the faster tables, and which reason a refusal gives.
 
 The built program is also run on every hold 'em flop deal (test/full_size.stet) and every river
-number (slow/river.stet, which takes minutes).
+number (slow/river.stet, which takes minutes). slow/importer.sh adds the package to a new project,
+runs the example above, and makes a release. Run it after changing a proof.
