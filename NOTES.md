@@ -3,10 +3,21 @@
 ## Open questions about the spec
 - **Which decks?** The spec says "a chosen deck". Here a deck is a list of suits, each with its own
   number of ranks, and no card appears twice. A pack with duplicates, as in pinochle, can't be
-  described.
+  described. Nor can tarot's 78 cards, since a set of cards is one 64-bit word. Is either needed?
+- **How large a deal?** Here, up to 2^48 numbers, so a bridge hand with its dummy, `[13, 13]`, is
+  refused. No table could be that large, but a game might want the numbers alone.
 - **Which suits are interchangeable?** Here, any that aren't trumps and have as many ranks as each
   other. A deck may have several trump suits, and none is swapped, even with another trump suit.
+  A game can't say that the red suits swap, and the black ones, but not red with black. It has to
+  call one pair trumps, which about doubles its table. The alternative is to let a deck name its
+  groups.
 - **What is advice?** Here, a whole number of 1 to 32 bits, whose meaning is up to the game.
+- **Should a damaged table be refused?** Here, only if its size or its label is wrong. A flipped bit
+  in a slot gives wrong advice, or a panic in `as_dealt` if it then names no card. A checksum would
+  catch that, but `open` would have to read the whole table, and the format would change.
+- **Should a number know its numbering?** Here it's a plain integer. A game with a table for each
+  round can pass one round's number to another's `get` or `set`, and reaches the wrong slot with no
+  error. Only `get_each` checks. The alternative is a `get` and a `set` that take the hand.
 
 ## Rules that must always hold
 1. If swapping interchangeable suits turns my hand into yours, we get the same number.

@@ -49,10 +49,16 @@ Suits, ranks and rounds count from 0.
 
 A bad deck, deal, hand or table is refused with a failure. Any other argument that's out of range is
 the caller's bug, and panics, such as a number that isn't below `count`, or advice that's too wide.
+That includes a suit of no ranks or more than 64, and a round of negative size, so check sizes from
+outside with `RankCount.of` and `Size.of`.
 
 A deck can have up to 64 cards in up to 8 suits, and a numbering up to 2^48 numbers. The rounds'
 sizes, each plus one, can multiply to at most 1,024, which allows ten rounds of one card. Anything
-larger is refused.
+larger is refused. Rounds of no cards aren't limited, but at the other limits each adds up to 20 ms
+to building.
+
+A table of advice takes `count * width / 8` bytes, and has no limit of its own. Making one that
+doesn't fit in memory stops the program, and bridge with trumps needs 13 GB for each bit.
 
 demo/main.stet fills and reads a table of discards for a game with trumps. To build and run it:
 
@@ -112,7 +118,8 @@ states the rules that are about several calls.
 - `each_hand` visits each number once, in order, with the hand that `hand` returns.
 - `number`, `locate`, `as_dealt`, `hand` and `write_hand` always end, and can't panic on arguments
   that are in range. `stet add` still counts their guards, which stay in the code.
-- `number`, `locate`, the numbering's `as_dealt` and `write_hand` never allocate.
+- `number`, `locate`, the numbering's `as_dealt` and `write_hand` never allocate. The compiler
+  checks that on this folder's native builds, and not on an importer's or on JavaScript.
 - A deck or a deal is only refused if it's beyond one of the limits above, if it has no suits, or if
   it deals more cards than there are.
 - `Deck.standard` has four suits of 13, and just the one that you name is trumps.
@@ -134,8 +141,12 @@ states the rules that are about several calls.
 
 core/math/ defines a hand's number in exact arithmetic, and proves that it's perfect. core/proofs/
 shows that each table gives the same answers. To trust the numbering, you only have to read
-proved.stet and the definitions that its rules use: `could_be_dealt` in core/numberings.stet,
-`turns_into` in core/math/swaps.stet, and `can_swap` and `ranks_in` in core/decks.stet.
+proved.stet and the definitions that its rules use:
+- `could_be_dealt` in core/numberings.stet
+- `turns_into`, `is_swap` and `moves` in core/math/swaps.stet, and `is_shuffle` in
+  core/math/sorting.stet
+- `can_swap`, `ranks_in`, `has_all`, `cards_before` and `Suit.ranks` in core/decks.stet. The code
+  calls `Suit.ranks` too, so only the tests would catch a slip in it.
 
 ## Where the proofs stop
 - Building a numbering isn't proved to end or not to panic, only to be right if it returns. The same
@@ -143,7 +154,8 @@ proved.stet and the definitions that its rules use: `could_be_dealt` in core/num
 - The prover can't follow a closure through `each_hand`. So the one line of `filled_by` that passes
   each hand to your closure, and its answer on to be packed, is only tested.
 - The proofs of `each_hand` and `get_each` cover the visits that go through `Tour.visit` and
-  `hand_over`. Today that's all of them, but nothing stops a later change from going round those.
+  `hand_over`. A later change couldn't skip those, but it could add a visit that goes round them.
+  The line in each that calls your closure is only tested, since a claim can't name that call.
 - `get_each` is proved for the hands that this folder passes it, which have one to four rounds, or
   six.
 - Nothing ties a number to its numbering. `get` accepts any number that's below its table's count.
