@@ -1,23 +1,7 @@
 # Notes
 
 ## Open questions about the spec
-- **Which decks?** The spec says "a chosen deck". Here a deck is a list of suits, each with its own
-  number of ranks, and no card appears twice. A pack with duplicates, as in pinochle, can't be
-  described. Nor can tarot's 78 cards, since a set of cards is one 64-bit word. Is either needed?
-- **How large a deal?** Here, up to 2^48 numbers, so a bridge hand with its dummy, `[13, 13]`, is
-  refused. No table could be that large, but a game might want the numbers alone.
-- **Which suits are interchangeable?** Here, any that aren't trumps and have as many ranks as each
-  other. A deck may have several trump suits, and none is swapped, even with another trump suit.
-  A game can't say that the red suits swap, and the black ones, but not red with black. It has to
-  call one pair trumps, which about doubles its table. The alternative is to let a deck name its
-  groups.
-- **What is advice?** Here, a whole number of 1 to 32 bits, whose meaning is up to the game.
-- **Should a damaged table be refused?** Here, only if its size or its label is wrong. A flipped bit
-  in a slot gives wrong advice, or a panic in `as_dealt` if it then names no card. A checksum would
-  catch that, but `open` would have to read the whole table, and the format would change.
-- **Should a number know its numbering?** Here it's a plain integer. A game with a table for each
-  round can pass one round's number to another's `get` or `set`, and reaches the wrong slot with no
-  error. Only `get_each` checks. The alternative is a `get` and a `set` that take the hand.
+None.
 
 ## Rules that must always hold
 1. If swapping interchangeable suits turns my hand into yours, we get the same number.
@@ -29,16 +13,44 @@
 5. I read the advice that I stored, and storing advice for one hand never changes another's.
 6. A table that I shipped means the same when it's read. A table that was made for another deck or
    pattern of deals is refused.
+7. The cards that I read from a table of choices are always a permitted choice from the hand that I
+   gave, whatever bytes the slots hold.
+8. I read the choice that I stored, in the player's own suits, and storing it changes nothing for a
+   hand with another number.
+9. A shipped table of choices only opens for the deck, deal and kind of choice that it was made for.
+   Neither kind of table opens as the other.
 
 ## Other rules
+- Plain suits of one size are interchangeable, with no finer groups. A deck may have several trump
+  suits, and none is swapped, even with another trump suit.
+- No deck has a card twice or more than 64 cards, and no numbering has more than 2^48 numbers.
+- A number is a plain whole number, which doesn't know its numbering. So is the advice in a table of
+  numbers, whose meaning is up to the game.
+- No table has a checksum, since opening one has to stay instant.
 - A hand's number stays the same from one version to the next. If that ever has to change, so does
   the signature at the end of a table, and old tables are refused.
 - The order of cards within a round doesn't matter. A round may deal no cards.
 - Each pattern of deals has its own numbering. A game that gives advice after each round makes a
   numbering and a table for each, and their numbers aren't related.
-- A new table's slots all hold 0.
+- The slots of a new table of numbers all hold 0.
 - `get_each` refuses a numbering for another deck or pattern of deals before it visits any hand,
   even if it has as many numbers as the table, or there are no hands.
 - If `get_each` meets a hand that couldn't have been dealt, it visits all the hands before it, and
   then fails.
-- `filled_by` panics on advice that's too wide, but may first ask for some later hands' advice.
+- `AdviceTable.filled_by` panics on advice that's too wide, but may first ask for some later hands'
+  advice.
+- A kind of choice names some rounds, in any order, and the least and the most cards. Any set of
+  that many of the hand's cards from those rounds, taken together, is a permitted choice.
+- A kind of choice is refused for no rounds, a round that the deal lacks, a round named twice, a
+  least below zero or above the most, a most above those rounds' cards, or more than 2^32 choices.
+- Naming a round of no cards makes another kind of choice, though it permits the same choices.
+- A slot for a choice has the fewest bits that tell a hand's choices apart, and at least one. One
+  that was never stored holds some permitted choice.
+- A hand or a choice that's refused changes nothing. The hand is checked first, then where the cards
+  come from, and then how many there are.
+- The very hand that a choice was stored for reads exactly those cards. Another hand with its number
+  reads them moved by one swap that turns the first hand into it, and always by the same one.
+- Filling a table of choices stops at the first choice that isn't permitted, and makes no table.
+- Reading a slot that names no choice fails, and storing a choice there mends it. Damage that leaves
+  a slot naming another permitted choice isn't noticed.
+- The bytes of a table of choices mean the same from one version to the next.
