@@ -139,6 +139,11 @@ pub inline fn Location.as_dealt(self, cards: Cards) -> Cards {
   @numbering.ranking.as_dealt(cards, @order)
 }
 
+// Undoes `as_dealt`. It takes cards in the player's suits, and returns them in the numbered hand's.
+internal inline fn Location.as_numbered(self, cards: Cards) -> Cards {
+  @numbering.ranking.as_numbered(cards, @order, @numbering.deck.suits.size)
+}
+
 data Found { number: Size, order: Order }
 
 // What `find` is asked for. Without the number, it has about two thirds of the work.

@@ -89,3 +89,22 @@ test "four suits whose keys or tables would be too large go the usual way" {
 
   expect Numbering(deck, rounds).four_suits is none
 }
+
+test "as_numbered undoes as_dealt" (seed: Int) {
+  suits: List<Suit> = each(
+    Deck.standard().suits,
+    Deck.standard(trump: 1).suits,
+    [:plain(3), :plain(4), :trump(3), :plain(3), :plain(4)],
+    [:plain(8), :plain(8), :plain(8), :plain(8), :plain(8), :plain(8), :plain(8), :plain(8)],
+    [:plain(64)],
+  )
+
+  numbering = Numbering(Deck(suits), [2, 2])
+  var rng = random.new(seed)
+  hand = plain.deal(suits, numbering.rounds, edit rng)
+  location = numbering.locate(hand)
+  expect hand.map(cards => location.as_numbered(cards)) == numbering.hand(location.number)
+
+  any_cards = plain.deal(suits, [rng.between(0, plain.card_count(suits))], edit rng)[0]
+  expect location.as_numbered(location.as_dealt(any_cards)) == any_cards
+}

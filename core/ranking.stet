@@ -305,6 +305,18 @@ pub inline fn Ranking.as_dealt(self, cards: Cards, order: Order) -> Cards {
   dealt
 }
 
+// Undoes `as_dealt`.
+pub inline fn Ranking.as_numbered(self, cards: Cards, order: Order, suit_count: Int) -> Cards {
+  var numbered: Cards = 0
+  for position in 0..suit_count {
+    suit = @numbered_suits[@suits[position].first_bit]
+    first_bit = @tagged_first_bits[tag_of(order >> suit.order_shift)]
+    numbered |= ((cards >> first_bit) <<% Int(suit.first_bit)) & suit.cards
+  }
+
+  numbered
+}
+
 // Writes the hand that has these keys, giving a group's highest key to its first suit.
 pub fn Ranking.write_hand(self, sorted_keys: [Key], number: ProofOnly<Int>, edit hand: [Cards]) {
   spec target = hand_for(@game, number)
