@@ -3,6 +3,7 @@
 pub module
 
 import ./core/advice
+import ./core/choices
 import ./core/decks
 import ./core/numberings
 import ./core/packing
@@ -33,3 +34,6 @@ pub type Width = packing.Width
 pub type AdviceTable = advice.AdviceTable
 pub type AdviceView = advice.AdviceView
 pub type BadTable = advice.BadTable
+
+pub type ChoiceKind = choices.ChoiceKind
+pub type BadChoiceKind = choices.BadChoiceKind
