@@ -3,6 +3,7 @@
 pub module
 
 import ./core/advice
+import ./core/choice_tables
 import ./core/choices
 import ./core/decks
 import ./core/numberings
@@ -37,3 +38,6 @@ pub type BadTable = advice.BadTable
 
 pub type ChoiceKind = choices.ChoiceKind
 pub type BadChoiceKind = choices.BadChoiceKind
+pub type BadChoice = choices.BadChoice
+pub type ChoiceTable = choice_tables.ChoiceTable
+pub type DamagedSlot = choice_tables.DamagedSlot

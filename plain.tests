@@ -22,6 +22,14 @@ fn all_sets(cards: Cards, size: Int) -> List<Cards> {
   all_sets(others, size - 1).map(set => set | lowest) + all_sets(others, size)
 }
 
+// Every set of `least` to `most` of a hand's cards from these rounds, taken together.
+pub fn all_choices(hand: [Cards], rounds: [Int], least: Int, most: Int) -> List<Cards> {
+  pool = rounds.sum(round => hand[round])
+  var choices = List<Cards>()
+  for size in least..=most { choices += all_sets(pool, size) }
+  choices
+}
+
 // Every way to rename the suits, as a list of what each one becomes. A suit stays itself, or else
 // neither it nor what it becomes is a trump suit, and they have the same ranks.
 pub fn all_swaps(suits: [Suit]) -> List<List<Int>> {

@@ -263,7 +263,7 @@ fn checked_width(numbering: Numbering, bytes: [u8]) -> Width fails BadTable {
   width
 }
 
-fn label_for(numbering: Numbering, width: Width) -> List<u8> {
+pub fn label_for(numbering: Numbering, width: Width) -> List<u8> {
   claim result == label_of(numbering, width)
 
   var label = List<u8>()

@@ -1,5 +1,6 @@
 // Which of a hand's cards may be chosen.
 
+import ./decks { Cards }
 import ./numberings { Numbering }
 import ./packing { Width, max_width }
 import ./subsets { count_sets }
@@ -27,6 +28,19 @@ BadChoiceKind is Shown {
       :least_above_most => "the least cards in a choice is above the most"
       :most_above_cards => "the most cards in a choice is more than its rounds deal"
       :too_many_choices => "a hand has more than 2^{max_width} permitted choices"
+    }
+  }
+}
+
+pub type BadChoice = not_held | other_round | too_few | too_many
+
+BadChoice is Shown {
+  fn text(self) -> Text {
+    match self {
+      :not_held => "the choice has a card that isn't in the hand"
+      :other_round => "the choice has a card from a round that cards may not come from"
+      :too_few => "the choice has too few cards"
+      :too_many => "the choice has too many cards"
     }
   }
 }
@@ -75,4 +89,26 @@ fn named_rounds(round_count: Size, rounds: [Int]) -> List<Bool> fails BadChoiceK
   }
 
   is_named
+}
+
+internal inline fn ChoiceKind.pool(self, hand: [Cards]) -> Cards {
+  var pool: Cards = 0
+  for round, cards in hand {
+    if @is_named[round] { pool |= cards }
+  }
+
+  pool
+}
+
+// Fails unless the cards are a permitted choice from the hand.
+internal inline fn ChoiceKind.check(self, hand: [Cards], cards: Cards) fails BadChoice {
+  if cards & ~@pool(hand) != 0 { fail why_outside_pool(hand, cards) }
+  if cards.count_ones() < @least { fail :too_few }
+  if cards.count_ones() > @most { fail :too_many }
+}
+
+fn why_outside_pool(hand: [Cards], cards: Cards) -> BadChoice {
+  var not_held = cards
+  for dealt in hand { not_held &= ~dealt }
+  if not_held != 0 { :not_held } else { :other_round }
 }
