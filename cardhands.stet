@@ -40,4 +40,6 @@ pub type ChoiceKind = choices.ChoiceKind
 pub type BadChoiceKind = choices.BadChoiceKind
 pub type BadChoice = choices.BadChoice
 pub type ChoiceTable = choice_tables.ChoiceTable
+pub type ChoiceView = choice_tables.ChoiceView
+pub type BadChoiceTable = choice_tables.BadChoiceTable
 pub type DamagedSlot = choice_tables.DamagedSlot

@@ -255,12 +255,16 @@ fn checked_width(numbering: Numbering, bytes: [u8]) -> Width fails BadTable {
     if is_table(bytes, numbering, width) { succeeds }
   }
 
-  unsigned = bytes.strip_suffix(signature) else fail :not_a_table
-  width_byte = unsigned.last() else fail :not_a_table
-  width = Width.of(width_byte) else fail :not_a_table
+  width = width_in_label(bytes) else fail :not_a_table
   slots = bytes.strip_suffix(label_for(numbering, width)) else fail :other_numbering
   if slots.size != packed_size(numbering.count, width) { fail :wrong_size }
   width
+}
+
+// The width in the label that these bytes end with, if they end with one.
+pub fn width_in_label(bytes: [u8]) -> Width? {
+  unsigned = try bytes.strip_suffix(signature)
+  Width.of(try unsigned.last())
 }
 
 pub fn label_for(numbering: Numbering, width: Width) -> List<u8> {

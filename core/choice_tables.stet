@@ -19,6 +19,19 @@ import ./subsets { index_of_set, set_at }
 // Its digit has to change whenever any choice's index does, or old tables would be misread.
 const signature = "CARDS1"
 
+pub type BadChoiceTable = not_a_table | other_numbering | other_kind | wrong_size
+
+BadChoiceTable is Shown {
+  fn text(self) -> Text {
+    match self {
+      :not_a_table => "this isn't a table of choices that this version can read"
+      :other_numbering => "the table of choices is for another deck or pattern of deals"
+      :other_kind => "the table of choices is for other rounds, or another least or most"
+      :wrong_size => "the table of choices doesn't have one slot for each hand"
+    }
+  }
+}
+
 pub data DamagedSlot { number: Size }
 
 DamagedSlot is Shown {
@@ -42,6 +55,13 @@ pub fn ChoiceTable.new(kind: ChoiceKind) -> ChoiceTable {
   ChoiceTable { kind, bytes }
 }
 
+// Takes over the bytes of a table that was made for this kind of choice.
+pub fn ChoiceTable.open(kind: ChoiceKind, take bytes: List<u8>) -> ChoiceTable
+    fails BadChoiceTable {
+  check_table(kind, bytes)
+  ChoiceTable { kind, bytes }
+}
+
 // Returns the cards to choose from this hand.
 pub inline fn ChoiceTable.get(self, hand: [Cards]) -> Cards fails BadHand | DamagedSlot {
   read_choice(@kind, @bytes, hand)
@@ -56,6 +76,22 @@ pub fn ChoiceTable.set(edit self, hand: [Cards], cards: Cards) fails BadHand | B
   packing.store(edit @bytes, location.number, @kind.width, u32(index))
 }
 
+// A table that's read where it lies, such as one that's embedded in the game.
+pub type ChoiceView { pub readonly kind: ChoiceKind, bytes: [u8] }
+
+// Borrows the bytes of a table that was made for this kind of choice.
+pub fn ChoiceView.open(kind: ChoiceKind, bytes: [u8]) -> ChoiceView fails BadChoiceTable {
+  from bytes
+
+  check_table(kind, bytes)
+  ChoiceView { kind, bytes }
+}
+
+// Returns the cards to choose from this hand.
+pub inline fn ChoiceView.get(self, hand: [Cards]) -> Cards fails BadHand | DamagedSlot {
+  read_choice(@kind, @bytes, hand)
+}
+
 inline fn read_choice(kind: ChoiceKind, bytes: [u8], hand: [Cards]) -> Cards
     fails BadHand | DamagedSlot {
   location = kind.numbering.locate(hand)
@@ -63,6 +99,18 @@ inline fn read_choice(kind: ChoiceKind, bytes: [u8], hand: [Cards]) -> Cards
   if index >= kind.count { fail DamagedSlot { number: location.number } }
   pool = location.as_numbered(kind.pool(hand))
   location.as_dealt(set_at(pool, kind.least, index))
+}
+
+// It only reads the label, so it's as quick for a large table as for a small one.
+fn check_table(kind: ChoiceKind, bytes: [u8]) fails BadChoiceTable {
+  unsigned = bytes.strip_suffix(signature) else fail :not_a_table
+  width = advice.width_in_label(unsigned) else fail :not_a_table
+  game_label = advice.label_for(kind.numbering.value, width)
+  rest = unsigned.strip_suffix(game_label) else fail :other_numbering
+  slots = rest.strip_suffix(kind_label(kind)) else fail :other_kind
+  if width != kind.width or slots.size != packed_size(kind.numbering.count, width) {
+    fail :wrong_size
+  }
 }
 
 fn label_for(kind: ChoiceKind) -> List<u8> {

@@ -1,6 +1,7 @@
 import random
 import ../games { cards_named, hand_named, small_game, video_poker }
 import ../plain
+import ./advice { AdviceTable, AdviceView }
 import ./decks { Deck, Suit }
 import ./numberings { Numbering }
 
@@ -150,5 +151,112 @@ test "each number keeps the last choice that was stored for it" (seed: Int) {
     last[numbering.number(hand)] = (hand, cards)
   }
 
-  for _, (hand, cards) in last { expect table.get(hand) == cards }
+  view = ChoiceView.open(drawn.kind, table.bytes)
+  for _, (hand, cards) in last { expect table.get(hand) == cards and view.get(hand) == cards }
+}
+
+test "a shipped table can be read in place, or opened and changed" {
+  (shipped, kind) = (discards().bytes, ChoiceKind(small_game(), [0], 1, 1))
+  twin = hand_named(kind.numbering.deck, "9♣ K♣ Q♥ J♠ A♠ | 10♣")
+  var table = ChoiceTable.open(kind, shipped)
+  expect table.get(twin) == table.cards("Q♥")
+  table.store(first_hand, "K♦")
+  expect ChoiceView.open(kind, table.bytes).get(twin) == table.cards("K♣")
+  expect ChoiceView.open(kind, shipped).get(twin) == table.cards("Q♥")
+}
+
+// Shipped tables rely on this. If it has to change, so does the signature.
+test "the format, worked by hand" {
+  // The hands are 0b001, 0b010 and 0b100, and each can choose nothing or its card.
+  var table = ChoiceTable(ChoiceKind(Numbering(Deck([:plain(2), :trump(1)]), [1, 0]), [0], 0, 1))
+  for cards in [u64(0b001), 0b100] { table.set([cards, 0], cards) }
+  game_label = concat([[1, 0], [2, 129], u64(2).le_bytes(), [2, 1], "HANDS1"])
+  expect table.bytes == concat([[u8(0b101)], [1, 0], [0, 1], game_label, "CARDS1"])
+}
+
+fn expect_refused(kind: ChoiceKind, bytes: [u8], reason: BadChoiceTable) {
+  expect ChoiceView.open(kind, bytes) fails BadChoiceTable(reason)
+  expect ChoiceTable.open(kind, copy bytes) fails BadChoiceTable(reason)
+}
+
+test "a table for another kind of choice or another game is refused, even if it's the same size" {
+  bytes = discards().bytes
+  hearts = Numbering(Deck([:plain(6), :plain(6), :trump(6), :plain(6)]), [5, 1])
+  (kind, reason): (ChoiceKind, BadChoiceTable) = each(
+    (ChoiceKind(small_game(), [0], 4, 4), :other_kind),
+    (ChoiceKind(small_game(), [0], 0, 1), :other_kind),
+    (ChoiceKind(small_game(), [0, 1], 1, 1), :other_kind),
+    (ChoiceKind(hearts, [0], 1, 1), :other_numbering),
+    (ChoiceKind(Numbering(small_game().deck, [1, 5]), [1], 1, 1), :other_numbering),
+  )
+
+  expect ChoiceTable(kind).bytes.size == bytes.size
+  expect_refused(kind, bytes, reason)
+}
+
+test "a table with slots of another width is refused for its kind" {
+  expect_refused(ChoiceKind(small_game(), [0], 1, 2), discards().bytes, :other_kind)
+}
+
+test "the rounds may be named in any order, but have to be the same ones" {
+  table = ChoiceTable(ChoiceKind(small_game(), [1, 0], 0, 2))
+  expect ChoiceView.open(ChoiceKind(small_game(), [0, 1], 0, 2), table.bytes) succeeds
+
+  // Rounds of no cards count too, and there can be more than a word has bits or a byte has values.
+  long_deal = Numbering(Deck([:plain(3)]), [Size(2)] + List.filled(300, Size(0)))
+  bytes = ChoiceTable(ChoiceKind(long_deal, [300, 0], 1, 1)).bytes
+  expect ChoiceView.open(ChoiceKind(long_deal, [0, 300], 1, 1), bytes) succeeds
+  for rounds in [[0, 44], [0, 299]] {
+    expect_refused(ChoiceKind(long_deal, rounds, 1, 1), bytes, :other_kind)
+  }
+
+  expect_refused(ChoiceKind(long_deal, [0], 1, 1), bytes, :other_kind)
+}
+
+test "neither kind of table opens as the other" {
+  table = discards()
+  expect AdviceView.open(small_game(), table.bytes) fails :not_a_table
+  expect AdviceTable.open(small_game(), table.bytes) fails :not_a_table
+  expect AdviceView.open(small_game(), table.bytes[..table.bytes.size - 6]) fails :wrong_size
+  expect_refused(table.kind, AdviceTable(small_game(), 3).bytes, :not_a_table)
+}
+
+test "a table that has lost or gained bytes, or has a changed label, is refused" {
+  table = discards()
+  (kind, bytes) = (table.kind, table.bytes)
+  expect_refused(kind, bytes[..bytes.size - 1], :not_a_table)
+  expect_refused(kind, bytes[1..], :wrong_size)
+  expect_refused(kind, [u8(0)] + bytes, :wrong_size)
+  for at in 54_158..bytes.size {
+    expect ChoiceView.open(kind, bytes[..at]) fails _
+    expect ChoiceView.open(kind, bytes[at..]) fails _
+    var changed = copy bytes
+    changed[at] ^= 1
+    expect ChoiceView.open(kind, changed) fails _
+  }
+}
+
+test "a damaged slot fails or gives a permitted choice, and can be stored again" {
+  shipped = discards()
+  numbering = shipped.kind.numbering.value
+  var bytes = copy shipped.bytes, rng = random.new(1)
+  for value in 0..256 {
+    bytes[..54_158].fill(u8(value))
+    view = ChoiceView.open(shipped.kind, bytes)
+    for _ in 0..10 {
+      hand = plain.deal(numbering.deck.suits, numbering.rounds, edit rng)
+      number = numbering.number(hand)
+      slot = (value * 0x101) >> (3 * number % 8) & 7
+      if slot < 5 {
+        expect plain.all_choices(hand, [0], 1, 1).has(view.get(hand))
+      } else {
+        expect view.get(hand) fails DamagedSlot { number }
+      }
+    }
+  }
+
+  var table = ChoiceTable.open(shipped.kind, bytes)
+  expect table.advice(first_hand) fails DamagedSlot { .. }
+  table.store(first_hand, "Q♣")
+  expect table.advice(first_hand) == table.cards("Q♣")
 }
