@@ -12,6 +12,7 @@
 import ./advice
 import ./choices { BadChoice, ChoiceKind }
 import ./decks { Cards }
+import ./filling { Filler }
 import ./numberings { BadHand }
 import ./packing { packed_size }
 import ./subsets { index_of_set, set_at }
@@ -53,6 +54,25 @@ pub fn ChoiceTable.new(kind: ChoiceKind) -> ChoiceTable {
   var bytes = List.filled(slots_size + label.size, u8(0))
   bytes[slots_size..].copy_from(label)
   ChoiceTable { kind, bytes }
+}
+
+// Makes a table with the cards that `choose` picks from each number's hand, in order. It fails at
+// the first choice that isn't permitted. This is the fastest way to fill a table.
+pub inline fn ChoiceTable.filled_by<E>(
+  kind: ChoiceKind,
+  choose: fn([Cards]) -> Cards fails E,
+) -> ChoiceTable fails BadChoice | E {
+  label = label_for(kind)
+  var filler = Filler(packed_size(kind.numbering.count, kind.width) + label.size, kind.width)
+  kind.numbering.each_hand((_, hand) => filler.add(numbered_slot(kind, hand, choose(hand))))
+  if filler.count() != kind.numbering.count { panic("each number is visited once") }
+  ChoiceTable { kind, bytes: filler.finish(label) }
+}
+
+// What a slot holds for a choice from its number's own hand, whose suits don't have to be swapped.
+inline fn numbered_slot(kind: ChoiceKind, hand: [Cards], cards: Cards) -> u32 fails BadChoice {
+  kind.check(hand, cards)
+  u32(index_of_set(kind.pool(hand), kind.least, cards))
 }
 
 // Takes over the bytes of a table that was made for this kind of choice.

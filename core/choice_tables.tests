@@ -155,6 +155,73 @@ test "each number keeps the last choice that was stored for it" (seed: Int) {
   for _, (hand, cards) in last { expect table.get(hand) == cards and view.get(hand) == cards }
 }
 
+test "filling asks once for each hand, in order, and gives the bytes that storing does" (
+  seed: Int,
+) {
+  var rng = random.new(seed)
+  drawn = draw_kind(edit rng)
+  numbering = drawn.kind.numbering.value
+  var asked = List<List<Cards>>(), stored = ChoiceTable(drawn.kind)
+  filled = ChoiceTable.filled_by(drawn.kind, hand => {
+    cards = drawn.choices(hand)[rng.below(drawn.kind.count)]
+    asked.push(copy hand)
+    stored.set(hand, cards)
+    cards
+  })
+
+  expect asked == List.filled_by(numbering.count, number => numbering.hand(number))
+  expect filled.bytes == stored.bytes
+}
+
+// The cards whose rank the hand has more than once.
+fn paired_cards(hand: Cards) -> Cards {
+  var paired: Cards = 0
+  for rank in 0..13 {
+    cards = hand & (0x80_0400_2001 << rank)
+    if cards.count_ones() > 1 { paired |= cards }
+  }
+
+  paired
+}
+
+test "a filled table for video poker holds the player's own pairs" {
+  var asked = 0
+  table = ChoiceTable.filled_by(holds(), hand => {
+    asked += 1
+    paired_cards(hand[0])
+  })
+
+  expect asked == 134_459
+  view = ChoiceView.open(holds(), table.bytes)
+  expect view.get([table.cards("3♣ 9♣ 9♥ K♦ 3♠")]) == table.cards("3♣ 9♣ 9♥ 3♠")
+}
+
+type Stopped { at: Int }
+
+test "a failure or a bad choice stops the filling, which then makes no table" {
+  ace = cards_named(Deck.standard(), "A♠")
+  expect ChoiceTable.filled_by(holds(), _ => ace) fails :not_held
+
+  // Suits of 14 ranks have no segments, and are walked another way.
+  kind = ChoiceKind(Numbering(Deck([Suit.plain(each(13, 14)); 4]), [2, 1]), [0], 2, 2)
+  last = each(0, 2_500, kind.numbering.count - 1)
+  var asked = 0
+  expect ChoiceTable.filled_by(kind, hand => {
+    asked += 1
+    if asked > last { fail Stopped { at: last } }
+    hand[0]
+  }) fails Stopped { at: last }
+
+  expect asked == last + 1
+  asked = 0
+  expect ChoiceTable.filled_by(kind, hand => {
+    asked += 1
+    if asked > last { 0 } else { hand[0] }
+  }) fails :too_few
+
+  expect asked == last + 1
+}
+
 test "a shipped table can be read in place, or opened and changed" {
   (shipped, kind) = (discards().bytes, ChoiceKind(small_game(), [0], 1, 1))
   twin = hand_named(kind.numbering.deck, "9♣ K♣ Q♥ J♠ A♠ | 10♣")
