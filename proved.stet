@@ -1,12 +1,18 @@
 // The rules in NOTES.md that are about several calls. This file is only here for its proofs.
 
-import ./cardhands { AdviceTable, AdviceView, BadHand, BadTable, Cards, Numbering, Width }
+import ./cardhands {
+  AdviceTable, AdviceView, BadChoice, BadHand, BadTable, Cards, ChoiceKind, ChoiceTable, ChoiceView,
+  DamagedSlot, Numbering, Width,
+}
 import ./core/advice { is_table, label_is_for_one_game, label_tells_all }
+import ./core/choice_tables { slot_tells_choice }
+import ./core/choices
 import ./core/math/swaps { is_swap, moves, swap_between, turns_into }
 import ./core/math/moving
 import ./core/math/hands
 import ./core/math/undealing
 import ./core/numberings { dealt_hands_are_hands, one_game }
+import ./core/packing
 
 // Rule 1. A swap of interchangeable suits keeps a hand's number.
 pub proof fn swapped_hands_share_a_number(
@@ -187,4 +193,145 @@ pub fn read_until_stopped(
 
   view.get_each(numbering, rivers, (advice, _) => if advice == 0 { fail Stopped {} })
   view.get_each(numbering, studs, (advice, _) => if advice == 0 { fail Stopped {} })
+}
+
+// Rule 7, as the harm that it rules out. Whatever bytes a table was opened from, it never tells a
+// player to use a card that they weren't dealt. `get` itself claims that the choice is permitted.
+pub proof fn advice_only_has_the_players_cards(view: ChoiceView, hand: [Cards], card: Int) {
+  require 0 <= card < 64, every cards in hand { not has_bit(cards, card) }
+
+  claim if view.get(hand) returns chosen { not has_bit(chosen, card) }
+}
+
+// A slot that was never stored holds a choice.
+pub proof fn a_new_table_has_advice(kind: ChoiceKind, hand: [Cards]) {
+  require kind.numbering.could_be_dealt(hand)
+
+  claim kind.permits(hand, ChoiceTable(kind).get(hand))
+
+  (table, number) = (ChoiceTable(kind), kind.numbering.number(hand))
+  prove packing.is_slot_value(0, table.bytes, number, kind.width)
+  prove choice_tables.has_choice(table.kind, table.bytes, hand)
+}
+
+// Rule 8. My own hand reads the cards that I stored. Yours reads them moved by a swap that turns my
+// hand into yours, and that depends only on the two hands.
+pub fn store_and_read(edit table: ChoiceTable, mine: [Cards], cards: Cards, yours: [Cards]) -> Cards
+    fails BadHand | BadChoice | DamagedSlot {
+  spec kind = (old table).kind
+  spec numbering = kind.numbering.value
+  spec swap = swap_between(numbering.game(), mine, yours)
+
+  claim if are_twins(numbering, mine, yours) and kind.permits(mine, cards) {
+    succeeds
+      and turns_into(numbering.deck, swap, mine, yours)
+      and moves(numbering.deck, swap, cards, result)
+      and (mine != yours or result == cards)
+  }
+
+  table.set(mine, cards)
+  your_cards = table.get(yours)
+  proof {
+    if are_twins(numbering, mine, yours) {
+      other_hands_have_other_numbers(numbering, mine, yours)
+      slot_tells_choice(table.kind, table.bytes, mine, cards, yours, your_cards)
+    }
+  }
+
+  your_cards
+}
+
+spec fn are_twins(numbering: Numbering, mine: [Cards], yours: [Cards]) -> Bool {
+  numbering.could_be_dealt(mine)
+    and numbering.could_be_dealt(yours)
+    and numbering.exact_number(mine) == numbering.exact_number(yours)
+}
+
+// Rule 8. Any other hand reads what it did before, or fails as it did.
+pub fn storing_leaves_other_hands(
+  edit table: ChoiceTable,
+  mine: [Cards],
+  cards: Cards,
+  yours: [Cards],
+) -> Bool fails BadHand | BadChoice {
+  claim if succeeds and not are_twins(table.kind.numbering.value, mine, yours) { result }
+
+  before: Cards? = table.get(yours) catch _ { none }
+  table.set(mine, cards)
+  after: Cards? = table.get(yours) catch _ { none }
+  proof {
+    (kind, numbering) = (table.kind, table.kind.numbering.value)
+    if numbering.could_be_dealt(yours) and not are_twins(numbering, mine, yours) {
+      packing.slots_are_apart(
+        numbering.number(mine),
+        numbering.number(yours),
+        kind.width,
+        (old table).bytes,
+        table.bytes,
+      )
+      if before is some(a) and after is some(b) {
+        slot_tells_choice(kind, table.bytes, yours, a, yours, b)
+      }
+    }
+  }
+
+  before == after
+}
+
+// Rule 9. Both ways of opening accept a table for its own deck, deal and kind of choice, even if
+// the game built those again, and for no other.
+pub proof fn choices_only_open_for_their_own_kind(table: ChoiceTable, reader: ChoiceKind) {
+  claim (ChoiceView.open(reader, table.bytes) succeeds) == table.kind.is_same_as(reader)
+  claim (ChoiceTable.open(reader, table.bytes) succeeds) == table.kind.is_same_as(reader)
+
+  if choice_tables.is_table(table.bytes, reader) {
+    choice_tables.label_tells_kind(table.bytes, table.kind, reader)
+  }
+
+  if table.kind.is_same_as(reader) {
+    choice_tables.same_kind_has_same_label(table.bytes, table.kind, reader)
+  }
+}
+
+// Rule 6, for choices. Both then read the same cards as the table that was shipped.
+pub proof fn shipped_choices_mean_the_same(table: ChoiceTable, reader: ChoiceKind, hand: [Cards]) {
+  require table.kind.is_same_as(reader)
+
+  claim if table.get(hand) returns cards {
+    ChoiceView.open(reader, table.bytes).get(hand) == cards
+      and ChoiceTable.open(reader, table.bytes).get(hand) == cards
+  }
+
+  choice_tables.same_kind_has_same_label(table.bytes, table.kind, reader)
+  choices.one_kind(table.kind, reader, hand)
+  if table.get(hand) returns cards {
+    slot_tells_choice(
+      reader,
+      table.bytes,
+      hand,
+      cards,
+      hand,
+      ChoiceView.open(reader, table.bytes).get(hand),
+    )
+    slot_tells_choice(
+      reader,
+      table.bytes,
+      hand,
+      cards,
+      hand,
+      ChoiceTable.open(reader, table.bytes).get(hand),
+    )
+  }
+}
+
+// Rule 9. No bytes open as both kinds of table.
+pub proof fn neither_table_opens_as_the_other(
+  bytes: List<u8>,
+  kind: ChoiceKind,
+  numbering: Numbering,
+) {
+  claim (ChoiceView.open(kind, bytes) fails _) or (AdviceView.open(numbering, bytes) fails _)
+  claim (ChoiceTable.open(kind, bytes) fails _) or (AdviceTable.open(numbering, bytes) fails _)
+
+  choice_tables.is_not_a_table_of_numbers(bytes, kind, numbering)
 }

@@ -292,7 +292,7 @@ pub spec fn is_table(bytes: [u8], numbering: Numbering, width: Width) -> Bool {
   slots_size <= bytes.size and bytes[slots_size..] == label_of(numbering, width)
 }
 
-spec fn label_of(numbering: Numbering, width: Width) -> [u8] {
+pub spec fn label_of(numbering: Numbering, width: Width) -> [u8] {
   (rounds, suits) = (numbering.rounds, numbering.deck.suits)
   rounds.map(size => u8.wrap(size))
     + suits.map(suit => u8(suit.ranks() + if suit is :trump(_) { 128 } else { 0 }))
@@ -317,7 +317,7 @@ pub proof fn label_tells_all(
   label_tells_game(bytes, mine, yours, my_width)
 }
 
-spec fn ends_with_label(bytes: [u8], numbering: Numbering, width: Width) -> Bool {
+pub spec fn ends_with_label(bytes: [u8], numbering: Numbering, width: Width) -> Bool {
   label = label_of(numbering, width)
   label.size <= bytes.size and bytes[bytes.size - label.size..] == label
 }
@@ -329,7 +329,7 @@ proof fn label_tells_sizes(bytes: [u8], numbering: Numbering, width: Width) {
   claim bytes[bytes.size - footer_size..bytes.size - 8] == u64(numbering.rounds.size).le_bytes()
 }
 
-proof fn label_tells_game(bytes: [u8], mine: Numbering, yours: Numbering, width: Width) {
+pub proof fn label_tells_game(bytes: [u8], mine: Numbering, yours: Numbering, width: Width) {
   require ends_with_label(bytes, mine, width), ends_with_label(bytes, yours, width)
 
   claim mine.deck.suits == yours.deck.suits and mine.rounds == yours.rounds

@@ -13,9 +13,13 @@ import ./advice
 import ./choices { BadChoice, ChoiceKind }
 import ./decks { Cards }
 import ./filling { Filler }
-import ./numberings { BadHand }
-import ./packing { packed_size }
+import ./math/swaps { moves, swap_between }
+import ./math/unmoving
+import ./numberings { BadHand, Numbering }
+import ./packing { Width, differ_only_in, is_slot_value, packed_size }
 import ./subsets { index_of_set, set_at }
+
+part proofs/choice_tables
 
 // Its digit has to change whenever any choice's index does, or old tables would be misread.
 const signature = "CARDS1"
@@ -47,8 +51,14 @@ pub type ChoiceTable {
   // The table as it's shipped.
   pub readonly bytes: List<u8>,
 }
+  claim is_table(@bytes, @kind)
 
 pub fn ChoiceTable.new(kind: ChoiceKind) -> ChoiceTable {
+  claim identical(result.kind, kind)
+  claim every number in 0..kind.numbering.count {
+    is_slot_value(0, result.bytes, number, kind.width)
+  }
+
   label = label_for(kind)
   slots_size = packed_size(kind.numbering.count, kind.width)
   var bytes = List.filled(slots_size + label.size, u8(0))
@@ -62,6 +72,8 @@ pub inline fn ChoiceTable.filled_by<E>(
   kind: ChoiceKind,
   choose: fn([Cards]) -> Cards fails E,
 ) -> ChoiceTable fails BadChoice | E {
+  claim if succeeds { identical(result.kind, kind) }
+
   label = label_for(kind)
   var filler = Filler(packed_size(kind.numbering.count, kind.width) + label.size, kind.width)
   kind.numbering.each_hand((_, hand) => filler.add(numbered_slot(kind, hand, choose(hand))))
@@ -71,37 +83,84 @@ pub inline fn ChoiceTable.filled_by<E>(
 
 // What a slot holds for a choice from its number's own hand, whose suits don't have to be swapped.
 inline fn numbered_slot(kind: ChoiceKind, hand: [Cards], cards: Cards) -> u32 fails BadChoice {
+  claim succeeds == kind.permits(hand, cards)
+  claim if succeeds and kind.is_numbered(hand) { result == kind.index_for(hand, cards) } by {
+    choices.numbered_hand_is_not_swapped(kind, hand, cards)
+  }
+
   kind.check(hand, cards)
+  proof choices.choices_come_from_pool(kind, hand, cards)
   u32(index_of_set(kind.pool(hand), kind.least, cards))
 }
 
 // Takes over the bytes of a table that was made for this kind of choice.
 pub fn ChoiceTable.open(kind: ChoiceKind, take bytes: List<u8>) -> ChoiceTable
     fails BadChoiceTable {
+  claim never panics
+  claim succeeds == is_table(bytes, kind)
+  claim if succeeds { identical(result.kind, kind) and result.bytes == bytes }
+
   check_table(kind, bytes)
   ChoiceTable { kind, bytes }
 }
 
 // Returns the cards to choose from this hand.
 pub inline fn ChoiceTable.get(self, hand: [Cards]) -> Cards fails BadHand | DamagedSlot {
+  claim (fails BadHand(_)) == not @kind.numbering.could_be_dealt(hand)
+  claim succeeds == has_choice(@kind, @bytes, hand)
+  claim if succeeds {
+    @kind.permits(hand, result) and holds_choice(@kind, @bytes, hand, result)
+  }
+
+  claim never panics
+  claim terminates
+  claim never allocates
+
   read_choice(@kind, @bytes, hand)
 }
 
 // Makes these cards the advice for this hand, and so for every hand that has its number.
 pub fn ChoiceTable.set(edit self, hand: [Cards], cards: Cards) fails BadHand | BadChoice {
+  claim identical(@kind, old @kind)
+  claim (fails BadHand(_)) == not @kind.numbering.could_be_dealt(hand)
+  claim succeeds == (@kind.numbering.could_be_dealt(hand) and @kind.permits(hand, cards))
+  claim if fails { @bytes == old @bytes }
+  claim if succeeds {
+    holds_choice(@kind, @bytes, hand, cards)
+      and differ_only_in(@kind.numbering.exact_number(hand), @kind.width, old @bytes, @bytes)
+  }
+
+  claim never panics
+  claim terminates
+
   location = @kind.numbering.locate(hand)
   @kind.check(hand, cards)
+  proof choices.choice_has_index(@kind, hand, cards)
   pool = location.as_numbered(@kind.pool(hand))
   index = index_of_set(pool, @kind.least, location.as_numbered(cards))
   packing.store(edit @bytes, location.number, @kind.width, u32(index))
+  proof packing.later_bytes_are_kept(
+    location.number,
+    @kind.numbering.count,
+    @kind.width,
+    old @bytes,
+    @bytes,
+  )
 }
 
 // A table that's read where it lies, such as one that's embedded in the game.
 pub type ChoiceView { pub readonly kind: ChoiceKind, bytes: [u8] }
+  claim is_table(@bytes, @kind)
+
+pub spec fn ChoiceView.has_bytes(self, bytes: [u8]) -> Bool { @bytes == bytes }
 
 // Borrows the bytes of a table that was made for this kind of choice.
 pub fn ChoiceView.open(kind: ChoiceKind, bytes: [u8]) -> ChoiceView fails BadChoiceTable {
   from bytes
+
+  claim never panics
+  claim succeeds == is_table(bytes, kind)
+  claim if succeeds { identical(result.kind, kind) and result.has_bytes(bytes) }
 
   check_table(kind, bytes)
   ChoiceView { kind, bytes }
@@ -109,20 +168,54 @@ pub fn ChoiceView.open(kind: ChoiceKind, bytes: [u8]) -> ChoiceView fails BadCho
 
 // Returns the cards to choose from this hand.
 pub inline fn ChoiceView.get(self, hand: [Cards]) -> Cards fails BadHand | DamagedSlot {
+  claim (fails BadHand(_)) == not @kind.numbering.could_be_dealt(hand)
+  claim succeeds == has_choice(@kind, @bytes, hand)
+  claim if succeeds {
+    @kind.permits(hand, result) and holds_choice(@kind, @bytes, hand, result)
+  }
+
+  claim never panics
+  claim terminates
+  claim never allocates
+
   read_choice(@kind, @bytes, hand)
 }
 
 inline fn read_choice(kind: ChoiceKind, bytes: [u8], hand: [Cards]) -> Cards
     fails BadHand | DamagedSlot {
+  proved require is_table(bytes, kind)
+
+  claim (fails BadHand(_)) == not kind.numbering.could_be_dealt(hand)
+  claim succeeds == has_choice(kind, bytes, hand)
+  claim if succeeds {
+    kind.permits(hand, result) and holds_choice(kind, bytes, hand, result)
+  }
+
   location = kind.numbering.locate(hand)
   index = packing.load(bytes, location.number, kind.width)
+  prove every other: u32 {
+    if is_slot_value(other, bytes, location.number, kind.width) { other == index }
+  } by {
+    packing.one_value(other, index, bytes, location.number, kind.width)
+  }
+
   if index >= kind.count { fail DamagedSlot { number: location.number } }
-  pool = location.as_numbered(kind.pool(hand))
-  location.as_dealt(set_at(pool, kind.least, index))
+  proof choices.pool_is_numbered(kind, hand)
+  numbered = set_at(location.as_numbered(kind.pool(hand)), kind.least, index)
+  proof choices.sets_of_pool_are_in_deck(kind, hand, numbered)
+  cards = location.as_dealt(numbered)
+  proof {
+    unmoving.one_way_back(location.deck(), location.swap(), numbered, cards)
+    choices.permitted_choices_have_indexes(kind, hand, cards)
+  }
+
+  cards
 }
 
 // It only reads the label, so it's as quick for a large table as for a small one.
 fn check_table(kind: ChoiceKind, bytes: [u8]) fails BadChoiceTable {
+  claim succeeds == is_table(bytes, kind)
+
   unsigned = bytes.strip_suffix(signature) else fail :not_a_table
   width = advice.width_in_label(unsigned) else fail :not_a_table
   game_label = advice.label_for(kind.numbering.value, width)
@@ -134,6 +227,8 @@ fn check_table(kind: ChoiceKind, bytes: [u8]) fails BadChoiceTable {
 }
 
 fn label_for(kind: ChoiceKind) -> List<u8> {
+  claim result == label_of(kind)
+
   var label = kind_label(kind)
   label.append(advice.label_for(kind.numbering.value, kind.width))
   label.extend(signature)
@@ -141,6 +236,8 @@ fn label_for(kind: ChoiceKind) -> List<u8> {
 }
 
 fn kind_label(kind: ChoiceKind) -> List<u8> {
+  claim result == kind_label_of(kind)
+
   var label = kind.is_named.map(is_named => u8(Int(is_named)))
   label.extend([u8(kind.least), u8(kind.most)])
   label

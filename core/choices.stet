@@ -1,9 +1,16 @@
 // Which of a hand's cards may be chosen.
 
-import ./decks { Cards }
+import ./decks { Cards, max_cards }
+import ./math/moving
+import ./math/sets
+import ./math/swaps { is_swap, swap_between }
+import ./math/undealing
+import ./math/unmoving { takes, unmoved }
 import ./numberings { Numbering }
 import ./packing { Width, max_width }
-import ./subsets { count_sets }
+import ./subsets { count_sets, exact_index, is_set_of, sets_between }
+
+part proofs/choices
 
 // A slot has to tell them all apart.
 const max_choices = 1 << max_width
@@ -59,13 +66,59 @@ pub type ChoiceKind {
   // The fewest bits that tell them apart, and at least one.
   pub readonly width: Width,
 }
+  claim @is_named.size == @numbering.rounds.size and @least <= @most <= max_cards
+  claim @count == sets_between(@pool_size(), @least, @most + 1) and 1 <= @count <= max_choices
+  claim is_width_for(@width, @count)
+
+// Whether cards are a permitted choice from a hand.
+pub spec fn ChoiceKind.permits(self, hand: [Cards], cards: Cards) -> Bool {
+  @least <= cards.count_ones() <= @most and every card in 0..64 {
+    if has_bit(cards, card) {
+      any round in 0..hand.size { @names(round) and has_bit(hand[round], card) }
+    }
+  }
+}
+
+pub spec fn ChoiceKind.names(self, round: Int) -> Bool {
+  0 <= round < @is_named.size and @is_named[round]
+}
+
+// Whether two kinds have the same deck, deal, rounds, least and most.
+pub spec fn ChoiceKind.is_same_as(self, other: ChoiceKind) -> Bool {
+  @numbering.deck.suits == other.numbering.deck.suits
+    and @numbering.rounds == other.numbering.rounds
+    and (every round in 0..@numbering.rounds.size { @names(round) == other.names(round) })
+    and @least == other.least
+    and @most == other.most
+}
+
+spec fn is_width_for(width: Width, count: Int) -> Bool {
+  count <= 1 << width and (width == 1 or count > 1 << (width - 1))
+}
 
 // The rounds may be in any order.
 pub fn ChoiceKind.new(take numbering: Numbering, rounds: [Int], least: Int, most: Int) -> ChoiceKind
     fails BadChoiceKind {
+  spec sizes = (old numbering).rounds
+  spec dealt = cards_dealt_in(sizes, rounds, sizes.size)
+  claim succeeds
+    == (are_rounds(sizes.size, rounds)
+      and 0 <= least <= most <= dealt
+      and sets_between(dealt, least, most + 1) <= 1 << 32)
+  claim if succeeds {
+    identical(result.numbering.value, numbering)
+      and result.least == least
+      and result.most == most
+      and result.count == sets_between(dealt, least, most + 1)
+      and every round: Int { result.names(round) == rounds.has(round) }
+  }
+
   is_named = named_rounds(numbering.rounds.size, rounds)
   var pool_size = 0
   for round, size in numbering.rounds {
+    invariant pool_size == cards_dealt_in(numbering.rounds, rounds, round)
+    invariant pool_size == pool_size_before(numbering.rounds, is_named, round)
+
     if is_named[round] { pool_size += size }
   }
 
@@ -75,14 +128,23 @@ pub fn ChoiceKind.new(take numbering: Numbering, rounds: [Int], least: Int, most
   count = count_sets(pool_size, least, most + 1)
   if count > max_choices { fail :too_many_choices }
 
+  proof subsets.more_sizes_have_more_sets(pool_size, least, least + 1, most + 1)
   width = max(1, u64(count - 1).bit_width())
   ChoiceKind { numbering: Frozen.of(numbering), is_named, least, most, count, width }
 }
 
 fn named_rounds(round_count: Size, rounds: [Int]) -> List<Bool> fails BadChoiceKind {
+  claim succeeds == are_rounds(round_count, rounds)
+  claim if succeeds {
+    result.size == round_count and every round, is_named in result { is_named == rounds.has(round) }
+  }
+
   if rounds.is_empty() { fail :no_rounds }
   var is_named = List.filled(round_count, false)
-  for round in rounds {
+  for at, round in rounds {
+    invariant is_named.size == round_count and (at == 0 or are_rounds(round_count, rounds[..at]))
+    invariant every other, is_seen in is_named { is_seen == rounds[..at].has(other) }
+
     if not (0 <= round < round_count) { fail :no_such_round(round) }
     if is_named[round] { fail :round_named_twice(round) }
     is_named[round] = true
@@ -92,8 +154,12 @@ fn named_rounds(round_count: Size, rounds: [Int]) -> List<Bool> fails BadChoiceK
 }
 
 internal inline fn ChoiceKind.pool(self, hand: [Cards]) -> Cards {
+  claim result == @pool_of(hand)
+
   var pool: Cards = 0
   for round, cards in hand {
+    invariant pool == @pool_before(hand, round)
+
     if @is_named[round] { pool |= cards }
   }
 
@@ -102,6 +168,9 @@ internal inline fn ChoiceKind.pool(self, hand: [Cards]) -> Cards {
 
 // Fails unless the cards are a permitted choice from the hand.
 internal inline fn ChoiceKind.check(self, hand: [Cards], cards: Cards) fails BadChoice {
+  claim succeeds == @permits(hand, cards)
+
+  proof choices_come_from_pool(self, hand, cards)
   if cards & ~@pool(hand) != 0 { fail why_outside_pool(hand, cards) }
   if cards.count_ones() < @least { fail :too_few }
   if cards.count_ones() > @most { fail :too_many }

@@ -11,6 +11,7 @@ import ./math/moving
 import ./math/paths { Game }
 import ./math/swaps { is_swap, moves }
 import ./math/undealing { hand_for }
+import ./math/unmoving { unmoved }
 import ./offsets { Offsets }
 import ./ranking { Ranking }
 import ./segments { Segments }
@@ -141,6 +142,8 @@ pub inline fn Location.as_dealt(self, cards: Cards) -> Cards {
 
 // Undoes `as_dealt`. It takes cards in the player's suits, and returns them in the numbered hand's.
 internal inline fn Location.as_numbered(self, cards: Cards) -> Cards {
+  claim result == unmoved(@deck(), @swap(), cards)
+
   @numbering.ranking.as_numbered(cards, @order, @numbering.deck.suits.size)
 }
 

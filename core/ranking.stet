@@ -20,6 +20,7 @@ import ./math/sets { count_below, place_of, set_index }
 import ./math/suits { card_weight, last_unit }
 import ./math/swaps { is_swap, moves }
 import ./math/undealing { hand_for }
+import ./math/unmoving { unmoved, unmoved_suits }
 import ./math/writing { index_by, is_squeezed, is_written, last_turn, place_for, shape_by }
 import ./search { last_at_most }
 import ./shapes { Round, Shapes }
@@ -307,8 +308,17 @@ pub inline fn Ranking.as_dealt(self, cards: Cards, order: Order) -> Cards {
 
 // Undoes `as_dealt`.
 pub inline fn Ranking.as_numbered(self, cards: Cards, order: Order, suit_count: Int) -> Cards {
+  spec swap = swap_in(@game, order)
+
+  proved require @is_right() and is_swap(@game.deck, swap) and suit_count == @game.size()
+
+  claim result == unmoved(@game.deck, swap, cards)
+
   var numbered: Cards = 0
   for position in 0..suit_count {
+    invariant numbered == unmoved_suits(@game.deck, swap, cards, position)
+
+    proof unmoving_suit(self, order, cards, position)
     suit = @numbered_suits[@suits[position].first_bit]
     first_bit = @tagged_first_bits[tag_of(order >> suit.order_shift)]
     numbered |= ((cards >> first_bit) <<% Int(suit.first_bit)) & suit.cards

@@ -31,6 +31,34 @@ pub proof fn swap_gives_hand(game: Game, hand: [Cards]) {
   }
 }
 
+// Going from my suits to the numbered hand's, and on to yours, is the swap between our hands.
+pub proof fn swaps_join(
+  game: Game,
+  mine: [Cards],
+  yours: [Cards],
+  numbered: Cards,
+  my_cards: Cards,
+  your_cards: Cards,
+) {
+  require is_hand(game, mine), is_hand(game, yours)
+  require moves(game.deck, swap_for(game, mine), numbered, my_cards)
+  require moves(game.deck, swap_for(game, yours), numbered, your_cards)
+
+  spec swap = swap_between(game, mine, yours)
+  claim moves(game.deck, swap, my_cards, your_cards)
+
+  hands.order_keeps_groups(game, mine)
+  hands.order_keeps_groups(game, yours)
+  sorting.inverse_undoes(order_of(game, mine))
+  decks.positions_are_sorted(game.deck)
+  prove every suit in 0..game.size() {
+    game.deck.ranks_in(your_cards, swap[suit]) == game.deck.ranks_in(my_cards, suit)
+  } by {
+    source = game.deck.suit_at(inverse(order_of(game, mine))[suit])
+    prove swap_for(game, mine)[source] == suit and swap_for(game, yours)[source] == swap[suit]
+  }
+}
+
 // A set of cards is known by what it has in each suit.
 pub proof fn suits_tell_cards(deck: Deck, a: Cards, b: Cards) {
   require deck.has_all(a), deck.has_all(b)
@@ -46,7 +74,7 @@ pub proof fn suits_tell_cards(deck: Deck, a: Cards, b: Cards) {
   sets.same_set(a, b)
 }
 
-proof fn moved_alike(deck: Deck, swap: [Int], cards: Cards, a: Cards, b: Cards) {
+pub proof fn moved_alike(deck: Deck, swap: [Int], cards: Cards, a: Cards, b: Cards) {
   require is_swap(deck, swap), deck.has_all(a), deck.has_all(b)
   require moves(deck, swap, cards, a), moves(deck, swap, cards, b)
 

@@ -166,6 +166,18 @@ pub proof fn count_of_union(a: u64, b: u64, end: Int) {
   if end > 0 { count_of_union(a, b, end - 1) }
 }
 
+pub proof fn ones_of_union(a: u64, b: u64) {
+  require a & b == 0
+
+  claim (a | b).count_ones() == a.count_ones() + b.count_ones()
+
+  bits_of_pair(a, b)
+  count_of_union(a, b, 64)
+  counts_all_ones(a, 64)
+  counts_all_ones(b, 64)
+  counts_all_ones(a | b, 64)
+}
+
 // Whether `set` has the bits that `cards` has from `start` on, for this many of them.
 pub spec fn matches(set: u64, cards: u64, start: Int, size: Int) -> Bool {
   every rank in 0..size { has_bit(set, rank) == has_bit(cards, start + rank) }

@@ -298,6 +298,34 @@ proof fn moving_lowest_suit(
   prove has_bit(numbered.cards, card)
 }
 
+proof fn unmoving_suit(ranking: Ranking, order: Order, cards: Cards, suit: Int) {
+  spec (deck, swap) = (ranking.game.deck, swap_in(ranking.game, order))
+
+  require ranking.is_right(), is_swap(deck, swap), 0 <= suit < deck.suits.size
+
+  spec numbered = ranking.numbered_suits[ranking.suits[suit].first_bit]
+  spec first_bit = ranking.tagged_first_bits[(order >> numbered.order_shift) % max_suits]
+  claim deck.start(suit) < 64
+  claim ((cards >> first_bit) <<% Int(numbered.first_bit)) & numbered.cards
+    == deck.ranks_in(cards, swap[suit]) <<% deck.start(suit)
+
+  decks.suits_are_in_order(deck)
+  card = deck.start(suit)
+  prove deck.suit_of(card) == suit
+  prove ranking.has_card(card) and ranking.has_suit(suit) and ranking.has_suit(swap[suit])
+  prove (order >> numbered.order_shift) % max_suits == tag_at(order, deck.position_of(suit))
+  prove first_bit == deck.start(swap[suit]) and numbered.first_bit == card
+  prove deck.ranks(swap[suit]) == deck.ranks(suit)
+  shifting_into_span(cards >> first_bit, numbered.cards, card, deck.ranks(suit))
+  unfold deck.ranks_in(cards, swap[suit])
+}
+
+proof fn shifting_into_span(set: u64, span: u64, start: Int, size: Int) {
+  require 0 <= start < 64, 1 <= size <= 64 - start, is_span(span, start, start + size)
+
+  claim (set <<% start) & span == (set & (u64.max_value() >> (64 - size))) <<% start by bits
+}
+
 proof fn starting_hand(ranking: Ranking, number: Int, places: [Cards]) {
   spec (game, hand) = (ranking.game, hand_for(ranking.game, number))
 

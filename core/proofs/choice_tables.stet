@@ -1,0 +1,88 @@
+part of choice_tables
+
+// Whether these bytes are a slot for each number, and then the label for this kind of choice.
+pub spec fn is_table(bytes: [u8], kind: ChoiceKind) -> Bool {
+  slots_size = (kind.numbering.count * kind.width + 7) / 8
+  slots_size <= bytes.size and bytes[slots_size..] == label_of(kind)
+}
+
+spec fn label_of(kind: ChoiceKind) -> [u8] {
+  kind_label_of(kind) + advice.label_of(kind.numbering.value, kind.width) + "CARDS1".bytes
+}
+
+spec fn kind_label_of(kind: ChoiceKind) -> [u8] {
+  kind.is_named.map(is_named => if is_named { u8(1) } else { 0 }) + [u8(kind.least), u8(kind.most)]
+}
+
+// Whether a hand could be dealt, and its slot names some choice.
+pub spec fn has_choice(kind: ChoiceKind, bytes: [u8], hand: [Cards]) -> Bool {
+  kind.numbering.could_be_dealt(hand) and any index: u32 {
+    index < kind.count
+      and is_slot_value(index, bytes, kind.numbering.exact_number(hand), kind.width)
+  }
+}
+
+// Whether a hand's slot names these cards.
+pub spec fn holds_choice(kind: ChoiceKind, bytes: [u8], hand: [Cards], cards: Cards) -> Bool {
+  index = kind.index_for(hand, cards)
+  0 <= index < kind.count
+    and is_slot_value(u32(index), bytes, kind.numbering.exact_number(hand), kind.width)
+}
+
+// Bytes can only be a table for one deck, one pattern of deals and one kind of choice.
+pub proof fn label_tells_kind(bytes: [u8], mine: ChoiceKind, yours: ChoiceKind) {
+  require is_table(bytes, mine), is_table(bytes, yours)
+
+  claim mine.is_same_as(yours)
+
+  unsigned = bytes[..bytes.size - 6]
+  prove advice.ends_with_label(unsigned, mine.numbering.value, mine.width)
+  prove advice.ends_with_label(unsigned, yours.numbering.value, yours.width)
+  prove mine.width == yours.width
+  advice.label_tells_game(unsigned, mine.numbering.value, yours.numbering.value, mine.width)
+  numberings.one_game(mine.numbering.value, yours.numbering.value)
+  prove label_of(mine) == label_of(yours)
+  prove kind_label_of(mine) == kind_label_of(yours)
+  prove every round in 0..mine.is_named.size { mine.is_named[round] == yours.is_named[round] } by {
+    prove kind_label_of(mine)[round] == kind_label_of(yours)[round]
+  }
+}
+
+pub proof fn same_kind_has_same_label(bytes: [u8], mine: ChoiceKind, yours: ChoiceKind) {
+  require is_table(bytes, mine), mine.is_same_as(yours)
+
+  claim is_table(bytes, yours)
+
+  choices.one_kind(mine, yours, [])
+}
+
+// The other kind of table ends with another signature.
+pub proof fn is_not_a_table_of_numbers(bytes: [u8], kind: ChoiceKind, numbering: Numbering) {
+  claim every width: Width {
+    not (is_table(bytes, kind) and advice.is_table(bytes, numbering, width))
+  }
+}
+
+// A slot names just one choice, which hands that share the slot have in their own suits.
+pub proof fn slot_tells_choice(
+  kind: ChoiceKind,
+  bytes: [u8],
+  mine: [Cards],
+  my_cards: Cards,
+  yours: [Cards],
+  your_cards: Cards,
+) {
+  spec numbering = kind.numbering.value
+
+  require numbering.could_be_dealt(mine), numbering.could_be_dealt(yours)
+  require numbering.exact_number(mine) == numbering.exact_number(yours)
+  require kind.permits(mine, my_cards), holds_choice(kind, bytes, mine, my_cards)
+  require kind.permits(yours, your_cards), holds_choice(kind, bytes, yours, your_cards)
+
+  claim moves(numbering.deck, swap_between(numbering.game(), mine, yours), my_cards, your_cards)
+  claim if mine == yours { my_cards == your_cards }
+
+  (my_index, your_index) = (kind.index_for(mine, my_cards), kind.index_for(yours, your_cards))
+  packing.one_value(u32(my_index), u32(your_index), bytes, numbering.exact_number(mine), kind.width)
+  choices.index_tells_choice(kind, mine, my_cards, yours, your_cards)
+}
