@@ -327,3 +327,21 @@ test "a damaged slot fails or gives a permitted choice, and can be stored again"
   table.store(first_hand, "Q♣")
   expect table.advice(first_hand) == table.cards("Q♣")
 }
+
+// Shipped tables rely on these too. If they have to change, so does the signature.
+test "slots mean what they did" {
+  kind = ChoiceKind(small_game(), [0, 1], 1, 3)
+  var bytes = copy ChoiceTable(kind).bytes, hash: u64 = 0
+  for number in 0..kind.numbering.count {
+    packing.store(edit bytes, number, kind.width, u32(number % kind.count))
+  }
+
+  view = ChoiceView.open(kind, bytes)
+  for step in 0..1_000 {
+    hand = kind.numbering.hand(step * kind.numbering.count / 1_000)
+    hash =
+      hash *% 1_000_003 +% view.get(plain.swapped(kind.numbering.deck.suits, [2, 0, 1, 3], hand))
+  }
+
+  expect hash == 14704818053207130386
+}
