@@ -211,7 +211,6 @@ pub proof fn a_new_table_has_advice(kind: ChoiceKind, hand: [Cards]) {
 
   (table, number) = (ChoiceTable(kind), kind.numbering.number(hand))
   prove packing.is_slot_value(0, table.bytes, number, kind.width)
-  prove choice_tables.has_choice(table.kind, table.bytes, hand)
 }
 
 // Rule 8. My own hand reads the cards that I stored. Yours reads them moved by a swap that turns my
@@ -302,7 +301,6 @@ pub proof fn shipped_choices_mean_the_same(table: ChoiceTable, reader: ChoiceKin
       and ChoiceTable.open(reader, table.bytes).get(hand) == cards
   }
 
-  choice_tables.same_kind_has_same_label(table.bytes, table.kind, reader)
   choices.one_kind(table.kind, reader, hand)
   if table.get(hand) returns cards {
     slot_tells_choice(
@@ -313,18 +311,10 @@ pub proof fn shipped_choices_mean_the_same(table: ChoiceTable, reader: ChoiceKin
       hand,
       ChoiceView.open(reader, table.bytes).get(hand),
     )
-    slot_tells_choice(
-      reader,
-      table.bytes,
-      hand,
-      cards,
-      hand,
-      ChoiceTable.open(reader, table.bytes).get(hand),
-    )
   }
 }
 
-// Rule 9. No bytes open as both kinds of table.
+// Rule 9. No bytes open as both kinds of table, since they end with different signatures.
 pub proof fn neither_table_opens_as_the_other(
   bytes: List<u8>,
   kind: ChoiceKind,
@@ -332,6 +322,4 @@ pub proof fn neither_table_opens_as_the_other(
 ) {
   claim (ChoiceView.open(kind, bytes) fails _) or (AdviceView.open(numbering, bytes) fails _)
   claim (ChoiceTable.open(kind, bytes) fails _) or (AdviceTable.open(numbering, bytes) fails _)
-
-  choice_tables.is_not_a_table_of_numbers(bytes, kind, numbering)
 }

@@ -15,8 +15,8 @@ import ./decks { Cards }
 import ./filling { Filler }
 import ./math/swaps { moves, swap_between }
 import ./math/unmoving
-import ./numberings { BadHand, Numbering }
-import ./packing { Width, differ_only_in, is_slot_value, packed_size }
+import ./numberings { BadHand }
+import ./packing { differ_only_in, is_slot_value, packed_size }
 import ./subsets { index_of_set, set_at }
 
 part proofs/choice_tables
@@ -89,7 +89,6 @@ inline fn numbered_slot(kind: ChoiceKind, hand: [Cards], cards: Cards) -> u32 fa
   }
 
   kind.check(hand, cards)
-  proof choices.choices_come_from_pool(kind, hand, cards)
   u32(index_of_set(kind.pool(hand), kind.least, cards))
 }
 

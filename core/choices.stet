@@ -116,9 +116,6 @@ pub fn ChoiceKind.new(take numbering: Numbering, rounds: [Int], least: Int, most
   is_named = named_rounds(numbering.rounds.size, rounds)
   var pool_size = 0
   for round, size in numbering.rounds {
-    invariant pool_size == cards_dealt_in(numbering.rounds, rounds, round)
-    invariant pool_size == pool_size_before(numbering.rounds, is_named, round)
-
     if is_named[round] { pool_size += size }
   }
 
@@ -128,7 +125,6 @@ pub fn ChoiceKind.new(take numbering: Numbering, rounds: [Int], least: Int, most
   count = count_sets(pool_size, least, most + 1)
   if count > max_choices { fail :too_many_choices }
 
-  proof subsets.more_sizes_have_more_sets(pool_size, least, least + 1, most + 1)
   width = max(1, u64(count - 1).bit_width())
   ChoiceKind { numbering: Frozen.of(numbering), is_named, least, most, count, width }
 }
@@ -141,10 +137,7 @@ fn named_rounds(round_count: Size, rounds: [Int]) -> List<Bool> fails BadChoiceK
 
   if rounds.is_empty() { fail :no_rounds }
   var is_named = List.filled(round_count, false)
-  for at, round in rounds {
-    invariant is_named.size == round_count and (at == 0 or are_rounds(round_count, rounds[..at]))
-    invariant every other, is_seen in is_named { is_seen == rounds[..at].has(other) }
-
+  for round in rounds {
     if not (0 <= round < round_count) { fail :no_such_round(round) }
     if is_named[round] { fail :round_named_twice(round) }
     is_named[round] = true

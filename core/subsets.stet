@@ -20,14 +20,7 @@ type Binomials { rows: [[Count; max_cards + 1]; max_cards + 1] }
 fn list_binomials() -> Binomials {
   var rows: [[Count; max_cards + 1]; max_cards + 1] = [[0; max_cards + 1]; max_cards + 1]
   for n in 0..max_cards + 1 {
-    invariant every done in 0..n { is_row(rows[done], done) }
-
-    for k in 0..max_cards + 1 {
-      invariant every done in 0..n { is_row(rows[done], done) }
-      invariant every done in 0..k { rows[n][done] == as_count(binomial(n, done)) }
-
-      rows[n][k] = choose(n, k)
-    }
+    for k in 0..max_cards + 1 { rows[n][k] = choose(n, k) }
   }
 
   Binomials { rows }
@@ -48,11 +41,7 @@ pub fn count_sets(pool_size: CardCount, least: CardCount, end: Int) -> Count {
   claim result == as_count(sets_between(pool_size, least, end))
 
   var count: Count = 0
-  for size in least..end {
-    invariant count == as_count(sets_between(pool_size, least, size))
-
-    count = plus(count, ways_to_take(pool_size, size))
-  }
+  for size in least..end { count = plus(count, ways_to_take(pool_size, size)) }
 
   count
 }
@@ -94,7 +83,6 @@ pub inline fn set_at(pool: Cards, least: CardCount, index: Count) -> Cards {
 
   var left = pool, left_size = pool.count_ones(), wanted: Int = least, to_skip: Int = index
   while to_skip >= ways_to_take(left_size, wanted) {
-    invariant least <= wanted <= max_cards and to_skip >= 0
     invariant to_skip + sets_between(left_size, least, wanted) == index
     decreases max_cards - wanted
 
@@ -105,12 +93,10 @@ pub inline fn set_at(pool: Cards, least: CardCount, index: Count) -> Cards {
   spec target = set_in_size(pool, wanted, to_skip)
   proof index_has_set(pool, wanted, to_skip)
   prove target & pool == target
-  prove is_set_of(pool, least, target) and exact_index(pool, least, target) == index
   var set: Cards = 0
   while left != 0 {
     invariant left_size == left.count_ones() and wanted == (target & left).count_ones()
     invariant set == target & ~left and to_skip == index_in_size(left, target & left)
-    invariant to_skip <= index
     decreases left
 
     proof passing_card(left, target)

@@ -47,8 +47,6 @@ pub proof fn swaps_join(
   spec swap = swap_between(game, mine, yours)
   claim moves(game.deck, swap, my_cards, your_cards)
 
-  hands.order_keeps_groups(game, mine)
-  hands.order_keeps_groups(game, yours)
   sorting.inverse_undoes(order_of(game, mine))
   decks.positions_are_sorted(game.deck)
   prove every suit in 0..game.size() {

@@ -171,8 +171,6 @@ pub proof fn ones_of_union(a: u64, b: u64) {
 
   claim (a | b).count_ones() == a.count_ones() + b.count_ones()
 
-  bits_of_pair(a, b)
-  count_of_union(a, b, 64)
   counts_all_ones(a, 64)
   counts_all_ones(b, 64)
   counts_all_ones(a | b, 64)

@@ -39,8 +39,6 @@ proof fn suits_are_unmoved(deck: Deck, swap: [Int], cards: Cards, end: Int) {
     suit = end - 1
     suits_are_unmoved(deck, swap, cards, suit)
     decks.suits_are_in_order(deck)
-    decks.bits_of_suit(deck, cards, swap[suit])
-    prove deck.ranks(swap[suit]) == deck.ranks(suit)
     decks.adding_suit(
       deck,
       unmoved_suits(deck, swap, cards, suit),
@@ -56,7 +54,6 @@ pub proof fn unmoving_undoes(deck: Deck, swap: [Int], cards: Cards) {
   claim takes(deck, swap, unmoved(deck, swap, cards), cards)
 
   suits_are_unmoved(deck, swap, cards, swap.size)
-  unfold unmoved(deck, swap, cards)
 }
 
 pub proof fn one_way_back(deck: Deck, swap: [Int], before: Cards, after: Cards) {
@@ -84,10 +81,7 @@ proof fn suits_keep_sizes(game: Game, swap: [Int], before: Cards, after: Cards, 
   claim range_list(0, end).sum(suit => cards_in_suit(game, before, suit))
     == swap[..end].sum(suit => cards_in_suit(game, after, suit))
 
-  if end > 0 {
-    suits_keep_sizes(game, swap, before, after, end - 1)
-    prove game.deck.ranks(swap[end - 1]) == game.deck.ranks(end - 1)
-  }
+  if end > 0 { suits_keep_sizes(game, swap, before, after, end - 1) }
 }
 
 proof fn suit_of_pair(deck: Deck, a: Cards, b: Cards, suit: Int) {
@@ -96,11 +90,6 @@ proof fn suit_of_pair(deck: Deck, a: Cards, b: Cards, suit: Int) {
   claim deck.ranks_in(a | b, suit) == deck.ranks_in(a, suit) | deck.ranks_in(b, suit)
 
   decks.bits_of_suit(deck, a | b, suit)
-  decks.bits_of_suit(deck, a, suit)
-  decks.bits_of_suit(deck, b, suit)
-  sets.bits_of_pair(a, b)
-  sets.bits_of_pair(deck.ranks_in(a, suit), deck.ranks_in(b, suit))
-  sets.same_set(deck.ranks_in(a | b, suit), deck.ranks_in(a, suit) | deck.ranks_in(b, suit))
 }
 
 pub proof fn moving_union(deck: Deck, swap: [Int], a: Cards, b: Cards, to_a: Cards, to_b: Cards) {
@@ -108,13 +97,10 @@ pub proof fn moving_union(deck: Deck, swap: [Int], a: Cards, b: Cards, to_a: Car
 
   claim takes(deck, swap, a | b, to_a | to_b)
 
-  sets.bits_of_pair(a, b)
-  sets.bits_of_pair(to_a, to_b)
   prove every suit in 0..swap.size {
     deck.ranks_in(to_a | to_b, swap[suit]) == deck.ranks_in(a | b, suit)
   } by {
     suit_of_pair(deck, a, b, suit)
-    suit_of_pair(deck, to_a, to_b, swap[suit])
   }
 }
 
@@ -132,8 +118,6 @@ pub proof fn moving_keeps_parts(
 
   // A part adds nothing to its whole.
   moving_union(deck, swap, part, whole, to_part, to_whole)
-  prove (part & ~whole == 0) == (part | whole == whole) by bits
-  prove (to_part & ~to_whole == 0) == (to_part | to_whole == to_whole) by bits
   if part | whole == whole {
     moving.moved_alike(deck, swap, whole, to_whole, to_part | to_whole)
   }

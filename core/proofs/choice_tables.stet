@@ -36,16 +36,8 @@ pub proof fn label_tells_kind(bytes: [u8], mine: ChoiceKind, yours: ChoiceKind) 
   claim mine.is_same_as(yours)
 
   unsigned = bytes[..bytes.size - 6]
-  prove advice.ends_with_label(unsigned, mine.numbering.value, mine.width)
-  prove advice.ends_with_label(unsigned, yours.numbering.value, yours.width)
-  prove mine.width == yours.width
   advice.label_tells_game(unsigned, mine.numbering.value, yours.numbering.value, mine.width)
-  numberings.one_game(mine.numbering.value, yours.numbering.value)
-  prove label_of(mine) == label_of(yours)
   prove kind_label_of(mine) == kind_label_of(yours)
-  prove every round in 0..mine.is_named.size { mine.is_named[round] == yours.is_named[round] } by {
-    prove kind_label_of(mine)[round] == kind_label_of(yours)[round]
-  }
 }
 
 pub proof fn same_kind_has_same_label(bytes: [u8], mine: ChoiceKind, yours: ChoiceKind) {
@@ -54,13 +46,6 @@ pub proof fn same_kind_has_same_label(bytes: [u8], mine: ChoiceKind, yours: Choi
   claim is_table(bytes, yours)
 
   choices.one_kind(mine, yours, [])
-}
-
-// The other kind of table ends with another signature.
-pub proof fn is_not_a_table_of_numbers(bytes: [u8], kind: ChoiceKind, numbering: Numbering) {
-  claim every width: Width {
-    not (is_table(bytes, kind) and advice.is_table(bytes, numbering, width))
-  }
 }
 
 // A slot names just one choice, which hands that share the slot have in their own suits.

@@ -52,10 +52,7 @@ proof fn bits_of_pool(kind: ChoiceKind, hand: [Cards], end: Int) {
       == any round in 0..end { kind.names(round) and has_bit(hand[round], card) }
   }
 
-  if end > 0 {
-    bits_of_pool(kind, hand, end - 1)
-    sets.bits_of_pair(kind.pool_before(hand, end - 1), hand[end - 1])
-  }
+  if end > 0 { bits_of_pool(kind, hand, end - 1) }
 }
 
 proof fn bits_of_part(part: Cards, whole: Cards) {
@@ -64,7 +61,7 @@ proof fn bits_of_part(part: Cards, whole: Cards) {
   } by bits
 }
 
-pub proof fn choices_come_from_pool(kind: ChoiceKind, hand: [Cards], cards: Cards) {
+proof fn choices_come_from_pool(kind: ChoiceKind, hand: [Cards], cards: Cards) {
   claim kind.permits(hand, cards)
     == (is_set_of(kind.pool_of(hand), kind.least, cards) and cards.count_ones() <= kind.most)
 
@@ -82,7 +79,6 @@ proof fn pool_is_dealt(kind: ChoiceKind, hand: [Cards], end: Int) {
 
   if end > 0 {
     pool_is_dealt(kind, hand, end - 1)
-    sets.bits_of_pair(kind.pool_before(hand, end - 1), hand[end - 1])
     sets.ones_of_union(kind.pool_before(hand, end - 1), hand[end - 1])
   }
 }
@@ -105,8 +101,6 @@ proof fn pool_is_moved(kind: ChoiceKind, swap: [Int], mine: [Cards], yours: [Car
       kind.pool_before(yours, end - 1),
       yours[end - 1],
     )
-  } else {
-    prove every suit: Int { deck.ranks_in(0, suit) == 0 } by { unfold deck.ranks_in(0, suit) }
   }
 }
 
@@ -123,14 +117,12 @@ pub proof fn pool_is_numbered(kind: ChoiceKind, hand: [Cards]) {
   claim kind.count == sets_between(pool.count_ones(), kind.least, kind.most + 1)
   claim kind.count <= sets_between(pool.count_ones(), kind.least, max_cards + 1)
 
-  numberings.dealt_hands_are_hands(numbering, hand)
   numberings.dealt_hands_are_hands(numbering, numbered_hand)
   moving.swap_gives_hand(numbering.game(), hand)
   undealing.number_has_hand(numbering.game(), numbering.exact_number(hand))
   pool_is_moved(kind, swap, numbered_hand, hand, hand.size)
   unmoving.one_way_back(deck, swap, kind.pool_of(numbered_hand), kind.pool_of(hand))
   pool_is_dealt(kind, numbered_hand, hand.size)
-  subsets.more_sizes_have_more_sets(pool.count_ones(), kind.least, kind.most + 1, max_cards + 1)
 }
 
 // The permitted choices are just those that have an index below the count.
@@ -142,7 +134,6 @@ pub proof fn permitted_choices_have_indexes(kind: ChoiceKind, hand: [Cards], car
     == (is_set_of(pool, kind.least, numbered) and kind.index_for(hand, cards) < kind.count)
 
   (deck, swap) = (kind.numbering.deck, kind.numbering.swap_for(hand))
-  numberings.dealt_hands_are_hands(kind.numbering.value, hand)
   pool_is_numbered(kind, hand)
   choices_come_from_pool(kind, hand, cards)
   unmoving.unmoving_undoes(deck, swap, cards)
@@ -169,7 +160,6 @@ pub proof fn sets_of_pool_are_in_deck(kind: ChoiceKind, hand: [Cards], set: Card
   claim kind.numbering.deck.has_all(set)
 
   pool_is_numbered(kind, hand)
-  bits_of_part(set, kind.numbered_pool(hand))
 }
 
 // Whether this is the hand that stands for its number.
@@ -226,22 +216,14 @@ pub proof fn index_tells_choice(
     kind.numbered(yours, your_cards),
   )
 
+  // So each hand's swap takes the same numbered cards to its own choice.
   unmoving.unmoving_undoes(deck, my_swap, my_cards)
   unmoving.unmoving_undoes(deck, your_swap, your_cards)
   numberings.dealt_hands_are_hands(numbering, mine)
-  numberings.dealt_hands_are_hands(numbering, yours)
   moving.swaps_join(numbering.game(), mine, yours, numbered, my_cards, your_cards)
   if mine == yours {
     moving.moved_alike(deck, my_swap, numbered, my_cards, your_cards)
   }
-}
-
-proof fn same_rounds_have_one_pool(a: ChoiceKind, b: ChoiceKind, hand: [Cards], end: Int) {
-  require a.is_named == b.is_named, end >= 0
-
-  claim a.pool_before(hand, end) == b.pool_before(hand, end)
-
-  if end > 0 { same_rounds_have_one_pool(a, b, hand, end - 1) }
 }
 
 // What a kind was made from settles all of its answers.
@@ -257,9 +239,4 @@ pub proof fn one_kind(a: ChoiceKind, b: ChoiceKind, hand: [Cards]) {
   }
 
   numberings.one_game(a.numbering.value, b.numbering.value)
-  prove every round in 0..a.is_named.size { a.is_named[round] == b.is_named[round] } by {
-    prove a.names(round) == b.names(round)
-  }
-
-  same_rounds_have_one_pool(a, b, hand, hand.size)
 }

@@ -311,13 +311,9 @@ proof fn unmoving_suit(ranking: Ranking, order: Order, cards: Cards, suit: Int) 
 
   decks.suits_are_in_order(deck)
   card = deck.start(suit)
-  prove deck.suit_of(card) == suit
   prove ranking.has_card(card) and ranking.has_suit(suit) and ranking.has_suit(swap[suit])
-  prove (order >> numbered.order_shift) % max_suits == tag_at(order, deck.position_of(suit))
   prove first_bit == deck.start(swap[suit]) and numbered.first_bit == card
-  prove deck.ranks(swap[suit]) == deck.ranks(suit)
   shifting_into_span(cards >> first_bit, numbered.cards, card, deck.ranks(suit))
-  unfold deck.ranks_in(cards, swap[suit])
 }
 
 proof fn shifting_into_span(set: u64, span: u64, start: Int, size: Int) {

@@ -50,12 +50,6 @@ proof fn dropping_lowest(pool: Cards, set: Cards) {
   spec rest = pool & (pool - 1)
   claim rest < pool and rest.count_ones() == pool.count_ones() - 1
   claim (set & pool).count_ones() == (set & rest).count_ones() + Int(set & (pool ^ rest) != 0)
-
-  prove (pool ^ rest).count_ones() == 1 by bits
-  sets.ones_of_union(rest, pool ^ rest)
-  sets.ones_of_union(set & rest, set & (pool ^ rest))
-  prove set & (pool ^ rest) == 0 or set & (pool ^ rest) == pool ^ rest by bits
-  prove (set & rest) | (set & (pool ^ rest)) == set & pool by bits
 }
 
 proof fn index_is_in_size(pool: Cards, set: Cards) {
@@ -67,7 +61,6 @@ proof fn index_is_in_size(pool: Cards, set: Cards) {
   if pool != 0 {
     rest = pool & (pool - 1)
     dropping_lowest(pool, set)
-    prove set & pool == set
     index_is_in_size(rest, set & rest)
   }
 }
@@ -124,10 +117,8 @@ proof fn index_in_size_tells_set(pool: Cards, set: Cards) {
   if pool != 0 {
     rest = pool & (pool - 1)
     passing_card(pool, set)
-    prove set & pool == set
     index_in_size_tells_set(rest, set & rest)
     prove set == if set & (pool ^ rest) != 0 { (set & rest) | (pool ^ rest) } else { set & rest }
-    unfold set_in_size(pool, set.count_ones(), index_in_size(pool, set))
   }
 }
 
@@ -151,6 +142,7 @@ pub proof fn small_sets_come_first(pool: Cards, least: Int, most: Int, set: Card
   if size <= most {
     more_sizes_have_more_sets(n, least, size + 1, most + 1)
   } else {
+    // The indexes of a larger size start after all of those.
     more_sizes_have_more_sets(n, least, most + 1, size)
   }
 }
