@@ -39,7 +39,7 @@ Suits, ranks and rounds count from 0.
 | `numbering.number(hand)` | A hand's number. It fails if the hand couldn't have been dealt. |
 | `numbering.hand(number)` | One of the hands that have a number. `write_hand` fills your own array instead. |
 | `numbering.each_hand((number, hand) => …)` | Visits every number in order, with that hand. |
-| `numbering.as_dealt(cards, hand)` | Moves cards from the suits of that hand to those of a player's `hand`. **Use it on any advice that names a card or a suit.** |
+| `numbering.as_dealt(cards, hand)` | Moves cards from the suits of that hand to those of a player's `hand`. **Use it on any number that names a card or a suit.** To choose among the hand's own cards, use a table of choices instead. |
 | `numbering.locate(hand)` | Does the work of `number` and `as_dealt` at once. Its result has `number` and `as_dealt(cards)`. |
 | `AdviceTable(numbering, width)` | A table with 1 to 32 bits for each hand, which has `set`, `get` and `bytes`. |
 | `AdviceTable.filled_by(numbering, width, hand => …)` | A table with your advice for each number's hand. It's about ten times faster than a loop over `write_hand` and `set`. |
@@ -60,6 +60,45 @@ to building.
 A table of advice takes `count * width / 8` bytes, and has no limit of its own. Making one that
 doesn't fit in memory stops the program, and bridge with trumps needs 13 GB for each bit.
 
+## Advice that chooses cards
+If the advice is which of the player's own cards to hold, throw or play, store the cards themselves
+in a table of choices. Don't store their positions in a table of numbers, since swapping suits
+reorders them.
+
+```stet
+import games/cardhands { ChoiceKind, ChoiceTable, ChoiceView, Deck, Numbering }
+
+fn main() {
+  // In video poker, a player holds 0 to 5 cards from round 0.
+  deck = Deck.standard()
+  holds = ChoiceKind(Numbering(deck, [5]), [0], least: 0, most: 5)
+
+  // This advice just holds the aces.
+  aces = deck.card(0, 12) | deck.card(1, 12) | deck.card(2, 12) | deck.card(3, 12)
+  advice = ChoiceTable.filled_by(holds, hand => hand[0] & aces)
+
+  // Ship advice.bytes with the game, and read them there.
+  shipped = ChoiceView.open(holds, advice.bytes)
+  dealt = deck.card(2, 12) | deck.card(0, 3) | deck.card(0, 5) | deck.card(1, 7) | deck.card(3, 0)
+  Console.print("{shipped.get([dealt]) == deck.card(2, 12)}")  // true
+}
+```
+
+| Call | What it does |
+|-|-|
+| `ChoiceKind(numbering, rounds, least, most)` | Permits any `least` to `most` of a hand's cards from those rounds, taken together. The rounds may be in any order. It keeps the numbering, and its tables share that. |
+| `kind.count`, `kind.width` | How many choices a hand has, and how many bits a slot takes. |
+| `ChoiceTable(kind)` | A table whose slots each start with some permitted choice. It has `set`, `get` and `bytes`. |
+| `table.set(hand, cards)` | Stores a choice for a hand in any suits, and so for every hand with its number. It fails, and changes nothing, if the hand couldn't have been dealt or the choice isn't permitted. |
+| `table.get(hand)`, `view.get(hand)` | The cards to choose from this hand. It fails if the hand couldn't have been dealt, or with `DamagedSlot` if its slot names no choice. |
+| `ChoiceTable.filled_by(kind, hand => …)` | A table with your choice from each number's hand, which it asks for in order. It fails if you do, or if a choice isn't permitted. |
+| `ChoiceView.open(kind, bytes)` | Reads a shipped table in place. It fails if the table was made for another deck, deal or kind of choice, or has the wrong size. There's no checksum. |
+| `ChoiceTable.open(kind, bytes)` | The same, for a table that owns its bytes and can be changed. |
+
+A kind is refused with a failure if it has no rounds, a round that the deal lacks or a round named
+twice, if its least is below zero or above its most, if its most is above those rounds' cards, or if
+it permits more than 2^32 choices.
+
 demo/main.stet fills and reads a table of discards for a game with trumps. To build and run it:
 
     stet build demo/main.stet -o tmp/demo && tmp/demo
@@ -69,6 +108,10 @@ Each suit's cards are ranked into a key (core/ranking.stet). Sorting the keys of
 suits forgets which suit held what. The hand's number is the place of that sorted list among all such
 lists (core/census.stet), which takes a lookup and a short polynomial for each suit
 (core/offsets.stet). The format of a shipped table is at the top of core/advice.stet.
+
+A table of choices moves the chosen cards to the suits of their number's hand, and stores their
+index among that hand's permitted choices (core/subsets.stet). Its format is at the top of
+core/choice_tables.stet.
 
 Most real games also get larger tables, which give the same answers with less work:
 - To a number (core/four_suits.stet), if the deck has four suits.
@@ -100,6 +143,11 @@ and takes 10 million more to a number and back. That takes 0.9 s, or 3.3 s with 
 |-|-:|-:|
 | Filling its slot | 1.3 ns | 17 ns |
 | Reading its advice, in the player's suits | 26 ns | 170 ns |
+
+Reading a choice takes a step for each card that it may come from, however many choices there are.
+In bench/choices.stet, on a machine where the calls above take twice as long, that's about 80 ns for
+video poker, and 350 ns for any of 32 cards, which is 2^32 choices. It uses 34 KB more of constant
+tables.
 
 ## What's proved
 These hold for every deck and deal that's accepted, with or without the faster tables. proved.stet
@@ -139,6 +187,25 @@ states the rules that are about several calls.
 - `filled_by` makes a table that `open` accepts. The code that packs its advice puts each value
   that it's given in the next slot, and disturbs no other (core/filling.stet).
 
+**Tables of choices**
+- A kind of choice is refused exactly for the reasons above. It counts its choices rightly, and its
+  width is the fewest bits that tell them apart, and at least one.
+- Whatever bytes the slots hold, `get` either fails or returns a permitted choice from the hand that
+  you gave. It only fails for a hand that couldn't have been dealt, or a slot that names no choice.
+  Every slot of a new table names one.
+- `set` accepts exactly the permitted choices from hands that could be dealt. If it refuses, no byte
+  changes.
+- After `set`, that hand reads exactly those cards. Any other hand with its number reads them moved
+  by a swap that turns the first hand into it, and that depends only on the two hands. A hand with
+  another number reads what it did before.
+- Both kinds of `open` accept a table's bytes exactly when the deck, the deal, the set of rounds,
+  the least and the most are its own, and then read the same cards from them. No bytes open as both
+  a table of choices and a table of numbers.
+- `get`, `set` and `open` can't panic. `get` and `set` always end, and `get` never allocates, which
+  is checked as it is for `number`.
+- `filled_by` makes a table that `open` accepts. The code that turns each of your choices into a
+  slot's value refuses just those that aren't permitted, and gives the value that `set` would.
+
 core/math/ defines a hand's number in exact arithmetic, and proves that it's perfect. core/proofs/
 shows that each table gives the same answers. To trust the numbering, you only have to read
 proved.stet and the definitions that its rules use:
@@ -147,12 +214,16 @@ proved.stet and the definitions that its rules use:
   core/math/sorting.stet
 - `can_swap`, `ranks_in`, `has_all`, `cards_before` and `Suit.ranks` in core/decks.stet. The code
   calls `Suit.ranks` too, so only the tests would catch a slip in it.
+- `permits`, `names`, `is_same_as` and `is_width_for` in core/choices.stet, and for a kind's
+  refusals and count, `are_rounds`, `cards_dealt_in` and `sets_between` in core/proofs/, and
+  `binomial` in core/counts.stet
 
 ## Where the proofs stop
 - Building a numbering isn't proved to end or not to panic, only to be right if it returns. The same
-  goes for `each_hand`, `filled_by` and `get_each`.
-- The prover can't follow a closure through `each_hand`. So the one line of `filled_by` that passes
-  each hand to your closure, and its answer on to be packed, is only tested.
+  goes for `each_hand`, both kinds of `filled_by`, `get_each`, and making a kind of choice or a
+  table.
+- The prover can't follow a closure through `each_hand`. So the one line of each `filled_by` that
+  passes each hand to your closure, and its answer on to be packed, is only tested.
 - The proofs of `each_hand` and `get_each` cover the visits that go through `Tour.visit` and
   `hand_over`. A later change couldn't skip those, but it could add a visit that goes round them.
   The line in each that calls your closure is only tested, since a claim can't name that call.
@@ -170,14 +241,16 @@ proved.stet and the definitions that its rules use:
   plain version that tries every swap, with and without trumps, and with up to three rounds. Counts
   agree with the well-known ones for poker, and with Burnside's lemma for a trump suit.
 - That building doesn't panic, for decks and deals drawn at random and at each limit.
-- That `filled_by` asks once for each hand, in order, and gives the bytes that a loop over `set`
+- That each `filled_by` asks once for each hand, in order, and gives the bytes that a loop over `set`
   does.
-- That `each_hand` and `filled_by` stop and fail when your closure does.
-- That numbers and the table format stay the same from one version to the next.
+- That `each_hand` and `filled_by` stop and fail when your closure does, and that a table of choices'
+  `filled_by` stops at a choice that isn't permitted.
+- That numbers and both table formats stay the same from one version to the next.
 - The tables' sizes (sizes.tests): at most 1 MB for ten real games, and at most 58 MB for four deals
   at the limits. The peaks above were measured by hand.
 - That real games get the faster tables, and which reason a refusal gives.
 
-The built program is also run on every hold 'em flop deal (test/full_size.stet) and every river
-number (slow/river.stet, which takes minutes). slow/importer.sh adds the package to a new project,
-runs the example above, and makes a release. Run it after changing a proof.
+The built program is also run on every hold 'em flop deal, every video poker hand and every hand of
+a damaged table (test/full_size.stet), and on every river number (slow/river.stet, which takes
+minutes). slow/importer.sh adds the package to a new project, runs the examples above, and makes a
+release. Run it after changing a proof.

@@ -1,5 +1,5 @@
 #!/bin/sh
-# Another project can add the package, run the README's example, and release a program that uses
+# Another project can add the package, run the README's examples, and release a program that uses
 # each call. That release proves the package again, with the importer's closures and none of this
 # folder's saved proofs, so it can fail where `stet prove` here passes. Run it from the
 # package's folder after changing a proof. It takes about a minute.
@@ -12,11 +12,19 @@ stet new "$folder/game" tool empty > /dev/null
 cd "$folder/game"
 stet add "$package" games/cardhands
 
-sed -n '/^```stet$/,/^```$/p' "$package/README.md" | grep -v '^```' > src/main.stet
-test "$(stet run)" = 1
+run_example() {
+  awk -v wanted="$1" '/^```/ { inside = /stet/ && ++seen == wanted; next } inside' \
+    "$package/README.md" > src/main.stet
+  stet run
+}
+
+test "$(run_example 1)" = 1
+test "$(run_example 2)" = true
 
 cat > src/main.stet <<'END'
-import games/cardhands { AdviceTable, AdviceView, Cards, Deck, Numbering }
+import games/cardhands {
+  AdviceTable, AdviceView, Cards, ChoiceKind, ChoiceTable, ChoiceView, Deck, Numbering,
+}
 
 fn main() {
   deck = Deck.standard(trump: 3)
@@ -39,8 +47,17 @@ fn main() {
     Console.print("{twin == both.hand(location.number)}")
     Console.print("{location.as_dealt(u64(1) << card) == dealt[0]}")
   })
+
+  // The same advice as a choice of cards, and then a change of mind.
+  kind = ChoiceKind(both, [1, 0], 1, 1)
+  filled = ChoiceTable.filled_by(kind, hand => hand[0])
+  Console.print("{ChoiceView.open(kind, filled.bytes).get(dealt) == dealt[0]}")
+  var changed = ChoiceTable.open(kind, filled.bytes)
+  changed.set(dealt, dealt[1])
+  Console.print("{changed.get(dealt) == dealt[1]}")
+  Console.print("{ChoiceTable(kind).get(dealt).count_ones() == 1}")
 }
 END
 
 stet release
-test "$(out/main | tr "\n" " ")" = "true true true "
+test "$(out/main | tr "\n" " ")" = "true true true true true true "
