@@ -241,16 +241,16 @@ proved.stet and the definitions that its rules use:
   plain version that tries every swap, with and without trumps, and with up to three rounds. Counts
   agree with the well-known ones for poker, and with Burnside's lemma for a trump suit.
 - That building doesn't panic, for decks and deals drawn at random and at each limit.
-- That each `filled_by` asks once for each hand, in order, and gives the bytes that a loop over `set`
-  does.
-- That `each_hand` and `filled_by` stop and fail when your closure does, and that a table of choices'
-  `filled_by` stops at a choice that isn't permitted.
+- That each `filled_by` asks once for each hand, in order, and gives the bytes that a loop over
+  `set` does.
+- That `each_hand` and `filled_by` stop and fail when your closure does, and that a table of
+  choices' `filled_by` stops at a choice that isn't permitted.
 - That numbers and both table formats stay the same from one version to the next.
 - The tables' sizes (sizes.tests): at most 1 MB for ten real games, and at most 58 MB for four deals
   at the limits. The peaks above were measured by hand.
 - That real games get the faster tables, and which reason a refusal gives.
 
-The built program is also run on every hold 'em flop deal, every video poker hand and every hand of
-a damaged table (test/full_size.stet), and on every river number (slow/river.stet, which takes
-minutes). slow/importer.sh adds the package to a new project, runs the examples above, and makes a
-release. Run it after changing a proof.
+The built program is also run on every hold 'em flop deal (test/full_size.stet), every hand of video
+poker and of a damaged table (test/every_choice.stet), and every river number (slow/river.stet,
+which takes minutes). slow/importer.sh adds the package to a new project, runs the examples above,
+and makes a release. Run it after changing a proof.

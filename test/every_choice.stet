@@ -1,0 +1,67 @@
+// Reads every hand from two tables of choices, one of them damaged.
+
+import cardhands { Cards, ChoiceKind, ChoiceTable, ChoiceView, DamagedSlot, Deck, Numbering }
+
+// Calls visit with every set of this many cards of the standard deck.
+fn each_set<E>(size: Int, visit: fn(Cards) fails E) fails E {
+  var cards = (u64(1) << size) - 1
+  while cards < 1 << 52 {
+    visit(cards)
+
+    // The next higher number with as many bits set.
+    carried = cards + (u64(1) << cards.trailing_zeros())
+    cards = carried | ((cards ^ carried) >> (cards.trailing_zeros() + 2))
+  }
+}
+
+// The cards whose rank the hand has more than once.
+fn paired_cards(hand: Cards) -> Cards {
+  var paired: Cards = 0
+  for rank in 0..13 {
+    cards = hand & (0x80_0400_2001 << rank)
+    if cards.count_ones() > 1 { paired |= cards }
+  }
+
+  paired
+}
+
+fn check_video_poker() {
+  kind = ChoiceKind(Numbering(Deck.standard(), [5]), [0], 0, 5)
+  table = ChoiceTable.filled_by(kind, hand => paired_cards(hand[0]))
+  view = ChoiceView.open(kind, table.bytes)
+  var hands = 0
+  each_set(5, hand => {
+    hands += 1
+    if view.get([hand]) != paired_cards(hand) { panic("{hand} holds the wrong cards") }
+  })
+
+  if hands != 2_598_960 { panic("only {hands} hands were tried") }
+}
+
+// Gives all the bytes of the slots each value in turn, and reads every hand of the demo's game.
+fn check_damage() {
+  deck = Deck([:plain(6), :plain(6), :plain(6), :trump(6)])
+  kind = ChoiceKind(Numbering(deck, [5, 1]), [0], 1, 1)
+  var hands = List<[Cards; 2]>()
+  each_set(5, dealt => each_set(1, drawn => {
+    if (dealt | drawn) & ~deck.all_cards() == 0 and dealt & drawn == 0 {
+      hands.push([dealt, drawn])
+    }
+  }))
+
+  if hands.size != 807_576 { panic("only {hands.size} hands were tried") }
+  var bytes = copy ChoiceTable(kind).bytes
+  for value in 0..256 {
+    bytes[..54_158].fill(u8(value))
+    view = ChoiceView.open(kind, bytes)
+    for hand in hands {
+      card = view.get(hand) catch DamagedSlot(_) { continue }
+      if card.count_ones() != 1 or card & ~hand[0] != 0 { panic("{hand} can't throw {card}") }
+    }
+  }
+}
+
+fn main() {
+  check_video_poker()
+  check_damage()
+}
