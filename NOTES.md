@@ -1,7 +1,10 @@
 # Notes
 
 ## Open questions about the spec
-None.
+1. What should happen when the suit that's named as trumps has more or fewer ranks than the deck's
+   first trump suit, as when jokers are named? They can't trade places rank for rank, so some hands
+   would have no matching hand, and some advice no matching card. For now that suit is refused for
+   every hand, with a failure of its own. So a deck has to list its trumps before its jokers.
 
 ## Rules that must always hold
 1. If swapping interchangeable suits turns my hand into yours, we get the same number.
@@ -19,6 +22,10 @@ None.
    hand with another number.
 9. A shipped table of choices only opens for the deck, deal and kind of choice that it was made for.
    Neither kind of table opens as the other.
+10. Whichever suit I name as trumps, I get the advice that I stored for the matching hand, in the
+    player's own suits. That's the hand in which the named suit and the deck's first trump suit have
+    traded places, rank for rank, in every round.
+11. Reading without naming a suit gives what it did before suits could be named, and is as fast.
 
 ## Other rules
 - Plain suits of one size are interchangeable, with no finer groups. A deck may have several trump
@@ -54,3 +61,8 @@ None.
 - Reading a slot that names no choice fails, and storing a choice there mends it. Damage that leaves
   a slot naming another permitted choice isn't noticed.
 - The bytes of a table of choices mean the same from one version to the next.
+- A suit can't be named as trumps if the deck has no trump suit, or else if the deck lacks it, or
+  else if it's of another size than the first trump suit. That's checked before the hand.
+- Naming a later trump suit of the first one's size trades those two, as it would a plain suit.
+- When a suit is named, a damaged slot's failure has the matching hand's number.
+- A read that names a suit allocates no memory, however many rounds the deal has.
