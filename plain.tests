@@ -49,6 +49,20 @@ pub fn all_swaps(suits: [Suit]) -> List<List<Int>> {
   swaps
 }
 
+// What each suit becomes when this one is named as trumps, or none if it can't be.
+pub fn trade_for(suits: [Suit], trumps: Int) -> List<Int>? {
+  var renamed = List.filled_by(suits.size, suit => Int(suit))
+  named = try suits.get(trumps)
+  for at, suit in suits {
+    :trump(ranks) = suit else continue
+    if named != :plain(ranks) and named != :trump(ranks) { return none }
+    renamed.swap(at, trumps)
+    return renamed
+  }
+
+  none
+}
+
 // Renames the suits of a hand, a card at a time.
 pub fn swapped(suits: [Suit], swap: [Int], hand: [Cards]) -> List<Cards> {
   starts = List.filled_by(suits.size, suit => card_count(suits[..suit]))

@@ -1,0 +1,43 @@
+import random
+import ../plain
+import ./decks { Suit }
+
+test "the named suit trades places with the first trump suit, and other bits stay" {
+  deck = Deck([:plain(3), :plain(2), :trump(3), :trump(3)])
+  expect Trade(deck, 0).apply(0b1_110_100_01_011) == 0b1_110_011_01_100
+  expect Trade(deck, 2).apply(0b1_110_100_01_011) == 0b1_110_100_01_011
+  expect Trade(deck, 3).apply(0b1_110_100_01_011) == 0b1_100_110_01_011
+}
+
+test "the suits can fill the whole word" (cards: u64) {
+  expect Trade(Deck([:plain(32), :trump(32)]), 0).apply(cards) == cards.rotate_left(32)
+  expect Trade(Deck([:trump(64)]), 0).apply(cards) == cards
+}
+
+test "a suit that can't trade places is refused, with the reason" {
+  deck = Deck([:plain(6), :plain(7), :trump(6), :trump(2)])
+  for suit in [-1, 4, Int.min_value(), Int.max_value()] {
+    expect Trade(deck, suit) fails :no_such_suit(suit)
+  }
+
+  for suit in [1, 3] { expect Trade(deck, suit) fails :other_size(suit) }
+  for suit in -1..=4 { expect Trade(Deck.standard(), suit) fails :no_trump_suit }
+}
+
+test "a trade gives what moving a card at a time does" (seed: Int) {
+  var rng = random.new(seed)
+  usual = rng.between(1, 8)
+  suits = List.filled_by(rng.between(1, 8), _ => {
+    ranks = if rng.chance(0.7) { usual } else { rng.between(1, 8) }
+    if rng.chance(0.3) { Suit.trump(ranks) } else { :plain(ranks) }
+  })
+
+  hand = plain.deal(suits, [rng.between(0, plain.card_count(suits))], edit rng)
+  for trumps in -1..=suits.size {
+    if plain.trade_for(suits, trumps) is some(trade) {
+      expect [Trade(Deck(suits), trumps).apply(hand[0])] == plain.swapped(suits, trade, hand)
+    } else {
+      expect Trade(Deck(suits), trumps) fails _
+    }
+  }
+}
