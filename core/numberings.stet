@@ -17,6 +17,7 @@ import ./ranking { Ranking }
 import ./segments { Segments }
 import ./shapes { Shapes, max_shapes, shape_count }
 import ./tours { Tour }
+import ./trades { Trade }
 
 part proofs/numberings
 
@@ -129,6 +130,24 @@ pub inline fn Numbering.locate(self, hand: [Cards]) -> Location fails BadHand {
   Location { number: found.number, numbering: self, order: found.order }
 }
 
+// Locates the matching hand, which is this one after a trade.
+internal inline fn Numbering.locate_traded(self, hand: [Cards], trade: Trade) -> Location
+    fails BadHand {
+  from self
+
+  // A deal can have any number of rounds, so only a short hand can be copied without allocating.
+  // A longer one has its keys traded instead.
+  found = match hand.size {
+    1 => @find_traded_copy<1>(hand, trade)
+    2 => @find_traded_copy<2>(hand, trade)
+    3 => @find_traded_copy<3>(hand, trade)
+    4 => @find_traded_copy<4>(hand, trade)
+    else => @find_any_hand<with_number>(hand, trade)
+  }
+
+  Location { number: found.number, numbering: self, order: found.order }
+}
+
 // The same as `Numbering.as_dealt`, for the hand that was located.
 pub inline fn Location.as_dealt(self, cards: Cards) -> Cards {
   require cards & ~@numbering.all_cards == 0
@@ -188,29 +207,39 @@ simd fn Numbering.find_in_rounds<wanted, round_count>(self, hand: [Cards]) -> Fo
   Found { number, order: four_suits.order_of(sorted) }
 }
 
-simd fn Numbering.find_any_hand<wanted>(self, hand: [Cards]) -> Found fails BadHand {
+inline fn Numbering.find_traded_copy<round_count>(self, hand: [Cards], trade: Trade) -> Found
+    fails BadHand {
+  var traded = [u64(0); round_count]
+  for round in 0..round_count { traded[round] = trade.apply(hand[round]) }
+  @find_in_rounds<with_number, round_count>(traded)
+}
+
+// Given a trade, it finds the matching hand.
+simd fn Numbering.find_any_hand<wanted>(self, hand: [Cards], trade: Trade? = none) -> Found
+    fails BadHand {
   claim fails == not @could_be_dealt(hand)
   claim if succeeds { @is_found<wanted>(hand, result) }
 
   @check_hand(hand)
   match @deck.suits.size {
-    1 => @find_in_suits<wanted, 1>(hand)
-    2 => @find_in_suits<wanted, 2>(hand)
-    3 => @find_in_suits<wanted, 3>(hand)
-    4 => @find_in_suits<wanted, 4>(hand)
-    5 => @find_in_suits<wanted, 5>(hand)
-    6 => @find_in_suits<wanted, 6>(hand)
-    7 => @find_in_suits<wanted, 7>(hand)
-    else => @find_in_suits<wanted, max_suits>(hand)
+    1 => @find_in_suits<wanted, 1>(hand, trade)
+    2 => @find_in_suits<wanted, 2>(hand, trade)
+    3 => @find_in_suits<wanted, 3>(hand, trade)
+    4 => @find_in_suits<wanted, 4>(hand, trade)
+    5 => @find_in_suits<wanted, 5>(hand, trade)
+    6 => @find_in_suits<wanted, 6>(hand, trade)
+    7 => @find_in_suits<wanted, 7>(hand, trade)
+    else => @find_in_suits<wanted, max_suits>(hand, trade)
   }
 }
 
-inline fn Numbering.find_in_suits<wanted, suit_count>(self, hand: [Cards]) -> Found {
+inline fn Numbering.find_in_suits<wanted, suit_count>(self, hand: [Cards], trade: Trade?) -> Found {
   proved require is_hand(@game(), hand) and suit_count == @deck.suits.size
 
   claim @is_found<wanted>(hand, result)
 
-  keys = @ranking.keys<suit_count>(hand)
+  var keys = @ranking.keys<suit_count>(hand)
+  if trade is some(named) { keys = @ranking.traded_keys(keys, named) }
   sorted = sorted_from_high<suit_count>(keys)
   proof sorted_keys_tell_all(@game(), hand, keys[..suit_count], sorted[..suit_count])
   spec expected = number_of(@game(), hand)

@@ -24,6 +24,7 @@ import ./math/unmoving { unmoved, unmoved_suits }
 import ./math/writing { index_by, is_squeezed, is_written, last_turn, place_for, shape_by }
 import ./search { last_at_most }
 import ./shapes { Round, Shapes }
+import ./trades { Trade }
 
 part proofs/ranking
 
@@ -277,6 +278,16 @@ pub inline fn Ranking.keys<suit_count>(self, hand: [Cards]) -> Keys {
 
   proof ending_keys(@game, hand, keys)
   keys
+}
+
+// Turns a hand's keys into those of the matching hand. What a suit's cards add to its empty key is
+// the same in any suit of that size.
+pub inline fn Ranking.traded_keys(self, keys: Keys, trade: Trade) -> Keys {
+  (empty_low, empty_high) = (@suits[trade.low].empty_key, @suits[trade.high].empty_key)
+  var traded = keys
+  traded[trade.low] = keys[trade.high] - empty_high + empty_low
+  traded[trade.high] = keys[trade.low] - empty_low + empty_high
+  traded
 }
 
 // Moves cards from the suits of a numbered hand to those of a hand whose keys have this order. It
