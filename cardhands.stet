@@ -11,6 +11,7 @@ import ./core/packing
 import ./core/math/paths
 import ./core/shapes
 import ./core/counts
+import ./core/trades
 
 pub type Count = counts.Count
 
@@ -43,3 +44,4 @@ pub type ChoiceTable = choice_tables.ChoiceTable
 pub type ChoiceView = choice_tables.ChoiceView
 pub type BadChoiceTable = choice_tables.BadChoiceTable
 pub type DamagedSlot = choice_tables.DamagedSlot
+pub type BadTrumps = trades.BadTrumps

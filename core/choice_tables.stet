@@ -15,9 +15,10 @@ import ./decks { Cards }
 import ./filling { Filler }
 import ./math/swaps { moves, swap_between }
 import ./math/unmoving
-import ./numberings { BadHand }
+import ./numberings { BadHand, Location }
 import ./packing { differ_only_in, is_slot_value, packed_size }
 import ./subsets { index_of_set, set_at }
+import ./trades { BadTrumps, Trade }
 
 part proofs/choice_tables
 
@@ -118,6 +119,13 @@ pub inline fn ChoiceTable.get(self, hand: [Cards]) -> Cards fails BadHand | Dama
   read_choice(@kind, @bytes, hand)
 }
 
+// The same, for a deal in which this suit is trumps. It reads the advice for the hand in which that
+// suit and the deck's first trump suit have traded places, and trades the chosen cards back.
+pub inline fn ChoiceTable.get_with_trumps(self, hand: [Cards], trumps: Int) -> Cards
+    fails BadTrumps | BadHand | DamagedSlot {
+  read_with_trumps(@kind, @bytes, hand, trumps)
+}
+
 // Makes these cards the advice for this hand, and so for every hand that has its number.
 pub fn ChoiceTable.set(edit self, hand: [Cards], cards: Cards) fails BadHand | BadChoice {
   claim identical(@kind, old @kind)
@@ -180,6 +188,13 @@ pub inline fn ChoiceView.get(self, hand: [Cards]) -> Cards fails BadHand | Damag
   read_choice(@kind, @bytes, hand)
 }
 
+// The same, for a deal in which this suit is trumps. It reads the advice for the hand in which that
+// suit and the deck's first trump suit have traded places, and trades the chosen cards back.
+pub inline fn ChoiceView.get_with_trumps(self, hand: [Cards], trumps: Int) -> Cards
+    fails BadTrumps | BadHand | DamagedSlot {
+  read_with_trumps(@kind, @bytes, hand, trumps)
+}
+
 inline fn read_choice(kind: ChoiceKind, bytes: [u8], hand: [Cards]) -> Cards
     fails BadHand | DamagedSlot {
   proved require is_table(bytes, kind)
@@ -191,6 +206,25 @@ inline fn read_choice(kind: ChoiceKind, bytes: [u8], hand: [Cards]) -> Cards
   }
 
   location = kind.numbering.locate(hand)
+  read_slot(kind, bytes, location, kind.pool(hand), proof_only(hand))
+}
+
+inline fn read_with_trumps(kind: ChoiceKind, bytes: [u8], hand: [Cards], trumps: Int) -> Cards
+    fails BadTrumps | BadHand | DamagedSlot {
+  trade = Trade(kind.numbering.deck, trumps)
+  location = kind.numbering.locate_traded(hand, trade)
+  pool = trade.apply(kind.pool(hand))
+  trade.apply(read_slot(kind, bytes, location, pool, proof_only(hand)))
+}
+
+// Returns the choice for a hand that has this location and this pool.
+inline fn read_slot(
+  kind: ChoiceKind,
+  bytes: [u8],
+  location: Location,
+  pool: Cards,
+  hand: ProofOnly<[Cards]>,
+) -> Cards fails DamagedSlot {
   index = packing.load(bytes, location.number, kind.width)
   prove every other: u32 {
     if is_slot_value(other, bytes, location.number, kind.width) { other == index }
@@ -200,7 +234,7 @@ inline fn read_choice(kind: ChoiceKind, bytes: [u8], hand: [Cards]) -> Cards
 
   if index >= kind.count { fail DamagedSlot { number: location.number } }
   proof choices.pool_is_numbered(kind, hand)
-  numbered = set_at(location.as_numbered(kind.pool(hand)), kind.least, index)
+  numbered = set_at(location.as_numbered(pool), kind.least, index)
   proof choices.sets_of_pool_are_in_deck(kind, hand, numbered)
   cards = location.as_dealt(numbered)
   proof {
