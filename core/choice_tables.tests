@@ -391,6 +391,15 @@ test "advice that's a trump is read in the named suit" {
   expect table.advice_with(diamonds, "9♣ 10♣ J♠ K♦ A♦ | Q♦") == table.cards("A♦")
 }
 
+test "a filled table holds the aces and the suit that's named" {
+  deck = Deck.standard(trump: diamonds)
+  wanted = deck.cards_of(diamonds) | cards_named(deck, "A♣ A♥ A♠")
+  kind = ChoiceKind(Numbering(deck, [5]), [0], 0, 5)
+  table = ChoiceTable.filled_by(kind, hand => hand[0] & wanted)
+  expect table.advice_with(clubs, "3♣ 9♣ A♦ K♦ 4♠") == table.cards("3♣ 9♣ A♦")
+  expect table.advice_with(hearts, "3♣ 9♣ A♦ K♦ 4♠") == table.cards("A♦")
+}
+
 test "jokers stay where they are, and can't be named" {
   deck = Deck([:plain(6), :plain(6), :plain(6), :trump(6), :trump(2)])
   var table = ChoiceTable(ChoiceKind(Numbering(deck, [5]), [0], 0, 2))

@@ -1,4 +1,5 @@
-// Reads every hand from two tables of choices, one of them damaged.
+// Reads every hand from three tables of choices. One is read with each suit as trumps, and one is
+// damaged.
 
 import cardhands { Cards, ChoiceKind, ChoiceTable, ChoiceView, DamagedSlot, Deck, Numbering }
 
@@ -38,6 +39,27 @@ fn check_video_poker() {
   if hands != 2_598_960 { panic("only {hands} hands were tried") }
 }
 
+// The advice is to hold every trump and every ace, and the table is made with diamonds as trumps.
+fn check_each_trump_suit() {
+  deck = Deck.standard(trump: 1)
+  kind = ChoiceKind(Numbering(deck, [5]), [0], 0, 5)
+  aces = deck.card(0, 12) | deck.card(1, 12) | deck.card(2, 12) | deck.card(3, 12)
+  table = ChoiceTable.filled_by(kind, hand => hand[0] & (deck.cards_of(1) | aces))
+  view = ChoiceView.open(kind, table.bytes)
+  var reads = 0
+  for trumps in 0..4 {
+    wanted = deck.cards_of(trumps) | aces
+    each_set(5, hand => {
+      reads += 1
+      if view.get_with_trumps([hand], trumps) != hand & wanted {
+        panic("{hand} holds the wrong cards when suit {trumps} is trumps")
+      }
+    })
+  }
+
+  if reads != 4 * 2_598_960 { panic("only {reads} reads were tried") }
+}
+
 // Gives all the bytes of the slots each value in turn, and reads every hand of the demo's game.
 fn check_damage() {
   deck = Deck([:plain(6), :plain(6), :plain(6), :trump(6)])
@@ -63,5 +85,6 @@ fn check_damage() {
 
 fn main() {
   check_video_poker()
+  check_each_trump_suit()
   check_damage()
 }
