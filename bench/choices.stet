@@ -54,6 +54,20 @@ fn measure<round_count>(name: Str, deck: Deck, rounds: [Size; round_count], leas
 
   Console.print("{name}: {numbering.count} numbers, {kind.count} choices, hash {hash}")
   Console.print("  fill {fill_time}, store {store_time}, read {read_time}")
+  if deck.suits.any(suit => suit is :trump(_)) { measure_with_trumps(view, hands, edit rng) }
+}
+
+// Each hand has its own trumps, so the processor can't guess them.
+fn measure_with_trumps<round_count>(
+  view: ChoiceView,
+  hands: [[Cards; round_count]],
+  edit rng: random.Rng,
+) {
+  trumps = hands.map(_ => rng.below(view.kind.numbering.deck.suits.size))
+  start = Clock.monotonic()
+  var hash: u64 = 0
+  for at, hand in hands { hash = hash *% 1_000_003 +% view.get_with_trumps(hand, trumps[at]) }
+  Console.print("  read with trumps named {time_each(start, samples)}, hash {hash}")
 }
 
 fn main() {
@@ -62,4 +76,7 @@ fn main() {
   measure("hold 'em turn", Deck.standard(), [2, 3, 1], 0, 2)
   measure("any of 32 cards", Deck([:plain(18), :plain(18)]), [32], 0, 32)
   measure("up to 7 of 60 cards", Deck([:plain(32), :plain(32)]), [60], 0, 7)
+  measure("the demo's game", Deck([:plain(6), :plain(6), :plain(6), :trump(6)]), [5, 1], 1, 1)
+  measure("five cards with trumps", Deck.standard(trump: 1), [5], 0, 5)
+  measure("five rounds with trumps", Deck.standard(trump: 3), [1, 1, 1, 1, 1], 0, 1)
 }
