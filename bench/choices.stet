@@ -66,7 +66,10 @@ fn measure_with_trumps<round_count>(
   trumps = hands.map(_ => rng.below(view.kind.numbering.deck.suits.size))
   start = Clock.monotonic()
   var hash: u64 = 0
-  for at, hand in hands { hash = hash *% 1_000_003 +% view.get_with_trumps(hand, trumps[at]) }
+  for at, hand in hands {
+    hash = hash *% 1_000_003 +% view.get_with_trumps(hand, trumps[at])
+  }
+
   Console.print("  read with trumps named {time_each(start, samples)}, hash {hash}")
 }
 

@@ -18,7 +18,7 @@ import ./math/unmoving
 import ./numberings { BadHand, Location }
 import ./packing { differ_only_in, is_slot_value, packed_size }
 import ./subsets { index_of_set, set_at }
-import ./trades { BadTrumps, Trade }
+import ./trades { BadTrumps }
 
 part proofs/choice_tables
 
@@ -211,7 +211,7 @@ inline fn read_choice(kind: ChoiceKind, bytes: [u8], hand: [Cards]) -> Cards
 
 inline fn read_with_trumps(kind: ChoiceKind, bytes: [u8], hand: [Cards], trumps: Int) -> Cards
     fails BadTrumps | BadHand | DamagedSlot {
-  trade = Trade(kind.numbering.deck, trumps)
+  trade = kind.trade_for(trumps)
   location = kind.numbering.locate_traded(hand, trade)
   pool = trade.apply(kind.pool(hand))
   trade.apply(read_slot(kind, bytes, location, pool, proof_only(hand)))

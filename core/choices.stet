@@ -1,6 +1,6 @@
 // Which of a hand's cards may be chosen.
 
-import ./decks { Cards, max_cards }
+import ./decks { Cards, Deck, max_cards, max_suits }
 import ./math/moving
 import ./math/sets
 import ./math/swaps { is_swap, swap_between }
@@ -9,6 +9,7 @@ import ./math/unmoving { takes, unmoved }
 import ./numberings { Numbering }
 import ./packing { Width, max_width }
 import ./subsets { count_sets, exact_index, is_set_of, sets_between }
+import ./trades { BadTrumps, Trade }
 
 part proofs/choices
 
@@ -65,6 +66,9 @@ pub type ChoiceKind {
   pub readonly count: Size,
   // The fewest bits that tell them apart, and at least one.
   pub readonly width: Width,
+  // The trade for each suit that can be named as trumps, which is too slow to work out on each
+  // read.
+  trades: [Trade?; max_suits],
 }
   claim @is_named.size == @numbering.rounds.size and @least <= @most <= max_cards
   claim @count == sets_between(@pool_size(), @least, @most + 1) and 1 <= @count <= max_choices
@@ -126,7 +130,8 @@ pub fn ChoiceKind.new(take numbering: Numbering, rounds: [Int], least: Int, most
   if count > max_choices { fail :too_many_choices }
 
   width = max(1, u64(count - 1).bit_width())
-  ChoiceKind { numbering: Frozen.of(numbering), is_named, least, most, count, width }
+  trades = list_trades(numbering.deck)
+  ChoiceKind { numbering: Frozen.of(numbering), is_named, least, most, count, width, trades }
 }
 
 fn named_rounds(round_count: Size, rounds: [Int]) -> List<Bool> fails BadChoiceKind {
@@ -144,6 +149,21 @@ fn named_rounds(round_count: Size, rounds: [Int]) -> List<Bool> fails BadChoiceK
   }
 
   is_named
+}
+
+fn list_trades(deck: Deck) -> [Trade?; max_suits] {
+  var trades: [Trade?; max_suits] = [none; max_suits]
+  for suit in 0..deck.suits.size {
+    trades[suit] = Trade(deck, suit) catch _ { none }
+  }
+
+  trades
+}
+
+// The trade for a deal in which this suit is trumps.
+internal inline fn ChoiceKind.trade_for(self, trumps: Int) -> Trade fails BadTrumps {
+  if 0 <= trumps < max_suits and @trades[trumps] is some(trade) { return trade }
+  Trade(@numbering.deck, trumps)  // This fails, with the reason.
 }
 
 internal inline fn ChoiceKind.pool(self, hand: [Cards]) -> Cards {

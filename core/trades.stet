@@ -27,7 +27,7 @@ pub type Trade {
 }
 
 // The trade for a deal in which this suit is trumps.
-pub inline fn Trade.new(deck: Deck, trumps: Int) -> Trade fails BadTrumps {
+pub fn Trade.new(deck: Deck, trumps: Int) -> Trade fails BadTrumps {
   first = deck.suits.find_where(suit => suit is :trump(_)) else fail :no_trump_suit
   if not (0 <= trumps < deck.suits.size) { fail :no_such_suit(trumps) }
   if deck.suits[trumps].ranks() != deck.suits[first].ranks() { fail :other_size(trumps) }
