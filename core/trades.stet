@@ -3,7 +3,14 @@
 // This isn't a swap, which never moves a trump. It turns the player's hand into the matching hand,
 // which is the one that a table has advice for.
 
-import ./decks { Cards, Deck, max_cards, max_suits }
+import ./decks { Cards, Deck, is_span, max_cards, max_suits }
+import ./math/hands { cards_in_suit }
+import ./math/paths { Game }
+import ./math/sets
+import ./math/sorting { is_shuffle }
+import ./math/swaps { moves }
+
+part proofs/trades
 
 pub type BadTrumps = no_trump_suit | no_such_suit(Int) | other_size(Int)
 
@@ -17,28 +24,67 @@ BadTrumps is Shown {
   }
 }
 
+// The position of the deck's first trump suit, or -1 if it has none.
+pub spec fn first_trump(deck: Deck) -> Int {
+  range_list(0, deck.suits.size).find_where(suit => deck.suits[suit] is :trump(_)) else -1
+}
+
+pub spec fn can_name(deck: Deck, trumps: Int) -> Bool {
+  first_trump(deck) >= 0
+    and 0 <= trumps < deck.suits.size
+    and deck.ranks(trumps) == deck.ranks(first_trump(deck))
+}
+
+// What each suit becomes when this one is named as trumps.
+pub spec fn renaming(deck: Deck, trumps: Int) -> [Int] {
+  first = first_trump(deck)
+  range_list(0, deck.suits.size).map(suit => {
+    if suit == trumps { first } else if suit == first { trumps } else { suit }
+  })
+}
+
 // Two suits of one size that trade places, rank for rank. They may be the same suit.
 pub type Trade {
+  pub readonly deck: ProofOnly<Deck>,
+  pub readonly trumps: ProofOnly<Int>,
   pub readonly low: Int where 0 <= it < max_suits,
   pub readonly high: Int where 0 <= it < max_suits,
   low_cards: Cards,
   // How many bits the high suit starts above the low one.
   distance: Int where 0 <= it < max_cards,
 }
+  claim can_name(@deck, @trumps)
+  claim @low == low_suit(@deck, @trumps) and @high == high_suit(@deck, @trumps)
+  claim is_span(@low_cards, @deck.start(@low), @deck.end(@low))
+  claim @distance == @deck.start(@high) - @deck.start(@low)
 
 // The trade for a deal in which this suit is trumps.
 pub fn Trade.new(deck: Deck, trumps: Int) -> Trade fails BadTrumps {
+  claim succeeds == can_name(deck, trumps)
+  claim if succeeds { result.deck == deck and result.trumps == trumps }
+
   first = deck.suits.find_where(suit => suit is :trump(_)) else fail :no_trump_suit
   if not (0 <= trumps < deck.suits.size) { fail :no_such_suit(trumps) }
   if deck.suits[trumps].ranks() != deck.suits[first].ranks() { fail :other_size(trumps) }
 
   (low, high) = (min(first, trumps), max(first, trumps))
+  proof decks.suits_are_in_order(deck)
   distance = deck.first_bit(high) - deck.first_bit(low)
-  Trade { low, high, low_cards: deck.cards_of(low), distance }
+  Trade {
+    deck: proof_only(deck),
+    trumps: proof_only(trumps),
+    low,
+    high,
+    low_cards: deck.cards_of(low),
+    distance,
+  }
 }
 
 // Trading again undoes it. Any bits that aren't the deck's cards stay where they are.
 pub inline fn Trade.apply(self, cards: Cards) -> Cards {
+  claim result == traded(@deck, @trumps, cards)
+
+  proof applying_trade(self, cards)
   differing = (cards ^ (cards >> @distance)) & @low_cards
   cards ^ differing ^ (differing <<% @distance)
 }
