@@ -9,7 +9,7 @@ import ./math/unmoving { takes, unmoved }
 import ./numberings { Numbering }
 import ./packing { Width, max_width }
 import ./subsets { count_sets, exact_index, is_set_of, sets_between }
-import ./trades { BadTrumps, Trade }
+import ./trades { BadTrumps, Trade, can_name }
 
 part proofs/choices
 
@@ -73,6 +73,7 @@ pub type ChoiceKind {
   claim @is_named.size == @numbering.rounds.size and @least <= @most <= max_cards
   claim @count == sets_between(@pool_size(), @least, @most + 1) and 1 <= @count <= max_choices
   claim is_width_for(@width, @count)
+  claim are_trades(@numbering.deck, @trades)
 
 // Whether cards are a permitted choice from a hand.
 pub spec fn ChoiceKind.permits(self, hand: [Cards], cards: Cards) -> Bool {
@@ -152,6 +153,8 @@ fn named_rounds(round_count: Size, rounds: [Int]) -> List<Bool> fails BadChoiceK
 }
 
 fn list_trades(deck: Deck) -> [Trade?; max_suits] {
+  claim are_trades(deck, result)
+
   var trades: [Trade?; max_suits] = [none; max_suits]
   for suit in 0..deck.suits.size {
     trades[suit] = Trade(deck, suit) catch _ { none }
@@ -162,6 +165,9 @@ fn list_trades(deck: Deck) -> [Trade?; max_suits] {
 
 // The trade for a deal in which this suit is trumps.
 internal inline fn ChoiceKind.trade_for(self, trumps: Int) -> Trade fails BadTrumps {
+  claim succeeds == can_name(@numbering.deck, trumps)
+  claim if succeeds { result.deck == @numbering.deck and result.trumps == trumps }
+
   if 0 <= trumps < max_suits and @trades[trumps] is some(trade) { return trade }
   Trade(@numbering.deck, trumps)  // This fails, with the reason.
 }

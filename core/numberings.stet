@@ -17,7 +17,7 @@ import ./ranking { Ranking }
 import ./segments { Segments }
 import ./shapes { Shapes, max_shapes, shape_count }
 import ./tours { Tour }
-import ./trades { Trade }
+import ./trades { Trade, can_name, matching_hand }
 
 part proofs/numberings
 
@@ -135,6 +135,14 @@ internal inline fn Numbering.locate_traded(self, hand: [Cards], trade: Trade) ->
     fails BadHand {
   from self
 
+  proved require trade.deck == @deck
+
+  spec matching = matching_hand(@deck, trade.trumps, hand)
+  claim fails == not @could_be_dealt(hand)
+  claim if succeeds { result.is_for(self, matching) }
+
+  proof matching_hand_could_be_dealt(self, trade.trumps, hand)
+
   // A deal can have any number of rounds, so only a short hand can be copied without allocating.
   // A longer one has its keys traded instead.
   found = match hand.size {
@@ -145,6 +153,7 @@ internal inline fn Numbering.locate_traded(self, hand: [Cards], trade: Trade) ->
     else => @find_any_hand<with_number>(hand, trade)
   }
 
+  proof order_tells_swap(self, matching, found.order)
   Location { number: found.number, numbering: self, order: found.order }
 }
 
@@ -209,16 +218,25 @@ simd fn Numbering.find_in_rounds<wanted, round_count>(self, hand: [Cards]) -> Fo
 
 inline fn Numbering.find_traded_copy<round_count>(self, hand: [Cards], trade: Trade) -> Found
     fails BadHand {
+  proved require hand.size == round_count and trade.deck == @deck
+
+  spec matching = matching_hand(@deck, trade.trumps, hand)
+  claim fails == not @could_be_dealt(matching)
+  claim if succeeds { @is_found<with_number>(matching, result) }
+
   var traded = [u64(0); round_count]
   for round in 0..round_count { traded[round] = trade.apply(hand[round]) }
+  prove traded[..] == matching
   @find_in_rounds<with_number, round_count>(traded)
 }
 
 // Given a trade, it finds the matching hand.
 simd fn Numbering.find_any_hand<wanted>(self, hand: [Cards], trade: Trade? = none) -> Found
     fails BadHand {
+  proved require if trade is some(named) { named.deck == @deck }
+
   claim fails == not @could_be_dealt(hand)
-  claim if succeeds { @is_found<wanted>(hand, result) }
+  claim if succeeds { @is_found<wanted>(after_trade(hand, trade), result) }
 
   @check_hand(hand)
   match @deck.suits.size {
@@ -235,14 +253,20 @@ simd fn Numbering.find_any_hand<wanted>(self, hand: [Cards], trade: Trade? = non
 
 inline fn Numbering.find_in_suits<wanted, suit_count>(self, hand: [Cards], trade: Trade?) -> Found {
   proved require is_hand(@game(), hand) and suit_count == @deck.suits.size
+  proved require if trade is some(named) { named.deck == @deck }
 
-  claim @is_found<wanted>(hand, result)
+  spec matching = after_trade(hand, trade)
+  claim @is_found<wanted>(matching, result)
 
   var keys = @ranking.keys<suit_count>(hand)
-  if trade is some(named) { keys = @ranking.traded_keys(keys, named) }
+  if trade is some(named) {
+    proof trades.trade_keeps_hands(@game(), named.trumps, hand)
+    keys = @ranking.traded_keys(keys, named, proof_only(hand))
+  }
+
   sorted = sorted_from_high<suit_count>(keys)
-  proof sorted_keys_tell_all(@game(), hand, keys[..suit_count], sorted[..suit_count])
-  spec expected = number_of(@game(), hand)
+  proof sorted_keys_tell_all(@game(), matching, keys[..suit_count], sorted[..suit_count])
+  spec expected = number_of(@game(), matching)
   number = if wanted == with_number {
     @offsets.number<suit_count>(sorted, proof_only(expected))
   } else {

@@ -24,7 +24,7 @@ import ./math/unmoving { unmoved, unmoved_suits }
 import ./math/writing { index_by, is_squeezed, is_written, last_turn, place_for, shape_by }
 import ./search { last_at_most }
 import ./shapes { Round, Shapes }
-import ./trades { Trade }
+import ./trades { Trade, matching_hand }
 
 part proofs/ranking
 
@@ -282,7 +282,26 @@ pub inline fn Ranking.keys<suit_count>(self, hand: [Cards]) -> Keys {
 
 // Turns a hand's keys into those of the matching hand. What a suit's cards add to its empty key is
 // the same in any suit of that size.
-pub inline fn Ranking.traded_keys(self, keys: Keys, trade: Trade) -> Keys {
+pub inline fn Ranking.traded_keys(
+  self,
+  keys: Keys,
+  trade: Trade,
+  hand: ProofOnly<[Cards]>,
+) -> Keys {
+  proved require @is_right() and trade.deck == @game.deck
+  proved require is_hand(@game, hand) and @game.count() <= max_count
+  proved require every suit in 0..@game.size() { keys[suit] == key_in(@game, hand, suit) }
+
+  spec matching = matching_hand(@game.deck, trade.trumps, hand)
+  claim every suit in 0..@game.size() { result[suit] == key_in(@game, matching, suit) } by {
+    trading_key(self, trade.trumps, hand, suit)
+  }
+
+  proof {
+    trading_key(self, trade.trumps, hand, trade.low)
+    trading_key(self, trade.trumps, hand, trade.high)
+  }
+
   (empty_low, empty_high) = (@suits[trade.low].empty_key, @suits[trade.high].empty_key)
   var traded = keys
   traded[trade.low] = keys[trade.high] - empty_high + empty_low

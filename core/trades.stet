@@ -4,7 +4,7 @@
 // which is the one that a table has advice for.
 
 import ./decks { Cards, Deck, is_span, max_cards, max_suits }
-import ./math/hands { cards_in_suit }
+import ./math/hands { cards_in_suit, holding, is_hand }
 import ./math/paths { Game }
 import ./math/sets
 import ./math/sorting { is_shuffle }

@@ -13,6 +13,12 @@ spec fn cards_dealt_in(sizes: [Size], rounds: [Int], end: Int) -> Int {
   cards_dealt_in(sizes, rounds, end - 1) + if rounds.has(end - 1) { sizes[end - 1] } else { 0 }
 }
 
+spec fn are_trades(deck: Deck, listed: [Trade?]) -> Bool {
+  every suit, entry in listed {
+    if entry is some(trade) { trade.deck == deck and trade.trumps == suit }
+  }
+}
+
 spec fn pool_size_before(sizes: [Size], is_named: [Bool], end: Int) -> Int {
   if end <= 0 or end > sizes.size or end > is_named.size { return 0 }
   pool_size_before(sizes, is_named, end - 1) + if is_named[end - 1] { sizes[end - 1] } else { 0 }

@@ -33,9 +33,24 @@ spec fn Numbering.is_found<wanted>(self, hand: [Cards], found: Found) -> Bool {
     and (wanted == order_only or found.number == number_of(@game(), hand))
 }
 
+spec fn after_trade(hand: [Cards], trade: Trade?) -> [Cards] {
+  if trade is some(named) { matching_hand(named.deck, named.trumps, hand) } else { hand }
+}
+
 pub proof fn dealt_hands_are_hands(numbering: Numbering, hand: [Cards]) {
   claim numbering.could_be_dealt(hand) == is_hand(numbering.game(), hand)
   claim numbering.game().deck == numbering.deck and numbering.game().count() == numbering.count
+}
+
+pub proof fn matching_hand_could_be_dealt(numbering: Numbering, trumps: Int, hand: [Cards]) {
+  require can_name(numbering.deck, trumps)
+
+  spec matching = matching_hand(numbering.deck, trumps, hand)
+  claim numbering.could_be_dealt(matching) == numbering.could_be_dealt(hand)
+
+  trades.trade_keeps_hands(numbering.game(), trumps, hand)
+  dealt_hands_are_hands(numbering, hand)
+  dealt_hands_are_hands(numbering, matching)
 }
 
 // The deck and the rounds settle all of a numbering's answers.

@@ -270,6 +270,25 @@ proof fn weighing_next_card(
   prove ranking.weights[at] == weight_at(game, ranking.row_size, at)
 }
 
+// A suit of the matching hand holds what the suit that it traded with did.
+proof fn trading_key(ranking: Ranking, trumps: Int, hand: [Cards], suit: Int) {
+  spec (game, deck) = (ranking.game, ranking.game.deck)
+
+  require ranking.is_right(), is_hand(game, hand), game.count() <= max_count
+  require trades.can_name(deck, trumps), 0 <= suit < game.size()
+
+  spec (matching, from) = (matching_hand(deck, trumps, hand), trades.renaming(deck, trumps)[suit])
+  spec added = key_in(game, hand, from) - ranking.suits[from].empty_key
+  claim added >= 0 and key_in(game, matching, suit) == ranking.suits[suit].empty_key + added
+  claim key_in(game, matching, suit) < 1 << 64
+
+  prove ranking.has_suit(suit) and ranking.has_suit(from)
+  trades.trading_holding(game, trumps, hand, suit)
+  hands.values_are_exact(game, hand, from)
+  decks.suits_are_grouped(deck)
+  paths.kind_is_in_range(game, deck.group_of(suit), holding(game, hand, from).shape())
+}
+
 proof fn moving_lowest_suit(
   ranking: Ranking,
   order: Order,

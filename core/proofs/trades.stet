@@ -186,3 +186,40 @@ proof fn suits_keep_sizes(game: Game, trumps: Int, cards: Cards, end: Int) {
     trading_suit(game.deck, trumps, cards, end - 1)
   }
 }
+
+pub proof fn trading_holding(game: Game, trumps: Int, hand: [Cards], suit: Int) {
+  require can_name(game.deck, trumps), 0 <= suit < game.size()
+
+  spec (matching, from) =
+    (matching_hand(game.deck, trumps, hand), renaming(game.deck, trumps)[suit])
+  claim holding(game, matching, suit) == holding(game, hand, from)
+
+  prove every round in 0..hand.size {
+    game.deck.ranks_in(matching[round], suit) == game.deck.ranks_in(hand[round], from)
+  } by {
+    trading_suit(game.deck, trumps, hand[round], from)
+  }
+
+  prove holding(game, matching, suit).sets == holding(game, hand, from).sets
+}
+
+pub proof fn trade_keeps_hands(game: Game, trumps: Int, hand: [Cards]) {
+  require can_name(game.deck, trumps)
+
+  spec matching = matching_hand(game.deck, trumps, hand)
+  claim is_hand(game, matching) == is_hand(game, hand)
+
+  prove every i in 0..hand.size {
+    game.deck.has_all(matching[i]) == game.deck.has_all(hand[i])
+      and (not game.deck.has_all(hand[i]) or matching[i].count_ones() == hand[i].count_ones())
+  } by {
+    trading_twice(game.deck, trumps, hand[i])
+    if game.deck.has_all(hand[i]) { trade_keeps_size(game, trumps, hand[i]) }
+  }
+
+  prove every i in 0..hand.size {
+    every j in 0..i { (matching[i] & matching[j] == 0) == (hand[i] & hand[j] == 0) }
+  } by {
+    trading_pair(game.deck, trumps, hand[i], hand[j])
+  }
+}
