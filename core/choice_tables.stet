@@ -18,7 +18,7 @@ import ./math/unmoving
 import ./numberings { BadHand, Location }
 import ./packing { differ_only_in, is_slot_value, packed_size }
 import ./subsets { index_of_set, set_at }
-import ./trades { BadTrumps }
+import ./trades { BadTrumps, can_name, matching_hand, traded }
 
 part proofs/choice_tables
 
@@ -123,6 +123,19 @@ pub inline fn ChoiceTable.get(self, hand: [Cards]) -> Cards fails BadHand | Dama
 // suit and the deck's first trump suit have traded places, and trades the chosen cards back.
 pub inline fn ChoiceTable.get_with_trumps(self, hand: [Cards], trumps: Int) -> Cards
     fails BadTrumps | BadHand | DamagedSlot {
+  spec deck = @kind.numbering.deck
+  claim (fails BadTrumps(_)) == not can_name(deck, trumps)
+  claim (fails BadHand(_)) == (can_name(deck, trumps) and not @kind.numbering.could_be_dealt(hand))
+  claim succeeds
+    == (can_name(deck, trumps) and has_choice(@kind, @bytes, matching_hand(deck, trumps, hand)))
+  claim if succeeds {
+    @kind.permits(hand, result) and holds_traded_choice(@kind, @bytes, hand, trumps, result)
+  }
+
+  claim never panics
+  claim terminates
+  claim never allocates
+
   read_with_trumps(@kind, @bytes, hand, trumps)
 }
 
@@ -192,6 +205,19 @@ pub inline fn ChoiceView.get(self, hand: [Cards]) -> Cards fails BadHand | Damag
 // suit and the deck's first trump suit have traded places, and trades the chosen cards back.
 pub inline fn ChoiceView.get_with_trumps(self, hand: [Cards], trumps: Int) -> Cards
     fails BadTrumps | BadHand | DamagedSlot {
+  spec deck = @kind.numbering.deck
+  claim (fails BadTrumps(_)) == not can_name(deck, trumps)
+  claim (fails BadHand(_)) == (can_name(deck, trumps) and not @kind.numbering.could_be_dealt(hand))
+  claim succeeds
+    == (can_name(deck, trumps) and has_choice(@kind, @bytes, matching_hand(deck, trumps, hand)))
+  claim if succeeds {
+    @kind.permits(hand, result) and holds_traded_choice(@kind, @bytes, hand, trumps, result)
+  }
+
+  claim never panics
+  claim terminates
+  claim never allocates
+
   read_with_trumps(@kind, @bytes, hand, trumps)
 }
 
@@ -211,10 +237,26 @@ inline fn read_choice(kind: ChoiceKind, bytes: [u8], hand: [Cards]) -> Cards
 
 inline fn read_with_trumps(kind: ChoiceKind, bytes: [u8], hand: [Cards], trumps: Int) -> Cards
     fails BadTrumps | BadHand | DamagedSlot {
+  proved require is_table(bytes, kind)
+
+  spec deck = kind.numbering.deck
+  claim (fails BadTrumps(_)) == not can_name(deck, trumps)
+  claim (fails BadHand(_)) == (can_name(deck, trumps) and not kind.numbering.could_be_dealt(hand))
+  claim succeeds
+    == (can_name(deck, trumps) and has_choice(kind, bytes, matching_hand(deck, trumps, hand)))
+  claim if succeeds {
+    kind.permits(hand, result) and holds_traded_choice(kind, bytes, hand, trumps, result)
+  }
+
   trade = kind.trade_for(trumps)
+  spec matching = matching_hand(deck, trumps, hand)
+  proof numberings.matching_hand_could_be_dealt(kind.numbering.value, trumps, hand)
   location = kind.numbering.locate_traded(hand, trade)
   pool = trade.apply(kind.pool(hand))
-  trade.apply(read_slot(kind, bytes, location, pool, proof_only(hand)))
+  proof choices.pool_is_traded(kind, trumps, hand, hand.size)
+  cards = read_slot(kind, bytes, location, pool, proof_only(matching))
+  proof choices.choice_is_traded_back(kind, trumps, hand, cards)
+  trade.apply(cards)
 }
 
 // Returns the choice for a hand that has this location and this pool.
@@ -225,6 +267,14 @@ inline fn read_slot(
   pool: Cards,
   hand: ProofOnly<[Cards]>,
 ) -> Cards fails DamagedSlot {
+  proved require is_table(bytes, kind) and kind.numbering.could_be_dealt(hand)
+  proved require location.is_for(kind.numbering.value, hand) and pool == kind.pool_of(hand)
+
+  claim succeeds == has_choice(kind, bytes, hand)
+  claim if succeeds {
+    kind.permits(hand, result) and holds_choice(kind, bytes, hand, result)
+  }
+
   index = packing.load(bytes, location.number, kind.width)
   prove every other: u32 {
     if is_slot_value(other, bytes, location.number, kind.width) { other == index }

@@ -9,7 +9,7 @@ import ./math/unmoving { takes, unmoved }
 import ./numberings { Numbering }
 import ./packing { Width, max_width }
 import ./subsets { count_sets, exact_index, is_set_of, sets_between }
-import ./trades { BadTrumps, Trade, can_name }
+import ./trades { BadTrumps, Trade, can_name, matching_hand, traded }
 
 part proofs/choices
 

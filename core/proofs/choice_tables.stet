@@ -29,6 +29,19 @@ pub spec fn holds_choice(kind: ChoiceKind, bytes: [u8], hand: [Cards], cards: Ca
     and is_slot_value(u32(index), bytes, kind.numbering.exact_number(hand), kind.width)
 }
 
+// Whether the matching hand's slot names these cards, once they're traded too.
+pub spec fn holds_traded_choice(
+  kind: ChoiceKind,
+  bytes: [u8],
+  hand: [Cards],
+  trumps: Int,
+  cards: Cards,
+) -> Bool {
+  deck = kind.numbering.deck
+  (matching, stored) = (matching_hand(deck, trumps, hand), traded(deck, trumps, cards))
+  kind.permits(matching, stored) and holds_choice(kind, bytes, matching, stored)
+}
+
 // Bytes can only be a table for one deck, one pattern of deals and one kind of choice.
 pub proof fn label_tells_kind(bytes: [u8], mine: ChoiceKind, yours: ChoiceKind) {
   require is_table(bytes, mine), is_table(bytes, yours)

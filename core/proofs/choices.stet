@@ -232,6 +232,46 @@ pub proof fn index_tells_choice(
   }
 }
 
+pub proof fn pool_is_traded(kind: ChoiceKind, trumps: Int, hand: [Cards], end: Int) {
+  spec deck = kind.numbering.deck
+
+  require can_name(deck, trumps), 0 <= end <= hand.size
+
+  decreases end
+
+  claim kind.pool_before(matching_hand(deck, trumps, hand), end)
+    == traded(deck, trumps, kind.pool_before(hand, end))
+
+  trades.trading_pair(deck, trumps, 0, 0)
+  if end > 0 {
+    pool_is_traded(kind, trumps, hand, end - 1)
+    trades.trading_pair(deck, trumps, kind.pool_before(hand, end - 1), hand[end - 1])
+  }
+}
+
+// A choice from the matching hand is one from the player's, once it's traded back.
+pub proof fn choice_is_traded_back(kind: ChoiceKind, trumps: Int, hand: [Cards], cards: Cards) {
+  spec deck = kind.numbering.deck
+  spec matching = matching_hand(deck, trumps, hand)
+
+  require can_name(deck, trumps), kind.numbering.could_be_dealt(matching)
+  require kind.permits(matching, cards)
+
+  spec back = traded(deck, trumps, cards)
+  claim kind.permits(hand, back) and traded(deck, trumps, back) == cards
+
+  pool_is_traded(kind, trumps, hand, hand.size)
+  choices_come_from_pool(kind, matching, cards)
+  choices_come_from_pool(kind, hand, back)
+  choice_has_index(kind, matching, cards)
+  trades.trade_keeps_size(kind.numbering.game(), trumps, cards)
+  trades.trading_twice(deck, trumps, cards)
+  trades.trading_twice(deck, trumps, kind.pool_of(hand))
+  trades.trading_pair(deck, trumps, cards, kind.pool_of(matching))
+  prove cards | kind.pool_of(matching) == kind.pool_of(matching)
+  prove back | kind.pool_of(hand) == kind.pool_of(hand)
+}
+
 // What a kind was made from settles all of its answers.
 pub proof fn one_kind(a: ChoiceKind, b: ChoiceKind, hand: [Cards]) {
   require a.is_same_as(b)
