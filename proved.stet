@@ -2,10 +2,10 @@
 
 import ./cardhands {
   AdviceTable, AdviceView, BadChoice, BadHand, BadTable, Cards, ChoiceKind, ChoiceTable, ChoiceView,
-  DamagedSlot, Numbering, Width,
+  DamagedSlot, Deck, Numbering, Width,
 }
 import ./core/advice { is_table, label_is_for_one_game, label_tells_all }
-import ./core/choice_tables { slot_tells_choice }
+import ./core/choice_tables { slot_tells_choice, slot_tells_traded_choice }
 import ./core/choices
 import ./core/math/swaps { is_swap, moves, swap_between, turns_into }
 import ./core/math/moving
@@ -13,6 +13,7 @@ import ./core/math/hands
 import ./core/math/undealing
 import ./core/numberings { dealt_hands_are_hands, one_game }
 import ./core/packing
+import ./core/trades { can_name, first_trump, matching_hand, renaming }
 
 // Rule 1. A swap of interchangeable suits keeps a hand's number.
 pub proof fn swapped_hands_share_a_number(
@@ -322,4 +323,124 @@ pub proof fn neither_table_opens_as_the_other(
 ) {
   claim (ChoiceView.open(kind, bytes) fails _) or (AdviceView.open(numbering, bytes) fails _)
   claim (ChoiceTable.open(kind, bytes) fails _) or (AdviceTable.open(numbering, bytes) fails _)
+}
+
+// Whether one hand turns into the other when the named suit and the deck's first trump suit trade
+// places.
+spec fn is_match(deck: Deck, trumps: Int, held: [Cards], matching: [Cards]) -> Bool {
+  held.size == matching.size and every round in 0..held.size {
+    deck.has_all(matching[round])
+      and moves(deck, renaming(deck, trumps), held[round], matching[round])
+  }
+}
+
+// Rule 10. Each hand has just one matching hand, and that could be dealt too.
+pub proof fn each_hand_has_one_match(
+  numbering: Numbering,
+  hand: [Cards],
+  trumps: Int,
+  other: [Cards],
+) {
+  spec (deck, matching) = (numbering.deck, matching_hand(numbering.deck, trumps, hand))
+
+  require can_name(deck, trumps), numbering.could_be_dealt(hand)
+
+  claim numbering.could_be_dealt(matching)
+  claim is_match(deck, trumps, hand, other) == (other == matching)
+
+  numberings.matching_hand_could_be_dealt(numbering, trumps, hand)
+  prove every round in 0..min(hand.size, other.size) {
+    (deck.has_all(other[round]) and moves(deck, renaming(deck, trumps), hand[round], other[round]))
+      == (other[round] == matching[round])
+  } by {
+    trades.one_way_to_trade(deck, trumps, hand[round], other[round])
+  }
+}
+
+// Rule 10. With trumps named, a hand reads what the matching hand does, in the player's own suits.
+pub proof fn named_trumps_read_the_matching_hand(
+  table: ChoiceTable,
+  hand: [Cards],
+  trumps: Int,
+  matching: [Cards],
+) {
+  spec (kind, deck) = (table.kind, table.kind.numbering.deck)
+
+  require can_name(deck, trumps), kind.numbering.could_be_dealt(hand)
+  require is_match(deck, trumps, hand, matching)
+
+  claim (table.get_with_trumps(hand, trumps) succeeds) == (table.get(matching) succeeds)
+  claim if table.get_with_trumps(hand, trumps) returns cards {
+    moves(deck, renaming(deck, trumps), table.get(matching), cards)
+  }
+
+  each_hand_has_one_match(kind.numbering.value, hand, trumps, matching)
+  if table.get_with_trumps(hand, trumps) returns cards {
+    slot_tells_traded_choice(kind, table.bytes, hand, trumps, cards, table.get(matching))
+    trades.trade_renames_suits(deck, trumps, table.get(matching))
+  }
+}
+
+// Rules 6 and 10. A shipped table reads the same, whichever way it's opened.
+pub proof fn shipped_choices_take_the_same_trumps(
+  table: ChoiceTable,
+  reader: ChoiceKind,
+  hand: [Cards],
+  trumps: Int,
+) {
+  require table.kind.is_same_as(reader)
+
+  claim if table.get_with_trumps(hand, trumps) returns cards {
+    ChoiceView.open(reader, table.bytes).get_with_trumps(hand, trumps) == cards
+      and ChoiceTable.open(reader, table.bytes).get_with_trumps(hand, trumps) == cards
+  }
+
+  matching = matching_hand(reader.numbering.deck, trumps, hand)
+  choices.one_kind(table.kind, reader, matching)
+  choice_tables.same_kind_has_same_label(table.bytes, table.kind, reader)
+  if table.get_with_trumps(hand, trumps) returns cards {
+    stored = trades.traded(reader.numbering.deck, trumps, cards)
+    prove choice_tables.has_choice(reader, table.bytes, matching)
+    in_place = ChoiceView.open(reader, table.bytes).get_with_trumps(hand, trumps)
+    owned = ChoiceTable.open(reader, table.bytes).get_with_trumps(hand, trumps)
+    slot_tells_traded_choice(reader, table.bytes, hand, trumps, in_place, stored)
+    slot_tells_traded_choice(reader, table.bytes, hand, trumps, owned, stored)
+    trades.trading_twice(reader.numbering.deck, trumps, cards)
+  }
+}
+
+// Naming the deck's first trump suit is the same as naming none.
+pub proof fn naming_the_decks_trumps_changes_nothing(table: ChoiceTable, hand: [Cards]) {
+  spec (deck, trumps) = (table.kind.numbering.deck, first_trump(table.kind.numbering.deck))
+
+  require deck.suits.any(suit => suit is :trump(_))
+
+  claim (table.get_with_trumps(hand, trumps) succeeds) == (table.get(hand) succeeds)
+  claim if table.get(hand) returns cards { table.get_with_trumps(hand, trumps) == cards }
+
+  trades.first_trump_stays(deck)
+  prove matching_hand(deck, trumps, hand) == hand
+  if table.get(hand) returns cards {
+    slot_tells_traded_choice(
+      table.kind,
+      table.bytes,
+      hand,
+      trumps,
+      table.get_with_trumps(hand, trumps),
+      cards,
+    )
+  }
+}
+
+// Rules 7 and 10, as the harm that they rule out. Whatever is named and whatever the bytes are, a
+// player is never told to use a card that only the matching hand has.
+pub proof fn named_trumps_only_give_the_players_cards(
+  view: ChoiceView,
+  hand: [Cards],
+  trumps: Int,
+  card: Int,
+) {
+  require 0 <= card < 64, every cards in hand { not has_bit(cards, card) }
+
+  claim if view.get_with_trumps(hand, trumps) returns chosen { not has_bit(chosen, card) }
 }

@@ -5,6 +5,7 @@
 
 import ./decks { Cards, Deck, is_span, max_cards, max_suits }
 import ./math/hands { cards_in_suit, holding, is_hand }
+import ./math/moving
 import ./math/paths { Game }
 import ./math/sets
 import ./math/sorting { is_shuffle }

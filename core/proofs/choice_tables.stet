@@ -84,3 +84,23 @@ pub proof fn slot_tells_choice(
   packing.one_value(u32(my_index), u32(your_index), bytes, numbering.exact_number(mine), kind.width)
   choices.index_tells_choice(kind, mine, my_cards, yours, your_cards)
 }
+
+pub proof fn slot_tells_traded_choice(
+  kind: ChoiceKind,
+  bytes: [u8],
+  hand: [Cards],
+  trumps: Int,
+  cards: Cards,
+  stored: Cards,
+) {
+  spec (deck, matching) = (kind.numbering.deck, matching_hand(kind.numbering.deck, trumps, hand))
+
+  require can_name(deck, trumps), kind.numbering.could_be_dealt(matching)
+  require holds_traded_choice(kind, bytes, hand, trumps, cards)
+  require kind.permits(matching, stored), holds_choice(kind, bytes, matching, stored)
+
+  claim cards == traded(deck, trumps, stored)
+
+  slot_tells_choice(kind, bytes, matching, stored, matching, traded(deck, trumps, cards))
+  trades.trading_twice(deck, trumps, cards)
+}

@@ -160,6 +160,27 @@ pub proof fn trade_renames_suits(deck: Deck, trumps: Int, cards: Cards) {
   }
 }
 
+pub proof fn one_way_to_trade(deck: Deck, trumps: Int, cards: Cards, other: Cards) {
+  require can_name(deck, trumps), deck.has_all(cards)
+
+  spec (swap, after) = (renaming(deck, trumps), traded(deck, trumps, cards))
+  claim (deck.has_all(other) and moves(deck, swap, cards, other)) == (other == after)
+
+  trading_twice(deck, trumps, cards)
+  trade_renames_suits(deck, trumps, cards)
+  if deck.has_all(other) and moves(deck, swap, cards, other) {
+    prove every suit in 0..swap.size { swap[swap[suit]] == suit }
+    moving.suits_tell_cards(deck, other, after)
+  }
+}
+
+pub proof fn first_trump_stays(deck: Deck) {
+  require deck.suits.any(suit => suit is :trump(_))
+
+  claim can_name(deck, first_trump(deck))
+  claim every cards: Cards { traded(deck, first_trump(deck), cards) == cards }
+}
+
 pub proof fn trade_keeps_size(game: Game, trumps: Int, cards: Cards) {
   require can_name(game.deck, trumps), game.deck.has_all(cards)
 
