@@ -377,6 +377,8 @@ pub proof fn named_trumps_read_the_matching_hand(
   each_hand_has_one_match(kind.numbering.value, hand, trumps, matching)
   if table.get_with_trumps(hand, trumps) returns cards {
     slot_tells_traded_choice(kind, table.bytes, hand, trumps, cards, table.get(matching))
+
+    // So the cards are the stored ones after a trade, which renames just those two suits.
     trades.trade_renames_suits(deck, trumps, table.get(matching))
   }
 }
@@ -400,11 +402,8 @@ pub proof fn shipped_choices_take_the_same_trumps(
   choice_tables.same_kind_has_same_label(table.bytes, table.kind, reader)
   if table.get_with_trumps(hand, trumps) returns cards {
     stored = trades.traded(reader.numbering.deck, trumps, cards)
-    prove choice_tables.has_choice(reader, table.bytes, matching)
     in_place = ChoiceView.open(reader, table.bytes).get_with_trumps(hand, trumps)
-    owned = ChoiceTable.open(reader, table.bytes).get_with_trumps(hand, trumps)
     slot_tells_traded_choice(reader, table.bytes, hand, trumps, in_place, stored)
-    slot_tells_traded_choice(reader, table.bytes, hand, trumps, owned, stored)
     trades.trading_twice(reader.numbering.deck, trumps, cards)
   }
 }

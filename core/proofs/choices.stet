@@ -242,7 +242,6 @@ pub proof fn pool_is_traded(kind: ChoiceKind, trumps: Int, hand: [Cards], end: I
   claim kind.pool_before(matching_hand(deck, trumps, hand), end)
     == traded(deck, trumps, kind.pool_before(hand, end))
 
-  trades.trading_pair(deck, trumps, 0, 0)
   if end > 0 {
     pool_is_traded(kind, trumps, hand, end - 1)
     trades.trading_pair(deck, trumps, kind.pool_before(hand, end - 1), hand[end - 1])

@@ -53,15 +53,7 @@ proof fn bits_of_exchange(cards: Cards, span: Cards, start: Int, distance: Int, 
   }
 
   differing = (cards ^ (cards >> distance)) & span
-  sets.bits_of_shift(cards, distance)
-  bits_of_difference(cards, cards >> distance, span)
   bits_of_flips(cards, differing, distance)
-}
-
-proof fn bits_of_difference(a: u64, b: u64, span: u64) {
-  claim every k in 0..64 {
-    has_bit((a ^ b) & span, k) == (has_bit(span, k) and has_bit(a, k) != has_bit(b, k))
-  } by bits
 }
 
 proof fn bits_of_flips(cards: u64, flips: u64, distance: Int) {
@@ -98,7 +90,6 @@ proof fn bits_of_trade(deck: Deck, trumps: Int, cards: Cards) {
   decks.suits_are_in_order(deck)
   (low, high) = (deck.start(low_suit(deck, trumps)), deck.start(high_suit(deck, trumps)))
   span = (u64.max_value() >> (64 - deck.ranks(trumps))) <<% low
-  one_span(span, low, deck.ranks(trumps))
   bits_of_exchange(cards, span, low, high - low, deck.ranks(trumps))
 }
 
@@ -127,7 +118,6 @@ pub proof fn trading_pair(deck: Deck, trumps: Int, a: Cards, b: Cards) {
   sets.bits_of_pair(a, b)
   sets.bits_of_pair(to_a, to_b)
   sets.same_set(traded(deck, trumps, a | b), to_a | to_b)
-  sets.same_set(traded(deck, trumps, 0), 0)
 }
 
 proof fn trading_suit(deck: Deck, trumps: Int, cards: Cards, suit: Int) {
@@ -189,7 +179,6 @@ pub proof fn trade_keeps_size(game: Game, trumps: Int, cards: Cards) {
 
   swap = renaming(game.deck, trumps)
   trading_twice(game.deck, trumps, cards)
-  trade_renames_suits(game.deck, trumps, cards)
   hands.cards_add_up(game, cards, range_list(0, game.size()))
   hands.cards_add_up(game, after, swap)
   suits_keep_sizes(game, trumps, cards, swap.size)
@@ -220,8 +209,6 @@ pub proof fn trading_holding(game: Game, trumps: Int, hand: [Cards], suit: Int) 
   } by {
     trading_suit(game.deck, trumps, hand[round], from)
   }
-
-  prove holding(game, matching, suit).sets == holding(game, hand, from).sets
 }
 
 pub proof fn trade_keeps_hands(game: Game, trumps: Int, hand: [Cards]) {
