@@ -91,6 +91,7 @@ fn main() {
 | `ChoiceTable(kind)` | A table whose slots each start with some permitted choice. It has `set`, `get` and `bytes`. |
 | `table.set(hand, cards)` | Stores a choice for a hand in any suits, and so for every hand with its number. It fails, and changes nothing, if the hand couldn't have been dealt or the choice isn't permitted. |
 | `table.get(hand)`, `view.get(hand)` | The cards to choose from this hand. It fails if the hand couldn't have been dealt, or with `DamagedSlot` if its slot names no choice. |
+| `table.get_with_trumps(hand, suit)`, `view.get_with_trumps(hand, suit)` | The same, for a deal in which that suit is trumps. It also fails, with `BadTrumps`, if that suit can't be named. |
 | `ChoiceTable.filled_by(kind, hand => …)` | A table with your choice from each number's hand, which it asks for in order. It fails if you do, or if a choice isn't permitted. |
 | `ChoiceView.open(kind, bytes)` | Reads a shipped table in place. It fails if the table was made for another deck, deal or kind of choice, or has the wrong size. There's no checksum. |
 | `ChoiceTable.open(kind, bytes)` | The same, for a table that owns its bytes and can be changed. |
@@ -103,6 +104,33 @@ demo/main.stet fills and reads a table of discards for a game with trumps. To bu
 
     stet build demo/main.stet -o tmp/demo && tmp/demo
 
+## Naming the trumps
+If trumps change from deal to deal, make one table of choices with any suit as the deck's trumps,
+and name the deal's trumps when you read it.
+
+```stet
+import games/cardhands { ChoiceKind, ChoiceTable, ChoiceView, Deck, Numbering }
+
+fn main() {
+  // The table is made with suit 3 as trumps. This advice just holds them.
+  deck = Deck.standard(trump: 3)
+  holds = ChoiceKind(Numbering(deck, [5]), [0], least: 0, most: 5)
+  advice = ChoiceTable.filled_by(holds, hand => hand[0] & deck.cards_of(3))
+
+  // In this deal, suit 1 is turned up. The hand and the answer are in the player's own suits.
+  shipped = ChoiceView.open(holds, advice.bytes)
+  dealt = deck.card(2, 12) | deck.card(0, 3) | deck.card(0, 5) | deck.card(1, 7) | deck.card(3, 0)
+  Console.print("{shipped.get_with_trumps([dealt], trumps: 1) == deck.card(1, 7)}")  // true
+}
+```
+
+The named suit and the deck's first trump suit trade places, rank for rank, in every round. That
+gives the *matching hand*, whose advice is read and then traded back. Any other trump suit stays
+where it is, so list jokers after the real trumps.
+
+A suit is refused if the deck has no trump suit, if the deck lacks it, or if it has more or fewer
+ranks than the first trump suit.
+
 ## How it works
 Each suit's cards are ranked into a key (core/ranking.stet). Sorting the keys of interchangeable
 suits forgets which suit held what. The hand's number is the place of that sorted list among all such
@@ -111,7 +139,8 @@ lists (core/census.stet), which takes a lookup and a short polynomial for each s
 
 A table of choices moves the chosen cards to the suits of their number's hand, and stores their
 index among that hand's permitted choices (core/subsets.stet). Its format is at the top of
-core/choice_tables.stet.
+core/choice_tables.stet. Naming the trumps trades two suits before and after that
+(core/trades.stet).
 
 Most real games also get larger tables, which give the same answers with less work:
 - To a number (core/four_suits.stet), if the deck has four suits.
@@ -147,7 +176,7 @@ and takes 10 million more to a number and back. That takes 0.9 s, or 3.3 s with 
 Reading a choice takes a step for each card that it may come from, however many choices there are.
 In bench/choices.stet, on a machine where the calls above take twice as long, that's about 80 ns for
 video poker, and 350 ns for any of 32 cards, which is 2^32 choices. It uses 34 KB more of constant
-tables.
+tables. Naming the trumps adds about a fifth in the demo's game, and less where a read is slower.
 
 ## What's proved
 These hold for every deck and deal that's accepted, with or without the faster tables. proved.stet
@@ -206,6 +235,16 @@ states the rules that are about several calls.
 - `filled_by` makes a table that `open` accepts. The code that turns each of your choices into a
   slot's value refuses just those that aren't permitted, and gives the value that `set` would.
 
+**Naming the trumps**
+- `get_with_trumps` refuses a suit exactly for the reasons above. With any other suit, it refuses
+  just the hands that couldn't have been dealt.
+- Any other hand has one matching hand, and the read succeeds exactly when `get` does for that. It
+  returns those cards with the two suits traded back, which are a permitted choice from the hand
+  that you gave, whatever bytes the slots hold.
+- A shipped table gives the same cards, whichever way it's opened.
+- Naming the deck's first trump suit succeeds when `get` does, with the same cards.
+- It can't panic, always ends, and never allocates, which is checked as it is for `number`.
+
 core/math/ defines a hand's number in exact arithmetic, and proves that it's perfect. core/proofs/
 shows that each table gives the same answers. To trust the numbering, you only have to read
 proved.stet and the definitions that its rules use:
@@ -217,6 +256,7 @@ proved.stet and the definitions that its rules use:
 - `permits`, `names`, `is_same_as` and `is_width_for` in core/choices.stet, and for a kind's
   refusals and count, `are_rounds`, `cards_dealt_in` and `sets_between` in core/proofs/, and
   `binomial` in core/counts.stet
+- `first_trump`, `can_name` and `renaming` in core/trades.stet
 
 ## Where the proofs stop
 - Building a numbering isn't proved to end or not to panic, only to be right if it returns. The same
@@ -248,9 +288,10 @@ proved.stet and the definitions that its rules use:
 - That numbers and both table formats stay the same from one version to the next.
 - The tables' sizes (sizes.tests): at most 1 MB for ten real games, and at most 58 MB for four deals
   at the limits. The peaks above were measured by hand.
-- That real games get the faster tables, and which reason a refusal gives.
+- That real games get the faster tables, which reason a refusal gives, and which number a damaged
+  slot's failure has.
 
 The built program is also run on every hold 'em flop deal (test/full_size.stet), every hand of video
-poker and of a damaged table (test/every_choice.stet), and every river number (slow/river.stet,
-which takes minutes). slow/importer.sh adds the package to a new project, runs the examples above,
-and makes a release. Run it after changing a proof.
+poker, of a damaged table and of a table with each suit as trumps (test/every_choice.stet), and
+every river number (slow/river.stet, which takes minutes). slow/importer.sh adds the package to a
+new project, runs the examples above, and makes a release. Run it after changing a proof.

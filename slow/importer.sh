@@ -20,6 +20,7 @@ run_example() {
 
 test "$(run_example 1)" = 1
 test "$(run_example 2)" = true
+test "$(run_example 3)" = true
 
 cat > src/main.stet <<'END'
 import games/cardhands {
@@ -56,8 +57,13 @@ fn main() {
   changed.set(dealt, dealt[1])
   Console.print("{changed.get(dealt) == dealt[1]}")
   Console.print("{ChoiceTable(kind).get(dealt).count_ones() == 1}")
+
+  // With suit 0 as trumps, this hand matches the one that was dealt.
+  held = [dealt[0], deck.card(0, 0)]
+  Console.print("{changed.get_with_trumps(held, 0) == held[1]}")
+  Console.print("{ChoiceView.open(kind, changed.bytes).get_with_trumps(held, 0) == held[1]}")
 }
 END
 
 stet release
-test "$(out/main | tr "\n" " ")" = "true true true true true true "
+test "$(out/main | tr "\n" " ")" = "true true true true true true true true "
