@@ -179,8 +179,9 @@ video poker, and 350 ns for any of 32 cards, which is 2^32 choices. It uses 34 K
 tables. Naming the trumps adds about a fifth in the demo's game, and less where a read is slower.
 
 ## What's proved
-These hold for every deck and deal that's accepted, with or without the faster tables. proved.stet
-states the rules that are about several calls.
+These hold for every deck and deal that's accepted, with or without the faster tables. "Where the
+proofs stop" has the gaps. The main one is that the advice in a table made by `filled_by` is only
+tested, while advice that you store with `set` is proved.
 
 **The numbering**
 - Two hands get the same number exactly when a swap of interchangeable suits turns one into the
@@ -189,34 +190,35 @@ states the rules that are about several calls.
   be dealt, and `hand` and `write_hand` give you that hand.
 - `number`, `locate` and the numbering's `as_dealt` refuse a hand exactly when it has the wrong
   number of rounds, a round of the wrong size, a card twice, or a card that isn't in the deck.
-- `locate` gives the number that `number` does, and both kinds of `as_dealt` return the same cards.
+- `locate` gives the number that `number` does, and its `as_dealt` returns the same cards as the
+  numbering's.
 - `as_dealt` moves all cards by one swap, which depends only on the player's hand and never moves a
   trump. It turns the hand that `hand` returns for their number into their own.
 - `each_hand` visits each number once, in order, with the hand that `hand` returns.
 - `number`, `locate`, `as_dealt`, `hand` and `write_hand` always end, and can't panic on arguments
-  that are in range. `stet add` still counts their guards, which stay in the code.
+  that are in range. Their run-time checks stay in the code, so `stet add` still reports them.
 - `number`, `locate`, the numbering's `as_dealt` and `write_hand` never allocate. The compiler
   checks that on this folder's native builds, and not on an importer's or on JavaScript.
 - A deck or a deal is only refused if it's beyond one of the limits above, if it has no suits, or if
-  it deals more cards than there are.
+  it deals more cards than there are. That the limits are the numbers given above is only tested.
 - `Deck.standard` has four suits of 13, and just the one that you name is trumps.
 
-**Tables of advice**
+**Tables of numbers** (`AdviceTable` and `AdviceView`)
 - A new table's slots hold 0. After you store advice with `set`, you read that advice back, and
   every other slot is unchanged.
 - `get`, on a table or a view, returns the bits of that slot. It and `set` can't panic, given a
   number in range and advice that fits, whatever bytes the table was opened from.
-- Both kinds of `open` accept a table's bytes with any numbering for the same deck and deal, which
-  has the same numbers, and read the same advice from them. They refuse them for any other deck or
-  deal, and never panic.
+- A shipped table opens, as a view or as a table, with any numbering for the same deck and deal.
+  Each hand then has the same number and the same advice. It's refused for any other deck or deal,
+  and `open` never panics.
 - `get_each` visits the hands in order, each with its own location and its own slot's advice. It
   refuses a numbering exactly when that's for another deck or deal. Unless your closure fails, it
   only stops early at a hand that couldn't have been dealt. If your closure fails, so does
   `get_each`, with no more visits.
-- `filled_by` makes a table that `open` accepts. The code that packs its advice puts each value
-  that it's given in the next slot, and disturbs no other (core/filling.stet).
+- `filled_by` makes a table that `open` accepts. Its packing step puts each value that it's given
+  in the next slot, and disturbs no other.
 
-**Tables of choices**
+**Tables of choices** (`ChoiceTable` and `ChoiceView`)
 - A kind of choice is refused exactly for the reasons above. It counts its choices rightly, and its
   width is the fewest bits that tell them apart, and at least one.
 - Whatever bytes the slots hold, `get` either fails or returns a permitted choice from the hand that
@@ -227,27 +229,27 @@ states the rules that are about several calls.
 - After `set`, that hand reads exactly those cards. Any other hand with its number reads them moved
   by a swap that turns the first hand into it, and that depends only on the two hands. A hand with
   another number reads what it did before.
-- Both kinds of `open` accept a table's bytes exactly when the deck, the deal, the set of rounds,
-  the least and the most are its own, and then read the same cards from them. No bytes open as both
-  a table of choices and a table of numbers.
+- A shipped table opens, as a view or as a table, exactly when the deck, the deal, the set of
+  rounds, the least and the most are its own. Each hand then reads the same cards. No bytes open as
+  both a table of choices and a table of numbers.
 - `get`, `set` and `open` can't panic. `get` and `set` always end, and `get` never allocates, which
   is checked as it is for `number`.
-- `filled_by` makes a table that `open` accepts. The code that turns each of your choices into a
-  slot's value refuses just those that aren't permitted, and gives the value that `set` would.
+- `filled_by` makes a table that `open` accepts. The step that encodes a choice refuses just those
+  that aren't permitted, and encodes the rest as `set` does.
 
 **Naming the trumps**
-- `get_with_trumps` refuses a suit exactly for the reasons above. With any other suit, it refuses
-  just the hands that couldn't have been dealt.
-- Any other hand has one matching hand, and the read succeeds exactly when `get` does for that. It
-  returns those cards with the two suits traded back, which are a permitted choice from the hand
-  that you gave, whatever bytes the slots hold.
+- `get_with_trumps` refuses a suit exactly for the reasons above. Otherwise it only fails if the
+  hand couldn't have been dealt, or if the matching hand's slot names no choice.
+- It returns the cards that `get` does for the matching hand, with the two suits traded back.
+  They're a permitted choice from the hand that you gave, whatever bytes the slots hold.
 - A shipped table gives the same cards, whichever way it's opened.
 - Naming the deck's first trump suit succeeds when `get` does, with the same cards.
-- It can't panic, always ends, and never allocates, which is checked as it is for `number`.
+- `get_with_trumps` can't panic, always ends, and never allocates, which is checked as it is for
+  `number`.
 
 core/math/ defines a hand's number in exact arithmetic, and proves that it's perfect. core/proofs/
-shows that each table gives the same answers. To trust the numbering, you only have to read
-proved.stet and the definitions that its rules use:
+shows that each table gives the same answers. You needn't read those proofs. The rules are in
+proved.stet and in the claims at the top of each public call, and rest mainly on these definitions:
 - `could_be_dealt` in core/numberings.stet
 - `turns_into`, `is_swap` and `moves` in core/math/swaps.stet, and `is_shuffle` in
   core/math/sorting.stet
@@ -257,23 +259,23 @@ proved.stet and the definitions that its rules use:
   refusals and count, `are_rounds`, `cards_dealt_in` and `sets_between` in core/proofs/, and
   `binomial` in core/counts.stet
 - `first_trump`, `can_name` and `renaming` in core/trades.stet
+- `is_slot_value` in core/packing.stet, and `has_choice` in core/proofs/choice_tables.stet
 
 ## Where the proofs stop
 - Building a numbering isn't proved to end or not to panic, only to be right if it returns. The same
-  goes for `each_hand`, both kinds of `filled_by`, `get_each`, and making a kind of choice or a
-  table.
-- The prover can't follow a closure through `each_hand`. So the one line of each `filled_by` that
-  passes each hand to your closure, and its answer on to be packed, is only tested.
-- The proofs of `each_hand` and `get_each` cover the visits that go through `Tour.visit` and
-  `hand_over`. A later change couldn't skip those, but it could add a visit that goes round them.
-  The line in each that calls your closure is only tested, since a claim can't name that call.
+  goes for `each_hand`, `filled_by`, `get_each`, and making a kind of choice or a table.
+- That a table made by `filled_by` holds your advice for each hand is only tested, for both kinds of
+  table. Listing the hands, encoding and packing are each proved, but not the line that joins them
+  to your closure.
+- `each_hand` and `get_each` are proved to prepare the right visits, in order. That your closure is
+  called with just those, once each, is only tested.
 - `get_each` is proved for the hands that this folder passes it, which have one to four rounds, or
   six.
 - Nothing ties a number to its numbering. `get` accepts any number that's below its table's count.
 
 ## What's checked at run time
 - That an argument is in range, and that advice fits its table's width.
-- That `filled_by` was given as many values as the table has slots.
+- That `filled_by` has one value for each slot, before it returns a table.
 - Each index and sum in the code that isn't proved not to panic.
 
 ## What's only tested
