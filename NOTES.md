@@ -1,10 +1,7 @@
 # Notes
 
 ## Open questions about the spec
-1. What should happen when the suit that's named as trumps has more or fewer ranks than the deck's
-   first trump suit, as when jokers are named? They can't trade places rank for rank, so some hands
-   would have no matching hand, and some advice no matching card. For now that suit is refused for
-   every hand, with a failure of its own. So a deck has to list its trumps before its jokers.
+None.
 
 ## Rules that must always hold
 1. If swapping interchangeable suits turns my hand into yours, we get the same number.
