@@ -39,8 +39,9 @@ Suits, ranks and rounds count from 0.
 | `numbering.number(hand)` | A hand's number. It fails if the hand couldn't have been dealt. |
 | `numbering.hand(number)` | One of the hands that have a number. `write_hand` fills your own array instead. |
 | `numbering.each_hand((number, hand) => …)` | Visits every number in order, with that hand. |
-| `numbering.as_dealt(cards, hand)` | Moves cards from the suits of that hand to those of a player's `hand`. **Use it on any number that names a card or a suit.** To choose among the hand's own cards, use a table of choices instead. |
-| `numbering.locate(hand)` | Does the work of `number` and `as_dealt` at once. Its result has `number` and `as_dealt(cards)`. |
+| `numbering.as_dealt(cards, hand)` | Moves cards from the suits of that hand to those of a player's `hand`. **Use it after you read advice that names a card or a suit.** To choose among the hand's own cards, use a table of choices instead. |
+| `numbering.as_numbered(cards, hand)` | Moves cards the other way, from the suits of a player's `hand` to those of their number's hand. **Use it before you store such advice for a player's hand.** |
+| `numbering.locate(hand)` | Does the work of `number` and both moves at once. Its result has `number`, `as_dealt(cards)` and `as_numbered(cards)`. |
 | `AdviceTable(numbering, width)` | A table with 1 to 32 bits for each hand, which has `set`, `get` and `bytes`. |
 | `AdviceTable.filled_by(numbering, width, hand => …)` | A table with your advice for each number's hand. It's about ten times faster than a loop over `write_hand` and `set`. |
 | `AdviceView.open(numbering, bytes)` | Reads a shipped table in place, with `get`. It fails if the table was made for another deck or deal, or has the wrong size. There's no checksum. |
@@ -59,6 +60,36 @@ to building.
 
 A table of advice takes `count * width / 8` bytes, and has no limit of its own. Making one that
 doesn't fit in memory stops the program, and bridge with trumps needs 13 GB for each bit.
+
+## Advice that names a suit or a card
+All the hands with one number share a slot, so a suit or a card in a table of numbers has to be in
+the suits of that number's hand. If you worked it out for a hand as a player held it, move it with
+`as_numbered` before you store it. **Otherwise it can come back as another suit, with no failure.**
+
+```stet
+import games/cardhands { AdviceTable, AdviceView, Deck, Numbering }
+
+fn main() {
+  deck = Deck.standard()
+  numbering = Numbering(deck, [2])
+
+  // A player who held the ace and king of suit 2 should bid that suit. Move it, and then store it.
+  held = [deck.card(2, 12) | deck.card(2, 11)]
+  moved = numbering.as_numbered(deck.cards_of(2), held)
+  var bids = AdviceTable(numbering, 2)
+  bids.set(numbering.number(held), u32(moved.trailing_zeros() / 13))
+
+  // This player has the ace and king of suit 3. Read the suit, and then move it to theirs.
+  shipped = AdviceView.open(numbering, bids.bytes)
+  location = numbering.locate([deck.card(3, 12) | deck.card(3, 11)])
+  bid = location.as_dealt(deck.cards_of(shipped.get(location.number)))
+  Console.print("{bid.trailing_zeros() / 13}")  // 3
+}
+```
+
+Both moves take any of the deck's cards, even those that the player lacks, and never move a trump.
+You don't need `as_numbered` for a hand from `filled_by`, `each_hand`, `hand` or `write_hand`, which
+is already its number's hand, or for a table of choices, which moves the cards itself.
 
 ## Advice that chooses cards
 If the advice is which of the player's own cards to hold, throw or play, store the cards themselves

@@ -111,6 +111,9 @@ fn expect_round_trips(suits: [Suit], rounds: [Size], seed: Int) {
     location = numbering.locate(hand)
     expect location.number == model.number(hand)
     expect [location.as_dealt(cards[0])] == plain.swapped(suits, model.swap(hand), cards)
+
+    expect plain.swapped(suits, model.swap(hand), [numbering.as_numbered(cards[0], hand)]) == cards
+    expect plain.swapped(suits, model.swap(hand), [location.as_numbered(cards[0])]) == cards
   }
 }
 

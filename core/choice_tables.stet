@@ -156,8 +156,8 @@ pub fn ChoiceTable.set(edit self, hand: [Cards], cards: Cards) fails BadHand | B
   location = @kind.numbering.locate(hand)
   @kind.check(hand, cards)
   proof choices.choice_has_index(@kind, hand, cards)
-  pool = location.as_numbered(@kind.pool(hand))
-  index = index_of_set(pool, @kind.least, location.as_numbered(cards))
+  pool = location.as_numbered_unchecked(@kind.pool(hand))
+  index = index_of_set(pool, @kind.least, location.as_numbered_unchecked(cards))
   packing.store(edit @bytes, location.number, @kind.width, u32(index))
   proof packing.later_bytes_are_kept(
     location.number,
@@ -284,7 +284,7 @@ inline fn read_slot(
 
   if index >= kind.count { fail DamagedSlot { number: location.number } }
   proof choices.pool_is_numbered(kind, hand)
-  numbered = set_at(location.as_numbered(pool), kind.least, index)
+  numbered = set_at(location.as_numbered_unchecked(pool), kind.least, index)
   proof choices.sets_of_pool_are_in_deck(kind, hand, numbered)
   cards = location.as_dealt(numbered)
   proof {

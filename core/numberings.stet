@@ -116,7 +116,7 @@ pub inline fn Numbering.number(self, hand: [Cards]) -> Size fails BadHand {
 pub type Location { pub readonly number: Size, numbering: read Numbering, order: Order }
   claim is_swap(@numbering.deck, swap_in(@numbering.game(), @order))
 
-// Does the work of both `number` and `as_dealt`, for the price of one.
+// Does the work of `number`, `as_dealt` and `as_numbered`, for the price of one.
 pub inline fn Numbering.locate(self, hand: [Cards]) -> Location fails BadHand {
   from self
 
@@ -168,8 +168,20 @@ pub inline fn Location.as_dealt(self, cards: Cards) -> Cards {
   @numbering.ranking.as_dealt(cards, @order)
 }
 
-// Undoes `as_dealt`. It takes cards in the player's suits, and returns them in the numbered hand's.
-internal inline fn Location.as_numbered(self, cards: Cards) -> Cards {
+// The same as `Numbering.as_numbered`, for the hand that was located.
+pub inline fn Location.as_numbered(self, cards: Cards) -> Cards {
+  require cards & ~@numbering.all_cards == 0
+
+  claim result == unmoved(@deck(), @swap(), cards)
+  claim never panics
+  claim terminates
+  claim never allocates
+
+  @as_numbered_unchecked(cards)
+}
+
+// For cards that are already known to be the deck's, which saves testing them again.
+internal inline fn Location.as_numbered_unchecked(self, cards: Cards) -> Cards {
   claim result == unmoved(@deck(), @swap(), cards)
 
   @numbering.ranking.as_numbered(cards, @order, @numbering.deck.suits.size)
@@ -379,6 +391,21 @@ pub inline fn Numbering.as_dealt(self, cards: Cards, hand: [Cards]) -> Cards fai
   claim never allocates
 
   @ranking.as_dealt(cards, @find<order_only>(hand).order)
+}
+
+// Undoes `as_dealt`. It takes cards in the suits of a player's hand, and returns the cards that
+// play their part in the hand that `hand` returns. Advice that was worked out for a player's hand
+// needs this before it's stored.
+pub inline fn Numbering.as_numbered(self, cards: Cards, hand: [Cards]) -> Cards fails BadHand {
+  require cards & ~@all_cards == 0
+
+  claim fails == not @could_be_dealt(hand)
+  claim if succeeds { result == unmoved(@deck, @swap_for(hand), cards) }
+  claim never panics
+  claim terminates
+  claim never allocates
+
+  @ranking.as_numbered(cards, @find<order_only>(hand).order, @deck.suits.size)
 }
 
 inline fn Numbering.check_hand(self, hand: [Cards]) fails BadHand {

@@ -19,8 +19,9 @@ run_example() {
 }
 
 test "$(run_example 1)" = 1
-test "$(run_example 2)" = true
+test "$(run_example 2)" = 3
 test "$(run_example 3)" = true
+test "$(run_example 4)" = true
 
 cat > src/main.stet <<'END'
 import games/cardhands {
@@ -47,6 +48,8 @@ fn main() {
     Console.print("{both.locate(twin).number == location.number}")
     Console.print("{twin == both.hand(location.number)}")
     Console.print("{location.as_dealt(u64(1) << card) == dealt[0]}")
+    Console.print("{location.as_numbered(dealt[0]) == twin[0]}")
+    Console.print("{both.as_numbered(dealt[1], dealt) == twin[1]}")
   })
 
   // The same advice as a choice of cards, and then a change of mind.
@@ -66,4 +69,4 @@ fn main() {
 END
 
 stet release
-test "$(out/main | tr "\n" " ")" = "true true true true true true true true "
+test "$(out/main | tr "\n" " ")" = "true true true true true true true true true true "
