@@ -219,17 +219,22 @@ tested, while advice that you store with `set` is proved.
   other, round by round. So hands that share a number have the same trumps in each round.
 - Every hand's number is below the count. Each number below the count belongs to a hand that could
   be dealt, and `hand` and `write_hand` give you that hand.
-- `number`, `locate` and the numbering's `as_dealt` refuse a hand exactly when it has the wrong
+- `number`, `locate`, `as_dealt` and `as_numbered` refuse a hand exactly when it has the wrong
   number of rounds, a round of the wrong size, a card twice, or a card that isn't in the deck.
-- `locate` gives the number that `number` does, and its `as_dealt` returns the same cards as the
+- `locate` gives the number that `number` does, and its two moves return the same cards as the
   numbering's.
 - `as_dealt` moves all cards by one swap, which depends only on the player's hand and never moves a
   trump. It turns the hand that `hand` returns for their number into their own.
+- `as_numbered` and `as_dealt` undo each other, in either order, for any of the deck's cards.
+  `as_numbered` never moves a trump, and turns a player's hand into their number's.
+- Cards that go through `as_numbered` for one hand, and `as_dealt` for another with its number, are
+  moved by a swap that turns the first hand into the second, and that depends only on the two hands.
+  Turning a suit or a card into a slot's number and back is up to your game.
 - `each_hand` visits each number once, in order, with the hand that `hand` returns.
-- `number`, `locate`, `as_dealt`, `hand` and `write_hand` always end, and can't panic on arguments
+- `number`, `locate`, both moves, `hand` and `write_hand` always end, and can't panic on arguments
   that are in range. Their run-time checks stay in the code, so `stet add` still reports them.
-- `number`, `locate`, the numbering's `as_dealt` and `write_hand` never allocate. The compiler
-  checks that on this folder's native builds, and not on an importer's or on JavaScript.
+- `number`, `locate`, `as_numbered`, the numbering's `as_dealt` and `write_hand` never allocate. The
+  compiler checks that on this folder's native builds, and not on an importer's or on JavaScript.
 - A deck or a deal is only refused if it's beyond one of the limits above, if it has no suits, or if
   it deals more cards than there are. That the limits are the numbers given above is only tested.
 - `Deck.standard` has four suits of 13, and just the one that you name is trumps.

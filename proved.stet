@@ -11,6 +11,7 @@ import ./core/math/swaps { is_swap, moves, swap_between, turns_into }
 import ./core/math/moving
 import ./core/math/hands
 import ./core/math/undealing
+import ./core/math/unmoving
 import ./core/numberings { dealt_hands_are_hands, one_game }
 import ./core/packing
 import ./core/trades { can_name, first_trump, matching_hand, renaming }
@@ -95,12 +96,13 @@ pub proof fn a_hand_comes_back(numbering: Numbering, hand: [Cards], round: Size)
   )
 }
 
-// `locate` gives what `number` and `as_dealt` do.
+// `locate` gives what `number`, `as_dealt` and `as_numbered` do.
 pub proof fn locate_agrees(numbering: Numbering, hand: [Cards], cards: Cards) {
   require numbering.could_be_dealt(hand), numbering.deck.has_all(cards)
 
   claim numbering.locate(hand).number == numbering.number(hand)
   claim numbering.locate(hand).as_dealt(cards) == numbering.as_dealt(cards, hand)
+  claim numbering.locate(hand).as_numbered(cards) == numbering.as_numbered(cards, hand)
 
   moving.swap_gives_hand(numbering.game(), hand)
   moving.one_way_to_move(numbering.deck, numbering.swap_for(hand), cards)
@@ -117,6 +119,69 @@ pub proof fn advice_is_moved_by_a_swap(numbering: Numbering, hand: [Cards], card
   claim every suit in 0..deck.suits.size { deck.suits[suit] is :plain(_) or swap[suit] == suit }
 
   moving.swap_gives_hand(numbering.game(), hand)
+}
+
+// Rule 12. The two moves undo each other, whichever goes first.
+pub proof fn the_moves_undo_each_other(numbering: Numbering, hand: [Cards], cards: Cards) {
+  spec (deck, swap) = (numbering.deck, numbering.swap_for(hand))
+
+  require numbering.could_be_dealt(hand), deck.has_all(cards)
+
+  claim deck.has_all(numbering.as_numbered(cards, hand))
+  claim numbering.as_dealt(numbering.as_numbered(cards, hand), hand) == cards
+  claim numbering.as_numbered(numbering.as_dealt(cards, hand), hand) == cards
+
+  moving.swap_gives_hand(numbering.game(), hand)
+  unmoving.unmoving_undoes(deck, swap, cards)
+  moving.one_way_to_move(deck, swap, numbering.as_numbered(cards, hand))
+  unmoving.one_way_back(deck, swap, cards, numbering.as_dealt(cards, hand))
+}
+
+// `as_numbered` turns a player's own hand into their number's.
+pub proof fn a_hand_moves_to_its_numbers_hand(numbering: Numbering, hand: [Cards], round: Size) {
+  require numbering.could_be_dealt(hand), round < hand.size
+
+  claim numbering.as_numbered(hand[round], hand) == numbering.hand(numbering.number(hand))[round]
+
+  number = numbering.number(hand)
+  numbers_have_no_gaps(numbering, number)
+  a_hand_comes_back(numbering, hand, round)
+  the_moves_undo_each_other(numbering, hand, numbering.hand(number)[round])
+}
+
+// `as_numbered` never moves a trump.
+pub proof fn stored_trumps_stay(numbering: Numbering, hand: [Cards], cards: Cards, suit: Int) {
+  spec deck = numbering.deck
+
+  require numbering.could_be_dealt(hand), deck.has_all(cards)
+  require 0 <= suit < deck.suits.size, deck.suits[suit] is :trump(_)
+
+  claim deck.ranks_in(numbering.as_numbered(cards, hand), suit) == deck.ranks_in(cards, suit)
+
+  moving.swap_gives_hand(numbering.game(), hand)
+  unmoving.unmoving_undoes(deck, numbering.swap_for(hand), cards)
+}
+
+// Rule 12. If your hand has my number, you get the cards that I moved in your own suits. They're
+// moved by a swap that turns my hand into yours, and that depends only on the two hands.
+pub proof fn a_twin_gets_my_cards_in_its_suits(
+  numbering: Numbering,
+  mine: [Cards],
+  cards: Cards,
+  yours: [Cards],
+) {
+  spec (deck, swap) = (numbering.deck, swap_between(numbering.game(), mine, yours))
+
+  require are_twins(numbering, mine, yours), deck.has_all(cards)
+
+  claim turns_into(deck, swap, mine, yours)
+  claim moves(deck, swap, cards, numbering.as_dealt(numbering.as_numbered(cards, mine), yours))
+
+  other_hands_have_other_numbers(numbering, mine, yours)
+  moving.swap_gives_hand(numbering.game(), mine)
+  unmoving.unmoving_undoes(deck, numbering.swap_for(mine), cards)
+  stored = numbering.as_numbered(cards, mine)
+  moving.swaps_join(numbering.game(), mine, yours, stored, cards, numbering.as_dealt(stored, yours))
 }
 
 // Rule 6. A table's bytes are accepted, by both ways of opening them, and hold the same advice.
