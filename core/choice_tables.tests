@@ -461,3 +461,47 @@ test "trumps can be named in a deal of hundreds of rounds" {
   table.store("Q♣ 9♦ K♦ J♠ A♠ {bars} 10♦", "A♠ 10♦")
   expect table.advice_with(diamonds, "Q♥ 9♠ K♠ J♦ A♦ {bars} 10♠") == table.cards("A♦ 10♠")
 }
+
+// Spades are trumps, and hearts are singled out.
+fn holds_spades() -> ChoiceTable {
+  deck = Deck([:plain(13), :plain(13), :trump(13), :trump(13)])
+  kind = ChoiceKind(Numbering(deck, [2]), [0], 0, 2)
+  ChoiceTable.filled_by(kind, hand => hand[0] & deck.cards_of(spades))
+}
+
+test "no suit can be named if the deck singles out a second one" {
+  table = holds_spades()
+  expect table.advice("A♥ A♠") == table.cards("A♠")
+  expect table.advice_with(each(0..4), "A♥ A♠") fails BadTrumps(_)
+}
+
+test "a second trump suit is refused after a suit that the deck lacks, and before a bad hand" {
+  table = holds_spades()
+  expect table.advice_with(spades, "A♠") fails BadTrumps(_)
+  expect table.advice_with(4, "A♥ A♠") fails :no_such_suit(4)
+  expect table.advice_with(-1, "A♥ A♠") fails :no_such_suit(-1)
+}
+
+// Clubs are trumps, and spades are singled out for the left bower.
+fn euchre_trumps(jokers: [Suit]) -> ChoiceTable {
+  deck = Deck([Suit.trump(6), :plain(6), :plain(6), :trump(6)] + jokers)
+  wanted = deck.cards_of(clubs) | cards_named(deck, "J♠")
+  ChoiceTable.filled_by(ChoiceKind(Numbering(deck, [5]), [0], 0, 5), hand => hand[0] & wanted)
+}
+
+test "no suit can be named in euchre, with or without jokers" {
+  (table, with_jokers, hand) = (euchre_trumps([]), euchre_trumps([:trump(2)]), "9♣ J♦ 9♥ A♥ J♠")
+  expect table.advice(hand) == table.cards("9♣ J♠")
+  expect table.advice_with(each(0..4), hand) fails BadTrumps(_)
+  expect with_jokers.advice_with(hearts, hand) fails BadTrumps(_)
+  expect with_jokers.advice_with(4, hand) fails :other_size(4)
+}
+
+test "two jokers that differ don't stop a suit from being named" {
+  deck = Deck(small_game().deck.suits + [:trump(1), :trump(1)])
+  var table = ChoiceTable(ChoiceKind(Numbering(deck, [5]), [0], 0, 2))
+  joker = deck.card(4, 0)
+  table.set([joker | table.cards("Q♣ 9♦ J♠ A♠")], joker | table.cards("J♠"))
+  hand = [joker | table.cards("Q♣ 9♦ J♥ A♥")]
+  expect table.get_with_trumps(hand, hearts) == joker | table.cards("J♥")
+}
