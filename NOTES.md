@@ -25,6 +25,7 @@ None.
 11. Reading without naming a suit gives what it did before suits could be named, and is as fast.
 12. A suit or a card that I move with `as_numbered` and store for my own hand comes back through
     `as_dealt` as that suit or card. Another hand with my number gets it in its own suits.
+13. Naming the trumps never guesses between two trump suits of one size.
 
 ## Other rules
 - Plain suits of one size are interchangeable, with no finer groups. A deck may have several trump

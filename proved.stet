@@ -508,3 +508,28 @@ pub proof fn named_trumps_only_give_the_players_cards(
 
   claim if view.get_with_trumps(hand, trumps) returns chosen { not has_bit(chosen, card) }
 }
+
+// Rule 13, as the harm that it rules out. If there's an answer, only one of the deck's trump suits
+// could have traded places with the named suit, so it wasn't picked by a guess.
+pub proof fn named_trumps_are_never_a_guess(
+  table: ChoiceTable,
+  view: ChoiceView,
+  hand: [Cards],
+  trumps: Int,
+) {
+  claim if table.get_with_trumps(hand, trumps) succeeds {
+    has_one_trump_suit_like(table.kind.numbering.deck, trumps)
+  }
+
+  claim if view.get_with_trumps(hand, trumps) succeeds {
+    has_one_trump_suit_like(view.kind.numbering.deck, trumps)
+  }
+}
+
+spec fn has_one_trump_suit_like(deck: Deck, named: Int) -> Bool {
+  any real in 0..deck.suits.size {
+    every at, suit in deck.suits {
+      (suit is :trump(ranks) and ranks == deck.ranks(named)) == (at == real)
+    }
+  }
+}
