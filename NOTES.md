@@ -19,9 +19,9 @@ None.
    hand with another number.
 9. A shipped table of choices only opens for the deck, deal and kind of choice that it was made for.
    Neither kind of table opens as the other.
-10. Whichever suit I name as trumps, I get the advice that I stored for the matching hand, in the
-    player's own suits. That's the hand in which the named suit and the deck's first trump suit have
-    traded places, rank for rank, in every round.
+10. Unless the suit that I name as trumps is refused, I get the advice that I stored for the
+    matching hand, in the player's own suits. That's the hand in which the named suit and the deck's
+    first trump suit have traded places, rank for rank, in every round.
 11. Reading without naming a suit gives what it did before suits could be named, and is as fast.
 12. A suit or a card that I move with `as_numbered` and store for my own hand comes back through
     `as_dealt` as that suit or card. Another hand with my number gets it in its own suits.
@@ -62,7 +62,7 @@ None.
   a slot naming another permitted choice isn't noticed.
 - The bytes of a table of choices mean the same from one version to the next.
 - A suit can't be named as trumps if the deck has no trump suit, or else if the deck lacks it, or
-  else if it's of another size than the first trump suit. That's checked before the hand.
-- Naming a later trump suit of the first one's size trades those two, as it would a plain suit.
+  else if it's of another size than the first trump suit, or else if another trump suit has the
+  first one's size. That's checked before the hand.
 - When a suit is named, a damaged slot's failure has the matching hand's number.
 - A read that names a suit allocates no memory, however many rounds the deal has.

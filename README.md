@@ -32,7 +32,7 @@ Suits, ranks and rounds count from 0.
 | Call | What it does |
 |-|-|
 | `Deck.standard(trump)` | The usual 52 cards, with a trump suit if you name one. |
-| `Deck([:plain(8), :plain(8), :trump(4)])` | Any other deck, by its suits' numbers of ranks. Plain suits of one size are interchangeable. Use `:trump` for any suit that the rules single out. |
+| `Deck([:plain(8), :plain(8), :trump(4)])` | Any other deck, by its suits' numbers of ranks. Plain suits of one size are interchangeable. Use `:trump` for any suit that the rules single out, but see "Naming the trumps" if trumps change from deal to deal. |
 | `deck.card(suit, rank)`, `deck.cards_of(suit)` | Sets of cards, to join with `\|`. |
 | `Numbering(deck, rounds)` | Builds the offset tables, given each round's number of cards. |
 | `numbering.count` | How many numbers there are. |
@@ -160,7 +160,13 @@ gives the *matching hand*, whose advice is read and then traded back. Any other 
 where it is, so list jokers after the real trumps.
 
 A suit is refused if the deck has no trump suit, if the deck lacks it, or if it has more or fewer
-ranks than the first trump suit.
+ranks than the first trump suit. Every other suit is refused too, with `:ambiguous_trumps`, if
+another trump suit has as many ranks as the first. Such a deck doesn't say which of them is the real
+trumps, or whether the other follows it. Its tables can still be read with `get`.
+
+**Naming serves games in which no other suit's or card's role follows the trumps.** Euchre isn't
+one, since its left bower is the other jack of the trumps' color. Such a game has to rename its
+cards itself and call `get`, or keep a table for each suit as trumps.
 
 ## How it works
 Each suit's cards are ranked into a key (core/ranking.stet). Sorting the keys of interchangeable
@@ -279,7 +285,9 @@ tested, while advice that you store with `set` is proved.
 - It returns the cards that `get` does for the matching hand, with the two suits traded back.
   They're a permitted choice from the hand that you gave, whatever bytes the slots hold.
 - A shipped table gives the same cards, whichever way it's opened.
-- Naming the deck's first trump suit succeeds when `get` does, with the same cards.
+- It only answers if the deck has exactly one trump suit of the named suit's size.
+- Unless another trump suit is the same size, naming the deck's first succeeds when `get` does, with
+  the same cards.
 - `get_with_trumps` can't panic, always ends, and never allocates, which is checked as it is for
   `number`.
 
@@ -294,7 +302,7 @@ proved.stet and in the claims at the top of each public call, and rest mainly on
 - `permits`, `names`, `is_same_as` and `is_width_for` in core/choices.stet, and for a kind's
   refusals and count, `are_rounds`, `cards_dealt_in` and `sets_between` in core/proofs/, and
   `binomial` in core/counts.stet
-- `first_trump`, `can_name` and `renaming` in core/trades.stet
+- `first_trump`, `can_name`, `has_ambiguous_trumps` and `renaming` in core/trades.stet
 - `is_slot_value` in core/packing.stet, and `has_choice` in core/proofs/choice_tables.stet
 
 ## Where the proofs stop

@@ -56,6 +56,7 @@ pub fn trade_for(suits: [Suit], trumps: Int) -> List<Int>? {
   for at, suit in suits {
     :trump(ranks) = suit else continue
     if named != :plain(ranks) and named != :trump(ranks) { return none }
+    if suits.count(other => other == :trump(ranks)) > 1 { return none }
     renamed.swap(at, trumps)
     return renamed
   }

@@ -14,7 +14,7 @@ import ./core/math/undealing
 import ./core/math/unmoving
 import ./core/numberings { dealt_hands_are_hands, one_game }
 import ./core/packing
-import ./core/trades { can_name, first_trump, matching_hand, renaming }
+import ./core/trades { can_name, first_trump, has_ambiguous_trumps, matching_hand, renaming }
 
 // Rule 1. A swap of interchangeable suits keeps a hand's number.
 pub proof fn swapped_hands_share_a_number(
@@ -473,11 +473,11 @@ pub proof fn shipped_choices_take_the_same_trumps(
   }
 }
 
-// Naming the deck's first trump suit is the same as naming none.
+// Naming the deck's first trump suit is the same as naming none, unless another is the same size.
 pub proof fn naming_the_decks_trumps_changes_nothing(table: ChoiceTable, hand: [Cards]) {
   spec (deck, trumps) = (table.kind.numbering.deck, first_trump(table.kind.numbering.deck))
 
-  require deck.suits.any(suit => suit is :trump(_))
+  require deck.suits.any(suit => suit is :trump(_)), not has_ambiguous_trumps(deck)
 
   claim (table.get_with_trumps(hand, trumps) succeeds) == (table.get(hand) succeeds)
   claim if table.get(hand) returns cards { table.get_with_trumps(hand, trumps) == cards }

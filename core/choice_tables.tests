@@ -443,8 +443,12 @@ test "each suit as trumps reads what was stored for the matching hand, traded ba
   (suits, sizes) = (drawn.kind.numbering.deck.suits, drawn.kind.numbering.rounds)
   var table = ChoiceTable(drawn.kind)
   for trumps in 0..suits.size {
-    trade = plain.trade_for(suits, trumps) else continue
     hand = plain.deal(suits, sizes, edit rng)
+    trade = plain.trade_for(suits, trumps) else {
+      expect table.get_with_trumps(hand, trumps) fails BadTrumps(_)
+      continue
+    }
+
     for cards in drawn.choices(hand) {
       table.set(plain.swapped(suits, trade, hand), plain.swapped(suits, trade, [cards])[0])
       expect table.get_with_trumps(hand, trumps) == cards
@@ -472,12 +476,12 @@ fn holds_spades() -> ChoiceTable {
 test "no suit can be named if the deck singles out a second one" {
   table = holds_spades()
   expect table.advice("A♥ A♠") == table.cards("A♠")
-  expect table.advice_with(each(0..4), "A♥ A♠") fails BadTrumps(_)
+  expect table.advice_with(each(0..4), "A♥ A♠") fails :ambiguous_trumps
 }
 
 test "a second trump suit is refused after a suit that the deck lacks, and before a bad hand" {
   table = holds_spades()
-  expect table.advice_with(spades, "A♠") fails BadTrumps(_)
+  expect table.advice_with(spades, "A♠") fails :ambiguous_trumps
   expect table.advice_with(4, "A♥ A♠") fails :no_such_suit(4)
   expect table.advice_with(-1, "A♥ A♠") fails :no_such_suit(-1)
 }
@@ -492,8 +496,8 @@ fn euchre_trumps(jokers: [Suit]) -> ChoiceTable {
 test "no suit can be named in euchre, with or without jokers" {
   (table, with_jokers, hand) = (euchre_trumps([]), euchre_trumps([:trump(2)]), "9♣ J♦ 9♥ A♥ J♠")
   expect table.advice(hand) == table.cards("9♣ J♠")
-  expect table.advice_with(each(0..4), hand) fails BadTrumps(_)
-  expect with_jokers.advice_with(hearts, hand) fails BadTrumps(_)
+  expect table.advice_with(each(0..4), hand) fails :ambiguous_trumps
+  expect with_jokers.advice_with(hearts, hand) fails :ambiguous_trumps
   expect with_jokers.advice_with(4, hand) fails :other_size(4)
 }
 

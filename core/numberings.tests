@@ -142,7 +142,7 @@ test "a trade locates the matching hand, and refuses a bad hand for the same rea
     [:trump(7)],
     [:plain(32), :trump(32)],
     [:plain(13), :trump(13), :plain(13), :plain(13)],
-    [:trump(3), :plain(3), :plain(2), :trump(3)],
+    [:trump(3), :plain(3), :trump(2), :plain(3)],
     [:plain(6), :plain(6), :plain(6), :trump(6), :trump(2)],
     [:plain(2), :plain(1), :plain(2), :plain(1), :plain(2), :trump(2), :plain(2), :plain(2)],
   )

@@ -13,7 +13,7 @@ import ./math/swaps { moves }
 
 part proofs/trades
 
-pub type BadTrumps = no_trump_suit | no_such_suit(Int) | other_size(Int)
+pub type BadTrumps = no_trump_suit | no_such_suit(Int) | other_size(Int) | ambiguous_trumps
 
 BadTrumps is Shown {
   fn text(self) -> Text {
@@ -21,6 +21,9 @@ BadTrumps is Shown {
       :no_trump_suit => "no suit can be named as trumps, since the deck has no trump suit"
       :no_such_suit(suit) => "the deck has no suit {suit}"
       :other_size(suit) => "suit {suit} isn't the same size as the deck's first trump suit"
+      :ambiguous_trumps =>
+        "no suit can be named as trumps, since another trump suit is the same size as the deck's "
+          + "first, and either could be the real trumps"
     }
   }
 }
@@ -34,6 +37,15 @@ pub spec fn can_name(deck: Deck, trumps: Int) -> Bool {
   first_trump(deck) >= 0
     and 0 <= trumps < deck.suits.size
     and deck.ranks(trumps) == deck.ranks(first_trump(deck))
+    and not has_ambiguous_trumps(deck)
+}
+
+// Whether another trump suit has as many ranks as the first.
+pub spec fn has_ambiguous_trumps(deck: Deck) -> Bool {
+  first = first_trump(deck)
+  any at, suit in deck.suits {
+    at != first and suit is :trump(ranks) and ranks == deck.ranks(first)
+  }
 }
 
 // What each suit becomes when this one is named as trumps.
@@ -67,6 +79,9 @@ pub fn Trade.new(deck: Deck, trumps: Int) -> Trade fails BadTrumps {
   first = deck.suits.find_where(suit => suit is :trump(_)) else fail :no_trump_suit
   if not (0 <= trumps < deck.suits.size) { fail :no_such_suit(trumps) }
   if deck.suits[trumps].ranks() != deck.suits[first].ranks() { fail :other_size(trumps) }
+
+  // The deck doesn't say which of two such suits is the real trumps, or whether the other follows.
+  if deck.suits[first + 1..].has(deck.suits[first]) { fail :ambiguous_trumps }
 
   (low, high) = (min(first, trumps), max(first, trumps))
   proof decks.suits_are_in_order(deck)

@@ -3,10 +3,10 @@ import ../plain
 import ./decks { Suit }
 
 test "the named suit trades places with the first trump suit, and other bits stay" {
-  deck = Deck([:plain(3), :plain(2), :trump(3), :trump(3)])
-  expect Trade(deck, 0).apply(0b1_110_100_01_011) == 0b1_110_011_01_100
-  expect Trade(deck, 2).apply(0b1_110_100_01_011) == 0b1_110_100_01_011
-  expect Trade(deck, 3).apply(0b1_110_100_01_011) == 0b1_100_110_01_011
+  deck = Deck([:plain(3), :trump(3), :trump(2), :plain(3)])
+  expect Trade(deck, 0).apply(0b1_110_01_100_011) == 0b1_110_01_011_100
+  expect Trade(deck, 1).apply(0b1_110_01_100_011) == 0b1_110_01_100_011
+  expect Trade(deck, 3).apply(0b1_110_01_100_011) == 0b1_100_01_110_011
 }
 
 test "the suits can fill the whole word" (cards: u64) {
@@ -22,6 +22,13 @@ test "a suit that can't trade places is refused, with the reason" {
 
   for suit in [1, 3] { expect Trade(deck, suit) fails :other_size(suit) }
   for suit in -1..=4 { expect Trade(Deck.standard(), suit) fails :no_trump_suit }
+}
+
+test "a second trump suit of the first one's size is the last reason to be given" {
+  deck = Deck([:trump(6), :plain(6), :trump(2), :plain(7), :trump(6)])
+  for suit in [0, 1, 4] { expect Trade(deck, suit) fails :ambiguous_trumps }
+  for suit in [2, 3] { expect Trade(deck, suit) fails :other_size(suit) }
+  for suit in [-1, 5] { expect Trade(deck, suit) fails :no_such_suit(suit) }
 }
 
 test "a trade gives what moving a card at a time does" (seed: Int) {

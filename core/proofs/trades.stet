@@ -165,7 +165,7 @@ pub proof fn one_way_to_trade(deck: Deck, trumps: Int, cards: Cards, other: Card
 }
 
 pub proof fn first_trump_stays(deck: Deck) {
-  require deck.suits.any(suit => suit is :trump(_))
+  require deck.suits.any(suit => suit is :trump(_)), not has_ambiguous_trumps(deck)
 
   claim can_name(deck, first_trump(deck))
   claim every cards: Cards { traded(deck, first_trump(deck), cards) == cards }
