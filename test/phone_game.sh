@@ -1,0 +1,46 @@
+#!/bin/sh
+# A game's library can fail with the package's own failures, and still builds for Android and iPhone.
+set -e
+package=$PWD
+folder=$(mktemp -d)
+trap 'rm -rf "$folder"' EXIT
+
+cd "$folder"
+stet new game package empty > /dev/null
+cd game
+stet add "$package" games/cardhands
+
+cat > game.stet <<'END'
+import games/cardhands {
+  AdviceView, BadChoice, BadChoiceKind, BadChoiceTable, BadDeal, BadDeck, BadHand, BadTable,
+  BadTrumps, Cards, ChoiceKind, ChoiceTable, DamagedSlot, Deck, Numbering, Suit,
+}
+
+export fn number(suits: Size, hand: [Cards]) -> Int fails BadDeck | BadDeal | BadHand {
+  Numbering(Deck(List.filled(suits, Suit.plain(13))), [2]).number(hand)
+}
+
+export fn bid(bytes: [u8], hand: [Cards]) -> u32 fails BadDeal | BadTable | BadHand {
+  numbering = Numbering(Deck.standard(), [2])
+  AdviceView.open(numbering, bytes).get(numbering.number(hand))
+}
+
+fn open_holds(bytes: [u8]) -> ChoiceTable {
+  ChoiceTable.open(ChoiceKind(Numbering(Deck.standard(trump: 3), [2]), [0], 0, 2), copy bytes)
+}
+
+export fn store(bytes: [u8], hand: [Cards], cards: Cards) -> List<u8>
+    fails BadDeal | BadChoiceKind | BadChoiceTable | BadHand | BadChoice {
+  var table = open_holds(bytes)
+  table.set(hand, cards)
+  table.bytes
+}
+
+export fn hold(bytes: [u8], hand: [Cards], trumps: Int) -> Cards
+    fails BadDeal | BadChoiceKind | BadChoiceTable | BadTrumps | BadHand | DamagedSlot {
+  open_holds(bytes).get_with_trumps(hand, trumps)
+}
+END
+
+stet build game.stet --lib kotlin --target aarch64-linux-android -o "$folder/android"
+stet build game.stet --lib swift --target arm64-apple-ios -o "$folder/iphone"
