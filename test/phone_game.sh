@@ -1,5 +1,5 @@
 #!/bin/sh
-# A game's library can fail with the package's own failures, and still builds for Android and iPhone.
+# A game's library that fails with the package's own failures builds for Android and for iPhone.
 set -e
 package=$PWD
 folder=$(mktemp -d)
@@ -44,3 +44,16 @@ END
 
 stet build game.stet --lib kotlin --target aarch64-linux-android -o "$folder/android"
 stet build game.stet --lib swift --target arm64-apple-ios -o "$folder/iphone"
+
+# The same goes for every failure that a public call lists, including any that's added later.
+failures=$(cd "$package" && stet doc cardhands.stet --quiet | sed -n 's/^pub fn .* fails //p' |
+  grep -oE '\b[A-Z][A-Za-z]+' | sort -u)
+echo "$failures" | grep -qx BadHand
+{
+  echo "import games/cardhands"
+  for failure in $failures; do
+    echo "export fn with_$(echo "$failure" | tr A-Z a-z)() fails cardhands.$failure {}"
+  done
+} > every_failure.stet
+
+stet check every_failure.stet --lib kotlin,swift
