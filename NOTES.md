@@ -26,6 +26,7 @@ None.
 12. A suit or a card that I move with `as_numbered` and store for my own hand comes back through
     `as_dealt` as that suit or card. Another hand with my number gets it in its own suits.
 13. Naming the trumps never guesses between two trump suits of one size.
+14. A game's library can pass any of the package's failures to Kotlin or Swift.
 
 ## Other rules
 - Plain suits of one size are interchangeable, with no finer groups. A deck may have several trump

@@ -53,6 +53,10 @@ the caller's bug, and panics, such as a number that isn't below `count`, or advi
 That includes a suit of no ranks or more than 64, and a round of negative size, so check sizes from
 outside with `RankCount.of` and `Size.of`.
 
+Your own library's exports can fail with any of the package's failures, and it still builds for
+Kotlin and Swift, as in `export fn number(hand: [Cards]) -> Int fails BadDeal | BadHand`. The
+failures are listed in failures.stet.
+
 A deck can have up to 64 cards in up to 8 suits, and a numbering up to 2^48 numbers. The rounds'
 sizes, each plus one, can multiply to at most 1,024, which allows ten rounds of one card. Anything
 larger is refused. Rounds of no cards aren't limited, but at the other limits each adds up to 20 ms
@@ -339,5 +343,7 @@ proved.stet and in the claims at the top of each public call, and rest mainly on
 
 The built program is also run on every hold 'em flop deal (test/full_size.stet), every hand of video
 poker, of a damaged table and of a table with each suit as trumps (test/every_choice.stet), and
-every river number (slow/river.stet, which takes minutes). slow/importer.sh adds the package to a
-new project, runs the examples above, and makes a release. Run it after changing a proof.
+every river number (slow/river.stet, which takes minutes). test/phone_game.sh builds a library that
+exports every failure, for Android and for iPhone, but doesn't run it. slow/importer.sh adds the
+package to a new project, runs the examples above, and makes a release. Run it after changing a
+proof.

@@ -11,7 +11,7 @@ import ./core/packing
 import ./core/math/paths
 import ./core/shapes
 import ./core/counts
-import ./core/trades
+import ./failures
 
 pub type Count = counts.Count
 
@@ -25,23 +25,23 @@ pub type Cards = decks.Cards
 pub type RankCount = decks.RankCount
 pub type Suit = decks.Suit
 pub type Deck = decks.Deck
-pub type BadDeck = decks.BadDeck
+pub type BadDeck = failures.BadDeck
 
 pub type Numbering = numberings.Numbering
 pub type Location = numberings.Location
-pub type BadDeal = numberings.BadDeal
-pub type BadHand = numberings.BadHand
+pub type BadDeal = failures.BadDeal
+pub type BadHand = failures.BadHand
 
 pub type Width = packing.Width
 pub type AdviceTable = advice.AdviceTable
 pub type AdviceView = advice.AdviceView
-pub type BadTable = advice.BadTable
+pub type BadTable = failures.BadTable
 
 pub type ChoiceKind = choices.ChoiceKind
-pub type BadChoiceKind = choices.BadChoiceKind
-pub type BadChoice = choices.BadChoice
+pub type BadChoiceKind = failures.BadChoiceKind
+pub type BadChoice = failures.BadChoice
 pub type ChoiceTable = choice_tables.ChoiceTable
 pub type ChoiceView = choice_tables.ChoiceView
-pub type BadChoiceTable = choice_tables.BadChoiceTable
-pub type DamagedSlot = choice_tables.DamagedSlot
-pub type BadTrumps = trades.BadTrumps
+pub type BadChoiceTable = failures.BadChoiceTable
+pub type DamagedSlot = failures.DamagedSlot
+pub type BadTrumps = failures.BadTrumps

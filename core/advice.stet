@@ -12,9 +12,10 @@
 //
 // There's no checksum, so a flipped bit in a slot gives wrong advice.
 
+import ../failures { BadHand, BadTable }
 import ./decks { Cards }
 import ./filling { Filler }
-import ./numberings { BadHand, Location, Numbering }
+import ./numberings { Location, Numbering }
 import ./packing { Width, has_room, is_slot_value, packed_size }
 
 // Its digit has to change whenever any hand's number does, or old tables would be misread.
@@ -22,18 +23,6 @@ const signature = "HANDS1"
 
 // The bytes of a label after its suits.
 const footer_size = 16
-
-pub type BadTable = not_a_table | other_numbering | wrong_size
-
-BadTable is Shown {
-  fn text(self) -> Text {
-    match self {
-      :not_a_table => "this isn't an advice table that this version can read"
-      :other_numbering => "the advice table is for another deck or pattern of deals"
-      :wrong_size => "the advice table doesn't have one slot for each hand"
-    }
-  }
-}
 
 // A table to fill. Each slot starts as 0.
 pub type AdviceTable {

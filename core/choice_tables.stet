@@ -9,42 +9,22 @@
 //   some bytes   the label of a table of numbers, for this numbering and width (advice.stet)
 //   6 bytes      "CARDS1"
 
+import ../failures { BadChoice, BadChoiceTable, BadHand, BadTrumps, DamagedSlot }
 import ./advice
-import ./choices { BadChoice, ChoiceKind }
+import ./choices { ChoiceKind }
 import ./decks { Cards }
 import ./filling { Filler }
 import ./math/swaps { moves, swap_between }
 import ./math/unmoving
-import ./numberings { BadHand, Location }
+import ./numberings { Location }
 import ./packing { differ_only_in, is_slot_value, packed_size }
 import ./subsets { index_of_set, set_at }
-import ./trades { BadTrumps, can_name, matching_hand, traded }
+import ./trades { can_name, matching_hand, traded }
 
 part proofs/choice_tables
 
 // Its digit has to change whenever any choice's index does, or old tables would be misread.
 const signature = "CARDS1"
-
-pub type BadChoiceTable = not_a_table | other_numbering | other_kind | wrong_size
-
-BadChoiceTable is Shown {
-  fn text(self) -> Text {
-    match self {
-      :not_a_table => "this isn't a table of choices that this version can read"
-      :other_numbering => "the table of choices is for another deck or pattern of deals"
-      :other_kind => "the table of choices is for other rounds, or another least or most"
-      :wrong_size => "the table of choices doesn't have one slot for each hand"
-    }
-  }
-}
-
-pub data DamagedSlot { number: Size }
-
-DamagedSlot is Shown {
-  fn text(self) -> Text {
-    "the table is damaged, and names no choice for hand {@number}"
-  }
-}
 
 // A table to fill. Each slot starts with some permitted choice.
 pub type ChoiceTable {

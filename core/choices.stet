@@ -1,5 +1,6 @@
 // Which of a hand's cards may be chosen.
 
+import ../failures { BadChoice, BadChoiceKind, BadTrumps }
 import ./decks { Cards, Deck, max_cards, max_suits }
 import ./math/moving
 import ./math/sets
@@ -9,49 +10,12 @@ import ./math/unmoving { takes, unmoved }
 import ./numberings { Numbering }
 import ./packing { Width, max_width }
 import ./subsets { count_sets, exact_index, is_set_of, sets_between }
-import ./trades { BadTrumps, Trade, can_name, matching_hand, traded }
+import ./trades { Trade, can_name, matching_hand, traded }
 
 part proofs/choices
 
 // A slot has to tell them all apart.
 const max_choices = 1 << max_width
-
-// A case that holds a number has the round that's wrong.
-pub type BadChoiceKind =
-  | no_rounds
-  | no_such_round(Int)
-  | round_named_twice(Int)
-  | least_below_zero
-  | least_above_most
-  | most_above_cards
-  | too_many_choices
-
-BadChoiceKind is Shown {
-  fn text(self) -> Text {
-    match self {
-      :no_rounds => "a choice needs at least one round to take cards from"
-      :no_such_round(round) => "the deal has no round {round}"
-      :round_named_twice(round) => "round {round} is named twice"
-      :least_below_zero => "the least cards in a choice is below zero"
-      :least_above_most => "the least cards in a choice is above the most"
-      :most_above_cards => "the most cards in a choice is more than its rounds deal"
-      :too_many_choices => "a hand has more than 2^{max_width} permitted choices"
-    }
-  }
-}
-
-pub type BadChoice = not_held | other_round | too_few | too_many
-
-BadChoice is Shown {
-  fn text(self) -> Text {
-    match self {
-      :not_held => "the choice has a card that isn't in the hand"
-      :other_round => "the choice has a card from a round that cards may not come from"
-      :too_few => "the choice has too few cards"
-      :too_many => "the choice has too many cards"
-    }
-  }
-}
 
 // Permits any set of `least` to `most` of a hand's cards from the rounds that were named. Those
 // rounds' cards are the hand's pool.

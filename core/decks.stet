@@ -1,5 +1,7 @@
 // Decks, and sets of their cards.
 
+import ../failures { BadDeck }
+
 part proofs/decks
 
 // A set of cards is one machine word.
@@ -25,18 +27,6 @@ pub type Suit = plain(RankCount) | trump(RankCount)
 pub fn Suit.ranks(self) -> RankCount {
   match self {
     :plain(ranks) | :trump(ranks) => ranks
-  }
-}
-
-pub type BadDeck = no_suits | too_many_suits | too_many_cards
-
-BadDeck is Shown {
-  fn text(self) -> Text {
-    match self {
-      :no_suits => "a deck needs at least one suit"
-      :too_many_suits => "a deck can have at most {max_suits} suits"
-      :too_many_cards => "a deck can have at most {max_cards} cards"
-    }
   }
 }
 

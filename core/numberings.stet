@@ -1,7 +1,8 @@
 // The numbering of one deck's hands, for one pattern of deals.
 
+import ../failures { BadDeal, BadHand }
 import ./census { Census }
-import ./counts { count_bits, max_count, too_many }
+import ./counts { max_count, too_many }
 import ./decks { Cards, Deck, is_span, max_cards, max_suits }
 import ./four_suits { FourSuits }
 import ./holdings { Holdings }
@@ -20,32 +21,6 @@ import ./tours { Tour }
 import ./trades { Trade, can_name, matching_hand }
 
 part proofs/numberings
-
-pub type BadDeal = not_enough_cards | too_many_rounds | too_many_hands
-
-BadDeal is Shown {
-  fn text(self) -> Text {
-    match self {
-      :not_enough_cards => "the rounds deal more cards than the deck has"
-      :too_many_rounds => "the rounds' sizes, each plus one, multiply to more than {max_shapes}"
-      :too_many_hands => "there are more than 2^{count_bits} different hands"
-    }
-  }
-}
-
-// A case that holds a number has the position of the round that's wrong.
-pub type BadHand = wrong_round_count | wrong_size(Size) | not_in_deck(Size) | dealt_twice(Size)
-
-BadHand is Shown {
-  fn text(self) -> Text {
-    match self {
-      :wrong_round_count => "the hand doesn't have one set of cards for each round"
-      :wrong_size(round) => "round {round} has the wrong number of cards"
-      :not_in_deck(round) => "round {round} has a card that isn't in the deck"
-      :dealt_twice(round) => "round {round} has a card that an earlier round dealt"
-    }
-  }
-}
 
 // A hand is a set of cards for each round. Two hands have the same number exactly when swapping
 // interchangeable suits turns one into the other.

@@ -3,6 +3,7 @@
 // This isn't a swap, which never moves a trump. It turns the player's hand into the matching hand,
 // which is the one that a table has advice for.
 
+import ../failures { BadTrumps }
 import ./decks { Cards, Deck, is_span, max_cards, max_suits }
 import ./math/hands { cards_in_suit, holding, is_hand }
 import ./math/moving
@@ -12,21 +13,6 @@ import ./math/sorting { is_shuffle }
 import ./math/swaps { moves }
 
 part proofs/trades
-
-pub type BadTrumps = no_trump_suit | no_such_suit(Int) | other_size(Int) | ambiguous_trumps
-
-BadTrumps is Shown {
-  fn text(self) -> Text {
-    match self {
-      :no_trump_suit => "no suit can be named as trumps, since the deck has no trump suit"
-      :no_such_suit(suit) => "the deck has no suit {suit}"
-      :other_size(suit) => "suit {suit} isn't the same size as the deck's first trump suit"
-      :ambiguous_trumps =>
-        "no suit can be named as trumps, since another trump suit is the same size as the deck's "
-          + "first, and either could be the real trumps"
-    }
-  }
-}
 
 // The position of the deck's first trump suit, or -1 if it has none.
 pub spec fn first_trump(deck: Deck) -> Int {
