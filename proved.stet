@@ -177,7 +177,6 @@ pub proof fn a_twin_gets_my_cards_in_its_suits(
   claim turns_into(deck, swap, mine, yours)
   claim moves(deck, swap, cards, numbering.as_dealt(numbering.as_numbered(cards, mine), yours))
 
-  other_hands_have_other_numbers(numbering, mine, yours)
   moving.swap_gives_hand(numbering.game(), mine)
   unmoving.unmoving_undoes(deck, numbering.swap_for(mine), cards)
   stored = numbering.as_numbered(cards, mine)
