@@ -49,6 +49,25 @@ fn check_flop(deck: Deck, first_plain: Int) {
   if deals != 25_989_600 { panic("only {deals} deals were tried") }
 }
 
+// Moves each deal's own cards to its number's hand, and some other cards there and back.
+fn check_moves() {
+  numbering = Numbering(Deck.standard(), [2, 3])
+  var numbered: [Cards; 2] = [0, 0]
+  each_set(2, hole => each_set(3, flop => {
+    if hole & flop != 0 { return }
+    location = numbering.locate([hole, flop])
+    numbering.write_hand(location.number, edit numbered)
+    if [location.as_numbered(hole), location.as_numbered(flop)] != numbered {
+      panic("{hole} and {flop} don't move to their number's hand")
+    }
+
+    cards = ((hole ^ flop) *% 0x9e37_79b9_7f4a_7c15) >> 12
+    if location.as_dealt(numbering.as_numbered(cards, [hole, flop])) != cards {
+      panic("{cards} don't come back for {hole} and {flop}")
+    }
+  }))
+}
+
 // `expected` is a hash of all the hands, which was taken before the package was tuned.
 fn check_every_number(deck: Deck, rounds: [Size], expected: u64) {
   numbering = Numbering(deck, rounds)
@@ -81,6 +100,7 @@ fn check_turn_table() {
 fn main() {
   check_flop(Deck.standard(), 0)
   check_flop(Deck.standard(trump: 0), 1)
+  check_moves()
   check_every_number(Deck.standard(), [5], 16926478519705924169)
   check_every_number(Deck.standard(), [2, 3, 1], 14251650682263467828)
   trick_deck = Deck([:plain(8), :plain(8), :plain(8), :trump(8)])
