@@ -164,9 +164,9 @@ gives the *matching hand*, whose advice is read and then traded back. Any other 
 where it is, so list jokers after the real trumps.
 
 A suit is refused if the deck has no trump suit, if the deck lacks it, or if it has more or fewer
-ranks than the first trump suit. Every other suit is refused too, with `:ambiguous_trumps`, if
-another trump suit has as many ranks as the first. Such a deck doesn't say which of them is the real
-trumps, or whether the other follows it. Its tables can still be read with `get`.
+ranks than the first trump suit. Otherwise it's refused with `:ambiguous_trumps` if another trump
+suit has as many ranks as the first, since such a deck doesn't say which is the real trumps, or
+whether the other follows it. No suit can then be named, not even the first, but `get` still works.
 
 **Naming serves games in which no other suit's or card's role follows the trumps.** Euchre isn't
 one, since its left bower is the other jack of the trumps' color. Such a game has to rename its
