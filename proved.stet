@@ -121,7 +121,7 @@ pub proof fn advice_is_moved_by_a_swap(numbering: Numbering, hand: [Cards], card
   moving.swap_gives_hand(numbering.game(), hand)
 }
 
-// Rule 12. The two moves undo each other, whichever goes first.
+// Rule 8. The two moves undo each other, whichever goes first.
 pub proof fn the_moves_undo_each_other(numbering: Numbering, hand: [Cards], cards: Cards) {
   spec (deck, swap) = (numbering.deck, numbering.swap_for(hand))
 
@@ -162,7 +162,7 @@ pub proof fn stored_trumps_stay(numbering: Numbering, hand: [Cards], cards: Card
   unmoving.unmoving_undoes(deck, numbering.swap_for(hand), cards)
 }
 
-// Rule 12. If your hand has my number, you get the cards that I moved in your own suits. They're
+// Rule 8. If your hand has my number, you get the cards that I moved in your own suits. They're
 // moved by a swap that turns my hand into yours, and that depends only on the two hands.
 pub proof fn a_twin_gets_my_cards_in_its_suits(
   numbering: Numbering,
@@ -278,7 +278,7 @@ pub proof fn a_new_table_has_advice(kind: ChoiceKind, hand: [Cards]) {
   prove packing.is_slot_value(0, table.bytes, number, kind.width)
 }
 
-// Rule 8. My own hand reads the cards that I stored. Yours reads them moved by a swap that turns my
+// Rule 5. My own hand reads the cards that I stored. Yours reads them moved by a swap that turns my
 // hand into yours, and that depends only on the two hands.
 pub fn store_and_read(edit table: ChoiceTable, mine: [Cards], cards: Cards, yours: [Cards]) -> Cards
     fails BadHand | BadChoice | DamagedSlot {
@@ -311,7 +311,7 @@ spec fn are_twins(numbering: Numbering, mine: [Cards], yours: [Cards]) -> Bool {
     and numbering.exact_number(mine) == numbering.exact_number(yours)
 }
 
-// Rule 8. Any other hand reads what it did before, or fails as it did.
+// Rule 5. Any other hand reads what it did before, or fails as it did.
 pub fn storing_leaves_other_hands(
   edit table: ChoiceTable,
   mine: [Cards],
@@ -342,7 +342,7 @@ pub fn storing_leaves_other_hands(
   before == after
 }
 
-// Rule 9. Both ways of opening accept a table for its own deck, deal and kind of choice, even if
+// Rule 6. Both ways of opening accept a table for its own deck, deal and kind of choice, even if
 // the game built those again, and for no other.
 pub proof fn choices_only_open_for_their_own_kind(table: ChoiceTable, reader: ChoiceKind) {
   claim (ChoiceView.open(reader, table.bytes) succeeds) == table.kind.is_same_as(reader)
@@ -379,7 +379,7 @@ pub proof fn shipped_choices_mean_the_same(table: ChoiceTable, reader: ChoiceKin
   }
 }
 
-// Rule 9. No bytes open as both kinds of table, since they end with different signatures.
+// Rule 6. No bytes open as both kinds of table, since they end with different signatures.
 pub proof fn neither_table_opens_as_the_other(
   bytes: List<u8>,
   kind: ChoiceKind,
@@ -398,7 +398,7 @@ spec fn is_match(deck: Deck, trumps: Int, held: [Cards], matching: [Cards]) -> B
   }
 }
 
-// Rule 10. Each hand has just one matching hand, and that could be dealt too.
+// Rule 9. Each hand has just one matching hand, and that could be dealt too.
 pub proof fn each_hand_has_one_match(
   numbering: Numbering,
   hand: [Cards],
@@ -421,7 +421,7 @@ pub proof fn each_hand_has_one_match(
   }
 }
 
-// Rule 10. With trumps named, a hand reads what the matching hand does, in the player's own suits.
+// Rule 9. With trumps named, a hand reads what the matching hand does, in the player's own suits.
 pub proof fn named_trumps_read_the_matching_hand(
   table: ChoiceTable,
   hand: [Cards],
@@ -447,7 +447,7 @@ pub proof fn named_trumps_read_the_matching_hand(
   }
 }
 
-// Rules 6 and 10. A shipped table reads the same, whichever way it's opened.
+// Rules 6 and 9. A shipped table reads the same, whichever way it's opened.
 pub proof fn shipped_choices_take_the_same_trumps(
   table: ChoiceTable,
   reader: ChoiceKind,
@@ -495,7 +495,7 @@ pub proof fn naming_the_decks_trumps_changes_nothing(table: ChoiceTable, hand: [
   }
 }
 
-// Rules 7 and 10, as the harm that they rule out. Whatever is named and whatever the bytes are, a
+// Rules 7 and 9, as the harm that they rule out. Whatever is named and whatever the bytes are, a
 // player is never told to use a card that only the matching hand has.
 pub proof fn named_trumps_only_give_the_players_cards(
   view: ChoiceView,
@@ -508,7 +508,7 @@ pub proof fn named_trumps_only_give_the_players_cards(
   claim if view.get_with_trumps(hand, trumps) returns chosen { not has_bit(chosen, card) }
 }
 
-// Rule 13, as the harm that it rules out. If there's an answer, only one of the deck's trump suits
+// Rule 10, as the harm that it rules out. If there's an answer, only one of the deck's trump suits
 // could have traded places with the named suit, so it wasn't picked by a guess.
 pub proof fn named_trumps_are_never_a_guess(
   table: ChoiceTable,
