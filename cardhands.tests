@@ -1,4 +1,5 @@
 import random
+import ./draws { FewRounds, SmallSuits, SuitOdds, draw_suits, suits_from }
 import ./model { Model }
 import ./plain
 
@@ -57,13 +58,8 @@ test "each number of suits has its own code, and all of it works" {
   expect_round_trips([Suit.trump(5)] + suits[1..], [3, 1], 1)
 }
 
-type SmallSuit { ranks: Int where 1 <= it <= 3, is_trump: Bool }
-type SmallSuits = List<SmallSuit> where 1 <= it.size <= 4
-type SmallRound = Int where 0 <= it <= 2
-type SmallRounds = List<SmallRound> where it.size <= 2
-
-test "the numbering is perfect for any small deck" (small: SmallSuits, sizes: SmallRounds) {
-  suits = small.map(suit => if suit.is_trump { Suit.trump(suit.ranks) } else { :plain(suit.ranks) })
+test "the numbering is perfect for any small deck" (small: SmallSuits, sizes: FewRounds) {
+  suits = suits_from(small)
   rounds = sizes.map(size => Size(size))
   if rounds.sum() <= plain.card_count(suits) {
     expect_perfect(suits, rounds)
@@ -130,10 +126,14 @@ test "the hands of any deck and deal go to a number and back" (seed: Int) {
   var rng = random.new(seed)
   suit_count = rng.between(1, 8)
   longest = rng.between(1, 64 / suit_count)
-  suits = List.filled_by(suit_count, _ => {
-    ranks = if rng.chance(0.7) { longest } else { rng.between(1, longest) }
-    if rng.chance(0.2) { Suit.trump(ranks) } else { :plain(ranks) }
-  })
+  odds = SuitOdds {
+    usual_ranks: longest,
+    usual_chance: 0.7,
+    most_ranks: longest,
+    trump_chance: 0.2,
+  }
+
+  suits = draw_suits(edit rng, suit_count, odds)
 
   // No eight cards make too many hands, however they're dealt.
   var rounds = List<Size>(), left = min(8, plain.card_count(suits))
@@ -152,10 +152,14 @@ test "any deal is numbered, unless it's beyond a limit" (seed: Int) {
   var rng = random.new(seed)
   suit_count = if rng.chance(0.5) { 4 } else { rng.between(1, 8) }
   longest = rng.between(1, min(64 / suit_count, if rng.chance(0.7) { 13 } else { 64 }))
-  suits = List.filled_by(suit_count, _ => {
-    ranks = if rng.chance(0.7) { longest } else { rng.between(1, longest) }
-    if rng.chance(0.3) { Suit.trump(ranks) } else { :plain(ranks) }
-  })
+  odds = SuitOdds {
+    usual_ranks: longest,
+    usual_chance: 0.7,
+    most_ranks: longest,
+    trump_chance: 0.3,
+  }
+
+  suits = draw_suits(edit rng, suit_count, odds)
 
   var rounds = List<Size>(), left = plain.card_count(suits), shapes = 1
   for _ in 0..rng.between(1, 5) {
@@ -243,11 +247,11 @@ test "each_hand visits every number in order, with its hand" {
 
 test "each_hand is in order for any small deck" (
   small: SmallSuits,
-  early: SmallRounds,
-  late: SmallRounds,
+  early: FewRounds,
+  late: FewRounds,
 ) {
   set_time_limit(120s)
-  suits = small.map(suit => if suit.is_trump { Suit.trump(suit.ranks) } else { :plain(suit.ranks) })
+  suits = suits_from(small)
   var rounds = List<Size>()
   for size in early + late {
     rounds.push(min(size, min(5, plain.card_count(suits)) - rounds.sum()))

@@ -4,6 +4,7 @@ import random
 import sim
 import tasks
 import ./cardhands { AdviceTable, AdviceView, Cards, Deck, Numbering, Suit }
+import ./draws { SuitOdds, draw_rounds, draw_suits }
 import ./games { cards_named, hand_named, small_game }
 import ./plain
 
@@ -66,15 +67,11 @@ test "a card that the player lacks can be stored" {
 
 test "any card comes back for my hand, and one swap gives each to a twin" (seed: Int) {
   var rng = random.new(seed)
-  suits = List.filled_by(rng.between(1, 5), _ => {
-    ranks = if rng.chance(0.8) { 3 } else { rng.between(1, 4) }
-    if rng.chance(0.2) { Suit.trump(ranks) } else { :plain(ranks) }
-  })
-
-  var sizes = List<Size>()
-  for _ in 0..rng.between(0, 5) {
-    sizes.push(rng.between(0, min(2, min(5, plain.card_count(suits)) - sizes.sum())))
-  }
+  odds = SuitOdds { usual_ranks: 3, usual_chance: 0.8, most_ranks: 4, trump_chance: 0.2 }
+  suit_count = rng.between(1, 5)
+  suits = draw_suits(edit rng, suit_count, odds)
+  round_count = rng.between(0, 5)
+  sizes = draw_rounds(edit rng, suits, round_count, largest: 2)
 
   numbering = Numbering(Deck(suits), sizes)
   (mine, swaps) = (plain.deal(suits, sizes, edit rng), plain.all_swaps(suits))

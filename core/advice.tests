@@ -1,6 +1,7 @@
 import random
 import sim
 import tasks
+import ../draws { ManyRounds }
 import ../plain
 import ./decks { Deck, Suit }
 
@@ -50,12 +51,9 @@ fn hashed(hand: [Cards], width: Width) -> u32 {
   u32(hash >> (64 - width))
 }
 
-type SmallRound = Int where 0 <= it <= 2
-type SmallRounds = List<SmallRound> where it.size <= 8
-
 // The line of `filled_by` that calls the closure isn't proved, so this draws deals of any length.
 test "filling asks once for each hand, in order, and stores each answer" (
-  sizes: SmallRounds,
+  sizes: ManyRounds,
   width: Width,
   has_trumps: Bool,
 ) {

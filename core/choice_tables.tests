@@ -1,4 +1,5 @@
 import random
+import ../draws { SuitOdds, draw_rounds, draw_suits }
 import ../games { cards_named, hand_named, small_game, video_poker }
 import ../plain
 import ./advice { AdviceTable, AdviceView }
@@ -90,15 +91,11 @@ test "a hand with billions of choices keeps the one that was stored" (cards: u32
 type DrawnKind { kind: ChoiceKind, rounds: List<Int> }
 
 fn draw_kind(edit rng: random.Rng) -> DrawnKind {
-  suits = List.filled_by(rng.between(1, 4), _ => {
-    ranks = if rng.chance(0.8) { 2 } else { rng.between(1, 3) }
-    if rng.chance(0.2) { Suit.trump(ranks) } else { :plain(ranks) }
-  })
-
-  var sizes = List<Size>()
-  for _ in 0..rng.between(1, 5) {
-    sizes.push(rng.between(0, min(3, min(5, plain.card_count(suits)) - sizes.sum())))
-  }
+  odds = SuitOdds { usual_ranks: 2, usual_chance: 0.8, most_ranks: 3, trump_chance: 0.2 }
+  suit_count = rng.between(1, 4)
+  suits = draw_suits(edit rng, suit_count, odds)
+  round_count = rng.between(1, 5)
+  sizes = draw_rounds(edit rng, suits, round_count, largest: 3)
 
   var rounds = List.filled_by(sizes.size, round => Int(round))
   rng.shuffle(edit rounds)

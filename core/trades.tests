@@ -1,6 +1,6 @@
 import random
+import ../draws { SuitOdds, draw_suits }
 import ../plain
-import ./decks { Suit }
 
 test "the named suit trades places with the first trump suit, and other bits stay" {
   deck = Deck([:plain(3), :trump(3), :trump(2), :plain(3)])
@@ -33,11 +33,9 @@ test "a second trump suit of the first one's size is the last reason to be given
 
 test "a trade gives what moving a card at a time does" (seed: Int) {
   var rng = random.new(seed)
-  usual = rng.between(1, 8)
-  suits = List.filled_by(rng.between(1, 8), _ => {
-    ranks = if rng.chance(0.7) { usual } else { rng.between(1, 8) }
-    if rng.chance(0.3) { Suit.trump(ranks) } else { :plain(ranks) }
-  })
+  (usual_ranks, suit_count) = (rng.between(1, 8), rng.between(1, 8))
+  odds = SuitOdds { usual_ranks, usual_chance: 0.7, most_ranks: 8, trump_chance: 0.3 }
+  suits = draw_suits(edit rng, suit_count, odds)
 
   hand = plain.deal(suits, [rng.between(0, plain.card_count(suits))], edit rng)
   for trumps in -1..=suits.size {
