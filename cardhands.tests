@@ -1,5 +1,6 @@
 import random
 import ./draws { FewRounds, SmallSuits, SuitOdds, draw_suits, suits_from }
+import ./games { Stopped }
 import ./model { Model }
 import ./plain
 
@@ -259,8 +260,6 @@ test "each_hand is in order for any small deck" (
 
   expect_each_hand_in_order(suits, rounds)
 }
-
-type Stopped { at: Int }
 
 test "a failure stops each_hand" {
   numbering = Numbering(Deck([Suit.plain(each(13, 14)); 4]), [2, 3])

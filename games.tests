@@ -1,4 +1,4 @@
-// The games that the tests of choices use.
+// The games that the tests play, and the names of their suits and cards.
 
 import ./core/decks { Cards, Deck }
 import ./core/numberings { Numbering }
@@ -9,6 +9,14 @@ pub fn video_poker() -> Numbering { Numbering(Deck.standard(), [5]) }
 pub fn small_game() -> Numbering {
   Numbering(Deck([:plain(6), :plain(6), :plain(6), :trump(6)]), [5, 1])
 }
+
+// What a game's own closure fails with, to stop the call that it was given to.
+pub data Stopped { at: Int }
+
+pub const clubs = 0
+pub const diamonds = 1
+pub const hearts = 2
+pub const spades = 3
 
 const suit_names = ["♣", "♦", "♥", "♠"]
 const rank_names = ["2", "3", "4", "5", "6", "7", "8", "9", "10", "J", "Q", "K", "A"]

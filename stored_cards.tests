@@ -5,13 +5,8 @@ import sim
 import tasks
 import ./cardhands { AdviceTable, AdviceView, Cards, Deck, Numbering, Suit }
 import ./draws { SuitOdds, draw_rounds, draw_suits }
-import ./games { cards_named, hand_named, small_game }
+import ./games { cards_named, clubs, diamonds, hand_named, hearts, small_game, spades }
 import ./plain
-
-const clubs = 0
-const diamonds = 1
-const hearts = 2
-const spades = 3
 
 // Stores a suit of the usual 52, as README.md says to.
 fn store_suit(edit table: AdviceTable, numbering: Numbering, hand: [Cards], suit: Int) {

@@ -2,6 +2,7 @@ import random
 import sim
 import tasks
 import ../draws { ManyRounds }
+import ../games { Stopped }
 import ../plain
 import ./decks { Deck, Suit }
 
@@ -72,8 +73,6 @@ test "filling asks once for each hand, in order, and stores each answer" (
   expect List.filled_by(advice.count, slot => advice.get(slot))
     == asked.map(hand => hashed(hand, width))
 }
-
-type Stopped { at: Int }
 
 test "a failure stops filled_by, which then makes no table" {
   // Suits of 14 ranks have no segments, and are walked another way.

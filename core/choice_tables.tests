@@ -1,7 +1,10 @@
 import random
 import ../draws { SuitOdds, draw_rounds, draw_suits }
-import ../games { cards_named, hand_named, small_game, video_poker }
+import ../games {
+  Stopped, cards_named, clubs, diamonds, hand_named, hearts, small_game, spades, video_poker,
+}
 import ../plain
+import ../test/helpers { discard_slots_size, paired_cards }
 import ./advice { AdviceTable, AdviceView }
 import ./decks { Deck, Suit }
 import ./numberings { Numbering }
@@ -38,7 +41,7 @@ test "the slots are packed with no gaps" {
   (kind, size) = each(
     (holds(), 84_037),
     (ChoiceKind(Numbering(Deck.standard(), [6]), [0], 2, 2), 481_494),
-    (ChoiceKind(small_game(), [0], 1, 1), 54_158),
+    (ChoiceKind(small_game(), [0], 1, 1), discard_slots_size),
   )
 
   expect ChoiceTable(kind).bytes.size == size + label_for(kind).size
@@ -170,17 +173,6 @@ test "filling asks once for each hand, in order, and gives the bytes that storin
   expect filled.bytes == stored.bytes
 }
 
-// The cards whose rank the hand has more than once.
-fn paired_cards(hand: Cards) -> Cards {
-  var paired: Cards = 0
-  for rank in 0..13 {
-    cards = hand & (0x80_0400_2001 << rank)
-    if cards.count_ones() > 1 { paired |= cards }
-  }
-
-  paired
-}
-
 test "a filled table for video poker holds the player's own pairs" {
   var asked = 0
   table = ChoiceTable.filled_by(holds(), hand => {
@@ -192,8 +184,6 @@ test "a filled table for video poker holds the player's own pairs" {
   view = ChoiceView.open(holds(), table.bytes)
   expect view.get([table.cards("3♣ 9♣ 9♥ K♦ 3♠")]) == table.cards("3♣ 9♣ 9♥ 3♠")
 }
-
-type Stopped { at: Int }
 
 test "a failure or a bad choice stops the filling, which then makes no table" {
   ace = cards_named(Deck.standard(), "A♠")
@@ -291,7 +281,7 @@ test "a table that has lost or gained bytes, or has a changed label, is refused"
   expect_refused(kind, bytes[..bytes.size - 1], :not_a_table)
   expect_refused(kind, bytes[1..], :wrong_size)
   expect_refused(kind, [u8(0)] + bytes, :wrong_size)
-  for at in 54_158..bytes.size {
+  for at in discard_slots_size..bytes.size {
     expect ChoiceView.open(kind, bytes[..at]) fails _
     expect ChoiceView.open(kind, bytes[at..]) fails _
     var changed = copy bytes
@@ -305,7 +295,7 @@ test "a damaged slot fails or gives a permitted choice, and can be stored again"
   numbering = shipped.kind.numbering.value
   var bytes = copy shipped.bytes, rng = random.new(1)
   for value in 0..256 {
-    bytes[..54_158].fill(u8(value))
+    bytes[..discard_slots_size].fill(u8(value))
     view = ChoiceView.open(shipped.kind, bytes)
     for _ in 0..10 {
       hand = plain.deal(numbering.deck.suits, numbering.rounds, edit rng)
@@ -342,11 +332,6 @@ test "slots mean what they did" {
 
   expect hash == 14704818053207130386
 }
-
-const clubs = 0
-const diamonds = 1
-const hearts = 2
-const spades = 3
 
 // Reads from the table or from its shipped bytes, in turn.
 fn ChoiceTable.advice_with(self, trumps: Int, text: Str) -> Cards {
@@ -422,7 +407,7 @@ test "no suit can be named in video poker" {
 
 test "a damaged slot fails when trumps are named, with the matching hand's number" {
   var bytes = copy discards().bytes
-  bytes[..54_158].fill(255)
+  bytes[..discard_slots_size].fill(255)
   table = ChoiceTable.open(discards().kind, bytes)
   number = small_game().number(hand_named(small_game().deck, first_hand))
   for (trumps, hand, _) in matching_reads {

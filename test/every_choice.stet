@@ -2,29 +2,7 @@
 // damaged.
 
 import cardhands { Cards, ChoiceKind, ChoiceTable, ChoiceView, DamagedSlot, Deck, Numbering }
-
-// Calls visit with every set of this many cards of the standard deck.
-fn each_set<E>(size: Int, visit: fn(Cards) fails E) fails E {
-  var cards = (u64(1) << size) - 1
-  while cards < 1 << 52 {
-    visit(cards)
-
-    // The next higher number with as many bits set.
-    carried = cards + (u64(1) << cards.trailing_zeros())
-    cards = carried | ((cards ^ carried) >> (cards.trailing_zeros() + 2))
-  }
-}
-
-// The cards whose rank the hand has more than once.
-fn paired_cards(hand: Cards) -> Cards {
-  var paired: Cards = 0
-  for rank in 0..13 {
-    cards = hand & (0x80_0400_2001 << rank)
-    if cards.count_ones() > 1 { paired |= cards }
-  }
-
-  paired
-}
+import ./helpers { discard_slots_size, each_set, paired_cards }
 
 fn check_video_poker() {
   kind = ChoiceKind(Numbering(Deck.standard(), [5]), [0], 0, 5)
@@ -74,7 +52,7 @@ fn check_damage() {
   if hands.size != 807_576 { panic("only {hands.size} hands were tried") }
   var bytes = copy ChoiceTable(kind).bytes
   for value in 0..256 {
-    bytes[..54_158].fill(u8(value))
+    bytes[..discard_slots_size].fill(u8(value))
     view = ChoiceView.open(kind, bytes)
     for hand in hands {
       card = view.get(hand) catch DamagedSlot(_) { continue }

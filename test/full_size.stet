@@ -2,18 +2,7 @@
 // table for the turn.
 
 import cardhands { AdviceTable, AdviceView, Cards, Deck, Numbering }
-
-// Calls visit with every set of this many cards of the standard deck.
-fn each_set<E>(size: Int, visit: fn(Cards) fails E) fails E {
-  var cards = (u64(1) << size) - 1
-  while cards < 1 << 52 {
-    visit(cards)
-
-    // The next higher number with as many bits set.
-    carried = cards + (u64(1) << cards.trailing_zeros())
-    cards = carried | ((cards ^ carried) >> (cards.trailing_zeros() + 2))
-  }
-}
+import ./helpers { each_set }
 
 // What each suit holds in the two rounds, with the suits from `first_plain` on in sorted order. Two
 // hands agree on this exactly when swapping those suits turns one into the other.
