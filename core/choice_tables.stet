@@ -21,7 +21,7 @@ import ./packing { differ_only_in, is_slot_value, packed_size }
 import ./subsets { index_of_set, set_at }
 import ./trades { can_name, matching_hand, traded }
 
-part proofs/choice_tables
+part named_trumps, proofs/choice_tables
 
 // Its digit has to change whenever any choice's index does, or old tables would be misread.
 const signature = "CARDS1"
@@ -99,26 +99,6 @@ pub inline fn ChoiceTable.get(self, hand: [Cards]) -> Cards fails BadHand | Dama
   read_choice(@kind, @bytes, hand)
 }
 
-// The same, for a deal in which this suit is trumps. It reads the advice for the hand in which that
-// suit and the deck's first trump suit have traded places, and trades the chosen cards back.
-pub inline fn ChoiceTable.get_with_trumps(self, hand: [Cards], trumps: Int) -> Cards
-    fails BadTrumps | BadHand | DamagedSlot {
-  spec deck = @kind.numbering.deck
-  claim (fails BadTrumps(_)) == not can_name(deck, trumps)
-  claim (fails BadHand(_)) == (can_name(deck, trumps) and not @kind.numbering.could_be_dealt(hand))
-  claim succeeds
-    == (can_name(deck, trumps) and has_choice(@kind, @bytes, matching_hand(deck, trumps, hand)))
-  claim if succeeds {
-    @kind.permits(hand, result) and holds_traded_choice(@kind, @bytes, hand, trumps, result)
-  }
-
-  claim never panics
-  claim terminates
-  claim never allocates
-
-  read_with_trumps(@kind, @bytes, hand, trumps)
-}
-
 // Makes these cards the advice for this hand, and so for every hand that has its number.
 pub fn ChoiceTable.set(edit self, hand: [Cards], cards: Cards) fails BadHand | BadChoice {
   claim identical(@kind, old @kind)
@@ -181,26 +161,6 @@ pub inline fn ChoiceView.get(self, hand: [Cards]) -> Cards fails BadHand | Damag
   read_choice(@kind, @bytes, hand)
 }
 
-// The same, for a deal in which this suit is trumps. It reads the advice for the hand in which that
-// suit and the deck's first trump suit have traded places, and trades the chosen cards back.
-pub inline fn ChoiceView.get_with_trumps(self, hand: [Cards], trumps: Int) -> Cards
-    fails BadTrumps | BadHand | DamagedSlot {
-  spec deck = @kind.numbering.deck
-  claim (fails BadTrumps(_)) == not can_name(deck, trumps)
-  claim (fails BadHand(_)) == (can_name(deck, trumps) and not @kind.numbering.could_be_dealt(hand))
-  claim succeeds
-    == (can_name(deck, trumps) and has_choice(@kind, @bytes, matching_hand(deck, trumps, hand)))
-  claim if succeeds {
-    @kind.permits(hand, result) and holds_traded_choice(@kind, @bytes, hand, trumps, result)
-  }
-
-  claim never panics
-  claim terminates
-  claim never allocates
-
-  read_with_trumps(@kind, @bytes, hand, trumps)
-}
-
 inline fn read_choice(kind: ChoiceKind, bytes: [u8], hand: [Cards]) -> Cards
     fails BadHand | DamagedSlot {
   proved require is_table(bytes, kind)
@@ -213,30 +173,6 @@ inline fn read_choice(kind: ChoiceKind, bytes: [u8], hand: [Cards]) -> Cards
 
   location = kind.numbering.locate(hand)
   read_slot(kind, bytes, location, kind.pool(hand), proof_only(hand))
-}
-
-inline fn read_with_trumps(kind: ChoiceKind, bytes: [u8], hand: [Cards], trumps: Int) -> Cards
-    fails BadTrumps | BadHand | DamagedSlot {
-  proved require is_table(bytes, kind)
-
-  spec deck = kind.numbering.deck
-  claim (fails BadTrumps(_)) == not can_name(deck, trumps)
-  claim (fails BadHand(_)) == (can_name(deck, trumps) and not kind.numbering.could_be_dealt(hand))
-  claim succeeds
-    == (can_name(deck, trumps) and has_choice(kind, bytes, matching_hand(deck, trumps, hand)))
-  claim if succeeds {
-    kind.permits(hand, result) and holds_traded_choice(kind, bytes, hand, trumps, result)
-  }
-
-  trade = kind.trade_for(trumps)
-  spec matching = matching_hand(deck, trumps, hand)
-  proof numberings.matching_hand_could_be_dealt(kind.numbering.value, trumps, hand)
-  location = kind.numbering.locate_traded(hand, trade)
-  pool = trade.apply(kind.pool(hand))
-  proof choices.pool_is_traded(kind, trumps, hand, hand.size)
-  cards = read_slot(kind, bytes, location, pool, proof_only(matching))
-  proof choices.choice_is_traded_back(kind, trumps, hand, cards)
-  trade.apply(cards)
 }
 
 // Returns the choice for a hand that has this location and this pool.
