@@ -56,8 +56,9 @@ test "a filled table holds the aces and the suit that's named" {
   expect table.advice_with(hearts, "3♣ 9♣ A♦ K♦ 4♠") == table.cards("A♦")
 }
 
-test "jokers stay where they are, and can't be named" {
-  deck = Deck([:plain(6), :plain(6), :plain(6), :trump(6), :trump(2)])
+test "jokers stay where they are and can't be named, whether they're one suit or two" {
+  jokers: List<Suit> = each([:trump(2)], [:trump(1), :trump(1)])
+  deck = Deck(small_game().deck.suits + jokers)
   var table = ChoiceTable(ChoiceKind(Numbering(deck, [5]), [0], 0, 2))
   joker = deck.card(4, 0)
   table.set([joker | table.cards("Q♣ 9♦ J♠ A♠")], joker | table.cards("J♠"))
@@ -155,13 +156,4 @@ test "no suit can be named in euchre, with or without jokers" {
   expect table.advice_with(each(0..4), hand) fails :ambiguous_trumps
   expect with_jokers.advice_with(hearts, hand) fails :ambiguous_trumps
   expect with_jokers.advice_with(4, hand) fails :other_size(4)
-}
-
-test "two jokers that differ don't stop a suit from being named" {
-  deck = Deck(small_game().deck.suits + [:trump(1), :trump(1)])
-  var table = ChoiceTable(ChoiceKind(Numbering(deck, [5]), [0], 0, 2))
-  joker = deck.card(4, 0)
-  table.set([joker | table.cards("Q♣ 9♦ J♠ A♠")], joker | table.cards("J♠"))
-  hand = [joker | table.cards("Q♣ 9♦ J♥ A♥")]
-  expect table.get_with_trumps(hand, hearts) == joker | table.cards("J♥")
 }
