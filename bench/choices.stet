@@ -2,21 +2,9 @@
 
 import cardhands { Cards, ChoiceKind, ChoiceTable, ChoiceView, Deck, Numbering }
 import random
+import ./dealing { deal_hands }
 
 const samples = 1_000_000
-
-fn deal<round_count>(numbering: Numbering, edit rng: random.Rng) -> [Cards; round_count] {
-  var hand = [u64(0); round_count], dealt: Cards = 0
-  for round, size in numbering.rounds {
-    while hand[round].count_ones() < size {
-      hand[round] |= (u64(1) << rng.below(numbering.deck.size())) & ~dealt
-    }
-
-    dealt |= hand[round]
-  }
-
-  hand
-}
 
 // Some of the cards, as many as the kind permits.
 fn pick(kind: ChoiceKind, pool: Cards, mask: u64) -> Cards {
@@ -35,7 +23,7 @@ fn measure<round_count>(name: Str, deck: Deck, rounds: [Size; round_count], leas
   numbering = Numbering(deck, rounds)
   kind = ChoiceKind(numbering, [0], least, most)
   var rng = random.new(1)
-  hands = List.filled_by(samples, _ => deal<round_count>(numbering, edit rng))
+  hands = deal_hands<round_count>(numbering, samples, edit rng)
   chosen = hands.map(hand => pick(kind, hand[0], hand[0] *% 0x9e37_79b9_7f4a_7c15))
 
   fill_start = Clock.monotonic()

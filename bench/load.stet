@@ -7,24 +7,13 @@
 
 import cardhands { AdviceTable, AdviceView, Cards, Deck, Numbering }
 import random
+import ./dealing { deal_hands }
 
 const samples = 5_000_000
 
 fn deal<round_count>(numbering: Numbering) -> List<[Cards; round_count]> {
   var rng = random.new(1)
-  deck_size = numbering.deck.size()
-  List.filled_by(samples, _ => {
-    var hand = [u64(0); round_count], dealt: Cards = 0
-    for round, size in numbering.rounds {
-      while hand[round].count_ones() < size {
-        hand[round] |= (u64(1) << rng.below(deck_size)) & ~dealt
-      }
-
-      dealt |= hand[round]
-    }
-
-    hand
-  })
+  deal_hands<round_count>(numbering, samples, edit rng)
 }
 
 // Logs how long a stage has taken, and returns that.
