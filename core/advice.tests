@@ -2,7 +2,7 @@ import random
 import sim
 import tasks
 import ../draws { ManyRounds }
-import ../games { Stopped }
+import ../games { Stopped, cards_named, clubs, hearts, spades }
 import ../plain
 import ./decks { Deck, Suit }
 
@@ -160,6 +160,43 @@ test "reading many hands with another numbering is refused, even if it has as ma
   // A numbering that was built again for the same game will do.
   view.get_each(Numbering(deck, [2, 1]), hands, (trumps, _) => seen.push(trumps))
   expect seen == [2]
+}
+
+// Opens a copy of a shipped table, stores 2 for A♥ K♥, and ships that.
+fn changed_copy(numbering: Numbering, shipped: [u8]) -> List<u8> {
+  var table = AdviceTable.open(numbering, copy shipped)
+  table.set(numbering.number([cards_named(numbering.deck, "A♥ K♥")]), 2)
+  table.bytes
+}
+
+test "a copy of a shipped table can be changed and shipped again" {
+  numbering = Numbering(Deck.standard(), [2])
+  first = AdviceTable.filled_by(numbering, 3, _ => 5).bytes
+  second = changed_copy(numbering, first)
+  expect first.size == 85 and second.size == 85
+
+  (view, changed) =
+    (AdviceView.open(numbering, second), numbering.number([cards_named(numbering.deck, "A♠ K♠")]))
+  expect view.count == 169
+  for number in 0..view.count {
+    expect view.get(number) == if number == changed { 2 } else { 5 }
+  }
+
+  expect AdviceView.open(numbering, first).get(changed) == 5
+}
+
+test "reading many hands gives each a location that moves suits to their number's" {
+  deck = Deck.standard()
+  numbering = Numbering(deck, [2])
+  bytes = changed_copy(numbering, AdviceTable.filled_by(numbering, 3, _ => 5).bytes)
+  hands = ["A♥ K♥", "A♠ K♠", "A♣ K♣"].map(text => [cards_named(deck, text)])
+  var moved = List<Cards>()
+  AdviceView.open(numbering, bytes).get_each(numbering, hands, (advice, location) => {
+    expect advice == 2 and location.number == 168
+    moved.push(location.as_numbered(deck.cards_of(hearts)))
+  })
+
+  expect moved == [clubs, spades, hearts].map(suit => deck.cards_of(suit))
 }
 
 test "the format, worked by hand" {

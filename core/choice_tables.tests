@@ -313,6 +313,17 @@ test "a damaged slot fails or gives a permitted choice, and can be stored again"
   expect table.advice(first_hand) == table.cards("Q♣")
 }
 
+test "damage isn't noticed if every value of a slot names a choice" {
+  (kind, hand, slots_size) = (holds(), "A♠ K♠ Q♠ J♠ 9♦", 84_037)
+  var bytes = copy ChoiceTable(kind).bytes
+  expect bytes.size == 84_067
+  (value, held): (u8, Str) = each((255, hand), (0, ""))
+  bytes[..slots_size].fill(value)
+  table = ChoiceTable.open(kind, bytes)
+  expect table.advice(hand) == table.cards(held)
+  expect ChoiceView.open(kind, bytes).get([table.cards(hand)]) == table.cards(held)
+}
+
 // Shipped tables rely on these too. If they have to change, so does the signature.
 test "slots mean what they did" {
   kind = ChoiceKind(small_game(), [0, 1], 1, 3)

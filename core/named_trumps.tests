@@ -1,6 +1,7 @@
 // These also use the helpers at the top of choice_tables.tests.
 
 import random
+import ../failures { words_for }
 import ../games { cards_named, clubs, diamonds, hand_named, hearts, small_game, spades }
 import ../plain
 import ../test/helpers { discard_slots_size }
@@ -65,6 +66,21 @@ test "jokers stay where they are and can't be named, whether they're one suit or
   hand = [joker | table.cards("Q♣ 9♦ J♥ A♥")]
   expect table.get_with_trumps(hand, hearts) == joker | table.cards("J♥")
   expect table.get_with_trumps(hand, 4) fails :other_size(4)
+}
+
+test "jokers that are listed first are taken for the deck's trumps" {
+  deck = Deck([Suit.trump(2)] + small_game().deck.suits)
+  kind = ChoiceKind(Numbering(deck, [2]), [0], 0, 2)
+  table = ChoiceTable.filled_by(kind, hand => hand[0] & deck.cards_of(4))
+  (ace_of_hearts, ace_of_spades) = (deck.card(3, 5), deck.card(4, 5))
+  hand = [ace_of_hearts | ace_of_spades]
+  expect table.get(hand) == ace_of_spades and table.get_with_trumps(hand, 0) == ace_of_spades
+  for suit in 1..=4 {
+    expect table.get_with_trumps(hand, suit) fails :other_size(suit)
+  }
+
+  expect words_for(() => table.get_with_trumps(hand, 4))
+    == "suit 4 isn't the same size as the deck's first trump suit"
 }
 
 test "a bad suit or a bad hand is refused when trumps are named" {
