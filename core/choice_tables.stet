@@ -86,12 +86,8 @@ pub fn ChoiceTable.open(kind: ChoiceKind, take bytes: List<u8>) -> ChoiceTable
 
 // Returns the cards to choose from this hand.
 pub inline fn ChoiceTable.get(self, hand: [Cards]) -> Cards fails BadHand | DamagedSlot {
-  claim (fails BadHand(_)) == not @kind.numbering.could_be_dealt(hand)
-  claim succeeds == has_choice(@kind, @bytes, hand)
-  claim if succeeds {
-    @kind.permits(hand, result) and holds_choice(@kind, @bytes, hand, result)
-  }
-
+  spec answer = if succeeds { some(result) } else { none }
+  claim is_right_read(@kind, @bytes, hand, answer, fails BadHand(_))
   claim never panics
   claim terminates
   claim never allocates
@@ -148,12 +144,8 @@ pub fn ChoiceView.open(kind: ChoiceKind, bytes: [u8]) -> ChoiceView fails BadCho
 
 // Returns the cards to choose from this hand.
 pub inline fn ChoiceView.get(self, hand: [Cards]) -> Cards fails BadHand | DamagedSlot {
-  claim (fails BadHand(_)) == not @kind.numbering.could_be_dealt(hand)
-  claim succeeds == has_choice(@kind, @bytes, hand)
-  claim if succeeds {
-    @kind.permits(hand, result) and holds_choice(@kind, @bytes, hand, result)
-  }
-
+  spec answer = if succeeds { some(result) } else { none }
+  claim is_right_read(@kind, @bytes, hand, answer, fails BadHand(_))
   claim never panics
   claim terminates
   claim never allocates
@@ -161,15 +153,27 @@ pub inline fn ChoiceView.get(self, hand: [Cards]) -> Cards fails BadHand | Damag
   read_choice(@kind, @bytes, hand)
 }
 
+// What `get` promises, on a table or a view. `answer` is its result, or none if it failed.
+spec fn is_right_read(
+  kind: ChoiceKind,
+  bytes: [u8],
+  hand: [Cards],
+  answer: Cards?,
+  is_hand_refused: Bool,
+) -> Bool {
+  is_hand_refused == not kind.numbering.could_be_dealt(hand)
+    and (answer is not none) == has_choice(kind, bytes, hand)
+    and if answer is some(cards) {
+      kind.permits(hand, cards) and holds_choice(kind, bytes, hand, cards)
+    }
+}
+
 inline fn read_choice(kind: ChoiceKind, bytes: [u8], hand: [Cards]) -> Cards
     fails BadHand | DamagedSlot {
   proved require is_table(bytes, kind)
 
-  claim (fails BadHand(_)) == not kind.numbering.could_be_dealt(hand)
-  claim succeeds == has_choice(kind, bytes, hand)
-  claim if succeeds {
-    kind.permits(hand, result) and holds_choice(kind, bytes, hand, result)
-  }
+  spec answer = if succeeds { some(result) } else { none }
+  claim is_right_read(kind, bytes, hand, answer, fails BadHand(_))
 
   location = kind.numbering.locate(hand)
   read_slot(kind, bytes, location, kind.pool(hand), proof_only(hand))
@@ -186,10 +190,8 @@ inline fn read_slot(
   proved require is_table(bytes, kind) and kind.numbering.could_be_dealt(hand)
   proved require location.is_for(kind.numbering.value, hand) and pool == kind.pool_of(hand)
 
-  claim succeeds == has_choice(kind, bytes, hand)
-  claim if succeeds {
-    kind.permits(hand, result) and holds_choice(kind, bytes, hand, result)
-  }
+  spec answer = if succeeds { some(result) } else { none }
+  claim is_right_read(kind, bytes, hand, answer, is_hand_refused: false)
 
   index = packing.load(bytes, location.number, kind.width)
   prove every other: u32 {
