@@ -14,7 +14,7 @@
 
 import ../failures { BadHand, BadTable }
 import ./decks { Cards }
-import ./filling { Filler }
+import ./filling { blank_bytes, filled_bytes }
 import ./numberings { Location, Numbering }
 import ./packing { Width, has_room, is_slot_value, packed_size }
 
@@ -49,10 +49,7 @@ pub fn AdviceTable.new(numbering: Numbering, width: Width) -> AdviceTable {
   claim result.is_for(numbering) and result.width == width
   claim every number in 0..result.count { result.get(number) == 0 }
 
-  label = label_for(numbering, width)
-  slots_size = packed_size(numbering.count, width)
-  var bytes = List.filled(slots_size + label.size, u8(0))
-  bytes[slots_size..].copy_from(label)
+  bytes = blank_bytes(numbering.count, width, label_for(numbering, width))
   AdviceTable { count: numbering.count, width, bytes }
 }
 
@@ -65,11 +62,8 @@ pub inline fn AdviceTable.filled_by<E>(
 ) -> AdviceTable fails E {
   claim if succeeds { result.is_for(numbering) and result.width == width }
 
-  label = label_for(numbering, width)
-  var filler = Filler(packed_size(numbering.count, width) + label.size, width)
-  numbering.each_hand((_, hand) => filler.add(advise(hand)))
-  if filler.count() != numbering.count { panic("each number is visited once") }
-  AdviceTable { count: numbering.count, width, bytes: filler.finish(label) }
+  bytes = filled_bytes(numbering, width, label_for(numbering, width), advise)
+  AdviceTable { count: numbering.count, width, bytes }
 }
 
 // Takes over the bytes of a table that was made for this numbering.

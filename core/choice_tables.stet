@@ -13,7 +13,7 @@ import ../failures { BadChoice, BadChoiceTable, BadHand, BadTrumps, DamagedSlot 
 import ./advice
 import ./choices { ChoiceKind }
 import ./decks { Cards }
-import ./filling { Filler }
+import ./filling { blank_bytes, filled_bytes }
 import ./math/swaps { moves, swap_between }
 import ./math/unmoving
 import ./numberings { Location }
@@ -40,10 +40,7 @@ pub fn ChoiceTable.new(kind: ChoiceKind) -> ChoiceTable {
     is_slot_value(0, result.bytes, number, kind.width)
   }
 
-  label = label_for(kind)
-  slots_size = packed_size(kind.numbering.count, kind.width)
-  var bytes = List.filled(slots_size + label.size, u8(0))
-  bytes[slots_size..].copy_from(label)
+  bytes = blank_bytes(kind.numbering.count, kind.width, label_for(kind))
   ChoiceTable { kind, bytes }
 }
 
@@ -55,11 +52,11 @@ pub inline fn ChoiceTable.filled_by<E>(
 ) -> ChoiceTable fails BadChoice | E {
   claim if succeeds { identical(result.kind, kind) }
 
-  label = label_for(kind)
-  var filler = Filler(packed_size(kind.numbering.count, kind.width) + label.size, kind.width)
-  kind.numbering.each_hand((_, hand) => filler.add(numbered_slot(kind, hand, choose(hand))))
-  if filler.count() != kind.numbering.count { panic("each number is visited once") }
-  ChoiceTable { kind, bytes: filler.finish(label) }
+  bytes = filled_bytes(kind.numbering.value, kind.width, label_for(kind), hand => {
+    numbered_slot(kind, hand, choose(hand))
+  })
+
+  ChoiceTable { kind, bytes }
 }
 
 // What a slot holds for a choice from its number's own hand, whose suits don't have to be swapped.
