@@ -6,7 +6,9 @@ import ./counts { max_count, too_many }
 import ./decks { Cards, Deck, is_span, max_cards, max_suits }
 import ./four_suits { FourSuits }
 import ./holdings { Holdings }
-import ./keys { Order, is_order_of, order_of, sorted_from_high, sorted_keys_tell_all, swap_in }
+import ./keys {
+  Keys, Order, is_order_of, key_in, order_of, sorted_from_high, sorted_keys_tell_all, swap_in,
+}
 import ./math/hands { is_hand, number_of }
 import ./math/moving
 import ./math/paths { Game }
@@ -20,7 +22,7 @@ import ./shapes { Shapes, max_shapes, shape_count }
 import ./tours { Tour }
 import ./trades { Trade, can_name, matching_hand }
 
-part proofs/numberings
+part matching_hands, proofs/numberings
 
 // A hand is a set of cards for each round. Two hands have the same number exactly when swapping
 // interchangeable suits turns one into the other.
@@ -105,33 +107,6 @@ pub inline fn Numbering.locate(self, hand: [Cards]) -> Location fails BadHand {
   Location { number: found.number, numbering: self, order: found.order }
 }
 
-// Locates the matching hand, which is this one after a trade.
-internal inline fn Numbering.locate_traded(self, hand: [Cards], trade: Trade) -> Location
-    fails BadHand {
-  from self
-
-  proved require trade.deck == @deck
-
-  spec matching = matching_hand(@deck, trade.trumps, hand)
-  claim fails == not @could_be_dealt(hand)
-  claim if succeeds { result.is_for(self, matching) }
-
-  proof matching_hand_could_be_dealt(self, trade.trumps, hand)
-
-  // A deal can have any number of rounds, so only a short hand can be copied without allocating.
-  // A longer one has its keys traded instead.
-  found = match hand.size {
-    1 => @find_traded_copy<1>(hand, trade)
-    2 => @find_traded_copy<2>(hand, trade)
-    3 => @find_traded_copy<3>(hand, trade)
-    4 => @find_traded_copy<4>(hand, trade)
-    else => @find_any_hand<with_number>(hand, trade)
-  }
-
-  proof order_tells_swap(self, matching, found.order)
-  Location { number: found.number, numbering: self, order: found.order }
-}
-
 // The same as `Numbering.as_dealt`, for the hand that was located.
 pub inline fn Location.as_dealt(self, cards: Cards) -> Cards {
   require cards & ~@numbering.all_cards == 0
@@ -203,57 +178,44 @@ simd fn Numbering.find_in_rounds<wanted, round_count>(self, hand: [Cards]) -> Fo
   Found { number, order: four_suits.order_of(sorted) }
 }
 
-inline fn Numbering.find_traded_copy<round_count>(self, hand: [Cards], trade: Trade) -> Found
-    fails BadHand {
-  proved require hand.size == round_count and trade.deck == @deck
-
-  spec matching = matching_hand(@deck, trade.trumps, hand)
-  claim fails == not @could_be_dealt(matching)
-  claim if succeeds { @is_found<with_number>(matching, result) }
-
-  var traded = [u64(0); round_count]
-  for round in 0..round_count { traded[round] = trade.apply(hand[round]) }
-  prove traded[..] == matching
-  @find_in_rounds<with_number, round_count>(traded)
-}
-
-// Given a trade, it finds the matching hand.
-simd fn Numbering.find_any_hand<wanted>(self, hand: [Cards], trade: Trade? = none) -> Found
-    fails BadHand {
-  proved require if trade is some(named) { named.deck == @deck }
-
+simd fn Numbering.find_any_hand<wanted>(self, hand: [Cards]) -> Found fails BadHand {
   claim fails == not @could_be_dealt(hand)
-  claim if succeeds { @is_found<wanted>(after_trade(hand, trade), result) }
+  claim if succeeds { @is_found<wanted>(hand, result) }
 
   @check_hand(hand)
   match @deck.suits.size {
-    1 => @find_in_suits<wanted, 1>(hand, trade)
-    2 => @find_in_suits<wanted, 2>(hand, trade)
-    3 => @find_in_suits<wanted, 3>(hand, trade)
-    4 => @find_in_suits<wanted, 4>(hand, trade)
-    5 => @find_in_suits<wanted, 5>(hand, trade)
-    6 => @find_in_suits<wanted, 6>(hand, trade)
-    7 => @find_in_suits<wanted, 7>(hand, trade)
-    else => @find_in_suits<wanted, max_suits>(hand, trade)
+    1 => @find_in_suits<wanted, 1>(hand)
+    2 => @find_in_suits<wanted, 2>(hand)
+    3 => @find_in_suits<wanted, 3>(hand)
+    4 => @find_in_suits<wanted, 4>(hand)
+    5 => @find_in_suits<wanted, 5>(hand)
+    6 => @find_in_suits<wanted, 6>(hand)
+    7 => @find_in_suits<wanted, 7>(hand)
+    else => @find_in_suits<wanted, max_suits>(hand)
   }
 }
 
-inline fn Numbering.find_in_suits<wanted, suit_count>(self, hand: [Cards], trade: Trade?) -> Found {
+inline fn Numbering.find_in_suits<wanted, suit_count>(self, hand: [Cards]) -> Found {
   proved require is_hand(@game(), hand) and suit_count == @deck.suits.size
-  proved require if trade is some(named) { named.deck == @deck }
 
-  spec matching = after_trade(hand, trade)
-  claim @is_found<wanted>(matching, result)
+  claim @is_found<wanted>(hand, result)
 
-  var keys = @ranking.keys<suit_count>(hand)
-  if trade is some(named) {
-    proof trades.trade_keeps_hands(@game(), named.trumps, hand)
-    keys = @ranking.traded_keys(keys, named, proof_only(hand))
-  }
+  @find_by_keys<wanted, suit_count>(@ranking.keys<suit_count>(hand), proof_only(hand))
+}
+
+inline fn Numbering.find_by_keys<wanted, suit_count>(
+  self,
+  keys: Keys,
+  hand: ProofOnly<[Cards]>,
+) -> Found {
+  proved require is_hand(@game(), hand) and suit_count == @deck.suits.size
+  proved require every suit in 0..suit_count { keys[suit] == key_in(@game(), hand, suit) }
+
+  claim @is_found<wanted>(hand, result)
 
   sorted = sorted_from_high<suit_count>(keys)
-  proof sorted_keys_tell_all(@game(), matching, keys[..suit_count], sorted[..suit_count])
-  spec expected = number_of(@game(), matching)
+  proof sorted_keys_tell_all(@game(), hand, keys[..suit_count], sorted[..suit_count])
+  spec expected = number_of(@game(), hand)
   number = if wanted == with_number {
     @offsets.number<suit_count>(sorted, proof_only(expected))
   } else {

@@ -33,10 +33,6 @@ spec fn Numbering.is_found<wanted>(self, hand: [Cards], found: Found) -> Bool {
     and (wanted == order_only or found.number == number_of(@game(), hand))
 }
 
-spec fn after_trade(hand: [Cards], trade: Trade?) -> [Cards] {
-  if trade is some(named) { matching_hand(named.deck, named.trumps, hand) } else { hand }
-}
-
 pub proof fn dealt_hands_are_hands(numbering: Numbering, hand: [Cards]) {
   claim numbering.could_be_dealt(hand) == is_hand(numbering.game(), hand)
   claim numbering.game().deck == numbering.deck and numbering.game().count() == numbering.count
