@@ -89,6 +89,91 @@ pub inline fn Numbering.number(self, hand: [Cards]) -> Size fails BadHand {
   @find<with_number>(hand).number
 }
 
+// Returns a hand that has this number. It's always the same one of the hands that share it.
+pub fn Numbering.hand(self, number: Size) -> List<Cards> {
+  require number < @count
+
+  claim result == @exact_hand(number)
+  claim never panics
+  claim terminates
+
+  var hand = List<Cards>.filled(@rounds.size, 0)
+  @write_hand(number, edit hand)
+  hand
+}
+
+// Like `hand`, but it fills the caller's list or array, which has an item for each round.
+pub inline fn Numbering.write_hand(self, number: Size, edit hand: [Cards]) {
+  require number < @count, hand.size == @rounds.size
+
+  claim hand == @exact_hand(number)
+  claim never panics
+  claim terminates
+  claim never allocates
+
+  // Where the caller's hand is an array, this match is decided as the program is built.
+  match hand.size {
+    1 => @write_rounds<1>(number, edit hand)
+    2 => @write_rounds<2>(number, edit hand)
+    3 => @write_rounds<3>(number, edit hand)
+    4 => @write_rounds<4>(number, edit hand)
+    else => @write_any_hand(number, edit hand)
+  }
+}
+
+// Visits each number in order, with the hand that `hand` gives for it. That's several times faster
+// than asking for each hand, since most differ from the one before in just one suit.
+pub inline fn Numbering.each_hand<E>(self, visit: fn(Size, [Cards]) fails E) fails E {
+  // Only a tour that has visited every number can be finished.
+  claim if succeeds { Tour.finish called }
+
+  var tour = Tour(proof_only(@game()))
+  if @segments is some(segments) {
+    segments.each_hand(@count, @rounds, edit tour, visit)
+  } else {
+    var hand = List<Cards>.filled(@rounds.size, 0)
+    for number in 0..@count {
+      @write_any_hand(number, edit hand)
+      tour.visit(hand, visit)
+    }
+  }
+
+  tour.finish()
+}
+
+// Advice that names cards or suits is worked out for the hand that `hand` returns, and a player's
+// hand may have its suits swapped. This takes cards in the former's suits, and returns the cards
+// that play their part for the player.
+pub inline fn Numbering.as_dealt(self, cards: Cards, hand: [Cards]) -> Cards fails BadHand {
+  require cards & ~@all_cards == 0
+
+  claim fails == not @could_be_dealt(hand)
+  claim if succeeds {
+    moves(@deck, @swap_for(hand), cards, result) and @deck.has_all(result)
+  }
+
+  claim never panics
+  claim terminates
+  claim never allocates
+
+  @ranking.as_dealt(cards, @find<order_only>(hand).order)
+}
+
+// Undoes `as_dealt`. It takes cards in the suits of a player's hand, and returns the cards that
+// play their part in the hand that `hand` returns. Advice that was worked out for a player's hand
+// needs this before it's stored.
+pub inline fn Numbering.as_numbered(self, cards: Cards, hand: [Cards]) -> Cards fails BadHand {
+  require cards & ~@all_cards == 0
+
+  claim fails == not @could_be_dealt(hand)
+  claim if succeeds { result == unmoved(@deck, @swap_for(hand), cards) }
+  claim never panics
+  claim terminates
+  claim never allocates
+
+  @ranking.as_numbered(cards, @find<order_only>(hand).order, @deck.suits.size)
+}
+
 // A player's hand, as far as a table of advice is concerned.
 pub type Location { pub readonly number: Size, numbering: read Numbering, order: Order }
   claim is_swap(@numbering.deck, swap_in(@numbering.game(), @order))
@@ -137,6 +222,17 @@ internal inline fn Location.as_numbered_unchecked(self, cards: Cards) -> Cards {
   @numbering.ranking.as_numbered(cards, @order, @numbering.deck.suits.size)
 }
 
+// Each round has the right number of the deck's cards, and no two rounds have a card in common.
+pub spec fn Numbering.could_be_dealt(self, hand: [Cards]) -> Bool {
+  hand.size == @rounds.size and every i in 0..hand.size {
+    hand[i].count_ones() == @rounds[i]
+      and @deck.has_all(hand[i])
+      and every j in 0..i { hand[i] & hand[j] == 0 }
+  }
+}
+
+// The rest of this file is private. First comes the way from a hand to its number.
+
 data Found { number: Size, order: Order }
 
 // What `find` is asked for. Without the number, it has about two thirds of the work.
@@ -152,7 +248,7 @@ inline fn Numbering.find<wanted>(self, hand: [Cards]) -> Found fails BadHand {
 
   claim if succeeds { swap_in(@game(), result.order) == @swap_for(hand) }
 
-  // Where the caller's hand is an array, this choice is made as the program is built.
+  // Where the caller's hand is an array, this match is decided as the program is built.
   found = match hand.size {
     1 => @find_in_rounds<wanted, 1>(hand)
     2 => @find_in_rounds<wanted, 2>(hand)
@@ -225,37 +321,26 @@ inline fn Numbering.find_by_keys<wanted, suit_count>(
   Found { number, order: order_of<suit_count>(sorted) }
 }
 
-// Returns a hand that has this number. It's always the same one of the hands that share it.
-pub fn Numbering.hand(self, number: Size) -> List<Cards> {
-  require number < @count
+inline fn Numbering.check_hand(self, hand: [Cards]) fails BadHand {
+  claim fails == not @could_be_dealt(hand)
 
-  claim result == @exact_hand(number)
-  claim never panics
-  claim terminates
+  if hand.size != @rounds.size { fail :wrong_round_count }
+  var earlier: Cards = 0
+  for round, cards in hand {
+    invariant every j in 0..round { hand[j] & ~earlier == 0 }
+    invariant every set: Cards {
+      if every j in 0..round { set & hand[j] == 0 } { set & earlier == 0 }
+    }
 
-  var hand = List<Cards>.filled(@rounds.size, 0)
-  @write_hand(number, edit hand)
-  hand
-}
-
-// Like `hand`, but it fills the caller's list or array, which has an item for each round.
-pub inline fn Numbering.write_hand(self, number: Size, edit hand: [Cards]) {
-  require number < @count, hand.size == @rounds.size
-
-  claim hand == @exact_hand(number)
-  claim never panics
-  claim terminates
-  claim never allocates
-
-  // Where the caller's hand is an array, this choice is made as the program is built.
-  match hand.size {
-    1 => @write_rounds<1>(number, edit hand)
-    2 => @write_rounds<2>(number, edit hand)
-    3 => @write_rounds<3>(number, edit hand)
-    4 => @write_rounds<4>(number, edit hand)
-    else => @write_any_hand(number, edit hand)
+    if cards.count_ones() != @rounds[round] { fail :wrong_size(round) }
+    proof outside_span(cards, @all_cards, @deck.start(@deck.suits.size))
+    if cards & ~@all_cards != 0 { fail :not_in_deck(round) }
+    if cards & earlier != 0 { fail :dealt_twice(round) }
+    earlier |= cards
   }
 }
+
+// The way back, from a number to its hand.
 
 simd fn Numbering.write_rounds<round_count>(self, number: Size, edit hand: [Cards]) {
   require hand.size == round_count
@@ -290,85 +375,4 @@ fn Numbering.write_hand_for<suit_count>(self, number: Size, edit hand: [Cards]) 
   claim hand == @exact_hand(number)
 
   @ranking.write_hand(@offsets.split<suit_count>(number), proof_only(number), edit hand)
-}
-
-// Visits each number in order, with the hand that `hand` gives for it. That's several times faster
-// than asking for each hand, since most differ from the one before in just one suit.
-pub inline fn Numbering.each_hand<E>(self, visit: fn(Size, [Cards]) fails E) fails E {
-  // Only a tour that has visited every number can be finished.
-  claim if succeeds { Tour.finish called }
-
-  var tour = Tour(proof_only(@game()))
-  if @segments is some(segments) {
-    segments.each_hand(@count, @rounds, edit tour, visit)
-  } else {
-    var hand = List<Cards>.filled(@rounds.size, 0)
-    for number in 0..@count {
-      @write_any_hand(number, edit hand)
-      tour.visit(hand, visit)
-    }
-  }
-
-  tour.finish()
-}
-
-// Advice that names cards or suits is worked out for the hand that `hand` returns, and a player's
-// hand may have its suits swapped. This takes cards in the former's suits, and returns the cards
-// that play their part for the player.
-pub inline fn Numbering.as_dealt(self, cards: Cards, hand: [Cards]) -> Cards fails BadHand {
-  require cards & ~@all_cards == 0
-
-  claim fails == not @could_be_dealt(hand)
-  claim if succeeds {
-    moves(@deck, @swap_for(hand), cards, result) and @deck.has_all(result)
-  }
-
-  claim never panics
-  claim terminates
-  claim never allocates
-
-  @ranking.as_dealt(cards, @find<order_only>(hand).order)
-}
-
-// Undoes `as_dealt`. It takes cards in the suits of a player's hand, and returns the cards that
-// play their part in the hand that `hand` returns. Advice that was worked out for a player's hand
-// needs this before it's stored.
-pub inline fn Numbering.as_numbered(self, cards: Cards, hand: [Cards]) -> Cards fails BadHand {
-  require cards & ~@all_cards == 0
-
-  claim fails == not @could_be_dealt(hand)
-  claim if succeeds { result == unmoved(@deck, @swap_for(hand), cards) }
-  claim never panics
-  claim terminates
-  claim never allocates
-
-  @ranking.as_numbered(cards, @find<order_only>(hand).order, @deck.suits.size)
-}
-
-inline fn Numbering.check_hand(self, hand: [Cards]) fails BadHand {
-  claim fails == not @could_be_dealt(hand)
-
-  if hand.size != @rounds.size { fail :wrong_round_count }
-  var earlier: Cards = 0
-  for round, cards in hand {
-    invariant every j in 0..round { hand[j] & ~earlier == 0 }
-    invariant every set: Cards {
-      if every j in 0..round { set & hand[j] == 0 } { set & earlier == 0 }
-    }
-
-    if cards.count_ones() != @rounds[round] { fail :wrong_size(round) }
-    proof outside_span(cards, @all_cards, @deck.start(@deck.suits.size))
-    if cards & ~@all_cards != 0 { fail :not_in_deck(round) }
-    if cards & earlier != 0 { fail :dealt_twice(round) }
-    earlier |= cards
-  }
-}
-
-// Each round has the right number of the deck's cards, and no two rounds have a card in common.
-pub spec fn Numbering.could_be_dealt(self, hand: [Cards]) -> Bool {
-  hand.size == @rounds.size and every i in 0..hand.size {
-    hand[i].count_ones() == @rounds[i]
-      and @deck.has_all(hand[i])
-      and every j in 0..i { hand[i] & hand[j] == 0 }
-  }
 }
