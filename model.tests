@@ -45,10 +45,10 @@ fn Model.sorted_holdings(self, hand: [Cards]) -> List<Holding> {
 pub fn Model.number(self, hand: [Cards]) -> Int {
   var number = 0, left = @shapes.whole()
   for at, holding in @sorted_holdings(hand) {
-    choices = @census.positions[at].choices[left]
-    choice = choices.first_where(c => c.shape == holding.shape) else panic("no such hand")
-    number += choice.offset
-    for t, ways in choice.ways { number += ways * choose_with_repeats(holding.index, t + 1) }
+    options = @census.positions[at].options[left]
+    option = options.first_where(listed => listed.shape == holding.shape) else panic("no such hand")
+    number += option.offset
+    for t, ways in option.ways { number += ways * choose_with_repeats(holding.index, t + 1) }
     left -= holding.shape
   }
 

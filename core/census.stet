@@ -22,7 +22,7 @@ import ./shapes { Shapes }
 part proofs/census
 
 // A shape that the suit at some position can have.
-pub data Choice {
+pub data ShapeOption {
   shape: Int,
   holdings: Count,
   // The ways to finish the hand with a lower shape here.
@@ -34,8 +34,8 @@ pub data Choice {
 // A position in the sorted list of keys.
 pub data Position {
   group: Int,
-  // For each shape that's left for this suit and the later ones, its choices, from low to high.
-  choices: List<List<Choice>>,
+  // For each shape that's left for this suit and the later ones, its options, from low to high.
+  options: List<List<ShapeOption>>,
 }
 
 pub data Census { game: ProofOnly<Game>, count: Count, positions: List<Position> }
@@ -56,8 +56,8 @@ pub fn Census.new(deck: Deck, shapes: Shapes) -> Census {
     proof positions_of_group(game, group)
     ranks = deck.suits[suits[0]].ranks()
     spec counted = Group { game, group, end: group_end(game, group) }
-    all_choices = count_group(proof_only(counted), shapes, suits.size, ranks, edit totals)
-    for choices in take all_choices { positions.push(Position { group, choices }) }
+    all_options = count_group(proof_only(counted), shapes, suits.size, ranks, edit totals)
+    for options in take all_options { positions.push(Position { group, options }) }
   }
 
   // This is done in place, since at the limits a copy would take tens of megabytes.
@@ -66,7 +66,7 @@ pub fn Census.new(deck: Deck, shapes: Shapes) -> Census {
   Census { game: proof_only(game), count: totals[shapes.whole()], positions }
 }
 
-// The census without the choices that no hand reaches.
+// The census without the options that no hand reaches.
 pub fn Census.reached(take self, shapes: Shapes) -> Census {
   proved require @is_whole() and shapes == @game.shapes and @count <= max_count
 
@@ -80,50 +80,50 @@ pub fn Census.reached(take self, shapes: Shapes) -> Census {
   highest[shapes.whole()] = shapes.whole()
   proof first_is_reached(game, highest)
   for at in 0..census.positions.size {
-    // No number's own choice is ever dropped.
+    // No number's own option is ever dropped.
     invariant are_highest(game, at, highest)
 
     ends_group = census.positions.get(at + 1)?.group != census.positions[at].group
-    proof rows_have_choices(game, at, census.positions[at].choices)
-    spec whole = census.positions[at].choices
-    keep_reached(edit census.positions[at].choices, highest)
-    proof choices_are_kept(game, at, whole, census.positions[at].choices, highest)
-    highest = highest_after(census.positions[at].choices, ends_group)
-    proof next_is_reached(game, at, census.positions[at].choices, ends_group, highest)
+    proof rows_have_options(game, at, census.positions[at].options)
+    spec whole = census.positions[at].options
+    keep_reached(edit census.positions[at].options, highest)
+    proof options_are_kept(game, at, whole, census.positions[at].options, highest)
+    highest = highest_after(census.positions[at].options, ends_group)
+    proof next_is_reached(game, at, census.positions[at].options, ends_group, highest)
   }
 
   census
 }
 
-fn keep_reached(edit choices: List<List<Choice>>, highest: [Int]) {
-  claim are_kept(old choices, choices, highest)
+fn keep_reached(edit options: List<List<ShapeOption>>, highest: [Int]) {
+  claim are_kept(old options, options, highest)
 
-  for left, edit row in choices { row.retain(choice => choice.shape <= highest[left]) }
+  for left, edit row in options { row.retain(option => option.shape <= highest[left]) }
 }
 
-fn highest_after(choices: [List<Choice>], ends_group: Bool) -> List<Int> {
-  claim result.size == choices.size
-  claim every left, row in choices { lead_to(row, left, ends_group, result) }
+fn highest_after(options: [List<ShapeOption>], ends_group: Bool) -> List<Int> {
+  claim result.size == options.size
+  claim every left, row in options { lead_to(row, left, ends_group, result) }
 
-  var highest = List.filled(choices.size, -1)
-  for left, row in choices {
-    for choice in row {
-      edit bound = highest[left - choice.shape]
-      bound = max(bound, if ends_group { choices.size - 1 } else { choice.shape })
+  var highest = List.filled(options.size, -1)
+  for left, row in options {
+    for option in row {
+      edit bound = highest[left - option.shape]
+      bound = max(bound, if ends_group { options.size - 1 } else { option.shape })
     }
   }
 
   highest
 }
 
-// Adds a group of suits to the totals. Returns the choices at each of its positions, last first.
+// Adds a group of suits to the totals. Returns the options at each of its positions, last first.
 fn count_group(
   counted: ProofOnly<Group>,
   shapes: Shapes,
   suit_count: Size,
   ranks: Int,
   edit totals: List<Count>,
-) -> List<List<List<Choice>>> {
+) -> List<List<List<ShapeOption>>> {
   spec game = counted.game
   spec end = counted.end
 
@@ -136,60 +136,60 @@ fn count_group(
   // ways[n][left] counts the ways to share `left` among n of these suits and the groups after them,
   // where these suits have only the shapes that the loop has passed.
   var ways = [totals] + List.filled(suit_count, List<Count>.filled(shapes.count, 0))
-  var choices = List.filled(suit_count, List.filled(shapes.count, List<Choice>()))
-  proof counted.starts(ways, choices)
+  var options = List.filled(suit_count, List.filled(shapes.count, List<ShapeOption>()))
+  proof counted.starts(ways, options)
   for shape in 0..shapes.count {
-    invariant choices.size == suit_count and counted.has_got_to(ways, choices, shape, suit_count)
+    invariant options.size == suit_count and counted.has_got_to(ways, options, shape, suit_count)
 
     holdings = shapes.holdings(shape, ranks)
     if holdings == 0 {
-      proof counted.skips(ways, choices, shape)
+      proof counted.skips(ways, options, shape)
       continue
     }
 
     // Going down, so that the rows for fewer suits don't have this shape yet.
     for n in reverse 0..suit_count {
-      proof counted.has_lower_ways(ways, choices, shape, n + 1)
-      add_choices(counted, shapes, shape, holdings, n + 1, edit ways, edit choices[n])
+      proof counted.has_lower_ways(ways, options, shape, n + 1)
+      add_options(counted, shapes, shape, holdings, n + 1, edit ways, edit options[n])
     }
   }
 
-  proof counted.finishes(ways, choices)
+  proof counted.finishes(ways, options)
   totals = copy ways[suit_count]
-  choices
+  options
 }
 
-// Gives the choice of a shape to the position that has n of its group's suits left.
-fn add_choices(
+// Gives the option of a shape to the position that has n of its group's suits left.
+fn add_options(
   counted: ProofOnly<Group>,
   shapes: Shapes,
   shape: Int,
   holdings: Count,
   n: Size,
   edit ways: List<List<Count>>,
-  edit choices: List<List<Choice>>,
+  edit options: List<List<ShapeOption>>,
 ) {
   spec game = counted.game
   spec at = counted.end - n
 
   proved require n < ways.size and counted.can_add(shapes, shape, ways[..n])
   proved require holdings == game.holdings(counted.group, shape)
-  proved require are_nodes(game, at, ways[n], choices, shape, 0)
+  proved require are_nodes(game, at, ways[n], options, shape, 0)
 
-  claim ways.size == old ways.size and are_nodes(game, at, ways[n], choices, shape + 1, 0)
+  claim ways.size == old ways.size and are_nodes(game, at, ways[n], options, shape + 1, 0)
   claim every other in 0..ways.size { other == n or ways[other] == (old ways)[other] }
 
-  proof skipping_nodes(game, at, ways[n], choices, shape, shape)
+  proof skipping_nodes(game, at, ways[n], options, shape, shape)
   for left in shape..shapes.count {
-    invariant are_nodes(game, at, ways[n], choices, shape, left)
+    invariant are_nodes(game, at, ways[n], options, shape, left)
 
     after = ways_after(counted, shapes, shape, left, ways[..n])
-    choice = Choice { shape, holdings, offset: ways[n][left], ways: after }
-    proof { adding_choice(game, at, left, choices[left], choice) }
+    option = ShapeOption { shape, holdings, offset: ways[n][left], ways: after }
+    proof { adding_option(game, at, left, options[left], option) }
 
-    if choice.size() > 0 {
-      ways[n][left] = plus(choice.offset, choice.size())
-      choices[left].push(choice)
+    if option.size() > 0 {
+      ways[n][left] = plus(option.offset, option.size())
+      options[left].push(option)
     }
   }
 }
@@ -235,7 +235,7 @@ fn ways_after(
 }
 
 // The ways to finish the hand with this shape here.
-pub fn Choice.size(self) -> Count {
+pub fn ShapeOption.size(self) -> Count {
   claim result == as_count(polynomial(@ways, @holdings, max_suits))
 
   var size: Count = 0
@@ -249,40 +249,40 @@ pub fn Choice.size(self) -> Count {
 }
 
 // Whether each holding has as many ways as the next, since no later suit can have the same shape.
-pub fn Choice.is_straight(self) -> Bool {
+pub fn ShapeOption.is_straight(self) -> Bool {
   claim if result { @holdings > 1 and @is_line() }
 
   if @holdings <= 1 or @ways[1..].any(ways => ways != 0) { return false }
-  proof choice_is_line(self)
+  proof option_is_line(self)
   true
 }
 
 // Gives the number of ways to finish the hand with a lower key here, for each holding in turn.
 pub type Starts {
-  pub readonly choice: ProofOnly<Choice>,
+  pub readonly option: ProofOnly<ShapeOption>,
   pub readonly index: Size,
   start: Count,
   // The first of these becomes the holding's own ways, and the rest are its differences.
   sizes: [Count; max_suits],
 }
-  claim @start == @choice.start(@index)
-  claim every t in 0..max_suits { @sizes[t] == difference(@choice.ways, t, @index) }
+  claim @start == @option.start(@index)
+  claim every t in 0..max_suits { @sizes[t] == difference(@option.ways, t, @index) }
 
-pub fn Choice.starts(self) -> Starts {
-  claim result.choice == self and result.index == 0
+pub fn ShapeOption.starts(self) -> Starts {
+  claim result.option == self and result.index == 0
 
-  Starts { choice: proof_only(self), index: 0, start: @offset, sizes: @ways }
+  Starts { option: proof_only(self), index: 0, start: @offset, sizes: @ways }
 }
 
 pub inline fn Starts.next(edit self) -> Count {
-  claim result == @choice.start(old @index)
-  claim @choice == old @choice and @index == old @index + 1
+  claim result == @option.start(old @index)
+  claim @option == old @option and @index == old @index + 1
 
   start = @start
-  proof polynomials.next_differences(@choice.ways, @index + 1)
+  proof polynomials.next_differences(@option.ways, @index + 1)
   for at in reverse 1..max_suits {
     invariant every t in 0..max_suits {
-      @sizes[t] == difference(@choice.ways, t, if t >= at - 1 { @index + 1 } else { @index })
+      @sizes[t] == difference(@option.ways, t, if t >= at - 1 { @index + 1 } else { @index })
     }
 
     @sizes[at - 1] += @sizes[at]

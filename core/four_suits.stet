@@ -3,7 +3,7 @@
 // The method is that of ranking.stet and offsets.stet. But a key takes only 32 bits, so all four
 // fit in one vector, and most of what those files work out for each hand is looked up.
 
-import ./census { Census, Choice, choice_for, has_choice, has_choices, is_in_place, is_rising }
+import ./census { Census, ShapeOption, option_for, has_option, has_options, is_in_place, is_rising }
 import ./counts { Count, max_count, too_many }
 import ./decks { Cards, Deck, is_span, max_cards, max_suits, short_ranks }
 import ./holdings { Holdings, Pair, cards_in_round, is_early, is_listed }
@@ -266,7 +266,7 @@ fn Shares.of(shapes: Shapes, census: Census) -> Shares? {
   var shares = Shares { game: census.game }, rows = List.filled(shapes.count, i32(0))
   for at, position in reverse census.positions[..3] {
     first_kind = position.group * shapes.count
-    rows = try shares.add_rows(proof_only(at), position.choices, first_kind, rows)
+    rows = try shares.add_rows(proof_only(at), position.options, first_kind, rows)
   }
 
   spec before = shares
@@ -279,12 +279,12 @@ fn Shares.of(shapes: Shapes, census: Census) -> Shares? {
 fn Shares.add_rows(
   edit self,
   at: ProofOnly<Int>,
-  all_choices: [List<Choice>],
+  all_options: [List<ShapeOption>],
   first_kind: Int,
   next_rows: [i32],
 ) -> List<i32>? {
   proved require @game.count() <= max_count and 0 <= at < 3 and @game.size() == 4
-  proved require has_choices(@game, at, all_choices)
+  proved require has_options(@game, at, all_options)
   proved require first_kind == @game.kind(@game.deck.group_at(at), 0)
   proved require next_rows.size == @game.shapes.count
     and @are_rows(next_rows, at + 1, next_rows.size)
@@ -294,17 +294,17 @@ fn Shares.add_rows(
     rows.size == next_rows.size and @are_rows(rows, at, rows.size)
   }
 
-  var rows = List.filled(all_choices.size, i32(0))
-  for left, choices in all_choices {
+  var rows = List.filled(all_options.size, i32(0))
+  for left, options in all_options {
     spec before = self
     spec earlier = rows
-    if not choices.is_empty() {
-      rows[left] = try @add_row(choices, first_kind, next_rows[..left + 1])
+    if not options.is_empty() {
+      rows[left] = try @add_row(options, first_kind, next_rows[..left + 1])
     }
 
     proof {
       still_are_rows(before, self, earlier, at, left)
-      adding_node(self, at, all_choices, left, earlier, rows, next_rows)
+      adding_node(self, at, all_options, left, earlier, rows, next_rows)
     }
   }
 
@@ -312,44 +312,44 @@ fn Shares.add_rows(
 }
 
 // `next` has the next position's rows, up to the one for the shape that's left here.
-fn Shares.add_row(edit self, choices: [Choice], first_kind: Int, next: [i32]) -> i32? {
-  proved require is_rising(choices)
+fn Shares.add_row(edit self, options: [ShapeOption], first_kind: Int, next: [i32]) -> i32? {
+  proved require is_rising(options)
 
   claim @game == old @game
   claim if result is some(row) {
-    @extends(old self) and @has_row(row, choices, first_kind, next)
+    @extends(old self) and @has_row(row, options, first_kind, next)
   }
 
-  shape_0 = @branches.size - choices[0].shape
-  for at, choice in choices {
+  shape_0 = @branches.size - options[0].shape
+  for at, option in options {
     invariant @branches.size
-      == shape_0 + if at == 0 { choices[0].shape } else { choices[at - 1].shape + 1 }
+      == shape_0 + if at == 0 { options[0].shape } else { options[at - 1].shape + 1 }
 
-    branch = try branch_for(choice, next[next.size - 1 - choice.shape], edit @starts)
-    @branches.grow_to(shape_0 + choice.shape, Branch {})
+    branch = try branch_for(option, next[next.size - 1 - option.shape], edit @starts)
+    @branches.grow_to(shape_0 + option.shape, Branch {})
     @branches.push(branch)
   }
 
   i32(shape_0 - first_kind)
 }
 
-fn branch_for(choice: Choice, next_row: i32, edit starts: List<Count>) -> Branch? {
+fn branch_for(option: ShapeOption, next_row: i32, edit starts: List<Count>) -> Branch? {
   claim starts_with(starts, old starts)
   claim if result is some(branch) {
-    branch.next_row == next_row and is_made_from(branch, starts, choice)
+    branch.next_row == next_row and is_made_from(branch, starts, option)
   }
 
   start = try u16.of(starts.size)
-  if choice.is_straight() {
-    starts.push(choice.offset)
-    branch = Branch { ways: try u32.of(choice.ways[0]), start, next_row }
+  if option.is_straight() {
+    starts.push(option.offset)
+    branch = Branch { ways: try u32.of(option.ways[0]), start, next_row }
     return branch
   }
 
-  if starts.size + choice.holdings > max_entries { return none }
-  var each = choice.starts()
-  for index in 0..choice.holdings {
-    invariant each.choice == choice and each.index == index
+  if starts.size + option.holdings > max_entries { return none }
+  var each = option.starts()
+  for index in 0..option.holdings {
+    invariant each.option == option and each.index == index
 
     starts.push(each.next())
   }

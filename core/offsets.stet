@@ -10,7 +10,7 @@
 //
 // Where three or more suits can have the same shape, which is rare, there are higher terms too.
 
-import ./census { Census, Choice, choice_for, has_choice, has_choices, is_in_place, is_rising }
+import ./census { Census, ShapeOption, option_for, has_option, has_options, is_in_place, is_rising }
 import ./counts { Count, as_count, max_count, multisets, too_many }
 import ./decks { max_suits }
 import ./keys {
@@ -57,7 +57,7 @@ const dead_end = Link { branch: u32.max_value(), next_row: 0 }
 // Where a node's tables are.
 data Entrance { row: i32 = 0, node: Node = Node {} }
 
-// A choice's ways, and the most suits that can take its shape.
+// An option's ways, and the most suits that can take its shape.
 data HigherWays {
   ways: [Count; max_suits] = [0; max_suits],
   most_suits: Int where 0 <= it <= max_suits = 0,
@@ -81,14 +81,14 @@ pub fn Offsets.new(census: Census, shapes: Shapes) -> Offsets {
   var offsets = Offsets { game: census.game }, nodes = List.filled(shapes.count, Entrance {})
 
   // A list that grew by doubling could take three times the room.
-  offsets.links.reserve(census.positions.sum(position => position.choices.sum(row_size)))
-  offsets.branches.reserve(census.positions.sum(position => position.choices.sum(row => row.size)))
+  offsets.links.reserve(census.positions.sum(position => position.options.sum(row_size)))
+  offsets.branches.reserve(census.positions.sum(position => position.options.sum(row => row.size)))
 
   // This works from the last position back, so that a branch's next node has been built.
   proof nothing_to_lead(offsets, nodes, census.positions.size, shapes.count)
   for at, position in reverse census.positions {
     first_kind = kind_for(shapes, position.group, 0)
-    nodes = offsets.add_nodes(proof_only(at), position.choices, first_kind, nodes)
+    nodes = offsets.add_nodes(proof_only(at), position.options, first_kind, nodes)
   }
 
   spec before = offsets
@@ -101,12 +101,12 @@ pub fn Offsets.new(census: Census, shapes: Shapes) -> Offsets {
 fn Offsets.add_nodes(
   edit self,
   at: ProofOnly<Int>,
-  rows: [List<Choice>],
+  rows: [List<ShapeOption>],
   first_kind: Kind,
   next_nodes: [Entrance],
 ) -> List<Entrance> {
   proved require @game.count() <= max_count and 0 <= at < @game.size() and @has_blank_ways()
-  proved require has_choices(@game, at, rows)
+  proved require has_options(@game, at, rows)
     and first_kind == @game.kind(@game.deck.group_at(at), 0)
   proved require next_nodes.size == @game.shapes.count
     and @are_nodes(next_nodes, at + 1, next_nodes.size)
@@ -115,11 +115,11 @@ fn Offsets.add_nodes(
   claim result.size == next_nodes.size and @are_nodes(result, at, result.size)
 
   var nodes = List.filled(rows.size, Entrance {})
-  for left, choices in rows {
+  for left, options in rows {
     spec before = self
     spec earlier = nodes
-    if not choices.is_empty() {
-      nodes[left] = @add_node(choices, first_kind, next_nodes[..left + 1])
+    if not options.is_empty() {
+      nodes[left] = @add_node(options, first_kind, next_nodes[..left + 1])
     }
 
     proof {
@@ -131,29 +131,34 @@ fn Offsets.add_nodes(
   nodes
 }
 
-fn row_size(choices: List<Choice>) -> Int {
-  if choices.is_empty() { 0 } else { choices[choices.size - 1].shape - choices[0].shape + 1 }
+fn row_size(options: List<ShapeOption>) -> Int {
+  if options.is_empty() { 0 } else { options[options.size - 1].shape - options[0].shape + 1 }
 }
 
 // `next` has the next position's nodes, up to the one for the shape that's left here.
-fn Offsets.add_node(edit self, choices: [Choice], first_kind: Kind, next: [Entrance]) -> Entrance {
-  proved require is_rising(choices) and @has_blank_ways()
+fn Offsets.add_node(
+  edit self,
+  options: [ShapeOption],
+  first_kind: Kind,
+  next: [Entrance],
+) -> Entrance {
+  proved require is_rising(options) and @has_blank_ways()
 
-  claim @extends(old self) and @has_node(result, choices, first_kind, next)
+  claim @extends(old self) and @has_node(result, options, first_kind, next)
 
-  (row, first_branch) = (@links.size - (first_kind + choices[0].shape), @branches.size)
-  for at, choice in choices {
+  (row, first_branch) = (@links.size - (first_kind + options[0].shape), @branches.size)
+  for at, option in options {
     invariant @extends(old self) and @branches.size == first_branch + at
     invariant @links.size
-      == row + first_kind + if at == 0 { choices[0].shape } else { choices[at - 1].shape + 1 }
+      == row + first_kind + if at == 0 { options[0].shape } else { options[at - 1].shape + 1 }
     invariant every i in 0..at {
-      @has_branch(row, first_branch + i, choices[i], first_kind, next)
+      @has_branch(row, first_branch + i, options[i], first_kind, next)
     }
 
-    (kind, entrance) = (first_kind + choice.shape, next[next.size - 1 - choice.shape])
+    (kind, entrance) = (first_kind + option.shape, next[next.size - 1 - option.shape])
     @links.grow_to(row + kind, dead_end)
     @links.push(Link { branch: u32(@branches.size), next_row: entrance.row })
-    branch = branch_for(choice, kind, entrance.node, edit @higher_ways)
+    branch = branch_for(option, kind, entrance.node, edit @higher_ways)
     @branches.push(branch)
   }
 
@@ -201,7 +206,7 @@ fn Offsets.add_guide(edit self, first: Size) -> Node {
 }
 
 fn branch_for(
-  choice: Choice,
+  option: ShapeOption,
   kind: Kind,
   next: Node,
   edit higher_ways: List<HigherWays>,
@@ -210,24 +215,24 @@ fn branch_for(
 
   claim starts_with(higher_ways, old higher_ways) and result.higher < higher_ways.size
   claim result.kind == kind and result.next == next
-  claim is_made_from(result, higher_ways[result.higher], choice)
+  claim is_made_from(result, higher_ways[result.higher], option)
 
-  (offset, size) = (2 * choice.offset, 2 * choice.size())
+  (offset, size) = (2 * option.offset, 2 * option.size())
   var branch = Branch {
     offset,
     linear: size,
     end: offset + size,
-    holdings: choice.holdings,
+    holdings: option.holdings,
     kind: u16(kind),
     next,
   }
 
   // With one holding, as for a suit with no cards, the index is 0 whatever the polynomial is.
-  if choice.holdings == 1 { return branch }
-  (branch.linear, branch.square) = (2 * choice.ways[0] + choice.ways[1], choice.ways[1])
-  if choice.ways.find_last_where(ways => ways > 0) is some(last) and last >= 2 {
+  if option.holdings == 1 { return branch }
+  (branch.linear, branch.square) = (2 * option.ways[0] + option.ways[1], option.ways[1])
+  if option.ways.find_last_where(ways => ways > 0) is some(last) and last >= 2 {
     branch.higher = u32(higher_ways.size)
-    higher_ways.push(HigherWays { ways: choice.ways, most_suits: last + 1 })
+    higher_ways.push(HigherWays { ways: option.ways, most_suits: last + 1 })
   }
 
   branch

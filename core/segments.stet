@@ -5,7 +5,7 @@
 // the holding is found by one division, which is done by multiplying. Where several suits can have
 // the same shape, no two holdings take the same number, and each is a segment by itself.
 
-import ./census { Census, Choice, choice_for, has_choice, has_choices, is_in_place, is_rising }
+import ./census { Census, ShapeOption, option_for, has_option, has_options, is_in_place, is_rising }
 import ./counts { Count, as_count, max_count }
 import ./decks { Cards, Deck, max_cards, max_suits, short_ranks }
 import ./holdings { Holdings, Lists, Pair, cards_in_rounds, is_late, max_entries }
@@ -97,7 +97,7 @@ pub fn Segments.of(
   last = census.positions[census.positions.size - 1]
   var tables = Segments {
     game: proof_only(game),
-    levels: if has_late_cards(shapes, last.choices) {
+    levels: if has_late_cards(shapes, last.options) {
       first_bits.size
     } else {
       first_bits.size - 1
@@ -113,7 +113,7 @@ pub fn Segments.of(
   })
 
   spec start = tables
-  proof last_nodes_lead(tables, listed, last.choices, nodes)
+  proof last_nodes_lead(tables, listed, last.options, nodes)
   for at, position in reverse census.positions[..tables.levels] {
     invariant tables.keeps(start)
       and nodes.size == shapes.count
@@ -121,7 +121,7 @@ pub fn Segments.of(
 
     own_lists = lists[kind_for(shapes, position.group, 0)..]
     level = Level { listed: proof_only(listed), at, lists: own_lists, first_bit: first_bits[at] }
-    nodes = try tables.add_nodes(level, position.choices, nodes)
+    nodes = try tables.add_nodes(level, position.options, nodes)
   }
 
   spec before = tables
@@ -130,10 +130,10 @@ pub fn Segments.of(
   tables
 }
 
-fn has_late_cards(shapes: Shapes, rows: [List<Choice>]) -> Bool {
+fn has_late_cards(shapes: Shapes, rows: [List<ShapeOption>]) -> Bool {
   claim result or has_no_late_cards(shapes, rows)
 
-  rows.any(row => row.any(choice => shapes.last_round(choice.shape) is some(round) and round >= 2))
+  rows.any(row => row.any(option => shapes.last_round(option.shape) is some(round) and round >= 2))
 }
 
 fn list_places(deck: Deck) -> [Place; max_cards] {
@@ -161,10 +161,10 @@ data Level { listed: ProofOnly<Holdings>, at: Int, lists: [Lists], first_bit: Fi
 fn Segments.add_nodes(
   edit self,
   level: Level,
-  rows: [List<Choice>],
+  rows: [List<ShapeOption>],
   next_nodes: [Node],
 ) -> List<Node>? {
-  proved require @can_add(level, next_nodes) and has_choices(@game, level.at, rows)
+  proved require @can_add(level, next_nodes) and has_options(@game, level.at, rows)
 
   claim @keeps(old self)
   claim if result is some(nodes) {
@@ -172,11 +172,11 @@ fn Segments.add_nodes(
   }
 
   var nodes = List.filled(rows.size, Node {})
-  for left, choices in rows {
+  for left, options in rows {
     spec before = self
     spec earlier = nodes
-    if not choices.is_empty() {
-      nodes[left] = try @add_node(level, left, choices, next_nodes)
+    if not options.is_empty() {
+      nodes[left] = try @add_node(level, left, options, next_nodes)
     }
 
     proof {
@@ -192,10 +192,10 @@ fn Segments.add_node(
   edit self,
   level: Level,
   left: Int,
-  choices: [Choice],
+  options: [ShapeOption],
   next_nodes: [Node],
 ) -> Node? {
-  spec site = Site { listed: level.listed, at: level.at, left, choices, next_nodes }
+  spec site = Site { listed: level.listed, at: level.at, left, options, next_nodes }
 
   proved require @can_add(level, next_nodes) and site.is_sound()
 
@@ -204,17 +204,17 @@ fn Segments.add_node(
 
   first = @segments.size
   proof site.starts(@segments[first..])
-  for done, choice in choices {
-    next = next_nodes[left - choice.shape]
+  for done, option in options {
+    next = next_nodes[left - option.shape]
     blank = Segment { start: 0, guide: next.guide, shift: next.shift, first_bit: level.first_bit }
     spec before = @segments
-    cut = try cut_for(choice, level.lists[choice.shape], blank)
-    if @segments.size + choice.holdings / cut.step > max_segments { return none }
+    cut = try cut_for(option, level.lists[option.shape], blank)
+    if @segments.size + option.holdings / cut.step > max_segments { return none }
     add_segments(cut, @pairs, edit @segments)
     proof site.cuts(done, cut, before[first..], @segments[first..])
   }
 
-  last = choices[choices.size - 1]
+  last = options[options.size - 1]
   node = @end_node(first, last.offset + last.size())
   proof still_are_nodes(old self, self, next_nodes, level.at + 1, next_nodes.size)
   prove every number in 0..@game.count() {
@@ -226,28 +226,28 @@ fn Segments.add_node(
   node
 }
 
-// How a choice is cut into segments. Each has `step` holdings, and starts as a copy of `blank`.
-data Cutting { choice: Choice, lists: Lists, blank: Segment, step: Int }
+// How an option is cut into segments. Each has `step` holdings, and starts as a copy of `blank`.
+data Cutting { option: ShapeOption, lists: Lists, blank: Segment, step: Int }
 
 // Returns none if a holding has too many numbers to divide by.
-fn cut_for(choice: Choice, lists: Lists, blank: Segment) -> Cutting? {
+fn cut_for(option: ShapeOption, lists: Lists, blank: Segment) -> Cutting? {
   proved require blank.ways == 0 and blank.reciprocal == 0
 
   claim if result is some(cut) {
     cut.is_even()
-      and cut.choice == choice
+      and cut.option == option
       and cut.lists == lists
       and next_of(cut.blank) == next_of(blank)
       and cut.blank.first_bit == blank.first_bit
   }
 
-  if not choice.is_straight() { return Cutting { choice, lists, blank, step: 1 } }
+  if not option.is_straight() { return Cutting { option, lists, blank, step: 1 } }
 
   // The product is exact as long as the dividend times the divisor is within 2^64.
-  (ways, step) = (choice.ways[0], lists.early_count)
+  (ways, step) = (option.ways[0], lists.early_count)
   if step < 1 or i128(ways * step) * ways > u64.max_value() { return none }
   straight = Segment { ..blank, ways: u32(ways), reciprocal: u64.max_value() / u64(ways) }
-  Cutting { choice, lists, blank: straight, step }
+  Cutting { option, lists, blank: straight, step }
 }
 
 fn add_segments(cut: Cutting, pairs: [Pair], edit segments: List<Segment>) {
@@ -256,18 +256,18 @@ fn add_segments(cut: Cutting, pairs: [Pair], edit segments: List<Segment>) {
   spec from = (old segments).size
   claim starts_with(segments, old segments) and cut.is_done(segments, from, pairs)
 
-  (choice, lists) = (cut.choice, cut.lists)
-  var starts = choice.starts()
-  for piece in 0..choice.holdings / cut.step {
+  (option, lists) = (cut.option, cut.lists)
+  var starts = option.starts()
+  for piece in 0..option.holdings / cut.step {
     invariant starts_with(segments, old segments) and segments.size == from + piece
     invariant every at in from..segments.size { cut.gives(at - from, segments[at], pairs) }
-    invariant starts.choice == choice and (cut.blank.ways != 0 or starts.index == piece)
+    invariant starts.option == option and (cut.blank.ways != 0 or starts.index == piece)
 
     // This is the index of the segment's first holding.
     index = piece * cut.step
-    prove 0 <= index <= choice.holdings
-    proof { unfold choice.is_line() }
-    start = if cut.blank.ways == 0 { starts.next() } else { choice.offset + index * choice.ways[0] }
+    prove 0 <= index <= option.holdings
+    proof { unfold option.is_line() }
+    start = if cut.blank.ways == 0 { starts.next() } else { option.offset + index * option.ways[0] }
     early = u16(lists.early_start + index % lists.early_count)
     late = pairs[lists.late_start + index / lists.early_count]
     segments.push(Segment { ..cut.blank, start, early, late })

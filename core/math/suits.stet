@@ -102,9 +102,9 @@ pub proof fn is_in_range(holding: Holding, round: Int) {
     shapes.ways_after_adding(table, low, round - 1, cards, holding.ranks)
     sets.count_of_union(taken, set, holding.ranks)
     sets.index_is_in_range(set, taken, holding.ranks)
-    (ways, choices) =
+    (ways, set_count) =
       (holding.ways_before(round - 1), binomial(place_of(holding.ranks, taken), cards))
-    prove holding.ways_before(round) == ways * choices
+    prove holding.ways_before(round) == ways * set_count
   }
 }
 
@@ -163,8 +163,8 @@ pub proof fn adding_card(holding: Holding, round: Int, rank: Int) {
   sets.index_is_in_range(set, taken, rank + 1)
   sets.counts_grow(taken, 0, rank + 1, holding.ranks)
   counts.binomial_grows(place_of(rank + 1, taken), place_of(holding.ranks, taken), cards)
-  choices = binomial(place_of(holding.ranks, taken), cards)
-  prove ways * set_index(set, taken, rank + 1) <= ways * (choices - 1)
+  set_count = binomial(place_of(holding.ranks, taken), cards)
+  prove ways * set_index(set, taken, rank + 1) <= ways * (set_count - 1)
 }
 
 // The card that was added last outweighs all the others together.

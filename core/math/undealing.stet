@@ -92,8 +92,9 @@ proof fn index_has_sets(table: Shapes, ranks: Int, shape: Int, index: Int, end: 
     shapes.digit_of_remainder(table, shape, end - 1)
     prove shape == low + cards * table.unit(end - 1)
     shapes.ways_after_adding(table, low, end - 1, cards, ranks)
-    (ways, choices) = (table.ways_to_hold(low, ranks), binomial(ranks - table.cards_in(low), cards))
-    prove 0 <= index / ways < choices and index == index % ways + ways * (index / ways)
+    (ways, set_count) =
+      (table.ways_to_hold(low, ranks), binomial(ranks - table.cards_in(low), cards))
+    prove 0 <= index / ways < set_count and index == index % ways + ways * (index / ways)
 
     earlier = Holding { ..held, sets: sets_for(table, ranks, low, index % ways, end - 1) }
     index_has_sets(table, ranks, low, index % ways, end - 1)

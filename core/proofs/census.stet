@@ -3,33 +3,35 @@ part of census
 // What a census holds, in terms of the exact counts in math/paths.stet.
 
 // The ways to finish the hand with a lower key here than this holding's.
-pub spec fn Choice.start(self, index: Int) -> Int { @offset + polynomial(@ways, index, max_suits) }
-
-pub spec fn Choice.end(self) -> Int { @start(@holdings) }
-
-pub proof fn starts_grow(choice: Choice, low: Int, high: Int) {
-  require low <= high
-
-  claim choice.offset <= choice.start(low) <= choice.start(high)
-
-  polynomials.grows(choice.ways, low, high, max_suits)
+pub spec fn ShapeOption.start(self, index: Int) -> Int {
+  @offset + polynomial(@ways, index, max_suits)
 }
 
-pub spec fn Choice.is_line(self) -> Bool {
+pub spec fn ShapeOption.end(self) -> Int { @start(@holdings) }
+
+pub proof fn starts_grow(option: ShapeOption, low: Int, high: Int) {
+  require low <= high
+
+  claim option.offset <= option.start(low) <= option.start(high)
+
+  polynomials.grows(option.ways, low, high, max_suits)
+}
+
+pub spec fn ShapeOption.is_line(self) -> Bool {
   opaque
 
   every index in 0..@holdings + 1 { @start(index) == @offset + index * @ways[0] }
 }
 
-proof fn choice_is_line(choice: Choice) {
-  require every t in 1..max_suits { choice.ways[t] == 0 }
+proof fn option_is_line(option: ShapeOption) {
+  require every t in 1..max_suits { option.ways[t] == 0 }
 
-  claim choice.is_line()
+  claim option.is_line()
 
-  prove every index in 0..choice.holdings + 1 {
-    choice.start(index) == choice.offset + index * choice.ways[0]
+  prove every index in 0..option.holdings + 1 {
+    option.start(index) == option.offset + index * option.ways[0]
   } by {
-    polynomials.first_terms(choice.ways, index)
+    polynomials.first_terms(option.ways, index)
   }
 }
 
@@ -37,48 +39,48 @@ spec fn exact_ways(game: Game, at: Int, left: Int, shape: Int) -> [Int] {
   game.ways_after(at, left, first_value(game.deck.group_at(at), shape))
 }
 
-spec fn is_counted(game: Game, at: Int, left: Int, choice: Choice) -> Bool {
+spec fn is_counted(game: Game, at: Int, left: Int, option: ShapeOption) -> Bool {
   opaque
 
-  0 <= choice.shape <= left < game.shapes.count
-    and choice.holdings == game.holdings(game.deck.group_at(at), choice.shape)
-    and choice.offset == as_count(game.start(at, left, choice.shape, 0))
+  0 <= option.shape <= left < game.shapes.count
+    and option.holdings == game.holdings(game.deck.group_at(at), option.shape)
+    and option.offset == as_count(game.start(at, left, option.shape, 0))
     and every t in 0..max_suits {
-      choice.ways[t] == as_count(item(exact_ways(game, at, left, choice.shape), t))
+      option.ways[t] == as_count(item(exact_ways(game, at, left, option.shape), t))
     }
 }
 
-proof fn starts_are_counted(game: Game, at: Int, left: Int, choice: Choice, index: Int) {
-  require 0 <= at < game.size(), is_counted(game, at, left, choice), 0 <= index <= choice.holdings
+proof fn starts_are_counted(game: Game, at: Int, left: Int, option: ShapeOption, index: Int) {
+  require 0 <= at < game.size(), is_counted(game, at, left, option), 0 <= index <= option.holdings
 
-  claim as_count(choice.start(index)) == as_count(game.start(at, left, choice.shape, index))
-  claim choice.offset == as_count(game.start(at, left, choice.shape, 0))
-  claim choice.holdings == game.holdings(game.deck.group_at(at), choice.shape)
-  claim 0 <= choice.shape <= left < game.shapes.count
+  claim as_count(option.start(index)) == as_count(game.start(at, left, option.shape, index))
+  claim option.offset == as_count(game.start(at, left, option.shape, 0))
+  claim option.holdings == game.holdings(game.deck.group_at(at), option.shape)
+  claim 0 <= option.shape <= left < game.shapes.count
 
-  paths.ways_are_polynomial(game, at, left, game.deck.group_at(at), choice.shape, index)
-  polynomials.sum_as_count(choice.ways, exact_ways(game, at, left, choice.shape), index, max_suits)
+  paths.ways_are_polynomial(game, at, left, game.deck.group_at(at), option.shape, index)
+  polynomials.sum_as_count(option.ways, exact_ways(game, at, left, option.shape), index, max_suits)
 }
 
-// Whether a node's choices are in order, and include each one below `end` that leads anywhere.
-spec fn is_row(game: Game, at: Int, left: Int, row: [Choice], end: Int) -> Bool {
+// Whether a node's options are in order, and include each one below `end` that leads anywhere.
+spec fn is_row(game: Game, at: Int, left: Int, row: [ShapeOption], end: Int) -> Bool {
   opaque
 
   is_rising(row)
-    and (every choice in row { choice.shape < end and is_counted(game, at, left, choice) })
+    and (every option in row { option.shape < end and is_counted(game, at, left, option) })
     and every shape in 0..end {
-      not game.is_open(at, left, shape) or any choice in row { choice.shape == shape }
+      not game.is_open(at, left, shape) or any option in row { option.shape == shape }
     }
 }
 
-pub spec fn is_rising(row: [Choice]) -> Bool {
+pub spec fn is_rising(row: [ShapeOption]) -> Bool {
   every j in 0..row.size {
     every i in 0..j { row[i].shape < row[j].shape }
   }
 }
 
 // A node, as far as the count has got.
-spec fn is_node(game: Game, at: Int, left: Int, ways: Int, row: [Choice], end: Int) -> Bool {
+spec fn is_node(game: Game, at: Int, left: Int, ways: Int, row: [ShapeOption], end: Int) -> Bool {
   opaque
 
   ways == as_count(game.start(at, left, end, 0)) and is_row(game, at, left, row, end)
@@ -92,7 +94,7 @@ proof fn empty_node(game: Game, at: Int, left: Int) {
   paths.ends_of_group(game, at, left, 0)
 }
 
-proof fn passing_shape(game: Game, at: Int, left: Int, ways: Int, row: [Choice], shape: Int) {
+proof fn passing_shape(game: Game, at: Int, left: Int, ways: Int, row: [ShapeOption], shape: Int) {
   require 0 <= at < game.size(), 0 <= shape < game.shapes.count
   require is_node(game, at, left, ways, row, shape), not game.is_open(at, left, shape)
 
@@ -101,34 +103,34 @@ proof fn passing_shape(game: Game, at: Int, left: Int, ways: Int, row: [Choice],
   paths.end_of_shape(game, at, left, shape)
 }
 
-proof fn adding_choice(game: Game, at: Int, left: Int, row: [Choice], choice: Choice) {
-  spec shape = choice.shape
+proof fn adding_option(game: Game, at: Int, left: Int, row: [ShapeOption], option: ShapeOption) {
+  spec shape = option.shape
 
   require 0 <= at < game.size(), 0 <= shape <= left < game.shapes.count
-  require is_node(game, at, left, choice.offset, row, shape)
-  require choice.holdings == game.holdings(game.deck.group_at(at), shape)
+  require is_node(game, at, left, option.offset, row, shape)
+  require option.holdings == game.holdings(game.deck.group_at(at), shape)
   require every t in 0..max_suits {
-    choice.ways[t] == as_count(item(exact_ways(game, at, left, shape), t))
+    option.ways[t] == as_count(item(exact_ways(game, at, left, shape), t))
   }
 
-  spec size = as_count(polynomial(choice.ways, choice.holdings, max_suits))
+  spec size = as_count(polynomial(option.ways, option.holdings, max_suits))
   claim if size == 0 {
-    is_node(game, at, left, choice.offset, row, shape + 1)
+    is_node(game, at, left, option.offset, row, shape + 1)
   } else {
-    is_node(game, at, left, as_count(choice.offset + size), row + [choice], shape + 1)
+    is_node(game, at, left, as_count(option.offset + size), row + [option], shape + 1)
   }
 
   paths.end_of_shape(game, at, left, shape)
-  paths.ways_are_polynomial(game, at, left, game.deck.group_at(at), shape, choice.holdings)
+  paths.ways_are_polynomial(game, at, left, game.deck.group_at(at), shape, option.holdings)
   polynomials.sum_as_count(
-    choice.ways,
+    option.ways,
     exact_ways(game, at, left, shape),
-    choice.holdings,
+    option.holdings,
     max_suits,
   )
   if size == 0 {} else {
     unfold is_row(game, at, left, row, shape)
-    unfold is_row(game, at, left, row + [choice], shape + 1)
+    unfold is_row(game, at, left, row + [option], shape + 1)
   }
 }
 
@@ -156,7 +158,7 @@ spec fn are_nodes(
   game: Game,
   at: Int,
   ways: [Count],
-  rows: [List<Choice>],
+  rows: [List<ShapeOption>],
   shape: Int,
   split: Int,
 ) -> Bool {
@@ -201,7 +203,13 @@ proof fn later_groups_are_lower(game: Game, group: Int, end: Int, shape: Int, to
   }
 }
 
-proof fn nodes_have_counts(game: Game, at: Int, ways: [Count], rows: [List<Choice>], shape: Int) {
+proof fn nodes_have_counts(
+  game: Game,
+  at: Int,
+  ways: [Count],
+  rows: [List<ShapeOption>],
+  shape: Int,
+) {
   require are_nodes(game, at, ways, rows, shape, 0), 0 <= at < game.size()
 
   claim are_counts(game, at, first_value(game.deck.group_at(at), shape), ways)
@@ -216,14 +224,14 @@ proof fn nodes_have_counts(game: Game, at: Int, ways: [Count], rows: [List<Choic
   }
 }
 
-spec fn are_rows(game: Game, at: Int, rows: [List<Choice>]) -> Bool {
+spec fn are_rows(game: Game, at: Int, rows: [List<ShapeOption>]) -> Bool {
   opaque
 
   rows.size == game.shapes.count
     and every left, row in rows { is_row(game, at, left, row, game.shapes.count) }
 }
 
-proof fn no_nodes_yet(game: Game, at: Int, ways: [Count], rows: [List<Choice>]) {
+proof fn no_nodes_yet(game: Game, at: Int, ways: [Count], rows: [List<ShapeOption>]) {
   require 0 <= at < game.size(), ways.size == game.shapes.count, rows.size == ways.size
   require every left in 0..ways.size { ways[left] == 0 and rows[left].size == 0 }
 
@@ -234,12 +242,12 @@ proof fn no_nodes_yet(game: Game, at: Int, ways: [Count], rows: [List<Choice>]) 
   }
 }
 
-// A shape is no choice where less than it is left, or if no suit can hold it.
+// A shape is no option where less than it is left, or if no suit can hold it.
 proof fn skipping_nodes(
   game: Game,
   at: Int,
   ways: [Count],
-  rows: [List<Choice>],
+  rows: [List<ShapeOption>],
   shape: Int,
   split: Int,
 ) {
@@ -260,11 +268,11 @@ proof fn skipping_nodes(
 spec fn Group.has_got_to(
   self,
   ways: [List<Count>],
-  choices: [List<List<Choice>>],
+  options: [List<List<ShapeOption>>],
   shape: Int,
   waiting: Int,
 ) -> Bool {
-  ways.size == choices.size + 1 and are_totals(@game, @end, ways[0]) and every n, rows in choices {
+  ways.size == options.size + 1 and are_totals(@game, @end, ways[0]) and every n, rows in options {
     are_nodes(
       @game,
       @end - 1 - n,
@@ -276,24 +284,24 @@ spec fn Group.has_got_to(
   }
 }
 
-proof fn Group.starts(self, ways: [List<Count>], choices: [List<List<Choice>>]) {
-  require @has(choices.size), ways.size == choices.size + 1, are_totals(@game, @end, ways[0])
-  require every n, rows in choices {
+proof fn Group.starts(self, ways: [List<Count>], options: [List<List<ShapeOption>>]) {
+  require @has(options.size), ways.size == options.size + 1, are_totals(@game, @end, ways[0])
+  require every n, rows in options {
     ways[n + 1].size == @game.shapes.count
       and rows.size == @game.shapes.count
       and every left in 0..rows.size { ways[n + 1][left] == 0 and rows[left].size == 0 }
   }
 
-  claim every n, rows in choices { are_nodes(@game, @end - 1 - n, ways[n + 1], rows, 0, 0) } by {
+  claim every n, rows in options { are_nodes(@game, @end - 1 - n, ways[n + 1], rows, 0, 0) } by {
     no_nodes_yet(@game, @end - 1 - n, ways[n + 1], rows)
   }
 }
 
-proof fn Group.skips(self, ways: [List<Count>], choices: [List<List<Choice>>], shape: Int) {
-  require @has(choices.size), @has_got_to(ways, choices, shape, choices.size)
+proof fn Group.skips(self, ways: [List<Count>], options: [List<List<ShapeOption>>], shape: Int) {
+  require @has(options.size), @has_got_to(ways, options, shape, options.size)
   require 0 <= shape < @game.shapes.count, @game.holdings(@group, shape) == 0
 
-  claim every n, rows in choices {
+  claim every n, rows in options {
     are_nodes(@game, @end - 1 - n, ways[n + 1], rows, shape + 1, 0)
   } by {
     skipping_nodes(@game, @end - 1 - n, ways[n + 1], rows, shape, @game.shapes.count)
@@ -303,12 +311,12 @@ proof fn Group.skips(self, ways: [List<Count>], choices: [List<List<Choice>>], s
 proof fn Group.has_lower_ways(
   self,
   ways: [List<Count>],
-  choices: [List<List<Choice>>],
+  options: [List<List<ShapeOption>>],
   shape: Int,
   waiting: Int,
 ) {
-  require @has(choices.size), @has_got_to(ways, choices, shape, waiting)
-  require shape >= 0, waiting <= choices.size
+  require @has(options.size), @has_got_to(ways, options, shape, waiting)
+  require shape >= 0, waiting <= options.size
 
   claim every n in 0..waiting {
     are_counts(@game, @end - n, first_value(@group, shape), ways[n])
@@ -317,10 +325,10 @@ proof fn Group.has_lower_ways(
   }
 }
 
-proof fn Group.finishes(self, ways: [List<Count>], choices: [List<List<Choice>>]) {
-  require @has(choices.size), @has_got_to(ways, choices, @game.shapes.count, choices.size)
+proof fn Group.finishes(self, ways: [List<Count>], options: [List<List<ShapeOption>>]) {
+  require @has(options.size), @has_got_to(ways, options, @game.shapes.count, options.size)
 
-  claim every n, rows in choices {
+  claim every n, rows in options {
     are_rows(@game, @end - 1 - n, rows) and are_totals(@game, @end - 1 - n, ways[n + 1])
   } by {
     nodes_have_counts(@game, @end - 1 - n, ways[n + 1], rows, @game.shapes.count)
@@ -369,7 +377,7 @@ proof fn positions_of_group(game: Game, group: Int) {
 spec fn are_last(game: Game, positions: [Position]) -> Bool {
   every n, position in positions {
     position.group == game.deck.group_at(game.size() - 1 - n)
-      and are_rows(game, game.size() - 1 - n, position.choices)
+      and are_rows(game, game.size() - 1 - n, position.options)
   }
 }
 
@@ -381,67 +389,67 @@ pub spec fn Census.has_groups(self) -> Bool {
 pub spec fn Census.is_whole(self) -> Bool {
   @count == as_count(@game.count())
     and @has_groups()
-    and every at, position in @positions { are_rows(@game, at, position.choices) }
+    and every at, position in @positions { are_rows(@game, at, position.options) }
 }
 
-// What the tables need of a census, which is that it has the right choices for each number.
+// What the tables need of a census, which is that it has the right options for each number.
 
 pub spec fn Census.is_right(self) -> Bool {
   @game.count() <= max_count
     and @has_groups()
-    and every at, position in @positions { has_choices(@game, at, position.choices) }
+    and every at, position in @positions { has_options(@game, at, position.options) }
 }
 
-pub spec fn has_choices(game: Game, at: Int, rows: [List<Choice>]) -> Bool {
+pub spec fn has_options(game: Game, at: Int, rows: [List<ShapeOption>]) -> Bool {
   opaque
 
   rows.size == game.shapes.count
     and (every row in rows { is_rising(row) })
     and every number in 0..game.count() {
       left = left_for(game, number, at)
-      0 <= left < rows.size and has_choice(game, number, at, rows[left])
+      0 <= left < rows.size and has_option(game, number, at, rows[left])
     }
 }
 
-pub spec fn has_choice(game: Game, number: Int, at: Int, row: [Choice]) -> Bool {
+pub spec fn has_option(game: Game, number: Int, at: Int, row: [ShapeOption]) -> Bool {
   opaque
 
-  (any choice in row { choice.shape == shape_for(game, number, at) })
-    and every choice in row { is_in_place(game, number, at, choice) }
+  (any option in row { option.shape == shape_for(game, number, at) })
+    and every option in row { is_in_place(game, number, at, option) }
 }
 
-// A number falls within its own choice, at its own index, and within no other.
-pub spec fn is_in_place(game: Game, number: Int, at: Int, choice: Choice) -> Bool {
+// A number falls within its own option, at its own index, and within no other.
+pub spec fn is_in_place(game: Game, number: Int, at: Int, option: ShapeOption) -> Bool {
   opaque
 
   (shape, index) = (shape_for(game, number, at), index_for(game, number, at))
   (rest, later) = (rest_for(game, number, at), rest_for(game, number, at + 1))
-  if choice.shape < shape {
-    return choice.end() <= if at == game.size() - 1 { 0 } else { rest }
+  if option.shape < shape {
+    return option.end() <= if at == game.size() - 1 { 0 } else { rest }
   }
 
-  if choice.shape > shape { return rest < choice.offset }
-  choice.holdings == game.holdings(game.deck.group_at(at), shape)
-    and 0 <= index < choice.holdings
+  if option.shape > shape { return rest < option.offset }
+  option.holdings == game.holdings(game.deck.group_at(at), shape)
+    and 0 <= index < option.holdings
     and later >= 0
-    and rest == choice.start(index) + later
-    and rest < choice.start(index + 1) <= choice.end() <= max_count
-    and every t in game.size() - at..max_suits { t < 0 or choice.ways[t] == 0 }
+    and rest == option.start(index) + later
+    and rest < option.start(index + 1) <= option.end() <= max_count
+    and every t in game.size() - at..max_suits { t < 0 or option.ways[t] == 0 }
 }
 
-proof fn choice_is_in_place(game: Game, number: Int, at: Int, choice: Choice) {
+proof fn option_is_in_place(game: Game, number: Int, at: Int, option: ShapeOption) {
   spec left = left_for(game, number, at)
 
-  require is_number(game, number), 0 <= at < game.size(), is_counted(game, at, left, choice)
+  require is_number(game, number), 0 <= at < game.size(), is_counted(game, at, left, option)
 
-  claim is_in_place(game, number, at, choice)
+  claim is_in_place(game, number, at, option)
 
   (shape, index) = (shape_for(game, number, at), index_for(game, number, at))
   first = first_value(game.deck.group_at(at), shape)
   numbers.step_of_number(game, number, at)
   numbers.share_of_number(game, number, at)
-  starts_are_counted(game, at, left, choice, choice.holdings)
-  own = first_value(game.deck.group_at(at), choice.shape)
+  starts_are_counted(game, at, left, option, option.holdings)
+  own = first_value(game.deck.group_at(at), option.shape)
   paths.ways_grow(
     game,
     at,
@@ -449,31 +457,31 @@ proof fn choice_is_in_place(game: Game, number: Int, at: Int, choice: Choice) {
     first + index + 1,
     first + game.holdings(game.deck.group_at(at), shape),
   )
-  if choice.shape < shape {
-    paths.ways_grow(game, at, left, own + choice.holdings, first + index)
-    if at == game.size() - 1 { paths.last_suit(game, left, choice.shape, choice.holdings) }
-  } else if choice.shape > shape {
+  if option.shape < shape {
+    paths.ways_grow(game, at, left, own + option.holdings, first + index)
+    if at == game.size() - 1 { paths.last_suit(game, left, option.shape, option.holdings) }
+  } else if option.shape > shape {
     paths.ways_grow(game, at, left, first + index + 1, own)
   } else {
-    starts_are_counted(game, at, left, choice, index)
-    starts_are_counted(game, at, left, choice, index + 1)
-    unfold is_counted(game, at, left, choice)
+    starts_are_counted(game, at, left, option, index)
+    starts_are_counted(game, at, left, option, index + 1)
+    unfold is_counted(game, at, left, option)
   }
 }
 
-proof fn rows_have_choices(game: Game, at: Int, rows: [List<Choice>]) {
+proof fn rows_have_options(game: Game, at: Int, rows: [List<ShapeOption>]) {
   require game.count() <= max_count, 0 <= at < game.size(), are_rows(game, at, rows)
 
-  claim has_choices(game, at, rows)
+  claim has_options(game, at, rows)
 
   prove every number in 0..game.count() {
     left = left_for(game, number, at)
-    0 <= left < rows.size and has_choice(game, number, at, rows[left])
+    0 <= left < rows.size and has_option(game, number, at, rows[left])
   } by {
     left = left_for(game, number, at)
     numbers.share_of_number(game, number, at)
-    prove every choice in rows[left] { is_in_place(game, number, at, choice) } by {
-      choice_is_in_place(game, number, at, choice)
+    prove every option in rows[left] { is_in_place(game, number, at, option) } by {
+      option_is_in_place(game, number, at, option)
     }
   }
 }
@@ -498,58 +506,58 @@ proof fn first_is_reached(game: Game, highest: [Int]) {
   }
 }
 
-spec fn are_kept(whole: [List<Choice>], kept: [List<Choice>], highest: [Int]) -> Bool {
+spec fn are_kept(whole: [List<ShapeOption>], kept: [List<ShapeOption>], highest: [Int]) -> Bool {
   kept.size == whole.size and every left, row in kept {
-    row == whole[left].filter(choice => choice.shape <= item(highest, left))
+    row == whole[left].filter(option => option.shape <= item(highest, left))
   }
 }
 
-proof fn choices_are_kept(
+proof fn options_are_kept(
   game: Game,
   at: Int,
-  whole: [List<Choice>],
-  kept: [List<Choice>],
+  whole: [List<ShapeOption>],
+  kept: [List<ShapeOption>],
   highest: [Int],
 ) {
-  require at < game.size(), has_choices(game, at, whole)
+  require at < game.size(), has_options(game, at, whole)
   require are_highest(game, at, highest), are_kept(whole, kept, highest)
 
-  claim has_choices(game, at, kept)
+  claim has_options(game, at, kept)
 }
 
-// Where a number's choice is in its row.
-pub spec fn choice_for(game: Game, number: Int, at: Int, row: [Choice]) -> Int {
-  row.find_where(choice => choice.shape == shape_for(game, number, at)) else -1
+// Where a number's option is in its row.
+pub spec fn option_for(game: Game, number: Int, at: Int, row: [ShapeOption]) -> Int {
+  row.find_where(option => option.shape == shape_for(game, number, at)) else -1
 }
 
-pub proof fn finding_choice(game: Game, number: Int, at: Int, rows: [List<Choice>]) {
-  require 0 <= number < game.count(), has_choices(game, at, rows)
+pub proof fn finding_option(game: Game, number: Int, at: Int, rows: [List<ShapeOption>]) {
+  require 0 <= number < game.count(), has_options(game, at, rows)
 
   spec left = left_for(game, number, at)
   claim 0 <= left < rows.size == game.shapes.count
-  claim has_choice(game, number, at, rows[left]) and rows[left].size > 0
+  claim has_option(game, number, at, rows[left]) and rows[left].size > 0
 }
 
-pub proof fn rows_rise(game: Game, at: Int, rows: [List<Choice>]) {
-  require has_choices(game, at, rows)
+pub proof fn rows_rise(game: Game, at: Int, rows: [List<ShapeOption>]) {
+  require has_options(game, at, rows)
 
   claim rows.size == game.shapes.count and every row in rows { is_rising(row) }
 }
 
-spec fn lead_to(row: [Choice], left: Int, ends_group: Bool, highest: [Int]) -> Bool {
-  every choice in row {
-    item(highest, left - choice.shape) >= if ends_group { highest.size - 1 } else { choice.shape }
+spec fn lead_to(row: [ShapeOption], left: Int, ends_group: Bool, highest: [Int]) -> Bool {
+  every option in row {
+    item(highest, left - option.shape) >= if ends_group { highest.size - 1 } else { option.shape }
   }
 }
 
 proof fn next_is_reached(
   game: Game,
   at: Int,
-  rows: [List<Choice>],
+  rows: [List<ShapeOption>],
   ends_group: Bool,
   highest: [Int],
 ) {
-  require game.count() <= max_count, 0 <= at < game.size(), has_choices(game, at, rows)
+  require game.count() <= max_count, 0 <= at < game.size(), has_options(game, at, rows)
   require ends_group
     or at + 1 == game.size()
     or game.deck.group_at(at + 1) == game.deck.group_at(at)
@@ -562,7 +570,7 @@ proof fn next_is_reached(
     prove every number in 0..game.count() {
       shape_for(game, number, at + 1) <= item(highest, left_for(game, number, at + 1))
     } by {
-      finding_choice(game, number, at, rows)
+      finding_option(game, number, at, rows)
       numbers.step_of_number(game, number, at)
       numbers.step_of_number(game, number, at + 1)
     }

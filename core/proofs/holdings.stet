@@ -283,10 +283,10 @@ pub proof fn round_of_holding(held: Holding, round: Int, end: Int) {
 
   spec (set, taken) = (held.set(round), held.taken(round))
   spec (size, index) = (count_below(set, held.ranks), set_index(set, taken, held.ranks))
-  spec choices = binomial(place_of(held.ranks, taken), size)
+  spec set_count = binomial(place_of(held.ranks, taken), size)
   claim cards_in_round(held.shapes, held.shape_before(end), round) == size
-  claim is_set(set, taken, held.ranks, size, index) and index < choices
-  claim held.ways_before(round + 1) == held.ways_before(round) * choices
+  claim is_set(set, taken, held.ranks, size, index) and index < set_count
+  claim held.ways_before(round + 1) == held.ways_before(round) * set_count
   claim count_below(held.taken(round + 1), held.ranks) == count_below(taken, held.ranks) + size
   claim held.ways_before(0) == 1 and count_below(0, held.ranks) == 0
 

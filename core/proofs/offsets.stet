@@ -152,38 +152,38 @@ proof fn terms_are_small(higher: HigherWays, index: Int, size: Int) {
   if size < higher.most_suits { terms_are_small(higher, index, size + 1) }
 }
 
-// Whether a branch has a choice's polynomial.
-spec fn is_made_from(branch: Branch, higher: HigherWays, choice: Choice) -> Bool {
+// Whether a branch has an option's polynomial.
+spec fn is_made_from(branch: Branch, higher: HigherWays, option: ShapeOption) -> Bool {
   opaque
 
-  size = as_count(polynomial(choice.ways, choice.holdings, max_suits))
-  branch.offset == 2 * choice.offset
+  size = as_count(polynomial(option.ways, option.holdings, max_suits))
+  branch.offset == 2 * option.offset
     and branch.end == branch.offset + 2 * size
-    and branch.holdings == choice.holdings
-    and if choice.holdings == 1 {
+    and branch.holdings == option.holdings
+    and if option.holdings == 1 {
       branch.linear == 2 * size and branch.square == 0 and higher.most_suits == 0
     } else {
-      branch.linear == 2 * choice.ways[0] + choice.ways[1]
-        and branch.square == choice.ways[1]
-        and (every t in max(2, higher.most_suits)..max_suits { choice.ways[t] == 0 })
+      branch.linear == 2 * option.ways[0] + option.ways[1]
+        and branch.square == option.ways[1]
+        and (every t in max(2, higher.most_suits)..max_suits { option.ways[t] == 0 })
         and (higher.most_suits == 0
           or (branch.higher != 0
-            and higher.ways == choice.ways
+            and higher.ways == option.ways
             and higher.most_suits >= 3
-            and choice.ways[higher.most_suits - 1] > 0))
+            and option.ways[higher.most_suits - 1] > 0))
     }
 }
 
-proof fn rise_is_polynomial(branch: Branch, higher: HigherWays, choice: Choice, index: Int) {
-  require is_made_from(branch, higher, choice),
-    choice.end() <= max_count,
-    0 <= index <= choice.holdings
+proof fn rise_is_polynomial(branch: Branch, higher: HigherWays, option: ShapeOption, index: Int) {
+  require is_made_from(branch, higher, option),
+    option.end() <= max_count,
+    0 <= index <= option.holdings
 
-  claim branch.offset + branch.rise(higher, index) == 2 * choice.start(index)
+  claim branch.offset + branch.rise(higher, index) == 2 * option.start(index)
 
-  if choice.holdings != 1 {
-    polynomials.first_terms(choice.ways, index)
-    polynomials.zero_terms(choice.ways, index, max(2, higher.most_suits), max_suits)
+  if option.holdings != 1 {
+    polynomials.first_terms(option.ways, index)
+    polynomials.zero_terms(option.ways, index, max(2, higher.most_suits), max_suits)
     if higher.most_suits > 0 { higher_sum_is_rest(higher, index, higher.most_suits) }
   }
 }
@@ -194,22 +194,22 @@ proof fn branch_is_in_place(
   at: Int,
   branch: Branch,
   higher: HigherWays,
-  choice: Choice,
+  option: ShapeOption,
 ) {
-  require is_made_from(branch, higher, choice), is_in_place(game, number, at, choice)
-  require branch.kind == game.kind(game.deck.group_at(at), choice.shape), is_number(game, number)
+  require is_made_from(branch, higher, option), is_in_place(game, number, at, option)
+  require branch.kind == game.kind(game.deck.group_at(at), option.shape), is_number(game, number)
   require 0 <= at < game.size()
 
   spec (shape, rest) = (shape_for(game, number, at), 2 * rest_for(game, number, at))
-  claim rest >= 0 and (branch.end <= rest) == (choice.shape < shape)
-  claim if choice.shape < shape and at == game.size() - 1 { branch.end == 0 }
-  claim if choice.shape == shape { is_branch_for(game, number, at, branch, higher) }
+  claim rest >= 0 and (branch.end <= rest) == (option.shape < shape)
+  claim if option.shape < shape and at == game.size() - 1 { branch.end == 0 }
+  claim if option.shape == shape { is_branch_for(game, number, at, branch, higher) }
 
-  unfold is_in_place(game, number, at, choice)
+  unfold is_in_place(game, number, at, option)
   numbers.share_of_number(game, number, at)
-  if choice.shape == shape {
-    rise_is_polynomial(branch, higher, choice, index_for(game, number, at))
-    rise_is_polynomial(branch, higher, choice, index_for(game, number, at) + 1)
+  if option.shape == shape {
+    rise_is_polynomial(branch, higher, option, index_for(game, number, at))
+    rise_is_polynomial(branch, higher, option, index_for(game, number, at) + 1)
     numbers.step_of_number(game, number, at)
   }
 }
@@ -270,35 +270,35 @@ proof fn nothing_to_lead(offsets: Offsets, nodes: [Entrance], at: Int, end: Int)
   claim offsets.are_nodes(nodes, at, end)
 }
 
-// Whether a row links each choice to its branch, and on to the node that's next.
+// Whether a row links each option to its branch, and on to the node that's next.
 spec fn Offsets.has_branches(
   self,
   row: Int,
   first: Int,
-  choices: [Choice],
+  options: [ShapeOption],
   first_kind: Int,
   next: [Entrance],
 ) -> Bool {
-  every i, choice in choices { @has_branch(row, first + i, choice, first_kind, next) }
+  every i, option in options { @has_branch(row, first + i, option, first_kind, next) }
 }
 
 spec fn Offsets.has_branch(
   self,
   row: Int,
   at: Int,
-  choice: Choice,
+  option: ShapeOption,
   first_kind: Int,
   next: [Entrance],
 ) -> Bool {
-  entrance = next.get(next.size - 1 - choice.shape) else return false
-  link = @links.get(row + first_kind + choice.shape) else return false
+  entrance = next.get(next.size - 1 - option.shape) else return false
+  link = @links.get(row + first_kind + option.shape) else return false
   branch = @branches.get(at) else return false
   higher = @higher_ways.get(branch.higher) else return false
   link.branch == at
     and link.next_row == entrance.row
     and branch.next == entrance.node
-    and branch.kind == first_kind + choice.shape
-    and is_made_from(branch, higher, choice)
+    and branch.kind == first_kind + option.shape
+    and is_made_from(branch, higher, option)
 }
 
 // Whether an entry of a guide is the first branch, from `first` on, that ends after this number.
@@ -319,20 +319,20 @@ spec fn Offsets.has_guide(self, node: Node, first: Int) -> Bool {
 spec fn Offsets.has_node(
   self,
   entrance: Entrance,
-  choices: [Choice],
+  options: [ShapeOption],
   first_kind: Int,
   next: [Entrance],
 ) -> Bool {
   opaque
 
-  first = @branches.size - choices.size
-  @has_branches(entrance.row, first, choices, first_kind, next) and @has_guide(entrance.node, first)
+  first = @branches.size - options.size
+  @has_branches(entrance.row, first, options, first_kind, next) and @has_guide(entrance.node, first)
 }
 
 proof fn node_leads(
   offsets: Offsets,
   entrance: Entrance,
-  choices: [Choice],
+  options: [ShapeOption],
   next_nodes: [Entrance],
   number: Int,
   at: Int,
@@ -341,17 +341,17 @@ proof fn node_leads(
   spec (left, first_kind) = (left_for(game, number, at), game.kind(game.deck.group_at(at), 0))
 
   require is_number(game, number), 0 <= at < game.size(), 0 <= left < next_nodes.size
-  require has_choice(game, number, at, choices), is_rising(choices)
-  require offsets.has_node(entrance, choices, first_kind, next_nodes[..left + 1])
+  require has_option(game, number, at, options), is_rising(options)
+  require offsets.has_node(entrance, options, first_kind, next_nodes[..left + 1])
   require offsets.are_nodes(next_nodes, at + 1, game.shapes.count)
 
   claim offsets.leads(entrance, number, at)
 
-  (next, first) = (next_nodes[..left + 1], offsets.branches.size - choices.size)
+  (next, first) = (next_nodes[..left + 1], offsets.branches.size - options.size)
   numbers.step_of_number(game, number, at)
-  (own, rest) = (choice_for(game, number, at, choices), 2 * rest_for(game, number, at))
-  prove offsets.has_branch(entrance.row, first + own, choices[own], first_kind, next)
-  prove offsets.has_branch(entrance.row, first, choices[0], first_kind, next)
+  (own, rest) = (option_for(game, number, at, options), 2 * rest_for(game, number, at))
+  prove offsets.has_branch(entrance.row, first + own, options[own], first_kind, next)
+  prove offsets.has_branch(entrance.row, first, options[0], first_kind, next)
   prove every b in first..offsets.branches.size {
     branch = offsets.branches[b]
     rest >= 0
@@ -367,7 +367,7 @@ proof fn node_leads(
       at,
       branch,
       offsets.higher_ways[branch.higher],
-      choices[b - first],
+      options[b - first],
     )
   }
 
@@ -387,7 +387,7 @@ proof fn node_leads(
 proof fn adding_node(
   offsets: Offsets,
   at: Int,
-  rows: [List<Choice>],
+  rows: [List<ShapeOption>],
   left: Int,
   before: [Entrance],
   after: [Entrance],
@@ -396,7 +396,7 @@ proof fn adding_node(
   spec game = offsets.game
   spec first_kind = game.kind(game.deck.group_at(at), 0)
 
-  require game.count() <= max_count, 0 <= at < game.size(), has_choices(game, at, rows)
+  require game.count() <= max_count, 0 <= at < game.size(), has_options(game, at, rows)
   require 0 <= left < rows.size,
     before.size == rows.size,
     after.size == rows.size,

@@ -126,13 +126,13 @@ proof fn multiplying_divides(ways: Int, reciprocal: u64, index: Int, later: Int,
 }
 
 spec fn Cutting.is_even(self) -> Bool {
-  ways = @choice.ways[0]
+  ways = @option.ways[0]
   @step >= 1
     and if @blank.ways == 0 {
       @step == 1 and @blank.reciprocal == 0
     } else {
       @step == @lists.early_count
-        and @choice.is_line()
+        and @option.is_line()
         and @blank.ways == ways
         and ways * @step * ways < 1 << 64
         and @blank.reciprocal == ((1 << 64) - 1) / ways
@@ -146,16 +146,16 @@ spec fn Cutting.gives(self, piece: Int, segment: Segment, pairs: [Pair]) -> Bool
   count != 0
     and segment
       == Segment { ..@blank, start: segment.start, early: segment.early, late: segment.late }
-    and segment.start == @choice.start(index)
+    and segment.start == @option.start(index)
     and segment.early == @lists.early_start + index % count
     and pairs.get(@lists.late_start + index / count) == segment.late
 }
 
-// Whether the segments from `from` on are a choice's.
+// Whether the segments from `from` on are an option's.
 spec fn Cutting.is_done(self, segments: [Segment], from: Int, pairs: [Pair]) -> Bool {
   @is_even()
     and from >= 0
-    and segments.size == from + @choice.holdings / @step
+    and segments.size == from + @option.holdings / @step
     and every at in from..segments.size { @gives(at - from, segments[at], pairs) }
 }
 
@@ -165,9 +165,9 @@ spec fn can_cut(listed: Holdings, number: Int, at: Int, cutting: Cutting) -> Boo
   listed.is_right()
     and is_number(game, number)
     and 0 <= at < game.size()
-    and is_in_place(game, number, at, cutting.choice)
+    and is_in_place(game, number, at, cutting.option)
     and cutting.is_even()
-    and listed.lists.get(game.kind(game.deck.group_at(at), cutting.choice.shape)) == cutting.lists
+    and listed.lists.get(game.kind(game.deck.group_at(at), cutting.option.shape)) == cutting.lists
     and cutting.blank.first_bit == game.deck.start(game.deck.suit_at(at))
 }
 
@@ -179,34 +179,34 @@ proof fn piece_is_in_place(
   piece: Int,
   segment: Segment,
 ) {
-  spec (game, choice) = (listed.game, cutting.choice)
+  spec (game, option) = (listed.game, cutting.option)
 
-  require can_cut(listed, number, at, cutting), 0 <= piece < choice.holdings / cutting.step
+  require can_cut(listed, number, at, cutting), 0 <= piece < option.holdings / cutting.step
   require cutting.gives(piece, segment, listed.pairs)
 
   spec (shape, own) = (shape_for(game, number, at), index_for(game, number, at) / cutting.step)
   claim (segment.start <= rest_for(game, number, at))
-    == (choice.shape < shape or (choice.shape == shape and piece <= own))
+    == (option.shape < shape or (option.shape == shape and piece <= own))
   claim next_of(segment) == next_of(cutting.blank)
 
   (index, first) = (index_for(game, number, at), piece * cutting.step)
   numbers.share_of_number(game, number, at)
-  census.starts_grow(choice, first, choice.holdings)
-  if choice.shape == shape {
+  census.starts_grow(option, first, option.holdings)
+  if option.shape == shape {
     if first <= index {
-      census.starts_grow(choice, first, index)
+      census.starts_grow(option, first, index)
     } else {
-      census.starts_grow(choice, index + 1, first)
+      census.starts_grow(option, index + 1, first)
     }
   }
 }
 
 proof fn own_piece_is_cut(listed: Holdings, number: Int, at: Int, cutting: Cutting) {
-  spec (game, choice) = (listed.game, cutting.choice)
+  spec (game, option) = (listed.game, cutting.option)
 
-  require can_cut(listed, number, at, cutting), choice.shape == shape_for(game, number, at)
+  require can_cut(listed, number, at, cutting), option.shape == shape_for(game, number, at)
 
-  claim 0 <= index_for(game, number, at) / cutting.step < choice.holdings / cutting.step
+  claim 0 <= index_for(game, number, at) / cutting.step < option.holdings / cutting.step
 
   holdings.lists_of_number(listed, number, at)
 }
@@ -218,9 +218,9 @@ proof fn own_piece_has_cards(
   cutting: Cutting,
   segment: Segment,
 ) {
-  spec (game, choice) = (listed.game, cutting.choice)
+  spec (game, option) = (listed.game, cutting.option)
 
-  require can_cut(listed, number, at, cutting), choice.shape == shape_for(game, number, at)
+  require can_cut(listed, number, at, cutting), option.shape == shape_for(game, number, at)
   require cutting.gives(index_for(game, number, at) / cutting.step, segment, listed.pairs)
 
   claim is_segment_for(game, number, at, segment, listed.pairs)
@@ -230,13 +230,13 @@ proof fn own_piece_has_cards(
   holdings.lists_of_number(listed, number, at)
   numbers.step_of_number(game, number, at)
   prove 0 <= piece * cutting.step <= index
-  holdings.size_of_holding(listed, game.deck.group_at(at), choice.shape, piece * cutting.step)
+  holdings.size_of_holding(listed, game.deck.group_at(at), option.shape, piece * cutting.step)
   if segment.ways == 0 {} else {
     index_splits(piece, 0, count)
     prove index == piece * count + index % count and piece * count >= 0
-    prove choice.start(index) == choice.offset + index * segment.ways
-      and choice.start(index + 1) == choice.offset + (index + 1) * segment.ways
-      and segment.start == choice.offset + piece * count * segment.ways
+    prove option.start(index) == option.offset + index * segment.ways
+      and option.start(index + 1) == option.offset + (index + 1) * segment.ways
+      and segment.start == option.offset + piece * count * segment.ways
 
     multiplying_divides(segment.ways, segment.reciprocal, index % count, later, count)
   }
@@ -287,7 +287,7 @@ proof fn placing_number(
   next: Node,
 ) {
   spec (game, pairs) = (listed.game, listed.pairs)
-  spec (shape, cut) = (shape_for(game, number, at), cutting.choice.shape)
+  spec (shape, cut) = (shape_for(game, number, at), cutting.option.shape)
 
   require can_cut(listed, number, at, cutting), starts_with(after, before)
   require cutting.is_done(after, before.size, pairs), shape != cut or next_of(cutting.blank) == next
@@ -315,7 +315,7 @@ spec data Site {
   listed: Holdings,
   at: Int,
   left: Int,
-  choices: List<Choice>,
+  options: List<ShapeOption>,
   next_nodes: List<Node>,
 }
 
@@ -325,9 +325,9 @@ spec fn Site.is_sound(self) -> Bool {
     and game.count() <= max_count
     and 0 <= @at < game.size()
     and 0 <= @left < @next_nodes.size
-    and is_rising(@choices)
+    and is_rising(@options)
     and every number in 0..game.count() {
-      left_for(game, number, @at) != @left or has_choice(game, number, @at, @choices)
+      left_for(game, number, @at) != @left or has_option(game, number, @at, @options)
     }
 }
 
@@ -335,13 +335,13 @@ spec fn Site.next_for(self, number: Int) -> Node {
   @next_nodes.get(left_for(@listed.game, number, @at + 1)) else Node {}
 }
 
-// Whether the segments of this many choices have been made.
+// Whether the segments of this many options have been made.
 spec fn Site.has_cut(self, segments: [Segment], done: Int) -> Bool {
   opaque
 
   game = @listed.game
   every number in 0..game.count() {
-    is_past = choice_for(game, number, @at, @choices) >= done
+    is_past = option_for(game, number, @at, @options) >= done
     left_for(game, number, @at) != @left
       or is_placed(game, number, @at, segments, @listed.pairs, @next_for(number), is_past)
   }
@@ -354,9 +354,9 @@ proof fn Site.starts(self, segments: [Segment]) {
 }
 
 proof fn Site.cuts(self, done: Int, cutting: Cutting, before: [Segment], after: [Segment]) {
-  spec (game, shape) = (@listed.game, cutting.choice.shape)
+  spec (game, shape) = (@listed.game, cutting.option.shape)
 
-  require @is_sound(), @has_cut(before, done), @choices.get(done) == cutting.choice
+  require @is_sound(), @has_cut(before, done), @options.get(done) == cutting.option
   require starts_with(after, before), cutting.is_done(after, before.size, @listed.pairs)
   require @listed.lists.get(game.kind(game.deck.group_at(@at), shape)) == cutting.lists
   require cutting.blank.first_bit == game.deck.start(game.deck.suit_at(@at))
@@ -365,7 +365,7 @@ proof fn Site.cuts(self, done: Int, cutting: Cutting, before: [Segment], after: 
   claim @has_cut(after, done + 1)
 
   prove every number in 0..game.count() {
-    is_past = choice_for(game, number, @at, @choices) >= done + 1
+    is_past = option_for(game, number, @at, @options) >= done + 1
     left_for(game, number, @at) != @left
       or is_placed(game, number, @at, after, @listed.pairs, @next_for(number), is_past)
   } by {
@@ -466,8 +466,8 @@ proof fn node_leads(tables: Segments, site: Site, node: Node, first: Int, number
     site.listed.pairs == tables.pairs,
     at < tables.levels
   require tables.has_guide(node, first, end),
-    site.has_cut(tables.segments[first..end], site.choices.size)
-  require site.choices.last() is some(last)
+    site.has_cut(tables.segments[first..end], site.options.size)
+  require site.options.last() is some(last)
     and tables.segments[end].start == last.offset + last_size(last)
   require tables.are_nodes(site.next_nodes, at + 1, site.next_nodes.size)
   require 0 <= number < game.count(), left_for(game, number, at) == site.left
@@ -478,8 +478,8 @@ proof fn node_leads(tables: Segments, site: Site, node: Node, first: Int, number
     (tables.segments[first..end], rest_for(game, number, at), site.next_for(number))
   numbers.step_of_number(game, number, at)
   prove rest < tables.segments[end].start by {
-    choice = site.choices[site.choices.size - 1]
-    unfold is_in_place(game, number, at, choice)
+    option = site.options[site.options.size - 1]
+    unfold is_in_place(game, number, at, option)
   }
 
   unfold is_placed(game, number, at, segments, tables.pairs, next, false)
@@ -499,21 +499,21 @@ proof fn node_leads(tables: Segments, site: Site, node: Node, first: Int, number
   unfold tables.leads(node, number, at)
 }
 
-spec fn last_size(choice: Choice) -> Int {
-  as_count(polynomial(choice.ways, choice.holdings, max_suits))
+spec fn last_size(option: ShapeOption) -> Int {
+  as_count(polynomial(option.ways, option.holdings, max_suits))
 }
 
 proof fn adding_node(
   tables: Segments,
   at: Int,
-  rows: [List<Choice>],
+  rows: [List<ShapeOption>],
   left: Int,
   before: [Node],
   after: [Node],
 ) {
   spec game = tables.game
 
-  require has_choices(game, at, rows),
+  require has_options(game, at, rows),
     0 <= left < rows.size,
     before.size == rows.size,
     after.size == rows.size
@@ -524,16 +524,21 @@ proof fn adding_node(
   claim tables.are_nodes(after, at, left + 1)
 }
 
-spec fn has_no_late_cards(table: Shapes, rows: [List<Choice>]) -> Bool {
+spec fn has_no_late_cards(table: Shapes, rows: [List<ShapeOption>]) -> Bool {
   every row in rows {
-    every choice in row {
-      not (table.last_digit(choice.shape) is some(round) and round >= 2)
+    every option in row {
+      not (table.last_digit(option.shape) is some(round) and round >= 2)
     }
   }
 }
 
 // The nodes after the last level are where each shape's early holdings are listed.
-proof fn last_nodes_lead(tables: Segments, listed: Holdings, rows: [List<Choice>], nodes: [Node]) {
+proof fn last_nodes_lead(
+  tables: Segments,
+  listed: Holdings,
+  rows: [List<ShapeOption>],
+  nodes: [Node],
+) {
   spec (game, at) = (tables.game, tables.levels)
   spec last = game.size() - 1
 
@@ -541,7 +546,7 @@ proof fn last_nodes_lead(tables: Segments, listed: Holdings, rows: [List<Choice>
     listed.game == game,
     listed.pairs == tables.pairs,
     game.count() <= max_count
-  require has_choices(game, last, rows),
+  require has_options(game, last, rows),
     at == last + 1 or (at == last and has_no_late_cards(game.shapes, rows))
   require every left, node in nodes {
     listed.lists.get(game.kind(game.deck.group_at(last), left)) is some(lists)
@@ -558,7 +563,7 @@ proof fn last_nodes_lead(tables: Segments, listed: Holdings, rows: [List<Choice>
     if 0 <= left < nodes.size {
       numbers.ends_of_number(game, number)
       if at == last {
-        census.finding_choice(game, number, at, rows)
+        census.finding_option(game, number, at, rows)
         holdings.early_list_of_number(listed, number, at)
       } else {
         holdings.list_of_nothing(listed, game.deck.group_at(last))

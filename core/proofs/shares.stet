@@ -26,27 +26,27 @@ spec fn has_share(branch: Branch, starts: [Count], index: Int, share: Int) -> Bo
   start + index * branch.ways == share
 }
 
-// Whether a branch has a choice's polynomial.
-spec fn is_made_from(branch: Branch, starts: [Count], choice: Choice) -> Bool {
+// Whether a branch has an option's polynomial.
+spec fn is_made_from(branch: Branch, starts: [Count], option: ShapeOption) -> Bool {
   opaque
 
   if branch.mask == 0 {
-    choice.is_line()
-      and branch.ways == choice.ways[0]
+    option.is_line()
+      and branch.ways == option.ways[0]
       and branch.start < starts.size
-      and starts[branch.start] == choice.offset
+      and starts[branch.start] == option.offset
   } else {
     branch.mask == u16.max_value()
       and branch.ways == 0
-      and branch.start + choice.holdings <= min(starts.size, max_entries)
-      and every index in 0..choice.holdings { starts[branch.start + index] == choice.start(index) }
+      and branch.start + option.holdings <= min(starts.size, max_entries)
+      and every index in 0..option.holdings { starts[branch.start + index] == option.start(index) }
   }
 }
 
-proof fn branch_has_shares(branch: Branch, starts: [Count], choice: Choice, index: Int) {
-  require is_made_from(branch, starts, choice), 0 <= index < choice.holdings
+proof fn branch_has_shares(branch: Branch, starts: [Count], option: ShapeOption, index: Int) {
+  require is_made_from(branch, starts, option), 0 <= index < option.holdings
 
-  claim has_share(branch, starts, index, choice.start(index))
+  claim has_share(branch, starts, index, option.start(index))
 }
 
 spec fn Shares.extends(self, other: Shares) -> Bool {
@@ -91,22 +91,28 @@ proof fn still_are_rows(before: Shares, after: Shares, rows: [i32], at: Int, end
   }
 }
 
-spec fn Shares.has_branch(self, shape_0: Int, choice: Choice, next: [i32]) -> Bool {
-  next_row = next.get(next.size - 1 - choice.shape) else return false
-  branch = @branches.get(shape_0 + choice.shape) else return false
-  branch.next_row == next_row and is_made_from(branch, @starts, choice)
+spec fn Shares.has_branch(self, shape_0: Int, option: ShapeOption, next: [i32]) -> Bool {
+  next_row = next.get(next.size - 1 - option.shape) else return false
+  branch = @branches.get(shape_0 + option.shape) else return false
+  branch.next_row == next_row and is_made_from(branch, @starts, option)
 }
 
-spec fn Shares.has_row(self, row: Int, choices: [Choice], first_kind: Int, next: [i32]) -> Bool {
+spec fn Shares.has_row(
+  self,
+  row: Int,
+  options: [ShapeOption],
+  first_kind: Int,
+  next: [i32],
+) -> Bool {
   opaque
 
-  every choice in choices { @has_branch(row + first_kind, choice, next) }
+  every option in options { @has_branch(row + first_kind, option, next) }
 }
 
 proof fn row_leads(
   shares: Shares,
   row: Int,
-  choices: [Choice],
+  options: [ShapeOption],
   next_rows: [i32],
   number: Int,
   at: Int,
@@ -115,24 +121,24 @@ proof fn row_leads(
   spec (left, first_kind) = (left_for(game, number, at), game.kind(game.deck.group_at(at), 0))
 
   require is_number(game, number), 0 <= at < game.size(), 0 <= left < next_rows.size
-  require has_choice(game, number, at, choices)
-  require shares.has_row(row, choices, first_kind, next_rows[..left + 1])
+  require has_option(game, number, at, options)
+  require shares.has_row(row, options, first_kind, next_rows[..left + 1])
   require shares.are_rows(next_rows, at + 1, game.shapes.count)
 
   claim shares.leads(row, number, at)
 
-  unfold has_choice(game, number, at, choices)
+  unfold has_option(game, number, at, options)
   numbers.step_of_number(game, number, at)
-  choice = choices[choice_for(game, number, at, choices)]
-  branch = shares.branches[row + first_kind + choice.shape]
-  branch_has_shares(branch, shares.starts, choice, index_for(game, number, at))
+  option = options[option_for(game, number, at, options)]
+  branch = shares.branches[row + first_kind + option.shape]
+  branch_has_shares(branch, shares.starts, option, index_for(game, number, at))
 }
 
 // What the loop over a position's rows needs, once it has made one or had none to make.
 proof fn adding_node(
   shares: Shares,
   at: Int,
-  choices: [List<Choice>],
+  options: [List<ShapeOption>],
   left: Int,
   before: [i32],
   after: [i32],
@@ -141,13 +147,13 @@ proof fn adding_node(
   spec game = shares.game
   spec first_kind = game.kind(game.deck.group_at(at), 0)
 
-  require game.count() <= max_count, 0 <= at < game.size(), has_choices(game, at, choices)
-  require 0 <= left < choices.size, before.size == choices.size, after.size == choices.size
+  require game.count() <= max_count, 0 <= at < game.size(), has_options(game, at, options)
+  require 0 <= left < options.size, before.size == options.size, after.size == options.size
   require shares.are_rows(before, at, left),
     every other in 0..left { after[other] == before[other] }
-  require next_rows.size == choices.size, shares.are_rows(next_rows, at + 1, game.shapes.count)
-  require choices[left].is_empty()
-    or shares.has_row(after[left], choices[left], first_kind, next_rows[..left + 1])
+  require next_rows.size == options.size, shares.are_rows(next_rows, at + 1, game.shapes.count)
+  require options[left].is_empty()
+    or shares.has_row(after[left], options[left], first_kind, next_rows[..left + 1])
 
   claim shares.are_rows(after, at, left + 1)
 
@@ -155,7 +161,7 @@ proof fn adding_node(
     left_for(game, number, at) != left or shares.leads(after[left], number, at)
   } by {
     if left_for(game, number, at) == left {
-      row_leads(shares, after[left], choices[left], next_rows, number, at)
+      row_leads(shares, after[left], options[left], next_rows, number, at)
     }
   }
 }
