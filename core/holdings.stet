@@ -33,20 +33,20 @@ pub inline fn Pair.size(self) -> Int { (@first | @second).count_ones() }
 
 // Where a kind's holdings are in `pairs`.
 pub data Lists {
-  early: Deal,
+  early: PairSizes,
   early_start: Int,
   early_count: Int,
-  late: Deal,
+  late: PairSizes,
   late_start: Int,
   late_count: Int,
 }
 
 pub data Holdings { game: ProofOnly<Game>, pairs: List<Pair> = [], lists: List<Lists> = [] }
 
-// The holdings of a suit with this many ranks, and this many cards from each of two rounds.
-pub data Deal { ranks: Int, first: Int, second: Int }
+// Stands for every pair that has this many cards from each round, out of this many ranks.
+pub data PairSizes { ranks: Int, first: Int, second: Int }
 
-fn Deal.count(self) -> Int {
+fn PairSizes.count(self) -> Int {
   claim result == as_count(@exact_count())
 
   times(choose(@ranks, @first), choose(@ranks - @first, @second))
@@ -79,21 +79,23 @@ pub fn Holdings.of(deck: Deck, shapes: Shapes) -> Holdings? {
 }
 
 // What a shape has from this round and the next.
-fn Deal.of(shapes: Shapes, ranks: Int, shape: Int, round: Int) -> Deal {
-  claim is_deal(result, shapes, ranks, shape, round)
+fn PairSizes.of(shapes: Shapes, ranks: Int, shape: Int, round: Int) -> PairSizes {
+  claim are_pair_sizes(result, shapes, ranks, shape, round)
 
   first = shapes.rounds.get(round)?.cards_in(shape) else 0
   second = shapes.rounds.get(round + 1)?.cards_in(shape) else 0
-  Deal { ranks, first, second }
+  PairSizes { ranks, first, second }
 }
 
-// The deals that need lists, and where each list will start and the last will end.
-type Plan { deals: List<Deal> = [], starts: List<Int> = [0] }
-  claim @starts.size == @deals.size + 1 and @starts[0] == 0 and @starts[@deals.size] <= max_entries
-  claim every at, deal in @deals {
-    deal.ranks <= short_ranks
-      and deal.exact_count() <= max_entries
-      and @starts[at + 1] == @starts[at] + deal.exact_count()
+// The sizes that need lists, and where each list will start and the last will end.
+type Plan { planned: List<PairSizes> = [], starts: List<Int> = [0] }
+  claim @starts.size == @planned.size + 1
+    and @starts[0] == 0
+    and @starts[@planned.size] <= max_entries
+  claim every at, sizes in @planned {
+    sizes.ranks <= short_ranks
+      and sizes.exact_count() <= max_entries
+      and @starts[at + 1] == @starts[at] + sizes.exact_count()
   }
 
 // Returns none if there's no room for a kind's lists.
@@ -103,8 +105,8 @@ fn Plan.lists_for(edit self, shapes: Shapes, ranks: Int, shape: Int) -> Lists? {
   claim @extends(old self)
   claim if result is some(lists) { lists.are_for(shapes, ranks, shape) and @has_both(lists) }
 
-  early = Deal.of(shapes, ranks, shape, 0)
-  late = Deal.of(shapes, ranks - early.first - early.second, shape, 2)
+  early = PairSizes.of(shapes, ranks, shape, 0)
+  late = PairSizes.of(shapes, ranks - early.first - early.second, shape, 2)
   Lists {
     early,
     early_start: try @start_of(early),
@@ -116,55 +118,55 @@ fn Plan.lists_for(edit self, shapes: Shapes, ranks: Int, shape: Int) -> Lists? {
 }
 
 // Returns none if there's no room for the list.
-fn Plan.start_of(edit self, deal: Deal) -> Int? {
-  proved require deal.ranks <= short_ranks
+fn Plan.start_of(edit self, sizes: PairSizes) -> Int? {
+  proved require sizes.ranks <= short_ranks
 
   claim @extends(old self)
-  claim if result is some(start) { @has(deal, start) }
+  claim if result is some(start) { @has(sizes, start) }
 
-  if @deals.find(deal) is some(at) { return @starts[at] }
-  start = @starts[@deals.size]
-  if deal.count() > max_entries - max(start, 0) { return none }
-  @deals.push(deal)
-  @starts.push(start + deal.count())
+  if @planned.find(sizes) is some(at) { return @starts[at] }
+  start = @starts[@planned.size]
+  if sizes.count() > max_entries - max(start, 0) { return none }
+  @planned.push(sizes)
+  @starts.push(start + sizes.count())
   start
 }
 
 fn Plan.list_pairs(self) -> List<Pair> {
   claim result.size <= max_entries
-    and every at, deal in @deals { is_listed(result, @starts[at], deal) }
+    and every at, sizes in @planned { is_listed(result, @starts[at], sizes) }
 
   var pairs = List<Pair>()
-  pairs.reserve(@starts[@deals.size])
-  for at, deal in @deals {
+  pairs.reserve(@starts[@planned.size])
+  for at, sizes in @planned {
     invariant pairs.size == @starts[at]
 
     spec before = pairs
-    add_list(deal, edit pairs)
-    prove every done in 0..at { is_listed(pairs, @starts[done], @deals[done]) } by {
-      still_listed(before, pairs, @starts[done], @deals[done])
+    add_list(sizes, edit pairs)
+    prove every done in 0..at { is_listed(pairs, @starts[done], @planned[done]) } by {
+      still_listed(before, pairs, @starts[done], @planned[done])
     }
   }
 
   pairs
 }
 
-fn add_list(deal: Deal, edit pairs: List<Pair>) {
-  proved require deal.ranks <= short_ranks and deal.exact_count() <= max_entries
+fn add_list(sizes: PairSizes, edit pairs: List<Pair>) {
+  proved require sizes.ranks <= short_ranks and sizes.exact_count() <= max_entries
 
   spec start = (old pairs).size
-  claim starts_with(pairs, old pairs) and pairs.size == start + deal.exact_count()
-  claim is_listed(pairs, start, deal)
+  claim starts_with(pairs, old pairs) and pairs.size == start + sizes.exact_count()
+  claim is_listed(pairs, start, sizes)
 
-  if deal.count() == 0 { return }
-  firsts = list_sets(deal.ranks, deal.first)
-  for high, places in list_sets(deal.ranks - deal.first, deal.second) {
+  if sizes.count() == 0 { return }
+  firsts = list_sets(sizes.ranks, sizes.first)
+  for high, places in list_sets(sizes.ranks - sizes.first, sizes.second) {
     invariant starts_with(pairs, old pairs) and pairs.size == start + high * firsts.size
-    invariant every at in start..pairs.size { is_pair(deal, at - start, pairs[at]) }
+    invariant every at in start..pairs.size { is_pair(sizes, at - start, pairs[at]) }
 
     for low, first in firsts {
       second = u16(spread(u64(places), u64(first)))
-      proof spread_makes_pair(deal, first, places, second, low, high)
+      proof spread_makes_pair(sizes, first, places, second, low, high)
       pairs.push(Pair { first, second })
     }
   }

@@ -53,9 +53,9 @@ proof fn empty_set(taken: u64, ranks: Int) {
   claim is_set(0, taken, ranks, 0, 0)
 }
 
-// Whether a pair has this index among a deal's.
-pub spec fn is_pair(deal: Deal, index: Int, pair: Pair) -> Bool {
-  is_pair_of(deal.ranks, deal.first, deal.second, index, u64(pair.first), u64(pair.second))
+// Whether a pair has this index among those of its sizes.
+pub spec fn is_pair(sizes: PairSizes, index: Int, pair: Pair) -> Bool {
+  is_pair_of(sizes.ranks, sizes.first, sizes.second, index, u64(pair.first), u64(pair.second))
 }
 
 pub spec fn is_pair_of(
@@ -74,36 +74,44 @@ pub spec fn is_pair_of(
     and is_set(second, first, ranks, second_size, index / firsts)
 }
 
-pub spec fn Deal.exact_count(self) -> Int {
+pub spec fn PairSizes.exact_count(self) -> Int {
   claim result >= 0
 
   binomial(@ranks, @first) * binomial(@ranks - @first, @second)
 }
 
-pub spec fn is_listed(pairs: [Pair], start: Int, deal: Deal) -> Bool {
+pub spec fn is_listed(pairs: [Pair], start: Int, sizes: PairSizes) -> Bool {
   opaque
 
   0 <= start
-    and start + deal.exact_count() <= pairs.size
-    and every at in start..start + deal.exact_count() { is_pair(deal, at - start, pairs[at]) }
+    and start + sizes.exact_count() <= pairs.size
+    and every at in start..start + sizes.exact_count() { is_pair(sizes, at - start, pairs[at]) }
 }
 
-proof fn still_listed(before: [Pair], after: [Pair], start: Int, deal: Deal) {
-  require starts_with(after, before), is_listed(before, start, deal)
+proof fn still_listed(before: [Pair], after: [Pair], start: Int, sizes: PairSizes) {
+  require starts_with(after, before), is_listed(before, start, sizes)
 
-  claim is_listed(after, start, deal)
+  claim is_listed(after, start, sizes)
 }
 
-proof fn spread_makes_pair(deal: Deal, first: u16, places: u16, second: u16, low: Int, high: Int) {
-  require 0 <= deal.first <= deal.ranks <= short_ranks, 0 <= low < binomial(deal.ranks, deal.first)
-  require is_set(u64(first), 0, deal.ranks, deal.first, low), high >= 0
-  require is_set(u64(places), 0, deal.ranks - deal.first, deal.second, high)
+proof fn spread_makes_pair(
+  sizes: PairSizes,
+  first: u16,
+  places: u16,
+  second: u16,
+  low: Int,
+  high: Int,
+) {
+  require 0 <= sizes.first <= sizes.ranks <= short_ranks,
+    0 <= low < binomial(sizes.ranks, sizes.first)
+  require is_set(u64(first), 0, sizes.ranks, sizes.first, low), high >= 0
+  require is_set(u64(places), 0, sizes.ranks - sizes.first, sizes.second, high)
   require is_spread(u64(second), u64(places), u64(first))
 
-  claim is_pair(deal, high * binomial(deal.ranks, deal.first) + low, Pair { first, second })
+  claim is_pair(sizes, high * binomial(sizes.ranks, sizes.first) + low, Pair { first, second })
 
-  spreading.spreading_keeps_index(u64(second), u64(places), 0, 0, u64(first), deal.ranks)
-  spreading.spread_is_within(u64(second), u64(places), u64(first), deal.ranks)
+  spreading.spreading_keeps_index(u64(second), u64(places), 0, 0, u64(first), sizes.ranks)
+  spreading.spread_is_within(u64(second), u64(places), u64(first), sizes.ranks)
 }
 
 proof fn opening_lowest(second: u64, places: u64, first: u64, left: u64, from: Int) {
@@ -137,10 +145,16 @@ pub spec fn cards_in_round(table: Shapes, shape: Int, round: Int) -> Int {
   if 0 <= round < table.rounds.size { table.rounds[round].digit(shape) } else { 0 }
 }
 
-pub spec fn is_deal(deal: Deal, table: Shapes, ranks: Int, shape: Int, round: Int) -> Bool {
-  deal.ranks == ranks
-    and deal.first == cards_in_round(table, shape, round)
-    and deal.second == cards_in_round(table, shape, round + 1)
+pub spec fn are_pair_sizes(
+  sizes: PairSizes,
+  table: Shapes,
+  ranks: Int,
+  shape: Int,
+  round: Int,
+) -> Bool {
+  sizes.ranks == ranks
+    and sizes.first == cards_in_round(table, shape, round)
+    and sizes.second == cards_in_round(table, shape, round + 1)
 }
 
 spec fn are_lists_for(game: Game, kind: Int, lists: Lists) -> Bool {
@@ -151,14 +165,14 @@ spec fn are_lists_for(game: Game, kind: Int, lists: Lists) -> Bool {
 }
 
 pub spec fn Lists.are_for(self, table: Shapes, ranks: Int, shape: Int) -> Bool {
-  is_deal(@early, table, ranks, shape, 0)
-    and is_deal(@late, table, ranks - @early.first - @early.second, shape, 2)
+  are_pair_sizes(@early, table, ranks, shape, 0)
+    and are_pair_sizes(@late, table, ranks - @early.first - @early.second, shape, 2)
     and @early_count == @early.exact_count()
     and @late_count == @late.exact_count()
 }
 
-spec fn Plan.has(self, deal: Deal, start: Int) -> Bool {
-  any at in 0..@deals.size { @deals[at] == deal and @starts[at] == start }
+spec fn Plan.has(self, sizes: PairSizes, start: Int) -> Bool {
+  any at in 0..@planned.size { @planned[at] == sizes and @starts[at] == start }
 }
 
 spec fn Plan.has_both(self, lists: Lists) -> Bool {
@@ -166,7 +180,7 @@ spec fn Plan.has_both(self, lists: Lists) -> Bool {
 }
 
 spec fn Plan.extends(self, other: Plan) -> Bool {
-  starts_with(@deals, other.deals) and starts_with(@starts, other.starts)
+  starts_with(@planned, other.planned) and starts_with(@starts, other.starts)
 }
 
 spec fn Plan.is_for(self, game: Game, all_lists: [Lists]) -> Bool {
@@ -368,9 +382,9 @@ spec fn late_index(held: Holding) -> Int {
     + set_index(held.set(2), held.taken(2), held.ranks)
 }
 
-proof fn parts_of_index(held: Holding, late: Deal) {
+proof fn parts_of_index(held: Holding, late: PairSizes) {
   require held.is_valid(), held.sets.size <= max_listed_rounds
-  require is_deal(late, held.shapes, place_of(held.ranks, held.taken(2)), held.shape(), 2)
+  require are_pair_sizes(late, held.shapes, place_of(held.ranks, held.taken(2)), held.shape(), 2)
 
   claim 0 <= late_index(held) < late.exact_count()
   claim held.index() == late_index(held) * held.ways_before(2) + held.index_before(2)
@@ -391,9 +405,9 @@ proof fn parts_of_index(held: Holding, late: Deal) {
   prove late_index(held) == high * thirds + low and high * thirds <= (fourths - 1) * thirds
 }
 
-proof fn late_pair(held: Holding, late: Deal, pair: Pair) {
+proof fn late_pair(held: Holding, late: PairSizes, pair: Pair) {
   require held.is_valid(), held.sets.size <= max_listed_rounds
-  require is_deal(late, held.shapes, place_of(held.ranks, held.taken(2)), held.shape(), 2)
+  require are_pair_sizes(late, held.shapes, place_of(held.ranks, held.taken(2)), held.shape(), 2)
   require is_pair(late, late_index(held), pair)
 
   claim is_late(held, 2, u64(pair.first)) and is_late(held, 3, u64(pair.second))
@@ -570,15 +584,15 @@ pub proof fn no_late_places(held: Holding, round: Int) {
   claim held.set(round) == 0
 }
 
-proof fn size_of_pair(deal: Deal, index: Int, pair: Pair) {
-  require is_pair(deal, index, pair), deal.ranks <= 64
+proof fn size_of_pair(sizes: PairSizes, index: Int, pair: Pair) {
+  require is_pair(sizes, index, pair), sizes.ranks <= 64
 
-  claim pair.size() == deal.first + deal.second
+  claim pair.size() == sizes.first + sizes.second
 
-  (first, second, firsts) = (u64(pair.first), u64(pair.second), binomial(deal.ranks, deal.first))
-  unfold is_pair_of(deal.ranks, deal.first, deal.second, index, first, second)
-  sets.count_of_union(first, second, deal.ranks)
-  sets.counts_all_ones(first | second, deal.ranks)
+  (first, second, firsts) = (u64(pair.first), u64(pair.second), binomial(sizes.ranks, sizes.first))
+  unfold is_pair_of(sizes.ranks, sizes.first, sizes.second, index, first, second)
+  sets.count_of_union(first, second, sizes.ranks)
+  sets.counts_all_ones(first | second, sizes.ranks)
 }
 
 // All of a kind's holdings have as many cards as its shape.

@@ -112,7 +112,7 @@ proof fn early_lists(listed: Holdings, ranks: Int, shape: Int) {
 
   claim listed.lists.get(shape) is some(lists)
     and is_listed(listed.pairs, lists.early_start, lists.early)
-    and holdings.is_deal(lists.early, listed.game.shapes, ranks, shape, 0)
+    and holdings.are_pair_sizes(lists.early, listed.game.shapes, ranks, shape, 0)
     and lists.early_count == lists.early.exact_count()
 
   (deck, table) = (listed.game.deck, listed.game.shapes)
