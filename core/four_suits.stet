@@ -11,7 +11,7 @@ import ./keys { Order, is_order_of, tag_at, tag_for }
 import ./math/dealing { index_so_far, is_left, place_in, shape_so_far }
 import ./math/guides { starts_with }
 import ./math/hands { dealt_before, holding, is_hand, number_of, values_of }
-import ./math/numbers { index_for, is_number, kind_at, left_for, rest_for }
+import ./math/numbers { index_for, is_number, category_at, left_for, rest_for }
 import ./math/paths { Game }
 import ./math/sets { count_below, set_index }
 import ./math/sorting { comes_before }
@@ -23,20 +23,20 @@ part proofs/four_suits
 part proofs/pair_keys
 part proofs/shares
 
-// A key has 8 bits for its kind, 21 for its index and 3 for its tag.
+// A key has 8 bits for its category, 21 for its index and 3 for its tag.
 type Key = u32
 type Keys = [Key; 4]
-const max_kinds = 256
+const max_categories = 256
 const max_holdings = 1 << 21
-type Kind = Int where 0 <= it < max_kinds
+type Category = Int where 0 <= it < max_categories
 
-fn key_of(kind: Int, index: Int, tag: Int = 0) -> Key {
-  claim result == exact_key(kind, index, tag)
+fn key_of(category: Int, index: Int, tag: Int = 0) -> Key {
+  claim result == exact_key(category, index, tag)
 
-  u32((kind * max_holdings + index) * max_suits + tag)
+  u32((category * max_holdings + index) * max_suits + tag)
 }
 
-inline fn kind_of(key: Key) -> Int {
+inline fn category_of(key: Key) -> Int {
   claim result == key / max_suits / max_holdings
 
   Int(key >> 24)
@@ -70,7 +70,7 @@ data SuitFacts { first_bit: Int where 0 <= it < max_cards = 0, ranks: ShortSet =
 
 data CardFacts {
   suit: u32 = 0,
-  empty_kind: Kind = 0,
+  empty_category: Category = 0,
   whole_suit: Cards = 0,
   // The cards of the same suit and a lower rank.
   lower: Cards = 0,
@@ -80,7 +80,7 @@ data CardFacts {
 // line has one start and a mask of 0, and any other polynomial has all its values listed.
 data Branch { ways: u32 = 0, start: u16 = 0, mask: u16 = 0, next_row: i32 = 0 }
 
-// Each node has a row, with a branch for each kind from its first to its last.
+// Each node has a row, with a branch for each category from its first to its last.
 type Shares {
   game: ProofOnly<Game>,
   first_row: i32 = 0,
@@ -107,8 +107,8 @@ pub type FourSuits {
   empty_keys: Keys = [0; 4],
   cards: [CardFacts; max_cards] = [CardFacts {}; max_cards],
   // The shape of one card in each round.
-  units: [Kind; 4] = [0; 4],
-  // For each kind, a row of weights, as in ranking.stet.
+  units: [Category; 4] = [0; 4],
+  // For each category, a row of weights, as in ranking.stet.
   weights: List<Key> = [],
   // The keys of two rounds' cards, if they're worth a table.
   pairs: PairKeys? = none,
@@ -126,10 +126,10 @@ pub fn FourSuits.of(deck: Deck, shapes: Shapes, census: Census, holdings: Holdin
   claim if result is some(tables) { tables.game == game and tables.is_right() }
 
   if deck.suits.size != 4 or deck.suits.any(suit => suit.ranks() > short_ranks) { return none }
-  if shapes.rounds.size > 4 or deck.groups().size * shapes.count > max_kinds { return none }
+  if shapes.rounds.size > 4 or deck.groups().size * shapes.count > max_categories { return none }
 
-  var units: [Kind; 4] = [0; 4]
-  for at, round in shapes.rounds { units[at] = try Kind.of(round.unit) }
+  var units: [Category; 4] = [0; 4]
+  for at, round in shapes.rounds { units[at] = try Category.of(round.unit) }
 
   var tables = FourSuits {
     game: proof_only(game),
@@ -146,32 +146,32 @@ pub fn FourSuits.of(deck: Deck, shapes: Shapes, census: Census, holdings: Holdin
   tables
 }
 
-fn FourSuits.add_suit(edit self, deck: Deck, suit: Int, empty_kind: Int) {
+fn FourSuits.add_suit(edit self, deck: Deck, suit: Int, empty_category: Int) {
   proved require deck == @game.deck and @has_tables() and 0 <= suit < 4 and @has_suits_below(suit)
-  proved require empty_kind == @game.kind(deck.group_of(suit), 0)
+  proved require empty_category == @game.category(deck.group_of(suit), 0)
 
   claim @game == old @game and @has_tables() and @has_suits_below(suit + 1)
 
   (first_bit, cards) = (deck.first_bit(suit), deck.cards_of(suit))
   @suits[suit] = SuitFacts { first_bit, ranks: cards >> first_bit }
-  @empty_keys[suit] = key_of(empty_kind, 0, tag_for(suit))
+  @empty_keys[suit] = key_of(empty_category, 0, tag_for(suit))
   proof { decks.suits_are_in_order(deck) }
 
   for card in first_bit..first_bit + deck.suits[suit].ranks() {
     lower = cards & ((u64(1) << card) - 1)
-    @cards[card] = CardFacts { suit: u32(suit), empty_kind, whole_suit: cards, lower }
+    @cards[card] = CardFacts { suit: u32(suit), empty_category, whole_suit: cards, lower }
   }
 }
 
 // Returns none unless every index fits.
 fn list_weights(deck: Deck, shapes: Shapes) -> List<Key>? {
   spec game = Game { deck, shapes }
-  claim if result is some(weights) { are_weights(game, weights, game.kind_count()) }
+  claim if result is some(weights) { are_weights(game, weights, game.category_count()) }
 
   var weights = List<Key>()
   for group, ranks in deck.ranks_of_groups() {
     for shape in 0..shapes.count {
-      invariant are_weights(game, weights, game.kind(group, shape))
+      invariant are_weights(game, weights, game.category(group, shape))
 
       row = try weights_for(shapes, ranks, shape)
       weights.extend(row)
@@ -265,8 +265,8 @@ fn Shares.of(shapes: Shapes, census: Census) -> Shares? {
   // This works from the last row back. The last position has none, as its share is its index.
   var shares = Shares { game: census.game }, rows = List.filled(shapes.count, i32(0))
   for at, position in reverse census.positions[..3] {
-    first_kind = position.group * shapes.count
-    rows = try shares.add_rows(proof_only(at), position.options, first_kind, rows)
+    first_category = position.group * shapes.count
+    rows = try shares.add_rows(proof_only(at), position.options, first_category, rows)
   }
 
   spec before = shares
@@ -275,17 +275,18 @@ fn Shares.of(shapes: Shapes, census: Census) -> Shares? {
   shares
 }
 
-// Returns a position's row for each shape that can be left. `first_kind` is the kind of shape 0.
+// Returns a position's row for each shape that can be left. `first_category` is the category of
+// shape 0.
 fn Shares.add_rows(
   edit self,
   at: ProofOnly<Int>,
   all_options: [List<ShapeOption>],
-  first_kind: Int,
+  first_category: Int,
   next_rows: [i32],
 ) -> List<i32>? {
   proved require @game.count() <= max_count and 0 <= at < 3 and @game.size() == 4
   proved require has_options(@game, at, all_options)
-  proved require first_kind == @game.kind(@game.deck.group_at(at), 0)
+  proved require first_category == @game.category(@game.deck.group_at(at), 0)
   proved require next_rows.size == @game.shapes.count
     and @are_rows(next_rows, at + 1, next_rows.size)
 
@@ -299,7 +300,7 @@ fn Shares.add_rows(
     spec before = self
     spec earlier = rows
     if not options.is_empty() {
-      rows[left] = try @add_row(options, first_kind, next_rows[..left + 1])
+      rows[left] = try @add_row(options, first_category, next_rows[..left + 1])
     }
 
     proof {
@@ -312,12 +313,12 @@ fn Shares.add_rows(
 }
 
 // `next` has the next position's rows, up to the one for the shape that's left here.
-fn Shares.add_row(edit self, options: [ShapeOption], first_kind: Int, next: [i32]) -> i32? {
+fn Shares.add_row(edit self, options: [ShapeOption], first_category: Int, next: [i32]) -> i32? {
   proved require is_rising(options)
 
   claim @game == old @game
   claim if result is some(row) {
-    @extends(old self) and @has_row(row, options, first_kind, next)
+    @extends(old self) and @has_row(row, options, first_category, next)
   }
 
   shape_0 = @branches.size - options[0].shape
@@ -330,7 +331,7 @@ fn Shares.add_row(edit self, options: [ShapeOption], first_kind: Int, next: [i32
     @branches.push(branch)
   }
 
-  i32(shape_0 - first_kind)
+  i32(shape_0 - first_category)
 }
 
 fn branch_for(option: ShapeOption, next_row: i32, edit starts: List<Count>) -> Branch? {
@@ -448,8 +449,8 @@ inline fn FourSuits.with_round<round>(self, keys: Keys, hand: [Cards], earlier: 
   weighed
 }
 
-// `lower` has the round's lower cards of the same suit. The suit's kind is counted from the hand,
-// and not taken from its key, so that the weight doesn't have to wait for the key.
+// `lower` has the round's lower cards of the same suit. The suit's category is counted from the
+// hand, and not taken from its key, so that the weight doesn't have to wait for the key.
 inline fn FourSuits.with_card<round>(
   self,
   keys: Keys,
@@ -467,16 +468,16 @@ inline fn FourSuits.with_card<round>(
 
   card = @cards[bit]
   proof counting_rounds(self, hand, round, bit)
-  var kind = card.empty_kind + (hand[0] & card.whole_suit).count_ones()
+  var category = card.empty_category + (hand[0] & card.whole_suit).count_ones()
   for at in 1..round {
-    invariant kind == kind_before(@game, hand, bit, at)
+    invariant category == category_before(@game, hand, bit, at)
 
-    kind += (hand[at] & card.whole_suit).count_ones() * @units[at]
+    category += (hand[at] & card.whole_suit).count_ones() * @units[at]
   }
 
-  kind += (lower.count_ones() + 1) * @units[round]
-  proof finding_weight(self, hand, round, bit, kind)
-  added = @weights[kind * row_size + (card.lower & ~earlier).count_ones()]
+  category += (lower.count_ones() + 1) * @units[round]
+  proof finding_weight(self, hand, round, bit, category)
+  added = @weights[category * row_size + (card.lower & ~earlier).count_ones()]
   var weighed = copy keys
   for suit in 0..4 {
     weighed[suit] += if u32(suit) == card.suit { added } else { 0 }
@@ -517,14 +518,14 @@ pub inline fn FourSuits.number(self, sorted: Keys, hand: ProofOnly<[Cards]>) -> 
 
   claim result == wanted
 
-  var kinds = [u32(0); 4], indexes = [u32(0); 4]
+  var categories = [u32(0); 4], indexes = [u32(0); 4]
   for at in 0..4 {
     invariant every done in 0..at {
-      kinds[done] == kind_at(@game, wanted, done)
+      categories[done] == category_at(@game, wanted, done)
         and indexes[done] == index_for(@game, wanted, done)
     }
 
-    (kinds[at], indexes[at]) = (u32(kind_of(sorted[at])), u32(index_of(sorted[at])))
+    (categories[at], indexes[at]) = (u32(category_of(sorted[at])), u32(index_of(sorted[at])))
   }
 
   var number = Int(indexes[3]), row = @shares.first_row
@@ -534,7 +535,7 @@ pub inline fn FourSuits.number(self, sorted: Keys, hand: ProofOnly<[Cards]>) -> 
     invariant @shares.leads(row, wanted, at)
 
     proof { unfold @shares.leads(row, wanted, at) }
-    branch = @shares.branches[Int(row) + Int(kinds[at])]
+    branch = @shares.branches[Int(row) + Int(categories[at])]
     index = Int(indexes[at])
     number += @shares.starts[Int(branch.start) + (index & Int(branch.mask))]
       + index * Int(branch.ways)

@@ -1,4 +1,4 @@
-// Lists of every holding that a suit can have, so that a kind and an index give the cards by a
+// Lists of every holding that a suit can have, so that a category and an index give the cards by a
 // lookup, where ranking.stet has to search for each card.
 //
 // One list for all of hold 'em's rounds would have millions of entries. So the first two rounds,
@@ -31,7 +31,7 @@ pub data Pair { first: u16, second: u16 }
 
 pub inline fn Pair.size(self) -> Int { (@first | @second).count_ones() }
 
-// Where a kind's holdings are in `pairs`.
+// Where a category's holdings are in `pairs`.
 pub data Lists {
   early: PairSizes,
   early_start: Int,
@@ -62,10 +62,10 @@ pub fn Holdings.of(deck: Deck, shapes: Shapes) -> Holdings? {
     return none
   }
 
-  // Kinds share lists, and nothing is listed until it's known that all of them fit.
+  // Categories share lists, and nothing is listed until it's known that all of them fit.
   var lists = List<Lists>(), plan = Plan {}
   for group, ranks in group_ranks {
-    invariant lists.size == game.kind(group, 0) and plan.is_for(game, lists)
+    invariant lists.size == game.category(group, 0) and plan.is_for(game, lists)
 
     for shape in 0..shapes.count {
       spec before = plan
@@ -98,7 +98,7 @@ type Plan { planned: List<PairSizes> = [], starts: List<Int> = [0] }
       and @starts[at + 1] == @starts[at] + sizes.exact_count()
   }
 
-// Returns none if there's no room for a kind's lists.
+// Returns none if there's no room for a category's lists.
 fn Plan.lists_for(edit self, shapes: Shapes, ranks: Int, shape: Int) -> Lists? {
   proved require ranks <= short_ranks
 

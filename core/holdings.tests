@@ -1,5 +1,5 @@
 import ../plain
-import ./keys { index_of, kind_of }
+import ./keys { index_of, category_of }
 import ./ranking { Ranking }
 
 test "an early holding is listed at its index" {
@@ -10,7 +10,7 @@ test "an early holding is listed at its index" {
   holdings = try Holdings.of(deck, shapes)
   for hand in plain.all_hands(deck.all_cards(), sizes) {
     key = ranking.keys<1>(hand)[0]
-    pair = holdings.pairs[holdings.lists[kind_of(key)].early_start + index_of(key)]
+    pair = holdings.pairs[holdings.lists[category_of(key)].early_start + index_of(key)]
     expect [u64(pair.first), u64(pair.second)] == hand
   }
 }

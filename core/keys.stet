@@ -1,16 +1,16 @@
 // A key says what a hand holds in one suit. From its highest bits to its lowest, it has:
 //
-//   13 bits  the kind, which tells the suit's group and the shape of its cards
-//   48 bits  an index among all the holdings of that kind
+//   13 bits  the category, which tells the suit's group and the shape of its cards
+//   48 bits  an index among all the holdings of that category
 //    3 bits  a tag, which tells the suit
 //
-// So keys sort by kind and then by index, and a sorted key still knows where it came from. Earlier
-// suits have higher tags, which keeps suits that hold the same in order.
+// So keys sort by category and then by index, and a sorted key still knows where it came from.
+// Earlier suits have higher tags, which keeps suits that hold the same in order.
 
 import ./counts { count_bits, max_count }
 import ./decks { Cards, max_suits }
 import ./math/hands { holding, is_hand, number_of, values_of }
-import ./math/numbers { index_for, is_number, kind_at }
+import ./math/numbers { index_for, is_number, category_at }
 import ./math/paths { Game }
 import ./math/sorting { comes_before }
 import ./shapes { Shapes, max_shapes }
@@ -18,27 +18,27 @@ import ./shapes { Shapes, max_shapes }
 part proofs/keys
 
 const tag_bits = 3
-const kind_shift = count_bits + tag_bits
+const category_shift = count_bits + tag_bits
 
 pub type Key = u64
-pub type Kind = Int where 0 <= it < max_suits * max_shapes
+pub type Category = Int where 0 <= it < max_suits * max_shapes
 pub type Index = Int where 0 <= it < max_count
 pub type Tag = Int where 0 <= it < max_suits
 
-pub inline fn key_of(kind: Kind, index: Index, tag: Tag = 0) -> Key {
-  claim result == exact_key(kind, index, tag)
+pub inline fn key_of(category: Category, index: Index, tag: Tag = 0) -> Key {
+  claim result == exact_key(category, index, tag)
 
-  (u64(kind) << kind_shift) | (u64(index) << tag_bits) | u64(tag)
+  (u64(category) << category_shift) | (u64(index) << tag_bits) | u64(tag)
 }
 
-pub spec fn exact_key(kind: Int, index: Int, tag: Int) -> Int {
-  (kind * max_count + index) * max_suits + tag
+pub spec fn exact_key(category: Int, index: Int, tag: Int) -> Int {
+  (category * max_count + index) * max_suits + tag
 }
 
-pub inline fn kind_of(key: Key) -> Kind {
+pub inline fn category_of(key: Key) -> Category {
   claim result == key / max_suits / max_count
 
-  Int(key >> kind_shift)
+  Int(key >> category_shift)
 }
 
 pub inline fn index_of(key: Key) -> Index {
@@ -70,8 +70,10 @@ pub inline fn order_of<n>(sorted: Keys) -> Order {
   order
 }
 
-// The kind of a suit that's in this group, and holds cards of this shape.
-pub fn kind_for(shapes: Shapes, group: Int, shape: Int) -> Kind { group * shapes.count + shape }
+// The category of a suit that's in this group, and holds cards of this shape.
+pub fn category_for(shapes: Shapes, group: Int, shape: Int) -> Category {
+  group * shapes.count + shape
+}
 
 // A key for each suit. The spare item keeps the compiler from holding these in a vector register,
 // which takes longer to get keys in and out of than it takes to sort them.

@@ -1,6 +1,6 @@
-test "a key gives its parts back" (kind: Kind, index: Index, tag: Tag) {
-  key = key_of(kind, index, tag)
-  expect kind_of(key) == kind and index_of(key) == index and tag_of(key) == tag
+test "a key gives its parts back" (category: Category, index: Index, tag: Tag) {
+  key = key_of(category, index, tag)
+  expect category_of(key) == category and index_of(key) == index and tag_of(key) == tag
 }
 
 // A network that sorts every list of zeros and ones sorts every list.

@@ -81,7 +81,7 @@ test "four suits whose keys or tables would be too large go the usual way" {
   (deck, rounds): (Deck, List<Size>) = each(
     (Deck([Suit.plain(14); 4]), [1]),       // Long suits
     (Deck.standard(), [1; 5]),              // Too many rounds
-    (Deck([Suit.trump(4); 4]), [4, 3, 3]),  // Too many kinds
+    (Deck([Suit.trump(4); 4]), [4, 3, 3]),  // Too many categories
     (Deck.standard(), [3, 3, 2, 1]),        // Too many holdings
     (Deck([Suit.trump(13); 4]), [14]),      // Too many ways
     (Deck.standard(), [6, 6]),              // Too many starts

@@ -14,10 +14,10 @@ import ./census { Census, ShapeOption, option_for, has_option, has_options, is_i
 import ./counts { Count, as_count, max_count, multisets, too_many }
 import ./decks { max_suits }
 import ./keys {
-  Index, Key, Keys, Kind, are_keys_for, index_of, is_key_for, key_of, kind_for, kind_of,
+  Index, Key, Keys, Category, are_keys_for, index_of, is_key_for, key_of, category_for, category_of,
 }
 import ./math/guides { shifted, starts_with, unshifted }
-import ./math/numbers { index_for, is_number, kind_at, left_for, rest_for, shape_for }
+import ./math/numbers { index_for, is_number, category_at, left_for, rest_for, shape_for }
 import ./math/paths { Game }
 import ./math/polynomials { item, polynomial }
 import ./shapes { Shapes, max_shapes }
@@ -42,13 +42,14 @@ data Branch {
   holdings: Count = 0,
   // Its row of `higher_ways`, or 0 if it has no higher terms.
   higher: u32 = 0,
-  kind: u16 = 0,
+  category: u16 = 0,
   next: Node = Node {},
 }
 
-// Each node has a row of links, with one for each kind from its first to its last. A row is named
-// by where its link for kind 0 would be. With many rounds, nearly all the links are for kinds that
-// no hand has there, so they're kept apart from the branches, which are seven times as large.
+// Each node has a row of links, with one for each category from its first to its last. A row is
+// named by where its link for category 0 would be. With many rounds, nearly all the links are for
+// categories that no hand has there, so they're kept apart from the branches, which are seven times
+// as large.
 data Link { branch: u32, next_row: i32 }
 
 // Its branch is out of range, so following it would panic.
@@ -87,8 +88,8 @@ pub fn Offsets.new(census: Census, shapes: Shapes) -> Offsets {
   // This works from the last position back, so that a branch's next node has been built.
   proof nothing_to_lead(offsets, nodes, census.positions.size, shapes.count)
   for at, position in reverse census.positions {
-    first_kind = kind_for(shapes, position.group, 0)
-    nodes = offsets.add_nodes(proof_only(at), position.options, first_kind, nodes)
+    first_category = category_for(shapes, position.group, 0)
+    nodes = offsets.add_nodes(proof_only(at), position.options, first_category, nodes)
   }
 
   spec before = offsets
@@ -97,17 +98,18 @@ pub fn Offsets.new(census: Census, shapes: Shapes) -> Offsets {
   offsets
 }
 
-// Returns a position's node for each shape that can be left. `first_kind` is the kind of shape 0.
+// Returns a position's node for each shape that can be left. `first_category` is the category of
+// shape 0.
 fn Offsets.add_nodes(
   edit self,
   at: ProofOnly<Int>,
   rows: [List<ShapeOption>],
-  first_kind: Kind,
+  first_category: Category,
   next_nodes: [Entrance],
 ) -> List<Entrance> {
   proved require @game.count() <= max_count and 0 <= at < @game.size() and @has_blank_ways()
   proved require has_options(@game, at, rows)
-    and first_kind == @game.kind(@game.deck.group_at(at), 0)
+    and first_category == @game.category(@game.deck.group_at(at), 0)
   proved require next_nodes.size == @game.shapes.count
     and @are_nodes(next_nodes, at + 1, next_nodes.size)
 
@@ -119,7 +121,7 @@ fn Offsets.add_nodes(
     spec before = self
     spec earlier = nodes
     if not options.is_empty() {
-      nodes[left] = @add_node(options, first_kind, next_nodes[..left + 1])
+      nodes[left] = @add_node(options, first_category, next_nodes[..left + 1])
     }
 
     proof {
@@ -139,26 +141,26 @@ fn row_size(options: List<ShapeOption>) -> Int {
 fn Offsets.add_node(
   edit self,
   options: [ShapeOption],
-  first_kind: Kind,
+  first_category: Category,
   next: [Entrance],
 ) -> Entrance {
   proved require is_rising(options) and @has_blank_ways()
 
-  claim @extends(old self) and @has_node(result, options, first_kind, next)
+  claim @extends(old self) and @has_node(result, options, first_category, next)
 
-  (row, first_branch) = (@links.size - (first_kind + options[0].shape), @branches.size)
+  (row, first_branch) = (@links.size - (first_category + options[0].shape), @branches.size)
   for at, option in options {
     invariant @extends(old self) and @branches.size == first_branch + at
     invariant @links.size
-      == row + first_kind + if at == 0 { options[0].shape } else { options[at - 1].shape + 1 }
+      == row + first_category + if at == 0 { options[0].shape } else { options[at - 1].shape + 1 }
     invariant every i in 0..at {
-      @has_branch(row, first_branch + i, options[i], first_kind, next)
+      @has_branch(row, first_branch + i, options[i], first_category, next)
     }
 
-    (kind, entrance) = (first_kind + option.shape, next[next.size - 1 - option.shape])
-    @links.grow_to(row + kind, dead_end)
+    (category, entrance) = (first_category + option.shape, next[next.size - 1 - option.shape])
+    @links.grow_to(row + category, dead_end)
     @links.push(Link { branch: u32(@branches.size), next_row: entrance.row })
-    branch = branch_for(option, kind, entrance.node, edit @higher_ways)
+    branch = branch_for(option, category, entrance.node, edit @higher_ways)
     @branches.push(branch)
   }
 
@@ -207,14 +209,14 @@ fn Offsets.add_guide(edit self, first: Size) -> Node {
 
 fn branch_for(
   option: ShapeOption,
-  kind: Kind,
+  category: Category,
   next: Node,
   edit higher_ways: List<HigherWays>,
 ) -> Branch {
   proved require higher_ways.size > 0 and higher_ways[0].most_suits == 0
 
   claim starts_with(higher_ways, old higher_ways) and result.higher < higher_ways.size
-  claim result.kind == kind and result.next == next
+  claim result.category == category and result.next == next
   claim is_made_from(result, higher_ways[result.higher], option)
 
   (offset, size) = (2 * option.offset, 2 * option.size())
@@ -223,7 +225,7 @@ fn branch_for(
     linear: size,
     end: offset + size,
     holdings: option.holdings,
-    kind: u16(kind),
+    category: u16(category),
     next,
   }
 
@@ -255,7 +257,7 @@ pub inline fn Offsets.number<suit_count>(self, sorted: Keys, number: ProofOnly<I
     invariant row == @entrance_for(number, at).row
 
     proof following_number(self, number, at)
-    link = @links[Int(row) + kind_of(sorted[at])]
+    link = @links[Int(row) + category_of(sorted[at])]
     branch = @branches[link.branch]
     index = index_of(sorted[at])
     proof {
@@ -291,12 +293,12 @@ pub inline fn Offsets.split<suit_count>(self, number: Size) -> [Key; suit_count]
     proof splitting_number(self, number, at)
     branch = @find_branch(node, rest, proof_only(@branch_at(number, at)))
     (index, left) = @divide(branch, rest - branch.offset, proof_only(index_for(@game, number, at)))
-    keys[at] = key_of(branch.kind, index)
+    keys[at] = key_of(branch.category, index)
     (rest, node) = (left, branch.next)
   }
 
   proof splitting_number(self, number, suit_count - 1)
-  keys[suit_count - 1] = key_of(@branches[@guides[node.guide]].kind, rest >> 1)
+  keys[suit_count - 1] = key_of(@branches[@guides[node.guide]].category, rest >> 1)
   keys
 }
 

@@ -1,6 +1,6 @@
 import ../plain
 import ./decks { Deck, Suit }
-import ./keys { Key, index_of, kind_of, sorted_from_high }
+import ./keys { Key, index_of, category_of, sorted_from_high }
 import ./ranking { Ranking }
 
 fn expect_dictionary_order<suit_count>(suits: [Suit; suit_count], sizes: [Size]) {
@@ -20,7 +20,7 @@ fn expect_dictionary_order<suit_count>(suits: [Suit; suit_count], sizes: [Size])
 }
 
 fn entry_for(keys: [Key]) -> List<(Int, Int)> {
-  keys.map(key => (Int(kind_of(key)), Int(index_of(key)))).sorted().reversed()
+  keys.map(key => (Int(category_of(key)), Int(index_of(key)))).sorted().reversed()
 }
 
 test "a hand's number is its place in the dictionary order of sorted keys" {

@@ -8,13 +8,13 @@
 import ./counts { Count, as_count, binomial, choose, max_count, times }
 import ./decks { Cards, Deck, RankCount, is_span, max_cards, max_suits, short_ranks }
 import ./keys {
-  Key, Keys, Order, are_keys_for, exact_key, index_of, key_in, key_of, kind_for, kind_of, suit_key,
-  swap_in, tag_at, tag_for, tag_of,
+  Key, Keys, Order, are_keys_for, exact_key, index_of, key_in, key_of, category_for, category_of,
+  suit_key, swap_in, tag_at, tag_for, tag_of,
 }
 import ./math/dealing { index_so_far, is_left, shape_so_far }
 import ./math/hands { dealt_before, holding, is_hand }
 import ./math/moving { is_moving }
-import ./math/numbers { index_for, is_number, kind_at }
+import ./math/numbers { index_for, is_number, category_at }
 import ./math/paths { Game }
 import ./math/sets { count_below, place_of, set_index }
 import ./math/suits { card_weight, last_unit }
@@ -102,11 +102,11 @@ pub type Ranking {
   suit_of: [SuitPosition; max_cards] = [0; max_cards],
   lower: [Cards; max_cards] = [0; max_cards],
   higher: [Cards; max_cards] = [0; max_cards],
-  // A row of `row_size` weights for each kind, by the place of the card that was added last. A
-  // weight is what that card adds to a key, so it changes the kind as well as the index.
+  // A row of `row_size` weights for each category, by the place of the card that was added last. A
+  // weight is what that card adds to a key, so it changes the category as well as the index.
   weights: List<Key> = [],
   row_size: RankCount,
-  // For each kind, the card that was added last, if it has any.
+  // For each category, the card that was added last, if it has any.
   last_cards: List<LastCard?> = [],
   // The suits of a numbered hand, in the order that sorting gives their keys.
   sorted_first_bits: [BitPosition; max_suits] = [0; max_suits],
@@ -131,7 +131,7 @@ pub fn Ranking.new(deck: Deck, shapes: Shapes) -> Ranking {
   }
 
   for suit in 0..deck.suits.size {
-    ranking.add_suit(deck, suit, kind_for(shapes, deck.group_for(suit), 0))
+    ranking.add_suit(deck, suit, category_for(shapes, deck.group_for(suit), 0))
   }
 
   ranking
@@ -139,18 +139,18 @@ pub fn Ranking.new(deck: Deck, shapes: Shapes) -> Ranking {
 
 fn list_weights(deck: Deck, shapes: Shapes, row_size: RankCount) -> List<Key> {
   spec game = Game { deck, shapes }
-  claim are_weights(game, result, row_size) and result.size == game.kind_count() * row_size
+  claim are_weights(game, result, row_size) and result.size == game.category_count() * row_size
 
   var weights = List<Key>()
   for group, ranks in deck.ranks_of_groups() {
-    invariant weights.size == game.kind(group, 0) * row_size
+    invariant weights.size == game.category(group, 0) * row_size
       and are_weights(game, weights, row_size)
 
     for shape in 0..shapes.count {
-      invariant weights.size == game.kind(group, shape) * row_size
+      invariant weights.size == game.category(group, shape) * row_size
 
       for place in 0..row_size {
-        invariant weights.size == game.kind(group, shape) * row_size + place
+        invariant weights.size == game.category(group, shape) * row_size + place
 
         proof finding_weight(game, row_size, group, shape, place)
         weights.push(weight_key(shapes, ranks, shape, place))
@@ -163,11 +163,11 @@ fn list_weights(deck: Deck, shapes: Shapes, row_size: RankCount) -> List<Key> {
 
 fn list_last_cards(deck: Deck, shapes: Shapes) -> List<LastCard?> {
   spec game = Game { deck, shapes }
-  claim are_last_cards(game, result) and result.size == game.kind_count()
+  claim are_last_cards(game, result) and result.size == game.category_count()
 
   var cards = List<LastCard?>()
   for group, ranks in deck.ranks_of_groups() {
-    invariant cards.size == game.kind(group, 0) and are_last_cards(game, cards)
+    invariant cards.size == game.category(group, 0) and are_last_cards(game, cards)
 
     for shape in 0..shapes.count {
       card = LastCard.of(shapes, ranks, shape)
@@ -178,9 +178,9 @@ fn list_last_cards(deck: Deck, shapes: Shapes) -> List<LastCard?> {
   cards
 }
 
-fn Ranking.add_suit(edit self, deck: Deck, suit: Int, empty_kind: Int) {
+fn Ranking.add_suit(edit self, deck: Deck, suit: Int, empty_category: Int) {
   proved require deck == @game.deck and 0 <= suit < deck.suits.size and @has_suits_below(suit)
-  proved require empty_kind == @game.kind(deck.group_of(suit), 0)
+  proved require empty_category == @game.category(deck.group_of(suit), 0)
   proved require deck.ranks(suit) <= @row_size and @has_short_suits == (@row_size <= short_ranks)
 
   claim @keeps(old self) and @has_suits_below(suit + 1)
@@ -193,7 +193,7 @@ fn Ranking.add_suit(edit self, deck: Deck, suit: Int, empty_kind: Int) {
 
   @suits[suit] = SuitFacts {
     first_bit,
-    empty_key: key_of(empty_kind, 0, tag_for(suit)),
+    empty_key: key_of(empty_category, 0, tag_for(suit)),
     short_set: if @has_short_suits { cards >> first_bit } else { 0 },
   }
 
@@ -217,7 +217,7 @@ pub fn weight(shapes: Shapes, ranks: Int, shape: Int, place: Int) -> Count {
 }
 
 // A weight that's more than any index is no hand's. It only has to stay above the others, which it
-// does by carrying into the kind.
+// does by carrying into the category.
 fn weight_key(shapes: Shapes, ranks: Int, shape: Int, place: Int) -> Key {
   claim result == exact_weight(shapes, ranks, shape, place)
 
@@ -266,7 +266,7 @@ pub inline fn Ranking.keys<suit_count>(self, hand: [Cards]) -> Keys {
       proof finding_next_weight(self, hand, at, left, from, keys)
       place = (@lower[card] & ~earlier).count_ones()
       edit key = keys[@suit_of[card]]
-      key += @weights[(kind_of(key) + unit) * @row_size + place]
+      key += @weights[(category_of(key) + unit) * @row_size + place]
       proof weighing_next_card(self, hand, at, left, from, before, keys)
       spec from = card + 1
       left &= left - 1
@@ -374,23 +374,23 @@ pub fn Ranking.write_hand(self, sorted_keys: [Key], number: ProofOnly<Int>, edit
   for at, sorted_key in sorted_keys {
     invariant is_written(@game.deck, target, hand, at, 64 * target.size)
 
-    var kind = kind_of(sorted_key), index = index_of(sorted_key)
+    var category = category_of(sorted_key), index = index_of(sorted_key)
     spec var turn = 64 * target.size
     proof starting_suit(self, number, at)
-    while @last_cards[kind] is some(last) {
-      // The kind and index are those of the suit's cards that haven't been written yet.
-      invariant is_left_to_write(@game, target, at, turn, kind, index)
+    while @last_cards[category] is some(last) {
+      // The category and index are those of the suit's cards that haven't been written yet.
+      invariant is_left_to_write(@game, target, at, turn, category, index)
       invariant is_written(@game.deck, target, hand, at, turn)
       decreases turn
 
       spec found = last_place(@game, target, at, turn)
-      proof finding_place(self, target, at, turn, kind, index)
+      proof finding_place(self, target, at, turn, category, index)
       var place = 0
       if last.step > 0 {
         place = index / last.step
         index -= place * last.step
       } else {
-        weights = @weights[kind * @row_size..][..@row_size]
+        weights = @weights[category * @row_size..][..@row_size]
         place = last_at_most(weights, weights[0] + key_of(0, index), proof_only(found))
         index -= index_of(weights[place])
       }
@@ -399,10 +399,10 @@ pub fn Ranking.write_hand(self, sorted_keys: [Key], number: ProofOnly<Int>, edit
       hand[last.round] |= u64(1) << (@sorted_first_bits[at] + place)
       proof writing.writing_card(@game, target, before, hand, at, turn)
       spec turn = last_turn(holding(@game, target, @game.deck.suit_at(at)), turn)
-      kind -= last.unit
+      category -= last.unit
     }
 
-    proof finding_place(self, target, at, turn, kind, index)
+    proof finding_place(self, target, at, turn, category, index)
     proof writing.suit_is_written(@game, target, hand, at, turn)
   }
 

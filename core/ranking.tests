@@ -17,16 +17,16 @@ test "the holdings of one shape have the indexes from 0 up, once each" {
   ranking = Ranking(deck, shapes)
 
   keys = plain.all_hands(deck.cards_of(1), sizes).map(hand => ranking.keys<2>(hand)[1])
-  kind = kind_for(shapes, 1, shapes.whole())
+  category = category_for(shapes, 1, shapes.whole())
   expect keys.size == shapes.holdings(shapes.whole(), 6)
-  expect keys.sorted() == List.filled_by(keys.size, index => key_of(kind, index, tag_for(1)))
+  expect keys.sorted() == List.filled_by(keys.size, index => key_of(category, index, tag_for(1)))
 }
 
-test "a holding has the same kind and index in each suit of its group, and another in trumps" {
+test "a holding has the same category and index in each suit of its group, and another in trumps" {
   deck = Deck.standard(trump: 2)
   ranking = Ranking(deck, try Shapes.of([1, 1]))
   keys = [0, 1, 2, 3].map(suit => ranking.keys<4>([deck.card(suit, 7), deck.card(suit, 9)])[suit])
-  ranked = keys.map(key => (kind_of(key), index_of(key)))
+  ranked = keys.map(key => (category_of(key), index_of(key)))
   expect ranked[0] == ranked[1] and ranked[0] == ranked[3] and ranked[0] != ranked[2]
 }
 

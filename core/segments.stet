@@ -9,7 +9,7 @@ import ./census { Census, ShapeOption, option_for, has_option, has_options, is_i
 import ./counts { Count, as_count, max_count }
 import ./decks { Cards, Deck, max_cards, max_suits, short_ranks }
 import ./holdings { Holdings, Lists, Pair, cards_in_rounds, is_late, max_entries }
-import ./keys { kind_for }
+import ./keys { category_for }
 import ./math/dealing { is_left }
 import ./math/guides { shifted, starts_with }
 import ./math/numbers { index_for, is_number, left_for, rest_for, shape_for }
@@ -109,7 +109,7 @@ pub fn Segments.of(
 
   // This works from the last level back, so that a segment's next node has been built.
   var nodes = List.filled_by(shapes.count, left => {
-    Node { guide: u32(lists[kind_for(shapes, last.group, left)].early_start) }
+    Node { guide: u32(lists[category_for(shapes, last.group, left)].early_start) }
   })
 
   spec start = tables
@@ -119,7 +119,7 @@ pub fn Segments.of(
       and nodes.size == shapes.count
       and tables.are_nodes(nodes, at, nodes.size)
 
-    own_lists = lists[kind_for(shapes, position.group, 0)..]
+    own_lists = lists[category_for(shapes, position.group, 0)..]
     level = Level { listed: proof_only(listed), at, lists: own_lists, first_bit: first_bits[at] }
     nodes = try tables.add_nodes(level, position.options, nodes)
   }

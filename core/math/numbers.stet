@@ -105,8 +105,8 @@ pub spec fn index_for(game: Game, number: Int, at: Int) -> Int {
   index_in(item(path_for(game, number), at))
 }
 
-pub spec fn kind_at(game: Game, number: Int, at: Int) -> Int {
-  game.kind(game.deck.group_at(at), shape_for(game, number, at))
+pub spec fn category_at(game: Game, number: Int, at: Int) -> Int {
+  game.category(game.deck.group_at(at), shape_for(game, number, at))
 }
 
 pub spec fn left_for(game: Game, number: Int, at: Int) -> Int {

@@ -24,8 +24,8 @@ pub spec fn top_value() -> Int { first_value(max_suits, 0) }
 pub spec fn Game.size(self) -> Int { @deck.suits.size }
 
 // A key has its group and its shape as one number.
-pub spec fn Game.kind(self, group: Int, shape: Int) -> Int { group * @shapes.count + shape }
-pub spec fn Game.kind_count(self) -> Int { @kind(@deck.group_count(), 0) }
+pub spec fn Game.category(self, group: Int, shape: Int) -> Int { group * @shapes.count + shape }
+pub spec fn Game.category_count(self) -> Int { @category(@deck.group_count(), 0) }
 
 pub spec fn Game.holdings(self, group: Int, shape: Int) -> Int {
   as_count(@shapes.ways_to_hold(shape, @deck.group_ranks(group)))
@@ -120,10 +120,10 @@ pub proof fn parts_of_value(group: Int, shape: Int, index: Int) {
   claim group_in(value) == group and shape_in(value) == shape and index_in(value) == index
 }
 
-pub proof fn kind_is_in_range(game: Game, group: Int, shape: Int) {
+pub proof fn category_is_in_range(game: Game, group: Int, shape: Int) {
   require 0 <= group < game.deck.group_count(), 0 <= shape < game.shapes.count
 
-  claim 0 <= game.kind(group, shape) < game.kind_count() <= max_suits * max_shapes
+  claim 0 <= game.category(group, shape) < game.category_count() <= max_suits * max_shapes
 }
 
 pub proof fn next_value(game: Game, at: Int, left: Int, value: Int) {

@@ -2,8 +2,8 @@ part of four_suits
 
 // What each table holds, and why the keys are those of ranking.stet in fewer bits.
 
-spec fn exact_key(kind: Int, index: Int, tag: Int) -> Int {
-  (kind * max_holdings + index) * max_suits + tag
+spec fn exact_key(category: Int, index: Int, tag: Int) -> Int {
+  (category * max_holdings + index) * max_suits + tag
 }
 
 spec fn key_of_set(set: u64) -> Int {
@@ -17,14 +17,14 @@ pub spec fn FourSuits.is_right(self) -> Bool {
 }
 
 spec fn FourSuits.has_tables(self) -> Bool {
-  kinds = @game.kind_count()
+  categories = @game.category_count()
   @game.size() == 4
     and @game.count() <= max_count
     and (every suit in 0..4 { @game.deck.ranks(suit) <= short_ranks })
     and @game.shapes.rounds.size <= 4
     and (every round in 0..@game.shapes.rounds.size { @units[round] == @game.shapes.unit(round) })
-    and kinds <= max_kinds
-    and are_weights(@game, @weights, kinds)
+    and categories <= max_categories
+    and are_weights(@game, @weights, categories)
     and (if @pairs is some(pairs) { pairs.is_for(@game) })
     and @shares.game == @game
     and @shares.is_right()
@@ -50,7 +50,7 @@ spec fn are_card_facts(game: Game, card: Int, facts: CardFacts) -> Bool {
 
   (deck, suit) = (game.deck, game.deck.suit_of(card))
   facts.suit == suit
-    and facts.empty_kind == game.kind(deck.group_of(suit), 0)
+    and facts.empty_category == game.category(deck.group_of(suit), 0)
     and is_span(facts.whole_suit, deck.start(suit), deck.end(suit))
     and is_span(facts.lower, deck.start(suit), card)
 }
@@ -66,18 +66,18 @@ spec fn is_row(table: Shapes, ranks: Int, shape: Int, row: [Key]) -> Bool {
     and every place in 0..min(ranks, row_size) { is_weight(table, ranks, shape, place, row[place]) }
 }
 
-spec fn is_row_for(game: Game, kind: Int, row: [Key]) -> Bool {
+spec fn is_row_for(game: Game, category: Int, row: [Key]) -> Bool {
   opaque
 
   count = game.shapes.count
-  is_row(game.shapes, game.deck.group_ranks(kind / count), kind % count, row)
+  is_row(game.shapes, game.deck.group_ranks(category / count), category % count, row)
 }
 
-spec fn are_weights(game: Game, weights: [Key], kinds: Int) -> Bool {
+spec fn are_weights(game: Game, weights: [Key], categories: Int) -> Bool {
   opaque
 
-  weights.size == kinds * row_size and every kind in 0..kinds {
-    is_row_for(game, kind, weights[kind * row_size..(kind + 1) * row_size])
+  weights.size == categories * row_size and every category in 0..categories {
+    is_row_for(game, category, weights[category * row_size..(category + 1) * row_size])
   }
 }
 
@@ -86,25 +86,25 @@ proof fn finding_row(tables: FourSuits, suit: Int, shape: Int) {
 
   require tables.is_right(), 0 <= suit < 4, 0 <= shape < game.shapes.count
 
-  spec kind = game.kind(game.deck.group_of(suit), shape)
+  spec category = game.category(game.deck.group_of(suit), shape)
   claim game.size() == 4 and game.count() <= max_count and game.deck.ranks(suit) <= short_ranks
-  claim 0 <= kind < max_kinds and (kind + 1) * row_size <= tables.weights.size
+  claim 0 <= category < max_categories and (category + 1) * row_size <= tables.weights.size
   claim is_row(
     game.shapes,
     game.deck.ranks(suit),
     shape,
-    tables.weights[kind * row_size..(kind + 1) * row_size],
+    tables.weights[category * row_size..(category + 1) * row_size],
   )
 
-  (group, kinds) = (game.deck.group_of(suit), game.kind_count())
+  (group, categories) = (game.deck.group_of(suit), game.category_count())
   unfold tables.is_right()
   decks.suits_are_grouped(game.deck)
   index_splits(group, shape, game.shapes.count)
-  unfold is_row_for(game, kind, tables.weights[kind * row_size..(kind + 1) * row_size])
+  unfold is_row_for(game, category, tables.weights[category * row_size..(category + 1) * row_size])
 }
 
 spec fn suit_key(game: Game, suit: Int, shape: Int, index: Int) -> Int {
-  exact_key(game.kind(game.deck.group_of(suit), shape), index, max_suits - 1 - suit)
+  exact_key(game.category(game.deck.group_of(suit), shape), index, max_suits - 1 - suit)
 }
 
 // A suit's key for the first rounds, without its group or its tag.
@@ -143,7 +143,7 @@ proof fn key_fits(tables: FourSuits, hand: [Cards], suit: Int, rounds: Int) {
 
   require tables.is_right(), is_hand(game, hand), 0 <= suit < 4, 0 <= rounds <= hand.size
 
-  claim 0 <= game.kind(game.deck.group_of(suit), held.shape_before(rounds)) < max_kinds
+  claim 0 <= game.category(game.deck.group_of(suit), held.shape_before(rounds)) < max_categories
   claim held.index_before(rounds) < max_holdings
   claim tables.empty_keys[suit] == suit_key(game, suit, 0, 0)
 
@@ -169,12 +169,12 @@ proof fn adding_suits(tables: FourSuits, hand: [Cards], rounds: Int, keys: Keys)
   }
 }
 
-// The kind of a card's suit, before a round.
-spec fn kind_before(game: Game, hand: [Cards], card: Int, round: Int) -> Int {
+// The category of a card's suit, before a round.
+spec fn category_before(game: Game, hand: [Cards], card: Int, round: Int) -> Int {
   opaque
 
   suit = game.deck.suit_of(card)
-  game.kind(game.deck.group_of(suit), holding(game, hand, suit).shape_before(round))
+  game.category(game.deck.group_of(suit), holding(game, hand, suit).shape_before(round))
 }
 
 proof fn facts_of_card(tables: FourSuits, hand: [Cards], round: Int, card: Int) {
@@ -185,7 +185,7 @@ proof fn facts_of_card(tables: FourSuits, hand: [Cards], round: Int, card: Int) 
 
   spec facts = tables.cards[card]
   claim game.size() == 4 and hand.size <= 4 and facts.suit == suit
-  claim facts.empty_kind == game.kind(game.deck.group_of(suit), 0)
+  claim facts.empty_category == game.category(game.deck.group_of(suit), 0)
   claim is_span(facts.whole_suit, game.deck.start(suit), game.deck.end(suit))
   claim is_span(facts.lower, game.deck.start(suit), card)
   claim every at in 0..hand.size { tables.units[at] == game.shapes.unit(at) }
@@ -202,14 +202,14 @@ proof fn counting_rounds(tables: FourSuits, hand: [Cards], round: Int, card: Int
 
   spec facts = tables.cards[card]
   claim hand.size <= 4 and tables.units[0] == 1 and facts.suit == suit
-  claim kind_before(game, hand, card, 0) == facts.empty_kind
+  claim category_before(game, hand, card, 0) == facts.empty_category
   claim every at in 0..round {
-    kind_before(game, hand, card, at + 1)
-      == kind_before(game, hand, card, at)
+    category_before(game, hand, card, at + 1)
+      == category_before(game, hand, card, at)
         + (hand[at] & facts.whole_suit).count_ones() * tables.units[at]
   } by {
     dealing.counting_cards(game, hand, at, suit, facts.whole_suit, game.deck.end(suit))
-    unfold kind_before(game, hand, card, at)
+    unfold category_before(game, hand, card, at)
   }
 
   facts_of_card(tables, hand, round, card)
@@ -222,7 +222,7 @@ spec fn gain_of(game: Game, hand: [Cards], round: Int, card: Int) -> Int {
   key_so_far(game, hand, suit, round, card + 1) - key_so_far(game, hand, suit, round, card)
 }
 
-proof fn finding_weight(tables: FourSuits, hand: [Cards], round: Int, card: Int, kind: Int) {
+proof fn finding_weight(tables: FourSuits, hand: [Cards], round: Int, card: Int, category: Int) {
   spec (game, suit) = (tables.game, tables.game.deck.suit_of(card))
 
   require tables.is_right(), is_hand(game, hand), 0 <= round < min(hand.size, 4)
@@ -230,12 +230,12 @@ proof fn finding_weight(tables: FourSuits, hand: [Cards], round: Int, card: Int,
 
   spec lower = tables.cards[card].lower
 
-  require kind
-    == kind_before(game, hand, card, round)
+  require category
+    == category_before(game, hand, card, round)
       + ((hand[round] & lower).count_ones() + 1) * tables.units[round]
 
   spec place = (lower & ~dealt_before(hand, round)).count_ones()
-  claim tables.weights.get(kind * row_size + place) is some(added)
+  claim tables.weights.get(category * row_size + place) is some(added)
     and added == gain_of(game, hand, round, card)
   claim key_so_far(game, hand, suit, round, card + 1) < 1 << 32
 
@@ -244,8 +244,8 @@ proof fn finding_weight(tables: FourSuits, hand: [Cards], round: Int, card: Int,
   dealing.counting_place(game, hand, round, card, lower)
   dealing.counting_cards(game, hand, round, suit, lower, card)
   shape = shape_so_far(game, hand, suit, round, card + 1)
-  prove kind == game.kind(game.deck.group_of(suit), shape) by {
-    unfold kind_before(game, hand, card, round)
+  prove category == game.category(game.deck.group_of(suit), shape) by {
+    unfold category_before(game, hand, card, round)
   }
 
   finding_row(tables, suit, shape)
@@ -254,7 +254,7 @@ proof fn finding_weight(tables: FourSuits, hand: [Cards], round: Int, card: Int,
     game.deck.ranks(suit),
     shape,
     place,
-    tables.weights[kind * row_size..(kind + 1) * row_size][place],
+    tables.weights[category * row_size..(category + 1) * row_size][place],
   )
 }
 
@@ -356,7 +356,7 @@ spec fn is_pair_in_order(keys: Keys, sorted: Keys, a: Int, b: Int) -> Bool {
 pub spec fn are_sorted_keys(game: Game, hand: [Cards], sorted: Keys) -> Bool {
   number = number_of(game, hand)
   game.size() == 4 and is_number(game, number) and every at in 0..4 {
-    sorted[at] / max_suits / max_holdings == kind_at(game, number, at)
+    sorted[at] / max_suits / max_holdings == category_at(game, number, at)
       and sorted[at] / max_suits % max_holdings == index_for(game, number, at)
       and sorted[at] % max_suits == max_suits - 1 - hands.order_of(game, hand)[at]
   }
@@ -380,7 +380,9 @@ proof fn keys_compare_as_values(tables: FourSuits, hand: [Cards], a: Int, b: Int
   hands.values_are_exact(game, hand, a)
   hands.values_are_exact(game, hand, b)
   (mine, yours) = (game.deck.group_of(a), game.deck.group_of(b))
-  prove if mine < yours { game.kind(mine, game.shapes.count) <= game.kind(yours, 0) }
+  prove if mine < yours {
+    game.category(mine, game.shapes.count) <= game.category(yours, 0)
+  }
 }
 
 proof fn sorted_keys_tell_all(tables: FourSuits, hand: [Cards], keys: Keys, sorted: Keys) {
@@ -407,7 +409,7 @@ proof fn sorted_keys_tell_all(tables: FourSuits, hand: [Cards], keys: Keys, sort
   sorting.sorted_by_keys(values, keys.map(key => Int(key)), listed)
   hands.hand_has_path(game, hand)
   prove every at in 0..4 {
-    sorted[at] / max_suits / max_holdings == kind_at(game, number, at)
+    sorted[at] / max_suits / max_holdings == category_at(game, number, at)
       and sorted[at] / max_suits % max_holdings == index_for(game, number, at)
       and sorted[at] % max_suits == max_suits - 1 - order[at]
   } by {

@@ -157,10 +157,11 @@ pub spec fn are_pair_sizes(
     and sizes.second == cards_in_round(table, shape, round + 1)
 }
 
-spec fn are_lists_for(game: Game, kind: Int, lists: Lists) -> Bool {
+spec fn are_lists_for(game: Game, category: Int, lists: Lists) -> Bool {
   opaque
 
-  (ranks, shape) = (game.deck.group_ranks(kind / game.shapes.count), kind % game.shapes.count)
+  (ranks, shape) =
+    (game.deck.group_ranks(category / game.shapes.count), category % game.shapes.count)
   lists.are_for(game.shapes, ranks, shape)
 }
 
@@ -186,7 +187,7 @@ spec fn Plan.extends(self, other: Plan) -> Bool {
 spec fn Plan.is_for(self, game: Game, all_lists: [Lists]) -> Bool {
   opaque
 
-  every kind, lists in all_lists { are_lists_for(game, kind, lists) and @has_both(lists) }
+  every category, lists in all_lists { are_lists_for(game, category, lists) and @has_both(lists) }
 }
 
 proof fn adding_lists(
@@ -198,24 +199,26 @@ proof fn adding_lists(
   group: Int,
   shape: Int,
 ) {
-  require group >= 0, 0 <= shape < game.shapes.count, earlier.size == game.kind(group, shape)
+  require group >= 0, 0 <= shape < game.shapes.count, earlier.size == game.category(group, shape)
   require before.is_for(game, earlier), after.extends(before), after.has_both(lists)
   require lists.are_for(game.shapes, game.deck.group_ranks(group), shape)
 
   claim after.is_for(game, earlier + [lists])
 
   unfold before.is_for(game, earlier)
-  prove every kind in 0..earlier.size { after.has_both(earlier[kind]) }
+  prove every category in 0..earlier.size { after.has_both(earlier[category]) }
 }
 
 pub spec fn Holdings.is_right(self) -> Bool {
   @game.shapes.rounds.size <= max_listed_rounds
     and @pairs.size <= max_entries
-    and @lists.size == @game.kind_count()
+    and @lists.size == @game.category_count()
     and (every group in 0..@game.deck.group_count() {
       @game.deck.group_ranks(group) <= short_ranks
     })
-    and every kind, lists in @lists { are_lists_for(@game, kind, lists) and lists.are_in(@pairs) }
+    and every category, lists in @lists {
+      are_lists_for(@game, category, lists) and lists.are_in(@pairs)
+    }
 }
 
 pub spec fn Lists.are_in(self, pairs: [Pair]) -> Bool {
@@ -355,14 +358,14 @@ pub proof fn early_pair(held: Holding, end: Int) {
   index_splits(high, low, firsts)
 }
 
-// What a kind's lists hold.
+// What a category's lists hold.
 pub proof fn finding_lists(holdings: Holdings, group: Int, shape: Int) {
   spec game = holdings.game
 
   require holdings.is_right(), 0 <= group < game.deck.group_count(), 0 <= shape < game.shapes.count
 
   spec ranks = game.deck.group_ranks(group)
-  claim holdings.lists.get(game.kind(group, shape)) is some(lists)
+  claim holdings.lists.get(game.category(group, shape)) is some(lists)
     and lists.are_in(holdings.pairs)
     and lists.are_for(game.shapes, ranks, shape)
 }
@@ -465,7 +468,7 @@ pub proof fn lists_of_number(listed: Holdings, number: Int, at: Int) {
 
   spec (held, index) = (held_at(game, number, at), index_for(game, number, at))
   spec (group, shape) = (game.deck.group_at(at), shape_for(game, number, at))
-  claim listed.lists.get(game.kind(group, shape)) is some(lists)
+  claim listed.lists.get(game.category(group, shape)) is some(lists)
     and 0 < lists.early_count <= max_entries
     and game.holdings(group, shape) == lists.late_count * lists.early_count
     and listed.pairs.get(lists.early_start + index % lists.early_count) is some(early)
@@ -478,7 +481,7 @@ pub proof fn lists_of_number(listed: Holdings, number: Int, at: Int) {
   numbers.step_of_number(game, number, at)
   undealing.suit_of_number(game, number, at)
   finding_lists(listed, group, shape)
-  own = listed.lists[game.kind(group, shape)]
+  own = listed.lists[game.category(group, shape)]
   no_more_rounds(held, 4)
   early_pair(held, 4)
   parts_of_index(held, own.late)
@@ -511,7 +514,7 @@ pub proof fn early_list_of_number(listed: Holdings, number: Int, at: Int) {
 
   spec held = held_at(game, number, at)
   claim held.set(2) == 0 and held.set(3) == 0
-  claim listed.lists.get(game.kind(game.deck.group_at(at), shape)) is some(lists)
+  claim listed.lists.get(game.category(game.deck.group_at(at), shape)) is some(lists)
     and listed.pairs.get(lists.early_start + index_for(game, number, at)) is some(early)
     and early.first == held.set(0)
     and early.second == held.set(1)
@@ -530,7 +533,7 @@ pub proof fn early_list_of_number(listed: Holdings, number: Int, at: Int) {
     one_set(held.set(round), 0, held.taken(round), held.ranks, 0, 0)
   }
 
-  own = listed.lists[game.kind(game.deck.group_at(at), shape)]
+  own = listed.lists[game.category(game.deck.group_at(at), shape)]
   prove own.late.first == 0 and own.late.second == 0 and own.late_count <= 1
   index_splits(0, index_for(game, number, at), own.early_count)
 }
@@ -540,13 +543,13 @@ pub proof fn list_of_nothing(listed: Holdings, group: Int) {
 
   require listed.is_right(), 0 <= group < game.deck.group_count()
 
-  claim listed.lists.get(game.kind(group, 0)) is some(lists)
+  claim listed.lists.get(game.category(group, 0)) is some(lists)
     and listed.pairs.get(lists.early_start) is some(pair)
     and pair.first == 0
     and pair.second == 0
 
   finding_lists(listed, group, 0)
-  (own, ranks) = (listed.lists[game.kind(group, 0)], game.deck.group_ranks(group))
+  (own, ranks) = (listed.lists[game.category(group, 0)], game.deck.group_ranks(group))
   empty_set(0, ranks)
   one_pair(ranks, 0, 0, 0, 0, 0, listed.pairs[own.early_start])
 }
@@ -595,22 +598,22 @@ proof fn size_of_pair(sizes: PairSizes, index: Int, pair: Pair) {
   sets.counts_all_ones(first | second, sizes.ranks)
 }
 
-// All of a kind's holdings have as many cards as its shape.
+// All of a category's holdings have as many cards as its shape.
 pub proof fn size_of_holding(listed: Holdings, group: Int, shape: Int, index: Int) {
   spec game = listed.game
 
   require listed.is_right(), 0 <= group < game.deck.group_count(), 0 <= shape < game.shapes.count
-  require listed.lists.get(game.kind(group, shape)) is some(own)
+  require listed.lists.get(game.category(group, shape)) is some(own)
     and 0 <= index < own.late_count * own.early_count
 
-  claim listed.lists.get(game.kind(group, shape)) is some(lists)
+  claim listed.lists.get(game.category(group, shape)) is some(lists)
     and lists.early_count > 0
     and listed.pairs.get(lists.early_start + index % lists.early_count) is some(early)
     and listed.pairs.get(lists.late_start + index / lists.early_count) is some(late)
     and early.size() + late.size() == cards_in_rounds(game.shapes, shape)
 
   finding_lists(listed, group, shape)
-  kept = listed.lists[game.kind(group, shape)]
+  kept = listed.lists[game.category(group, shape)]
   prove kept.early_count > 0 and 0 <= index / kept.early_count < kept.late_count
   unfold is_listed(listed.pairs, kept.late_start, kept.late)
   (low, high) = (index % kept.early_count, index / kept.early_count)

@@ -1,7 +1,7 @@
 part of keys
 
 pub spec fn suit_key(game: Game, suit: Int, shape: Int, index: Int) -> Int {
-  exact_key(game.kind(game.deck.group_of(suit), shape), index, max_suits - 1 - suit)
+  exact_key(game.category(game.deck.group_of(suit), shape), index, max_suits - 1 - suit)
 }
 
 // What a hand's key for a suit has to be.
@@ -17,7 +17,7 @@ pub spec fn are_keys_for(game: Game, number: Int, sorted: [Key]) -> Bool {
 }
 
 pub spec fn is_key_for(game: Game, number: Int, at: Int, key: Key) -> Bool {
-  key / max_suits / max_count == kind_at(game, number, at)
+  key / max_suits / max_count == category_at(game, number, at)
     and key / max_suits % max_count == index_for(game, number, at)
 }
 
@@ -39,7 +39,9 @@ proof fn keys_compare_as_values(game: Game, hand: [Cards], a: Int, b: Int) {
   hands.values_are_exact(game, hand, a)
   hands.values_are_exact(game, hand, b)
   (mine, yours) = (game.deck.group_of(a), game.deck.group_of(b))
-  prove if yours < mine { game.kind(yours, game.shapes.count) <= game.kind(mine, 0) }
+  prove if yours < mine {
+    game.category(yours, game.shapes.count) <= game.category(mine, 0)
+  }
 }
 
 pub proof fn sorted_keys_tell_all(game: Game, hand: [Cards], keys: [Key], sorted: [Key]) {
@@ -63,7 +65,7 @@ pub proof fn sorted_keys_tell_all(game: Game, hand: [Cards], keys: [Key], sorted
   sorting.sorted_by_keys(values, keys.map(key => Int(key)), sorted.map(key => Int(key)))
   hands.hand_has_path(game, hand)
   prove every at in 0..game.size() {
-    sorted[at] / max_suits / max_count == kind_at(game, number, at)
+    sorted[at] / max_suits / max_count == category_at(game, number, at)
       and sorted[at] / max_suits % max_count == index_for(game, number, at)
       and sorted[at] % max_suits == max_suits - 1 - order[at]
   } by {

@@ -14,7 +14,7 @@ spec fn Offsets.leads(self, entrance: Entrance, number: Int, at: Int) -> Bool {
   decreases max(@game.size() - at, 0)
 
   if at >= @game.size() { return true }
-  link = @links.get(entrance.row + kind_at(@game, number, at)) else return false
+  link = @links.get(entrance.row + category_at(@game, number, at)) else return false
   branch = @branches.get(link.branch) else return false
   higher = @higher_ways.get(branch.higher) else return false
   is_branch_for(@game, number, at, branch, higher)
@@ -48,7 +48,7 @@ spec fn is_branch_for(
   opaque
 
   (index, rest) = (index_for(game, number, at), 2 * rest_for(game, number, at))
-  branch.kind == kind_at(game, number, at)
+  branch.category == category_at(game, number, at)
     and 0 <= index < branch.holdings
     and rest_for(game, number, at + 1) >= 0
     and rest == branch.offset + branch.rise(higher, index) + 2 * rest_for(game, number, at + 1)
@@ -197,7 +197,8 @@ proof fn branch_is_in_place(
   option: ShapeOption,
 ) {
   require is_made_from(branch, higher, option), is_in_place(game, number, at, option)
-  require branch.kind == game.kind(game.deck.group_at(at), option.shape), is_number(game, number)
+  require branch.category == game.category(game.deck.group_at(at), option.shape),
+    is_number(game, number)
   require 0 <= at < game.size()
 
   spec (shape, rest) = (shape_for(game, number, at), 2 * rest_for(game, number, at))
@@ -234,7 +235,7 @@ proof fn still_leads(before: Offsets, after: Offsets, entrance: Entrance, number
   claim after.leads(entrance, number, at)
 
   if at < before.game.size() {
-    link = before.links[entrance.row + kind_at(before.game, number, at)]
+    link = before.links[entrance.row + category_at(before.game, number, at)]
     next = Entrance { row: link.next_row, node: before.branches[link.branch].next }
     still_leads(before, after, next, number, at + 1)
   }
@@ -276,10 +277,10 @@ spec fn Offsets.has_branches(
   row: Int,
   first: Int,
   options: [ShapeOption],
-  first_kind: Int,
+  first_category: Int,
   next: [Entrance],
 ) -> Bool {
-  every i, option in options { @has_branch(row, first + i, option, first_kind, next) }
+  every i, option in options { @has_branch(row, first + i, option, first_category, next) }
 }
 
 spec fn Offsets.has_branch(
@@ -287,17 +288,17 @@ spec fn Offsets.has_branch(
   row: Int,
   at: Int,
   option: ShapeOption,
-  first_kind: Int,
+  first_category: Int,
   next: [Entrance],
 ) -> Bool {
   entrance = next.get(next.size - 1 - option.shape) else return false
-  link = @links.get(row + first_kind + option.shape) else return false
+  link = @links.get(row + first_category + option.shape) else return false
   branch = @branches.get(at) else return false
   higher = @higher_ways.get(branch.higher) else return false
   link.branch == at
     and link.next_row == entrance.row
     and branch.next == entrance.node
-    and branch.kind == first_kind + option.shape
+    and branch.category == first_category + option.shape
     and is_made_from(branch, higher, option)
 }
 
@@ -320,13 +321,14 @@ spec fn Offsets.has_node(
   self,
   entrance: Entrance,
   options: [ShapeOption],
-  first_kind: Int,
+  first_category: Int,
   next: [Entrance],
 ) -> Bool {
   opaque
 
   first = @branches.size - options.size
-  @has_branches(entrance.row, first, options, first_kind, next) and @has_guide(entrance.node, first)
+  @has_branches(entrance.row, first, options, first_category, next)
+    and @has_guide(entrance.node, first)
 }
 
 proof fn node_leads(
@@ -338,11 +340,12 @@ proof fn node_leads(
   at: Int,
 ) {
   spec game = offsets.game
-  spec (left, first_kind) = (left_for(game, number, at), game.kind(game.deck.group_at(at), 0))
+  spec (left, first_category) =
+    (left_for(game, number, at), game.category(game.deck.group_at(at), 0))
 
   require is_number(game, number), 0 <= at < game.size(), 0 <= left < next_nodes.size
   require has_option(game, number, at, options), is_rising(options)
-  require offsets.has_node(entrance, options, first_kind, next_nodes[..left + 1])
+  require offsets.has_node(entrance, options, first_category, next_nodes[..left + 1])
   require offsets.are_nodes(next_nodes, at + 1, game.shapes.count)
 
   claim offsets.leads(entrance, number, at)
@@ -350,8 +353,8 @@ proof fn node_leads(
   (next, first) = (next_nodes[..left + 1], offsets.branches.size - options.size)
   numbers.step_of_number(game, number, at)
   (own, rest) = (option_for(game, number, at, options), 2 * rest_for(game, number, at))
-  prove offsets.has_branch(entrance.row, first + own, options[own], first_kind, next)
-  prove offsets.has_branch(entrance.row, first, options[0], first_kind, next)
+  prove offsets.has_branch(entrance.row, first + own, options[own], first_category, next)
+  prove offsets.has_branch(entrance.row, first, options[0], first_category, next)
   prove every b in first..offsets.branches.size {
     branch = offsets.branches[b]
     rest >= 0
@@ -394,7 +397,7 @@ proof fn adding_node(
   next_nodes: [Entrance],
 ) {
   spec game = offsets.game
-  spec first_kind = game.kind(game.deck.group_at(at), 0)
+  spec first_category = game.category(game.deck.group_at(at), 0)
 
   require game.count() <= max_count, 0 <= at < game.size(), has_options(game, at, rows)
   require 0 <= left < rows.size,
@@ -405,7 +408,7 @@ proof fn adding_node(
     offsets.are_nodes(next_nodes, at + 1, game.shapes.count)
   require every other in 0..left { after[other] == before[other] }
   require rows[left].is_empty()
-    or offsets.has_node(after[left], rows[left], first_kind, next_nodes[..left + 1])
+    or offsets.has_node(after[left], rows[left], first_category, next_nodes[..left + 1])
 
   claim offsets.are_nodes(after, at, left + 1)
 
@@ -437,7 +440,7 @@ spec fn Offsets.entrance_for(self, number: Int, at: Int) -> Entrance {
 
   if at <= 0 { return @first }
   row = @entrance_for(number, at - 1).row
-  link = @links.get(row + kind_at(@game, number, at - 1)) else return @first
+  link = @links.get(row + category_at(@game, number, at - 1)) else return @first
   branch = @branches.get(link.branch) else return @first
   Entrance { row: link.next_row, node: branch.next }
 }
@@ -450,7 +453,7 @@ proof fn following_number(offsets: Offsets, number: Int, at: Int) {
 
   spec entrance = offsets.entrance_for(number, at)
   claim offsets.entrance_for(number, 0) == offsets.first
-  claim offsets.links.get(entrance.row + kind_at(game, number, at)) is some(link)
+  claim offsets.links.get(entrance.row + category_at(game, number, at)) is some(link)
     and offsets.branches.get(link.branch) is some(branch)
     and offsets.higher_ways.get(branch.higher) is some(higher)
     and is_branch_for(game, number, at, branch, higher)
@@ -471,11 +474,11 @@ proof fn splitting_number(offsets: Offsets, number: Int, at: Int) {
   spec (node, found) = (offsets.entrance_for(number, at).node, offsets.branch_at(number, at))
   spec (index, rest) = (index_for(game, number, at), 2 * rest_for(game, number, at))
   claim offsets.entrance_for(number, 0) == offsets.first
-  claim 0 <= index < max_count and 0 <= kind_at(game, number, at) < max_suits * max_shapes
+  claim 0 <= index < max_count and 0 <= category_at(game, number, at) < max_suits * max_shapes
   claim offsets.guides_to(node, found, number, at)
   claim offsets.branches.get(found) is some(branch)
     and offsets.higher_ways.get(branch.higher) is some(higher)
-    and branch.kind == kind_at(game, number, at)
+    and branch.category == category_at(game, number, at)
     and branch.offset <= rest < branch.end
     and branch.has_index(higher, index, rest - branch.offset)
     and rest - branch.offset - branch.rise(higher, index) == 2 * rest_for(game, number, at + 1)
@@ -485,7 +488,7 @@ proof fn splitting_number(offsets: Offsets, number: Int, at: Int) {
 }
 
 spec fn Offsets.branch_at(self, number: Int, at: Int) -> Int {
-  link = @links.get(@entrance_for(number, at).row + kind_at(@game, number, at)) else return -1
+  link = @links.get(@entrance_for(number, at).row + category_at(@game, number, at)) else return -1
   link.branch
 }
 

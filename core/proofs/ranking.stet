@@ -7,9 +7,9 @@ pub spec fn Ranking.is_right(self) -> Bool {
 
   @rounds == @game.shapes.rounds
     and are_weights(@game, @weights, @row_size)
-    and @weights.size == @game.kind_count() * @row_size
+    and @weights.size == @game.category_count() * @row_size
     and are_last_cards(@game, @last_cards)
-    and @last_cards.size == @game.kind_count()
+    and @last_cards.size == @game.category_count()
     and @has_suits_below(@game.size())
 }
 
@@ -76,8 +76,13 @@ spec fn exact_weight(shapes: Shapes, ranks: Int, shape: Int, place: Int) -> Int 
 spec fn weight_at(game: Game, row_size: RankCount, at: Int) -> Int {
   opaque
 
-  (kind, count) = (at / row_size, game.shapes.count)
-  exact_weight(game.shapes, game.deck.group_ranks(kind / count), kind % count, at % row_size)
+  (category, count) = (at / row_size, game.shapes.count)
+  exact_weight(
+    game.shapes,
+    game.deck.group_ranks(category / count),
+    category % count,
+    at % row_size,
+  )
 }
 
 spec fn are_weights(game: Game, weights: [Key], row_size: RankCount) -> Bool {
@@ -87,8 +92,8 @@ spec fn are_weights(game: Game, weights: [Key], row_size: RankCount) -> Bool {
 proof fn finding_weight(game: Game, row_size: RankCount, group: Int, shape: Int, place: Int) {
   require group >= 0, 0 <= shape < game.shapes.count, 0 <= place < row_size
 
-  spec kind = game.kind(group, shape)
-  claim weight_at(game, row_size, kind * row_size + place)
+  spec category = game.category(group, shape)
+  claim weight_at(game, row_size, category * row_size + place)
     == exact_weight(game.shapes, game.deck.group_ranks(group), shape, place)
 }
 
@@ -101,21 +106,21 @@ spec fn is_last_card(shapes: Shapes, ranks: Int, shape: Int, card: LastCard?) ->
     and last.step == if is_alone { as_count(card_weight(shapes, ranks, shape, 1)) } else { 0 }
 }
 
-spec fn is_last_card_at(game: Game, kind: Int, card: LastCard?) -> Bool {
+spec fn is_last_card_at(game: Game, category: Int, card: LastCard?) -> Bool {
   opaque
 
   count = game.shapes.count
-  is_last_card(game.shapes, game.deck.group_ranks(kind / count), kind % count, card)
+  is_last_card(game.shapes, game.deck.group_ranks(category / count), category % count, card)
 }
 
 spec fn are_last_cards(game: Game, cards: [LastCard?]) -> Bool {
-  every kind, card in cards { is_last_card_at(game, kind, card) }
+  every category, card in cards { is_last_card_at(game, category, card) }
 }
 
 proof fn finding_last_card(game: Game, group: Int, shape: Int, card: LastCard?) {
   require group >= 0, 0 <= shape < game.shapes.count
 
-  claim is_last_card_at(game, game.kind(group, shape), card)
+  claim is_last_card_at(game, game.category(group, shape), card)
     == is_last_card(game.shapes, game.deck.group_ranks(group), shape, card)
 }
 
@@ -180,7 +185,7 @@ proof fn looking_up_set(ranking: Ranking, hand: [Cards], suit: Int) {
     hands.values_are_exact(game, hand, suit)
     suits.later_rounds_add(held, 1, hand.size)
     decks.suits_are_grouped(game.deck)
-    paths.kind_is_in_range(game, game.deck.group_of(suit), held.shape())
+    paths.category_is_in_range(game, game.deck.group_of(suit), held.shape())
   }
 
   prove ranking.has_suit(suit)
@@ -207,10 +212,11 @@ proof fn weighing_card(ranking: Ranking, hand: [Cards], round: Int, card: Int, k
   hands.values_are_exact(game, hand, suit)
   decks.suits_are_grouped(game.deck)
   (group, shape) = (game.deck.group_of(suit), shape_so_far(game, hand, suit, round, card + 1))
-  prove key / max_suits / max_count + game.shapes.unit(round) == game.kind(group, shape)
+  prove key / max_suits / max_count + game.shapes.unit(round) == game.category(group, shape)
   finding_weight(game, ranking.row_size, group, shape, place)
-  paths.kind_is_in_range(game, group, shape)
-  prove (game.kind(group, shape) + 1) * ranking.row_size <= game.kind_count() * ranking.row_size
+  paths.category_is_in_range(game, group, shape)
+  prove (game.category(group, shape) + 1) * ranking.row_size
+    <= game.category_count() * ranking.row_size
 }
 
 proof fn finding_next_weight(
@@ -286,7 +292,7 @@ proof fn trading_key(ranking: Ranking, trumps: Int, hand: [Cards], suit: Int) {
   trades.trading_holding(game, trumps, hand, suit)
   hands.values_are_exact(game, hand, from)
   decks.suits_are_grouped(deck)
-  paths.kind_is_in_range(game, deck.group_of(suit), holding(game, hand, from).shape())
+  paths.category_is_in_range(game, deck.group_of(suit), holding(game, hand, from).shape())
 }
 
 proof fn moving_lowest_suit(
@@ -354,20 +360,20 @@ proof fn starting_hand(ranking: Ranking, number: Int, places: [Cards]) {
   writing.nothing_is_written(game, hand, places)
 }
 
-// Whether a kind and an index are those of a position's cards before this turn.
+// Whether a category and an index are those of a position's cards before this turn.
 spec fn is_left_to_write(
   game: Game,
   hand: [Cards],
   at: Int,
   turn: Int,
-  kind: Int,
+  category: Int,
   index: Int,
 ) -> Bool {
   held = holding(game, hand, game.deck.suit_at(at))
   turn >= 0
-    and 0 <= kind < game.kind_count()
+    and 0 <= category < game.category_count()
     and 0 <= index < max_count
-    and kind == game.kind(game.deck.group_at(at), shape_by(held, turn))
+    and category == game.category(game.deck.group_at(at), shape_by(held, turn))
     and index == index_by(held, turn)
 }
 
@@ -381,10 +387,10 @@ proof fn starting_suit(ranking: Ranking, number: Int, at: Int) {
     hand,
     at,
     64 * hand.size,
-    kind_at(game, number, at),
+    category_at(game, number, at),
     index_for(game, number, at),
   )
-  claim ranking.last_cards.size == game.kind_count()
+  claim ranking.last_cards.size == game.category_count()
 
   held = holding(game, hand, game.deck.suit_at(at))
   undealing.suit_of_number(game, number, at)
@@ -410,7 +416,7 @@ spec fn is_heaviest(weights: [Key], index: Int, place: Int, rest: Int) -> Bool {
 
 proof fn row_has_heaviest(ranking: Ranking, group: Int, shape: Int, index: Int, place: Int) {
   spec (game, size) = (ranking.game, ranking.row_size)
-  spec (kind, ranks) = (game.kind(group, shape), game.deck.group_ranks(group))
+  spec (category, ranks) = (game.category(group, shape), game.deck.group_ranks(group))
 
   require ranking.is_right(), 0 <= group < game.deck.group_count(), 0 <= shape < game.shapes.count
   require 0 <= place < size, 0 <= index < max_count, card_weight(game.shapes, ranks, shape, 0) == 0
@@ -419,41 +425,48 @@ proof fn row_has_heaviest(ranking: Ranking, group: Int, shape: Int, index: Int, 
   }
 
   spec rest = index - card_weight(game.shapes, ranks, shape, place)
-  claim 0 <= kind * size and kind * size + size <= ranking.weights.size
-  claim is_heaviest(ranking.weights[kind * size..][..size], index, place, rest)
+  claim 0 <= category * size and category * size + size <= ranking.weights.size
+  claim is_heaviest(ranking.weights[category * size..][..size], index, place, rest)
 
-  row = ranking.weights[kind * size..][..size]
+  row = ranking.weights[category * size..][..size]
   prove every other in 0..size { row[other] == exact_weight(game.shapes, ranks, shape, other) } by {
     finding_weight(game, size, group, shape, other)
   }
 }
 
 // All that the loop over a suit's cards needs, on each pass and once it ends.
-proof fn finding_place(ranking: Ranking, hand: [Cards], at: Int, end: Int, kind: Int, index: Int) {
+proof fn finding_place(
+  ranking: Ranking,
+  hand: [Cards],
+  at: Int,
+  end: Int,
+  category: Int,
+  index: Int,
+) {
   spec (game, suit) = (ranking.game, ranking.game.deck.suit_at(at))
 
   require ranking.is_right(), is_hand(game, hand), 0 <= at < game.size()
-  require is_left_to_write(game, hand, at, end, kind, index)
+  require is_left_to_write(game, hand, at, end, category, index)
 
   spec (held, size) = (holding(game, hand, suit), ranking.row_size)
   spec (turn, place) = (last_turn(held, end), last_place(game, hand, at, end))
   spec rest = index_by(held, turn)
-  claim kind < ranking.last_cards.size and (ranking.last_cards[kind] is none) == (turn < 0)
-  claim if ranking.last_cards[kind] is some(last) {
+  claim category < ranking.last_cards.size and (ranking.last_cards[category] is none) == (turn < 0)
+  claim if ranking.last_cards[category] is some(last) {
     last.round == turn / 64 < hand.size
-      and is_left_to_write(game, hand, at, turn, kind - last.unit, rest)
+      and is_left_to_write(game, hand, at, turn, category - last.unit, rest)
       and ranking.sorted_first_bits[at] + place == place_for(game, hand, suit, turn) < max_cards
       and place >= 0
   }
 
-  claim if ranking.last_cards[kind] is some(last) and last.step > 0 {
+  claim if ranking.last_cards[category] is some(last) and last.step > 0 {
     index / last.step == place and index - place * last.step == rest
   }
 
   claim if turn >= 0 {
-    0 <= kind * size
-      and kind * size + size <= ranking.weights.size
-      and is_heaviest(ranking.weights[kind * size..][..size], index, place, rest)
+    0 <= category * size
+      and category * size + size <= ranking.weights.size
+      and is_heaviest(ranking.weights[category * size..][..size], index, place, rest)
   }
 
   unfold ranking.is_right()
@@ -466,12 +479,12 @@ proof fn finding_place(ranking: Ranking, hand: [Cards], at: Int, end: Int, kind:
   (group, shape, round, rank) = (game.deck.group_at(at), shape_by(held, end), turn / 64, turn % 64)
   if turn < 0 {
     suits.ends_of_round(held, 0)
-    finding_last_card(game, group, 0, ranking.last_cards[kind])
+    finding_last_card(game, group, 0, ranking.last_cards[category])
   } else {
     writing.after_turn(held, turn)
     suits.adding_card(held, round, rank)
     suits.heaviest_card(held, round, rank)
-    finding_last_card(game, group, shape, ranking.last_cards[kind])
+    finding_last_card(game, group, shape, ranking.last_cards[category])
     row_has_heaviest(ranking, group, shape, index, place)
   }
 }

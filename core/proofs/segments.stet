@@ -167,7 +167,8 @@ spec fn can_cut(listed: Holdings, number: Int, at: Int, cutting: Cutting) -> Boo
     and 0 <= at < game.size()
     and is_in_place(game, number, at, cutting.option)
     and cutting.is_even()
-    and listed.lists.get(game.kind(game.deck.group_at(at), cutting.option.shape)) == cutting.lists
+    and listed.lists.get(game.category(game.deck.group_at(at), cutting.option.shape))
+      == cutting.lists
     and cutting.blank.first_bit == game.deck.start(game.deck.suit_at(at))
 }
 
@@ -358,7 +359,7 @@ proof fn Site.cuts(self, done: Int, cutting: Cutting, before: [Segment], after: 
 
   require @is_sound(), @has_cut(before, done), @options.get(done) == cutting.option
   require starts_with(after, before), cutting.is_done(after, before.size, @listed.pairs)
-  require @listed.lists.get(game.kind(game.deck.group_at(@at), shape)) == cutting.lists
+  require @listed.lists.get(game.category(game.deck.group_at(@at), shape)) == cutting.lists
   require cutting.blank.first_bit == game.deck.start(game.deck.suit_at(@at))
   require @next_nodes.get(@left - shape) == next_of(cutting.blank)
 
@@ -445,14 +446,14 @@ spec fn Segments.is_node(self, node: Node, at: Int, left: Int) -> Bool {
 
 spec fn Segments.can_add(self, level: Level, next_nodes: [Node]) -> Bool {
   (listed, at) = (level.listed, level.at)
-  first_kind = @game.kind(@game.deck.group_at(at), 0)
+  first_category = @game.category(@game.deck.group_at(at), 0)
   listed.is_right()
     and listed.game == @game
     and listed.pairs == @pairs
     and @game.count() <= max_count
     and 0 <= at < min(@levels, @game.size())
-    and 0 <= first_kind <= listed.lists.size
-    and level.lists == listed.lists[first_kind..]
+    and 0 <= first_category <= listed.lists.size
+    and level.lists == listed.lists[first_category..]
     and level.first_bit == @game.deck.start(@game.deck.suit_at(at))
     and next_nodes.size == @game.shapes.count
     and @are_nodes(next_nodes, at + 1, next_nodes.size)
@@ -549,7 +550,7 @@ proof fn last_nodes_lead(
   require has_options(game, last, rows),
     at == last + 1 or (at == last and has_no_late_cards(game.shapes, rows))
   require every left, node in nodes {
-    listed.lists.get(game.kind(game.deck.group_at(last), left)) is some(lists)
+    listed.lists.get(game.category(game.deck.group_at(last), left)) is some(lists)
       and node.guide == lists.early_start
   }
 

@@ -14,7 +14,7 @@ spec fn Shares.leads(self, row: Int, number: Int, at: Int) -> Bool {
   decreases max(3 - at, 0)
 
   if at >= 3 { return true }
-  branch = @branches.get(row + kind_at(@game, number, at)) else return false
+  branch = @branches.get(row + category_at(@game, number, at)) else return false
   share = rest_for(@game, number, at) - rest_for(@game, number, at + 1)
   has_share(branch, @starts, index_for(@game, number, at), share)
     and @leads(branch.next_row, number, at + 1)
@@ -62,7 +62,7 @@ proof fn still_leads(before: Shares, after: Shares, row: Int, number: Int, at: I
   claim after.leads(row, number, at)
 
   if at < 3 {
-    branch = before.branches[row + kind_at(before.game, number, at)]
+    branch = before.branches[row + category_at(before.game, number, at)]
     still_leads(before, after, branch.next_row, number, at + 1)
   }
 }
@@ -101,12 +101,12 @@ spec fn Shares.has_row(
   self,
   row: Int,
   options: [ShapeOption],
-  first_kind: Int,
+  first_category: Int,
   next: [i32],
 ) -> Bool {
   opaque
 
-  every option in options { @has_branch(row + first_kind, option, next) }
+  every option in options { @has_branch(row + first_category, option, next) }
 }
 
 proof fn row_leads(
@@ -118,11 +118,12 @@ proof fn row_leads(
   at: Int,
 ) {
   spec game = shares.game
-  spec (left, first_kind) = (left_for(game, number, at), game.kind(game.deck.group_at(at), 0))
+  spec (left, first_category) =
+    (left_for(game, number, at), game.category(game.deck.group_at(at), 0))
 
   require is_number(game, number), 0 <= at < game.size(), 0 <= left < next_rows.size
   require has_option(game, number, at, options)
-  require shares.has_row(row, options, first_kind, next_rows[..left + 1])
+  require shares.has_row(row, options, first_category, next_rows[..left + 1])
   require shares.are_rows(next_rows, at + 1, game.shapes.count)
 
   claim shares.leads(row, number, at)
@@ -130,7 +131,7 @@ proof fn row_leads(
   unfold has_option(game, number, at, options)
   numbers.step_of_number(game, number, at)
   option = options[option_for(game, number, at, options)]
-  branch = shares.branches[row + first_kind + option.shape]
+  branch = shares.branches[row + first_category + option.shape]
   branch_has_shares(branch, shares.starts, option, index_for(game, number, at))
 }
 
@@ -145,7 +146,7 @@ proof fn adding_node(
   next_rows: [i32],
 ) {
   spec game = shares.game
-  spec first_kind = game.kind(game.deck.group_at(at), 0)
+  spec first_category = game.category(game.deck.group_at(at), 0)
 
   require game.count() <= max_count, 0 <= at < game.size(), has_options(game, at, options)
   require 0 <= left < options.size, before.size == options.size, after.size == options.size
@@ -153,7 +154,7 @@ proof fn adding_node(
     every other in 0..left { after[other] == before[other] }
   require next_rows.size == options.size, shares.are_rows(next_rows, at + 1, game.shapes.count)
   require options[left].is_empty()
-    or shares.has_row(after[left], options[left], first_kind, next_rows[..left + 1])
+    or shares.has_row(after[left], options[left], first_category, next_rows[..left + 1])
 
   claim shares.are_rows(after, at, left + 1)
 
