@@ -150,21 +150,6 @@ pub inline fn ChoiceView.get(self, hand: [Cards]) -> Cards fails BadHand | Damag
   read_choice(@kind, @bytes, hand)
 }
 
-// What `get` promises, on a table or a view. `answer` is its result, or none if it failed.
-spec fn is_right_read(
-  kind: ChoiceKind,
-  bytes: [u8],
-  hand: [Cards],
-  answer: Cards?,
-  is_hand_refused: Bool,
-) -> Bool {
-  is_hand_refused == not kind.numbering.could_be_dealt(hand)
-    and (answer is not none) == has_choice(kind, bytes, hand)
-    and if answer is some(cards) {
-      kind.permits(hand, cards) and holds_choice(kind, bytes, hand, cards)
-    }
-}
-
 inline fn read_choice(kind: ChoiceKind, bytes: [u8], hand: [Cards]) -> Cards
     fails BadHand | DamagedSlot {
   proved require is_table(bytes, kind)
@@ -239,4 +224,50 @@ fn kind_label(kind: ChoiceKind) -> List<u8> {
   var label = kind.is_named.map(is_named => u8(Int(is_named)))
   label.extend([u8(kind.least), u8(kind.most)])
   label
+}
+
+// The terms that the claims above use.
+
+// What `get` promises, on a table or a view. `answer` is its result, or none if it failed.
+spec fn is_right_read(
+  kind: ChoiceKind,
+  bytes: [u8],
+  hand: [Cards],
+  answer: Cards?,
+  is_hand_refused: Bool,
+) -> Bool {
+  is_hand_refused == not kind.numbering.could_be_dealt(hand)
+    and (answer is not none) == has_choice(kind, bytes, hand)
+    and if answer is some(cards) {
+      kind.permits(hand, cards) and holds_choice(kind, bytes, hand, cards)
+    }
+}
+
+// Whether a hand could be dealt, and its slot names some choice.
+pub spec fn has_choice(kind: ChoiceKind, bytes: [u8], hand: [Cards]) -> Bool {
+  kind.numbering.could_be_dealt(hand) and any index: u32 {
+    index < kind.count
+      and is_slot_value(index, bytes, kind.numbering.exact_number(hand), kind.width)
+  }
+}
+
+// Whether a hand's slot names these cards.
+pub spec fn holds_choice(kind: ChoiceKind, bytes: [u8], hand: [Cards], cards: Cards) -> Bool {
+  index = kind.index_for(hand, cards)
+  0 <= index < kind.count
+    and is_slot_value(u32(index), bytes, kind.numbering.exact_number(hand), kind.width)
+}
+
+// Whether these bytes are a slot for each number, and then the label for this kind of choice.
+pub spec fn is_table(bytes: [u8], kind: ChoiceKind) -> Bool {
+  slots_size = (kind.numbering.count * kind.width + 7) / 8
+  slots_size <= bytes.size and bytes[slots_size..] == label_of(kind)
+}
+
+spec fn label_of(kind: ChoiceKind) -> [u8] {
+  kind_label_of(kind) + advice.label_of(kind.numbering.value, kind.width) + "CARDS1".bytes
+}
+
+spec fn kind_label_of(kind: ChoiceKind) -> [u8] {
+  kind.is_named.map(is_named => if is_named { u8(1) } else { 0 }) + [u8(kind.least), u8(kind.most)]
 }

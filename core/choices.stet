@@ -65,6 +65,19 @@ spec fn is_width_for(width: Width, count: Int) -> Bool {
   count <= 1 << width and (width == 1 or count > 1 << (width - 1))
 }
 
+// Whether a list names some of a deal's rounds, and none twice.
+spec fn are_rounds(round_count: Int, rounds: [Int]) -> Bool {
+  rounds.size > 0 and every j in 0..rounds.size {
+    0 <= rounds[j] < round_count and every i in 0..j { rounds[i] != rounds[j] }
+  }
+}
+
+// How many cards these rounds deal, of those before `end`.
+spec fn cards_dealt_in(sizes: [Size], rounds: [Int], end: Int) -> Int {
+  if end <= 0 or end > sizes.size { return 0 }
+  cards_dealt_in(sizes, rounds, end - 1) + if rounds.has(end - 1) { sizes[end - 1] } else { 0 }
+}
+
 // The rounds may be in any order.
 pub fn ChoiceKind.new(take numbering: Numbering, rounds: [Int], least: Int, most: Int) -> ChoiceKind
     fails BadChoiceKind {
@@ -163,4 +176,28 @@ fn why_outside_pool(hand: [Cards], cards: Cards) -> BadChoice {
   var not_held = cards
   for dealt in hand { not_held &= ~dealt }
   if not_held != 0 { :not_held } else { :other_round }
+}
+
+// How a choice is stored, for the claims in choice_tables.stet.
+
+pub spec fn ChoiceKind.pool_of(self, hand: [Cards]) -> Cards { @pool_before(hand, hand.size) }
+
+spec fn ChoiceKind.pool_before(self, hand: [Cards], end: Int) -> Cards {
+  if end <= 0 or end > hand.size { return 0 }
+  earlier = @pool_before(hand, end - 1)
+  if @names(end - 1) { earlier | hand[end - 1] } else { earlier }
+}
+
+// Cards in a player's suits, moved to the suits of their number's hand.
+pub spec fn ChoiceKind.numbered(self, hand: [Cards], cards: Cards) -> Cards {
+  unmoved(@numbering.deck, @numbering.swap_for(hand), cards)
+}
+
+pub spec fn ChoiceKind.numbered_pool(self, hand: [Cards]) -> Cards {
+  @numbered(hand, @pool_of(hand))
+}
+
+// What a slot holds for a choice.
+pub spec fn ChoiceKind.index_for(self, hand: [Cards], cards: Cards) -> Int {
+  exact_index(@numbered_pool(hand), @least, @numbered(hand, cards))
 }

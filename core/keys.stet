@@ -111,3 +111,8 @@ pub inline fn sorted_from_high<n>(keys: Keys) -> Keys {
 inline fn high_and_low(a: Key, b: Key) -> (Key, Key) {
   if a < b { (b, a) } else { (a, b) }
 }
+
+// For each suit of a numbered hand, the suit that an Order gives its part to.
+pub spec fn swap_in(game: Game, order: Order) -> [Int] {
+  range_list(0, game.size()).map(suit => max_suits - 1 - tag_at(order, game.deck.position_of(suit)))
+}

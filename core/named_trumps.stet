@@ -50,6 +50,19 @@ spec fn is_traded_read(
     }
 }
 
+// Whether the matching hand's slot names these cards, once they're traded too.
+pub spec fn holds_traded_choice(
+  kind: ChoiceKind,
+  bytes: [u8],
+  hand: [Cards],
+  trumps: Int,
+  cards: Cards,
+) -> Bool {
+  deck = kind.numbering.deck
+  (matching, stored) = (matching_hand(deck, trumps, hand), traded(deck, trumps, cards))
+  kind.permits(matching, stored) and holds_choice(kind, bytes, matching, stored)
+}
+
 inline fn read_with_trumps(kind: ChoiceKind, bytes: [u8], hand: [Cards], trumps: Int) -> Cards
     fails BadTrumps | BadHand | DamagedSlot {
   proved require is_table(bytes, kind)

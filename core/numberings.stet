@@ -222,6 +222,8 @@ internal inline fn Location.as_numbered_unchecked(self, cards: Cards) -> Cards {
   @numbering.ranking.as_numbered(cards, @order, @numbering.deck.suits.size)
 }
 
+// The terms that the claims above use.
+
 // Each round has the right number of the deck's cards, and no two rounds have a card in common.
 pub spec fn Numbering.could_be_dealt(self, hand: [Cards]) -> Bool {
   hand.size == @rounds.size and every i in 0..hand.size {
@@ -229,6 +231,35 @@ pub spec fn Numbering.could_be_dealt(self, hand: [Cards]) -> Bool {
       and @deck.has_all(hand[i])
       and every j in 0..i { hand[i] & hand[j] == 0 }
   }
+}
+
+// The deck and the deal, as the definitions in math/ take them.
+pub spec fn Numbering.game(self) -> Game { @ranking.game }
+
+spec fn has_too_many_hands(deck: Deck, rounds: [Size]) -> Bool {
+  any table: Shapes {
+    table.is_for(rounds) and Game { deck, shapes: table }.count() > max_count
+  }
+}
+
+// A hand's number, as math/hands.stet defines it.
+pub spec fn Numbering.exact_number(self, hand: [Cards]) -> Int { number_of(@game(), hand) }
+
+// The hand that stands for a number, as math/undealing.stet defines it.
+pub spec fn Numbering.exact_hand(self, number: Int) -> [Cards] { hand_for(@game(), number) }
+
+// The swap that takes the suits of a number's hand to a player's.
+pub spec fn Numbering.swap_for(self, hand: [Cards]) -> [Int] { moving.swap_for(@game(), hand) }
+
+pub spec fn Location.deck(self) -> Deck { @numbering.deck }
+
+pub spec fn Location.swap(self) -> [Int] { swap_in(@numbering.game(), @order) }
+
+pub spec fn Location.is_for(self, numbering: Numbering, hand: [Cards]) -> Bool {
+  @number == numbering.exact_number(hand)
+    and @number < numbering.count
+    and @deck() == numbering.deck
+    and @swap() == numbering.swap_for(hand)
 }
 
 // The rest of this file is private. First comes the way from a hand to its number.

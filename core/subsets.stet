@@ -115,3 +115,26 @@ pub inline fn set_at(pool: Cards, least: CardCount, index: Count) -> Cards {
   prove set == target
   set
 }
+
+// How many sets of n cards have at least `least` of them, and fewer than `end`.
+pub spec fn sets_between(n: Int, least: Int, end: Int) -> Int {
+  decreases max(end - least, 0)
+  claim result >= 0
+
+  if end <= least { 0 } else { sets_between(n, least, end - 1) + binomial(n, end - 1) }
+}
+
+pub spec fn exact_index(pool: Cards, least: Int, set: Cards) -> Int {
+  sets_between(pool.count_ones(), least, set.count_ones()) + index_in_size(pool, set)
+}
+
+// A set's index among those of its own size.
+spec fn index_in_size(pool: Cards, set: Cards) -> Int {
+  decreases pool
+  claim result >= 0
+
+  if pool == 0 { return 0 }
+  rest = pool & (pool - 1)
+  passed = if set & (pool ^ rest) != 0 { binomial(rest.count_ones(), set.count_ones()) } else { 0 }
+  passed + index_in_size(rest, set & rest)
+}

@@ -90,3 +90,29 @@ pub inline fn Trade.apply(self, cards: Cards) -> Cards {
   differing = (cards ^ (cards >> @distance)) & @low_cards
   cards ^ differing ^ (differing <<% @distance)
 }
+
+pub spec fn matching_hand(deck: Deck, trumps: Int, hand: [Cards]) -> [Cards] {
+  claim result.size == hand.size
+
+  hand.map(cards => traded(deck, trumps, cards))
+}
+
+// A set of cards after a trade. `trade_renames_suits` says what that does to each suit.
+pub spec fn traded(deck: Deck, trumps: Int, cards: Cards) -> Cards {
+  opaque
+
+  (low, high) = (deck.start(low_suit(deck, trumps)), deck.start(high_suit(deck, trumps)))
+  size = deck.ranks(trumps)
+  if not (0 <= low <= high < 64 and 1 <= size <= 64) { return cards }
+  exchanged(cards, (u64.max_value() >> (64 - size)) <<% low, high - low)
+}
+
+spec fn exchanged(cards: Cards, span: Cards, distance: Int) -> Cards {
+  if not (0 <= distance < 64) { return cards }
+  differing = (cards ^ (cards >> distance)) & span
+  cards ^ differing ^ (differing <<% distance)
+}
+
+pub spec fn low_suit(deck: Deck, trumps: Int) -> Int { min(first_trump(deck), trumps) }
+
+pub spec fn high_suit(deck: Deck, trumps: Int) -> Int { max(first_trump(deck), trumps) }

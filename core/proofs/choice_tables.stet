@@ -1,47 +1,5 @@
 part of choice_tables
 
-// Whether these bytes are a slot for each number, and then the label for this kind of choice.
-pub spec fn is_table(bytes: [u8], kind: ChoiceKind) -> Bool {
-  slots_size = (kind.numbering.count * kind.width + 7) / 8
-  slots_size <= bytes.size and bytes[slots_size..] == label_of(kind)
-}
-
-spec fn label_of(kind: ChoiceKind) -> [u8] {
-  kind_label_of(kind) + advice.label_of(kind.numbering.value, kind.width) + "CARDS1".bytes
-}
-
-spec fn kind_label_of(kind: ChoiceKind) -> [u8] {
-  kind.is_named.map(is_named => if is_named { u8(1) } else { 0 }) + [u8(kind.least), u8(kind.most)]
-}
-
-// Whether a hand could be dealt, and its slot names some choice.
-pub spec fn has_choice(kind: ChoiceKind, bytes: [u8], hand: [Cards]) -> Bool {
-  kind.numbering.could_be_dealt(hand) and any index: u32 {
-    index < kind.count
-      and is_slot_value(index, bytes, kind.numbering.exact_number(hand), kind.width)
-  }
-}
-
-// Whether a hand's slot names these cards.
-pub spec fn holds_choice(kind: ChoiceKind, bytes: [u8], hand: [Cards], cards: Cards) -> Bool {
-  index = kind.index_for(hand, cards)
-  0 <= index < kind.count
-    and is_slot_value(u32(index), bytes, kind.numbering.exact_number(hand), kind.width)
-}
-
-// Whether the matching hand's slot names these cards, once they're traded too.
-pub spec fn holds_traded_choice(
-  kind: ChoiceKind,
-  bytes: [u8],
-  hand: [Cards],
-  trumps: Int,
-  cards: Cards,
-) -> Bool {
-  deck = kind.numbering.deck
-  (matching, stored) = (matching_hand(deck, trumps, hand), traded(deck, trumps, cards))
-  kind.permits(matching, stored) and holds_choice(kind, bytes, matching, stored)
-}
-
 // Bytes can only be a table for one deck, one pattern of deals and one kind of choice.
 pub proof fn label_tells_kind(bytes: [u8], mine: ChoiceKind, yours: ChoiceKind) {
   require is_table(bytes, mine), is_table(bytes, yours)

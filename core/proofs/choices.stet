@@ -1,18 +1,5 @@
 part of choices
 
-// Whether a list names some of a deal's rounds, and none twice.
-spec fn are_rounds(round_count: Int, rounds: [Int]) -> Bool {
-  rounds.size > 0 and every j in 0..rounds.size {
-    0 <= rounds[j] < round_count and every i in 0..j { rounds[i] != rounds[j] }
-  }
-}
-
-// How many cards these rounds deal, of those before `end`.
-spec fn cards_dealt_in(sizes: [Size], rounds: [Int], end: Int) -> Int {
-  if end <= 0 or end > sizes.size { return 0 }
-  cards_dealt_in(sizes, rounds, end - 1) + if rounds.has(end - 1) { sizes[end - 1] } else { 0 }
-}
-
 spec fn are_trades(deck: Deck, listed: [Trade?]) -> Bool {
   every suit, entry in listed {
     if entry is some(trade) { trade.deck == deck and trade.trumps == suit }
@@ -26,28 +13,6 @@ spec fn pool_size_before(sizes: [Size], is_named: [Bool], end: Int) -> Int {
 
 spec fn ChoiceKind.pool_size(self) -> Int {
   pool_size_before(@numbering.rounds, @is_named, @is_named.size)
-}
-
-pub spec fn ChoiceKind.pool_of(self, hand: [Cards]) -> Cards { @pool_before(hand, hand.size) }
-
-spec fn ChoiceKind.pool_before(self, hand: [Cards], end: Int) -> Cards {
-  if end <= 0 or end > hand.size { return 0 }
-  earlier = @pool_before(hand, end - 1)
-  if @names(end - 1) { earlier | hand[end - 1] } else { earlier }
-}
-
-// Cards in a player's suits, moved to the suits of their number's hand.
-pub spec fn ChoiceKind.numbered(self, hand: [Cards], cards: Cards) -> Cards {
-  unmoved(@numbering.deck, @numbering.swap_for(hand), cards)
-}
-
-pub spec fn ChoiceKind.numbered_pool(self, hand: [Cards]) -> Cards {
-  @numbered(hand, @pool_of(hand))
-}
-
-// What a slot holds for a choice.
-pub spec fn ChoiceKind.index_for(self, hand: [Cards], cards: Cards) -> Int {
-  exact_index(@numbered_pool(hand), @least, @numbered(hand, cards))
 }
 
 proof fn bits_of_pool(kind: ChoiceKind, hand: [Cards], end: Int) {

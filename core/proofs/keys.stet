@@ -26,11 +26,6 @@ pub spec fn is_order_of(game: Game, hand: [Cards], order: Order) -> Bool {
   every at, suit in hands.order_of(game, hand) { tag_at(order, at) == max_suits - 1 - suit }
 }
 
-// For each suit of a numbered hand, the suit that an Order gives its part to.
-pub spec fn swap_in(game: Game, order: Order) -> [Int] {
-  range_list(0, game.size()).map(suit => max_suits - 1 - tag_at(order, game.deck.position_of(suit)))
-}
-
 proof fn keys_compare_as_values(game: Game, hand: [Cards], a: Int, b: Int) {
   require is_hand(game, hand), game.count() <= max_count, 0 <= a < game.size(), 0 <= b < game.size()
 

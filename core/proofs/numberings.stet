@@ -1,33 +1,5 @@
 part of numberings
 
-// The deck and the deal, as the definitions in math/ take them.
-pub spec fn Numbering.game(self) -> Game { @ranking.game }
-
-spec fn has_too_many_hands(deck: Deck, rounds: [Size]) -> Bool {
-  any table: Shapes {
-    table.is_for(rounds) and Game { deck, shapes: table }.count() > max_count
-  }
-}
-
-// A hand's number, as math/hands.stet defines it.
-pub spec fn Numbering.exact_number(self, hand: [Cards]) -> Int { number_of(@game(), hand) }
-
-// The hand that stands for a number, as math/undealing.stet defines it.
-pub spec fn Numbering.exact_hand(self, number: Int) -> [Cards] { hand_for(@game(), number) }
-
-// The swap that takes the suits of a number's hand to a player's.
-pub spec fn Numbering.swap_for(self, hand: [Cards]) -> [Int] { moving.swap_for(@game(), hand) }
-
-pub spec fn Location.deck(self) -> Deck { @numbering.deck }
-pub spec fn Location.swap(self) -> [Int] { swap_in(@numbering.game(), @order) }
-
-pub spec fn Location.is_for(self, numbering: Numbering, hand: [Cards]) -> Bool {
-  @number == numbering.exact_number(hand)
-    and @number < numbering.count
-    and @deck() == numbering.deck
-    and @swap() == numbering.swap_for(hand)
-}
-
 spec fn Numbering.is_found<wanted>(self, hand: [Cards], found: Found) -> Bool {
   is_order_of(@game(), hand, found.order)
     and (wanted == order_only or found.number == number_of(@game(), hand))

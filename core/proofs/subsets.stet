@@ -8,29 +8,6 @@ pub spec fn is_set_of(pool: Cards, least: Int, set: Cards) -> Bool {
   set & ~pool == 0 and least <= set.count_ones()
 }
 
-// How many sets of n cards have at least `least` of them, and fewer than `end`.
-pub spec fn sets_between(n: Int, least: Int, end: Int) -> Int {
-  decreases max(end - least, 0)
-  claim result >= 0
-
-  if end <= least { 0 } else { sets_between(n, least, end - 1) + binomial(n, end - 1) }
-}
-
-pub spec fn exact_index(pool: Cards, least: Int, set: Cards) -> Int {
-  sets_between(pool.count_ones(), least, set.count_ones()) + index_in_size(pool, set)
-}
-
-// A set's index among those of its own size.
-spec fn index_in_size(pool: Cards, set: Cards) -> Int {
-  decreases pool
-  claim result >= 0
-
-  if pool == 0 { return 0 }
-  rest = pool & (pool - 1)
-  passed = if set & (pool ^ rest) != 0 { binomial(rest.count_ones(), set.count_ones()) } else { 0 }
-  passed + index_in_size(rest, set & rest)
-}
-
 spec fn set_in_size(pool: Cards, size: Int, index: Int) -> Cards {
   decreases pool
 
