@@ -16,7 +16,7 @@ import ./core/math/moving
 import ./core/math/hands
 import ./core/math/undealing
 import ./core/math/unmoving
-import ./core/numberings { dealt_hands_are_hands, one_game }
+import ./core/numberings { dealt_hands_are_hands, game_of, one_game }
 import ./core/packing
 import ./core/trades { can_name, first_trump, has_ambiguous_trumps, matching_hand, renaming }
 
@@ -59,7 +59,7 @@ pub proof fn swapped_hands_share_a_number(
 
   claim numbering.number(mine) == numbering.number(yours)
 
-  swaps.swap_keeps_number(numbering.game(), swap, mine, yours)
+  swaps.swap_keeps_number(game_of(numbering), swap, mine, yours)
 }
 
 // Rule 2. Other hands don't.
@@ -69,11 +69,11 @@ pub proof fn other_hands_have_other_numbers(numbering: Numbering, mine: [Cards],
   require numbering.could_be_dealt(mine), numbering.could_be_dealt(yours)
 
   claim if numbering.number(mine) == numbering.number(yours) {
-    turns_into(numbering.deck, swap_between(numbering.game(), mine, yours), mine, yours)
+    turns_into(numbering.deck, swap_between(game_of(numbering), mine, yours), mine, yours)
   }
 
   if numbering.exact_number(mine) == numbering.exact_number(yours) {
-    swaps.same_number_is_a_swap(numbering.game(), mine, yours)
+    swaps.same_number_is_a_swap(game_of(numbering), mine, yours)
   }
 }
 
@@ -96,7 +96,7 @@ pub proof fn trumps_and_rounds_are_never_confused(
   }
 
   if numbering.exact_number(mine) == numbering.exact_number(yours) {
-    swaps.same_number_is_a_swap(numbering.game(), mine, yours)
+    swaps.same_number_is_a_swap(game_of(numbering), mine, yours)
   }
 }
 
@@ -109,7 +109,7 @@ pub proof fn numbers_have_no_gaps(numbering: Numbering, number: Size) {
   claim numbering.could_be_dealt(numbering.hand(number))
   claim numbering.number(numbering.hand(number)) == number
 
-  undealing.number_has_hand(numbering.game(), number)
+  undealing.number_has_hand(game_of(numbering), number)
 }
 
 // Rule 5. I read the advice that I stored. For a table of numbers, `AdviceTable.set` claims that.
@@ -120,7 +120,7 @@ pub fn store_and_read(edit table: ChoiceTable, mine: [Cards], cards: Cards, your
     fails BadHand | BadChoice | DamagedSlot {
   spec kind = (old table).kind
   spec numbering = kind.numbering.value
-  spec swap = swap_between(numbering.game(), mine, yours)
+  spec swap = swap_between(game_of(numbering), mine, yours)
 
   claim if are_twins(numbering, mine, yours) and kind.permits(mine, cards) {
     succeeds
@@ -348,7 +348,7 @@ pub proof fn a_hand_comes_back(numbering: Numbering, hand: [Cards], round: Size)
 
   claim numbering.as_dealt(numbering.hand(numbering.number(hand))[round], hand) == hand[round]
 
-  (game, number) = (numbering.game(), numbering.exact_number(hand))
+  (game, number) = (game_of(numbering), numbering.exact_number(hand))
   dealt_hands_are_hands(numbering, hand)
   moving.swap_gives_hand(game, hand)
   undealing.number_has_hand(game, number)
@@ -370,7 +370,7 @@ pub proof fn advice_is_moved_by_a_swap(numbering: Numbering, hand: [Cards], card
   claim is_swap(deck, swap) and moves(deck, swap, cards, numbering.as_dealt(cards, hand))
   claim every suit in 0..deck.suits.size { deck.suits[suit] is :plain(_) or swap[suit] == suit }
 
-  moving.swap_gives_hand(numbering.game(), hand)
+  moving.swap_gives_hand(game_of(numbering), hand)
 }
 
 // The two moves undo each other, whichever goes first.
@@ -383,7 +383,7 @@ pub proof fn the_moves_undo_each_other(numbering: Numbering, hand: [Cards], card
   claim numbering.as_dealt(numbering.as_numbered(cards, hand), hand) == cards
   claim numbering.as_numbered(numbering.as_dealt(cards, hand), hand) == cards
 
-  moving.swap_gives_hand(numbering.game(), hand)
+  moving.swap_gives_hand(game_of(numbering), hand)
   unmoving.unmoving_undoes(deck, swap, cards)
   moving.one_way_to_move(deck, swap, numbering.as_numbered(cards, hand))
   unmoving.one_way_back(deck, swap, cards, numbering.as_dealt(cards, hand))
@@ -410,7 +410,7 @@ pub proof fn stored_trumps_stay(numbering: Numbering, hand: [Cards], cards: Card
 
   claim deck.ranks_in(numbering.as_numbered(cards, hand), suit) == deck.ranks_in(cards, suit)
 
-  moving.swap_gives_hand(numbering.game(), hand)
+  moving.swap_gives_hand(game_of(numbering), hand)
   unmoving.unmoving_undoes(deck, numbering.swap_for(hand), cards)
 }
 
@@ -422,17 +422,24 @@ pub proof fn a_twin_gets_my_cards_in_its_suits(
   cards: Cards,
   yours: [Cards],
 ) {
-  spec (deck, swap) = (numbering.deck, swap_between(numbering.game(), mine, yours))
+  spec (deck, swap) = (numbering.deck, swap_between(game_of(numbering), mine, yours))
 
   require are_twins(numbering, mine, yours), deck.has_all(cards)
 
   claim turns_into(deck, swap, mine, yours)
   claim moves(deck, swap, cards, numbering.as_dealt(numbering.as_numbered(cards, mine), yours))
 
-  moving.swap_gives_hand(numbering.game(), mine)
+  moving.swap_gives_hand(game_of(numbering), mine)
   unmoving.unmoving_undoes(deck, numbering.swap_for(mine), cards)
   stored = numbering.as_numbered(cards, mine)
-  moving.swaps_join(numbering.game(), mine, yours, stored, cards, numbering.as_dealt(stored, yours))
+  moving.swaps_join(
+    game_of(numbering),
+    mine,
+    yours,
+    stored,
+    cards,
+    numbering.as_dealt(stored, yours),
+  )
 }
 
 // `locate` gives what `number`, `as_dealt` and `as_numbered` do.
@@ -443,7 +450,7 @@ pub proof fn locate_agrees(numbering: Numbering, hand: [Cards], cards: Cards) {
   claim numbering.locate(hand).as_dealt(cards) == numbering.as_dealt(cards, hand)
   claim numbering.locate(hand).as_numbered(cards) == numbering.as_numbered(cards, hand)
 
-  moving.swap_gives_hand(numbering.game(), hand)
+  moving.swap_gives_hand(game_of(numbering), hand)
   moving.one_way_to_move(numbering.deck, numbering.swap_for(hand), cards)
 }
 

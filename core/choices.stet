@@ -180,7 +180,7 @@ fn why_outside_pool(hand: [Cards], cards: Cards) -> BadChoice {
 
 // How a choice is stored, for the claims in choice_tables.stet.
 
-pub spec fn ChoiceKind.pool_of(self, hand: [Cards]) -> Cards { @pool_before(hand, hand.size) }
+internal spec fn ChoiceKind.pool_of(self, hand: [Cards]) -> Cards { @pool_before(hand, hand.size) }
 
 spec fn ChoiceKind.pool_before(self, hand: [Cards], end: Int) -> Cards {
   if end <= 0 or end > hand.size { return 0 }
@@ -189,15 +189,15 @@ spec fn ChoiceKind.pool_before(self, hand: [Cards], end: Int) -> Cards {
 }
 
 // Cards in a player's suits, moved to the suits of their number's hand.
-pub spec fn ChoiceKind.numbered(self, hand: [Cards], cards: Cards) -> Cards {
+internal spec fn ChoiceKind.numbered(self, hand: [Cards], cards: Cards) -> Cards {
   unmoved(@numbering.deck, @numbering.swap_for(hand), cards)
 }
 
-pub spec fn ChoiceKind.numbered_pool(self, hand: [Cards]) -> Cards {
+internal spec fn ChoiceKind.numbered_pool(self, hand: [Cards]) -> Cards {
   @numbered(hand, @pool_of(hand))
 }
 
 // What a slot holds for a choice.
-pub spec fn ChoiceKind.index_for(self, hand: [Cards], cards: Cards) -> Int {
+internal spec fn ChoiceKind.index_for(self, hand: [Cards], cards: Cards) -> Int {
   exact_index(@numbered_pool(hand), @least, @numbered(hand, cards))
 }

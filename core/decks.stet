@@ -138,14 +138,14 @@ pub fn Deck.groups(self) -> List<List<Int>> {
   groups
 }
 
-pub fn Deck.group_for(self, suit: Int) -> Int {
+internal fn Deck.group_for(self, suit: Int) -> Int {
   claim result == @group_of(suit)
 
   @groups().find_where(suits => suits.has(suit)) else panic("each suit is in a group")
 }
 
 // How many ranks each group's suits have.
-pub fn Deck.ranks_of_groups(self) -> List<Int> {
+internal fn Deck.ranks_of_groups(self) -> List<Int> {
   claim result.size == @group_count()
   claim every group, ranks in result { ranks == @group_ranks(group) }
 
@@ -153,7 +153,7 @@ pub fn Deck.ranks_of_groups(self) -> List<Int> {
 }
 
 // The suits in the order that sorting gives their keys, which has the last group first.
-pub fn Deck.sorted_suits(self) -> List<Int> {
+internal fn Deck.sorted_suits(self) -> List<Int> {
   claim result == @suits_by_position()
 
   var sorted = List<Int>()
@@ -162,7 +162,7 @@ pub fn Deck.sorted_suits(self) -> List<Int> {
   sorted
 }
 
-pub fn Deck.position_for(self, suit: Int) -> Int {
+internal fn Deck.position_for(self, suit: Int) -> Int {
   claim result == @position_of(suit)
 
   @sorted_suits().find(suit) else panic("each suit has a position")
@@ -205,15 +205,15 @@ pub spec fn Deck.ranks_in(self, cards: Cards, suit: Int) -> u64 {
 
 // The same groups and order as the code's. `suits_are_grouped` has all that proofs need of them.
 
-pub spec fn Deck.group_count(self) -> Int { @groups_before(@suits.size) }
+internal spec fn Deck.group_count(self) -> Int { @groups_before(@suits.size) }
 
-pub spec fn Deck.group_of(self, suit: Int) -> Int {
+internal spec fn Deck.group_of(self, suit: Int) -> Int {
   opaque
 
   @groups_before(@leader(suit))
 }
 
-pub spec fn Deck.group_ranks(self, group: Int) -> Int {
+internal spec fn Deck.group_ranks(self, group: Int) -> Int {
   opaque
 
   claim 0 <= result <= max_cards
@@ -221,18 +221,18 @@ pub spec fn Deck.group_ranks(self, group: Int) -> Int {
   @ranks(@members(group, @suits.size).first() else -1)
 }
 
-pub spec fn Deck.suits_by_position(self) -> [Int] { @suits_below(@group_count()) }
+internal spec fn Deck.suits_by_position(self) -> [Int] { @suits_below(@group_count()) }
 
 // The suit that a numbered hand has at a position of its sorted keys, and that suit's group.
-pub spec fn Deck.suit_at(self, at: Int) -> Int {
+internal spec fn Deck.suit_at(self, at: Int) -> Int {
   opaque
 
   @suits_by_position().get(at) else -1
 }
 
-pub spec fn Deck.group_at(self, at: Int) -> Int { @group_of(@suit_at(at)) }
+internal spec fn Deck.group_at(self, at: Int) -> Int { @group_of(@suit_at(at)) }
 
-pub spec fn Deck.position_of(self, suit: Int) -> Int {
+internal spec fn Deck.position_of(self, suit: Int) -> Int {
   opaque
 
   @suits_by_position().find(suit) else -1
@@ -260,7 +260,7 @@ spec fn Deck.groups_before(self, suit: Int) -> Int {
 }
 
 // A group's suits, among those before `end`.
-pub spec fn Deck.members(self, group: Int, end: Int) -> [Int] {
+internal spec fn Deck.members(self, group: Int, end: Int) -> [Int] {
   claim every suit in result { 0 <= suit < end and @group_of(suit) == group }
   claim every suit in 0..end { @group_of(suit) != group or result.has(suit) }
   claim every j in 0..result.size {
@@ -273,6 +273,6 @@ pub spec fn Deck.members(self, group: Int, end: Int) -> [Int] {
 }
 
 // The suits of the groups before this one, with the last group first.
-pub spec fn Deck.suits_below(self, group: Int) -> [Int] {
+internal spec fn Deck.suits_below(self, group: Int) -> [Int] {
   if group <= 0 { [] } else { @members(group - 1, @suits.size) + @suits_below(group - 1) }
 }

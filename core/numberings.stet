@@ -234,7 +234,11 @@ pub spec fn Numbering.could_be_dealt(self, hand: [Cards]) -> Bool {
 }
 
 // The deck and the deal, as the definitions in math/ take them.
-pub spec fn Numbering.game(self) -> Game { @ranking.game }
+internal spec fn Numbering.game(self) -> Game { @ranking.game }
+
+// The same, for proved.stet. If the method were pub, cardhands.stet would have to export Game and
+// all the types that it mentions.
+pub spec fn game_of(numbering: Numbering) -> Game { numbering.game() }
 
 spec fn has_too_many_hands(deck: Deck, rounds: [Size]) -> Bool {
   any table: Shapes {

@@ -134,7 +134,7 @@ pub proof fn sets_of_pool_are_in_deck(kind: ChoiceKind, hand: [Cards], set: Card
 }
 
 // Whether this is the hand that stands for its number.
-pub spec fn ChoiceKind.is_numbered(self, hand: [Cards]) -> Bool {
+internal spec fn ChoiceKind.is_numbered(self, hand: [Cards]) -> Bool {
   @numbering.could_be_dealt(hand) and hand == @numbering.exact_hand(@numbering.exact_number(hand))
 }
 

@@ -10,7 +10,7 @@ pub proof fn suits_are_in_order(deck: Deck) {
 }
 
 // Each card is in a suit. This is the last suit that starts at or before it.
-pub spec fn Deck.suit_of(self, card: Int) -> Int {
+internal spec fn Deck.suit_of(self, card: Int) -> Int {
   opaque
 
   claim if 0 <= card < @start(@suits.size) {
@@ -149,7 +149,7 @@ pub proof fn suits_are_grouped(deck: Deck) {
 }
 
 // Whether one suit comes before another, when neither has any cards.
-pub spec fn Deck.precedes(self, a: Int, b: Int) -> Bool {
+internal spec fn Deck.precedes(self, a: Int, b: Int) -> Bool {
   @group_of(a) > @group_of(b) or (@group_of(a) == @group_of(b) and a < b)
 }
 
