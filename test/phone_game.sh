@@ -40,6 +40,17 @@ export fn hold(bytes: [u8], hand: [Cards], trumps: Int) -> Cards
     fails BadDeal | BadChoiceKind | BadChoiceTable | BadTrumps | BadHand | DamagedSlot {
   open_holds(bytes).get_with_trumps(hand, trumps)
 }
+
+// A table can't be exported, but it can be kept in a handle.
+pub type Adviser { table: ChoiceTable }
+
+export fn Adviser.new(bytes: [u8]) -> Adviser fails BadDeal | BadChoiceKind | BadChoiceTable {
+  Adviser { table: open_holds(bytes) }
+}
+
+export fn Adviser.hold(self, hand: [Cards]) -> Cards fails BadHand | DamagedSlot {
+  @table.get(hand)
+}
 END
 
 stet build game.stet --lib kotlin --target aarch64-linux-android -o "$folder/android"
