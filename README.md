@@ -1,69 +1,92 @@
 # cardhands
 
-Numbers card hands from 0 up, with no gaps, and gives one number to hands that differ only by
-swapped suits. A game's table of advice then needs no keys and wastes no slots: hold 'em's
-25,989,600 flop deals take 1,286,792.
+This package is for a card game that ships a table of advice, with an entry for every hand. Many
+hands differ only in which suit is which, as A♥ K♥ and A♠ K♠ do, and they need the same advice. The
+package gives all such hands one number, and its numbers run from 0 up with no gaps. So a table
+needs no keys and wastes no slots. Hold 'em's 25,989,600 flop deals take just 1,286,792 slots.
 
-Add it to a Stet project with `stet add PATH/TO/THIS/FOLDER games/cardhands`. That project's first
-`stet release` proves the parts of the package that it uses, which takes about half a minute.
+You choose the deck and how many cards each round deals. A trump suit is never swapped with another
+suit, and a card from one round is never taken for a card from another. The numbering is proved
+right for every deck and deal that it accepts, and so is reading back what you store with `set`.
+[What's proved](#whats-proved-and-whats-only-tested) says which parts are only tested.
+
+## Fill, ship and read a table
+Make a project, and add the package to it.
+
+    stet new game tool empty
+    cd game
+    stet add PATH/TO/THIS/FOLDER games/cardhands
+
+A hand is a set of cards for each round of the deal. A set has the type `Cards`, which is a `u64`
+with a bit for each card. Suits, ranks and rounds count from 0.
+
+**Fill the table once, before the game ships.** Save this as tools/fill.stet, and run it with
+`stet run tools/fill.stet`. It writes the table's bytes to a file.
 
 ```stet
-import games/cardhands { AdviceTable, AdviceView, Deck, Numbering }
+import games/cardhands { AdviceTable, Deck, Numbering }
+import io
 
 fn main() {
-  // Two cards and then one more, from the usual 52. Suit 3 is trumps.
+  // The deal is two cards and then one more, from the usual 52. Suit 3 is trumps.
   deck = Deck.standard(trump: 3)
   numbering = Numbering(deck, [2, 1])
 
-  // Fill a table, with two bits for each hand. This advice just counts the first round's trumps.
+  // Each hand gets two bits of advice. This advice just counts the first round's trumps.
   trumps = deck.cards_of(3)
-  advice = AdviceTable.filled_by(numbering, 2, hand => u32((hand[0] & trumps).count_ones()))
-
-  // Ship advice.bytes with the game, and read them there.
-  shipped = AdviceView.open(numbering, advice.bytes)
-  dealt = [deck.card(3, 12) | deck.card(0, 4), deck.card(1, 9)]
-  Console.print("{shipped.get(numbering.number(dealt))}")  // 1
+  table = AdviceTable.filled_by(numbering, 2, hand => u32((hand[0] & trumps).count_ones()))
+  io.save("src/advice.bin", table.bytes)
 }
 ```
 
-A hand is a set of cards for each round of the deal, and a set is a `u64` with a bit for each card.
-Suits, ranks and rounds count from 0.
+**Ship that file inside the game, and read it there.** Save this as src/main.stet, and run it with
+`stet run`. It prints 1.
 
+```stet
+import games/cardhands { AdviceView, Deck, Numbering }
+
+const shipped: [u8] = embed "advice.bin"
+
+fn main() {
+  // The table only opens for the deck and the deal that it was made for.
+  deck = Deck.standard(trump: 3)
+  numbering = Numbering(deck, [2, 1])
+  advice = AdviceView.open(numbering, shipped)
+
+  // This player was dealt a trump and a card of suit 0, and then a card of suit 1.
+  hand = [deck.card(3, 12) | deck.card(0, 4), deck.card(1, 9)]
+  Console.print("{advice.get(numbering.number(hand))}")
+}
+```
+
+That's a *table of numbers*, whose advice is a whole number that means whatever your game says. If
+the advice is a suit or a card, read "Advice that names a suit or a card" before you store it. If
+it's some of the player's own cards, use a *table of choices*, as "Advice that chooses cards" shows.
+
+Your project's first `stet release` takes longer than usual, since it proves the parts of the
+package that you use.
+
+## The calls
 | Call | What it does |
 |-|-|
-| `Deck.standard(trump)` | The usual 52 cards, with a trump suit if you name one. |
-| `Deck([:plain(8), :plain(8), :trump(4)])` | Any other deck, by its suits' numbers of ranks. Plain suits of one size are interchangeable. Use `:trump` for any suit that the rules single out, but see "Naming the trumps" if trumps change from deal to deal. |
-| `deck.card(suit, rank)`, `deck.cards_of(suit)` | Sets of cards, to join with `\|`. |
-| `Numbering(deck, rounds)` | Builds the offset tables, given each round's number of cards. |
-| `numbering.count` | How many numbers there are. |
-| `numbering.number(hand)` | A hand's number. It fails if the hand couldn't have been dealt. |
-| `numbering.hand(number)` | One of the hands that have a number. `write_hand` fills your own array instead. |
+| `Deck.standard(trump)` | Makes the usual 52 cards, with a trump suit if you name one. |
+| `Deck([:plain(8), :plain(8), :trump(4)])` | Makes any other deck, from its suits' numbers of ranks. Plain suits of one size are interchangeable. Use `:trump` for any suit that the rules single out, but see "Naming the trumps" if trumps change from deal to deal. |
+| `deck.card(suit, rank)`, `deck.cards_of(suit)` | Return one card, or a whole suit, as sets that you can join with `\|`. |
+| `deck.size()`, `deck.all_cards()` | Return how many cards the deck has, and the set of them all. |
+| `deck.first_bit(suit)`, `deck.groups()` | Return the bit at which a suit's cards start, and the suits in groups of those that are interchangeable. |
+| `Numbering(deck, rounds)` | Numbers the hands of a deal, given each round's number of cards, which may be 0. |
+| `numbering.count` | Says how many numbers there are. |
+| `numbering.number(hand)` | Returns a hand's number. It fails if the hand couldn't have been dealt. |
+| `numbering.hand(number)` | Returns one of the hands that have a number. `write_hand` fills your own array instead. |
 | `numbering.each_hand((number, hand) => …)` | Visits every number in order, with that hand. |
 | `numbering.as_dealt(cards, hand)` | Moves cards from the suits of that hand to those of a player's `hand`. **Use it after you read advice that names a card or a suit.** To choose among the hand's own cards, use a table of choices instead. |
 | `numbering.as_numbered(cards, hand)` | Moves cards the other way, from the suits of a player's `hand` to those of their number's hand. **Use it before you store such advice for a player's hand.** |
 | `numbering.locate(hand)` | Does the work of `number` and both moves at once. Its result has `number`, `as_dealt(cards)` and `as_numbered(cards)`. |
-| `AdviceTable(numbering, width)` | A table with 1 to 32 bits for each hand, which has `set`, `get` and `bytes`. |
-| `AdviceTable.filled_by(numbering, width, hand => …)` | A table with your advice for each number's hand. It's about ten times faster than a loop over `write_hand` and `set`. |
-| `AdviceView.open(numbering, bytes)` | Reads a shipped table in place, with `get`. It fails if the table was made for another deck or deal, or has the wrong size. There's no checksum. |
+| `AdviceTable(numbering, width)` | Makes a table with 1 to 32 bits for each hand, which start as 0. It has `set`, `get` and `bytes`. |
+| `AdviceTable.filled_by(numbering, width, hand => …)` | Makes a table with your advice for each number's hand. It's about ten times faster than a loop over `write_hand` and `set`. |
+| `AdviceView.open(numbering, bytes)` | Reads a shipped table in place, with `get`. It fails if the table was made for another deck or deal, or has the wrong size. |
+| `AdviceTable.open(numbering, bytes)` | Checks a shipped table as `AdviceView.open` does, and returns a table that owns its bytes and can be changed. |
 | `view.get_each(numbering, hands, (advice, location) => …)` | Reads the advice for a list of hands, each an array, in order. On a table of many megabytes it's several times faster than a loop over `get`. It fails if the table was made for another deck or deal. |
-| `AdviceTable.open(numbering, bytes)` | The same, for a table that owns its bytes and can be changed. |
-
-A bad deck, deal, hand or table is refused with a failure. Any other argument that's out of range is
-the caller's bug, and panics, such as a number that isn't below `count`, or advice that's too wide.
-That includes a suit of no ranks or more than 64, and a round of negative size, so check sizes from
-outside with `RankCount.of` and `Size.of`.
-
-Your own library's exports can fail with any of the package's failures, and it still builds for
-Kotlin and Swift, as in `export fn number(hand: [Cards]) -> Int fails BadDeal | BadHand`. The
-failures are listed in failures.stet.
-
-A deck can have up to 64 cards in up to 8 suits, and a numbering up to 2^48 numbers. The rounds'
-sizes, each plus one, can multiply to at most 1,024, which allows ten rounds of one card. Anything
-larger is refused. Rounds of no cards aren't limited, but at the other limits each adds up to 20 ms
-to building.
-
-A table of advice takes `count * width / 8` bytes, and has no limit of its own. Making one that
-doesn't fit in memory stops the program, and bridge with trumps needs 13 GB for each bit.
 
 ## Advice that names a suit or a card
 All the hands with one number share a slot, so a suit or a card in a table of numbers has to be in
@@ -122,14 +145,14 @@ fn main() {
 | Call | What it does |
 |-|-|
 | `ChoiceKind(numbering, rounds, least, most)` | Permits any `least` to `most` of a hand's cards from those rounds, taken together. The rounds may be in any order. It keeps the numbering, and its tables share that. |
-| `kind.count`, `kind.width` | How many choices a hand has, and how many bits a slot takes. |
-| `ChoiceTable(kind)` | A table whose slots each start with some permitted choice. It has `set`, `get` and `bytes`. |
+| `kind.count`, `kind.width` | Say how many choices a hand has, and how many bits a slot takes. That's the fewest that tell the choices apart, and at least one. |
+| `ChoiceTable(kind)` | Makes a table whose slots each start with some permitted choice. It has `set`, `get` and `bytes`. |
 | `table.set(hand, cards)` | Stores a choice for a hand in any suits, and so for every hand with its number. It fails, and changes nothing, if the hand couldn't have been dealt or the choice isn't permitted. |
-| `table.get(hand)`, `view.get(hand)` | The cards to choose from this hand. It fails if the hand couldn't have been dealt, or with `DamagedSlot` if its slot names no choice. |
-| `table.get_with_trumps(hand, suit)`, `view.get_with_trumps(hand, suit)` | The same, for a deal in which that suit is trumps. It also fails, with `BadTrumps`, if that suit can't be named. |
-| `ChoiceTable.filled_by(kind, hand => …)` | A table with your choice from each number's hand, which it asks for in order. It fails if you do, or if a choice isn't permitted. |
-| `ChoiceView.open(kind, bytes)` | Reads a shipped table in place. It fails if the table was made for another deck, deal or kind of choice, or has the wrong size. There's no checksum. |
-| `ChoiceTable.open(kind, bytes)` | The same, for a table that owns its bytes and can be changed. |
+| `table.get(hand)`, `view.get(hand)` | Return the cards to choose from this hand. They fail if the hand couldn't have been dealt, or with `DamagedSlot` if its slot names no choice. |
+| `table.get_with_trumps(hand, suit)`, `view.get_with_trumps(hand, suit)` | Read as `get` does, for a deal in which that suit is trumps. They also fail, with `BadTrumps`, if that suit can't be named. |
+| `ChoiceTable.filled_by(kind, hand => …)` | Makes a table with your choice from each number's hand, which it asks for in order. It stops and fails as soon as you do, or at the first choice that isn't permitted. |
+| `ChoiceView.open(kind, bytes)` | Reads a shipped table in place. It fails if the table was made for another deck, deal or kind of choice, or has the wrong size. |
+| `ChoiceTable.open(kind, bytes)` | Checks a shipped table as `ChoiceView.open` does, and returns a table that owns its bytes and can be changed. |
 
 A kind is refused with a failure if it has no rounds, a round that the deal lacks or a round named
 twice, if its least is below zero or above its most, if its most is above those rounds' cards, or if
@@ -172,16 +195,140 @@ whether the other follows it. No suit can then be named, not even the first, but
 one, since its left bower is the other jack of the trumps' color. Such a game has to rename its
 cards itself and call `get`, or keep a table for each suit as trumps.
 
+## Failures and limits
+A bad deck, deal, hand or table is refused with a failure, and failures.stet lists them all. Any
+other argument that's out of range is the caller's bug, and panics, such as a number that isn't
+below `count`, or advice that's too wide. That includes a suit of no ranks or more than 64, and a
+round of negative size, so check sizes from outside with `RankCount.of` and `Size.of`.
+
+A deck can have up to 64 cards in up to 8 suits, and a numbering up to 2^48 numbers. The rounds'
+sizes, each plus one, can multiply to at most 1,024, which allows ten rounds of one card. Anything
+larger is refused. Rounds of no cards aren't limited, though each adds to the time to build.
+
+A table of advice takes `count * width / 8` bytes, and has no limit of its own. Making one that
+doesn't fit in memory stops the program, and bridge with trumps needs 13 GB for each bit.
+
+**Two mistakes give wrong advice with no failure.**
+- A number doesn't know its numbering, so `get` accepts any number that's below its table's count.
+- No table has a checksum, so damage to its slots usually isn't noticed. A table of choices only
+  fails with `DamagedSlot` if a slot's value names no choice. **A kind whose choices use every value
+  of a slot can never report a damaged slot.** Video poker is one, with 32 choices in 5 bits. If a
+  table could be damaged on its way to the player, check its bytes yourself.
+
+## Kotlin and Swift
+A phone game wraps the package in a Stet library of its own, and exports that library's functions.
+They can use only some of the package's types.
+
+| Types | Can an export use them? |
+|-|-|
+| `Cards` and all the failures | Yes, as in `export fn number(hand: [Cards]) -> Int fails BadDeal \| BadHand`. |
+| `RankCount` and `Width` | An export can return one, but one that takes one is refused. Take an `Int`, and check it with `RankCount.of` or `Width.of`. |
+| `Suit` | No. Pass its ranks and whether it's trumps, or declare a type of your own. |
+| `Deck`, `Numbering`, `Location`, `ChoiceKind`, and the tables and their views | No. To keep a numbering or a table between calls, put it in a private field of your own `pub type`, which the phone gets as a handle. |
+
+## Speed
+Every time here is from one core of the same x86-64 server, so they can be compared. Each is the
+best of several runs, which often differed by a fifth. The package starts no threads.
+
+These are from bench/main.stet. The sizes are rough, and leave out 112 KB of constant tables that
+all numberings share, and 34 KB more for tables of choices.
+
+| Deal | Numbers | To a number | Back to a hand | To build | Its tables |
+|-|-:|-:|-:|-:|-:|
+| Draw poker, `[5]` | 134,459 | 16 ns | 18 ns | 0.07 ms | 25 KB |
+| Hold 'em flop, `[2, 3]` | 1,286,792 | 18 ns | 19 ns | 0.2 ms | 290 KB |
+| Hold 'em river, `[2, 3, 1, 1]` | 2,428,287,420 | 26 ns | 31 ns | 0.6 ms | 440 KB |
+| Bridge with trumps, `[13]` | 106,132,265,332 | 17 ns | 23 ns | 0.5 ms | 830 KB |
+| Seven-card stud, which is too long for the faster tables | 14,488,888,440 | 56 ns | 130 ns | 1.2 ms | 70 KB |
+
+bench/load.stet fills and reads whole tables. These are its times for each hand of hold 'em's turn,
+whose table is 41 MB.
+
+| Job | With `filled_by` and `get_each` | One hand at a time |
+|-|-:|-:|
+| Filling its slot | 2.2 ns | 23 ns |
+| Reading its advice, in the player's suits | 42 ns | 160 ns |
+
+Reading a choice takes a step for each card that it may come from, however many choices there are.
+In bench/choices.stet that's 78 ns for video poker, and 410 ns for any of 32 cards, which is 2^32
+choices. The demo's game takes 55 ns, or 68 ns with the trumps named.
+
+Deals at the limits cost far more to build. Eight plain suits of 8, dealt in ten rounds of one card,
+take 210 ms, and each round of no cards before those adds about 50 ms. The same ten rounds from
+eight trump suits of 4 ranks need the most memory that we've found. Measured by hand, building that
+peaks at 99 MB and keeps 55 MB.
+
+## What's proved and what's only tested
+**In short,** it's proved that the numbering has no duplicates and no gaps, that you read back what
+you store with `set`, and that a shipped table means the same and only opens for its own game. That
+holds for every deck and deal that's accepted. The main things that are only tested are that
+`filled_by` puts your advice in the right slots, and that building a numbering ends without a panic.
+
+### Proved
+- **Numbers.** Two hands share a number exactly when a swap of interchangeable suits turns one into
+  the other, round by round. Every hand's number is below the count, and each number below the count
+  belongs to the hand that `hand` and `write_hand` give. `locate` agrees with the separate calls.
+- **Moves.** `as_dealt` moves all cards by one swap, which turns the number's hand into the player's
+  and never moves a trump. It and `as_numbered` undo each other. Cards that are moved for one hand
+  reach another with its number by a swap that turns the first hand into the second.
+- **Storing.** You read back what you `set`, and no hand with another number is affected. Another
+  hand with your number reads your choice moved by such a swap, which depends only on the two hands.
+  A refused `set` changes nothing. A new table holds 0, or some permitted choice, for every hand.
+- **Choices.** Whatever bytes the slots hold, any cards that you read are a permitted choice from
+  your hand. `set` accepts exactly the permitted choices, and a kind's count and width are right.
+- **Naming the trumps.** You get what `get` gives for the matching hand, traded back, and only if
+  the deck has exactly one trump suit of the named suit's size.
+- **Shipping.** A table's bytes open, as a view or as a table, exactly when the deck, the deal and
+  any kind of choice are its own, and then give the same advice. No bytes open as both a table of
+  numbers and a table of choices.
+- **Refusals.** A hand is refused exactly when it couldn't have been dealt. A kind of choice or a
+  named suit is refused exactly for the reasons above, and reading a choice only fails otherwise if
+  its slot names no choice. A deck or a deal is only refused for a limit, no suits or too few cards.
+- **Panics.** Given arguments in range, `number`, `locate`, both moves, `hand`, `write_hand`, `get`,
+  `get_with_trumps`, `set` and `open` can't panic. Their run-time checks stay in the code, so
+  `stet add` still reports them. Taking a hand to its number or back always ends, and so does
+  reading or storing a choice.
+- **Memory.** `number`, `locate`, `as_numbered`, the numbering's `as_dealt`, `write_hand` and
+  reading a choice never allocate, however many rounds there are. The compiler checks that on this
+  folder's native builds, and not on an importer's or on JavaScript.
+
+### Only tested
+- Building a numbering is proved right if it returns, but that it ends without a panic is only
+  tested. The same goes for `each_hand`, `filled_by`, `get_each`, and making a kind or a table.
+  Their indexes and sums are checked at run time.
+- `filled_by` is proved to make a table that opens, and checks on every call that it has one value
+  for each slot. That each slot holds your advice for its hand is only tested, and so is that it
+  stops at a failure or a choice that isn't permitted.
+- `each_hand` and `get_each` are proved to prepare the right visits in order, `get_each` for one to
+  four rounds, or six. That your closure gets just those, once each, is only tested, and so is that
+  its failure stops `each_hand`.
+- Tests check that the proofs' definitions mean what they should, by trying every swap of every hand
+  of many small decks, and by the well-known counts of poker hands and Burnside's lemma.
+- Tests also check the limits' values, which reason or number a failure gives, the tables' sizes,
+  that real games get the faster tables, and that numbers and bytes stay the same between versions.
+- A library that exports every failure is built for Android and for iPhone, but isn't run.
+
+### Reading the claims
+The rules about several calls are in proved.stet, in the order of NOTES.md. The rest are the claims
+at the top of each public call, in core/. The terms that they use are `spec fn`s in core/ and
+core/math/, and you needn't read core/proofs/. These are the ones to start with:
+- `could_be_dealt` is in core/numberings.stet, and `turns_into` and `moves` are in
+  core/math/swaps.stet.
+- `permits` is in core/choices.stet, `is_right_read` is in core/choice_tables.stet, and
+  `is_traded_read` is in core/named_trumps.stet.
+- `can_swap` and `ranks_in` are in core/decks.stet. They share `Suit.ranks` with the code, so only
+  the tests would catch a slip in that.
+
 ## How it works
 Each suit's cards are ranked into a key (core/ranking.stet). Sorting the keys of interchangeable
-suits forgets which suit held what. The hand's number is the place of that sorted list among all such
-lists (core/census.stet), which takes a lookup and a short polynomial for each suit
+suits forgets which suit held what. The hand's number is the place of that sorted list among all
+such lists (core/census.stet), which takes a lookup and a short polynomial for each suit
 (core/offsets.stet). The format of a shipped table is at the top of core/advice.stet.
 
 A table of choices moves the chosen cards to the suits of their number's hand, and stores their
 index among that hand's permitted choices (core/subsets.stet). Its format is at the top of
 core/choice_tables.stet. Naming the trumps trades two suits before and after that
-(core/trades.stet).
+(core/named_trumps.stet).
 
 Most real games also get larger tables, which give the same answers with less work:
 - To a number (core/four_suits.stet), if the deck has four suits.
@@ -190,160 +337,13 @@ Most real games also get larger tables, which give the same answers with less wo
 Both need suits of at most 13 ranks and at most four rounds, and a deal goes without either if its
 tables would be too large.
 
-## Speed
-These times are from bench/main.stet, on one core of an x86-64 server. The package starts no
-threads. The sizes are rough, and leave out 112 KB of constant tables that all numberings share.
+core/math/ defines a hand's number in exact arithmetic, and proves that it has no duplicates or
+gaps. core/proofs/ shows that each table gives the same answers.
 
-| Deal | Numbers | To a number | Back to a hand | To build | Its tables |
-|-|-:|-:|-:|-:|-:|
-| Draw poker, `[5]` | 134,459 | 10 ns | 12 ns | 0.06 ms | 25 KB |
-| Hold 'em flop, `[2, 3]` | 1,286,792 | 11 ns | 13 ns | 0.2 ms | 290 KB |
-| Hold 'em river, `[2, 3, 1, 1]` | 2,428,287,420 | 16 ns | 24 ns | 0.5 ms | 440 KB |
-| Bridge with trumps, `[13]` | 106,132,265,332 | 10 ns | 16 ns | 0.3 ms | 830 KB |
-| Seven-card stud, which has neither shortcut | 14,488,888,440 | 40 ns | 87 ns | 0.9 ms | 70 KB |
+## Changing the package
+Run `stet prove --thorough`, and then `stet test --thorough --scripts`. The scripts in test/ run the
+built program on every hold 'em flop deal and every hand of video poker.
 
-Deals at the limits take far more memory. With ten rounds of one card, building eight trump suits of
-2 ranks peaks at 33 MB. With 4 ranks, the worst that we've found, it peaks at 99 MB and keeps 55 MB.
-
-bench/load.stet fills three tables with 98 million slots in all, reads them for 15 million hands,
-and takes 10 million more to a number and back. That takes 0.9 s, or 3.3 s with the argument
-`singly`, which leaves out `filled_by` and `get_each`. For hold 'em's turn, whose table is 41 MB:
-
-| For each hand | Together | Singly |
-|-|-:|-:|
-| Filling its slot | 1.3 ns | 17 ns |
-| Reading its advice, in the player's suits | 26 ns | 170 ns |
-
-Reading a choice takes a step for each card that it may come from, however many choices there are.
-In bench/choices.stet, on a machine where the calls above take twice as long, that's about 80 ns for
-video poker, and 350 ns for any of 32 cards, which is 2^32 choices. It uses 34 KB more of constant
-tables. Naming the trumps adds about a fifth in the demo's game, and less where a read is slower.
-
-## What's proved
-These hold for every deck and deal that's accepted, with or without the faster tables. "Where the
-proofs stop" has the gaps. The main one is that the advice in a table made by `filled_by` is only
-tested, while advice that you store with `set` is proved.
-
-**The numbering**
-- Two hands get the same number exactly when a swap of interchangeable suits turns one into the
-  other, round by round. So hands that share a number have the same trumps in each round.
-- Every hand's number is below the count. Each number below the count belongs to a hand that could
-  be dealt, and `hand` and `write_hand` give you that hand.
-- `number`, `locate`, `as_dealt` and `as_numbered` refuse a hand exactly when it has the wrong
-  number of rounds, a round of the wrong size, a card twice, or a card that isn't in the deck.
-- `locate` gives the number that `number` does, and its two moves return the same cards as the
-  numbering's.
-- `as_dealt` moves all cards by one swap, which depends only on the player's hand and never moves a
-  trump. It turns the hand that `hand` returns for their number into their own.
-- `as_numbered` and `as_dealt` undo each other, in either order, for any of the deck's cards.
-  `as_numbered` never moves a trump, and turns a player's hand into their number's.
-- Cards that go through `as_numbered` for one hand, and `as_dealt` for another with its number, are
-  moved by a swap that turns the first hand into the second, and that depends only on the two hands.
-  Turning a suit or a card into a slot's number and back is up to your game.
-- `each_hand` visits each number once, in order, with the hand that `hand` returns.
-- `number`, `locate`, both moves, `hand` and `write_hand` always end, and can't panic on arguments
-  that are in range. Their run-time checks stay in the code, so `stet add` still reports them.
-- `number`, `locate`, `as_numbered`, the numbering's `as_dealt` and `write_hand` never allocate. The
-  compiler checks that on this folder's native builds, and not on an importer's or on JavaScript.
-- A deck or a deal is only refused if it's beyond one of the limits above, if it has no suits, or if
-  it deals more cards than there are. That the limits are the numbers given above is only tested.
-- `Deck.standard` has four suits of 13, and just the one that you name is trumps.
-
-**Tables of numbers** (`AdviceTable` and `AdviceView`)
-- A new table's slots hold 0. After you store advice with `set`, you read that advice back, and
-  every other slot is unchanged.
-- `get`, on a table or a view, returns the bits of that slot. It and `set` can't panic, given a
-  number in range and advice that fits, whatever bytes the table was opened from.
-- A shipped table opens, as a view or as a table, with any numbering for the same deck and deal.
-  Each hand then has the same number and the same advice. It's refused for any other deck or deal,
-  and `open` never panics.
-- `get_each` visits the hands in order, each with its own location and its own slot's advice. It
-  refuses a numbering exactly when that's for another deck or deal. Unless your closure fails, it
-  only stops early at a hand that couldn't have been dealt. If your closure fails, so does
-  `get_each`, with no more visits.
-- `filled_by` makes a table that `open` accepts. Its packing step puts each value that it's given
-  in the next slot, and disturbs no other.
-
-**Tables of choices** (`ChoiceTable` and `ChoiceView`)
-- A kind of choice is refused exactly for the reasons above. It counts its choices rightly, and its
-  width is the fewest bits that tell them apart, and at least one.
-- Whatever bytes the slots hold, `get` either fails or returns a permitted choice from the hand that
-  you gave. It only fails for a hand that couldn't have been dealt, or a slot that names no choice.
-  Every slot of a new table names one.
-- `set` accepts exactly the permitted choices from hands that could be dealt. If it refuses, no byte
-  changes.
-- After `set`, that hand reads exactly those cards. Any other hand with its number reads them moved
-  by a swap that turns the first hand into it, and that depends only on the two hands. A hand with
-  another number reads what it did before.
-- A shipped table opens, as a view or as a table, exactly when the deck, the deal, the set of
-  rounds, the least and the most are its own. Each hand then reads the same cards. No bytes open as
-  both a table of choices and a table of numbers.
-- `get`, `set` and `open` can't panic. `get` and `set` always end, and `get` never allocates, which
-  is checked as it is for `number`.
-- `filled_by` makes a table that `open` accepts. The step that encodes a choice refuses just those
-  that aren't permitted, and encodes the rest as `set` does.
-
-**Naming the trumps**
-- `get_with_trumps` refuses a suit exactly for the reasons above. Otherwise it only fails if the
-  hand couldn't have been dealt, or if the matching hand's slot names no choice.
-- It returns the cards that `get` does for the matching hand, with the two suits traded back.
-  They're a permitted choice from the hand that you gave, whatever bytes the slots hold.
-- A shipped table gives the same cards, whichever way it's opened.
-- It only answers if the deck has exactly one trump suit of the named suit's size.
-- Unless another trump suit is the same size, naming the deck's first succeeds when `get` does, with
-  the same cards.
-- `get_with_trumps` can't panic, always ends, and never allocates, which is checked as it is for
-  `number`.
-
-core/math/ defines a hand's number in exact arithmetic, and proves that it's perfect. core/proofs/
-shows that each table gives the same answers. You needn't read those proofs. The rules are in
-proved.stet and in the claims at the top of each public call, and rest mainly on these definitions:
-- `could_be_dealt` in core/numberings.stet
-- `turns_into`, `is_swap` and `moves` in core/math/swaps.stet, and `is_shuffle` in
-  core/math/sorting.stet
-- `can_swap`, `ranks_in`, `has_all`, `cards_before` and `Suit.ranks` in core/decks.stet. The code
-  calls `Suit.ranks` too, so only the tests would catch a slip in it.
-- `permits`, `names`, `is_same_as` and `is_width_for` in core/choices.stet, and for a kind's
-  refusals and count, `are_rounds`, `cards_dealt_in` and `sets_between` in core/proofs/, and
-  `binomial` in core/counts.stet
-- `first_trump`, `can_name`, `has_ambiguous_trumps` and `renaming` in core/trades.stet
-- `is_slot_value` in core/packing.stet, and `has_choice` in core/proofs/choice_tables.stet
-
-## Where the proofs stop
-- Building a numbering isn't proved to end or not to panic, only to be right if it returns. The same
-  goes for `each_hand`, `filled_by`, `get_each`, and making a kind of choice or a table.
-- That a table made by `filled_by` holds your advice for each hand is only tested, for both kinds of
-  table. Listing the hands, encoding and packing are each proved, but not the line that joins them
-  to your closure.
-- `each_hand` and `get_each` are proved to prepare the right visits, in order. That your closure is
-  called with just those, once each, is only tested.
-- `get_each` is proved for the hands that this folder passes it, which have one to four rounds, or
-  six.
-- Nothing ties a number to its numbering. `get` accepts any number that's below its table's count.
-
-## What's checked at run time
-- That an argument is in range, and that advice fits its table's width.
-- That `filled_by` has one value for each slot, before it returns a table.
-- Each index and sum in the code that isn't proved not to panic.
-
-## What's only tested
-- That the definitions mean what they should. Every hand of many small decks is compared with a
-  plain version that tries every swap, with and without trumps, and with up to three rounds. Counts
-  agree with the well-known ones for poker, and with Burnside's lemma for a trump suit.
-- That building doesn't panic, for decks and deals drawn at random and at each limit.
-- That each `filled_by` asks once for each hand, in order, and gives the bytes that a loop over
-  `set` does.
-- That `each_hand` and `filled_by` stop and fail when your closure does, and that a table of
-  choices' `filled_by` stops at a choice that isn't permitted.
-- That numbers and both table formats stay the same from one version to the next.
-- The tables' sizes (sizes.tests): at most 1 MB for ten real games, and at most 58 MB for four deals
-  at the limits. The peaks above were measured by hand.
-- That real games get the faster tables, which reason a refusal gives, and which number a damaged
-  slot's failure has.
-
-The built program is also run on every hold 'em flop deal (test/full_size.stet), every hand of video
-poker, of a damaged table and of a table with each suit as trumps (test/every_choice.stet), and
-every river number (slow/river.stet, which takes minutes). test/phone_game.sh builds a library that
-exports every failure, for Android and for iPhone, but doesn't run it. slow/importer.sh adds the
-package to a new project, runs the examples above, and makes a release. Run it after changing a
-proof.
+Two more checks take too long for that. slow/river.stet tries every river number. slow/importer.sh
+adds the package to a new project, runs this page's examples and makes a release, so run it after
+changing a proof or an example.

@@ -2,7 +2,7 @@
 # Another project can add the package, run the README's examples, and release a program that uses
 # each call. That release proves the package again, with the importer's closures and none of this
 # folder's saved proofs, so it can fail where `stet prove` here passes. Run it from the
-# package's folder after changing a proof. It takes about a minute.
+# package's folder after changing a proof. It takes a minute or two.
 set -e
 package=$PWD
 folder=$(mktemp -d)
@@ -12,16 +12,24 @@ stet new "$folder/game" tool empty > /dev/null
 cd "$folder/game"
 stet add "$package" games/cardhands
 
-run_example() {
+example() {
   awk -v wanted="$1" '/^```/ { inside = /stet/ && ++seen == wanted; next } inside' \
-    "$package/README.md" > src/main.stet
+    "$package/README.md"
+}
+
+run_example() {
+  example "$1" > src/main.stet
   stet run
 }
 
-test "$(run_example 1)" = 1
-test "$(run_example 2)" = 3
-test "$(run_example 3)" = true
+mkdir tools
+example 1 > tools/fill.stet
+stet run tools/fill.stet
+test "$(run_example 2)" = 1
+test "$(run_example 3)" = 3
 test "$(run_example 4)" = true
+test "$(run_example 5)" = true
+rm -r tools
 
 cat > src/main.stet <<'END'
 import games/cardhands {
